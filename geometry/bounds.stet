@@ -1,0 +1,91 @@
+// Upright boxes, and the frame that's fitted around one.
+
+import ./numbers { Problem, is_in_range, largest }
+import ./transform { Point }
+
+pub data Bounds { left: F64, top: F64, right: F64, bottom: F64 }
+  where left <= right and top <= bottom
+
+// An SVG view box.
+pub data Frame { x: F64, y: F64, width: F64, height: F64 }
+
+pub spec fn Bounds.holds(self, inner: Bounds) -> Bool {
+  @left <= inner.left and @top <= inner.top and inner.right <= @right and inner.bottom <= @bottom
+}
+
+pub spec fn Frame.holds(self, inner: Bounds) -> Bool {
+  @x <= inner.left
+    and @y <= inner.top
+    and inner.right <= @x + @width
+    and inner.bottom <= @y + @height
+}
+
+internal fn Bounds.at(point: Point) -> Bounds {
+  Bounds { left: point.x, top: point.y, right: point.x, bottom: point.y }
+}
+
+// Returns the smallest box that holds both.
+pub fn Bounds.union(self, other: Bounds) -> Bounds {
+  claim result.holds(self) and result.holds(other)
+
+  Bounds {
+    left: min(@left, other.left),
+    top: min(@top, other.top),
+    right: max(@right, other.right),
+    bottom: max(@bottom, other.bottom),
+  }
+}
+
+internal fn Bounds.grown(self, x: F64, y: F64) -> Bounds {
+  require x >= 0, y >= 0
+
+  Bounds { left: @left - x, top: @top - y, right: @right + x, bottom: @bottom + y }
+}
+
+// Returns a frame with `margin` on each side of the bounds. Its edges are rounded outward, to whole
+// units if it's at least 100 across, so that it lines up with pixels, and otherwise to a hundredth
+// of its size or less.
+pub fn frame_around(bounds: Bounds, margin: F64) -> Frame fails Problem {
+  require 0 <= margin <= largest
+
+  claim if succeeds { result.holds(bounds) }
+  tested claim if succeeds { result.width > 0 and result.height > 0 }
+
+  padded = bounds.grown(margin, margin)
+  if not [padded.left, padded.top, padded.right, padded.bottom].all(edge => is_in_range(edge)) {
+    fail :too_large
+  }
+
+  steps = steps_per_unit(max(padded.right - padded.left, padded.bottom - padded.top))
+  (x, width) = round_outward(padded.left, padded.right, steps)
+  (y, height) = round_outward(padded.top, padded.bottom, steps)
+  if width > largest or height > largest { fail :too_large }
+  Frame { x, y, width, height }
+}
+
+fn steps_per_unit(size: F64) -> F64 {
+  var steps = 1.0
+  for _ in 0..20 {
+    if size == 0 or size * steps >= 100 { break }
+    steps *= 10
+  }
+
+  steps
+}
+
+// Returns the start and the length of a span that covers low..high.
+fn round_outward(low: F64, high: F64, steps: F64) -> (F64, F64) {
+  require -largest <= low <= high <= largest, 1 <= steps <= 1e21
+
+  claim result.0 <= low and high <= result.0 + result.1
+
+  first = (low * steps).floor()
+  count = max((high * steps).ceil() - first, 1)
+  start = min(first / steps, low)
+
+  // The sum can be rounded down, as 0.1 + 0.7 is. One more step is then enough, unless steps are
+  // too small to count this far from 0.
+  if high <= start + count / steps { return (start, count / steps) }
+  if high <= start + (count + 1) / steps { return (start, (count + 1) / steps) }
+  (low, high - low + (high.abs() + low.abs()) * 1e-14 + 1e-30)
+}

@@ -1,0 +1,37 @@
+// The numbers that a drawing can hold, and why a call is refused.
+
+// SVG only asks its viewers for single precision, so a larger number may be read as infinity.
+pub const largest = 3.4e38
+
+// The Text names the argument or the field that was refused.
+pub type Problem = bad_number(Text) | too_large
+
+Problem is Shown {
+  fn text(self) -> Text {
+    match self {
+      :bad_number(name) => "{name} is out of range, or isn't a number"
+      :too_large => "the drawing reaches beyond 3.4e38, which SVG can't hold"
+    }
+  }
+}
+
+// This is false for a NaN.
+pub fn is_in_range(number: F64) -> Bool { -largest <= number <= largest }
+
+pub fn check_between(name: Str, number: F64, low: F64, high: F64) fails Problem {
+  claim succeeds == (low <= number <= high)
+
+  if not low <= number <= high { fail :bad_number(name) }
+}
+
+pub fn check_number(name: Str, number: F64) fails Problem {
+  check_between(name, number, -largest, largest)
+}
+
+pub fn check_length(name: Str, length: F64) fails Problem {
+  check_between(name, length, 0, largest)
+}
+
+// Every digit is written, so that a viewer draws the very shape that was measured. Adding 0 turns
+// -0 into 0, so that equal numbers are spelled alike.
+pub fn written(number: F64) -> Text { "{number + 0.0}" }

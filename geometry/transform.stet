@@ -1,0 +1,65 @@
+// Affine transforms. As in SVG, y points down, and angles are in degrees and turn clockwise.
+
+import vectors { Vec2, vec2 }
+import ./numbers { is_in_range }
+
+pub type Point = Vec2<F64>
+
+// Takes (x, y) to (a x + c y + e, b x + d y + f), as SVG's matrix(a b c d e f) does. `Transform {}`
+// changes nothing.
+pub data Transform { a: F64 = 1, b: F64 = 0, c: F64 = 0, d: F64 = 1, e: F64 = 0, f: F64 = 0 }
+
+pub fn Transform.translate(x: F64, y: F64) -> Transform { Transform { e: x, f: y } }
+
+// A negative factor mirrors. Without `y`, both axes are scaled alike.
+pub fn Transform.scale(x: F64, y: F64? = none) -> Transform { Transform { a: x, d: y else x } }
+
+pub fn Transform.rotate(degrees: F64, around: (F64, F64) = (0, 0)) -> Transform {
+  (x, y) = around
+  turned = direction(degrees)
+  Transform.translate(-x, -y)
+    .then(Transform { a: turned.x, b: turned.y, c: -turned.y, d: turned.x })
+    .then(Transform.translate(x, y))
+}
+
+// Leans the y axis toward x by `x_degrees`, and the x axis toward y by `y_degrees`.
+pub fn Transform.skew(x_degrees: F64, y_degrees: F64 = 0) -> Transform {
+  Transform { b: slope(y_degrees), c: slope(x_degrees) }
+}
+
+// Returns the transform that does this one first, and then `next`.
+pub fn Transform.then(self, next: Transform) -> Transform {
+  Transform {
+    a: next.a * @a + next.c * @b,
+    b: next.b * @a + next.d * @b,
+    c: next.a * @c + next.c * @d,
+    d: next.b * @c + next.d * @d,
+    e: next.a * @e + next.c * @f + next.e,
+    f: next.b * @e + next.d * @f + next.f,
+  }
+}
+
+internal fn Transform.apply(self, point: Point) -> Point {
+  vec2(@a * point.x + @c * point.y + @e, @b * point.x + @d * point.y + @f)
+}
+
+// Whether SVG can hold all six numbers.
+pub fn is_writable(transform: Transform) -> Bool {
+  Transform { a, b, c, d, e, f } = transform
+  [a, b, c, d, e, f].all(number => is_in_range(number))
+}
+
+// Returns the point at this angle on a circle of radius 1. It's exact at quarter turns, where an
+// error of 1e-16 would show in the document and could widen the frame.
+pub fn direction(degrees: F64) -> Point {
+  angle = degrees.floor_mod(360)
+  if angle == 90 { return vec2(0, 1) }
+  if angle == 180 { return vec2(-1, 0) }
+  if angle == 270 { return vec2(0, -1) }
+  vec2(angle.to_radians().cos(), angle.to_radians().sin())
+}
+
+fn slope(degrees: F64) -> F64 {
+  along = direction(degrees)
+  along.y / along.x
+}
