@@ -2,11 +2,54 @@
 
 pub module
 
-import ./geometry/bounds
-import ./geometry/numbers
-import ./geometry/transform
+import ./src/bounds { frame_around }
+import ./src/numbers { check_length }
+import ./src/shape as shapes
+import ./src/transform as transforms
+import ./src/style as styles
+import ./src/measuring { measure }
+import ./src/steps { Mark, Step }
+import ./src/document
 
 pub type Bounds = bounds.Bounds
 pub type Frame = bounds.Frame
+pub type Paint = styles.Paint
 pub type Problem = numbers.Problem
-pub type Transform = transform.Transform
+pub type Rgb = styles.Rgb
+pub type Shape = shapes.Shape
+pub type Style = styles.Style
+pub type Transform = transforms.Transform
+
+pub type Drawing { steps: List<Step> }
+
+pub fn Drawing.new() -> Drawing { Drawing { steps: [] } }
+
+// Paints a shape over all that's there. One that can't be seen is left out.
+pub fn Drawing.add(edit self, take shape: Shape, take style: Style) fails Problem {
+  spec given = Mark { shape: old shape, style: old style }
+
+  claim if succeeds and given.is_visible() {
+    identical(@steps, old @steps + [Step.mark(Frozen.of(given))])
+  } else {
+    identical(@steps, old @steps)
+  }
+
+  mark = Mark { shape, style }
+  mark.check()
+  if mark.is_visible() { @steps.push(:mark(Frozen.of(mark))) }
+}
+
+// Returns the box around all that can be seen, or none if nothing can. It's for laying drawings
+// out, so it isn't rounded.
+pub fn Drawing.bounds(self) -> Bounds? { measure(@steps) }
+
+// Returns the view box that `svg` writes: the bounds, with `margin` on each side, rounded outward.
+pub fn Drawing.frame(self, margin: F64 = 0) -> Frame fails Problem {
+  check_length("margin", margin)
+  frame_around(@bounds() else Bounds { left: 0, top: 0, right: 0, bottom: 0 }, margin)
+}
+
+// Returns a standalone SVG document, with one pixel to a unit.
+pub fn Drawing.svg(self, margin: F64 = 0) -> Text fails Problem {
+  document.write(@steps, @frame(margin))
+}

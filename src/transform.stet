@@ -44,9 +44,8 @@ internal fn Transform.apply(self, point: Point) -> Point {
 }
 
 // Whether SVG can hold all six numbers.
-pub fn is_writable(transform: Transform) -> Bool {
-  Transform { a, b, c, d, e, f } = transform
-  [a, b, c, d, e, f].all(number => is_in_range(number))
+internal fn Transform.is_writable(self) -> Bool {
+  [@a, @b, @c, @d, @e, @f].all(number => is_in_range(number))
 }
 
 // Returns the point at this angle on a circle of radius 1. It's exact at quarter turns, where an

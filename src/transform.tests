@@ -13,7 +13,7 @@ test "then does its receiver first" {
 test "a skew leans one axis, and a right angle can't be written" {
   expect (Transform.skew(45).apply(vec2(0, 1)) - vec2(1.0, 1.0)).length() < 1e-12
   expect (Transform.skew(0, 45).apply(vec2(1, 0)) - vec2(1.0, 1.0)).length() < 1e-12
-  expect not is_writable(Transform.skew(90)) and not is_writable(Transform.rotate(F64.infinity()))
+  expect not Transform.skew(90).is_writable() and not Transform.rotate(F64.infinity()).is_writable()
 }
 
 fn of_integers(numbers: [i8; 6]) -> Transform {

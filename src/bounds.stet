@@ -1,7 +1,7 @@
 // Upright boxes, and the frame that's fitted around one.
 
 import ./numbers { Problem, is_in_range, largest }
-import ./transform { Point }
+import ./transform { Point, Transform }
 
 pub data Bounds { left: F64, top: F64, right: F64, bottom: F64 }
   where left <= right and top <= bottom
@@ -36,7 +36,15 @@ pub fn Bounds.union(self, other: Bounds) -> Bounds {
   }
 }
 
-internal fn Bounds.grown(self, x: F64, y: F64) -> Bounds {
+// Returns the box that an ellipse covers, once transformed, as its center sweeps over this one.
+internal fn Bounds.swept(self, x_radius: F64, y_radius: F64, transform: Transform) -> Bounds {
+  @grown(
+    (transform.a * x_radius).hypot(transform.c * y_radius),
+    (transform.b * x_radius).hypot(transform.d * y_radius),
+  )
+}
+
+fn Bounds.grown(self, x: F64, y: F64) -> Bounds {
   require x >= 0, y >= 0
 
   Bounds { left: @left - x, top: @top - y, right: @right + x, bottom: @bottom + y }

@@ -1,0 +1,40 @@
+const red = Style { fill: :color(0xff0000) }
+
+fn of(shape: Shape, style: Style = red) -> Drawing {
+  var drawing = Drawing.new()
+  drawing.add(shape, style)
+  drawing
+}
+
+test "shapes are written in order, inside a fitted view box" {
+  var drawing = of(Shape.rect(10, 20, 100, 30, radius: 99))
+  drawing.add(Shape.circle(0, 0, 5), Style { fill: :color(0x0000ff), fill_opacity: 0.5 })
+  drawing.add(Shape.ellipse(50, 50, 8, 4), Style { fill: :color(0) })
+  expect drawing.bounds() == Bounds { left: -5, top: -5, right: 110, bottom: 54 }
+  expect drawing.svg(margin: 1) == """
+    <svg xmlns="http://www.w3.org/2000/svg" width="117" height="61" viewBox="-6 -6 117 61">
+      <rect x="10" y="20" width="100" height="30" rx="15" fill="#ff0000" fill-opacity="1"/>
+      <circle cx="0" cy="0" r="5" fill="#0000ff" fill-opacity="0.5"/>
+      <ellipse cx="50" cy="50" rx="8" ry="4" fill="#000000" fill-opacity="1"/>
+    </svg>
+
+    """
+}
+
+test "a shape that can't be seen takes no room" {
+  var drawing = of(Shape.circle(9, 9, 9), Style {})
+  drawing.add(Shape.circle(9, 9, 9), Style { ..red, fill_opacity: 0 })
+  drawing.add(Shape.circle(9, 9, 0), red)
+  drawing.add(Shape.rect(9, 9, 0, 9), red)
+  expect drawing.bounds() is none
+  expect drawing.svg() == Drawing.new().svg()
+  expect drawing.frame() == Frame { x: 0, y: 0, width: 1, height: 1 }
+}
+
+test "a bad opacity or margin is refused" {
+  bad = each(-0.1, F64.nan(), F64.infinity())
+  expect of(Shape.circle(0, 0, 1), Style { ..red, fill_opacity: bad }) fails :bad_number(
+    "fill_opacity"
+  )
+  expect Drawing.new().svg(margin: bad) fails :bad_number("margin")
+}

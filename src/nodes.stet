@@ -1,0 +1,28 @@
+// The elements of a document, before they're written out.
+
+import ./shape { Ellipse, Rect, Shape }
+import ./steps { Step }
+import ./attributes { numbers }
+import ./look { Look, look_of }
+
+// A shape's Text is its tag and its geometry, as in `circle cx="0" cy="0" r="5"`.
+pub type Node = shape(Text, Look)
+
+pub fn node_of(step: Step) -> Node {
+  match step {
+    :mark(mark) => :shape(shape_markup(mark.shape), look_of(mark.style))
+  }
+}
+
+fn shape_markup(shape: Shape) -> Text {
+  match shape.form {
+    :rect(Rect { x, y, width, height, radius }) => {
+      corners = if radius > 0 { numbers([("rx", radius)]) } else { "" }
+      "rect{numbers([("x", x), ("y", y), ("width", width), ("height", height)])}{corners}"
+    }
+    :ellipse(Ellipse { center, x_radius, y_radius }) if x_radius == y_radius =>
+      "circle{numbers([("cx", center.x), ("cy", center.y), ("r", x_radius)])}"
+    :ellipse(Ellipse { center, x_radius, y_radius }) =>
+      "ellipse{numbers([("cx", center.x), ("cy", center.y), ("rx", x_radius), ("ry", y_radius)])}"
+  }
+}
