@@ -4,6 +4,7 @@ pub module
 
 import ./src/bounds { frame_around }
 import ./src/numbers { check_length }
+import ./src/outline as outlines
 import ./src/shape as shapes
 import ./src/transform as transforms
 import ./src/style as styles
@@ -12,7 +13,9 @@ import ./src/steps { Mark, Step }
 import ./src/document
 
 pub type Bounds = bounds.Bounds
+pub type FillRule = shapes.FillRule
 pub type Frame = bounds.Frame
+pub type Outline = outlines.Outline
 pub type Paint = styles.Paint
 pub type Problem = numbers.Problem
 pub type Rgb = styles.Rgb

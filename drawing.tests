@@ -26,6 +26,8 @@ test "a shape that can't be seen takes no room" {
   drawing.add(Shape.circle(9, 9, 9), Style { ..red, fill_opacity: 0 })
   drawing.add(Shape.circle(9, 9, 0), red)
   drawing.add(Shape.rect(9, 9, 0, 9), red)
+  drawing.add(Shape.polygon([]), red)
+  drawing.add(Shape.polyline([(9, 9)]), red)
   expect drawing.bounds() is none
   expect drawing.svg() == Drawing.new().svg()
   expect drawing.frame() == Frame { x: 0, y: 0, width: 1, height: 1 }
@@ -37,4 +39,18 @@ test "a bad opacity or margin is refused" {
     "fill_opacity"
   )
   expect Drawing.new().svg(margin: bad) fails :bad_number("margin")
+}
+
+test "a path has all of its outlines, and its fill rule" {
+  leaf = Outline.from(0, 0).quad_to(3, -6, 6, 0).line_to(3, 9).close()
+  drawing =
+    of(Shape.path([leaf, Outline.from(99, 99), Outline.from(2, 1).line_to(8, 1)], :even_odd))
+  expect drawing.svg().contains(`<path d="M0 0C2 -4 4 -4 6 0L3 9ZM2 1L8 1" fill-rule="evenodd" `)
+  expect drawing.bounds() == Bounds { left: 0, top: -3, right: 8, bottom: 9 }
+}
+
+test "a polygon is closed, and a polyline isn't" {
+  points: List<(F64, F64)> = [(0, 0), (4, 0), (0, 3)]
+  expect of(Shape.polygon(points)).svg().contains(`<path d="M0 0L4 0L0 3Z" `)
+  expect of(Shape.polyline(points)).svg().contains(`<path d="M0 0L4 0L0 3" `)
 }

@@ -36,6 +36,15 @@ pub fn Bounds.union(self, other: Bounds) -> Bounds {
   }
 }
 
+// Returns the smallest box that holds them all, or none if there are none.
+pub fn enclose(boxes: [Bounds]) -> Bounds? {
+  claim every box in boxes { result is some(all) and all.holds(box) }
+
+  var all = try boxes.first()
+  for box in boxes { all = all.union(box) }
+  all
+}
+
 // Returns the box that an ellipse covers, once transformed, as its center sweeps over this one.
 internal fn Bounds.swept(self, x_radius: F64, y_radius: F64, transform: Transform) -> Bounds {
   @grown(

@@ -2,7 +2,8 @@
 
 import ./shape { Ellipse, Rect, Shape }
 import ./steps { Step }
-import ./attributes { numbers }
+import ./attributes { attribute, numbers, spaced }
+import ./outline { Outline }
 import ./look { Look, look_of }
 
 // A shape's Text is its tag and its geometry, as in `circle cx="0" cy="0" r="5"`.
@@ -24,5 +25,26 @@ fn shape_markup(shape: Shape) -> Text {
       "circle{numbers([("cx", center.x), ("cy", center.y), ("r", x_radius)])}"
     :ellipse(Ellipse { center, x_radius, y_radius }) =>
       "ellipse{numbers([("cx", center.x), ("cy", center.y), ("rx", x_radius), ("ry", y_radius)])}"
+    :path(outlines, rule) => {
+      holes = match rule {
+        :nonzero => ""
+        :even_odd => attribute("fill-rule", "evenodd")
+      }
+
+      "path{attribute("d", outlines.map(outline => path_data(outline)).join(""))}{holes}"
+    }
   }
+}
+
+fn path_data(outline: Outline) -> Text {
+  var out = "M{spaced([outline.start.x, outline.start.y])}"
+  for segment in outline.segments {
+    out.add(match segment {
+      :line(end) => "L{spaced([end.x, end.y])}"
+      :curve(leave, arrive, end) =>
+        "C{spaced([leave.x, leave.y, arrive.x, arrive.y, end.x, end.y])}"
+    })
+  }
+
+  if outline.is_closed { out + "Z" } else { out }
 }

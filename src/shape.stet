@@ -1,15 +1,20 @@
 // The shapes that can be drawn. A Shape only holds numbers that SVG can.
 
 import vectors { vec2 }
-import ./bounds { Bounds }
+import ./bounds { Bounds, enclose }
 import ./numbers { Problem, check_length, check_number }
+import ./outline { Outline }
 import ./transform { Point, Transform }
 
 pub type Shape { internal readonly form: Form }
 
-pub type Form = rect(Rect) | ellipse(Ellipse)
+pub type Form = rect(Rect) | ellipse(Ellipse) | path(List<Outline>, FillRule)
 pub data Rect { x: F64, y: F64, width: F64, height: F64, radius: F64 }
 pub data Ellipse { center: Point, x_radius: F64, y_radius: F64 }
+
+// Which parts of a path are inside it, where it overlaps itself. Under `even_odd`, an outline
+// within another makes a hole. Under `nonzero`, it only does if it runs the other way round.
+pub type FillRule = nonzero | even_odd
 
 // `radius` rounds the corners. As in CSS, a radius of more than half the shorter side makes a pill.
 pub fn Shape.rect(x: F64, y: F64, width: F64, height: F64, radius: F64 = 0) -> Shape fails Problem {
@@ -35,11 +40,38 @@ pub fn Shape.ellipse(x: F64, y: F64, x_radius: F64, y_radius: F64) -> Shape fail
   Shape { form: :ellipse(Ellipse { center: vec2(x, y), x_radius, y_radius }) }
 }
 
+// Makes one shape of any number of outlines. One that's only a starting point draws nothing.
+pub fn Shape.path(take outlines: List<Outline>, rule: FillRule = :nonzero) -> Shape {
+  outlines.retain(outline => not outline.segments.is_empty())
+  Shape { form: :path(outlines, rule) }
+}
+
+pub fn Shape.line(x1: F64, y1: F64, x2: F64, y2: F64) -> Shape fails Problem {
+  Shape.polyline([(x1, y1), (x2, y2)])
+}
+
+pub fn Shape.polyline(points: [(F64, F64)]) -> Shape fails Problem {
+  Shape.path([through(points) else return Shape.path([])])
+}
+
+pub fn Shape.polygon(points: [(F64, F64)], rule: FillRule = :nonzero) -> Shape fails Problem {
+  outline = through(points) else return Shape.path([])
+  Shape.path([outline.close()], rule)
+}
+
+fn through(points: [(F64, F64)]) -> Outline? {
+  (first_x, first_y) = try points.first()
+  var outline = Outline.from(first_x, first_y)
+  for (x, y) in points[1..] { outline = outline.line_to(x, y) }
+  outline
+}
+
 // SVG draws nothing for such a shape, not even its stroke.
 internal fn Shape.is_empty(self) -> Bool {
   match @form {
     :rect(rect) => rect.width == 0 or rect.height == 0
     :ellipse(ellipse) => ellipse.x_radius == 0 or ellipse.y_radius == 0
+    :path(outlines, _) => outlines.is_empty()
   }
 }
 
@@ -58,6 +90,8 @@ internal fn Shape.bounds(self, transform: Transform) -> Bounds {
     }
     :ellipse(Ellipse { center, x_radius, y_radius }) =>
       Bounds.at(transform.apply(center)).swept(x_radius, y_radius, transform)
+    :path(outlines, _) =>
+      enclose(outlines.map(outline => outline.bounds(transform))) else panic("it isn't empty")
   }
 }
 

@@ -1,0 +1,151 @@
+// One unbroken run of lines and curves.
+
+import vectors { vec2 }
+import ./bounds { Bounds }
+import ./numbers { Problem, check_length, check_number }
+import ./transform { Point, Transform, direction }
+
+pub type Outline {
+  internal readonly start: Point,
+  internal readonly segments: List<Segment> = [],
+  internal readonly is_closed: Bool = false,
+}
+
+// Each begins where the one before it ends. A curve is a cubic Bézier, with two control points.
+pub type Segment = line(Point) | curve(Point, Point, Point)
+
+// A curve of this many degrees strays from its circle by less than 5 millionths of the radius.
+const degrees_per_curve = 45.0
+
+pub fn Outline.from(x: F64, y: F64) -> Outline fails Problem { Outline { start: point(x, y) } }
+
+// Begins with an arc, which is given as for `arc`.
+pub fn Outline.from_arc(x: F64, y: F64, radius: F64, start: F64, sweep: F64) -> Outline
+    fails Problem {
+  check_arc(x, y, radius, start, sweep)
+  first = vec2(x, y) + direction(start) * radius
+  Outline.from(first.x, first.y).arc(x, y, radius, start, sweep)
+}
+
+pub fn Outline.line_to(take self, x: F64, y: F64) -> Outline fails Problem {
+  @segments.push(:line(point(x, y)))
+  self
+}
+
+// Adds a quadratic Bézier curve, whose control point is (x1, y1).
+pub fn Outline.quad_to(take self, x1: F64, y1: F64, x: F64, y: F64) -> Outline fails Problem {
+  (control, end) = (point(x1, y1), point(x, y))
+  from = @end()
+  @segments.push(:curve(from + (control - from) * 2 / 3, end + (control - end) * 2 / 3, end))
+  self
+}
+
+// Adds a cubic Bézier curve, whose control points are (x1, y1) and (x2, y2).
+pub fn Outline.curve_to(take self, x1: F64, y1: F64, x2: F64, y2: F64, x: F64, y: F64) -> Outline
+    fails Problem {
+  @segments.push(:curve(point(x1, y1), point(x2, y2), point(x, y)))
+  self
+}
+
+// Adds part of the circle around (x, y), and a line to where that begins if it's needed. `start` is
+// in degrees clockwise from 3 o'clock, and a negative `sweep` goes counterclockwise. As on an HTML
+// canvas, it stops after one full turn.
+pub fn Outline.arc(take self, x: F64, y: F64, radius: F64, start: F64, sweep: F64) -> Outline
+    fails Problem {
+  check_arc(x, y, radius, start, sweep)
+  center = vec2(x, y)
+  first = center + direction(start) * radius
+
+  // A gap that's only a rounding error would make a line with a random direction, and a spike where
+  // it's joined.
+  if (first - @end()).length() > radius * 1e-9 { @segments.push(:line(point(first.x, first.y))) }
+
+  (angle, turn) = (start.floor_mod(360), sweep.clamp(-360, 360))
+  count = Int((turn.abs() / degrees_per_curve).ceil())
+  for index in 0..count {
+    step = turn / F64(count)
+    handle = radius * 4 / 3 * (step.to_radians() / 4).tan()
+    from = direction(angle + step * F64(index))
+    to = direction(angle + if index == count - 1 { turn % 360 } else { step * F64(index + 1) })
+    [leave, arrive, end] = [
+      center + from * radius + from.perpendicular() * handle,
+      center + to * radius - to.perpendicular() * handle,
+      center + to * radius,
+    ]
+
+    @segments.push(:curve(point(leave.x, leave.y), point(arrive.x, arrive.y), point(end.x, end.y)))
+  }
+
+  self
+}
+
+// Joins the outline's end to its start, with a line if they're apart.
+pub fn Outline.close(take self) -> Outline {
+  @is_closed = true
+  self
+}
+
+fn Outline.end(self) -> Point { @segments.last()?.end() else @start }
+
+internal fn Segment.end(self) -> Point {
+  match self {
+    :line(end) | :curve(_, _, end) => end
+  }
+}
+
+fn point(x: F64, y: F64) -> Point {
+  check_number("x", x)
+  check_number("y", y)
+  vec2(x, y)
+}
+
+fn check_arc(x: F64, y: F64, radius: F64, start: F64, sweep: F64) {
+  _ = point(x, y)
+  check_length("radius", radius)
+  check_number("start", start)
+  check_number("sweep", sweep)
+}
+
+internal fn Outline.bounds(self, transform: Transform) -> Bounds {
+  var bounds = Bounds.at(transform.apply(@start)), from = @start
+  for segment in @segments {
+    bounds = bounds.union(segment.bounds(from, transform))
+    from = segment.end()
+  }
+
+  bounds
+}
+
+// A transformed curve is the curve of its transformed points, so each axis can be solved alone.
+internal fn Segment.bounds(self, from: Point, transform: Transform) -> Bounds {
+  (first, last) = (transform.apply(from), transform.apply(@end()))
+  match self {
+    :line(_) => Bounds.at(first).union(Bounds.at(last))
+    :curve(leave, arrive, _) => {
+      (second, third) = (transform.apply(leave), transform.apply(arrive))
+      (left, right) = cubic_range(first.x, second.x, third.x, last.x)
+      (top, bottom) = cubic_range(first.y, second.y, third.y, last.y)
+      Bounds { left, top, right, bottom }
+    }
+  }
+}
+
+// Returns the least and the greatest value of a cubic Bézier, which are at its ends or where its
+// derivative, a t² + b t + c, is 0.
+fn cubic_range(first: F64, second: F64, third: F64, last: F64) -> (F64, F64) {
+  (c, middle) = (second - first, third - second)
+  (a, b) = (c - 2 * middle + (last - third), 2 * (middle - c))
+
+  // This form of the roots stays accurate when a is nearly 0. A root that doesn't exist comes out
+  // as NaN or infinity, and so isn't between 0 and 1.
+  q = -(b + (b * b - 4 * a * c).sqrt().copysign(b)) / 2
+  var low = min(first, last), high = max(first, last)
+  for t in [q / a, c / q] {
+    if not 0 < t < 1 { continue }
+    value = first + t * (3 * c + t * (1.5 * b + t * a))
+    low = min(low, value)
+    high = max(high, value)
+  }
+
+  (low, high)
+}
