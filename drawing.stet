@@ -13,13 +13,16 @@ import ./src/steps { Mark, Step }
 import ./src/document
 
 pub type Bounds = bounds.Bounds
+pub type Cap = styles.Cap
 pub type FillRule = shapes.FillRule
 pub type Frame = bounds.Frame
+pub type Join = styles.Join
 pub type Outline = outlines.Outline
 pub type Paint = styles.Paint
 pub type Problem = numbers.Problem
 pub type Rgb = styles.Rgb
 pub type Shape = shapes.Shape
+pub type Stroke = styles.Stroke
 pub type Style = styles.Style
 pub type Transform = transforms.Transform
 

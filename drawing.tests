@@ -1,4 +1,5 @@
 const red = Style { fill: :color(0xff0000) }
+const pen = Stroke { paint: :color(0), width: 2 }
 
 fn of(shape: Shape, style: Style = red) -> Drawing {
   var drawing = Drawing.new()
@@ -13,9 +14,9 @@ test "shapes are written in order, inside a fitted view box" {
   expect drawing.bounds() == Bounds { left: -5, top: -5, right: 110, bottom: 54 }
   expect drawing.svg(margin: 1) == """
     <svg xmlns="http://www.w3.org/2000/svg" width="117" height="61" viewBox="-6 -6 117 61">
-      <rect x="10" y="20" width="100" height="30" rx="15" fill="#ff0000" fill-opacity="1"/>
-      <circle cx="0" cy="0" r="5" fill="#0000ff" fill-opacity="0.5"/>
-      <ellipse cx="50" cy="50" rx="8" ry="4" fill="#000000" fill-opacity="1"/>
+      <rect x="10" y="20" width="100" height="30" rx="15" fill="#ff0000" fill-opacity="1" stroke="none"/>
+      <circle cx="0" cy="0" r="5" fill="#0000ff" fill-opacity="0.5" stroke="none"/>
+      <ellipse cx="50" cy="50" rx="8" ry="4" fill="#000000" fill-opacity="1" stroke="none"/>
     </svg>
 
     """
@@ -26,6 +27,8 @@ test "a shape that can't be seen takes no room" {
   drawing.add(Shape.circle(9, 9, 9), Style { ..red, fill_opacity: 0 })
   drawing.add(Shape.circle(9, 9, 0), red)
   drawing.add(Shape.rect(9, 9, 0, 9), red)
+  drawing.add(Shape.circle(9, 9, 9), Style { stroke: Stroke { ..pen, width: 0 } })
+  drawing.add(Shape.circle(9, 9, 9), Style { stroke: Stroke { ..pen, opacity: 0 } })
   drawing.add(Shape.polygon([]), red)
   drawing.add(Shape.polyline([(9, 9)]), red)
   expect drawing.bounds() is none
@@ -53,4 +56,22 @@ test "a polygon is closed, and a polyline isn't" {
   points: List<(F64, F64)> = [(0, 0), (4, 0), (0, 3)]
   expect of(Shape.polygon(points)).svg().contains(`<path d="M0 0L4 0L0 3Z" `)
   expect of(Shape.polyline(points)).svg().contains(`<path d="M0 0L4 0L0 3" `)
+}
+
+test "a stroke is written, and widens the frame" {
+  stroke = Stroke { ..pen, opacity: 0.5, cap: :round, join: :bevel, dashes: [3, 1.5] }
+  drawing = of(Shape.rect(0, 0, 100, 20), Style { stroke })
+  expect drawing.frame() == Frame { x: -1, y: -1, width: 102, height: 22 }
+  expect drawing.svg()
+    .contains(`fill="none" stroke="#000000" stroke-opacity="0.5" stroke-width="2"`)
+  expect drawing.svg().contains(`cap="round" stroke-linejoin="bevel" stroke-dasharray="3 1.5"/>`)
+}
+
+fn stroked(stroke: Stroke) -> Drawing { of(Shape.circle(0, 0, 1), Style { stroke }) }
+
+test "a bad stroke is refused" {
+  expect stroked(Stroke { ..pen, width: -1 }) fails :bad_number("width")
+  expect stroked(Stroke { ..pen, opacity: 2 }) fails :bad_number("opacity")
+  expect stroked(Stroke { ..pen, miter_limit: 0.5 }) fails :bad_number("miter_limit")
+  expect stroked(Stroke { ..pen, dashes: [1, -1] }) fails :bad_number("dashes")
 }

@@ -1,12 +1,20 @@
 // A style as SVG spells it.
 
+import ./attributes { spaced }
 import ./numbers { written }
-import ./style { Paint, Style }
+import ./style { Paint, Stroke, Style }
 
 // The attributes that a shape inherits from its groups, and their values where nothing sets them.
-pub table Property | attribute: Str | initial: Str {
-  fill             | "fill"         | "#000000"
-  fill_opacity     | "fill-opacity" | "1"
+pub table Property | attribute: Str      | initial: Str {
+  fill             | "fill"              | "#000000"
+  fill_opacity     | "fill-opacity"      | "1"
+  stroke           | "stroke"            | "none"
+  stroke_opacity   | "stroke-opacity"    | "1"
+  width            | "stroke-width"      | "1"
+  cap              | "stroke-linecap"    | "butt"
+  join             | "stroke-linejoin"   | "miter"
+  miter_limit      | "stroke-miterlimit" | "4"
+  dashes           | "stroke-dasharray"  | "none"
 }
 
 pub const property_count = Property.all.size
@@ -21,17 +29,38 @@ pub const blank: Look = [none; property_count]
 
 pub fn look_of(style: Style) -> Look {
   var look = blank
-  look[Int(Property.fill)] = paint_value(style.visible_fill())
-  if style.visible_fill() is not none {
-    look[Int(Property.fill_opacity)] = :plain(written(style.fill_opacity))
+  set(edit look, :fill, :plain("none"))
+  if style.visible_fill() is some(paint) {
+    set(edit look, :fill, paint_value(paint))
+    set(edit look, :fill_opacity, :plain(written(style.fill_opacity)))
   }
 
+  set(edit look, :stroke, :plain("none"))
+  if style.visible_stroke() is some(stroke) { set_stroke(edit look, stroke) }
   look
 }
 
-fn paint_value(paint: read Paint?) -> Value {
+fn set_stroke(edit look: Look, stroke: Stroke) {
+  set(edit look, :stroke, paint_value(stroke.paint))
+  set(edit look, :stroke_opacity, :plain(written(stroke.opacity)))
+  set(edit look, :width, :plain(written(stroke.width)))
+  set(edit look, :cap, :plain(stroke.cap.name))
+  set(edit look, :join, :plain(stroke.join.name))
+  if stroke.join is :miter {
+    set(edit look, :miter_limit, :plain(written(stroke.miter_limit)))
+  }
+
+  set(
+    edit look,
+    :dashes,
+    :plain(if stroke.dashes.is_empty() { "none" } else { spaced(stroke.dashes) }),
+  )
+}
+
+fn set(edit look: Look, property: Property, take value: Value) { look[Int(property)] = value }
+
+fn paint_value(paint: Paint) -> Value {
   match paint {
-    none => :plain("none")
-    some(:color(rgb)) => :plain("#{rgb.hex(6)}")
+    :color(rgb) => :plain("#{rgb.hex(6)}")
   }
 }

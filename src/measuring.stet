@@ -7,6 +7,6 @@ import ./steps { Step }
 // Returns none if nothing can be seen.
 pub fn measure(steps: [Step]) -> Bounds? {
   enclose(steps.map(step => match step {
-    :mark(mark) => mark.shape.bounds(Transform {})
+    :mark(mark) => mark.bounds(Transform {})
   }))
 }

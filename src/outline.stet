@@ -79,10 +79,26 @@ pub fn Outline.arc(take self, x: F64, y: F64, radius: F64, start: F64, sweep: F6
   self
 }
 
+internal fn Outline.of_corners(corners: [Point; 4]) -> Outline {
+  Outline { start: corners[0], segments: corners[1..].map(to => Segment.line(to)), is_closed: true }
+}
+
 // Joins the outline's end to its start, with a line if they're apart.
 pub fn Outline.close(take self) -> Outline {
   @is_closed = true
   self
+}
+
+// Returns each segment with the point that it starts from, including the line that closes it.
+internal fn Outline.pieces(self) -> List<(Point, Segment)> {
+  var pieces = List<(Point, Segment)>(), from = @start
+  for segment in @segments {
+    pieces.push((from, segment))
+    from = segment.end()
+  }
+
+  if @is_closed { pieces.push((from, :line(@start))) }
+  pieces
 }
 
 fn Outline.end(self) -> Point { @segments.last()?.end() else @start }
@@ -107,12 +123,8 @@ fn check_arc(x: F64, y: F64, radius: F64, start: F64, sweep: F64) {
 }
 
 internal fn Outline.bounds(self, transform: Transform) -> Bounds {
-  var bounds = Bounds.at(transform.apply(@start)), from = @start
-  for segment in @segments {
-    bounds = bounds.union(segment.bounds(from, transform))
-    from = segment.end()
-  }
-
+  var bounds = Bounds.at(transform.apply(@start))
+  for (from, segment) in @pieces() { bounds = bounds.union(segment.bounds(from, transform)) }
   bounds
 }
 

@@ -95,6 +95,15 @@ internal fn Shape.bounds(self, transform: Transform) -> Bounds {
   }
 }
 
+// Returns none for a shape that's smooth all the way round, and so has no joins or caps.
+internal fn Shape.cornered_outlines(self) -> List<Outline>? {
+  match @form {
+    :rect(rect) if rect.radius == 0 => [Outline.of_corners(rect.corner_centers())]
+    :rect(_) | :ellipse(_) => none
+    :path(outlines, _) => outlines
+  }
+}
+
 // The centers of the circles that round the corners, clockwise from the top left.
 fn Rect.corner_centers(self) -> [Point; 4] {
   (left, right) = (@x + @radius, @x + @width - @radius)

@@ -1,0 +1,99 @@
+import ./style { Cap, Join }
+
+const pen = Stroke { paint: :color(0), width: 2 }
+
+fn edges(shape: Shape, stroke: Stroke, transform: Transform = Transform {}) -> [F64; 4] {
+  bounds = stroke_bounds(shape, stroke, transform)
+  [
+    bounds.left.round_to(3),
+    bounds.top.round_to(3),
+    bounds.right.round_to(3),
+    bounds.bottom.round_to(3),
+  ]
+}
+
+test "each cap reaches as far as it's drawn" {
+  line = Shape.line(0, 0, 10, 0)
+  expect edges(line, pen) == [0, -1, 10, 1]
+  expect edges(line, Stroke { ..pen, cap: each(:round, :square) }) == [-1, -1, 11, 1]
+  expect edges(Shape.line(0, 0, 9, 9), Stroke { ..pen, cap: :square })
+    == [-1.414, -1.414, 10.414, 10.414]
+}
+
+// The sides rise 5 in 12, so the miter is 13 / 5 widths long.
+test "a miter counts up to its limit, whichever way the corner turns" {
+  side = each(5.0, -5.0)
+  corner = Shape.polyline([(0, side), (12, 0), (0, -side)])
+  expect edges(corner, pen)[2] == 14.6
+  expect edges(corner, Stroke { ..pen, miter_limit: 2.6 })[2] == 14.6
+  expect edges(corner, Stroke { ..pen, miter_limit: 2.5 })[2] == 12.385
+  expect edges(corner, Stroke { ..pen, join: :bevel })[2] == 12.385
+  expect edges(corner, Stroke { ..pen, join: :round })[2] == 13
+}
+
+test "a line that doubles back has no miter" {
+  expect edges(Shape.polyline([(0, 0), (9, 0), (3, 0)]), Stroke { ..pen, miter_limit: 3e38 })
+    == [0, -1, 9, 1]
+}
+
+test "a closed outline has a join at its start, even if its last point repeats that, or nearly" {
+  triangle: List<(F64, F64)> = [(12, 0), (0, 5), (0, -5)]
+  expect edges(Shape.polygon(triangle), pen)[2] == 14.6
+  expect edges(Shape.polygon(triangle + [(12, each(0, 1e-14, -1e-14))]), pen)[2] == 14.6
+}
+
+test "a curve's miter follows its tangent, even if a control point is on its end" {
+  corner = Outline.from(0, 5).curve_to(0, 5, 12, 0, 12, 0).curve_to(12, 0, 12, 0, 0, -5)
+  expect edges(Shape.path([corner]), pen)[2] == 14.6
+}
+
+test "a line of no length is a dot" {
+  expect edges(Shape.line(5, 5, 5, 5), Stroke { ..pen, cap: each(:round, :square) }) == [4, 4, 6, 6]
+}
+
+test "a stroke is stretched and turned with its shape" {
+  expect edges(Shape.circle(0, 0, 4), pen, Transform.scale(10, 1)) == [-50, -5, 50, 5]
+  expect edges(Shape.rect(-1, -1, 2, 2), pen, Transform.rotate(45))[2] == 2.828
+  expect edges(Shape.rect(-1, -1, 2, 2, radius: 1), pen, Transform.rotate(45))[2] == 2
+}
+
+test "a dash's square cap can stick out anywhere" {
+  dashed = Stroke { ..pen, cap: :square, dashes: [1, 3] }
+  expect edges(Shape.circle(0, 0, 4), dashed)[2] == 5.414
+  expect edges(Shape.polyline([(0, 0), (9, 0), (3, 0)]), dashed)[2] >= 10
+}
+
+// The points that SVG's specification says a stroke covers along a segment, found by sampling.
+fn samples(p: [Point; 4], radius: F64) -> List<Point> {
+  var points = List<Point>()
+  for step in 0..=40 {
+    t = F64(step) / 40
+    s = 1 - t
+    at = p[0] * (s * s * s) + p[1] * (3 * s * s * t) + p[2] * (3 * s * t * t) + p[3] * (t * t * t)
+    velocity = (p[1] - p[0]) * (s * s) + (p[2] - p[1]) * (2 * s * t) + (p[3] - p[2]) * (t * t)
+    heading = velocity.normalize() else continue
+    points.append([at + heading.perpendicular() * radius, at - heading.perpendicular() * radius])
+  }
+
+  points
+}
+
+test "a curve's stroke is inside its bounds, under any transform" (
+  numbers: [i8; 8],
+  matrix: [i8; 4],
+  width: u8,
+  cap_style: Cap,
+  join_style: Join,
+) {
+  n = numbers.map(number => F64(number))
+  p = [vec2(n[0], n[1]), vec2(n[2], n[3]), vec2(n[4], n[5]), vec2(n[6], n[7])]
+  curve = Outline.from(n[0], n[1]).curve_to(n[2], n[3], n[4], n[5], n[6], n[7])
+  m = matrix.map(number => F64(number))
+  stroke = Stroke { ..pen, width: F64(width), cap: cap_style, join: join_style }
+  bounds =
+    stroke_bounds(Shape.path([curve]), stroke, Transform { a: m[0], b: m[1], c: m[2], d: m[3] })
+  for point in samples(p, F64(width) / 2) {
+    expect bounds.left - 1e-6 <= m[0] * point.x + m[2] * point.y <= bounds.right + 1e-6
+    expect bounds.top - 1e-6 <= m[1] * point.x + m[3] * point.y <= bounds.bottom + 1e-6
+  }
+}
