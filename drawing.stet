@@ -9,13 +9,14 @@ import ./src/shape as shapes
 import ./src/transform as transforms
 import ./src/style as styles
 import ./src/measuring { measure }
-import ./src/steps { Mark, Step }
+import ./src/steps as recording { Mark, Step, check_group, hides_everything }
 import ./src/document
 
 pub type Bounds = bounds.Bounds
 pub type Cap = styles.Cap
 pub type FillRule = shapes.FillRule
 pub type Frame = bounds.Frame
+pub type Group = recording.Group
 pub type Join = styles.Join
 pub type Outline = outlines.Outline
 pub type Paint = styles.Paint
@@ -45,9 +46,32 @@ pub fn Drawing.add(edit self, take shape: Shape, take style: Style) fails Proble
   if mark.is_visible() { @steps.push(:mark(Frozen.of(mark))) }
 }
 
+// Paints another drawing over all that's there, as it is now. It can be placed any number of times.
+pub fn Drawing.place(edit self, other: Drawing, take group: Group = Group {}) fails Problem {
+  claim if succeeds and not (other.steps.is_empty() or hides_everything(old group)) {
+    identical(@steps, old @steps + [Step.open(Frozen.of(old group))] + other.steps + [Step.close])
+  } else {
+    identical(@steps, old @steps)
+  }
+
+  check_group(group)
+  if other.steps.is_empty() or hides_everything(group) { return }
+  @steps.push(:open(Frozen.of(group)))
+  @steps.extend(other.steps)
+  @steps.push(:close)
+}
+
+// Gives `draw` an empty drawing, and then places that. If `draw` fails, none of it is placed.
+pub fn Drawing.group<E>(edit self, take group: Group, draw: fn(edit Drawing) fails E)
+    fails Problem | E {
+  var inner = Drawing.new()
+  draw(edit inner)
+  @place(inner, group)
+}
+
 // Returns the box around all that can be seen, or none if nothing can. It's for laying drawings
 // out, so it isn't rounded.
-pub fn Drawing.bounds(self) -> Bounds? { measure(@steps) }
+pub fn Drawing.bounds(self) -> Bounds? fails Problem { measure(@steps) }
 
 // Returns the view box that `svg` writes: the bounds, with `margin` on each side, rounded outward.
 pub fn Drawing.frame(self, margin: F64 = 0) -> Frame fails Problem {

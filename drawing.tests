@@ -75,3 +75,70 @@ test "a bad stroke is refused" {
   expect stroked(Stroke { ..pen, miter_limit: 0.5 }) fails :bad_number("miter_limit")
   expect stroked(Stroke { ..pen, dashes: [1, -1] }) fails :bad_number("dashes")
 }
+
+fn placed(inner: Drawing, group: Group) -> Drawing {
+  var outer = Drawing.new()
+  outer.place(inner, group)
+  outer
+}
+
+test "nested transforms apply from the inside out, and end with their groups" {
+  var drawing = Drawing.new()
+  drawing.group(Group { transform: Transform.translate(100, 0), opacity: 0.5 }, (edit moved) => {
+    moved.place(of(Shape.rect(0, 0, 20, 10)), Group { transform: Transform.rotate(90) })
+    moved.add(Shape.circle(0, 0, 1), red)
+  })
+
+  drawing.add(Shape.circle(0, 0, 2), red)
+  expect drawing.bounds() == Bounds { left: -2, top: -2, right: 101, bottom: 20 }
+  expect drawing.svg().lines()[1..].map(line => line.cut_text(" fill").0) == [
+    `  <g transform="translate(100 0)" opacity="0.5">`,
+    `    <g transform="matrix(0 1 -1 0 0 0)">`,
+    `      <rect x="0" y="0" width="20" height="10"`,
+    `    </g>`,
+    `    <circle cx="0" cy="0" r="1"`,
+    `  </g>`,
+    `  <circle cx="0" cy="0" r="2"`,
+    `</svg>`,
+  ]
+}
+
+test "turning a drawing there and back doesn't widen its frame" {
+  turned = placed(of(Shape.rect(0, 0, 20, 10)), Group { transform: Transform.rotate(45) })
+  bounds = placed(turned, Group { transform: Transform.rotate(-45) }).bounds() else panic("empty")
+  expect bounds.right.is_near(20, 1e-12) and bounds.bottom.is_near(10, 1e-12)
+}
+
+test "a drawing is placed as it was at the time, even inside itself" {
+  var drawing = of(Shape.circle(0, 0, 1))
+  outer = placed(drawing, Group {})
+  drawing.place(drawing, Group { transform: Transform.translate(5, 0) })
+  expect drawing.svg().count("<circle") == 2
+  expect outer.svg() == of(Shape.circle(0, 0, 1)).svg()
+}
+
+test "a group that hides everything takes no room" {
+  group = each(Group { opacity: 0 }, Group { transform: Transform.scale(1, 0) })
+  expect placed(of(Shape.circle(9, 9, 9)), group).svg() == Drawing.new().svg()
+}
+
+test "a bad group is refused, and one that fails partway adds nothing" {
+  var drawing = Drawing.new()
+  dot = of(Shape.circle(0, 0, 1))
+  expect drawing.place(dot, Group { opacity: 2 }) fails :bad_number("opacity")
+  expect drawing.place(dot, Group { transform: Transform.skew(90) }) fails :bad_number("transform")
+  expect drawing.group(Group {}, (edit inner) => {
+    inner.place(dot)
+    inner.add(Shape.circle(0, 0, -1), red)
+  }) fails :bad_number("radius")
+
+  expect drawing.steps.is_empty()
+}
+
+test "transforms that add up to more than SVG can hold are refused" {
+  huge = Group { transform: Transform.scale(1e30) }
+  expect placed(of(Shape.circle(0, 0, 1e30)), huge).svg() fails :too_large
+  var drawing = of(Shape.circle(0, 0, 1))
+  for _ in 0..20 { drawing = placed(drawing, huge) }
+  expect drawing.bounds() fails :too_large
+}

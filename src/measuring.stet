@@ -1,12 +1,33 @@
 // Works out the box that holds all that a drawing paints.
 
 import ./bounds { Bounds, enclose }
+import ./numbers { Problem }
+import ./steps { Group, Step }
 import ./transform { Transform }
-import ./steps { Step }
+
+// What all the open groups do to a shape, in the coordinates of the whole drawing.
+data Scope { transform: Transform = Transform {} }
 
 // Returns none if nothing can be seen.
-pub fn measure(steps: [Step]) -> Bounds? {
-  enclose(steps.map(step => match step {
-    :mark(mark) => mark.bounds(Transform {})
-  }))
+pub fn measure(steps: [Step]) -> Bounds? fails Problem {
+  var boxes = List<Bounds>(), scope = Scope {}, outer = List<Scope>()
+  for step in steps {
+    match step {
+      :mark(mark) => boxes.push(mark.bounds(scope.transform))
+      :open(group) => {
+        outer.push(scope)
+        scope = scope.inside(group.value)
+      }
+      :close => scope = outer.pop() else panic("a group is opened before it's closed")
+    }
+  }
+
+  enclose(boxes)
+}
+
+fn Scope.inside(self, group: Group) -> Scope {
+  // With this in range too, nothing that's worked out from it can overflow.
+  transform = group.transform.then(@transform)
+  if not transform.is_writable() { fail Problem.too_large }
+  Scope { transform }
 }

@@ -1,18 +1,28 @@
 // The elements of a document, before they're written out.
 
 import ./shape { Ellipse, Rect, Shape }
-import ./steps { Step }
-import ./attributes { attribute, numbers, spaced }
+import ./steps { Group, Step }
+import ./attributes { attribute, numbers, spaced, transform_attribute }
 import ./outline { Outline }
-import ./look { Look, look_of }
+import ./look { Look, blank, look_of }
 
 // A shape's Text is its tag and its geometry, as in `circle cx="0" cy="0" r="5"`.
-pub type Node = shape(Text, Look)
+pub type Node = shape(Text, Look) | open(Wrapper, Look) | close
+
+// What a <g> has besides its Look.
+pub data Wrapper { attributes: Text = "" }
 
 pub fn node_of(step: Step) -> Node {
   match step {
     :mark(mark) => :shape(shape_markup(mark.shape), look_of(mark.style))
+    :open(group) => :open(wrapper_of(group.value), blank)
+    :close => :close
   }
+}
+
+fn wrapper_of(group: Group) -> Wrapper {
+  fade = if group.opacity < 1 { numbers([("opacity", group.opacity)]) } else { "" }
+  Wrapper { attributes: transform_attribute("transform", group.transform) + fade }
 }
 
 fn shape_markup(shape: Shape) -> Text {

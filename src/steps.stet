@@ -1,17 +1,31 @@
 // What a drawing records.
 
 import ./bounds { Bounds }
-import ./numbers { Problem }
+import ./numbers { Problem, check_between }
 import ./shape { Shape }
 import ./stroking { stroke_bounds }
 import ./style { Style }
 import ./transform { Transform }
 
-// Steps are Frozen so that copying a drawing doesn't copy its shapes.
-pub type Step = mark(Frozen<Mark>)
+// A group is the steps between an `open` and its `close`. A list needs no recursion however deep
+// the groups go, and its items are Frozen so that placing a drawing doesn't copy its shapes.
+pub type Step = mark(Frozen<Mark>) | open(Frozen<Group>) | close
 
 // A shape, and how it's painted.
 pub data Mark { shape: Shape, style: Style }
+
+// What's done to some shapes as a whole. The opacity, from 0 to 1, fades them after they've been
+// painted over each other.
+pub data Group { transform: Transform = Transform {}, opacity: F64 = 1 }
+
+pub fn check_group(group: Group) fails Problem {
+  if not group.transform.is_writable() { fail :bad_number("transform") }
+  check_between("opacity", group.opacity, 0, 1)
+}
+
+// Viewers disagree about a transform that flattens everything, and some ignore it. So such a group
+// mustn't be written.
+pub fn hides_everything(group: Group) -> Bool { group.opacity == 0 or group.transform.is_flat() }
 
 pub fn Mark.check(self) fails Problem { @style.check() }
 

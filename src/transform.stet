@@ -48,6 +48,9 @@ internal fn Transform.is_writable(self) -> Bool {
   [@a, @b, @c, @d, @e, @f].all(number => is_in_range(number))
 }
 
+// Whether it squashes the plane into a line or a point.
+internal fn Transform.is_flat(self) -> Bool { @a * @d == @b * @c }
+
 // Returns the point at this angle on a circle of radius 1. It's exact at quarter turns, where an
 // error of 1e-16 would show in the document and could widen the frame.
 pub fn direction(degrees: F64) -> Point {
