@@ -8,6 +8,7 @@ import ./src/outline as outlines
 import ./src/shape as shapes
 import ./src/transform as transforms
 import ./src/style as styles
+import ./src/gradient as gradients
 import ./src/measuring { measure }
 import ./src/steps as recording { Mark, Step, check_group, hides_everything }
 import ./src/document
@@ -16,6 +17,7 @@ pub type Bounds = bounds.Bounds
 pub type Cap = styles.Cap
 pub type FillRule = shapes.FillRule
 pub type Frame = bounds.Frame
+pub type Gradient = gradients.Gradient
 pub type Group = recording.Group
 pub type Join = styles.Join
 pub type Outline = outlines.Outline
@@ -23,9 +25,11 @@ pub type Paint = styles.Paint
 pub type Problem = numbers.Problem
 pub type Rgb = styles.Rgb
 pub type Shape = shapes.Shape
+pub type Stop = gradients.Stop
 pub type Stroke = styles.Stroke
 pub type Style = styles.Style
 pub type Transform = transforms.Transform
+pub type Units = gradients.Units
 
 pub type Drawing { steps: List<Step> }
 

@@ -142,3 +142,47 @@ test "transforms that add up to more than SVG can hold are refused" {
   for _ in 0..20 { drawing = placed(drawing, huge) }
   expect drawing.bounds() fails :too_large
 }
+
+fn shaded(colors: [Rgb]) -> Drawing {
+  of(Shape.circle(0, 0, 9), Style { fill: :gradient(Gradient.linear(Stop.evenly(colors))) })
+}
+
+// Returns what follows each `start` in the text, up to the next `end`.
+fn between(text: Str, start: Str, end: Str) -> List<Text> {
+  text.split_text(start).list()[1..].map(rest => copy rest.cut_text(end).0)
+}
+
+test "equal gradients from separate drawings are written once" {
+  var drawing = shaded([1, 2])
+  drawing.place(shaded([3, 4]))
+  drawing.place(shaded([1, 2]))
+  svg = drawing.svg()
+  [first, second] = between(svg, ` id="`, `"`) else panic("there should be two gradients")
+  expect between(svg, "url(#", ")") == [first, second, first]
+  expect svg.contains("""
+      <defs>
+        <linearGradient id="{first}" x1="0" y1="0" x2="1" y2="0">
+          <stop offset="0" stop-color="#000001"/>
+          <stop offset="1" stop-color="#000002"/>
+        </linearGradient>
+    """)
+}
+
+test "documents with different gradients can share an HTML page" {
+  expect between(shaded([1, 2]).svg(), ` id="`, `"`) != between(shaded([1, 3]).svg(), ` id="`, `"`)
+}
+
+test "a gradient on a level line is fitted to the stroke" {
+  stroke = Stroke { ..pen, paint: :gradient(Gradient.linear(Stop.evenly([1, 2]))) }
+  expect of(Shape.line(10, 5, 30, 5), Style { stroke })
+    .svg()
+    .contains(`gradientUnits="userSpaceOnUse" gradientTransform="matrix(20 0 0 2 10 4)"`)
+  expect of(Shape.line(10, 0, 30, 1e-15), Style { stroke }).svg().contains("gradientTransform")
+  expect not of(Shape.line(10, 5, 30, 6), Style { stroke }).svg().contains("gradientUnits")
+}
+
+test "a gradient that's clear all through takes no room" {
+  clear = Paint.gradient(Gradient.radial([Stop { offset: 0, color: 0, opacity: 0 }]))
+  style = Style { fill: clear, stroke: Stroke { paint: clear } }
+  expect of(Shape.circle(9, 9, 9), style).svg() == Drawing.new().svg()
+}

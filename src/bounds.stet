@@ -1,6 +1,6 @@
 // Upright boxes, and the frame that's fitted around one.
 
-import ./numbers { Problem, is_in_range, largest }
+import ./numbers { Problem, is_in_range, largest, viewer_precision }
 import ./transform { Point, Transform }
 
 pub data Bounds { left: F64, top: F64, right: F64, bottom: F64 }
@@ -43,6 +43,12 @@ pub fn enclose(boxes: [Bounds]) -> Bounds? {
   var all = try boxes.first()
   for box in boxes { all = all.union(box) }
   all
+}
+
+// Whether a viewer may find that it has no area.
+internal fn Bounds.is_flat(self) -> Bool {
+  blur = viewer_precision * max(max(@left.abs(), @right.abs()), max(@top.abs(), @bottom.abs()))
+  @right - @left <= blur or @bottom - @top <= blur
 }
 
 // Returns the box that an ellipse covers, once transformed, as its center sweeps over this one.

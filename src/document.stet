@@ -1,30 +1,89 @@
 // Writes the document.
 
+import ./attributes { attribute, number_attributes, spaced }
 import ./bounds { Frame }
-import ./steps { Step }
-import ./attributes { attribute, numbers, spaced }
+import ./definitions { Definition, Definitions }
 import ./look { Look, Property }
 import ./nodes { Node, node_of }
+import ./steps { Step }
 
 // Without this, a document's size would grow with the square of its depth.
 const deepest_indent = 12
 
 pub fn write(steps: [Step], frame: Frame) -> Text {
+  nodes = steps.map(step => node_of(step))
+  definitions = Definitions.new(referenced_by(nodes))
+
   var out = "<svg{attribute("xmlns", "http://www.w3.org/2000/svg")}"
-  out.add(numbers([("width", frame.width), ("height", frame.height)]))
+  out.add(number_attributes([("width", frame.width), ("height", frame.height)]))
   out.add("{attribute("viewBox", spaced([frame.x, frame.y, frame.width, frame.height]))}>\n")
-  write_nodes(edit out, steps.map(step => node_of(step)))
+  write_definitions(edit out, definitions)
+  write_nodes(edit out, nodes, definitions)
   out + "</svg>\n"
 }
 
-fn write_nodes(edit out: Text, nodes: [Node]) {
+spec fn has_links_of(all: Set<Definition>, look: Look) -> Bool {
+  every value in look {
+    if value is some(:link(definition)) { all.has(definition.value) }
+  }
+}
+
+spec fn has_references_of(all: Set<Definition>, node: Node) -> Bool {
+  match node {
+    :shape(_, look) | :open(_, look) => has_links_of(all, look)
+    :close => true
+  }
+}
+
+fn referenced_by(nodes: [Node]) -> Set<Definition> {
+  claim every node in nodes { has_references_of(result, node) }
+
+  var all = Set<Definition>()
+  for node in nodes {
+    match node {
+      :shape(_, look) | :open(_, look) => add_links(edit all, look)
+      :close => {}
+    }
+  }
+
+  all
+}
+
+fn add_links(edit all: Set<Definition>, look: Look) {
+  claim has_links_of(all, look) and every each in old all { all.has(each) }
+
+  for value in look {
+    if value is some(:link(definition)) { all.add(definition.value) }
+  }
+}
+
+fn write_definitions(edit out: Text, definitions: Definitions) {
+  if definitions.all.is_empty() { return }
+  write_line(edit out, 1, "<defs>")
+  for each in definitions.all {
+    write_line(
+      edit out,
+      2,
+      "<{each.tag}{attribute("id", definitions.id_of(each))}{each.attributes}>",
+    )
+    for child in each.children { write_line(edit out, 3, child) }
+    write_line(edit out, 2, "</{each.tag}>")
+  }
+
+  write_line(edit out, 1, "</defs>")
+}
+
+fn write_nodes(edit out: Text, nodes: [Node], definitions: Definitions) {
+  proved require every node in nodes { has_references_of(definitions.all, node) }
+
   // A group that has no attributes does nothing, so its tags are left out.
   var has_tags = List<Bool>(), depth = 1
   for node in nodes {
     match node {
-      :shape(markup, look) => write_line(edit out, depth, "<{markup}{look_attributes(look)}/>")
+      :shape(markup, look) =>
+        write_line(edit out, depth, "<{markup}{look_attributes(look, definitions)}/>")
       :open(wrapper, look) => {
-        attributes = wrapper.attributes + look_attributes(look)
+        attributes = wrapper.attributes + look_attributes(look, definitions)
         has_tags.push(not attributes.is_empty())
         if attributes.is_empty() { continue }
         write_line(edit out, depth, "<g{attributes}>")
@@ -42,14 +101,23 @@ fn write_line(edit out: Text, depth: Int, line: Str) {
   out.add("{"  ".repeat(min(depth, deepest_indent))}{line}\n")
 }
 
-fn look_attributes(look: Look) -> Text {
+fn look_attributes(look: Look, definitions: Definitions) -> Text {
+  proved require has_links_of(definitions.all, look)
+
   var out = ""
   for property in Property.all {
     value = look[Int(property)] else continue
     out.add(attribute(property.attribute, match value {
       :plain(text) => text
+      :link(definition) => url(definition.value, definitions)
     }))
   }
 
   out
+}
+
+fn url(definition: Definition, definitions: Definitions) -> Text {
+  proved require definitions.all.has(definition)
+
+  "url(#{definitions.id_of(definition)})"
 }

@@ -1,8 +1,10 @@
 // A style as SVG spells it.
 
-import ./attributes { spaced }
+import ./attributes { color, spaced }
+import ./definitions { Definition }
 import ./numbers { written }
-import ./style { Paint, Stroke, Style }
+import ./steps { Mark }
+import ./style { Paint, Stroke }
 
 // The attributes that a shape inherits from its groups, and their values where nothing sets them.
 pub table Property | attribute: Str      | initial: Str {
@@ -19,7 +21,7 @@ pub table Property | attribute: Str      | initial: Str {
 
 pub const property_count = Property.all.size
 
-pub type Value = plain(Text)
+pub type Value = plain(Text) | link(Frozen<Definition>)
 
 // A value for each Property, by its position. There's none for one that doesn't matter or isn't
 // set.
@@ -27,7 +29,8 @@ pub type Look = [Value?; property_count]
 
 pub const blank: Look = [none; property_count]
 
-pub fn look_of(style: Style) -> Look {
+pub fn look_of(mark: Mark) -> Look {
+  style = mark.style
   var look = blank
   set(edit look, :fill, :plain("none"))
   if style.visible_fill() is some(paint) {
@@ -36,12 +39,15 @@ pub fn look_of(style: Style) -> Look {
   }
 
   set(edit look, :stroke, :plain("none"))
-  if style.visible_stroke() is some(stroke) { set_stroke(edit look, stroke) }
+  if style.visible_stroke() is some(stroke) {
+    set(edit look, :stroke, paint_value(mark.stroke_paint(stroke)))
+    set_pen(edit look, stroke)
+  }
+
   look
 }
 
-fn set_stroke(edit look: Look, stroke: Stroke) {
-  set(edit look, :stroke, paint_value(stroke.paint))
+fn set_pen(edit look: Look, stroke: Stroke) {
   set(edit look, :stroke_opacity, :plain(written(stroke.opacity)))
   set(edit look, :width, :plain(written(stroke.width)))
   set(edit look, :cap, :plain(stroke.cap.name))
@@ -61,6 +67,7 @@ fn set(edit look: Look, property: Property, take value: Value) { look[Int(proper
 
 fn paint_value(paint: Paint) -> Value {
   match paint {
-    :color(rgb) => :plain("#{rgb.hex(6)}")
+    :color(rgb) => :plain(color(rgb))
+    :gradient(gradient) => :link(gradient.definition)
   }
 }

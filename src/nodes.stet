@@ -2,7 +2,7 @@
 
 import ./shape { Ellipse, Rect, Shape }
 import ./steps { Group, Step }
-import ./attributes { attribute, numbers, spaced, transform_attribute }
+import ./attributes { attribute, number_attributes, spaced, transform_attribute }
 import ./outline { Outline }
 import ./look { Look, blank, look_of }
 
@@ -14,27 +14,26 @@ pub data Wrapper { attributes: Text = "" }
 
 pub fn node_of(step: Step) -> Node {
   match step {
-    :mark(mark) => :shape(shape_markup(mark.shape), look_of(mark.style))
+    :mark(mark) => :shape(shape_markup(mark.shape), look_of(mark.value))
     :open(group) => :open(wrapper_of(group.value), blank)
     :close => :close
   }
 }
 
 fn wrapper_of(group: Group) -> Wrapper {
-  fade = if group.opacity < 1 { numbers([("opacity", group.opacity)]) } else { "" }
+  fade = if group.opacity < 1 { number_attributes([("opacity", group.opacity)]) } else { "" }
   Wrapper { attributes: transform_attribute("transform", group.transform) + fade }
 }
 
 fn shape_markup(shape: Shape) -> Text {
   match shape.form {
     :rect(Rect { x, y, width, height, radius }) => {
-      corners = if radius > 0 { numbers([("rx", radius)]) } else { "" }
-      "rect{numbers([("x", x), ("y", y), ("width", width), ("height", height)])}{corners}"
+      corners = if radius > 0 { number_attributes([("rx", radius)]) } else { "" }
+      "rect{number_attributes([("x", x), ("y", y), ("width", width), ("height", height)])}{corners}"
     }
     :ellipse(Ellipse { center, x_radius, y_radius }) if x_radius == y_radius =>
-      "circle{numbers([("cx", center.x), ("cy", center.y), ("r", x_radius)])}"
-    :ellipse(Ellipse { center, x_radius, y_radius }) =>
-      "ellipse{numbers([("cx", center.x), ("cy", center.y), ("rx", x_radius), ("ry", y_radius)])}"
+      "circle{number_attributes([("cx", center.x), ("cy", center.y), ("r", x_radius)])}"
+    :ellipse(Ellipse { center, x_radius, y_radius }) => "ellipse{number_attributes([("cx", center.x), ("cy", center.y), ("rx", x_radius), ("ry", y_radius)])}"
     :path(outlines, rule) => {
       holes = match rule {
         :nonzero => ""

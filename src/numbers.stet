@@ -3,13 +3,18 @@
 // SVG only asks its viewers for single precision, so a larger number may be read as infinity.
 pub const largest = 3.4e38
 
+// In single precision, two points can't be told apart if they're closer than this fraction of their
+// coordinates.
+pub const viewer_precision = 2.5e-7
+
 // The Text names the argument or the field that was refused.
-pub type Problem = bad_number(Text) | too_large
+pub type Problem = bad_number(Text) | no_stops | too_large
 
 Problem is Shown {
   fn text(self) -> Text {
     match self {
       :bad_number(name) => "{name} is out of range, or isn't a number"
+      :no_stops => "a gradient needs at least one stop"
       :too_large => "the drawing reaches beyond 3.4e38, which SVG can't hold"
     }
   }

@@ -4,7 +4,7 @@ import ./bounds { Bounds }
 import ./numbers { Problem, check_between }
 import ./shape { Shape }
 import ./stroking { stroke_bounds }
-import ./style { Style }
+import ./style { Paint, Stroke, Style }
 import ./transform { Transform }
 
 // A group is the steps between an `open` and its `close`. A list needs no recursion however deep
@@ -37,4 +37,12 @@ pub fn Mark.is_visible(self) -> Bool {
 pub fn Mark.bounds(self, transform: Transform) -> Bounds {
   stroke = @style.visible_stroke() else return @shape.bounds(transform)
   stroke_bounds(@shape, stroke, transform)
+}
+
+// SVG can't fit a gradient to a shape whose box has no area, such as a level line, and leaves its
+// stroke unpainted. There the gradient is fitted to the stroke instead.
+pub fn Mark.stroke_paint(self, stroke: Stroke) -> Paint {
+  :gradient(gradient) = stroke.paint else return stroke.paint
+  if not @shape.bounds(Transform {}).is_flat() { return stroke.paint }
+  :gradient(gradient.across(@bounds(Transform {})))
 }

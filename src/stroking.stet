@@ -3,6 +3,7 @@
 
 import vectors { vec2 }
 import ./bounds { Bounds }
+import ./numbers { viewer_precision }
 import ./outline { Outline, Segment }
 import ./shape { Shape }
 import ./style { Stroke }
@@ -10,10 +11,6 @@ import ./transform { Point, Transform }
 
 // The two ends of a segment, and the unit vectors that it's heading along at each.
 data Ends { from: Point, leaving: Point, to: Point, arriving: Point }
-
-// Viewers may read numbers in single precision, and then can't tell apart two points that are
-// closer than this fraction of their coordinates.
-const viewer_precision = 2.5e-7
 
 // A miter that's within this factor of its limit is counted, since a viewer may round either way.
 const miter_allowance = 1.001

@@ -1,11 +1,12 @@
 // How a shape is painted.
 
+import ./gradient { Gradient }
 import ./numbers { Problem, check_between, check_length, largest }
 
 // A color, written as 0xRRGGBB.
 pub type Rgb = Int where 0 <= it <= 0xffffff
 
-pub type Paint = color(Rgb)
+pub type Paint = color(Rgb) | gradient(Gradient)
 
 // What isn't given isn't painted. An opacity is from 0 to 1.
 pub data Style { fill: Paint? = none, fill_opacity: F64 = 1, stroke: Stroke? = none }
@@ -34,10 +35,18 @@ internal fn Style.check(self) fails Problem {
 }
 
 internal fn Style.visible_fill(self) -> read Paint? {
-  if @fill_opacity > 0 { try @fill } else { none }
+  paint = try @fill
+  if @fill_opacity > 0 and paint.is_visible() { paint } else { none }
 }
 
 internal fn Style.visible_stroke(self) -> read Stroke? {
   stroke = try @stroke
-  if stroke.width > 0 and stroke.opacity > 0 { stroke } else { none }
+  if stroke.width > 0 and stroke.opacity > 0 and stroke.paint.is_visible() { stroke } else { none }
+}
+
+fn Paint.is_visible(self) -> Bool {
+  match self {
+    :color(_) => true
+    :gradient(gradient) => gradient.is_visible
+  }
 }

@@ -1,0 +1,39 @@
+// The section of a document that holds what shapes refer to.
+//
+// Until the document is written, a reference holds the definition itself and not an id. So there's
+// nothing to renumber, or to clash, when drawings are combined.
+
+import xxh
+
+// An element without its id. Two are equal if they're spelled alike.
+pub data Definition { tag: Text, attributes: Text, children: List<Text> }
+
+pub type Definitions { pub readonly all: Set<Definition>, prefix: Text }
+
+// Ids begin with a hash of all the definitions. Documents that are pasted into one HTML page share
+// their ids, and would otherwise find each other's gradients.
+pub fn Definitions.new(take all: Set<Definition>) -> Definitions {
+  claim identical(result.all, old all)
+
+  var hash = xxh.Xxh32.new()
+  for each in all {
+    hash.add("<{each.tag}{each.attributes}>{each.children.join("")}")
+  }
+
+  Definitions { all, prefix: "d{hash.digest().hex(8)}-" }
+}
+
+pub fn Definitions.id_of(self, definition: Definition) -> Text {
+  proved require @all.has(definition)
+
+  "{@prefix}{@number_of(definition)}"
+}
+
+// No two definitions get the same number, since each number leads back to its own.
+fn Definitions.number_of(self, definition: Definition) -> Int {
+  proved require @all.has(definition)
+
+  claim 0 <= result < @all.size and @all.key_at(result) == definition
+
+  @all.position(definition) else panic("its callers prove that it's there")
+}

@@ -1,0 +1,97 @@
+// Linear and radial gradients.
+
+import ./attributes { attribute, color, number_attributes, transform_attribute }
+import ./bounds { Bounds }
+import ./definitions { Definition }
+import ./numbers { Problem, check_between, check_length, check_number }
+import ./style { Rgb }
+import ./transform { Transform }
+
+// It's spelled once, when it's made, and every shape that uses it shares that.
+pub type Gradient {
+  internal readonly definition: Frozen<Definition>,
+  internal readonly units: Units,
+  internal readonly is_visible: Bool,
+}
+
+// The offset and the opacity are from 0 to 1.
+pub data Stop { offset: F64, color: Rgb, opacity: F64 = 1 }
+
+// With `shape`, a gradient's coordinates run from 0 to 1 across the box of each shape that it
+// paints. With `drawing`, they're the same as the shape's own.
+pub type Units = shape | drawing
+
+// Returns opaque stops at equal distances from each other.
+pub fn Stop.evenly(colors: [Rgb]) -> List<Stop> {
+  gaps = F64(max(colors.size - 1, 1))
+  List.filled_by(colors.size, index => Stop { offset: F64(index) / gaps, color: colors[index] })
+}
+
+// By default it runs across each shape from left to right.
+pub fn Gradient.linear(
+  stops: [Stop],
+  from: (F64, F64) = (0, 0),
+  to: (F64, F64) = (1, 0),
+  units: Units = :shape,
+) -> Gradient fails Problem {
+  for number in [from.0, from.1] { check_number("from", number) }
+  for number in [to.0, to.1] { check_number("to", number) }
+  line = number_attributes([("x1", from.0), ("y1", from.1), ("x2", to.0), ("y2", to.1)])
+  Gradient.of("linearGradient", line, stops, units)
+}
+
+// By default it runs from the middle of each shape to the sides of its box.
+pub fn Gradient.radial(
+  stops: [Stop],
+  center: (F64, F64) = (0.5, 0.5),
+  radius: F64 = 0.5,
+  units: Units = :shape,
+) -> Gradient fails Problem {
+  for number in [center.0, center.1] { check_number("center", number) }
+  check_length("radius", radius)
+  circle = number_attributes([("cx", center.0), ("cy", center.1), ("r", radius)])
+  Gradient.of("radialGradient", circle, stops, units)
+}
+
+fn Gradient.of(tag: Str, geometry: Str, stops: [Stop], units: Units) -> Gradient {
+  if stops.is_empty() { fail Problem.no_stops }
+  for stop in stops {
+    check_between("offset", stop.offset, 0, 1)
+    check_between("opacity", stop.opacity, 0, 1)
+  }
+
+  // SVG would move a stop that's out of order. Stops that tie keep their order, and make an edge.
+  children = stops.sorted_by(stop => stop.offset + 0.0).map(stop => stop_markup(stop))
+  attributes = geometry + units_attribute(units)
+  Gradient {
+    definition: Frozen.of(Definition { tag, attributes, children }),
+    units,
+    is_visible: stops.any(stop => stop.opacity > 0),
+  }
+}
+
+// Returns a gradient whose coordinates run from 0 to 1 across this box, and not the shape's.
+internal fn Gradient.across(self, box: Bounds) -> Gradient {
+  fit = Transform { a: box.right - box.left, d: box.bottom - box.top, e: box.left, f: box.top }
+  if @units is :drawing or fit.is_flat() or not fit.is_writable() { return self }
+  attributes = @definition.attributes
+    + units_attribute(:drawing)
+    + transform_attribute("gradientTransform", fit)
+  Gradient {
+    ..self,
+    definition: Frozen.of(Definition { ..@definition.value, attributes }),
+    units: :drawing,
+  }
+}
+
+fn units_attribute(units: Units) -> Text {
+  match units {
+    :shape => ""
+    :drawing => attribute("gradientUnits", "userSpaceOnUse")
+  }
+}
+
+fn stop_markup(stop: Stop) -> Text {
+  fade = if stop.opacity < 1 { number_attributes([("stop-opacity", stop.opacity)]) } else { "" }
+  "<stop{number_attributes([("offset", stop.offset)])}{attribute("stop-color", color(stop.color))}{fade}/>"
+}
