@@ -79,6 +79,10 @@ pub fn Drawing.bounds(self) -> Bounds? fails Problem { measure(@steps) }
 
 // Returns the view box that `svg` writes: the bounds, with `margin` on each side, rounded outward.
 pub fn Drawing.frame(self, margin: F64 = 0) -> Frame fails Problem {
+  claim if succeeds {
+    if @bounds() returns some(visible) { result.holds(visible) }
+  }
+
   check_length("margin", margin)
   frame_around(@bounds() else Bounds { left: 0, top: 0, right: 0, bottom: 0 }, margin)
 }

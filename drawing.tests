@@ -186,3 +186,35 @@ test "a gradient that's clear all through takes no room" {
   style = Style { fill: clear, stroke: Stroke { paint: clear } }
   expect of(Shape.circle(9, 9, 9), style).svg() == Drawing.new().svg()
 }
+
+test "a clip moves with its group, and the frame holds only what shows" {
+  var inner = of(Shape.rect(5, 2, 100, 4))
+  inner.add(Shape.circle(-50, 0, 9), red)
+  inner.add(Shape.rect(-9, 0, 9, 10), red)
+  group = Group { transform: Transform.translate(100, 0), clip: Shape.rect(0, 0, 10, 10) }
+  var drawing = placed(inner, group)
+  expect drawing.bounds() == Bounds { left: 105, top: 2, right: 110, bottom: 6 }
+  drawing.add(Shape.circle(0, 0, 1), red)
+  expect drawing.bounds() == Bounds { left: -1, top: -1, right: 110, bottom: 6 }
+}
+
+test "nested clips all apply" {
+  clipped = placed(of(Shape.circle(0, 0, 99)), Group { clip: Shape.rect(0, 0, 10, 10) })
+  expect placed(clipped, Group { clip: Shape.rect(5, -5, 10, 10) }).bounds()
+    == Bounds { left: 5, top: 0, right: 10, bottom: 5 }
+  expect placed(clipped, Group { clip: Shape.rect(20, 0, 10, 10) }).bounds() is none
+  expect placed(clipped, Group { clip: Shape.polygon([]) }).svg() == Drawing.new().svg()
+}
+
+test "equal clips are written once, with their rule" {
+  var drawing = Drawing.new()
+  for x in [0.0, 50.0] {
+    clip = Shape.polygon([(0, 0), (9, 0), (0, 9)], :even_odd)
+    drawing.place(of(Shape.circle(0, 0, 9)), Group { transform: Transform.translate(x, 0), clip })
+  }
+
+  svg = drawing.svg()
+  [id] = between(svg, `<clipPath id="`, `"`) else panic("there should be one clip")
+  expect between(svg, `clip-path="url(#`, ")") == [id, id]
+  expect svg.contains(`<path d="M0 0L9 0L0 9Z" clip-rule="evenodd"/>`)
+}

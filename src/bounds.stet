@@ -13,6 +13,10 @@ pub spec fn Bounds.holds(self, inner: Bounds) -> Bool {
   @left <= inner.left and @top <= inner.top and inner.right <= @right and inner.bottom <= @bottom
 }
 
+pub spec fn Bounds.surrounds(self, x: F64, y: F64) -> Bool {
+  @left < x < @right and @top < y < @bottom
+}
+
 pub spec fn Frame.holds(self, inner: Bounds) -> Bool {
   @x <= inner.left
     and @y <= inner.top
@@ -43,6 +47,21 @@ pub fn enclose(boxes: [Bounds]) -> Bounds? {
   var all = try boxes.first()
   for box in boxes { all = all.union(box) }
   all
+}
+
+// Returns the box that's inside both, or none if they at most touch.
+internal fn Bounds.overlap(self, other: Bounds) -> Bounds? {
+  // Clipping never cuts a point that shows out of the frame.
+  claim every x: F64 {
+    every y: F64 {
+      (result is some(both) and both.surrounds(x, y))
+        == (@surrounds(x, y) and other.surrounds(x, y))
+    }
+  }
+
+  (left, right) = (max(@left, other.left), min(@right, other.right))
+  (top, bottom) = (max(@top, other.top), min(@bottom, other.bottom))
+  if left < right and top < bottom { Bounds { left, top, right, bottom } } else { none }
 }
 
 // Whether a viewer may find that it has no area.

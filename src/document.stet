@@ -30,7 +30,9 @@ spec fn has_links_of(all: Set<Definition>, look: Look) -> Bool {
 
 spec fn has_references_of(all: Set<Definition>, node: Node) -> Bool {
   match node {
-    :shape(_, look) | :open(_, look) => has_links_of(all, look)
+    :shape(_, look) => has_links_of(all, look)
+    :open(wrapper, look) => has_links_of(all, look)
+      and if wrapper.clip is some(clip) { all.has(clip.value) } else { true }
     :close => true
   }
 }
@@ -41,7 +43,11 @@ fn referenced_by(nodes: [Node]) -> Set<Definition> {
   var all = Set<Definition>()
   for node in nodes {
     match node {
-      :shape(_, look) | :open(_, look) => add_links(edit all, look)
+      :shape(_, look) => add_links(edit all, look)
+      :open(wrapper, look) => {
+        add_links(edit all, look)
+        if wrapper.clip is some(clip) { all.add(clip.value) }
+      }
       :close => {}
     }
   }
@@ -83,7 +89,12 @@ fn write_nodes(edit out: Text, nodes: [Node], definitions: Definitions) {
       :shape(markup, look) =>
         write_line(edit out, depth, "<{markup}{look_attributes(look, definitions)}/>")
       :open(wrapper, look) => {
-        attributes = wrapper.attributes + look_attributes(look, definitions)
+        clip = match wrapper.clip {
+          some(definition) => attribute("clip-path", url(definition.value, definitions))
+          none => ""
+        }
+
+        attributes = wrapper.attributes + clip + look_attributes(look, definitions)
         has_tags.push(not attributes.is_empty())
         if attributes.is_empty() { continue }
         write_line(edit out, depth, "<g{attributes}>")

@@ -4,17 +4,18 @@ import ./shape { Ellipse, Rect, Shape }
 import ./steps { Group, Step }
 import ./attributes { attribute, number_attributes, spaced, transform_attribute }
 import ./outline { Outline }
+import ./definitions { Definition }
 import ./look { Look, blank, look_of }
 
 // A shape's Text is its tag and its geometry, as in `circle cx="0" cy="0" r="5"`.
 pub type Node = shape(Text, Look) | open(Wrapper, Look) | close
 
 // What a <g> has besides its Look.
-pub data Wrapper { attributes: Text = "" }
+pub data Wrapper { attributes: Text = "", clip: Frozen<Definition>? = none }
 
 pub fn node_of(step: Step) -> Node {
   match step {
-    :mark(mark) => :shape(shape_markup(mark.shape), look_of(mark.value))
+    :mark(mark) => :shape(shape_markup(mark.shape, "fill-rule"), look_of(mark.value))
     :open(group) => :open(wrapper_of(group.value), blank)
     :close => :close
   }
@@ -22,10 +23,20 @@ pub fn node_of(step: Step) -> Node {
 
 fn wrapper_of(group: Group) -> Wrapper {
   fade = if group.opacity < 1 { number_attributes([("opacity", group.opacity)]) } else { "" }
-  Wrapper { attributes: transform_attribute("transform", group.transform) + fade }
+  clip = group.clip.map(shape => Frozen.of(clip_definition(shape)))
+  Wrapper { attributes: transform_attribute("transform", group.transform) + fade, clip }
 }
 
-fn shape_markup(shape: Shape) -> Text {
+fn clip_definition(shape: Shape) -> Definition {
+  Definition {
+    tag: "clipPath",
+    attributes: "",
+    children: ["<{shape_markup(shape, "clip-rule")}/>"],
+  }
+}
+
+// SVG has one attribute for a fill's rule, and another for a clip's.
+fn shape_markup(shape: Shape, rule_attribute: Str) -> Text {
   match shape.form {
     :rect(Rect { x, y, width, height, radius }) => {
       corners = if radius > 0 { number_attributes([("rx", radius)]) } else { "" }
@@ -37,7 +48,7 @@ fn shape_markup(shape: Shape) -> Text {
     :path(outlines, rule) => {
       holes = match rule {
         :nonzero => ""
-        :even_odd => attribute("fill-rule", "evenodd")
+        :even_odd => attribute(rule_attribute, "evenodd")
       }
 
       "path{attribute("d", outlines.map(outline => path_data(outline)).join(""))}{holes}"

@@ -14,9 +14,10 @@ pub type Step = mark(Frozen<Mark>) | open(Frozen<Group>) | close
 // A shape, and how it's painted.
 pub data Mark { shape: Shape, style: Style }
 
-// What's done to some shapes as a whole. The opacity, from 0 to 1, fades them after they've been
-// painted over each other.
-pub data Group { transform: Transform = Transform {}, opacity: F64 = 1 }
+// What's done to some shapes as a whole. Only what's inside `clip` shows. That's in the shapes' own
+// coordinates, so it's transformed with them. The opacity, from 0 to 1, fades them after they've
+// been painted over each other.
+pub data Group { transform: Transform = Transform {}, clip: Shape? = none, opacity: F64 = 1 }
 
 pub fn check_group(group: Group) fails Problem {
   if not group.transform.is_writable() { fail :bad_number("transform") }
@@ -25,7 +26,9 @@ pub fn check_group(group: Group) fails Problem {
 
 // Viewers disagree about a transform that flattens everything, and some ignore it. So such a group
 // mustn't be written.
-pub fn hides_everything(group: Group) -> Bool { group.opacity == 0 or group.transform.is_flat() }
+pub fn hides_everything(group: Group) -> Bool {
+  group.opacity == 0 or group.transform.is_flat() or (group.clip is some(clip) and clip.is_empty())
+}
 
 pub fn Mark.check(self) fails Problem { @style.check() }
 
