@@ -14,9 +14,9 @@ test "shapes are written in order, inside a fitted view box" {
   expect drawing.bounds() == Bounds { left: -5, top: -5, right: 110, bottom: 54 }
   expect drawing.svg(margin: 1) == """
     <svg xmlns="http://www.w3.org/2000/svg" width="117" height="61" viewBox="-6 -6 117 61">
-      <rect x="10" y="20" width="100" height="30" rx="15" fill="#ff0000" fill-opacity="1" stroke="none"/>
-      <circle cx="0" cy="0" r="5" fill="#0000ff" fill-opacity="0.5" stroke="none"/>
-      <ellipse cx="50" cy="50" rx="8" ry="4" fill="#000000" fill-opacity="1" stroke="none"/>
+      <rect x="10" y="20" width="100" height="30" rx="15" fill="#ff0000"/>
+      <circle cx="0" cy="0" r="5" fill="#0000ff" fill-opacity="0.5"/>
+      <ellipse cx="50" cy="50" rx="8" ry="4"/>
     </svg>
 
     """
@@ -76,6 +76,13 @@ test "a bad stroke is refused" {
   expect stroked(Stroke { ..pen, dashes: [1, -1] }) fails :bad_number("dashes")
 }
 
+// The document without its first and last lines.
+fn body(drawing: Drawing) -> Text {
+  svg = drawing.svg()
+  lines = svg.lines()
+  lines[1..lines.size - 1].map(line => line[2..]).join("\n")
+}
+
 fn placed(inner: Drawing, group: Group) -> Drawing {
   var outer = Drawing.new()
   outer.place(inner, group)
@@ -91,16 +98,17 @@ test "nested transforms apply from the inside out, and end with their groups" {
 
   drawing.add(Shape.circle(0, 0, 2), red)
   expect drawing.bounds() == Bounds { left: -2, top: -2, right: 101, bottom: 20 }
-  expect drawing.svg().lines()[1..].map(line => line.cut_text(" fill").0) == [
-    `  <g transform="translate(100 0)" opacity="0.5">`,
-    `    <g transform="matrix(0 1 -1 0 0 0)">`,
-    `      <rect x="0" y="0" width="20" height="10"`,
-    `    </g>`,
-    `    <circle cx="0" cy="0" r="1"`,
-    `  </g>`,
-    `  <circle cx="0" cy="0" r="2"`,
-    `</svg>`,
-  ]
+  expect body(drawing) == """
+    <g fill="#ff0000">
+      <g transform="translate(100 0)" opacity="0.5">
+        <g transform="matrix(0 1 -1 0 0 0)">
+          <rect x="0" y="0" width="20" height="10"/>
+        </g>
+        <circle cx="0" cy="0" r="1"/>
+      </g>
+      <circle cx="0" cy="0" r="2"/>
+    </g>
+    """
 }
 
 test "turning a drawing there and back doesn't widen its frame" {
@@ -217,4 +225,35 @@ test "equal clips are written once, with their rule" {
   [id] = between(svg, `<clipPath id="`, `"`) else panic("there should be one clip")
   expect between(svg, `clip-path="url(#`, ")") == [id, id]
   expect svg.contains(`<path d="M0 0L9 0L0 9Z" clip-rule="evenodd"/>`)
+}
+
+test "a run of shapes shares a group, but nothing is moved to join one" {
+  var drawing = Drawing.new()
+  for index, rgb in [1, 1, 2, 1] {
+    drawing.add(Shape.circle(0, 0, F64(index + 1)), Style { fill: :color(rgb), stroke: pen })
+  }
+
+  expect body(drawing) == """
+    <g stroke="#000000" stroke-width="2">
+      <g fill="#000001">
+        <circle cx="0" cy="0" r="1"/>
+        <circle cx="0" cy="0" r="2"/>
+      </g>
+      <circle cx="0" cy="0" r="3" fill="#000002"/>
+      <circle cx="0" cy="0" r="4" fill="#000001"/>
+    </g>
+    """
+}
+
+test "a shape with no stroke doesn't get one, or keep the others from sharing its width" {
+  var drawing = stroked(pen)
+  drawing.add(Shape.circle(0, 0, 2), red)
+  drawing.place(stroked(pen))
+  expect body(drawing) == """
+    <g stroke-width="2">
+      <circle cx="0" cy="0" r="1" fill="none" stroke="#000000"/>
+      <circle cx="0" cy="0" r="2" fill="#ff0000"/>
+      <circle cx="0" cy="0" r="1" fill="none" stroke="#000000"/>
+    </g>
+    """
 }

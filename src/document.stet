@@ -3,6 +3,7 @@
 import ./attributes { attribute, number_attributes, spaced }
 import ./bounds { Frame }
 import ./definitions { Definition, Definitions }
+import ./lifting { lift }
 import ./look { Look, Property }
 import ./nodes { Node, node_of }
 import ./steps { Step }
@@ -11,7 +12,7 @@ import ./steps { Step }
 const deepest_indent = 12
 
 pub fn write(steps: [Step], frame: Frame) -> Text {
-  nodes = steps.map(step => node_of(step))
+  nodes = lift(steps.map(step => node_of(step)))
   definitions = Definitions.new(referenced_by(nodes))
 
   var out = "<svg{attribute("xmlns", "http://www.w3.org/2000/svg")}"
