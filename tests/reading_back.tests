@@ -1,0 +1,209 @@
+// Builds generated drawings, reads each document as a viewer would, and compares what it paints
+// with a plain list of what was added. Neither the reader nor the list uses any of the package's
+// code.
+
+import drawing { Cap, Drawing, Gradient, Group, Join, Paint, Shape, Stop, Stroke, Style, Transform }
+import html
+
+// There are few choices, so that styles and definitions often repeat.
+type Ink = black | red | sunset | halo
+type Pen { ink: Ink, is_wide: Bool, is_faint: Bool, is_dashed: Bool, cap: Cap, join: Join }
+type Brush { fill: Ink?, is_faint: Bool, pen: Pen? }
+type Effect = plain | moved | faded | round_clip | square_clip
+type Action = add(Brush) | add_again | begin | end(Effect) | end_twice(Effect, Effect)
+
+// A shape is known by its radius. `effects` are those of its groups, outermost first.
+data Painted { radius: Text, effects: List<Text> = [], style: Map<Text, Text> }
+data Layer { drawing: Drawing = Drawing.new(), painted: List<Painted> = [] }
+
+fn paint_of(ink: Ink) -> Paint {
+  match ink {
+    :black => :color(0)
+    :red => :color(0xff0000)
+    :sunset => :gradient(Gradient.linear(Stop.evenly([0xff8800, 0x000088])))
+    :halo => :gradient(Gradient.radial(Stop.evenly([0xff8800, 0x000088])))
+  }
+}
+
+fn style_of(brush: Brush) -> Style {
+  var style = Style { fill_opacity: if brush.is_faint { 0.5 } else { 1 } }
+  if brush.fill is some(ink) { style.fill = paint_of(ink) }
+  pen = brush.pen else return style
+  style.stroke = Stroke {
+    paint: paint_of(pen.ink),
+    width: if pen.is_wide { 3 } else { 1 },
+    miter_limit: if pen.is_wide { 9 } else { 4 },
+    opacity: if pen.is_faint { 0.25 } else { 1 },
+    dashes: if pen.is_dashed { [2, 1] } else { [] },
+    cap: pen.cap,
+    join: pen.join,
+  }
+
+  style
+}
+
+fn group_of(effect: Effect) -> Group {
+  match effect {
+    :plain => Group {}
+    :moved => Group { transform: Transform.translate(7, 0) }
+    :faded => Group { opacity: 0.5 }
+    :round_clip => Group { clip: Shape.circle(0, 0, 4) }
+    :square_clip => Group { clip: Shape.rect(0, 0, 4, 4) }
+  }
+}
+
+// A reference stands for the tags of its definition.
+table spelled_ink(ink: Ink?) -> Str {
+  none          => "none"
+  some(:black)  => "#000000"
+  some(:red)    => "#ff0000"
+  some(:sunset) => "lineargradient 0 0 1 0 stop 0 #ff8800 stop 1 #000088"
+  some(:halo)   => "radialgradient 0.5 0.5 0.5 stop 0 #ff8800 stop 1 #000088"
+}
+
+table spelled_effect(effect: Effect) -> Str? {
+  :plain       => none
+  :moved       => "transform=translate(7 0)"
+  :faded       => "opacity=0.5"
+  :round_clip  => "clip-path=clippath circle 0 0 4"
+  :square_clip => "clip-path=clippath rect 0 0 4 4"
+}
+
+// Has only the properties that affect how the shape looks.
+fn spelled_brush(brush: Brush) -> Map<Text, Text> {
+  var style = Map<Text, Text>()
+  style["fill"] = spelled_ink(brush.fill)
+  style["stroke"] = spelled_ink(brush.pen?.ink)
+  if brush.fill is not none {
+    style["fill-opacity"] = if brush.is_faint { "0.5" } else { "1" }
+  }
+
+  pen = brush.pen else return style
+  style["stroke-opacity"] = if pen.is_faint { "0.25" } else { "1" }
+  style["stroke-width"] = if pen.is_wide { "3" } else { "1" }
+  style["stroke-dasharray"] = if pen.is_dashed { "2 1" } else { "none" }
+  style["stroke-linecap"] = pen.cap.name
+  style["stroke-linejoin"] = pen.join.name
+  if pen.join is :miter {
+    style["stroke-miterlimit"] = if pen.is_wide { "9" } else { "4" }
+  }
+
+  style
+}
+
+fn Layer.place(edit self, inner: Layer, effect: Effect) {
+  @drawing.place(inner.drawing, group_of(effect))
+  for shape in inner.painted {
+    var placed = shape
+    if spelled_effect(effect) is some(text) { placed.effects.insert(0, text) }
+    @painted.push(placed)
+  }
+}
+
+fn build(actions: [Action]) -> Layer {
+  var layer = Layer {}
+  var outer = List<Layer>()
+  var brush = Brush { fill: :red, is_faint: false, pen: none }
+  for index, action in actions {
+    if action is :add(chosen) { brush = chosen }
+    match action {
+      :add(_) | :add_again => {
+        layer.drawing.add(Shape.circle(0, 0, F64(index + 1)), style_of(brush))
+        if brush.fill is none and brush.pen is none { continue }
+        layer.painted.push(Painted { radius: "{index + 1}", style: spelled_brush(brush) })
+      }
+      :begin => outer.push(replace(edit layer, Layer {}))
+      :end(effect) => {
+        inner = replace(edit layer, outer.pop() else Layer {})
+        layer.place(inner, effect)
+      }
+      :end_twice(first, second) => {
+        inner = replace(edit layer, outer.pop() else Layer {})
+        layer.place(inner, first)
+
+        // Doubling without end would only make the test slow.
+        if inner.painted.size < 20 { layer.place(inner, second) }
+      }
+    }
+  }
+
+  for parent in outer.reversed() { layer.place(parent, :plain) }
+  layer
+}
+
+// Returns what each id stands for.
+fn read_definitions(defs: Str) -> Map<Text, Text> {
+  var found = Map<Text, Text>(), id = ""
+  for token in html.tokens("<svg>{defs}") {
+    :start(tag) = token else continue
+    if tag.name is "svg" | "defs" { continue }
+    values = tag.attributes.filter(((name, _)) => name != "id").map(((_, value)) => " {value}")
+    if tag.get("id") is some(new_id) {
+      expect not found.has(new_id)
+      id = new_id
+      found[id] = tag.name + values.join("")
+    } else {
+      found[id].add(" {tag.name}{values.join("")}")
+    }
+  }
+
+  found
+}
+
+const initial_style: Map<Text, Text> = Map.of_pairs([
+  ("fill", "#000000"),
+  ("fill-opacity", "1"),
+  ("stroke", "none"),
+  ("stroke-opacity", "1"),
+  ("stroke-width", "1"),
+  ("stroke-linecap", "butt"),
+  ("stroke-linejoin", "miter"),
+  ("stroke-miterlimit", "4"),
+  ("stroke-dasharray", "none"),
+])
+
+fn read_shapes(body: Str, definitions: Map<Text, Text>) -> List<Painted> {
+  var shapes = List<Painted>(), open: List<Painted> = [Painted { radius: "", style: initial_style }]
+  for token in html.tokens("<svg>{body}") {
+    if token is :end(name) and name == "g" { _ = open.pop() }
+    :start(tag) = token else continue
+    if tag.name == "svg" { continue }
+    var element = open[open.size - 1]
+    for (name, written) in tag.attributes {
+      value = if written.strip_prefix("url(#") is some(id) {
+        definitions[id.trim_suffix(")")]
+      } else {
+        written
+      }
+
+      if initial_style.has(name) { element.style[name] = value }
+      if name is "transform" | "opacity" | "clip-path" { element.effects.push("{name}={value}") }
+      if name == "r" { element.radius = value }
+    }
+
+    if tag.name == "g" { open.push(element) } else { shapes.push(element) }
+  }
+
+  expect open.size == 1
+  shapes
+}
+
+test "a document paints what was added, in order and in its own style" (actions: List<Action>) {
+  model = build(actions)
+  svg = model.drawing.svg()
+  (defs, body) = match svg.cut_text("</defs>") {
+    (before, some(after)) => (before, after)
+    (all, none) => ("", all)
+  }
+
+  definitions = read_definitions(defs)
+  expect Set.of(definitions.values()).size == definitions.size
+  expect definitions.all((id, _) => body.contains("url(#{id})"))
+
+  shapes = read_shapes(body, definitions)
+  expect shapes.map(shape => shape.radius) == model.painted.map(shape => shape.radius)
+  for index, expected in model.painted {
+    expect shapes[index].effects == expected.effects
+    for name, value in expected.style { expect shapes[index].style[name] == value }
+  }
+}
