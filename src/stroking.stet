@@ -3,7 +3,7 @@
 
 import vectors { vec2 }
 import ./bounds { Bounds }
-import ./numbers { viewer_precision }
+import ./numbers { largest, viewer_precision }
 import ./outline { Outline, Segment }
 import ./shape { Shape }
 import ./style { Stroke }
@@ -56,7 +56,7 @@ fn outline_bounds(outline: Outline, stroke: Stroke, transform: Transform) -> Bou
   // there's room for both.
   for precision in [0, viewer_precision] {
     ends = pieces.filter_map(((from, segment)) => ends_of(from, segment, precision))
-    for (center, reach) in extremes(outline, ends, stroke) {
+    for (center, reach) in extremes(outline, ends, stroke, transform) {
       bounds = bounds.union(Bounds.at(transform.apply(center)).swept(reach, reach, transform))
     }
   }
@@ -81,7 +81,12 @@ fn ends_of(from: Point, segment: Segment, precision: F64) -> Ends? {
 
 // Returns discs, as a center and a radius, whose box is that of the stroke's straight parts, joins
 // and caps. A sharp corner is a disc of radius 0.
-fn extremes(outline: Outline, ends: [Ends], stroke: Stroke) -> List<(Point, F64)> {
+fn extremes(
+  outline: Outline,
+  ends: [Ends],
+  stroke: Stroke,
+  transform: Transform,
+) -> List<(Point, F64)> {
   first = ends.first() else {
     // SVG draws an outline of no length as its two caps, pointing along the x axis.
     return cap(outline.start, vec2(1, 0), stroke) + cap(outline.start, vec2(-1, 0), stroke)
@@ -91,13 +96,13 @@ fn extremes(outline: Outline, ends: [Ends], stroke: Stroke) -> List<(Point, F64)
   for index, each in ends {
     discs.append(across(each.from, each.leaving, stroke) + across(each.to, each.arriving, stroke))
     if index > 0 {
-      discs.append(join(each.from, ends[index - 1].arriving, each.leaving, stroke))
+      discs.append(join(each.from, ends[index - 1].arriving, each.leaving, stroke, transform))
     }
   }
 
   last = ends[ends.size - 1]
   if outline.is_closed {
-    return discs + join(first.from, last.arriving, first.leaving, stroke)
+    return discs + join(first.from, last.arriving, first.leaving, stroke, transform)
   }
 
   discs + cap(first.from, -first.leaving, stroke) + cap(last.to, last.arriving, stroke)
@@ -117,16 +122,39 @@ fn cap(at: Point, outward: Point, stroke: Stroke) -> List<(Point, F64)> {
   }
 }
 
-fn join(at: Point, arriving: Point, leaving: Point, stroke: Stroke) -> List<(Point, F64)> {
+fn join(
+  at: Point,
+  arriving: Point,
+  leaving: Point,
+  stroke: Stroke,
+  transform: Transform,
+) -> List<(Point, F64)> {
   match stroke.join {
     :bevel => []
     :round => [(at, stroke.width / 2)]
     :miter => {
-      // The miter is 2 / |sum| stroke widths long. Past its limit, SVG draws a bevel.
+      if not may_be_mitered(arriving, leaving, stroke.miter_limit, transform) { return [] }
       sum = arriving + leaving
-      if sum.length() * stroke.miter_limit * miter_allowance < 2 { return [] }
       tip = sum.perpendicular() * (stroke.width / sum.length_squared())
       [(if arriving.cross(leaving) > 0 { at - tip } else { at + tip }, 0)]
     }
   }
+}
+
+// Past its limit, a miter is drawn as a bevel. SVG says to judge that before the transform, but
+// viewers that use Cairo judge it after, so under a stretch there has to be room for either.
+fn may_be_mitered(arriving: Point, leaving: Point, limit: F64, transform: Transform) -> Bool {
+  if miter_fits(arriving, leaving, limit) { return true }
+
+  // A line that doubles back has no tip, however it's stretched.
+  if not miter_fits(arriving, leaving, largest) { return false }
+  stretch = Transform { ..transform, e: 0, f: 0 }
+  stretch.apply(arriving).normalize() is some(seen_arriving)
+    and stretch.apply(leaving).normalize() is some(seen_leaving)
+    and miter_fits(seen_arriving, seen_leaving, limit)
+}
+
+// A miter is 2 / |arriving + leaving| stroke widths long.
+fn miter_fits(arriving: Point, leaving: Point, limit: F64) -> Bool {
+  (arriving + leaving).length() * limit * miter_allowance >= 2
 }

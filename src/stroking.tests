@@ -31,6 +31,12 @@ test "a miter counts up to its limit, whichever way the corner turns" {
   expect edges(corner, Stroke { ..pen, join: :round })[2] == 13
 }
 
+test "a miter counts if it's within its limit either before or after a stretch" {
+  corner = Shape.polyline([(0, 5), (12, 0), (0, -5)])
+  expect edges(corner, Stroke { ..pen, miter_limit: 2 }, Transform.scale(1, 2))[2] == 14.6
+  expect edges(corner, Stroke { ..pen, miter_limit: 3 }, Transform.scale(1, 0.5))[2] == 14.6
+}
+
 test "a line that doubles back has no miter" {
   expect edges(Shape.polyline([(0, 0), (9, 0), (3, 0)]), Stroke { ..pen, miter_limit: 3e38 })
     == [0, -1, 9, 1]

@@ -1,0 +1,123 @@
+// Has librsvg draw random drawings, to check their frames against a real viewer's ink.
+
+import drawing {
+  Cap, Drawing, Gradient, Group, Join, Outline, Paint, Shape, Stop, Stroke, Style, Transform,
+}
+import exec
+import random { Rng }
+
+fn number(edit rng: Rng, low: Int, high: Int) -> F64 { F64(rng.between(low, high)) }
+fn coordinate(edit rng: Rng) -> F64 { number(edit rng, -40, 40) }
+
+fn points(edit rng: Rng, count: Size) -> List<(F64, F64)> {
+  List.filled_by(count, _ => (coordinate(edit rng), coordinate(edit rng)))
+}
+
+// The frame should touch these on all four sides, under any solid stroke.
+fn simple_shape(edit rng: Rng) -> Shape {
+  (x, y) = (coordinate(edit rng), coordinate(edit rng))
+  (width, height) = (number(edit rng, 15, 60), number(edit rng, 15, 60))
+  match rng.below(5) {
+    0 => Shape.rect(x, y, width, height)
+    1 => Shape.rect(x, y, width, height, number(edit rng, 1, 40))
+    2 => Shape.ellipse(x, y, width, height)
+    3 => Shape.polygon(points(edit rng, rng.between(3, 5)))
+    else => Shape.polyline(points(edit rng, rng.between(2, 5)))
+  }
+}
+
+fn curved_shape(edit rng: Rng) -> Shape {
+  var outline = Outline.from(coordinate(edit rng), coordinate(edit rng))
+  for _ in 0..rng.between(1, 3) {
+    n = List.filled_by(6, _ => coordinate(edit rng))
+    outline = match rng.below(4) {
+      0 => outline.line_to(n[0], n[1])
+      1 => outline.quad_to(n[0], n[1], n[2], n[3])
+      2 => outline.curve_to(n[0], n[1], n[2], n[3], n[4], n[5])
+      else => outline.arc(n[0], n[1], n[2].abs(), n[3] * 9, n[4] * 9)
+    }
+  }
+
+  Shape.path([if rng.chance(0.5) { outline.close() } else { outline }])
+}
+
+fn any_shape(edit rng: Rng) -> Shape {
+  if rng.chance(0.5) { simple_shape(edit rng) } else { curved_shape(edit rng) }
+}
+
+fn any_transform(edit rng: Rng, stretches: Bool = true) -> Transform {
+  (mirror, size) = (if rng.chance(0.2) { -1.0 } else { 1.0 }, 0.6 + rng.float())
+  stretch = Transform.scale(1, 0.6 + rng.float()).then(Transform.skew(number(edit rng, -20, 20)))
+  Transform.scale(mirror * size, size)
+    .then(if stretches { stretch } else { Transform {} })
+    .then(Transform.rotate(number(edit rng, 0, 359)))
+    .then(Transform.translate(coordinate(edit rng), coordinate(edit rng)))
+}
+
+fn any_stroke(edit rng: Rng, paint: Paint) -> Stroke {
+  Stroke {
+    paint,
+    width: number(edit rng, 4, 14),
+    cap: Cap.all[rng.below(3)],
+    join: Join.all[rng.below(3)],
+    miter_limit: number(edit rng, 1, 5),
+  }
+}
+
+fn nested(edit rng: Rng, shape: Shape, style: Style, stretches: Bool = true) -> Drawing {
+  var picture = Drawing.new()
+  picture.add(shape, style)
+  for _ in 0..rng.below(3) {
+    inner = replace(edit picture, Drawing.new())
+    picture.place(inner, Group { transform: any_transform(edit rng, stretches) })
+  }
+
+  picture
+}
+
+fn snug_drawing(edit rng: Rng) -> Drawing {
+  paint = Paint.gradient(Gradient.linear(Stop.evenly([0xff0000, 0x0000ff])))
+  stroke = any_stroke(edit rng, if rng.chance(0.5) { paint } else { :color(0) })
+  match rng.below(8) {
+    0 => nested(edit rng, Shape.line(0, 5, number(edit rng, 20, 60), 5), Style { stroke })
+    1 | 2 | 3 => {
+      round = Stroke { ..stroke, cap: :round, join: :round }
+      nested(edit rng, curved_shape(edit rng), Style { stroke: round })
+    }
+    // Under a stretch, librsvg bevels some corners that SVG says to miter, and the frame has to
+    // hold those miters for other viewers. So they're among the roomy drawings.
+    else => nested(edit rng, simple_shape(edit rng), Style { stroke }, stroke.join != :miter)
+  }
+}
+
+// These have dashes, clips, stretched miters and curves with sharp ends, where the frame may have
+// room to spare.
+fn roomy_drawing(edit rng: Rng) -> Drawing {
+  var picture = Drawing.new()
+  for _ in 0..rng.between(1, 2) {
+    var stroke = any_stroke(edit rng, :color(0))
+    if rng.chance(0.5) {
+      stroke.dashes = [number(edit rng, 0, 9), number(edit rng, 1, 20)]
+    }
+
+    fill = Paint.gradient(Gradient.radial(Stop.evenly([0xffff00, rng.below(2)])))
+    var group = Group { transform: any_transform(edit rng) }
+    if rng.chance(0.4) { group.clip = any_shape(edit rng) }
+    picture.place(nested(edit rng, any_shape(edit rng), Style { fill, stroke }), group)
+  }
+
+  picture
+}
+
+fn main() -> u8 {
+  var rng = random.new(1), cases = ""
+  for _ in 0..400 {
+    cases.add("snug {snug_drawing(edit rng).svg().replace("\n", "")}\n")
+    cases.add("roomy {roomy_drawing(edit rng).svg().replace("\n", "")}\n")
+  }
+
+  start = exec.Start { input_permit: exec.any_input() }
+  result = exec.run("python3 test/viewer/check_ink.py", start, input: cases.bytes)
+  Console.print(result.unchecked_output.utf8_lossy() + result.error.utf8_lossy())
+  if result.code() == 0 { 0 } else { 1 }
+}
