@@ -1,0 +1,58 @@
+// Builds drawings that are far larger than a viewer would like, in each way that one can grow.
+
+import drawing { Drawing, Gradient, Group, Shape, Stop, Stroke, Style, Transform }
+
+const pen = Style { stroke: Stroke { paint: :color(0x336699), width: 2, join: :round } }
+
+fn timed(name: Str, is_right: fn() -> Bool fails drawing.Problem) {
+  start = Clock.monotonic()
+  if not is_right() { panic("a large drawing came out wrong") }
+  Console.print("{name}: {(Clock.monotonic() - start).ms()} ms")
+}
+
+fn many_shapes() -> Bool {
+  var row = Drawing.new(), grid = Drawing.new()
+  for x in 0..1000 { row.add(Shape.rect(F64(x), 0, 1, 1), pen) }
+  for y in 0..500 {
+    grid.place(row, Group { transform: Transform.translate(0, F64(y)) })
+  }
+
+  svg = grid.svg()
+  svg.contains(`viewBox="-1 -1 1002 502"`)
+    and svg.count("<rect") == 500_000
+    and svg.count("stroke=") == 1
+}
+
+fn many_gradients() -> Bool {
+  var picture = Drawing.new()
+  for index in 0..200_000 {
+    gradient = Gradient.linear(Stop.evenly([0, index % 100_000]))
+    picture.add(Shape.circle(0, 0, 1), Style { fill: :gradient(gradient) })
+  }
+
+  picture.svg().count("<linearGradient") == 100_000
+}
+
+fn long_path() -> Bool {
+  var picture = Drawing.new()
+  picture.add(Shape.polyline(List.filled_by(1_000_000, x => (F64(x), F64(x % 7)))), pen)
+  picture.svg().count("L") == 999_999
+}
+
+fn deep_groups() -> Bool {
+  var picture = Drawing.new()
+  for _ in 0..5000 {
+    inner = replace(edit picture, Drawing.new())
+    picture.add(Shape.circle(0, 0, 1), pen)
+    picture.place(inner, Group { transform: Transform.translate(1, 0) })
+  }
+
+  picture.svg().contains(`viewBox="-2 -2 5003 4"`)
+}
+
+fn main() {
+  timed("500,000 shapes", () => many_shapes())
+  timed("100,000 gradients", () => many_gradients())
+  timed("1,000,000 points", () => long_path())
+  timed("5,000 levels", () => deep_groups())
+}
