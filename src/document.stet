@@ -3,6 +3,7 @@
 import ./attributes { attribute, number_attributes, spaced }
 import ./bounds { Frame }
 import ./definitions { Definition, Definitions }
+import ./folding { fold_deep_groups }
 import ./lifting { lift }
 import ./look { Look, Property }
 import ./nodes { Node, node_of }
@@ -12,7 +13,7 @@ import ./steps { Step }
 const deepest_indent = 12
 
 pub fn write(steps: [Step], frame: Frame) -> Text {
-  nodes = lift(steps.map(step => node_of(step)))
+  nodes = lift(fold_deep_groups(steps).map(step => node_of(step)))
   definitions = Definitions.new(referenced_by(nodes))
 
   var out = "<svg{attribute("xmlns", "http://www.w3.org/2000/svg")}"

@@ -109,8 +109,21 @@ fn roomy_drawing(edit rng: Rng) -> Drawing {
   picture
 }
 
+// Each level is placed inside the next, far deeper than librsvg would read.
+fn spiral() -> Drawing {
+  var picture = Drawing.new()
+  transform = Transform.rotate(7).then(Transform.scale(0.99)).then(Transform.translate(9, 0))
+  for _ in 0..1000 {
+    inner = replace(edit picture, Drawing.new())
+    picture.add(Shape.circle(0, 0, 4), Style { fill: :color(0) })
+    picture.place(inner, Group { transform })
+  }
+
+  picture
+}
+
 fn main() -> u8 {
-  var rng = random.new(1), cases = ""
+  var rng = random.new(1), cases = "snug {spiral().svg().replace("\n", "")}\n"
   for _ in 0..400 {
     cases.add("snug {snug_drawing(edit rng).svg().replace("\n", "")}\n")
     cases.add("roomy {roomy_drawing(edit rng).svg().replace("\n", "")}\n")

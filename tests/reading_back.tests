@@ -188,6 +188,25 @@ fn read_shapes(body: Str, definitions: Map<Text, Text>) -> List<Painted> {
   shapes
 }
 
+fn shift_in(effect: Str) -> Int? {
+  (try (try effect.strip_prefix("transform=translate(")).strip_suffix(" 0)")).to_int()
+}
+
+// Shifts with no clip or fade between them may be written as one.
+fn with_shifts_summed(effects: [Text]) -> List<Text> {
+  var out = List<Text>(), total = 0
+  for effect in effects {
+    if shift_in(effect) is some(shift) {
+      total += shift
+    } else {
+      out.push("{total} then {effect}")
+      total = 0
+    }
+  }
+
+  out + ["{total}"]
+}
+
 test "a document paints what was added, in order and in its own style" (actions: List<Action>) {
   model = build(actions)
   svg = model.drawing.svg()
@@ -203,7 +222,7 @@ test "a document paints what was added, in order and in its own style" (actions:
   shapes = read_shapes(body, definitions)
   expect shapes.map(shape => shape.radius) == model.painted.map(shape => shape.radius)
   for index, expected in model.painted {
-    expect shapes[index].effects == expected.effects
+    expect with_shifts_summed(shapes[index].effects) == with_shifts_summed(expected.effects)
     for name, value in expected.style { expect shapes[index].style[name] == value }
   }
 }
