@@ -14,6 +14,9 @@ type Need = nothing | once(Value) | shared(Value) | mixed
 data Tally { at: Size, needs: [Need; property_count] = [Need.nothing; property_count] }
 
 pub fn lift(take nodes: List<Node>) -> List<Node> {
+  // A viewer meets the same shapes in the same order, and each gets every value that it needs.
+  claim all_show(seen(result), shapes(old nodes))
+
   var grouped = group_runs(nodes)
   propose(edit grouped)
   drop_inherited(grouped)
@@ -22,8 +25,12 @@ pub fn lift(take nodes: List<Node>) -> List<Node> {
 // Puts a group around everything, and one around each run of neighbors that look the same. Shapes
 // that aren't neighbors are never brought together, since that would change what covers what.
 fn group_runs(take nodes: List<Node>) -> List<Node> {
+  claim shapes(result) == shapes(old nodes)
+
   var out: List<Node> = [:open(Wrapper {}, blank)], is_in_run = false
   for index, node in nodes {
+    invariant shapes(out) == shapes(nodes[..index])
+
     goes_on = index + 1 < nodes.size and look_alike(node, nodes[index + 1])
     if goes_on and not is_in_run { out.push(:open(Wrapper {}, blank)) }
     out.push(node)
@@ -42,8 +49,12 @@ fn look_alike(first: Node, second: Node) -> Bool {
 // Gives each group the values that several of its shapes need, and that none of the others object
 // to.
 fn propose(edit nodes: List<Node>) {
+  claim shapes(nodes) == shapes(old nodes)
+
   var tallies = List<Tally>()
   for index in 0..nodes.size {
+    invariant shapes(nodes) == shapes(old nodes)
+
     match nodes[index] {
       :shape(_, look) => {
         edit tally = tallies.last() else panic("there's a group around everything")
@@ -85,8 +96,15 @@ fn shared_look(tally: Tally) -> Look {
 
 // Leaves each element only the values that it wouldn't inherit anyway.
 fn drop_inherited(take nodes: List<Node>) -> List<Node> {
+  claim all_show(seen(result), shapes(old nodes))
+
   var out = List<Node>(), inherited = initial_look(), outer = List<Look>()
-  for node in take nodes {
+  for index, node in take nodes {
+    invariant outer.size == open_looks(out).size
+    invariant is_cascade(inherited, open_looks(out))
+    invariant every depth, look in outer { is_cascade(look, open_looks(out)[..depth]) }
+    invariant all_show(seen(out), shapes((old nodes)[..index]))
+
     match take node {
       :shape(markup, look) => out.push(:shape(markup, differences(look, inherited)))
       :open(wrapper, look) => {
@@ -106,12 +124,18 @@ fn drop_inherited(take nodes: List<Node>) -> List<Node> {
 }
 
 fn initial_look() -> Look {
+  claim is_cascade(result, [])
+
   var look = blank
-  for property in Property.all { look[Int(property)] = :plain(property.initial) }
+  for at in 0..property_count { look[at] = :plain(Property.all[at].initial) }
   look
 }
 
 fn differences(take look: Look, inherited: Look) -> Look {
+  claim every at in 0..property_count {
+    result[at] == if (old look)[at] == inherited[at] { none } else { (old look)[at] }
+  }
+
   for at in 0..property_count {
     if look[at] == inherited[at] { look[at] = none }
   }
@@ -120,9 +144,60 @@ fn differences(take look: Look, inherited: Look) -> Look {
 }
 
 fn overridden(take inherited: Look, own: Look) -> Look {
+  claim every at in 0..property_count {
+    result[at] == if own[at] is none { (old inherited)[at] } else { own[at] }
+  }
+
   for at in 0..property_count {
     if own[at] is not none { inherited[at] = own[at] }
   }
 
   inherited
+}
+
+// The rest says how a viewer reads a list of nodes, for the claims above.
+
+// A shape, with the Looks of the groups around it, outermost first, and then its own.
+pub spec data Seen { markup: Text, looks: List<Look> }
+
+pub spec fn shapes(nodes: [Node]) -> [Node] { nodes.filter(node => node is :shape(..)) }
+
+pub spec fn seen(nodes: [Node]) -> [Seen] {
+  last = nodes.last() else return []
+  before = nodes[..nodes.size - 1]
+  :shape(markup, look) = last else return seen(before)
+  seen(before) + [Seen { markup, looks: open_looks(before) + [look] }]
+}
+
+// The Looks of the groups that are still open after these nodes.
+pub spec fn open_looks(nodes: [Node]) -> [Look] {
+  last = nodes.last() else return []
+  before = open_looks(nodes[..nodes.size - 1])
+  match last {
+    :shape(..) => before
+    :open(_, look) => before + [look]
+    :close => before[..max(before.size - 1, 0)]
+  }
+}
+
+// The innermost element that sets a property decides it.
+pub spec fn cascade(looks: [Look], at: Int) -> Value? {
+  require 0 <= at < property_count
+
+  last = looks.last() else return Value.plain(Property.all[at].initial)
+  if last[at] is none { cascade(looks[..looks.size - 1], at) } else { last[at] }
+}
+
+spec fn is_cascade(look: Look, looks: [Look]) -> Bool {
+  every at in 0..property_count { look[at] == cascade(looks, at) }
+}
+
+pub spec fn shows(shown: Seen, wanted: Node) -> Bool {
+  wanted is :shape(markup, needs)
+    and shown.markup == markup
+    and every at in 0..property_count { needs[at] is none or cascade(shown.looks, at) == needs[at] }
+}
+
+pub spec fn all_show(shown: [Seen], wanted: [Node]) -> Bool {
+  shown.size == wanted.size and every index in 0..shown.size { shows(shown[index], wanted[index]) }
 }
