@@ -1,0 +1,64 @@
+// Gives the package the numbers that are likeliest to overflow or vanish in its geometry.
+
+import drawing {
+  Cap, Drawing, Gradient, Group, Join, Outline, Paint, Shape, Stop, Stroke, Style, Transform,
+}
+
+table Odd       | number: F64 {
+  zero          | 0
+  one           | 1
+  minus_one     | -1
+  nearly_one    | 1.0000000000000002
+  small         | 1e-30
+  tiny          | 1e-200
+  least         | 5e-324
+  large         | 1e19
+  largest       | 3.4e38
+  most_negative | -3.4e38
+}
+
+type Kind = rect | ellipse | polygon | curve | arc
+
+fn shape_of(kind: Kind, n: [F64]) -> Shape {
+  match kind {
+    :rect => Shape.rect(n[0], n[1], n[2].abs(), n[3].abs(), n[4].abs())
+    :ellipse => Shape.ellipse(n[0], n[1], n[2].abs(), n[3].abs())
+    :polygon => Shape.polygon([(n[0], n[1]), (n[2], n[3]), (n[4], n[5])])
+    :curve => Shape.path([Outline.from(0, 0).curve_to(n[0], n[1], n[2], n[3], n[4], n[5]).close()])
+    :arc => Shape.path([Outline.from(n[5], 0).arc(n[0], n[1], n[2].abs(), n[3], n[4])])
+  }
+}
+
+data Scene { kind: Kind, clip: Kind?, cap: Cap, join: Join, is_dashed: Bool, numbers: [Odd; 18] }
+
+fn svg_of(scene: Scene) -> Text {
+  n = scene.numbers.map(odd => odd.number)
+  stroke = Stroke {
+    paint: Paint.gradient(Gradient.linear(Stop.evenly([0, 1]))),
+    width: n[6].abs(),
+    miter_limit: 1 + n[7].abs(),
+    cap: scene.cap,
+    join: scene.join,
+    dashes: if scene.is_dashed { [n[8].abs()] } else { [] },
+  }
+
+  var picture = Drawing.new()
+  picture.add(shape_of(scene.kind, n), Style { fill: :color(0), stroke })
+  var group = Group { transform: Transform { a: n[9], b: n[10], c: n[11], d: n[12], e: n[13] } }
+  if scene.clip is some(kind) { group.clip = shape_of(kind, n[12..]) }
+  for _ in 0..2 { picture.place(picture, group) }
+  picture.svg()
+}
+
+test "odd numbers give a document with finite numbers, or are refused for their size" (
+  scene: Scene,
+) {
+  svg = svg_of(scene) catch problem {
+    // An arc can reach further than its center and its radius do.
+    has_arc = scene.kind == :arc or scene.clip == :arc
+    expect problem == :too_large or (has_arc and problem is :bad_number("x" | "y"))
+    return
+  }
+
+  expect not svg.contains("NaN") and not svg.lower_ascii().contains("inf")
+}
