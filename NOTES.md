@@ -10,3 +10,16 @@
 4. Each shape looks as I styled it, whatever was lifted onto the groups around it.
 5. A gradient or a clip is written once, however often I use it, and every reference finds the one that I gave, even after drawings are combined.
 6. A number that SVG can't hold is refused, and a refused call leaves my drawing as it was. I never get a broken document.
+
+## Other rules
+- A shape is left out of the document if it has no paint that shows, or is a rectangle or an ellipse with no width or height, or a path with no segments. So is a group with an opacity of 0, an empty clip or a transform that flattens it.
+- A drawing with nothing to see is framed as a point at the origin, so with no margin its view box is `0 0 1 1`.
+- The document's width and height are those of its view box, in pixels.
+- Numbers are written with all their digits.
+- Definitions are equal if they're spelled alike. A rectangle and a polygon with the same corners are two clips.
+- Ids depend only on a document's definitions, and begin with a hash of them, so that documents can share an HTML page.
+- A gradient's stops are sorted by offset, and ties keep their order.
+- On the stroke of a level or upright line, a gradient with `:shape` units runs across the stroke's box, since SVG would paint nothing.
+- A corner radius is at most half a rectangle's shorter side, and an arc stops after one full turn. Arcs are written as cubic curves.
+- Past 64 levels, groups that only transform are folded together, since some viewers refuse a document that's more than 256 elements deep. Groups that clip or fade can't be, so a drawing with about 190 or more of those inside each other may not open in such a viewer.
+- A color outside 0 to 0xffffff is the caller's bug, and panics if the compiler hasn't refused it.
