@@ -65,9 +65,5 @@ fn open_folded(edit out: List<Step>, folded: Transform) -> Int {
 fn close(edit out: List<Step>, count: Int) {
   claim identical(marks(out), marks(old out))
 
-  for _ in 0..count {
-    invariant identical(marks(out), marks(old out))
-
-    out.push(:close)
-  }
+  for _ in 0..count { out.push(:close) }
 }

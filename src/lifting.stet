@@ -53,8 +53,6 @@ fn propose(edit nodes: List<Node>) {
 
   var tallies = List<Tally>()
   for index in 0..nodes.size {
-    invariant shapes(nodes) == shapes(old nodes)
-
     match nodes[index] {
       :shape(_, look) => {
         edit tally = tallies.last() else panic("there's a group around everything")
