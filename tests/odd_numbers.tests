@@ -3,6 +3,7 @@
 import drawing {
   Cap, Drawing, Gradient, Group, Join, Outline, Paint, Shape, Stop, Stroke, Style, Transform,
 }
+import ./strict_svg { read_document }
 
 table Odd       | number: F64 {
   zero          | 0
@@ -61,4 +62,5 @@ test "odd numbers give a document with finite numbers, or are refused for their 
   }
 
   expect not svg.contains("NaN") and not svg.lower_ascii().contains("inf")
+  expect read_document(svg) succeeds
 }

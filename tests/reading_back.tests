@@ -3,7 +3,7 @@
 // code.
 
 import drawing { Cap, Drawing, Gradient, Group, Join, Paint, Shape, Stop, Stroke, Style, Transform }
-import html
+import ./strict_svg { Document, Element, read_document, referenced_id, summary }
 
 // There are few choices, so that styles and definitions often repeat.
 type Ink = black | red | sunset | halo
@@ -57,16 +57,16 @@ table spelled_ink(ink: Ink?) -> Str {
   none          => "none"
   some(:black)  => "#000000"
   some(:red)    => "#ff0000"
-  some(:sunset) => "lineargradient 0 0 1 0 stop 0 #ff8800 stop 1 #000088"
-  some(:halo)   => "radialgradient 0.5 0.5 0.5 stop 0 #ff8800 stop 1 #000088"
+  some(:sunset) => "linearGradient x1=0 y1=0 x2=1 y2=0 stop offset=0 stop-color=#ff8800 stop offset=1 stop-color=#000088"
+  some(:halo)   => "radialGradient cx=0.5 cy=0.5 r=0.5 stop offset=0 stop-color=#ff8800 stop offset=1 stop-color=#000088"
 }
 
 table spelled_effect(effect: Effect) -> Str? {
   :plain       => none
   :moved       => "transform=translate(7 0)"
   :faded       => "opacity=0.5"
-  :round_clip  => "clip-path=clippath circle 0 0 4"
-  :square_clip => "clip-path=clippath rect 0 0 4 4"
+  :round_clip  => "clip-path=clipPath circle cx=0 cy=0 r=4"
+  :square_clip => "clip-path=clipPath rect x=0 y=0 width=4 height=4"
 }
 
 // Has only the properties that affect how the shape looks.
@@ -131,25 +131,6 @@ fn build(actions: [Action]) -> Layer {
   layer
 }
 
-// Returns what each id stands for.
-fn read_definitions(defs: Str) -> Map<Text, Text> {
-  var found = Map<Text, Text>(), id = ""
-  for token in html.tokens("<svg>{defs}") {
-    :start(tag) = token else continue
-    if tag.name is "svg" | "defs" { continue }
-    values = tag.attributes.filter(((name, _)) => name != "id").map(((_, value)) => " {value}")
-    if tag.get("id") is some(new_id) {
-      expect not found.has(new_id)
-      id = new_id
-      found[id] = tag.name + values.join("")
-    } else {
-      found[id].add(" {tag.name}{values.join("")}")
-    }
-  }
-
-  found
-}
-
 const initial_style: Map<Text, Text> = Map.of_pairs([
   ("fill", "#000000"),
   ("fill-opacity", "1"),
@@ -162,29 +143,30 @@ const initial_style: Map<Text, Text> = Map.of_pairs([
   ("stroke-dasharray", "none"),
 ])
 
-fn read_shapes(body: Str, definitions: Map<Text, Text>) -> List<Painted> {
-  var shapes = List<Painted>(), open: List<Painted> = [Painted { radius: "", style: initial_style }]
-  for token in html.tokens("<svg>{body}") {
-    if token is :end(name) and name == "g" { _ = open.pop() }
-    :start(tag) = token else continue
-    if tag.name == "svg" { continue }
-    var element = open[open.size - 1]
-    for (name, written) in tag.attributes {
-      value = if written.strip_prefix("url(#") is some(id) {
-        definitions[id.trim_suffix(")")]
+// `around` has the style and the effects of the groups that the elements are in.
+fn read_shapes(elements: [Element], around: Painted, document: Document) -> List<Painted> {
+  var shapes = List<Painted>()
+  for element in elements {
+    var own = around
+    for name, written in element.attributes {
+      value = if referenced_id(written) is some(id) {
+        summary(document.definitions[id])
       } else {
         written
       }
 
-      if initial_style.has(name) { element.style[name] = value }
-      if name is "transform" | "opacity" | "clip-path" { element.effects.push("{name}={value}") }
-      if name == "r" { element.radius = value }
+      if initial_style.has(name) { own.style[name] = value }
+      if name is "transform" | "opacity" | "clip-path" { own.effects.push("{name}={value}") }
+      if name == "r" { own.radius = value }
     }
 
-    if tag.name == "g" { open.push(element) } else { shapes.push(element) }
+    if element.tag == "g" {
+      shapes.append(read_shapes(element.children, own, document))
+    } else {
+      shapes.push(own)
+    }
   }
 
-  expect open.size == 1
   shapes
 }
 
@@ -209,17 +191,8 @@ fn with_shifts_summed(effects: [Text]) -> List<Text> {
 
 test "a document paints what was added, in order and in its own style" (actions: List<Action>) {
   model = build(actions)
-  svg = model.drawing.svg()
-  (defs, body) = match svg.cut_text("</defs>") {
-    (before, some(after)) => (before, after)
-    (all, none) => ("", all)
-  }
-
-  definitions = read_definitions(defs)
-  expect Set.of(definitions.values()).size == definitions.size
-  expect definitions.all((id, _) => body.contains("url(#{id})"))
-
-  shapes = read_shapes(body, definitions)
+  document = read_document(model.drawing.svg())
+  shapes = read_shapes(document.body, Painted { radius: "", style: initial_style }, document)
   expect shapes.map(shape => shape.radius) == model.painted.map(shape => shape.radius)
   for index, expected in model.painted {
     expect with_shifts_summed(shapes[index].effects) == with_shifts_summed(expected.effects)
