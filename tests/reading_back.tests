@@ -2,26 +2,60 @@
 // with a plain list of what was added. Neither the reader nor the list uses any of the package's
 // code.
 
-import drawing { Cap, Drawing, Gradient, Group, Join, Paint, Shape, Stop, Stroke, Style, Transform }
-import ./strict_svg { Document, Element, read_document, referenced_id, summary }
+import drawing {
+  Cap, Drawing, Gradient, Group, Join, Outline, Paint, Shape, Stop, Stroke, Style, Transform,
+}
+import ./strict_svg { Document, Element, numbers_in, read_document, referenced_id, summary }
 
 // There are few choices, so that styles and definitions often repeat.
-type Ink = black | red | sunset | halo
-type Pen { ink: Ink, is_wide: Bool, is_faint: Bool, is_dashed: Bool, cap: Cap, join: Join }
+type Ink = black | red | sunset | halo | fading | pinned_ramp | pinned_glow
+type Pen { ink: Ink, width: Width, is_faint: Bool, is_dashed: Bool, cap: Cap, join: Join }
 type Brush { fill: Ink?, is_faint: Bool, pen: Pen? }
-type Effect = plain | moved | faded | round_clip | square_clip
-type Action = add(Brush) | add_again | begin | end(Effect) | end_twice(Effect, Effect)
+type Figure = circle | ellipse | rect | pill | level | upright | slanted | triangle | curve
+type Effect = plain | moved | faded | round_clip | square_clip | all_three
 
-// A shape is known by its radius. `effects` are those of its groups, outermost first.
-data Painted { radius: Text, effects: List<Text> = [], style: Map<Text, Text> }
+type Action =
+  | add(Figure, Brush)
+  | add_again(Figure)
+  | begin
+  | end(Effect)
+  | end_twice(Effect, Effect)
+
+table Width | size: F64 | miter_limit: F64 {
+  usual     | 1         | 4
+  wide      | 3         | 9
+  hairline  | 0.001     | 1
+}
+
+// `shape` is a tag and its geometry, and each that's added has a size of its own. `effects` are
+// those of its groups, outermost first.
+data Painted { shape: Text, effects: List<Text> = [], style: Map<Text, Text> }
 data Layer { drawing: Drawing = Drawing.new(), painted: List<Painted> = [] }
 
+fn shape_of(figure: Figure, size: F64) -> Shape {
+  match figure {
+    :circle => Shape.circle(1, 2, size)
+    :ellipse => Shape.ellipse(1, 2, size, 0.5)
+    :rect => Shape.rect(1, 2, size, 3)
+    :pill => Shape.rect(1, 2, size, 0.125, radius: 9)
+    :level => Shape.line(0, 0, size, 0)
+    :upright => Shape.line(0, 0, 0, size)
+    :slanted => Shape.line(0, 1, size, 1.125)
+    :triangle => Shape.polygon([(0, 1), (size, 2), (3, 4)], :even_odd)
+    :curve => Shape.path([Outline.from(0, 1).curve_to(2, 3, 4, 5, 6, size)])
+  }
+}
+
 fn paint_of(ink: Ink) -> Paint {
+  stops = Stop.evenly([0xff8800, 0x000088])
   match ink {
     :black => :color(0)
     :red => :color(0xff0000)
-    :sunset => :gradient(Gradient.linear(Stop.evenly([0xff8800, 0x000088])))
-    :halo => :gradient(Gradient.radial(Stop.evenly([0xff8800, 0x000088])))
+    :sunset => :gradient(Gradient.linear(stops))
+    :halo => :gradient(Gradient.radial(stops))
+    :fading => :gradient(Gradient.linear([stops[0], Stop { ..stops[1], opacity: 0 }]))
+    :pinned_ramp => :gradient(Gradient.linear(stops, (1, 2), (3, 4), :drawing))
+    :pinned_glow => :gradient(Gradient.radial(stops, (1, 2), 3, :drawing))
   }
 }
 
@@ -31,8 +65,8 @@ fn style_of(brush: Brush) -> Style {
   pen = brush.pen else return style
   style.stroke = Stroke {
     paint: paint_of(pen.ink),
-    width: if pen.is_wide { 3 } else { 1 },
-    miter_limit: if pen.is_wide { 9 } else { 4 },
+    width: pen.width.size,
+    miter_limit: pen.width.miter_limit,
     opacity: if pen.is_faint { 0.25 } else { 1 },
     dashes: if pen.is_dashed { [2, 1] } else { [] },
     cap: pen.cap,
@@ -49,55 +83,112 @@ fn group_of(effect: Effect) -> Group {
     :faded => Group { opacity: 0.5 }
     :round_clip => Group { clip: Shape.circle(0, 0, 4) }
     :square_clip => Group { clip: Shape.rect(0, 0, 4, 4) }
+    :all_three => Group {
+      transform: Transform.translate(7, 0),
+      clip: Shape.circle(0, 0, 4),
+      opacity: 0.01,
+    }
   }
 }
 
-// A reference stands for the tags of its definition.
-table spelled_ink(ink: Ink?) -> Str {
-  none          => "none"
-  some(:black)  => "#000000"
-  some(:red)    => "#ff0000"
-  some(:sunset) => "linearGradient x1=0 y1=0 x2=1 y2=0 stop offset=0 stop-color=#ff8800 stop offset=1 stop-color=#000088"
-  some(:halo)   => "radialGradient cx=0.5 cy=0.5 r=0.5 stop offset=0 stop-color=#ff8800 stop offset=1 stop-color=#000088"
+fn spelled_figure(figure: Figure, size: F64) -> Text {
+  match figure {
+    :circle => "circle cx=1 cy=2 r={size}"
+    :ellipse => "ellipse cx=1 cy=2 rx={size} ry=0.5"
+    :rect => "rect x=1 y=2 width={size} height=3"
+    :pill => "rect x=1 y=2 width={size} height=0.125 rx=0.0625"
+    :level => "path d=M0 0L{size} 0"
+    :upright => "path d=M0 0L0 {size}"
+    :slanted => "path d=M0 1L{size} 1.125"
+    :triangle => "path d=M0 1L{size} 2L3 4Z fill-rule=evenodd"
+    :curve => "path d=M0 1C2 3 4 5 6 {size}"
+  }
 }
 
-table spelled_effect(effect: Effect) -> Str? {
-  :plain       => none
-  :moved       => "transform=translate(7 0)"
-  :faded       => "opacity=0.5"
-  :round_clip  => "clip-path=clipPath circle cx=0 cy=0 r=4"
-  :square_clip => "clip-path=clipPath rect x=0 y=0 width=4 height=4"
+// A reference stands for the tags of its definition. `fit` has the attributes that fit a gradient
+// to a stroke, which one that's pinned to the drawing never gets.
+fn spelled_ink(ink: Ink?, fit: Str = "") -> Text {
+  stops = "stop offset=0 stop-color=#ff8800 stop offset=1 stop-color=#000088"
+  match ink else return "none" {
+    :black => "#000000"
+    :red => "#ff0000"
+    :sunset => "linearGradient x1=0 y1=0 x2=1 y2=0{fit} {stops}"
+    :halo => "radialGradient cx=0.5 cy=0.5 r=0.5{fit} {stops}"
+    :fading => "linearGradient x1=0 y1=0 x2=1 y2=0{fit} {stops} stop-opacity=0"
+    :pinned_ramp => "linearGradient x1=1 y1=2 x2=3 y2=4 gradientUnits=userSpaceOnUse {stops}"
+    :pinned_glow => "radialGradient cx=1 cy=2 r=3 gradientUnits=userSpaceOnUse {stops}"
+  }
+}
+
+// A level or upright line has no area, so a gradient has to run across the box of its stroke.
+fn spelled_fit(figure: Figure, size: F64, pen: Pen) -> Text {
+  side = pen.width.size / if pen.is_dashed and pen.cap is :square { 2.0.sqrt() } else { 2 }
+  end = if pen.cap is :butt { 0.0 } else { side }
+  (length, breadth) = (size + end + end, side + side)
+  matrix: [F64; 6] = match figure {
+    :level => [length, 0, 0, breadth, 0 - end, -side]
+    :upright => [breadth, 0, 0, length, -side, 0 - end]
+    else => return ""
+  }
+
+  " gradientUnits=userSpaceOnUse gradientTransform={spelled_matrix(matrix)}"
+}
+
+// A fit is worked out and not given, so it's compared in a viewer's single precision.
+fn spelled_matrix(numbers: [F64]) -> Text {
+  if numbers is [x, y] { return spelled_matrix([1, 0, 0, 1, x, y]) }
+  "{numbers.map(number => F32(number))}"
+}
+
+// Shapes that overlap look different if they're faded one by one, so a fade says how many it holds.
+fn spelled_effect(effect: Effect, shape_count: Int) -> List<Text> {
+  (shift, round) = ("transform=translate(7 0)", "clip-path=clipPath circle cx=0 cy=0 r=4")
+  match effect {
+    :plain => []
+    :moved => [shift]
+    :faded => ["opacity=0.5 of {shape_count}"]
+    :round_clip => [round]
+    :square_clip => ["clip-path=clipPath rect x=0 y=0 width=4 height=4"]
+    :all_three => [shift, round, "opacity=0.01 of {shape_count}"]
+  }
 }
 
 // Has only the properties that affect how the shape looks.
-fn spelled_brush(brush: Brush) -> Map<Text, Text> {
+fn spelled_brush(brush: Brush, figure: Figure, size: F64) -> Map<Text, Text> {
   var style = Map<Text, Text>()
   style["fill"] = spelled_ink(brush.fill)
-  style["stroke"] = spelled_ink(brush.pen?.ink)
+  style["stroke"] = "none"
   if brush.fill is not none {
     style["fill-opacity"] = if brush.is_faint { "0.5" } else { "1" }
   }
 
   pen = brush.pen else return style
+  style["stroke"] = spelled_ink(pen.ink, spelled_fit(figure, size, pen))
   style["stroke-opacity"] = if pen.is_faint { "0.25" } else { "1" }
-  style["stroke-width"] = if pen.is_wide { "3" } else { "1" }
+  style["stroke-width"] = "{pen.width.size}"
   style["stroke-dasharray"] = if pen.is_dashed { "2 1" } else { "none" }
   style["stroke-linecap"] = pen.cap.name
   style["stroke-linejoin"] = pen.join.name
-  if pen.join is :miter {
-    style["stroke-miterlimit"] = if pen.is_wide { "9" } else { "4" }
-  }
+  if pen.join is :miter { style["stroke-miterlimit"] = "{pen.width.miter_limit}" }
 
   style
 }
 
 fn Layer.place(edit self, inner: Layer, effect: Effect) {
   @drawing.place(inner.drawing, group_of(effect))
-  for shape in inner.painted {
-    var placed = shape
-    if spelled_effect(effect) is some(text) { placed.effects.insert(0, text) }
-    @painted.push(placed)
+  effects = spelled_effect(effect, inner.painted.size)
+  for each in inner.painted {
+    @painted.push(Painted { ..each, effects: effects + each.effects })
   }
+}
+
+fn Layer.add(edit self, figure: Figure, size: F64, brush: Brush) {
+  @drawing.add(shape_of(figure, size), style_of(brush))
+  if brush.fill is none and brush.pen is none { return }
+  @painted.push(Painted {
+    shape: spelled_figure(figure, size),
+    style: spelled_brush(brush, figure, size),
+  })
 }
 
 fn build(actions: [Action]) -> Layer {
@@ -105,13 +196,9 @@ fn build(actions: [Action]) -> Layer {
   var outer = List<Layer>()
   var brush = Brush { fill: :red, is_faint: false, pen: none }
   for index, action in actions {
-    if action is :add(chosen) { brush = chosen }
+    if action is :add(_, chosen) { brush = chosen }
     match action {
-      :add(_) | :add_again => {
-        layer.drawing.add(Shape.circle(0, 0, F64(index + 1)), style_of(brush))
-        if brush.fill is none and brush.pen is none { continue }
-        layer.painted.push(Painted { radius: "{index + 1}", style: spelled_brush(brush) })
-      }
+      :add(figure, _) | :add_again(figure) => layer.add(figure, F64(index + 1), brush)
       :begin => outer.push(replace(edit layer, Layer {}))
       :end(effect) => {
         inner = replace(edit layer, outer.pop() else Layer {})
@@ -143,31 +230,51 @@ const initial_style: Map<Text, Text> = Map.of_pairs([
   ("stroke-dasharray", "none"),
 ])
 
-// `around` has the style and the effects of the groups that the elements are in.
-fn read_shapes(elements: [Element], around: Painted, document: Document) -> List<Painted> {
+const effect_names: List<Text> = ["transform", "clip-path", "opacity"]
+
+// `inherited` is the style of the group that the elements are in.
+fn read_shapes(
+  elements: [Element],
+  inherited: Map<Text, Text>,
+  document: Document,
+) -> List<Painted> {
   var shapes = List<Painted>()
   for element in elements {
-    var own = around
-    for name, written in element.attributes {
-      value = if referenced_id(written) is some(id) {
-        summary(document.definitions[id])
+    var style = copy inherited, shape = copy element.tag
+    for name, value in element.attributes {
+      if style.has(name) {
+        style[name] = resolved(value, document)
       } else {
-        written
+        shape.add(" {name}={value}")
       }
-
-      if initial_style.has(name) { own.style[name] = value }
-      if name is "transform" | "opacity" | "clip-path" { own.effects.push("{name}={value}") }
-      if name == "r" { own.radius = value }
     }
 
-    if element.tag == "g" {
-      shapes.append(read_shapes(element.children, own, document))
-    } else {
-      shapes.push(own)
+    if element.tag != "g" {
+      shapes.push(Painted { shape, style })
+      continue
+    }
+
+    inside = read_shapes(element.children, style, document)
+    effects = effect_names.filter_map(name => {
+      effect = "{name}={resolved(try element.attributes.get(name), document)}"
+      if name == "opacity" { "{effect} of {inside.size}" } else { effect }
+    })
+
+    for each in inside {
+      shapes.push(Painted { ..each, effects: effects + each.effects })
     }
   }
 
   shapes
+}
+
+fn resolved(value: Str, document: Document) -> Text {
+  var definition = copy document.definitions[referenced_id(value) else return value]
+  if edit definition.attributes.get("gradientTransform") is some(fit) {
+    fit = spelled_matrix(numbers_in(fit))
+  }
+
+  summary(definition)
 }
 
 fn shift_in(effect: Str) -> Int? {
@@ -189,13 +296,42 @@ fn with_shifts_summed(effects: [Text]) -> List<Text> {
   out + ["{total}"]
 }
 
-test "a document paints what was added, in order and in its own style" (actions: List<Action>) {
+fn expect_painted_as_added(actions: [Action]) {
   model = build(actions)
   document = read_document(model.drawing.svg())
-  shapes = read_shapes(document.body, Painted { radius: "", style: initial_style }, document)
-  expect shapes.map(shape => shape.radius) == model.painted.map(shape => shape.radius)
+  shapes = read_shapes(document.body, initial_style, document)
+  expect shapes.map(each => each.shape) == model.painted.map(each => each.shape)
   for index, expected in model.painted {
     expect with_shifts_summed(shapes[index].effects) == with_shifts_summed(expected.effects)
     for name, value in expected.style { expect shapes[index].style[name] == value }
   }
+}
+
+test "a document paints what was added, in order and in its own style" (actions: List<Action>) {
+  expect_painted_as_added(actions)
+}
+
+test "every kind of shape can have every kind of paint" {
+  ink = each(Ink.all)
+  pen = Pen {
+    ink,
+    width: :wide,
+    is_faint: false,
+    is_dashed: false,
+    cap: each(Cap.all),
+    join: :miter,
+  }
+
+  expect_painted_as_added([:add(each(Figure.all), Brush { fill: ink, is_faint: false, pen })])
+}
+
+test "shapes keep their groups when those are deep enough to be folded" {
+  level: List<Action> = [:add_again(:circle), :end(:moved)]
+  inner: List<Action> = [
+    :add_again(:rect),
+    :end(each(Effect.all)),
+    :add_again(:pill),
+    :end(each(Effect.all)),
+  ]
+  expect_painted_as_added(level + inner + List.filled(70, level).join([]))
 }

@@ -96,7 +96,7 @@ fn check(element: Element, definitions: Map<Text, Element>, edit used: Set<Text>
 const separators = ascii_set(" ()MLCZ")
 
 // Fails on a number that single precision can't hold.
-fn numbers_in(value: Str) -> List<F64> {
+pub fn numbers_in(value: Str) -> List<F64> {
   numbers = value.split_in(separators).filter_map(word => word.to_float())
   if value.contains("NaN")
       or value.lower_ascii().contains("inf")
