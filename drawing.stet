@@ -10,7 +10,7 @@ import ./src/transform as transforms
 import ./src/style as styles
 import ./src/gradient as gradients
 import ./src/measuring { measure }
-import ./src/steps as recording { Mark, Step, check_group, hides_everything }
+import ./src/steps as recording { Mark, Step, can_be_seen, check_group, hides_everything }
 import ./src/document
 
 pub type Bounds = bounds.Bounds
@@ -39,7 +39,8 @@ pub fn Drawing.new() -> Drawing { Drawing { steps: [] } }
 pub fn Drawing.add(edit self, take shape: Shape, take style: Style) fails Problem {
   spec given = Mark { shape: old shape, style: old style }
 
-  claim if succeeds and given.is_visible() {
+  claim succeeds == given.style.is_valid()
+  claim if succeeds and can_be_seen(given.shape, given.style) {
     identical(@steps, old @steps + [Step.mark(Frozen.of(given))])
   } else {
     identical(@steps, old @steps)
@@ -52,7 +53,8 @@ pub fn Drawing.add(edit self, take shape: Shape, take style: Style) fails Proble
 
 // Paints another drawing over all that's there, as it is now. It can be placed any number of times.
 pub fn Drawing.place(edit self, other: Drawing, take group: Group = Group {}) fails Problem {
-  claim if succeeds and not (other.steps.is_empty() or hides_everything(old group)) {
+  claim succeeds == (old group).is_valid()
+  claim if succeeds and other.steps.size > 0 and (old group).lets_ink_through() {
     identical(@steps, old @steps + [Step.open(Frozen.of(old group))] + other.steps + [Step.close])
   } else {
     identical(@steps, old @steps)

@@ -3,7 +3,9 @@
 import ./attributes { attribute, color, number_attributes, transform_attribute }
 import ./bounds { Bounds }
 import ./definitions { Definition }
-import ./numbers { Problem, check_between, check_length, check_number }
+import ./numbers {
+  Problem, check_between, check_length, check_number, is_fraction, is_length, is_number,
+}
 import ./style { Rgb }
 import ./transform { Transform }
 
@@ -27,6 +29,14 @@ pub fn Stop.evenly(colors: [Rgb]) -> List<Stop> {
   List.filled_by(colors.size, index => Stop { offset: F64(index) / gaps, color: colors[index] })
 }
 
+pub spec fn are_valid(stops: [Stop]) -> Bool {
+  stops.size > 0 and every stop in stops { is_fraction(stop.offset) and is_fraction(stop.opacity) }
+}
+
+pub spec fn are_all_clear(stops: [Stop]) -> Bool {
+  every stop in stops { stop.opacity == 0 }
+}
+
 // By default it runs across each shape from left to right.
 pub fn Gradient.linear(
   stops: [Stop],
@@ -34,6 +44,16 @@ pub fn Gradient.linear(
   to: (F64, F64) = (1, 0),
   units: Units = :shape,
 ) -> Gradient fails Problem {
+  claim succeeds
+    == (are_valid(stops)
+      and is_number(from.0)
+      and is_number(from.1)
+      and is_number(to.0)
+      and is_number(to.1))
+  claim if succeeds {
+    result.units == units and result.is_visible == not are_all_clear(stops)
+  }
+
   for number in [from.0, from.1] { check_number("from", number) }
   for number in [to.0, to.1] { check_number("to", number) }
   line = number_attributes([("x1", from.0), ("y1", from.1), ("x2", to.0), ("y2", to.1)])
@@ -47,6 +67,12 @@ pub fn Gradient.radial(
   radius: F64 = 0.5,
   units: Units = :shape,
 ) -> Gradient fails Problem {
+  claim succeeds
+    == (are_valid(stops) and is_number(center.0) and is_number(center.1) and is_length(radius))
+  claim if succeeds {
+    result.units == units and result.is_visible == not are_all_clear(stops)
+  }
+
   for number in [center.0, center.1] { check_number("center", number) }
   check_length("radius", radius)
   circle = number_attributes([("cx", center.0), ("cy", center.1), ("r", radius)])
@@ -72,6 +98,11 @@ fn Gradient.of(tag: Str, geometry: Str, stops: [Stop], units: Units) -> Gradient
 
 // Returns a gradient whose coordinates run from 0 to 1 across this box, and not the shape's.
 internal fn Gradient.across(self, box: Bounds) -> Gradient {
+  // One that already says its units would say them twice, which isn't XML.
+  claim if @units is :drawing { identical(result, self) }
+  claim result.definition.tag == @definition.tag
+  claim result.definition.children == @definition.children
+
   fit = Transform { a: box.right - box.left, d: box.bottom - box.top, e: box.left, f: box.top }
   if @units is :drawing or fit.is_flat() or not fit.is_writable() { return self }
   attributes = @definition.attributes

@@ -20,6 +20,11 @@ Problem is Shown {
   }
 }
 
+// The claims spell out the limit for themselves, so that they'd notice a slip in `largest`.
+pub spec fn is_number(number: F64) -> Bool { -3.4e38 <= number <= 3.4e38 }
+pub spec fn is_length(number: F64) -> Bool { 0 <= number <= 3.4e38 }
+pub spec fn is_fraction(number: F64) -> Bool { 0 <= number <= 1 }
+
 // This is false for a NaN.
 pub fn is_in_range(number: F64) -> Bool { -largest <= number <= largest }
 

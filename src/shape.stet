@@ -2,7 +2,7 @@
 
 import vectors { vec2 }
 import ./bounds { Bounds, enclose }
-import ./numbers { Problem, check_length, check_number }
+import ./numbers { Problem, check_length, check_number, is_length, is_number }
 import ./outline { Outline }
 import ./transform { Point, Transform }
 
@@ -16,8 +16,25 @@ pub data Ellipse { center: Point, x_radius: F64, y_radius: F64 }
 // within another makes a hole. Under `nonzero`, it only does if it runs the other way round.
 pub type FillRule = nonzero | even_odd
 
+// For claims, this says which shapes SVG draws, without asking `is_empty`.
+pub spec fn Shape.has_extent(self) -> Bool {
+  match @form {
+    :rect(rect) => rect.width != 0 and rect.height != 0
+    :ellipse(ellipse) => ellipse.x_radius != 0 and ellipse.y_radius != 0
+    :path(outlines, _) => outlines.size > 0
+  }
+}
+
 // `radius` rounds the corners. As in CSS, a radius of more than half the shorter side makes a pill.
 pub fn Shape.rect(x: F64, y: F64, width: F64, height: F64, radius: F64 = 0) -> Shape fails Problem {
+  claim succeeds
+    == (is_number(x)
+      and is_number(y)
+      and is_length(width)
+      and is_length(height)
+      and is_length(radius))
+  claim if succeeds { result.has_extent() == (width > 0 and height > 0) }
+
   check_number("x", x)
   check_number("y", y)
   check_length("width", width)
@@ -28,11 +45,17 @@ pub fn Shape.rect(x: F64, y: F64, width: F64, height: F64, radius: F64 = 0) -> S
 
 // (x, y) is the center.
 pub fn Shape.circle(x: F64, y: F64, radius: F64) -> Shape fails Problem {
+  claim succeeds == (is_number(x) and is_number(y) and is_length(radius))
+  claim if succeeds { result.has_extent() == (radius > 0) }
+
   Shape.ellipse(x, y, radius, radius)
 }
 
 // (x, y) is the center.
 pub fn Shape.ellipse(x: F64, y: F64, x_radius: F64, y_radius: F64) -> Shape fails Problem {
+  claim succeeds == (is_number(x) and is_number(y) and is_length(x_radius) and is_length(y_radius))
+  claim if succeeds { result.has_extent() == (x_radius > 0 and y_radius > 0) }
+
   check_number("x", x)
   check_number("y", y)
   check_length("radius", x_radius)
@@ -42,6 +65,8 @@ pub fn Shape.ellipse(x: F64, y: F64, x_radius: F64, y_radius: F64) -> Shape fail
 
 // Makes one shape of any number of outlines. One that's only a starting point draws nothing.
 pub fn Shape.path(take outlines: List<Outline>, rule: FillRule = :nonzero) -> Shape {
+  claim result.has_extent() == any outline in old outlines { outline.segments.size > 0 }
+
   outlines.retain(outline => not outline.segments.is_empty())
   Shape { form: :path(outlines, rule) }
 }

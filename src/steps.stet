@@ -1,7 +1,7 @@
 // What a drawing records.
 
 import ./bounds { Bounds }
-import ./numbers { Problem, check_between }
+import ./numbers { Problem, check_between, is_fraction }
 import ./shape { Shape }
 import ./stroking { stroke_bounds }
 import ./style { Paint, Stroke, Style }
@@ -18,6 +18,18 @@ pub data Mark { shape: Shape, style: Style }
 // coordinates, so it's transformed with them. The opacity, from 0 to 1, fades them after they've
 // been painted over each other.
 pub data Group { transform: Transform = Transform {}, clip: Shape? = none, opacity: F64 = 1 }
+
+// These three are for claims, which mustn't take the word of the code below for what can be seen.
+pub spec fn can_be_seen(shape: Shape, style: Style) -> Bool {
+  shape.has_extent() and (style.has_fill_ink() or style.has_stroke_ink())
+}
+
+pub spec fn Group.lets_ink_through(self) -> Bool {
+  Transform { a, b, c, d, .. } = @transform
+  @opacity > 0 and a * d != b * c and if @clip is some(clip) { clip.has_extent() } else { true }
+}
+
+pub spec fn Group.is_valid(self) -> Bool { @transform.is_writable() and is_fraction(@opacity) }
 
 pub fn check_group(group: Group) fails Problem {
   if not group.transform.is_writable() { fail :bad_number("transform") }

@@ -1,7 +1,7 @@
 // Affine transforms. As in SVG, y points down, and angles are in degrees and turn clockwise.
 
 import vectors { Vec2, vec2 }
-import ./numbers { is_in_range }
+import ./numbers { is_in_range, is_number }
 
 pub type Point = Vec2<F64>
 
@@ -45,6 +45,14 @@ internal fn Transform.apply(self, point: Point) -> Point {
 
 // Whether SVG can hold all six numbers.
 internal fn Transform.is_writable(self) -> Bool {
+  claim result
+    == (is_number(@a)
+      and is_number(@b)
+      and is_number(@c)
+      and is_number(@d)
+      and is_number(@e)
+      and is_number(@f))
+
   [@a, @b, @c, @d, @e, @f].all(number => is_in_range(number))
 }
 
