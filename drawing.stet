@@ -11,6 +11,7 @@ import ./src/style as styles
 import ./src/gradient as gradients
 import ./src/measuring { measure }
 import ./src/steps as recording { Mark, Step, can_be_seen, check_group, hides_everything }
+import ./src/painting { Placed, is_balanced, painted, placing, wrapped }
 import ./src/document
 
 pub type Bounds = bounds.Bounds
@@ -32,8 +33,13 @@ pub type Transform = transforms.Transform
 pub type Units = gradients.Units
 
 pub type Drawing { steps: List<Step> }
+  claim is_balanced(@steps)
 
-pub fn Drawing.new() -> Drawing { Drawing { steps: [] } }
+pub fn Drawing.new() -> Drawing {
+  claim painted(result.steps).size == 0
+
+  Drawing { steps: [] }
+}
 
 // Paints a shape over all that's there. One that can't be seen is left out.
 pub fn Drawing.add(edit self, take shape: Shape, take style: Style) fails Problem {
@@ -44,6 +50,11 @@ pub fn Drawing.add(edit self, take shape: Shape, take style: Style) fails Proble
     identical(@steps, old @steps + [Step.mark(Frozen.of(given))])
   } else {
     identical(@steps, old @steps)
+  }
+
+  // It's in none of the groups that came before it.
+  claim if succeeds and can_be_seen(given.shape, given.style) {
+    identical(painted(@steps), painted(old @steps) + [Placed { mark: given, groups: [] }])
   }
 
   mark = Mark { shape, style }
@@ -60,8 +71,11 @@ pub fn Drawing.place(edit self, other: Drawing, take group: Group = Group {}) fa
     identical(@steps, old @steps)
   }
 
+  claim if succeeds { @paints_over(old self, other, old group) }
+
   check_group(group)
   if other.steps.is_empty() or hides_everything(group) { return }
+  proof placing(@steps, group, other.steps)
   @steps.push(:open(Frozen.of(group)))
   @steps.extend(other.steps)
   @steps.push(:close)
@@ -70,9 +84,26 @@ pub fn Drawing.place(edit self, other: Drawing, take group: Group = Group {}) fa
 // Gives `draw` an empty drawing, and then places that. If `draw` fails, none of it is placed.
 pub fn Drawing.group<E>(edit self, take group: Group, draw: fn(edit Drawing) fails E)
     fails Problem | E {
+  claim if fails { identical(@steps, old @steps) }
+  claim if succeeds {
+    last drawn_by returned inner and @paints_over(old self, inner, old group)
+  } except [draw]
+
+  claim if drawn_by returned _ { succeeds == (old group).is_valid() } except [draw]
+
+  @place(drawn_by(draw), group)
+}
+
+fn drawn_by<E>(draw: fn(edit Drawing) fails E) -> Drawing fails E {
   var inner = Drawing.new()
   draw(edit inner)
-  @place(inner, group)
+  inner
+}
+
+// Whether this has the shapes of `under` as they were, and then those of `over`, inside the group.
+spec fn Drawing.paints_over(self, under: Drawing, over: Drawing, group: Group) -> Bool {
+  added = if group.lets_ink_through() { wrapped(painted(over.steps), [group]) } else { [] }
+  identical(painted(@steps), painted(under.steps) + added)
 }
 
 // Returns the box around all that can be seen, or none if nothing can. It's for laying drawings
