@@ -2,14 +2,14 @@
 
 pub module
 
-import ./src/bounds { frame_around }
+import ./src/bounds { frame_around, is_smallest_around }
 import ./src/numbers { check_length }
 import ./src/outline as outlines
 import ./src/shape as shapes
 import ./src/transform as transforms
 import ./src/style as styles
 import ./src/gradient as gradients
-import ./src/measuring { measure }
+import ./src/measuring { measure, visible_boxes }
 import ./src/steps as recording { Mark, Step, can_be_seen, check_group, hides_everything }
 import ./src/painting { Placed, is_balanced, painted, placing, wrapped }
 import ./src/document
@@ -108,7 +108,11 @@ spec fn Drawing.paints_over(self, under: Drawing, over: Drawing, group: Group) -
 
 // Returns the box around all that can be seen, or none if nothing can. It's for laying drawings
 // out, so it isn't rounded.
-pub fn Drawing.bounds(self) -> Bounds? fails Problem { measure(@steps) }
+pub fn Drawing.bounds(self) -> Bounds? fails Problem {
+  claim if succeeds { is_smallest_around(result, visible_boxes(painted(@steps))) }
+
+  measure(@steps)
+}
 
 // Returns the view box that `svg` writes: the bounds, with `margin` on each side, rounded outward.
 pub fn Drawing.frame(self, margin: F64 = 0) -> Frame fails Problem {

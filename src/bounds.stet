@@ -24,6 +24,16 @@ pub spec fn Frame.holds(self, inner: Bounds) -> Bool {
     and inner.bottom <= @y + @height
 }
 
+// Whether `all` holds every box, and each of its edges touches one.
+pub spec fn is_smallest_around(all: Bounds?, boxes: [Bounds]) -> Bool {
+  outer = all else return boxes.size == 0
+  every box in boxes { outer.holds(box) }
+    and any box in boxes { box.left == outer.left }
+    and any box in boxes { box.top == outer.top }
+    and any box in boxes { box.right == outer.right }
+    and any box in boxes { box.bottom == outer.bottom }
+}
+
 internal fn Bounds.at(point: Point) -> Bounds {
   Bounds { left: point.x, top: point.y, right: point.x, bottom: point.y }
 }
@@ -31,6 +41,9 @@ internal fn Bounds.at(point: Point) -> Bounds {
 // Returns the smallest box that holds both.
 pub fn Bounds.union(self, other: Bounds) -> Bounds {
   claim result.holds(self) and result.holds(other)
+  claim every outer: Bounds {
+    if outer.holds(self) and outer.holds(other) { outer.holds(result) }
+  }
 
   Bounds {
     left: min(@left, other.left),
@@ -43,9 +56,15 @@ pub fn Bounds.union(self, other: Bounds) -> Bounds {
 // Returns the smallest box that holds them all, or none if there are none.
 pub fn enclose(boxes: [Bounds]) -> Bounds? {
   claim every box in boxes { result is some(all) and all.holds(box) }
+  claim is_smallest_around(result, boxes)
 
   var all = try boxes.first()
-  for box in boxes { all = all.union(box) }
+  for index, box in boxes {
+    invariant is_smallest_around(all, boxes[..max(index, 1)])
+
+    all = all.union(box)
+  }
+
   all
 }
 
@@ -72,6 +91,8 @@ internal fn Bounds.is_flat(self) -> Bool {
 
 // Returns the box that an ellipse covers, once transformed, as its center sweeps over this one.
 internal fn Bounds.swept(self, x_radius: F64, y_radius: F64, transform: Transform) -> Bounds {
+  claim result.holds(self)
+
   @grown(
     (transform.a * x_radius).hypot(transform.c * y_radius),
     (transform.b * x_radius).hypot(transform.d * y_radius),

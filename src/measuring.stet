@@ -1,8 +1,10 @@
 // Works out the box that holds all that a drawing paints.
 
-import ./bounds { Bounds, enclose }
+import ./bounds { Bounds, enclose, is_smallest_around }
 import ./numbers { Problem }
-import ./steps { Group, Step }
+import ./painting { Placed, open_groups, painted }
+import ./shape { Shape }
+import ./steps { Group, Mark, Step }
 import ./transform { Transform }
 
 // What all the open groups do to a shape, in the coordinates of the whole drawing.
@@ -13,8 +15,18 @@ type Window = unclipped | within(Bounds) | shut
 
 // Returns none if nothing can be seen.
 pub fn measure(steps: [Step]) -> Bounds? fails Problem {
+  claim if succeeds { is_smallest_around(result, visible_boxes(painted(steps))) }
+  claim if fails {
+    any end in 0..=steps.size { not whole_transform(open_groups(steps[..end])).is_writable() }
+  }
+
   var boxes = List<Bounds>(), scope = Scope {}, outer = List<Scope>()
-  for step in steps {
+  for index, step in steps {
+    invariant outer.size == open_groups(steps[..index]).size
+    invariant scope.stands_for(open_groups(steps[..index]))
+    invariant every depth, each in outer { each.stands_for(open_groups(steps[..index])[..depth]) }
+    invariant boxes == visible_boxes(painted(steps[..index]))
+
     match step {
       :mark(mark) => if scope.window.cut(mark.bounds(scope.transform)) is some(box) {
         boxes.push(box)
@@ -46,4 +58,38 @@ fn Window.cut(self, box: Bounds) -> Bounds? {
     :within(opening) => opening.overlap(box)
     :shut => none
   }
+}
+
+// The rest says what's measured, one shape at a time, for the claim above.
+
+// The box of each shape and its stroke, through all of its transforms, less what its clips hide.
+pub spec fn visible_boxes(shapes: [Placed]) -> [Bounds] {
+  last = shapes.last() else return []
+  before = visible_boxes(shapes[..shapes.size - 1])
+  box = mark_box(last.mark, whole_transform(last.groups)) else return before
+  if through_clips(box, last.groups) is some(part) { before + [part] } else { before }
+}
+
+// The innermost group's transform applies first.
+pub spec fn whole_transform(groups: [Group]) -> Transform {
+  last = groups.last() else return Transform {}
+  last.transform.then(whole_transform(groups[..groups.size - 1]))
+}
+
+// A clip is transformed by its own group and those around that, but not by those inside it.
+pub spec fn through_clips(box: Bounds, groups: [Group]) -> Bounds? {
+  last = groups.last() else return box
+  part = try through_clips(box, groups[..groups.size - 1])
+  clip = last.clip else return part
+  part.overlap(try clip_box(clip, whole_transform(groups)))
+}
+
+// The proof stops at these two, whose geometry is only tested. To a proof they're none if they
+// panic, and `measure` then panics too.
+fn mark_box(mark: Mark, transform: Transform) -> Bounds? { mark.bounds(transform) }
+fn clip_box(clip: Shape, transform: Transform) -> Bounds? { clip.bounds(transform) }
+
+spec fn Scope.stands_for(self, groups: [Group]) -> Bool {
+  identical(@transform, whole_transform(groups))
+    and every box: Bounds { @window.cut(box) == through_clips(box, groups) }
 }

@@ -50,6 +50,11 @@ pub fn Mark.is_visible(self) -> Bool {
 }
 
 pub fn Mark.bounds(self, transform: Transform) -> Bounds {
+  claim result.holds(@shape.bounds(transform))
+  claim if @style.has_stroke_ink() and @style.stroke is some(pen) {
+    result.holds(stroke_bounds(@shape, pen, transform))
+  }
+
   stroke = @style.visible_stroke() else return @shape.bounds(transform)
   stroke_bounds(@shape, stroke, transform)
 }

@@ -17,6 +17,8 @@ const miter_allowance = 1.001
 
 // The result holds the shape's fill too.
 pub fn stroke_bounds(shape: Shape, stroke: Stroke, transform: Transform) -> Bounds {
+  claim result.holds(shape.bounds(transform))
+
   halo = dash_reach(stroke)
   path = shape.bounds(transform)
   outlines = shape.cornered_outlines() else {
