@@ -3,7 +3,7 @@
 pub module
 
 import ./src/bounds { frame_around, is_smallest_around }
-import ./src/numbers { check_length }
+import ./src/numbers { check_length, is_length }
 import ./src/outline as outlines
 import ./src/shape as shapes
 import ./src/transform as transforms
@@ -120,8 +120,18 @@ pub fn Drawing.frame(self, margin: F64 = 0) -> Frame fails Problem {
     if @bounds() returns some(visible) { result.holds(visible) }
   }
 
+  claim if succeeds { is_length(margin) and @is_framed_by(result, margin) }
+  claim if @bounds() returns some(visible) and visible.reach() <= 1e9 and 0 <= margin <= 1e9 {
+    succeeds and result.fits(visible, margin, 0.001)
+  }
+
   check_length("margin", margin)
   frame_around(@bounds() else Bounds { left: 0, top: 0, right: 0, bottom: 0 }, margin)
+}
+
+// Whether all that shows of every shape is in the frame, and at least the margin from its sides.
+spec fn Drawing.is_framed_by(self, frame: Frame, margin: F64) -> Bool {
+  every box in visible_boxes(painted(@steps)) { frame.holds(box) and frame.clears(box, margin) }
 }
 
 // Returns a standalone SVG document, with one pixel to a unit.

@@ -24,6 +24,34 @@ pub spec fn Frame.holds(self, inner: Bounds) -> Bool {
     and inner.bottom <= @y + @height
 }
 
+// Whether there's at least the margin on each side of the box.
+pub spec fn Frame.clears(self, inner: Bounds, margin: F64) -> Bool {
+  @x <= inner.left - margin
+    and @y <= inner.top - margin
+    and inner.right + margin <= @x + @width
+    and inner.bottom + margin <= @y + @height
+}
+
+// Whether no side has more room than the margin and two steps of rounding. A step is one unit, or a
+// hundredth of the size if that's less. `blur` is for the rounding of the floats themselves.
+pub spec fn Frame.fits(self, inner: Bounds, margin: F64, blur: F64) -> Bool {
+  (left, right) = (inner.left - margin, inner.right + margin)
+  (top, bottom) = (inner.top - margin, inner.bottom + margin)
+  step = rounding_step(max(right - left, bottom - top))
+  span_fits(@x, @width, left, right, step, blur) and span_fits(@y, @height, top, bottom, step, blur)
+}
+
+pub spec fn span_fits(start: F64, length: F64, low: F64, high: F64, step: F64, blur: F64) -> Bool {
+  low - start <= step + blur and start + length - high <= 2 * step + blur
+}
+
+pub spec fn rounding_step(size: F64) -> F64 {
+  if 0 < size < 100 { size / 100 } else { 1 }
+}
+
+// How far it reaches from the origin, along either axis.
+pub spec fn Bounds.reach(self) -> F64 { max(max(-@left, @right), max(-@top, @bottom)) }
+
 // Whether `all` holds every box, and each of its edges touches one.
 pub spec fn is_smallest_around(all: Bounds?, boxes: [Bounds]) -> Bool {
   outer = all else return boxes.size == 0
@@ -112,21 +140,39 @@ pub fn frame_around(bounds: Bounds, margin: F64) -> Frame fails Problem {
   require 0 <= margin <= largest
 
   claim if succeeds { result.holds(bounds) }
+  claim if succeeds { result.clears(bounds, margin) }
+  claim if bounds.reach() <= 1e9 and margin <= 1e9 {
+    succeeds and result.fits(bounds, margin, 0.001) and result.width > 0 and result.height > 0
+  }
+
+  // The prover loses track of rounding in numbers much larger than those.
+  tested claim if succeeds {
+    result.fits(bounds, margin, (bounds.reach() + margin) * 1e-12 + 1e-19)
+  }
+
   tested claim if succeeds { result.width > 0 and result.height > 0 }
+  tested claim if bounds.reach() + margin <= 1.6e38 { succeeds }
 
   padded = bounds.grown(margin, margin)
   if not [padded.left, padded.top, padded.right, padded.bottom].all(edge => is_in_range(edge)) {
     fail :too_large
   }
 
-  steps = steps_per_unit(max(padded.right - padded.left, padded.bottom - padded.top))
+  size = max(padded.right - padded.left, padded.bottom - padded.top)
+  steps = steps_per_unit(size)
   (x, width) = round_outward(padded.left, padded.right, steps)
   (y, height) = round_outward(padded.top, padded.bottom, steps)
+  proof step_is_small(x, width, padded.left, padded.right, size, steps)
+  proof step_is_small(y, height, padded.top, padded.bottom, size, steps)
   if width > largest or height > largest { fail :too_large }
   Frame { x, y, width, height }
 }
 
 fn steps_per_unit(size: F64) -> F64 {
+  claim 1 <= result <= 1e21
+  claim if size >= 1e-17 { size * result >= 100 }
+  claim if 0 < size < 1e-17 { result >= 1e18 }
+
   var steps = 1.0
   for _ in 0..20 {
     if size == 0 or size * steps >= 100 { break }
@@ -141,6 +187,11 @@ fn round_outward(low: F64, high: F64, steps: F64) -> (F64, F64) {
   require -largest <= low <= high <= largest, 1 <= steps <= 1e21
 
   claim result.0 <= low and high <= result.0 + result.1
+  spec is_near = -2e9 <= low and high <= 2e9
+  claim if is_near { result.1 > 0 }
+  claim if is_near { result.1 <= 1e10 }
+  claim if is_near { low - result.0 <= 1 / steps + 1e-4 }
+  claim if is_near { result.0 + result.1 - high <= 2 / steps + 1e-4 }
 
   first = (low * steps).floor()
   count = max((high * steps).ceil() - first, 1)
@@ -149,6 +200,41 @@ fn round_outward(low: F64, high: F64, steps: F64) -> (F64, F64) {
   // The sum can be rounded down, as 0.1 + 0.7 is. One more step is then enough, unless steps are
   // too small to count this far from 0.
   if high <= start + count / steps { return (start, count / steps) }
+  prove if is_near { -3e9 <= start <= 3e9 }
+  prove if is_near { 1 <= count <= 1e31 }
+  prove if is_near { count / steps <= 1e10 }
+  prove if is_near { start + (count + 1) / steps - high <= 2 / steps + 1e-4 } by {
+    one_more_step(start, count, steps, high)
+  }
+
   if high <= start + (count + 1) / steps { return (start, (count + 1) / steps) }
   (low, high - low + (high.abs() + low.abs()) * 1e-14 + 1e-30)
+}
+
+proof fn one_more_step(start: F64, count: F64, steps: F64, high: F64) {
+  require -3e9 <= start <= 3e9, -2e9 <= high <= 2e9, 1 <= steps <= 1e21, 1 <= count <= 1e31
+  require count / steps <= 1e10, start + count / steps < high
+
+  claim start + (count + 1) / steps - high <= 2 / steps + 1e-4
+}
+
+proof fn step_is_small(start: F64, length: F64, low: F64, high: F64, size: F64, steps: F64) {
+  require 0 <= size <= 1e39, 1 <= steps <= 1e21, size == 0 or size * steps >= 100 or steps >= 1e18
+
+  claim if low - start <= 1 / steps + 1e-4 and start + length - high <= 2 / steps + 1e-4 {
+    span_fits(start, length, low, high, rounding_step(size), 0.001)
+  }
+
+  prove 0 <= 1 / steps <= rounding_step(size) + 1e-9
+  prove 0 <= rounding_step(size) <= 1.001
+  prove 1 / steps + 1e-4 <= rounding_step(size) + 0.001
+  prove 2 / steps + 1e-4 <= 2 * rounding_step(size) + 0.001
+}
+
+pub proof fn clears_what_it_holds(frame: Frame, outer: Bounds, inner: Bounds, margin: F64) {
+  require frame.clears(outer, margin), outer.holds(inner), 0 <= margin <= largest
+
+  about frame.clears(outer, margin), outer.holds(inner)
+
+  claim frame.clears(inner, margin)
 }
