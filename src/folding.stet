@@ -1,6 +1,7 @@
 // Keeps a document shallow enough to open. Viewers that use libxml2 refuse one that's more than 256
 // elements deep, and a spiral that places each drawing inside the next soon is.
 
+import ./painting { Placed, closes_in_order, is_balanced, open_groups, painted, whole_transform }
 import ./steps { Group, Step }
 import ./transform { Transform }
 
@@ -16,13 +17,25 @@ spec fn marks(steps: [Step]) -> [Step] { steps.filter(step => step is :mark(_)) 
 // Leaves out the deep groups that only transform, and puts their product around each thing in them.
 pub fn fold_deep_groups(steps: [Step], limit: Int = kept_levels) -> List<Step> {
   claim identical(marks(result), marks(steps))
+  claim all_fold_to(painted(steps), painted(result))
+  claim if is_balanced(steps) { is_balanced(result) }
 
   var out = List<Step>(), level = Level {}, outer = List<Level>()
   for index, step in steps {
     invariant identical(marks(out), marks(steps[..index]))
+    invariant outer.size == open_groups(steps[..index]).size
+    invariant level.stands_for(open_groups(steps[..index]), limit)
+    invariant every depth, each in outer {
+      each.stands_for(open_groups(steps[..index])[..depth], limit)
+    }
+
+    invariant identical(open_groups(out), split(open_groups(steps[..index]), limit).kept)
+    invariant closes_in_order(out)
+    invariant all_fold_to(painted(steps[..index]), painted(out))
 
     match step {
       :mark(_) => {
+        proof splitting_folds(open_groups(steps[..index]), limit)
         opened = open_folded(edit out, level.folded)
         out.push(step)
         close(edit out, opened)
@@ -64,6 +77,123 @@ fn open_folded(edit out: List<Step>, folded: Transform) -> Int {
 
 fn close(edit out: List<Step>, count: Int) {
   claim identical(marks(out), marks(old out))
+  claim identical(painted(out), painted(old out))
+  claim if 0 <= count <= open_groups(old out).size { has_closed(out, old out, count) }
 
-  for _ in 0..count { out.push(:close) }
+  for done in 0..count {
+    invariant if count <= open_groups(old out).size { has_closed(out, old out, done) }
+
+    out.push(:close)
+  }
+}
+
+// The rest says what folding may do, for the claims above.
+
+pub spec fn all_fold_to(given: [Placed], written: [Placed]) -> Bool {
+  given.size == written.size and every index in 0..given.size {
+    identical(given[index].mark, written[index].mark)
+      and folds_to(given[index].groups, written[index].groups)
+  }
+}
+
+// Whether they're the same groups, except that a run of them that only transform may be made one.
+pub spec fn folds_to(given: [Group], written: [Group]) -> Bool {
+  decreases given.size
+
+  last = given.last() else return written.size == 0
+  is_kept = written.size > 0
+    and identical(written[written.size - 1], last)
+    and folds_to(given[..given.size - 1], written[..written.size - 1])
+  is_kept or any start in 0..given.size {
+    ends_with_product(written, given[start..])
+      and folds_to(given[..start], written[..written.size - as_one(given[start..]).size])
+  }
+}
+
+pub spec fn ends_with_product(written: [Group], run: [Group]) -> Bool {
+  start = written.size - as_one(run).size
+  only_transform(run) and start >= 0 and identical(written[start..], as_one(run))
+}
+
+pub spec fn only_transform(run: [Group]) -> Bool {
+  every group in run { group.clip is none and not group.opacity < 1 }
+}
+
+// Transforms that undo each other need no group at all.
+pub spec fn as_one(run: [Group]) -> [Group] {
+  transform = whole_transform(run)
+  if transform == Transform {} { [] } else { [Group { transform }] }
+}
+
+pub proof fn no_clip_or_fade_is_lost(given: [Group], written: [Group]) {
+  require folds_to(given, written)
+
+  claim identical(clips_and_fades(written), clips_and_fades(given))
+
+  if given.size == 0 { return }
+  if written.size > 0 and folds_to(given[..given.size - 1], written[..written.size - 1]) {
+    no_clip_or_fade_is_lost(given[..given.size - 1], written[..written.size - 1])
+  }
+
+  prove every start in 0..given.size {
+    if ends_with_product(written, given[start..])
+        and folds_to(given[..start], written[..written.size - as_one(given[start..]).size]) {
+      identical(clips_and_fades(written), clips_and_fades(given))
+    }
+  } by {
+    spec end = written.size - as_one(given[start..]).size
+    no_clip_or_fade_is_lost(given[..start], written[..end])
+    prove identical(given, given[..start] + given[start..])
+    prove identical(written, written[..end] + written[end..])
+    prove clips_and_fades(given[start..]).size == 0
+    prove clips_and_fades(written[end..]).size == 0
+  }
+}
+
+pub spec fn clips_and_fades(groups: [Group]) -> [Group] {
+  groups.filter(group => group.clip is not none or group.opacity < 1)
+}
+
+// Of some open groups, `run` is the innermost ones, which have been left out so far, and `kept` is
+// what was written for the others.
+spec data Split { kept: List<Group>, run: List<Group> }
+
+spec fn split(groups: [Group], limit: Int) -> Split {
+  last = groups.last() else return Split { kept: [], run: [] }
+  Split { kept, run } = split(groups[..groups.size - 1], limit)
+  if kept.size >= limit and fold(last, whole_transform(run)) is not none {
+    return Split { kept, run: run + [last] }
+  }
+
+  Split { kept: kept + as_one(run) + [last], run: [] }
+}
+
+spec fn Level.stands_for(self, groups: [Group], limit: Int) -> Bool {
+  Split { kept, run } = split(groups, limit)
+  @depth == kept.size and identical(@folded, whole_transform(run))
+}
+
+spec fn has_closed(after: [Step], before: [Step], count: Int) -> Bool {
+  open_groups(after).size == open_groups(before).size - count
+    and count >= 0
+    and identical(open_groups(after), open_groups(before)[..open_groups(after).size])
+    and closes_in_order(after) == closes_in_order(before)
+}
+
+proof fn splitting_folds(groups: [Group], limit: Int) {
+  spec kept = split(groups, limit).kept
+  spec run = split(groups, limit).run
+  spec start = groups.size - run.size
+
+  claim start >= 0
+    and identical(groups[start..], run)
+    and only_transform(run)
+    and folds_to(groups[..start], kept)
+  claim folds_to(groups, kept + as_one(run))
+
+  if groups.size > 0 { splitting_folds(groups[..groups.size - 1], limit) }
+  prove start >= 0 and identical(groups[start..], run) and only_transform(run)
+  prove folds_to(groups[..start], kept)
+  prove ends_with_product(kept + as_one(run), groups[start..])
+  prove identical((kept + as_one(run))[..kept.size], kept)
 }

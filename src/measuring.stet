@@ -2,7 +2,7 @@
 
 import ./bounds { Bounds, enclose, is_smallest_around }
 import ./numbers { Problem }
-import ./painting { Placed, open_groups, painted }
+import ./painting { Placed, open_groups, painted, whole_transform }
 import ./shape { Shape }
 import ./steps { Group, Mark, Step }
 import ./transform { Transform }
@@ -68,12 +68,6 @@ pub spec fn visible_boxes(shapes: [Placed]) -> [Bounds] {
   before = visible_boxes(shapes[..shapes.size - 1])
   box = mark_box(last.mark, whole_transform(last.groups)) else return before
   if through_clips(box, last.groups) is some(part) { before + [part] } else { before }
-}
-
-// The innermost group's transform applies first.
-pub spec fn whole_transform(groups: [Group]) -> Transform {
-  last = groups.last() else return Transform {}
-  last.transform.then(whole_transform(groups[..groups.size - 1]))
 }
 
 // A clip is transformed by its own group and those around that, but not by those inside it.

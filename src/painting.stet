@@ -1,6 +1,7 @@
 // What a list of steps paints. Nothing here runs: it's the meaning that claims are written in.
 
 import ./steps { Group, Mark, Step }
+import ./transform { Transform }
 
 // A shape, with the groups around it, outermost first.
 pub spec data Placed { mark: Mark, groups: List<Group> }
@@ -33,6 +34,12 @@ pub spec fn closes_in_order(steps: [Step]) -> Bool {
 
 pub spec fn is_balanced(steps: [Step]) -> Bool {
   closes_in_order(steps) and open_groups(steps).size == 0
+}
+
+// The innermost group's transform applies first.
+pub spec fn whole_transform(groups: [Group]) -> Transform {
+  last = groups.last() else return Transform {}
+  last.transform.then(whole_transform(groups[..groups.size - 1]))
 }
 
 // The same shapes, with more groups around them.
