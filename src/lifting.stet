@@ -6,6 +6,10 @@
 
 import ./look { Look, Property, Value, blank, property_count }
 import ./nodes { Node, Wrapper }
+import ./viewing {
+  all_show, differ_only_in_looks, effects, ends_in_order, is_cascade, is_tree, open_looks,
+  open_wrappers, seen, shapes,
+}
 
 // What the shapes in a group, at any depth, need of one property.
 type Need = nothing | once(Value) | shared(Value) | mixed
@@ -17,6 +21,9 @@ pub fn lift(take nodes: List<Node>) -> List<Node> {
   // A viewer meets the same shapes in the same order, and each gets every value that it needs.
   claim all_show(seen(result), shapes(old nodes))
 
+  // Each is under the same transforms, clips and fades.
+  claim if is_tree(old nodes) { is_tree(result) and effects(result) == effects(old nodes) }
+
   var grouped = group_runs(nodes)
   propose(edit grouped)
   drop_inherited(grouped)
@@ -26,10 +33,19 @@ pub fn lift(take nodes: List<Node>) -> List<Node> {
 // that aren't neighbors are never brought together, since that would change what covers what.
 fn group_runs(take nodes: List<Node>) -> List<Node> {
   claim shapes(result) == shapes(old nodes)
+  claim if is_tree(old nodes) { is_tree(result) and effects(result) == effects(old nodes) }
 
   var out: List<Node> = [:open(Wrapper {}, blank)], is_in_run = false
   for index, node in nodes {
     invariant shapes(out) == shapes(nodes[..index])
+    invariant if is_in_run { index < nodes.size and nodes[index] is :shape(..) }
+    invariant if ends_in_order(nodes[..index]) {
+      open_wrappers(out)
+        == [Wrapper {}] + open_wrappers(nodes[..index]) + if is_in_run { [Wrapper {}] } else { [] }
+    }
+
+    invariant if ends_in_order(nodes[..index]) { ends_in_order(out) }
+    invariant if ends_in_order(nodes[..index]) { effects(out) == effects(nodes[..index]) }
 
     goes_on = index + 1 < nodes.size and look_alike(node, nodes[index + 1])
     if goes_on and not is_in_run { out.push(:open(Wrapper {}, blank)) }
@@ -50,6 +66,7 @@ fn look_alike(first: Node, second: Node) -> Bool {
 // to.
 fn propose(edit nodes: List<Node>) {
   claim shapes(nodes) == shapes(old nodes)
+  claim differ_only_in_looks(nodes, old nodes)
 
   var tallies = List<Tally>()
   for index in 0..nodes.size {
@@ -95,6 +112,7 @@ fn shared_look(tally: Tally) -> Look {
 // Leaves each element only the values that it wouldn't inherit anyway.
 fn drop_inherited(take nodes: List<Node>) -> List<Node> {
   claim all_show(seen(result), shapes(old nodes))
+  claim differ_only_in_looks(result, old nodes)
 
   var out = List<Node>(), inherited = initial_look(), outer = List<Look>()
   for index, node in take nodes {
@@ -102,6 +120,7 @@ fn drop_inherited(take nodes: List<Node>) -> List<Node> {
     invariant is_cascade(inherited, open_looks(out))
     invariant every depth, look in outer { is_cascade(look, open_looks(out)[..depth]) }
     invariant all_show(seen(out), shapes((old nodes)[..index]))
+    invariant differ_only_in_looks(out, (old nodes)[..index])
 
     match take node {
       :shape(markup, look) => out.push(:shape(markup, differences(look, inherited)))
@@ -151,51 +170,4 @@ fn overridden(take inherited: Look, own: Look) -> Look {
   }
 
   inherited
-}
-
-// The rest says how a viewer reads a list of nodes, for the claims above.
-
-// A shape, with the Looks of the groups around it, outermost first, and then its own.
-pub spec data Seen { markup: Text, looks: List<Look> }
-
-pub spec fn shapes(nodes: [Node]) -> [Node] { nodes.filter(node => node is :shape(..)) }
-
-pub spec fn seen(nodes: [Node]) -> [Seen] {
-  last = nodes.last() else return []
-  before = nodes[..nodes.size - 1]
-  :shape(markup, look) = last else return seen(before)
-  seen(before) + [Seen { markup, looks: open_looks(before) + [look] }]
-}
-
-// The Looks of the groups that are still open after these nodes.
-pub spec fn open_looks(nodes: [Node]) -> [Look] {
-  last = nodes.last() else return []
-  before = open_looks(nodes[..nodes.size - 1])
-  match last {
-    :shape(..) => before
-    :open(_, look) => before + [look]
-    :close => before[..max(before.size - 1, 0)]
-  }
-}
-
-// The innermost element that sets a property decides it.
-pub spec fn cascade(looks: [Look], at: Int) -> Value? {
-  require 0 <= at < property_count
-
-  last = looks.last() else return Value.plain(Property.all[at].initial)
-  if last[at] is none { cascade(looks[..looks.size - 1], at) } else { last[at] }
-}
-
-spec fn is_cascade(look: Look, looks: [Look]) -> Bool {
-  every at in 0..property_count { look[at] == cascade(looks, at) }
-}
-
-pub spec fn shows(shown: Seen, wanted: Node) -> Bool {
-  wanted is :shape(markup, needs)
-    and shown.markup == markup
-    and every at in 0..property_count { needs[at] is none or cascade(shown.looks, at) == needs[at] }
-}
-
-pub spec fn all_show(shown: [Seen], wanted: [Node]) -> Bool {
-  shown.size == wanted.size and every index in 0..shown.size { shows(shown[index], wanted[index]) }
 }
