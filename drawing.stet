@@ -136,5 +136,12 @@ spec fn Drawing.is_framed_by(self, frame: Frame, margin: F64) -> Bool {
 
 // Returns a standalone SVG document, with one pixel to a unit.
 pub fn Drawing.svg(self, margin: F64 = 0) -> Text fails Problem {
+  claim succeeds == (@frame(margin) succeeds)
+  claim if succeeds {
+    @frame(margin) returns frame
+      and @is_framed_by(frame, margin)
+      and document.is_document_of(result, @steps, frame)
+  }
+
   document.write(@steps, @frame(margin))
 }

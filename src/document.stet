@@ -1,19 +1,28 @@
 // Writes the document.
 
+import ./arranging { arrange, depicts }
 import ./attributes { attribute, number_attributes, spaced }
 import ./bounds { Frame }
 import ./definitions { Definition, Definitions }
-import ./folding { fold_deep_groups }
-import ./lifting { lift }
 import ./look { Look, Property }
-import ./nodes { Node, node_of }
+import ./nodes { Node }
+import ./painting { is_balanced }
 import ./steps { Step }
 
 // Without this, a document's size would grow with the square of its depth.
 const deepest_indent = 12
 
 pub fn write(steps: [Step], frame: Frame) -> Text {
-  nodes = lift(fold_deep_groups(steps).map(step => node_of(step)))
+  claim if is_balanced(steps) { is_document_of(result, steps, frame) }
+
+  spell(arrange(steps), frame)
+}
+
+pub spec fn is_document_of(text: Str, steps: [Step], frame: Frame) -> Bool {
+  any nodes: List<Node> { depicts(nodes, steps) and text == spell(nodes, frame) }
+}
+
+fn spell(nodes: [Node], frame: Frame) -> Text {
   definitions = Definitions.new(referenced_by(nodes))
 
   var out = "<svg{attribute("xmlns", "http://www.w3.org/2000/svg")}"

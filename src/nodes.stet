@@ -1,7 +1,7 @@
 // The elements of a document, before they're written out.
 
 import ./shape { Ellipse, Rect, Shape }
-import ./steps { Group, Step }
+import ./steps { Group, Mark, Step }
 import ./attributes { attribute, number_attributes, spaced, transform_attribute }
 import ./outline { Outline }
 import ./definitions { Definition }
@@ -15,13 +15,17 @@ pub data Wrapper { attributes: Text = "", clip: Frozen<Definition>? = none }
 
 pub fn node_of(step: Step) -> Node {
   match step {
-    :mark(mark) => :shape(shape_markup(mark.shape, "fill-rule"), look_of(mark.value))
+    :mark(mark) => shape_node(mark.value)
     :open(group) => :open(wrapper_of(group.value), blank)
     :close => :close
   }
 }
 
-fn wrapper_of(group: Group) -> Wrapper {
+pub fn shape_node(mark: Mark) -> Node {
+  :shape(shape_markup(mark.shape, "fill-rule"), look_of(mark))
+}
+
+pub fn wrapper_of(group: Group) -> Wrapper {
   fade = if group.opacity < 1 { number_attributes([("opacity", group.opacity)]) } else { "" }
   clip = group.clip.map(shape => Frozen.of(clip_definition(shape)))
   Wrapper { attributes: transform_attribute("transform", group.transform) + fade, clip }

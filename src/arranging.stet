@@ -1,0 +1,62 @@
+// Turns a drawing's steps into the elements of its document.
+
+import ./folding { all_fold_to, fold_deep_groups }
+import ./lifting { lift }
+import ./nodes { Node, Wrapper, node_of, shape_node, wrapper_of }
+import ./painting { Placed, closes_in_order, is_balanced, open_groups, painted }
+import ./steps { Group, Step }
+import ./viewing {
+  effects, ends_in_order, is_tree, open_wrappers, seen, shapes, shows, with_effect,
+}
+
+pub fn arrange(steps: [Step]) -> List<Node> {
+  claim if is_balanced(steps) { depicts(result, steps) }
+
+  folded = fold_deep_groups(steps)
+  nodes = folded.map(step => node_of(step))
+  proof spelling_keeps_groups(folded, nodes)
+  lift(nodes)
+}
+
+// Whether a viewer of the nodes meets just the shapes that the steps paint, in the same order, and
+// each with its own style, transforms, clips and fades.
+pub spec fn depicts(nodes: [Node], steps: [Step]) -> Bool {
+  is_tree(nodes) and any folded: List<Step> {
+    all_fold_to(painted(steps), painted(folded)) and shows_each(nodes, painted(folded))
+  }
+}
+
+pub spec fn shows_each(nodes: [Node], wanted: [Placed]) -> Bool {
+  seen(nodes).size == wanted.size
+    and effects(nodes).size == wanted.size
+    and every index, each in wanted {
+      shows(seen(nodes)[index], shape_node(each.mark))
+        and effects(nodes)[index] == with_effect(wrappers(each.groups))
+    }
+}
+
+pub spec fn wrappers(groups: [Group]) -> [Wrapper] { groups.map(group => wrapper_of(group)) }
+
+proof fn spelling_keeps_groups(steps: [Step], nodes: [Node]) {
+  require nodes.size == steps.size
+  require every index in 0..steps.size {
+    match steps[index] {
+      :mark(mark) => nodes[index] is :shape(..) and nodes[index] == shape_node(mark.value)
+      :open(group) => nodes[index] is :open(wrapper, _) and wrapper == wrapper_of(group.value)
+      :close => nodes[index] is :close
+    }
+  }
+
+  claim open_wrappers(nodes) == wrappers(open_groups(steps))
+  claim ends_in_order(nodes) == closes_in_order(steps)
+  claim shapes(nodes).size == painted(steps).size
+    and effects(nodes).size == painted(steps).size
+    and every index, each in painted(steps) {
+      shapes(nodes)[index] == shape_node(each.mark)
+        and effects(nodes)[index] == with_effect(wrappers(each.groups))
+    }
+
+  if steps.size > 0 {
+    spelling_keeps_groups(steps[..steps.size - 1], nodes[..nodes.size - 1])
+  }
+}
