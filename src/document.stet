@@ -8,6 +8,7 @@ import ./look { Look, Property }
 import ./nodes { Node }
 import ./painting { is_balanced }
 import ./steps { Step }
+import ./viewing { is_tree, open_wrappers, shapes }
 
 // Without this, a document's size would grow with the square of its depth.
 const deepest_indent = 12
@@ -93,12 +94,26 @@ fn write_definitions(edit out: Text, definitions: Definitions) {
 fn write_nodes(edit out: Text, nodes: [Node], definitions: Definitions) {
   proved require every node in nodes { has_references_of(definitions.all, node) }
 
+  // Every shape is written, in order and with its Look, and every <g> has its </g> after it.
+  claim write_shape.calls.size == shapes(nodes).size
+  claim before write_shape(_, _, markup, look, _) {
+    shapes(nodes).get(write_shape.calls.size) is some(:shape(next, its_look))
+      and next == markup
+      and its_look == look
+  }
+
+  claim before write_group_end { write_group_end.calls.size < write_group_start.calls.size }
+  claim if is_tree(nodes) { write_group_end.calls.size == write_group_start.calls.size }
+
   // A group that has no attributes does nothing, so its tags are left out.
   var has_tags = List<Bool>(), depth = 1
-  for node in nodes {
+  for index, node in nodes {
+    invariant write_shape.calls.size == shapes(nodes[..index]).size
+    invariant has_tags.size == open_wrappers(nodes[..index]).size
+    invariant has_tags.count_of(true) == write_group_start.calls.size - write_group_end.calls.size
+
     match node {
-      :shape(markup, look) =>
-        write_line(edit out, depth, "<{markup}{look_attributes(look, definitions)}/>")
+      :shape(markup, look) => write_shape(edit out, depth, markup, look, definitions)
       :open(wrapper, look) => {
         clip = match wrapper.clip {
           some(definition) => attribute("clip-path", url(definition.value, definitions))
@@ -108,16 +123,28 @@ fn write_nodes(edit out: Text, nodes: [Node], definitions: Definitions) {
         attributes = wrapper.attributes + clip + look_attributes(look, definitions)
         has_tags.push(not attributes.is_empty())
         if attributes.is_empty() { continue }
-        write_line(edit out, depth, "<g{attributes}>")
+        write_group_start(edit out, depth, attributes)
         depth += 1
       }
       :close => if has_tags.pop() else panic("a group is opened before it's closed") {
         depth -= 1
-        write_line(edit out, depth, "</g>")
+        write_group_end(edit out, depth)
       }
     }
   }
 }
+
+fn write_shape(edit out: Text, depth: Int, markup: Str, look: Look, definitions: Definitions) {
+  proved require has_links_of(definitions.all, look)
+
+  write_line(edit out, depth, "<{markup}{look_attributes(look, definitions)}/>")
+}
+
+fn write_group_start(edit out: Text, depth: Int, attributes: Str) {
+  write_line(edit out, depth, "<g{attributes}>")
+}
+
+fn write_group_end(edit out: Text, depth: Int) { write_line(edit out, depth, "</g>") }
 
 fn write_line(edit out: Text, depth: Int, line: Str) {
   out.add("{"  ".repeat(min(depth, deepest_indent))}{line}\n")

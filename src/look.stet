@@ -30,6 +30,25 @@ pub type Look = [Value?; property_count]
 pub const blank: Look = [none; property_count]
 
 pub fn look_of(mark: Mark) -> Look {
+  // A property that mattered and had no value would take one from whatever group was around it.
+  claim result[Int(Property.fill)] is some(fill)
+    and if mark.style.has_fill_ink() {
+      mark.style.fill is some(paint)
+        and spells(fill, paint)
+        and has_number(result, :fill_opacity, mark.style.fill_opacity)
+    } else {
+      fill == :plain("none")
+    }
+
+  claim result[Int(Property.stroke)] is some(ink)
+    and if mark.style.has_stroke_ink() {
+      mark.style.stroke is some(pen)
+        and spells(ink, mark.stroke_paint(pen))
+        and has_pen(result, pen)
+    } else {
+      ink == :plain("none")
+    }
+
   style = mark.style
   var look = blank
   set(edit look, :fill, :plain("none"))
@@ -70,4 +89,32 @@ fn paint_value(paint: Paint) -> Value {
     :color(rgb) => :plain(color(rgb))
     :gradient(gradient) => :link(gradient.definition)
   }
+}
+
+pub spec fn spells(value: Value, paint: Paint) -> Bool {
+  match paint {
+    :color(rgb) => value is :plain(text) and text == color(rgb)
+    :gradient(gradient) => value is :link(definition) and definition == gradient.definition
+  }
+}
+
+pub spec fn has_pen(look: Look, pen: Stroke) -> Bool {
+  has_number(look, :stroke_opacity, pen.opacity)
+    and has_number(look, :width, pen.width)
+    and has_text(look, :cap, pen.cap.name)
+    and has_text(look, :join, pen.join.name)
+    and (pen.join is not :miter or has_number(look, :miter_limit, pen.miter_limit))
+    and if pen.dashes.size == 0 {
+      has_text(look, :dashes, "none")
+    } else {
+      has_text(look, :dashes, spaced(pen.dashes))
+    }
+}
+
+pub spec fn has_number(look: Look, property: Property, number: F64) -> Bool {
+  look[Int(property)] is some(:plain(text)) and text == written(number)
+}
+
+pub spec fn has_text(look: Look, property: Property, wanted: [u8]) -> Bool {
+  look[Int(property)] is some(:plain(text)) and text.bytes == wanted
 }

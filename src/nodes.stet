@@ -6,6 +6,7 @@ import ./attributes { attribute, number_attributes, spaced, transform_attribute 
 import ./outline { Outline }
 import ./definitions { Definition }
 import ./look { Look, blank, look_of }
+import ./transform { Transform }
 
 // A shape's Text is its tag and its geometry, as in `circle cx="0" cy="0" r="5"`.
 pub type Node = shape(Text, Look) | open(Wrapper, Look) | close
@@ -26,6 +27,10 @@ pub fn shape_node(mark: Mark) -> Node {
 }
 
 pub fn wrapper_of(group: Group) -> Wrapper {
+  // The writer leaves out a group that has neither, so this mustn't make one look idle.
+  claim (result.clip is none) == (group.clip is none)
+  claim result.attributes.is_empty() == (group.transform == Transform {} and not group.opacity < 1)
+
   fade = if group.opacity < 1 { number_attributes([("opacity", group.opacity)]) } else { "" }
   clip = group.clip.map(shape => Frozen.of(clip_definition(shape)))
   Wrapper { attributes: transform_attribute("transform", group.transform) + fade, clip }
