@@ -2,7 +2,7 @@
 
 import vectors { vec2 }
 import ./bounds { Bounds }
-import ./numbers { Problem, check_length, check_number }
+import ./numbers { Problem, check_length, check_number, is_length, is_number }
 import ./transform { Point, Transform, direction }
 
 pub type Outline {
@@ -17,7 +17,11 @@ pub type Segment = line(Point) | curve(Point, Point, Point)
 // A curve of this many degrees strays from its circle by less than 5 millionths of the radius.
 const degrees_per_curve = 45.0
 
-pub fn Outline.from(x: F64, y: F64) -> Outline fails Problem { Outline { start: point(x, y) } }
+pub fn Outline.from(x: F64, y: F64) -> Outline fails Problem {
+  claim succeeds == is_point(x, y)
+
+  Outline { start: point(x, y) }
+}
 
 // Begins with an arc, which is given as for `arc`.
 pub fn Outline.from_arc(x: F64, y: F64, radius: F64, start: F64, sweep: F64) -> Outline
@@ -28,12 +32,16 @@ pub fn Outline.from_arc(x: F64, y: F64, radius: F64, start: F64, sweep: F64) -> 
 }
 
 pub fn Outline.line_to(take self, x: F64, y: F64) -> Outline fails Problem {
+  claim succeeds == is_point(x, y)
+
   @segments.push(:line(point(x, y)))
   self
 }
 
 // Adds a quadratic Bézier curve, whose control point is (x1, y1).
 pub fn Outline.quad_to(take self, x1: F64, y1: F64, x: F64, y: F64) -> Outline fails Problem {
+  claim succeeds == (is_point(x1, y1) and is_point(x, y))
+
   (control, end) = (point(x1, y1), point(x, y))
   from = @end()
   @segments.push(:curve(from + (control - from) * 2 / 3, end + (control - end) * 2 / 3, end))
@@ -43,6 +51,8 @@ pub fn Outline.quad_to(take self, x1: F64, y1: F64, x: F64, y: F64) -> Outline f
 // Adds a cubic Bézier curve, whose control points are (x1, y1) and (x2, y2).
 pub fn Outline.curve_to(take self, x1: F64, y1: F64, x2: F64, y2: F64, x: F64, y: F64) -> Outline
     fails Problem {
+  claim succeeds == (is_point(x1, y1) and is_point(x2, y2) and is_point(x, y))
+
   @segments.push(:curve(point(x1, y1), point(x2, y2), point(x, y)))
   self
 }
@@ -52,6 +62,10 @@ pub fn Outline.curve_to(take self, x1: F64, y1: F64, x2: F64, y2: F64, x: F64, y
 // canvas, it stops after one full turn.
 pub fn Outline.arc(take self, x: F64, y: F64, radius: F64, start: F64, sweep: F64) -> Outline
     fails Problem {
+  claim if succeeds {
+    is_point(x, y) and is_length(radius) and is_number(start) and is_number(sweep)
+  }
+
   check_arc(x, y, radius, start, sweep)
   center = vec2(x, y)
   first = center + direction(start) * radius
@@ -91,6 +105,9 @@ pub fn Outline.close(take self) -> Outline {
 
 // Returns each segment with the point that it starts from, including the line that closes it.
 internal fn Outline.pieces(self) -> List<(Point, Segment)> {
+  claim result.size == @segments.size + if @is_closed { 1 } else { 0 }
+  claim every index, segment in @segments { identical(result[index].1, segment) }
+
   var pieces = List<(Point, Segment)>(), from = @start
   for segment in @segments {
     pieces.push((from, segment))
@@ -109,6 +126,8 @@ internal fn Segment.end(self) -> Point {
   }
 }
 
+pub spec fn is_point(x: F64, y: F64) -> Bool { is_number(x) and is_number(y) }
+
 fn point(x: F64, y: F64) -> Point {
   check_number("x", x)
   check_number("y", y)
@@ -123,6 +142,8 @@ fn check_arc(x: F64, y: F64, radius: F64, start: F64, sweep: F64) {
 }
 
 internal fn Outline.bounds(self, transform: Transform) -> Bounds {
+  claim every piece in @pieces() { result.holds(piece.1.bounds(piece.0, transform)) }
+
   var bounds = Bounds.at(transform.apply(@start))
   for (from, segment) in @pieces() { bounds = bounds.union(segment.bounds(from, transform)) }
   bounds

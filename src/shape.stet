@@ -104,6 +104,10 @@ internal fn Shape.is_empty(self) -> Bool {
 internal fn Shape.bounds(self, transform: Transform) -> Bounds {
   require not @is_empty()
 
+  claim if @form is :path(outlines, _) {
+    every outline in outlines { result.holds(outline.bounds(transform)) }
+  }
+
   match @form {
     :rect(rect) => {
       [first, second, third, fourth] = rect.corner_centers()
