@@ -2,6 +2,7 @@
 
 ## Open questions
 - **Should there be text?** SPEC.md speaks of badges but lists no text. A label's size depends on the viewer's fonts, so no frame could promise to hold it. There's none, and letters have to be given as outlines.
+- **Should the frame hold a viewer's stray spikes?** At a zoom where a segment or a radius is about 1/256 of a pixel, librsvg can misjudge its direction, and draw a miter or a square cap outside the frame. Room for a miter in every direction would pad such a drawing by up to two stroke widths, or more with a higher miter limit, against rule 2. So there's only room for what's drawn if that part is seen rightly, or is missed altogether.
 
 ## Rules that must always hold
 1. Nothing that I can see is cut off: the frame holds every visible shape, with its stroke, through every transform.

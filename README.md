@@ -66,6 +66,7 @@ Each shape is measured through all its transforms at once, so turning a drawing 
 - Curves, round caps and round joins are measured with the whole round pen, which can add half the stroke's width beside a flat end. Dashes are measured as if there could be one anywhere on the path.
 - A clipped shape takes the overlap of its box and the clip's box.
 - A miter counts if some viewer may draw it, and they disagree about ones that are stretched.
+- A radius or a segment under a thousandth of the stroke's width also counts as if it were 0, since a viewer may miss it, and draw a miter or a square cap there. A square dot that's slanted has room to face any way.
 - A path counts even if it has no area to fill, or no length to stroke.
 
 ## What's proved

@@ -133,6 +133,18 @@ internal fn Shape.cornered_outlines(self) -> List<Outline>? {
   }
 }
 
+// Returns what a smooth shape becomes if its radii are no more than `speck`, and a viewer takes
+// them for 0.
+internal fn Shape.collapsed_outline(self, speck: F64) -> Outline? {
+  match @form {
+    :rect(rect) if rect.radius <= speck =>
+      Outline.of_corners(Rect { ..rect, radius: 0 }.corner_centers())
+    :ellipse(Ellipse { center, x_radius, y_radius }) if max(x_radius, y_radius) <= speck =>
+      Outline.of_corners([center; 4])
+    else => none
+  }
+}
+
 // The centers of the circles that round the corners, clockwise from the top left.
 fn Rect.corner_centers(self) -> [Point; 4] {
   (left, right) = (@x + @radius, @x + @width - @radius)

@@ -12,8 +12,16 @@ import ./transform { Point, Transform }
 // The two ends of a segment, and the unit vectors that it's heading along at each.
 data Ends { from: Point, leaving: Point, to: Point, arriving: Point }
 
+// How finely a viewer tells points apart.
+type Sight = exact | single_precision | pixel_grid
+
 // A miter that's within this factor of its limit is counted, since a viewer may round either way.
 const miter_allowance = 1.001
+
+// Cairo rounds points to 1/256 of a pixel, so it can miss a tiny curve or segment, and draw a miter
+// or a cap in its place. If it misses one that's longer than this, the stroke is under four pixels
+// wide.
+fn speck_size(stroke: Stroke) -> F64 { stroke.width / 1000 }
 
 // The result holds the shape's fill too.
 pub fn stroke_bounds(shape: Shape, stroke: Stroke, transform: Transform) -> Bounds {
@@ -23,7 +31,9 @@ pub fn stroke_bounds(shape: Shape, stroke: Stroke, transform: Transform) -> Boun
   path = shape.bounds(transform)
   outlines = shape.cornered_outlines() else {
     reach = max(stroke.width / 2, halo)
-    return path.swept(reach, reach, transform)
+    smooth = path.swept(reach, reach, transform)
+    collapsed = shape.collapsed_outline(speck_size(stroke)) else return smooth
+    return smooth.union(outline_bounds(collapsed, stroke, transform))
   }
 
   var bounds = path.swept(halo, halo, transform)
@@ -56,18 +66,42 @@ fn outline_bounds(outline: Outline, stroke: Stroke, transform: Transform) -> Bou
 
   // One viewer gives a tiny segment its own joins, and another joins its neighbors directly, so
   // there's room for both.
-  for precision in [0, viewer_precision] {
-    ends = pieces.filter_map(((from, segment)) => ends_of(from, segment, precision))
+  var measured: List<Ends>? = none
+  for sight in Sight.all {
+    ends = ends_seen(pieces, sight, stroke)
+    if measured is some(earlier) and earlier == ends { continue }
     for (center, reach) in extremes(outline, ends, stroke, transform) {
       bounds = bounds.union(Bounds.at(transform.apply(center)).swept(reach, reach, transform))
     }
+
+    measured = ends
   }
 
   bounds
 }
 
+fn ends_seen(pieces: [(Point, Segment)], sight: Sight, stroke: Stroke) -> List<Ends> {
+  match sight {
+    :exact => pieces.filter_map(((from, segment)) => ends_of(from, segment, 0))
+    :single_precision => pieces.filter_map(((from, segment)) => {
+      blur = viewer_precision * max(from.max_abs_component(), segment.end().max_abs_component())
+      ends_of(from, segment, blur)
+    })
+    :pixel_grid => {
+      // Each starts from the last one that was seen, since many specks in a row can go a long way.
+      var seen = List<Ends>()
+      for (_, segment) in pieces {
+        from = seen.last()?.to else pieces[0].0
+        seen.push(ends_of(from, segment, speck_size(stroke)) else continue)
+      }
+
+      seen
+    }
+  }
+}
+
 // Returns none if the segment is too short to have a direction.
-fn ends_of(from: Point, segment: Segment, precision: F64) -> Ends? {
+fn ends_of(from: Point, segment: Segment, blur: F64) -> Ends? {
   to = segment.end()
   (second, third) = match segment {
     :line(_) => (to, from)
@@ -75,7 +109,6 @@ fn ends_of(from: Point, segment: Segment, precision: F64) -> Ends? {
   }
 
   // A control point that's on an end has no say in the direction there.
-  blur = precision * max(from.max_abs_component(), to.max_abs_component())
   leaving = try [second - from, third - from, to - from].first_where(way => way.length() > blur)
   arriving = try [to - third, to - second, to - from].first_where(way => way.length() > blur)
   Ends { from, leaving: try leaving.normalize(), to, arriving: try arriving.normalize() }
@@ -89,11 +122,7 @@ fn extremes(
   stroke: Stroke,
   transform: Transform,
 ) -> List<(Point, F64)> {
-  first = ends.first() else {
-    // SVG draws an outline of no length as its two caps, pointing along the x axis.
-    return cap(outline.start, vec2(1, 0), stroke) + cap(outline.start, vec2(-1, 0), stroke)
-  }
-
+  first = ends.first() else return dot(outline.start, stroke, transform)
   var discs = List<(Point, F64)>()
   for index, each in ends {
     discs.append(across(each.from, each.leaving, stroke) + across(each.to, each.arriving, stroke))
@@ -108,6 +137,14 @@ fn extremes(
   }
 
   discs + cap(first.from, -first.leaving, stroke) + cap(last.to, last.arriving, stroke)
+}
+
+// SVG draws an outline of no length as its two caps, pointing along the x axis. If that's slanted
+// on the screen, librsvg rounds it to some other direction, which depends on the zoom.
+fn dot(at: Point, stroke: Stroke, transform: Transform) -> List<(Point, F64)> {
+  is_slanted = transform.a != 0 and transform.b != 0
+  if stroke.cap is :square and is_slanted { return [(at, stroke.width / 2.0.sqrt())] }
+  cap(at, vec2(1, 0), stroke) + cap(at, vec2(-1, 0), stroke)
 }
 
 // The stroke's two edges, where it passes a point.

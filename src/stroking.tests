@@ -57,6 +57,36 @@ test "a line of no length is a dot" {
   expect edges(Shape.line(5, 5, 5, 5), Stroke { ..pen, cap: each(:round, :square) }) == [4, 4, 6, 6]
 }
 
+test "a corner whose radius a viewer may miss has room for its miter" {
+  nearly_sharp = Shape.rect(-1, -1, 2, 2, radius: each(0.1 + 0.2 - 0.3, 0.001))
+  expect edges(nearly_sharp, pen, Transform.rotate(45))[2] == 2.828
+  expect edges(nearly_sharp, Stroke { ..pen, join: :bevel }, Transform.rotate(45))[2] == 2.414
+  expect edges(nearly_sharp, pen) == [-2, -2, 2, 2]
+  expect edges(Shape.rect(-1, -1, 2, 2, radius: 0.003), pen, Transform.rotate(45))[2] == 2.413
+  expect edges(Shape.polyline([(0, 5), (12, 0), (12, -1e-4), (0, -5)]), pen)[2] == 14.6
+}
+
+test "a shape that a viewer may take for a point has room for that point's caps" {
+  speck = each(Shape.circle(0, 0, 1e-5), Shape.line(0, 0, 1e-5, 1e-5))
+  expect edges(speck, Stroke { ..pen, cap: :square }, Transform.rotate(45))[2] == 1.414
+}
+
+test "a square dot that's slanted has room to face any way" {
+  (point, square) = (Shape.line(0, 0, 0, 0), Stroke { ..pen, cap: :square })
+  expect edges(point, square, Transform.rotate(20)) == [-1.414, -1.414, 1.414, 1.414]
+  expect edges(point, square, Transform.rotate(90)) == [-1, -1, 1, 1]
+  expect edges(point, Stroke { ..pen, cap: :round }, Transform.rotate(20)) == [-1, -1, 1, 1]
+}
+
+test "many tiny segments that add up to a bend aren't taken for a corner" {
+  bend = List.filled_by(2001, step => {
+    angle = (F64(step) * 0.06 - 60).to_radians()
+    (angle.cos(), angle.sin())
+  })
+
+  expect edges(Shape.polyline([(-8.16, -5.866)] + bend + [(-8.16, 5.866)]), pen)[2] == 2
+}
+
 test "a stroke is stretched and turned with its shape" {
   expect edges(Shape.circle(0, 0, 4), pen, Transform.scale(10, 1)) == [-50, -5, 50, 5]
   expect edges(Shape.rect(-1, -1, 2, 2), pen, Transform.rotate(45))[2] == 2.828

@@ -109,6 +109,20 @@ fn roomy_drawing(edit rng: Rng) -> Drawing {
   picture
 }
 
+// These have a part that's too small for librsvg to tell from a point. One that it can just
+// make out gets a spike in a random direction, which the frame doesn't hold (see NOTES.md).
+fn speck_drawing(edit rng: Rng) -> Drawing {
+  size = 0.1.powi(rng.between(8, 17))
+  shape = match rng.below(4) {
+    0 => Shape.rect(0, 0, 40, 30, radius: size)
+    1 => Shape.circle(0, 0, size)
+    2 => Shape.line(0, 0, size, size)
+    else => Shape.polyline([(-30, -12), (0, 0), (0, size), (-30, 12)])
+  }
+
+  nested(edit rng, shape, Style { stroke: Stroke { paint: :color(0), width: 10, cap: :square } })
+}
+
 // Each level is placed inside the next, far deeper than librsvg would read.
 fn spiral() -> Drawing {
   var picture = Drawing.new()
@@ -127,6 +141,10 @@ fn main() -> u8 {
   for _ in 0..400 {
     cases.add("snug {snug_drawing(edit rng).svg().replace("\n", "")}\n")
     cases.add("roomy {roomy_drawing(edit rng).svg().replace("\n", "")}\n")
+  }
+
+  for _ in 0..100 {
+    cases.add("speck {speck_drawing(edit rng).svg().replace("\n", "")}\n")
   }
 
   start = exec.Start { input_permit: exec.any_input() }

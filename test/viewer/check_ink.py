@@ -1,6 +1,6 @@
-"""Draws each "snug SVG" or "roomy SVG" line of its input with librsvg, in a wider view than the
-document's own. No ink may be outside the document's frame, and in a snug one it has to reach all
-four sides."""
+"""Draws each "snug SVG", "roomy SVG" or "speck SVG" line of its input with librsvg, in a wider view
+than the document's own. No ink may be outside the document's frame, and in a snug one it has to
+reach all four sides. Only a roomy one may be blank."""
 
 import ctypes as c
 import ctypes.util
@@ -75,7 +75,7 @@ def main():
             wrong += 1
             print(f"the gaps are {found} in {line}")
     print(f"{len(lines)} drawings, {blank} blank, {wrong} wrong")
-    return 1 if wrong or blank * 10 >= len(lines) else 0
+    return 1 if wrong or blank * 5 >= sum(line.startswith("roomy") for line in lines) else 0
 
 
 sys.exit(main())
