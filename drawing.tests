@@ -130,6 +130,10 @@ test "a group that hides everything takes no room" {
   expect placed(of(Shape.circle(9, 9, 9)), group).svg() == Drawing.new().svg()
 }
 
+test "an empty drawing leaves no group or clip behind" {
+  expect placed(Drawing.new(), Group { clip: Shape.circle(0, 0, 1) }).svg() == Drawing.new().svg()
+}
+
 test "a bad group is refused, and one that fails partway adds nothing" {
   var drawing = Drawing.new()
   dot = of(Shape.circle(0, 0, 1))
@@ -187,6 +191,26 @@ test "a gradient on a level line is fitted to the stroke" {
     .contains(`gradientUnits="userSpaceOnUse" gradientTransform="matrix(20 0 0 2 10 4)"`)
   expect of(Shape.line(10, 0, 30, 1e-15), Style { stroke }).svg().contains("gradientTransform")
   expect not of(Shape.line(10, 5, 30, 6), Style { stroke }).svg().contains("gradientUnits")
+}
+
+test "a line is found to be level or upright wherever it is, even if it's off by a rounding error" {
+  at = each(-1e6, -5, 5, 1e6)
+  off = at * each(1, 1 + 1e-8)
+  line = each(
+    Shape.line(0, at, 9, off),
+    Shape.line(at, 0, off, 9),
+    Shape.line(0, 0, at, off - at),
+    Shape.line(0, 0, off - at, at),
+  )
+  stroke = Stroke { ..pen, paint: :gradient(Gradient.linear(Stop.evenly([1, 2]))) }
+  expect of(line, Style { stroke }).svg().contains("gradientTransform")
+}
+
+test "a gradient is fitted to a dot, unless that has no caps and so no box" {
+  cap = each(Cap.all)
+  stroke = Stroke { ..pen, cap, paint: :gradient(Gradient.linear(Stop.evenly([1, 2]))) }
+  expect of(Shape.line(0, 0, 0, 0), Style { stroke }).svg().contains("gradientTransform")
+    == (cap != :butt)
 }
 
 test "a gradient that's clear all through takes no room" {

@@ -2,7 +2,7 @@ import ./shape { Shape }
 import ./steps { Mark }
 import ./style { Style }
 
-type Action = mark | shift | turn | fade | clip | close
+type Action = mark | shift | turn | fade | veil | clip | close
 type Limit = Int where 0 <= it <= 3
 
 fn steps_of(actions: [Action]) -> List<Step> {
@@ -14,6 +14,7 @@ fn steps_of(actions: [Action]) -> List<Step> {
       :shift => :open(Frozen.of(Group { transform: Transform.translate(1, 2) }))
       :turn => :open(Frozen.of(Group { transform: Transform.rotate(90) }))
       :fade => :open(Frozen.of(Group { transform: Transform.rotate(180), opacity: 0.5 }))
+      :veil => :open(Frozen.of(Group { opacity: 0.999 }))
       :clip => :open(Frozen.of(Group { clip: Shape.circle(0, 0, 1) }))
       :close => :close
     })

@@ -53,6 +53,7 @@ test "an outline's numbers are checked" {
   expect Outline.from(0, 0).quad_to(nan, 0, 0, 0) fails :bad_number("x")
   expect Outline.from(0, 0).curve_to(0, 0, 0, nan, 0, 0) fails :bad_number("y")
   expect Outline.from(0, 0).arc(0, 0, 1, 0, nan) fails :bad_number("sweep")
+  expect Outline.from_arc(0, 0, 1, nan, 90) fails :bad_number("start")
   expect Outline.from_arc(0, 0, -1, 0, 90) fails :bad_number("radius")
   expect Outline.from_arc(3e38, 0, 3e38, 180, 180) fails :bad_number("x")
 }

@@ -42,6 +42,16 @@ test "a line that doubles back has no miter" {
     == [0, -1, 9, 1]
 }
 
+test "a line that doubles back has no miter, even under a transform that's nearly flat" {
+  line = Shape.polyline([(0, 0), (9, 0), (3, 1e-100)])
+  expect edges(line, pen, Transform.scale(1e-110, 1)) == [0, -1, 0, 1]
+}
+
+test "a segment that single precision can't see doesn't hide the miter around it" {
+  corner = Shape.polyline([(0, 1e6 + 5), (12, 1e6), (12, 1e6 - 0.01), (0, 1e6 - 5.01)])
+  expect edges(corner, pen)[2] == 14.6
+}
+
 test "a closed outline has a join at its start, even if its last point repeats that, or nearly" {
   triangle: List<(F64, F64)> = [(12, 0), (0, 5), (0, -5)]
   expect edges(Shape.polygon(triangle), pen)[2] == 14.6

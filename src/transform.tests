@@ -1,6 +1,7 @@
 test "quarter turns are exact, and clockwise on the screen" {
   expect Transform.rotate(each(90, 450, -270)).apply(vec2(2, 0)) == vec2(0, 2)
   expect Transform.rotate(180, around: (5, 5)).apply(vec2(0, 1)) == vec2(10, 9)
+  expect Transform.rotate(each(270, -90), around: (1, 2)).apply(vec2(3, 2)) == vec2(1, 0)
   expect Transform.rotate(360) == Transform {}
 }
 
@@ -14,6 +15,14 @@ test "a skew leans one axis, and a right angle can't be written" {
   expect (Transform.skew(45).apply(vec2(0, 1)) - vec2(1.0, 1.0)).length() < 1e-12
   expect (Transform.skew(0, 45).apply(vec2(1, 0)) - vec2(1.0, 1.0)).length() < 1e-12
   expect not Transform.skew(90).is_writable() and not Transform.rotate(F64.infinity()).is_writable()
+}
+
+test "any angle turns or leans by that much" {
+  degrees = each(-80.0, -0.01, 0.01, 30, 100, 200, 400)
+  (angle, point) = (degrees.to_radians(), vec2(1.0, 0.0))
+  expect (Transform.rotate(degrees).apply(point) - vec2(angle.cos(), angle.sin())).length() < 1e-12
+  expect Transform.skew(degrees).c.is_near(angle.tan(), 1e-12)
+  expect Transform.skew(0, degrees).b.is_near(angle.tan(), 1e-12)
 }
 
 fn of_integers(numbers: [i8; 6]) -> Transform {

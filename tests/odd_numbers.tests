@@ -64,3 +64,11 @@ test "odd numbers give a document with finite numbers, or are refused for their 
   expect not svg.contains("NaN") and not svg.lower_ascii().contains("inf")
   expect read_document(svg) succeeds
 }
+
+test "a gradient isn't fitted to a box that SVG can't hold" {
+  stroke = Stroke { paint: :gradient(Gradient.linear(Stop.evenly([0, 1]))) }
+  var line = Drawing.new(), picture = Drawing.new()
+  line.add(Shape.line(-3e38, 0, 3e38, 0), Style { stroke })
+  picture.place(line, Group { transform: Transform.scale(1e-36, 1) })
+  expect read_document(picture.svg()) succeeds
+}

@@ -335,3 +335,14 @@ test "shapes keep their groups when those are deep enough to be folded" {
   ]
   expect_painted_as_added(level + inner + List.filled(70, level).join([]))
 }
+
+fn depth_of(elements: [Element]) -> Int {
+  elements.map(element => 1 + depth_of(element.children)).max() else 0
+}
+
+test "any number of transforms leave room for 185 fades, in the 256 levels that a viewer reads" {
+  actions = [Action.add_again(:circle)]
+    + List.filled(185, Action.end(:faded))
+    + List.filled(500, Action.end(:moved))
+  expect 1 + depth_of(read_document(build(actions).drawing.svg()).body) <= 256
+}
