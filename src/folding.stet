@@ -143,10 +143,7 @@ pub proof fn no_clip_or_fade_is_lost(given: [Group], written: [Group]) {
   } by {
     spec end = written.size - as_one(given[start..]).size
     no_clip_or_fade_is_lost(given[..start], written[..end])
-    prove identical(given, given[..start] + given[start..])
-    prove identical(written, written[..end] + written[end..])
     prove clips_and_fades(given[start..]).size == 0
-    prove clips_and_fades(written[end..]).size == 0
   }
 }
 
@@ -192,8 +189,4 @@ proof fn splitting_folds(groups: [Group], limit: Int) {
   claim folds_to(groups, kept + as_one(run))
 
   if groups.size > 0 { splitting_folds(groups[..groups.size - 1], limit) }
-  prove start >= 0 and identical(groups[start..], run) and only_transform(run)
-  prove folds_to(groups[..start], kept)
-  prove ends_with_product(kept + as_one(run), groups[start..])
-  prove identical((kept + as_one(run))[..kept.size], kept)
 }

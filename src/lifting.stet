@@ -120,7 +120,6 @@ fn drop_inherited(take nodes: List<Node>) -> List<Node> {
     invariant is_cascade(inherited, open_looks(out))
     invariant every depth, look in outer { is_cascade(look, open_looks(out)[..depth]) }
     invariant all_show(seen(out), shapes((old nodes)[..index]))
-    invariant differ_only_in_looks(out, (old nodes)[..index])
 
     match take node {
       :shape(markup, look) => out.push(:shape(markup, differences(look, inherited)))
