@@ -37,7 +37,8 @@ test "an arc stays on its circle, and ends where it should" (start: i16, sweep: 
 }
 
 test "an arc stops after a full turn, exactly where it began" {
-  outline = Outline.from_arc(3, 4, 5, 17.3, each(360, -360.00001, 1e30))
+  outline =
+    Outline.from_arc(3, 4, 5, each(17.3, 0.1, 200.7, 1.0 / 3.0), each(360, -360.00001, 1e30))
   expect outline.segments.size == 8 and outline.end() == outline.start
 }
 

@@ -44,7 +44,7 @@ test "a line that doubles back has no miter" {
 
 test "a line that doubles back has no miter, even under a transform that's nearly flat" {
   line = Shape.polyline([(0, 0), (9, 0), (3, 1e-100)])
-  expect edges(line, pen, Transform.scale(1e-110, 1)) == [0, -1, 0, 1]
+  expect edges(line, pen, Transform.scale(each(1e-102, 1e-110), 1)) == [0, -1, 0, 1]
 }
 
 test "a segment that single precision can't see doesn't hide the miter around it" {
@@ -61,6 +61,13 @@ test "a closed outline has a join at its start, even if its last point repeats t
 test "a curve's miter follows its tangent, even if a control point is on its end" {
   corner = Outline.from(0, 5).curve_to(0, 5, 12, 0, 12, 0).curve_to(12, 0, 12, 0, 0, -5)
   expect edges(Shape.path([corner]), pen)[2] == 14.6
+}
+
+test "a curve whose control points are both on one end is capped like a line" {
+  (x, y) = each((1.0, 5.0), (12.0, 3.0))
+  square = Stroke { ..pen, cap: :square }
+  expect edges(Shape.path([Outline.from(1, 5).curve_to(x, y, x, y, 12, 3)]), square)
+    == edges(Shape.line(1, 5, 12, 3), square)
 }
 
 test "a line of no length is a dot" {
