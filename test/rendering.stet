@@ -124,9 +124,9 @@ fn speck_drawing(edit rng: Rng) -> Drawing {
 }
 
 // Each level is placed inside the next, far deeper than librsvg would read.
-fn spiral() -> Drawing {
+fn spiral(shrink: Transform) -> Drawing {
   var picture = Drawing.new()
-  transform = Transform.rotate(7).then(Transform.scale(0.99)).then(Transform.translate(9, 0))
+  transform = Transform.rotate(7).then(shrink).then(Transform.translate(9, 0))
   for _ in 0..1000 {
     inner = replace(edit picture, Drawing.new())
     picture.add(Shape.circle(0, 0, 4), Style { fill: :color(0) })
@@ -137,7 +137,10 @@ fn spiral() -> Drawing {
 }
 
 fn main() -> u8 {
-  var rng = random.new(1), cases = "snug {spiral().svg().replace("\n", "")}\n"
+  var rng = random.new(1), cases = "snug {spiral(Transform.scale(0.99)).svg().replace("\n", "")}\n"
+
+  // Most levels of this one are squashed flat.
+  cases.add("roomy {spiral(Transform.scale(0.9, 0.5)).svg().replace("\n", "")}\n")
   for _ in 0..400 {
     cases.add("snug {snug_drawing(edit rng).svg().replace("\n", "")}\n")
     cases.add("roomy {roomy_drawing(edit rng).svg().replace("\n", "")}\n")
