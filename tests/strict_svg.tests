@@ -14,6 +14,7 @@ pub type Flaw =
   | repeated(Text)
   | dangling(Text)
   | unused(Text)
+  | flat(Text)
 
 const inherited = "fill fill-opacity stroke stroke-opacity stroke-width stroke-linecap stroke-linejoin stroke-miterlimit stroke-dasharray"
 
@@ -46,6 +47,7 @@ pub fn read_document(svg: Str) -> Document {
   }
 
   for element in definitions.values() + body { check(element, definitions, edit used) }
+  for element in body { check_invertible(element, [1, 0, 0, 1]) }
   for id, _ in definitions {
     if not used.has(id) { fail Flaw.unused(id) }
   }
@@ -91,6 +93,20 @@ fn check(element: Element, definitions: Map<Text, Element>, edit used: Set<Text>
   }
 
   for child in element.children { check(child, definitions, edit used) }
+}
+
+// A viewer has to invert the product of each element's transforms, and may give up on the whole
+// document if its determinant is lost in rounding.
+fn check_invertible(element: Element, outer: [F64; 4]) fails Flaw {
+  var whole = outer
+  if element.attributes.get("transform") is some(text) and numbers_in(text) is [a, b, c, d, _, _] {
+    [p, q, r, s] = outer
+    whole = [p * a + r * b, q * a + s * b, p * c + r * d, q * c + s * d]
+    (rising, falling) = (whole[0] * whole[3], whole[1] * whole[2])
+    if (rising - falling).abs() <= rising.abs() * F64(F32.epsilon()) { fail :flat(text) }
+  }
+
+  for child in element.children { check_invertible(child, whole) }
 }
 
 const separators = ascii_set(" ()MLCZ")
@@ -158,6 +174,7 @@ test "the reader refuses each kind of flaw" {
 
   expect read_body(`<circle radius="1"/>`) fails :unknown("radius")
   expect read_body(`<path d="M0 0L1e39 0"/>`) fails :bad_number(_)
+  expect read_body(`<g transform="matrix(1 0.99999999 1 1 0 0)"/>`) fails :flat(_)
 
   clip = `<defs><clipPath id="a"/></defs>`
   expect read_body(clip) fails :unused("a")
