@@ -13,7 +13,7 @@
 6. A number that SVG can't hold is refused, and a refused call leaves my drawing as it was. I never get a broken document.
 
 ## Other rules
-- A shape is left out of the document if it has no paint that shows, or is a rectangle or an ellipse with no width or height, or a path with no segments. So is a group with an opacity of 0, an empty clip or a transform that flattens it.
+- A shape is left out of the document if it has no paint that shows, or is a rectangle or an ellipse with no width or height, or a path with no segments. So is a group with an opacity of 0, an empty clip or a transform that flattens it. That includes one that only does so together with the groups around it, or that leaves less than single precision can tell from a slanted line, about a millionth of its size.
 - A drawing with nothing to see is framed as a point at the origin, so with no margin its view box is `0 0 1 1`.
 - The document's width and height are those of its view box, in pixels.
 - Numbers are written with all their digits.

@@ -72,7 +72,7 @@ Each shape is measured through all its transforms at once, so turning a drawing 
 ## What's proved
 These hold for every call that doesn't panic.
 - **Order.** `add`, `place` and `group` put their shapes after all the earlier ones, in order, and inside just the groups that you gave. A call that fails changes nothing.
-- **What's left out.** They only leave out a shape or a group for an opacity, a width or a size of exactly 0, a path with no segments, no paint, a gradient whose stops are all clear, or a transform whose determinant works out to 0.
+- **What's left out.** They only leave out a shape or a group for an opacity, a width or a size of exactly 0, a path with no segments, no paint, a gradient whose stops are all clear, or a transform whose determinant works out to 0. Bounds, frames and documents also leave out the shapes whose groups' transforms, multiplied together, have a determinant that single precision can't tell from 0. The rules below are about all the others.
 - **What's refused.** A style, a group, a gradient, a rectangle, a circle, an ellipse or an outline's point is refused if it has a bad number or no stops, and never otherwise. A bad margin, and a bad number for `.arc`, are always refused.
 - **Bounds.** `bounds()` is the smallest box around the boxes of all the shapes. Each is taken with its stroke and under all its groups' transforms, and is cut by the box of each clip around it. A path's box skips no outline or segment.
 - **The frame** holds each of those boxes, with at least the margin on every side. If the bounds and the margin are within a billion units, it isn't refused, and it adds at most one step of the rounding above on the left and the top, and two on the other sides, plus 0.001 units.

@@ -9,6 +9,7 @@ import ./src/shape as shapes
 import ./src/transform as transforms
 import ./src/style as styles
 import ./src/gradient as gradients
+import ./src/flattening { drop_flattened, unflattened }
 import ./src/measuring { measure, visible_boxes }
 import ./src/steps as recording { Mark, Step, can_be_seen, check_group, hides_everything }
 import ./src/painting { Placed, is_balanced, painted, placing, wrapped }
@@ -106,12 +107,15 @@ spec fn Drawing.paints_over(self, under: Drawing, over: Drawing, group: Group) -
   identical(painted(@steps), painted(under.steps) + added)
 }
 
+// The shapes that are measured and written.
+spec fn Drawing.shown(self) -> [Placed] { unflattened(painted(@steps)) }
+
 // Returns the box around all that can be seen, or none if nothing can. It's for laying drawings
 // out, so it isn't rounded.
 pub fn Drawing.bounds(self) -> Bounds? fails Problem {
-  claim if succeeds { is_smallest_around(result, visible_boxes(painted(@steps))) }
+  claim if succeeds { is_smallest_around(result, visible_boxes(@shown())) }
 
-  measure(@steps)
+  measure(drop_flattened(@steps))
 }
 
 // Returns the view box that `svg` writes: the bounds, with `margin` on each side, rounded outward.
@@ -131,7 +135,7 @@ pub fn Drawing.frame(self, margin: F64 = 0) -> Frame fails Problem {
 
 // Whether all that shows of every shape is in the frame, and at least the margin from its sides.
 spec fn Drawing.is_framed_by(self, frame: Frame, margin: F64) -> Bool {
-  every box in visible_boxes(painted(@steps)) { frame.holds(box) and frame.clears(box, margin) }
+  every box in visible_boxes(@shown()) { frame.holds(box) and frame.clears(box, margin) }
 }
 
 // Returns a standalone SVG document, with one pixel to a unit.
@@ -140,8 +144,8 @@ pub fn Drawing.svg(self, margin: F64 = 0) -> Text fails Problem {
   claim if succeeds {
     @frame(margin) returns frame
       and @is_framed_by(frame, margin)
-      and document.is_document_of(result, @steps, frame)
+      and document.is_document_of(result, @shown(), frame)
   }
 
-  document.write(@steps, @frame(margin))
+  document.write(drop_flattened(@steps), @frame(margin))
 }

@@ -10,7 +10,7 @@ import ./viewing {
 }
 
 pub fn arrange(steps: [Step]) -> List<Node> {
-  claim if is_balanced(steps) { depicts(result, steps) }
+  claim if is_balanced(steps) { depicts(result, painted(steps)) }
 
   folded = fold_deep_groups(steps)
   nodes = folded.map(step => node_of(step))
@@ -18,11 +18,11 @@ pub fn arrange(steps: [Step]) -> List<Node> {
   lift(nodes)
 }
 
-// Whether a viewer of the nodes meets just the shapes that the steps paint, in the same order, and
-// each with its own style, transforms, clips and fades.
-pub spec fn depicts(nodes: [Node], steps: [Step]) -> Bool {
+// Whether a viewer of the nodes meets just the shapes that are wanted, in the same order, and each
+// with its own style, transforms, clips and fades.
+pub spec fn depicts(nodes: [Node], wanted: [Placed]) -> Bool {
   is_tree(nodes) and any folded: List<Step> {
-    all_fold_to(painted(steps), painted(folded)) and shows_each(nodes, painted(folded))
+    all_fold_to(wanted, painted(folded)) and shows_each(nodes, painted(folded))
   }
 }
 

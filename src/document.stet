@@ -6,7 +6,7 @@ import ./bounds { Frame }
 import ./definitions { Definition, Definitions }
 import ./look { Look, Property }
 import ./nodes { Node }
-import ./painting { is_balanced }
+import ./painting { Placed, is_balanced, painted }
 import ./steps { Step }
 import ./viewing { is_tree, open_wrappers, shapes }
 
@@ -14,13 +14,13 @@ import ./viewing { is_tree, open_wrappers, shapes }
 const deepest_indent = 12
 
 pub fn write(steps: [Step], frame: Frame) -> Text {
-  claim if is_balanced(steps) { is_document_of(result, steps, frame) }
+  claim if is_balanced(steps) { is_document_of(result, painted(steps), frame) }
 
   spell(arrange(steps), frame)
 }
 
-pub spec fn is_document_of(text: Str, steps: [Step], frame: Frame) -> Bool {
-  any nodes: List<Node> { depicts(nodes, steps) and text == spell(nodes, frame) }
+pub spec fn is_document_of(text: Str, wanted: [Placed], frame: Frame) -> Bool {
+  any nodes: List<Node> { depicts(nodes, wanted) and text == spell(nodes, frame) }
 }
 
 fn spell(nodes: [Node], frame: Frame) -> Text {

@@ -1,7 +1,7 @@
 // Affine transforms. As in SVG, y points down, and angles are in degrees and turn clockwise.
 
 import vectors { Vec2, vec2 }
-import ./numbers { is_in_range, is_number }
+import ./numbers { is_in_range, is_number, viewer_precision }
 
 pub type Point = Vec2<F64>
 
@@ -58,6 +58,12 @@ internal fn Transform.is_writable(self) -> Bool {
 
 // Whether it squashes the plane into a line or a point.
 internal fn Transform.is_flat(self) -> Bool { @a * @d == @b * @c }
+
+// Whether a viewer may find that it does. Only a squash in a slanted direction counts, since it's
+// written as a difference of larger numbers. An axis can be scaled by any factor but 0.
+internal fn Transform.is_nearly_flat(self) -> Bool {
+  (@a * @d - @b * @c).abs() <= (@a * @d).abs() * viewer_precision
+}
 
 // Returns the point at this angle on a circle of radius 1. It's exact at quarter turns, where an
 // error of 1e-16 would show in the document and could widen the frame.
