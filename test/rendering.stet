@@ -123,6 +123,20 @@ fn speck_drawing(edit rng: Rng) -> Drawing {
   nested(edit rng, shape, Style { stroke: Stroke { paint: :color(0), width: 10, cap: :square } })
 }
 
+// These have a gradient on a shape that's far thinner than a unit, and are scaled up to be seen.
+fn sliver_drawing(edit rng: Rng) -> Drawing {
+  paint = Paint.gradient(Gradient.linear(Stop.evenly([0xff0000, 0x0000ff]), to: (1, 1)))
+  (size, rise) = (0.1.powi(rng.between(0, 4)), 0.1.powi(rng.between(0, 20)))
+  var sliver = Drawing.new(), picture = Drawing.new()
+  sliver.add(Shape.polygon([(0, 0), (size, 0), (size, size * rise)]), Style {
+    fill: paint,
+    stroke: if rise == 1 { none } else { Stroke { paint, width: size / 10, join: :round } },
+  })
+
+  picture.place(sliver, Group { transform: Transform.scale(100 / size) })
+  picture
+}
+
 // Each level is placed inside the next, far deeper than librsvg would read.
 fn spiral(shrink: Transform) -> Drawing {
   var picture = Drawing.new()
@@ -148,6 +162,10 @@ fn main() -> u8 {
 
   for _ in 0..100 {
     cases.add("speck {speck_drawing(edit rng).svg().replace("\n", "")}\n")
+  }
+
+  for _ in 0..100 {
+    cases.add("snug {sliver_drawing(edit rng).svg().replace("\n", "")}\n")
   }
 
   start = exec.Start { input_permit: exec.any_input() }

@@ -1,6 +1,7 @@
 // Checks the box that a gradient with `:shape` units is spread across.
 
 import drawing { Drawing, Gradient, Paint, Shape, Stop, Stroke, Style }
+import ./strict_svg { numbers_in, read_document }
 
 fn ramp() -> Paint {
   :gradient(Gradient.linear(Stop.evenly([0xff0000, 0x0000ff])))
@@ -28,4 +29,53 @@ test "a line that rises by 100 isn't level, however far along the x axis it is" 
 test "dashes don't move a level line's gradient" {
   stroke = Stroke { paint: ramp(), width: 20, cap: :square, dashes: [5, 30] }
   expect svg_of(Shape.line(0, 0, 100, 0), Style { stroke }).contains("matrix(120 0 0 20 -10 -10)")
+}
+
+const places: List<F64> = [0, -7.3, 1e6, 1.7e9]
+const sides: List<F64> = [0, 1e-9, 1e-4, 0.003, 0.02, 100, 86_400]
+
+// Whether a side keeps some length in single precision, and on librsvg's grid.
+fn can_be_measured(start: F64, length: F64) -> Bool {
+  F32(start) != F32(start + length) and (start * 256).round() != ((start + length) * 256).round()
+}
+
+// Returns the x, y, width and height of the box that the document gives its gradient, if any.
+fn given_box(svg: Str) -> [F64; 4]? {
+  fit = try read_document(svg).definitions
+    .filter_map((_, each) => each.attributes.get("gradientTransform").map(text => numbers_in(text)))
+    .first()
+  [width, _, _, height, x, y] = fit else panic("no box here is 1 by 1")
+  [x, y, width, height]
+}
+
+fn expect_near(found: [F64; 4]?, wanted: [F64; 4]) {
+  box = found else panic("the gradient has to be given its box")
+  for at in 0..4 { expect box[at].is_near(wanted[at], 1e-6) }
+}
+
+// A box that's plainly wide enough has to be left to the viewer, or shapes couldn't share a
+// gradient.
+fn expect_own_box(svg: Str, box: [F64; 4]) {
+  [x, y, width, height] = box
+  is_measured = can_be_measured(x, width) and can_be_measured(y, height)
+  if not is_measured or given_box(svg) is not none { expect_near(given_box(svg), box) }
+  if width >= 1 + x.abs() / 1e6 and height >= 1 + y.abs() / 1e6 { expect given_box(svg) is none }
+}
+
+test "a fill's gradient runs across its shape's box, wherever and however thin that is" {
+  (x, y, width, height) = (each(places), each(places), each(sides), each(sides))
+  if x + width == x or y + height == y { return }
+  svg = svg_of(Shape.rect(x, y, width, height), Style { fill: ramp() })
+  expect_own_box(svg, [x, y, width, height])
+}
+
+test "a stroke's gradient runs across its shape's box, or its own if the line is level or upright" {
+  (x, y, width, height) = (each(places), each(places), each(sides), each(sides))
+  stroke = Stroke { paint: ramp(), width: 2, cap: :round }
+  svg = svg_of(Shape.line(x, y, x + width, y + height), Style { stroke })
+  if min(width, height) <= stroke.width / 1000 {
+    expect_near(given_box(svg), [x - 1, y - 1, width + 2, height + 2])
+  } else {
+    expect_own_box(svg, [x, y, width, height])
+  }
 }
