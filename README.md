@@ -82,7 +82,7 @@ These hold for every call that doesn't panic.
 ## What's only tested
 The proofs stop at the geometry of a single shape, and at the spelling of a single tag.
 - **That a shape's box holds its ink,** and the arithmetic of transforms and arcs. These are compared with sampled edges, and with the ink that librsvg draws for 900 random drawings. That script is skipped where librsvg isn't installed, and no browser was tried. NOTES.md has one known case where librsvg draws outside the frame.
-- **The document's text:** how numbers, attributes and the view box are spelled, which groups get tags, that a group fades its shapes as a whole, and how a gradient is fitted to a level line. Generated drawings are read back by a strict XML and SVG reader, and compared with a plain list of what was added.
+- **The document's text:** how numbers, attributes and the view box are spelled, which groups get tags, that a group fades its shapes as a whole, and how a gradient is fitted to a level line or a thin shape. Generated drawings are read back by a strict XML and SVG reader, and compared with a plain list of what was added.
 - **How closely the frame fits** beyond a billion units, or to less than 0.001. So is the refusal of a drawing that's too large, and of a bad line, polygon or `from_arc`.
 - **Size and depth.** Half a million shapes take about 1.5 seconds and 430 MB. Folding keeps a document shallow enough to open, and lifting makes it shorter.
 

@@ -111,10 +111,20 @@ internal fn Bounds.overlap(self, other: Bounds) -> Bounds? {
   if left < right and top < bottom { Bounds { left, top, right, bottom } } else { none }
 }
 
+internal fn Bounds.shorter_side(self) -> F64 { min(@right - @left, @bottom - @top) }
+
+internal fn Bounds.is_sliver(self) -> Bool {
+  @shorter_side() < max(@right - @left, @bottom - @top) / 1000
+}
+
 // Whether a viewer may find that it has no area.
-internal fn Bounds.is_flat(self) -> Bool {
-  blur = viewer_precision * max(max(@left.abs(), @right.abs()), max(@top.abs(), @bottom.abs()))
-  @right - @left <= blur or @bottom - @top <= blur
+internal fn Bounds.is_hard_to_measure(self) -> Bool {
+  may_vanish(@left, @right) or may_vanish(@top, @bottom)
+}
+
+// librsvg measures a shape on a grid of 1/256 of its own units, however it's scaled afterward.
+fn may_vanish(low: F64, high: F64) -> Bool {
+  high - low <= max(2.0 / 256, viewer_precision * max(low.abs(), high.abs()))
 }
 
 // Returns the box that an ellipse covers, once transformed, as its center sweeps over this one.

@@ -34,7 +34,7 @@ pub fn look_of(mark: Mark) -> Look {
   claim result[Int(Property.fill)] is some(fill)
     and if mark.style.has_fill_ink() {
       mark.style.fill is some(paint)
-        and spells(fill, paint)
+        and spells(fill, mark.fitted(paint))
         and has_number(result, :fill_opacity, mark.style.fill_opacity)
     } else {
       fill == :plain("none")
@@ -53,7 +53,7 @@ pub fn look_of(mark: Mark) -> Look {
   var look = blank
   set(edit look, :fill, :plain("none"))
   if style.visible_fill() is some(paint) {
-    set(edit look, :fill, paint_value(paint))
+    set(edit look, :fill, paint_value(mark.fitted(paint)))
     set(edit look, :fill_opacity, :plain(written(style.fill_opacity)))
   }
 

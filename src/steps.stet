@@ -59,10 +59,27 @@ pub fn Mark.bounds(self, transform: Transform) -> Bounds {
   stroke_bounds(@shape, stroke, transform)
 }
 
-// SVG can't fit a gradient to a shape whose box has no area, such as a level line, and leaves its
-// stroke unpainted. There the gradient is fitted to the stroke instead.
+// A viewer paints nothing with a gradient if it finds that the shape's box has no area. Where it
+// might, it's given the box. A sliver's isn't given, since librsvg refuses a whole document if a
+// gradient is squeezed into 1/32,768 of a pixel.
+pub fn Mark.fitted(self, paint: Paint) -> Paint {
+  :gradient(gradient) = paint else return paint
+  box = @shape.bounds(Transform {})
+  if box.is_hard_to_measure() and not box.is_sliver() {
+    :gradient(gradient.across(box))
+  } else {
+    paint
+  }
+}
+
+// A level or upright line's box really has no area, so there the gradient is fitted to the stroke.
 pub fn Mark.stroke_paint(self, stroke: Stroke) -> Paint {
   :gradient(gradient) = stroke.paint else return stroke.paint
-  if not @shape.bounds(Transform {}).is_flat() { return stroke.paint }
-  :gradient(gradient.across(@bounds(Transform {})))
+  box = @shape.bounds(Transform {})
+  is_level =
+    box.shorter_side() <= stroke.width / 100 or (box.is_hard_to_measure() and box.is_sliver())
+  if not is_level { return @fitted(stroke.paint) }
+
+  // Dashes are measured with room to spare, which would move the colors.
+  :gradient(gradient.across(stroke_bounds(@shape, Stroke { ..stroke, dashes: [] }, Transform {})))
 }

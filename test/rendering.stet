@@ -133,7 +133,10 @@ fn sliver_drawing(edit rng: Rng) -> Drawing {
     stroke: if rise == 1 { none } else { Stroke { paint, width: size / 10, join: :round } },
   })
 
-  picture.place(sliver, Group { transform: Transform.scale(100 / size) })
+  picture.place(sliver, Group {
+    transform: Transform.scale(100 / size).then(any_transform(edit rng)),
+  })
+
   picture
 }
 

@@ -34,9 +34,9 @@ test "dashes don't move a level line's gradient" {
 const places: List<F64> = [0, -7.3, 1e6, 1.7e9]
 const sides: List<F64> = [0, 1e-9, 1e-4, 0.003, 0.02, 100, 86_400]
 
-// Whether a side keeps some length in single precision, and on librsvg's grid.
+// Whether a side is over two steps long, in single precision and on librsvg's grid.
 fn can_be_measured(start: F64, length: F64) -> Bool {
-  F32(start) != F32(start + length) and (start * 256).round() != ((start + length) * 256).round()
+  length > 2 * start.abs() * F64(F32.epsilon()) and length > 2.0 / 256
 }
 
 // Returns the x, y, width and height of the box that the document gives its gradient, if any.
@@ -62,19 +62,27 @@ fn expect_own_box(svg: Str, box: [F64; 4]) {
   if width >= 1 + x.abs() / 1e6 and height >= 1 + y.abs() / 1e6 { expect given_box(svg) is none }
 }
 
+fn is_sliver(width: F64, height: F64) -> Bool { min(width, height) * 1000 < max(width, height) }
+
 test "a fill's gradient runs across its shape's box, wherever and however thin that is" {
   (x, y, width, height) = (each(places), each(places), each(sides), each(sides))
   if x + width == x or y + height == y { return }
   svg = svg_of(Shape.rect(x, y, width, height), Style { fill: ramp() })
-  expect_own_box(svg, [x, y, width, height])
+  if is_sliver(width, height) {
+    expect given_box(svg) is none
+  } else {
+    expect_own_box(svg, [x, y, width, height])
+  }
 }
 
 test "a stroke's gradient runs across its shape's box, or its own if the line is level or upright" {
   (x, y, width, height) = (each(places), each(places), each(sides), each(sides))
-  stroke = Stroke { paint: ramp(), width: 2, cap: :round }
+  pen = each(0.015, 5)
+  stroke = Stroke { paint: ramp(), width: pen, cap: :round }
   svg = svg_of(Shape.line(x, y, x + width, y + height), Style { stroke })
-  if min(width, height) <= stroke.width / 1000 {
-    expect_near(given_box(svg), [x - 1, y - 1, width + 2, height + 2])
+  is_measured = can_be_measured(x, width) and can_be_measured(y, height)
+  if min(width, height) <= pen / 100 or (is_sliver(width, height) and not is_measured) {
+    expect_near(given_box(svg), [x - pen / 2, y - pen / 2, width + pen, height + pen])
   } else {
     expect_own_box(svg, [x, y, width, height])
   }

@@ -122,7 +122,7 @@ fn spelled_ink(ink: Ink?, fit: Str = "") -> Text {
 
 // A level or upright line has no area, so a gradient has to run across the box of its stroke.
 fn spelled_fit(figure: Figure, size: F64, pen: Pen) -> Text {
-  side = pen.width.size / if pen.is_dashed and pen.cap is :square { 2.0.sqrt() } else { 2 }
+  side = pen.width.size / 2
   end = if pen.cap is :butt { 0.0 } else { side }
   (length, breadth) = (size + end + end, side + side)
   matrix: [F64; 6] = match figure {
