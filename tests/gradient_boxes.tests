@@ -87,3 +87,12 @@ test "a stroke's gradient runs across its shape's box, or its own if the line is
     expect_own_box(svg, [x, y, width, height])
   }
 }
+
+test "a grid's lines share their gradient's stops, though each has its own box" {
+  var grid = Drawing.new()
+  for y in 0..100 {
+    grid.add(Shape.line(0, F64(y), 100, F64(y)), Style { stroke: Stroke { paint: ramp() } })
+  }
+
+  expect grid.svg().count("<stop") == 2
+}
