@@ -30,7 +30,7 @@ table Width | size: F64 | miter_limit: F64 {
 // `shape` is a tag and its geometry, and each that's added has a size of its own. `effects` are
 // those of its groups, outermost first.
 data Painted { shape: Text, effects: List<Text> = [], style: Map<Text, Text> }
-data Layer { drawing: Drawing = Drawing.new(), painted: List<Painted> = [] }
+data Layer { drawing: Drawing = Drawing.new(), painted: List<Painted> = [], inks: Set<Ink> = Set() }
 
 fn shape_of(figure: Figure, size: F64) -> Shape {
   match figure {
@@ -176,6 +176,7 @@ fn spelled_brush(brush: Brush, figure: Figure, size: F64) -> Map<Text, Text> {
 
 fn Layer.place(edit self, inner: Layer, effect: Effect) {
   @drawing.place(inner.drawing, group_of(effect))
+  @inks.add_all(inner.inks)
   effects = spelled_effect(effect, inner.painted.size)
   for each in inner.painted {
     @painted.push(Painted { ..each, effects: effects + each.effects })
@@ -184,6 +185,8 @@ fn Layer.place(edit self, inner: Layer, effect: Effect) {
 
 fn Layer.add(edit self, figure: Figure, size: F64, brush: Brush) {
   @drawing.add(shape_of(figure, size), style_of(brush))
+  if brush.fill is some(ink) { @inks.add(ink) }
+  if brush.pen is some(pen) { @inks.add(pen.ink) }
   if brush.fill is none and brush.pen is none { return }
   @painted.push(Painted {
     shape: spelled_figure(figure, size),
@@ -298,7 +301,12 @@ fn with_shifts_summed(effects: [Text]) -> List<Text> {
 
 fn expect_painted_as_added(actions: [Action]) {
   model = build(actions)
-  document = read_document(model.drawing.svg())
+  svg = model.drawing.svg()
+
+  // Each gradient that was given has two stops, and is written once.
+  expect svg.count("<stop") == 2 * model.inks.count(ink => ink is not :black | :red)
+
+  document = read_document(svg)
   shapes = read_shapes(document.body, initial_style, document)
   expect shapes.map(each => each.shape) == model.painted.map(each => each.shape)
   for index, expected in model.painted {
