@@ -5,8 +5,28 @@
 
 import xxh
 
-// An element without its id. Two are equal if they're spelled alike.
-pub data Definition { tag: Text, attributes: Text, children: List<Text> }
+// An element without its id. Two are equal if they're spelled alike. One that has a `template`
+// refers to that for its children.
+pub data Definition {
+  tag: Text,
+  attributes: Text,
+  children: List<Text> = [],
+  template: Frozen<Definition>? = none,
+}
+
+pub spec fn has_templates(all: Set<Definition>) -> Bool {
+  every each in all {
+    if each.template is some(template) { all.has(template.value) }
+  }
+}
+
+pub fn add_definition(edit all: Set<Definition>, definition: Definition) {
+  claim all.has(definition) and every each in old all { all.has(each) }
+  claim if has_templates(old all) { has_templates(all) }
+
+  if definition.template is some(template) { add_definition(edit all, template.value) }
+  all.add(definition)
+}
 
 pub type Definitions { pub readonly all: Set<Definition>, prefix: Text }
 
@@ -18,6 +38,7 @@ pub fn Definitions.new(take all: Set<Definition>) -> Definitions {
   var hash = xxh.Xxh32.new()
   for each in all {
     hash.add("<{each.tag}{each.attributes}>{each.children.join("")}")
+    if each.template is some(template) { hash.add(template.children.join("")) }
   }
 
   Definitions { all, prefix: "d{hash.digest().hex(8)}-" }

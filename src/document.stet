@@ -3,7 +3,7 @@
 import ./arranging { arrange, depicts }
 import ./attributes { attribute, number_attributes, spaced }
 import ./bounds { Frame }
-import ./definitions { Definition, Definitions }
+import ./definitions { Definition, Definitions, add_definition, has_templates }
 import ./look { Look, Property }
 import ./nodes { Node }
 import ./painting { Placed, is_balanced, painted }
@@ -51,6 +51,7 @@ spec fn has_references_of(all: Set<Definition>, node: Node) -> Bool {
 
 fn referenced_by(nodes: [Node]) -> Set<Definition> {
   claim every node in nodes { has_references_of(result, node) }
+  claim has_templates(result)
 
   var all = Set<Definition>()
   for node in nodes {
@@ -58,7 +59,7 @@ fn referenced_by(nodes: [Node]) -> Set<Definition> {
       :shape(_, look) => add_links(edit all, look)
       :open(wrapper, look) => {
         add_links(edit all, look)
-        if wrapper.clip is some(clip) { all.add(clip.value) }
+        if wrapper.clip is some(clip) { add_definition(edit all, clip.value) }
       }
       :close => {}
     }
@@ -69,21 +70,31 @@ fn referenced_by(nodes: [Node]) -> Set<Definition> {
 
 fn add_links(edit all: Set<Definition>, look: Look) {
   claim has_links_of(all, look) and every each in old all { all.has(each) }
+  claim if has_templates(old all) { has_templates(all) }
 
   for value in look {
-    if value is some(:link(definition)) { all.add(definition.value) }
+    if value is some(:link(definition)) { add_definition(edit all, definition.value) }
   }
 }
 
 fn write_definitions(edit out: Text, definitions: Definitions) {
+  proved require has_templates(definitions.all)
+
   if definitions.all.is_empty() { return }
-  write_line(edit out, 1, "<defs>")
+
+  // Older viewers don't know a plain `href`.
+  has_links = definitions.all.any(each => each.template is not none)
+  namespace = if has_links { attribute("xmlns:xlink", "http://www.w3.org/1999/xlink") } else { "" }
+  write_line(edit out, 1, "<defs{namespace}>")
   for each in definitions.all {
-    write_line(
-      edit out,
-      2,
-      "<{each.tag}{attribute("id", definitions.id_of(each))}{each.attributes}>",
-    )
+    start = "<{each.tag}{attribute("id", definitions.id_of(each))}{each.attributes}"
+    if each.template is some(template) {
+      link = attribute("xlink:href", "#{definitions.id_of(template.value)}")
+      write_line(edit out, 2, "{start}{link}/>")
+      continue
+    }
+
+    write_line(edit out, 2, "{start}>")
     for child in each.children { write_line(edit out, 3, child) }
     write_line(edit out, 2, "</{each.tag}>")
   }

@@ -96,12 +96,14 @@ fn Gradient.of(tag: Str, geometry: Str, stops: [Stop], units: Units) -> Gradient
   }
 }
 
-// Returns a gradient whose coordinates run from 0 to 1 across this box, and not the shape's.
+// Returns a gradient whose coordinates run from 0 to 1 across this box, and not the shape's. It
+// refers to this one for its stops.
 internal fn Gradient.across(self, box: Bounds) -> Gradient {
   // One that already says its units would say them twice, which isn't XML.
   claim if @units is :drawing { identical(result, self) }
   claim result.definition.tag == @definition.tag
-  claim result.definition.children == @definition.children
+  claim identical(result, self)
+    or (result.definition.template == @definition and result.definition.children.size == 0)
 
   fit = Transform { a: box.right - box.left, d: box.bottom - box.top, e: box.left, f: box.top }
   if @units is :drawing or fit.is_flat() or not fit.is_writable() { return self }
@@ -110,7 +112,7 @@ internal fn Gradient.across(self, box: Bounds) -> Gradient {
     + transform_attribute("gradientTransform", fit)
   Gradient {
     ..self,
-    definition: Frozen.of(Definition { ..@definition.value, attributes }),
+    definition: Frozen.of(Definition { tag: @definition.tag, attributes, template: @definition }),
     units: :drawing,
   }
 }

@@ -277,6 +277,10 @@ fn resolved(value: Str, document: Document) -> Text {
     fit = spelled_matrix(numbers_in(fit))
   }
 
+  if definition.attributes.swap_remove("xlink:href") is some(link) {
+    definition.children = document.definitions[link[1..]].children
+  }
+
   summary(definition)
 }
 

@@ -25,8 +25,8 @@ table own_attributes(tag: Str) -> Str? {
   "ellipse"        => "cx cy rx ry"
   "path"           => "d fill-rule clip-rule"
   "clipPath"       => "id"
-  "linearGradient" => "id x1 y1 x2 y2 gradientUnits gradientTransform"
-  "radialGradient" => "id cx cy r gradientUnits gradientTransform"
+  "linearGradient" => "id x1 y1 x2 y2 gradientUnits gradientTransform xlink:href"
+  "radialGradient" => "id cx cy r gradientUnits gradientTransform xlink:href"
   "stop"           => "offset stop-color stop-opacity"
   else             => none
 }
@@ -71,6 +71,11 @@ pub fn referenced_id(value: Str) -> Str? { (try value.strip_prefix("url(#")).str
 fn add_definitions(edit definitions: Map<Text, Element>, section: Element) {
   for element in section.children {
     id = element.attributes["id"]
+    if element.attributes.has("xlink:href")
+        and section.attributes.get("xmlns:xlink") != "http://www.w3.org/1999/xlink" {
+      fail Flaw.not_xml("xlink")
+    }
+
     if definitions.any((other_id, other) => other_id == id or summary(other) == summary(element)) {
       fail Flaw.repeated(id)
     }
@@ -86,6 +91,13 @@ fn check(element: Element, definitions: Map<Text, Element>, edit used: Set<Text>
     if referenced_id(value) is some(id) {
       target = definitions.get(id) else fail :dangling(id)
       if (target.tag == "clipPath") != (name == "clip-path") { fail :dangling(id) }
+      used.add(id)
+    } else if name == "xlink:href" {
+      id = value.trim_prefix("#")
+      if not value.starts_with("#") or definitions.get(id)?.tag != element.tag {
+        fail :dangling(id)
+      }
+
       used.add(id)
     } else if name != "id" {
       _ = numbers_in(value)
@@ -181,4 +193,10 @@ test "the reader refuses each kind of flaw" {
   expect read_body(clip + `<g clip-path="url(#b)"/>`) fails :dangling("b")
   expect read_body(clip + `<g fill="url(#a)"/>`) fails :dangling("a")
   expect read_body(`<defs><clipPath id="a"/><clipPath id="b"/></defs>`) fails :repeated("b")
+
+  fitted = `<linearGradient id="a" xlink:href="#b"/></defs><g fill="url(#a)"/>`
+  expect read_body(`<defs>` + fitted) fails :not_xml("xlink")
+  expect read_body(`<defs xmlns:xlink="http://www.w3.org/1999/xlink">` + fitted) fails :dangling(
+    "b"
+  )
 }
