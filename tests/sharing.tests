@@ -1,6 +1,6 @@
 // Checks that what's written once isn't copied or spelled again for each use.
 
-import drawing { Drawing, Group, Shape, Style }
+import drawing { Drawing, Gradient, Group, Shape, Stop, Stroke, Style, Transform }
 import sim
 
 const black = Style { fill: :color(0) }
@@ -21,4 +21,36 @@ test "100 groups that share a long clip take less memory than 100 documents of i
   })
 
   expect used < 100 * size
+}
+
+type Use = clip | placed_clip | fill | level_line
+
+// Returns the bytes that it takes to use one definition `count` times, and write the document.
+fn bytes_for(use: Use, size: Size, count: Size) -> Int {
+  (clip, dot) = (border(size), Shape.circle(0, 0, 5))
+  ramp = Gradient.linear(Stop.evenly(List.filled_by(size, rgb => rgb)))
+  var clipped = Drawing.new(), picture = Drawing.new()
+  clipped.group(Group { clip }, (edit layer) => layer.add(copy dot, black))
+  sim.bytes_allocated(() => {
+    for index in 0..count {
+      y = F64(index)
+      match use {
+        :clip => picture.group(Group { clip }, (edit layer) => layer.add(copy dot, black))
+        :placed_clip => picture.place(clipped, Group { transform: Transform.translate(0, y) })
+        :fill => picture.add(dot, Style { fill: :gradient(ramp) })
+        :level_line =>
+          picture.add(Shape.line(0, y, 9, y), Style { stroke: Stroke { paint: :gradient(ramp) } })
+      }
+    }
+
+    _ = picture.svg()
+  })
+}
+
+// The limit is less than one copy of the larger definition, and leaves room for buffers that grow.
+test "one more use of a definition takes about the same memory, however large that is" {
+  use = each(Use.all)
+  small = bytes_for(use, 3, 60) - bytes_for(use, 3, 10)
+  large = bytes_for(use, 500, 60) - bytes_for(use, 500, 10)
+  expect (large - small) / 50 < 4 * 500
 }
