@@ -10,9 +10,15 @@ import xxh
 pub data Definition {
   tag: Text,
   attributes: Text,
-  children: List<Text> = [],
+  children: List<Child> = [],
   template: Frozen<Definition>? = none,
 }
+
+// An empty element, without its brackets. `start` may be a long path, which is shared with its
+// Shape.
+pub data Child { start: Frozen<Text>, rest: Text = "" }
+
+pub fn Child.markup(self) -> Text { "<{@start.value}{@rest}/>" }
 
 pub spec fn has_templates(all: Set<Definition>) -> Bool {
   every each in all {
@@ -37,8 +43,11 @@ pub fn Definitions.new(take all: Set<Definition>) -> Definitions {
 
   var hash = xxh.Xxh32.new()
   for each in all {
-    hash.add("<{each.tag}{each.attributes}>{each.children.join("")}")
-    if each.template is some(template) { hash.add(template.children.join("")) }
+    hash.add("<{each.tag}{each.attributes}>")
+    for child in each.children { hash.add(child.markup()) }
+    if each.template is some(template) {
+      hash.add("{all.position(template.value) else panic("a template is added with its user")}")
+    }
   }
 
   Definitions { all, prefix: "d{hash.digest().hex(8)}-" }

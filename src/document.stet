@@ -95,7 +95,7 @@ fn write_definitions(edit out: Text, definitions: Definitions) {
     }
 
     write_line(edit out, 2, "{start}>")
-    for child in each.children { write_line(edit out, 3, child) }
+    for child in each.children { write_line(edit out, 3, child.markup()) }
     write_line(edit out, 2, "</{each.tag}>")
   }
 

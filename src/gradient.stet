@@ -2,7 +2,7 @@
 
 import ./attributes { attribute, color, number_attributes, transform_attribute }
 import ./bounds { Bounds }
-import ./definitions { Definition }
+import ./definitions { Child, Definition }
 import ./numbers {
   Problem, check_between, check_length, check_number, is_fraction, is_length, is_number,
 }
@@ -87,7 +87,7 @@ fn Gradient.of(tag: Str, geometry: Str, stops: [Stop], units: Units) -> Gradient
   }
 
   // SVG would move a stop that's out of order. Stops that tie keep their order, and make an edge.
-  children = stops.sorted_by(stop => stop.offset + 0.0).map(stop => stop_markup(stop))
+  children = stops.sorted_by(stop => stop.offset + 0.0).map(stop => stop_element(stop))
   attributes = geometry + units_attribute(units)
   Gradient {
     definition: Frozen.of(Definition { tag, attributes, children }),
@@ -124,7 +124,8 @@ fn units_attribute(units: Units) -> Text {
   }
 }
 
-fn stop_markup(stop: Stop) -> Text {
+fn stop_element(stop: Stop) -> Child {
   fade = if stop.opacity < 1 { number_attributes([("stop-opacity", stop.opacity)]) } else { "" }
-  "<stop{number_attributes([("offset", stop.offset)])}{attribute("stop-color", color(stop.color))}{fade}/>"
+  offset = number_attributes([("offset", stop.offset)])
+  Child { start: Frozen.of("stop{offset}{attribute("stop-color", color(stop.color))}{fade}") }
 }

@@ -5,7 +5,7 @@ test "stops are put in order, and ties keep theirs" {
     Stop { offset: -0.0, color: 3 },
   ])
 
-  expect gradient.definition.children == [
+  expect gradient.definition.children.map(child => child.markup()) == [
     `<stop offset="0" stop-color="#000002"/>`,
     `<stop offset="0" stop-color="#000003"/>`,
     `<stop offset="1" stop-color="#000001" stop-opacity="0.5"/>`,

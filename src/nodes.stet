@@ -1,10 +1,9 @@
 // The elements of a document, before they're written out.
 
-import ./shape { Ellipse, Rect, Shape }
+import ./shape { Shape }
 import ./steps { Group, Mark, Step }
-import ./attributes { attribute, number_attributes, spaced, transform_attribute }
-import ./outline { Outline }
-import ./definitions { Definition }
+import ./attributes { attribute, number_attributes, transform_attribute }
+import ./definitions { Child, Definition }
 import ./look { Look, blank, look_of }
 import ./transform { Transform }
 
@@ -23,7 +22,7 @@ pub fn node_of(step: Step) -> Node {
 }
 
 pub fn shape_node(mark: Mark) -> Node {
-  :shape(shape_markup(mark.shape, "fill-rule"), look_of(mark))
+  :shape(mark.shape.markup.value + rule_attribute(mark.shape, "fill-rule"), look_of(mark))
 }
 
 pub fn wrapper_of(group: Group) -> Wrapper {
@@ -37,43 +36,11 @@ pub fn wrapper_of(group: Group) -> Wrapper {
 }
 
 fn clip_definition(shape: Shape) -> Definition {
-  Definition {
-    tag: "clipPath",
-    attributes: "",
-    children: ["<{shape_markup(shape, "clip-rule")}/>"],
-  }
+  child = Child { start: shape.markup, rest: rule_attribute(shape, "clip-rule") }
+  Definition { tag: "clipPath", attributes: "", children: [child] }
 }
 
 // SVG has one attribute for a fill's rule, and another for a clip's.
-fn shape_markup(shape: Shape, rule_attribute: Str) -> Text {
-  match shape.form {
-    :rect(Rect { x, y, width, height, radius }) => {
-      corners = if radius > 0 { number_attributes([("rx", radius)]) } else { "" }
-      "rect{number_attributes([("x", x), ("y", y), ("width", width), ("height", height)])}{corners}"
-    }
-    :ellipse(Ellipse { center, x_radius, y_radius }) if x_radius == y_radius =>
-      "circle{number_attributes([("cx", center.x), ("cy", center.y), ("r", x_radius)])}"
-    :ellipse(Ellipse { center, x_radius, y_radius }) => "ellipse{number_attributes([("cx", center.x), ("cy", center.y), ("rx", x_radius), ("ry", y_radius)])}"
-    :path(outlines, rule) => {
-      holes = match rule {
-        :nonzero => ""
-        :even_odd => attribute(rule_attribute, "evenodd")
-      }
-
-      "path{attribute("d", outlines.map(outline => path_data(outline)).join(""))}{holes}"
-    }
-  }
-}
-
-fn path_data(outline: Outline) -> Text {
-  var out = "M{spaced([outline.start.x, outline.start.y])}"
-  for segment in outline.segments {
-    out.add(match segment {
-      :line(end) => "L{spaced([end.x, end.y])}"
-      :curve(leave, arrive, end) =>
-        "C{spaced([leave.x, leave.y, arrive.x, arrive.y, end.x, end.y])}"
-    })
-  }
-
-  if outline.is_closed { out + "Z" } else { out }
+fn rule_attribute(shape: Shape, name: Str) -> Text {
+  if shape.form is :path(_, :even_odd) { attribute(name, "evenodd") } else { "" }
 }

@@ -106,19 +106,26 @@ pub fn Outline.close(take self) -> Outline {
 // Returns each segment with the point that it starts from, including the line that closes it.
 internal fn Outline.pieces(self) -> List<(Point, Segment)> {
   claim result.size == @segments.size + if @is_closed { 1 } else { 0 }
-  claim every index, segment in @segments { identical(result[index].1, segment) }
-
-  var pieces = List<(Point, Segment)>(), from = @start
-  for segment in @segments {
-    pieces.push((from, segment))
-    from = segment.end()
+  claim every index, segment in @segments {
+    identical(result[index], (@point_before(index), segment))
   }
 
-  if @is_closed { pieces.push((from, :line(@start))) }
+  claim if @is_closed {
+    identical(result[@segments.size], (@point_before(@segments.size), Segment.line(@start)))
+  }
+
+  var pieces = List.filled_by(@segments.size, index => (@point_before(index), @segments[index]))
+  if @is_closed { pieces.push((@end(), :line(@start))) }
   pieces
 }
 
-fn Outline.end(self) -> Point { @segments.last()?.end() else @start }
+fn Outline.point_before(self, index: Size) -> Point {
+  require index <= @segments.size
+
+  if index == 0 { @start } else { @segments[index - 1].end() }
+}
+
+fn Outline.end(self) -> Point { @point_before(@segments.size) }
 
 internal fn Segment.end(self) -> Point {
   match self {
@@ -144,8 +151,16 @@ fn check_arc(x: F64, y: F64, radius: F64, start: F64, sweep: F64) {
 internal fn Outline.bounds(self, transform: Transform) -> Bounds {
   claim every piece in @pieces() { result.holds(piece.1.bounds(piece.0, transform)) }
 
+  // A clip is measured for each group that uses it, so this doesn't build the list of pieces.
   var bounds = Bounds.at(transform.apply(@start))
-  for (from, segment) in @pieces() { bounds = bounds.union(segment.bounds(from, transform)) }
+  for index, segment in @segments {
+    bounds = bounds.union(segment.bounds(@point_before(index), transform))
+  }
+
+  if @is_closed {
+    bounds = bounds.union(Segment.line(@start).bounds(@end(), transform))
+  }
+
   bounds
 }
 

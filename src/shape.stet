@@ -1,12 +1,15 @@
 // The shapes that can be drawn. A Shape only holds numbers that SVG can.
 
 import vectors { vec2 }
+import ./attributes { attribute, number_attributes, spaced }
 import ./bounds { Bounds, enclose }
 import ./numbers { Problem, check_length, check_number, is_length, is_number }
 import ./outline { Outline }
 import ./transform { Point, Transform }
 
-pub type Shape { internal readonly form: Form }
+// `markup` is its tag and its geometry. It's spelled once, when it's made, and all the marks and
+// clips that use the shape share both fields.
+pub type Shape { internal readonly form: Frozen<Form>, internal readonly markup: Frozen<Text> }
 
 pub type Form = rect(Rect) | ellipse(Ellipse) | path(List<Outline>, FillRule)
 pub data Rect { x: F64, y: F64, width: F64, height: F64, radius: F64 }
@@ -40,7 +43,7 @@ pub fn Shape.rect(x: F64, y: F64, width: F64, height: F64, radius: F64 = 0) -> S
   check_length("width", width)
   check_length("height", height)
   check_length("radius", radius)
-  Shape { form: :rect(Rect { x, y, width, height, radius: min(radius, min(width, height) / 2) }) }
+  Shape.of(:rect(Rect { x, y, width, height, radius: min(radius, min(width, height) / 2) }))
 }
 
 // (x, y) is the center.
@@ -60,7 +63,7 @@ pub fn Shape.ellipse(x: F64, y: F64, x_radius: F64, y_radius: F64) -> Shape fail
   check_number("y", y)
   check_length("radius", x_radius)
   check_length("radius", y_radius)
-  Shape { form: :ellipse(Ellipse { center: vec2(x, y), x_radius, y_radius }) }
+  Shape.of(:ellipse(Ellipse { center: vec2(x, y), x_radius, y_radius }))
 }
 
 // Makes one shape of any number of outlines. One that's only a starting point draws nothing.
@@ -68,7 +71,7 @@ pub fn Shape.path(take outlines: List<Outline>, rule: FillRule = :nonzero) -> Sh
   claim result.has_extent() == any outline in old outlines { outline.segments.size > 0 }
 
   outlines.retain(outline => not outline.segments.is_empty())
-  Shape { form: :path(outlines, rule) }
+  Shape.of(:path(outlines, rule))
 }
 
 pub fn Shape.line(x1: F64, y1: F64, x2: F64, y2: F64) -> Shape fails Problem {
@@ -89,6 +92,38 @@ fn through(points: [(F64, F64)]) -> Outline? {
   var outline = Outline.from(first_x, first_y)
   for (x, y) in points[1..] { outline = outline.line_to(x, y) }
   outline
+}
+
+fn Shape.of(take form: Form) -> Shape {
+  markup = Frozen.of(markup_of(form))
+  Shape { form: Frozen.of(form), markup }
+}
+
+fn markup_of(form: Form) -> Text {
+  match form {
+    :rect(Rect { x, y, width, height, radius }) => {
+      corners = if radius > 0 { number_attributes([("rx", radius)]) } else { "" }
+      "rect{number_attributes([("x", x), ("y", y), ("width", width), ("height", height)])}{corners}"
+    }
+    :ellipse(Ellipse { center, x_radius, y_radius }) if x_radius == y_radius =>
+      "circle{number_attributes([("cx", center.x), ("cy", center.y), ("r", x_radius)])}"
+    :ellipse(Ellipse { center, x_radius, y_radius }) => "ellipse{number_attributes([("cx", center.x), ("cy", center.y), ("rx", x_radius), ("ry", y_radius)])}"
+    :path(outlines, _) =>
+      "path{attribute("d", outlines.map(outline => path_data(outline)).join(""))}"
+  }
+}
+
+fn path_data(outline: Outline) -> Text {
+  var out = "M{spaced([outline.start.x, outline.start.y])}"
+  for segment in outline.segments {
+    out.add(match segment {
+      :line(end) => "L{spaced([end.x, end.y])}"
+      :curve(leave, arrive, end) =>
+        "C{spaced([leave.x, leave.y, arrive.x, arrive.y, end.x, end.y])}"
+    })
+  }
+
+  if outline.is_closed { out + "Z" } else { out }
 }
 
 // SVG draws nothing for such a shape, not even its stroke.
