@@ -358,3 +358,9 @@ test "any number of transforms leave room for 185 fades, in the 256 levels that 
     + List.filled(500, Action.end(:moved))
   expect 1 + depth_of(read_document(build(actions).drawing.svg()).body) <= 256
 }
+
+test "a trail of 130 fades, each inside a shift, can be opened" {
+  level: List<Action> = [:end(:faded), :end(:moved)]
+  actions = [Action.add_again(:circle)] + List.filled(130, level).join([])
+  expect 1 + depth_of(read_document(build(actions).drawing.svg()).body) <= 256
+}
