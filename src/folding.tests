@@ -56,3 +56,28 @@ test "a product that SVG can't hold isn't folded" {
   scale = Transform.scale(each(1e30, 1e-100))
   expect fold(Group { transform: scale }, scale) is none
 }
+
+fn depth_of(steps: [Step]) -> Int {
+  var depth = 0, deepest = 0
+  for step in steps {
+    depth += if step is :open(_) { 1 } else if step is :close { -1 } else { 0 }
+    deepest = max(deepest, depth)
+  }
+
+  deepest
+}
+
+test "past the limit, each clip or fade costs one level, and all the transforms cost one" (
+  actions: List<Action>,
+  limit: Limit,
+) {
+  steps = steps_of(actions + [:mark])
+  var open = List<Bool>(), most = 0
+  for step in steps {
+    if step is :open(group) { open.push(group.clip is not none or group.opacity < 1) }
+    if step is :close { _ = open.pop() }
+    most = max(most, open.count(has_effect => has_effect))
+  }
+
+  expect depth_of(fold_deep_groups(steps, limit)) <= limit + most + 1
+}
