@@ -24,5 +24,5 @@
 - A side under 1/128 of a unit, or one that's lost in single precision, is too little for some viewers to measure. Such a shape has its box written into its gradient, which looks the same. That isn't done for a fill that's over 1,000 times as long as it's thick, and librsvg may leave it unpainted.
 - A gradient that's given a box is written as a one-line definition for that box, which refers to the gradient for its stops.
 - A corner radius is at most half a rectangle's shorter side, and an arc stops after one full turn. Arcs are written as cubic curves.
-- Past 64 levels, groups that only transform are folded together, since some viewers refuse a document that's more than 256 elements deep. Groups that clip or fade can't be, so a drawing with about 190 or more of those inside each other may not open in such a viewer.
+- Past 64 levels, groups that only transform are folded together, or into the clip or fade inside them, since some viewers refuse a document that's more than 256 elements deep. Groups that clip or fade can't be, so a drawing with about 190 or more of those inside each other may not open in such a viewer.
 - A color outside 0 to 0xffffff is the caller's bug, and panics if the compiler hasn't refused it.

@@ -2,6 +2,7 @@
 // elements deep, and a spiral that places each drawing inside the next soon is.
 
 import ./painting { Placed, closes_in_order, is_balanced, open_groups, painted, whole_transform }
+import ./shape { Shape }
 import ./steps { Group, Step }
 import ./transform { Transform }
 
@@ -14,7 +15,8 @@ data Level { folded: Transform = Transform {}, depth: Int = 0 }
 
 spec fn marks(steps: [Step]) -> [Step] { steps.filter(step => step is :mark(_)) }
 
-// Leaves out the deep groups that only transform, and puts their product around each thing in them.
+// Leaves out the deep groups that only transform, and puts their product around each shape in them.
+// A clip or a fade in them takes that product into its own transform.
 pub fn fold_deep_groups(steps: [Step], limit: Int = kept_levels) -> List<Step> {
   claim identical(marks(result), marks(steps))
   claim all_fold_to(painted(steps), painted(result))
@@ -44,6 +46,9 @@ pub fn fold_deep_groups(steps: [Step], limit: Int = kept_levels) -> List<Step> {
         outer.push(level)
         if level.depth >= limit and fold(group.value, level.folded) is some(folded) {
           level.folded = folded
+        } else if merge(group.value, level.folded) is some(merged) {
+          out.push(:open(Frozen.of(merged)))
+          level = Level { depth: level.depth + 1 }
         } else {
           opened = open_folded(edit out, level.folded)
           out.push(step)
@@ -64,6 +69,17 @@ pub fn fold_deep_groups(steps: [Step], limit: Int = kept_levels) -> List<Step> {
 // Returns none if no single transform can stand for the group and those around it.
 fn fold(group: Group, around: Transform) -> Transform? {
   if group.clip is not none or group.opacity < 1 { return none }
+  product_of(group, around)
+}
+
+// Returns the group with the transforms around it made part of its own, or none if there are none
+// or that can't be written.
+fn merge(group: Group, around: Transform) -> Group? {
+  if around == Transform {} { return none }
+  Group { ..group, transform: try product_of(group, around) }
+}
+
+fn product_of(group: Group, around: Transform) -> Transform? {
   product = group.transform.then(around)
   if product.is_writable() and not product.is_flat() { product } else { none }
 }
@@ -96,7 +112,8 @@ pub spec fn all_fold_to(given: [Placed], written: [Placed]) -> Bool {
   }
 }
 
-// Whether they're the same groups, except that a run of them that only transform may be made one.
+// Whether they're the same groups, except that a run of them that only transform may be made one,
+// or be merged into the group that's just inside it.
 pub spec fn folds_to(given: [Group], written: [Group]) -> Bool {
   decreases given.size
 
@@ -104,7 +121,12 @@ pub spec fn folds_to(given: [Group], written: [Group]) -> Bool {
   is_kept = written.size > 0
     and identical(written[written.size - 1], last)
     and folds_to(given[..given.size - 1], written[..written.size - 1])
-  is_kept or any start in 0..given.size {
+  is_merged = any start in 0..given.size {
+    ends_with_merger(written, given[start..])
+      and folds_to(given[..start], written[..written.size - 1])
+  }
+
+  is_kept or is_merged or any start in 0..given.size {
     ends_with_product(written, given[start..])
       and folds_to(given[..start], written[..written.size - as_one(given[start..]).size])
   }
@@ -113,6 +135,13 @@ pub spec fn folds_to(given: [Group], written: [Group]) -> Bool {
 pub spec fn ends_with_product(written: [Group], run: [Group]) -> Bool {
   start = written.size - as_one(run).size
   only_transform(run) and start >= 0 and identical(written[start..], as_one(run))
+}
+
+pub spec fn ends_with_merger(written: [Group], run: [Group]) -> Bool {
+  inner = run.last() else return false
+  only_transform(run[..run.size - 1])
+    and written.size > 0
+    and identical(written[written.size - 1], Group { ..inner, transform: whole_transform(run) })
 }
 
 pub spec fn only_transform(run: [Group]) -> Bool {
@@ -145,10 +174,22 @@ pub proof fn no_clip_or_fade_is_lost(given: [Group], written: [Group]) {
     no_clip_or_fade_is_lost(given[..start], written[..end])
     prove clips_and_fades(given[start..]).size == 0
   }
+
+  prove every start in 0..given.size {
+    if ends_with_merger(written, given[start..])
+        and folds_to(given[..start], written[..written.size - 1]) {
+      identical(clips_and_fades(written), clips_and_fades(given))
+    }
+  } by {
+    no_clip_or_fade_is_lost(given[..start], written[..written.size - 1])
+    prove clips_and_fades(given[start..given.size - 1]).size == 0
+  }
 }
 
-pub spec fn clips_and_fades(groups: [Group]) -> [Group] {
-  groups.filter(group => group.clip is not none or group.opacity < 1)
+pub spec fn clips_and_fades(groups: [Group]) -> [(Shape?, F64)] {
+  groups
+    .filter(group => group.clip is not none or group.opacity < 1)
+    .map(group => (group.clip, group.opacity))
 }
 
 // Of some open groups, `run` is the innermost ones, which have been left out so far, and `kept` is
@@ -160,6 +201,10 @@ spec fn split(groups: [Group], limit: Int) -> Split {
   Split { kept, run } = split(groups[..groups.size - 1], limit)
   if kept.size >= limit and fold(last, whole_transform(run)) is not none {
     return Split { kept, run: run + [last] }
+  }
+
+  if merge(last, whole_transform(run)) is some(merged) {
+    return Split { kept: kept + [merged], run: [] }
   }
 
   Split { kept: kept + as_one(run) + [last], run: [] }

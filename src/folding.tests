@@ -1,4 +1,3 @@
-import ./shape { Shape }
 import ./steps { Mark }
 import ./style { Style }
 
