@@ -1,7 +1,7 @@
 // Has librsvg draw random drawings, to check their frames against a real viewer's ink.
 
 import drawing {
-  Cap, Drawing, Gradient, Group, Join, Outline, Paint, Shape, Stop, Stroke, Style, Transform,
+  Bounds, Cap, Drawing, Gradient, Group, Join, Outline, Paint, Shape, Stop, Stroke, Style, Transform,
 }
 import exec
 import random { Rng }
@@ -140,6 +140,25 @@ fn sliver_drawing(edit rng: Rng) -> Drawing {
   picture
 }
 
+// These are in map coordinates, and some are then moved back to the origin.
+fn far_drawing(edit rng: Rng) -> Drawing {
+  (x, y) = (rng.float() * 1e6, rng.float() * 1e7)
+  shape = match rng.below(3) {
+    0 => Shape.rect(x, y, 30, 12)
+    1 => Shape.ellipse(x, y, 15, 6)
+    else => Shape.polygon([(x, y), (x + 30, y), (x + 30, y + 12), (x, y + 12)])
+  }
+
+  plan = nested(edit rng, shape, Style { stroke: Stroke { paint: :color(0), width: 0.2 } })
+  Bounds { left, top, .. } = plan.bounds() else panic("it can be seen")
+  var picture = Drawing.new()
+  picture.place(plan, Group {
+    transform: if rng.chance(0.5) { Transform.translate(-left, -top) } else { Transform {} },
+  })
+
+  picture
+}
+
 // Each level is placed inside the next, far deeper than librsvg would read.
 fn spiral(shrink: Transform) -> Drawing {
   var picture = Drawing.new()
@@ -169,6 +188,10 @@ fn main() -> u8 {
 
   for _ in 0..100 {
     cases.add("snug {sliver_drawing(edit rng).svg().replace("\n", "")}\n")
+  }
+
+  for _ in 0..100 {
+    cases.add("far {far_drawing(edit rng).svg().replace("\n", "")}\n")
   }
 
   start = exec.Start { input_permit: exec.any_input() }

@@ -1,8 +1,10 @@
 // Checks the frame of a drawing that's small beside its own coordinates or shifts, as a plan on a
 // map is. A viewer reads such numbers to about seven digits.
 
-import drawing { Drawing, Group, Shape, Stroke, Style, Transform }
-import ./strict_svg { read_document }
+import arrays
+import drawing { Drawing, Frame, Group, Shape, Stroke, Style, Transform }
+import random { Rng }
+import ./strict_svg { Element, numbers_in, read_document }
 
 const walls = Style { stroke: Stroke { paint: :color(0), width: 0.2 } }
 
@@ -52,4 +54,177 @@ test "a plan that's moved from map coordinates to the origin has all four walls"
 
 test "a plan that's drawn at the origin takes no more room" {
   expect walled(plan_at(0, 0)).svg().contains(`viewBox="-0.1 -0.1 30.3 12.2"`)
+}
+
+type Corners = List<(F64, F64)>
+
+// A rectangle's x, y, width and height.
+type Box = [F64; 4]
+
+fn corners_of(box: Box) -> Corners {
+  [x, y, width, height] = box
+  [(x, y), (x + width, y), (x + width, y + height), (x, y + height)]
+}
+
+fn rect_of(box: Box) -> Shape { Shape.rect(box[0], box[1], box[2], box[3]) }
+
+// Transforms are listed innermost first.
+fn under(transforms: [Transform], take picture: Drawing) -> Drawing {
+  for transform in transforms {
+    inner = replace(edit picture, Drawing.new())
+    picture.place(inner, Group { transform })
+  }
+
+  picture
+}
+
+fn filled(shape: Shape, clip: Shape? = none) -> Drawing {
+  var picture = Drawing.new()
+  picture.group(Group { clip }, (edit inner) => inner.add(copy shape, Style { fill: :color(0) }))
+  picture
+}
+
+// Moves the corners by the transforms that the document has around its one shape.
+fn as_viewed(corners: Corners, elements: [Element]) -> Corners {
+  group = elements.first_where(element => element.tag == "g") else return corners
+  inside = as_viewed(corners, group.children)
+  text = group.attributes.get("transform") else return inside
+  given = numbers_in(text).map(number => single(number))
+  n = if given.size == 2 { [1.0, 0, 0, 1] + given } else { given }
+  inside.map(((x, y)) => (n[0] * x + n[2] * y + n[4], n[1] * x + n[3] * y + n[5]))
+}
+
+// Returns how far the box is cut off on the left, the top, the right and the bottom. Some viewers
+// round its own numbers, and some don't.
+fn losses(picture: Drawing, box: Box) -> [F64; 4] {
+  document = read_document(picture.svg())
+  view = document.view_box.map(number => single(number))
+  own = corners_of(box) + corners_of(arrays.map(box, number => single(number)))
+  var lost = [0.0; 4]
+  for (x, y) in as_viewed(own, document.body) {
+    beyond = [view[0] - x, view[1] - y, x - view[0] - view[2], y - view[1] - view[3]]
+    for side in 0..4 { lost[side] = max(lost[side], beyond[side]) }
+  }
+
+  lost
+}
+
+// Returns the room beyond the bounds on each side.
+fn spare_room(picture: Drawing) -> [F64; 4] {
+  (frame, box) = (picture.frame(), picture.bounds() else panic("it can be seen"))
+  [
+    box.left - frame.x,
+    box.top - frame.y,
+    frame.x + frame.width - box.right,
+    frame.y + frame.height - box.bottom,
+  ]
+}
+
+// Returns a millionth of the largest coordinate or shift, as scaled, along x and along y.
+fn allowances(box: Box, transforms: [Transform]) -> [F64; 2] {
+  var outer = Transform {}, terms = List<(Transform, F64, F64)>()
+  for transform in transforms.reversed() {
+    terms.push((outer, transform.e, transform.f))
+    outer = transform.then(outer)
+  }
+
+  for (x, y) in corners_of(box) { terms.push((outer, x, y)) }
+  var largest = [0.0; 2]
+  for (by, x, y) in terms {
+    largest[0] = max(largest[0], max((by.a * x).abs(), (by.c * y).abs()))
+    largest[1] = max(largest[1], max((by.b * x).abs(), (by.d * y).abs()))
+  }
+
+  [largest[0] / 1e6, largest[1] / 1e6]
+}
+
+// It's anywhere from 1 to a billion, either side of 0.
+fn any_place(edit rng: Rng) -> F64 { (rng.float() * 2 - 1) * 10.0.powi(rng.between(0, 9)) }
+
+fn any_move(edit rng: Rng, box: Box) -> Transform {
+  match rng.below(5) {
+    0 => Transform.translate(-box[0], -box[1])
+    1 => Transform.translate(any_place(edit rng), any_place(edit rng))
+    2 => Transform.rotate(F64(rng.below(24) * 15))
+    3 => Transform.rotate(rng.float() * 360, around: (box[0], box[1]))
+    else => Transform.scale(0.1 + rng.float() * 9, -0.1 - rng.float() * 9)
+  }
+}
+
+type Role = shape | polygon | clip
+
+test "wherever a shape or a clip is, a viewer sees all of it, and the frame takes only its allowance" {
+  var rng = random.new(each(0..400))
+  box = [any_place(edit rng), any_place(edit rng), 1 + rng.float() * 99, 1 + rng.float() * 99]
+  transforms = List.filled_by(rng.below(4), _ => any_move(edit rng, box))
+  picture = under(transforms, match each(Role.all) {
+    :shape => filled(rect_of(box))
+    :polygon => filled(Shape.polygon(corners_of(box)))
+    :clip => filled(Shape.circle(0, 0, 1e12), clip: rect_of(box))
+  })
+
+  bounds = picture.bounds() else panic("it can be seen")
+  size = max(bounds.right - bounds.left, bounds.bottom - bounds.top)
+  (lost, spare, step) = (losses(picture, box), spare_room(picture), min(size / 100, 1))
+  for side in 0..4 {
+    allowance = allowances(box, transforms)[side % 2]
+    rounding = step * if side < 2 { 1 } else { 2 }
+    expect 0 <= spare[side] <= rounding + if allowance < size / 1000 { 0 } else { allowance }
+    expect lost[side] <= if allowance < (size + 3 * step) / 1000 { size / 4000 } else { 0 }
+  }
+}
+
+test "nothing is cut off where the roundings of many groups add up" {
+  box: Box = [500_000, 5_432_100.3, 30, 12]
+  pair = each(
+    [Transform.translate(0, -5_432_100.2), Transform.translate(0, 5_432_100.3)],
+    [Transform.scale(1.1), Transform.scale(1 / 1.1)],
+    [Transform.rotate(7), Transform.rotate(-3)],
+  )
+
+  transforms = List.filled_by(each(20, 60, 150), at => pair[at % 2])
+  expect losses(under(transforms, filled(rect_of(box))), box) == [0, 0, 0, 0]
+}
+
+test "shifts that a viewer reads exactly take no more room, however many there are" {
+  transforms =
+    List.filled_by(60, at => Transform.translate(if at % 2 == 0 { 4e6 } else { -4e6 }, 0))
+  [left, top, right, bottom] = spare_room(under(transforms, filled(Shape.rect(0, 0, 100, 100))))
+  expect left <= 4 and right <= 4 and top == 0 and bottom == 0
+}
+
+test "large numbers that don't place a side of the frame take no room" {
+  window = Shape.rect(0, 0, 100, 100)
+  var picture = filled(Shape.rect(10, 10, 20, 20))
+  picture.place(
+    each(
+      filled(Shape.rect(1e9, 1e9, 5, 5), clip: window),
+      filled(Shape.rect(100, 0, 1e9, 1e9), clip: window),
+      filled(Shape.rect(10, 10, 20, 20), clip: Shape.circle(0, 0, 1e9)),
+      filled(Shape.circle(0, 0, 1e9), clip: Shape.rect(10, 10, 20, 20)),
+      filled(Shape.polygon([(10, 10), (1e9, 10), (10, 1e9)]), clip: Shape.rect(-70, -70, 100, 100)),
+      under([Transform.translate(-1e6, -1e6)], filled(Shape.rect(1e6 + 15, 1e6 + 15, 5, 5))),
+    )
+  )
+
+  expect picture.frame() == Frame { x: 10, y: 10, width: 20, height: 20 }
+}
+
+test "the near edge of a vast shape is held, though a clip hides its large numbers" {
+  // A viewer moves the horizon from 0.2 to 0, and the sky's edge from 0.3 to 0.5.
+  window = Shape.rect(-5, -5, 10, 10)
+  horizon = filled(Shape.circle(0, 6_371_000.2, 6_371_000), clip: window).frame()
+  expect -5 <= horizon.y <= 0 and horizon.y + horizon.height <= 5.2
+  sky = filled(Shape.rect(-5, -6_371_000, 10, 6_371_000.3), clip: window).frame()
+  expect sky.y == -5 and 0.5 <= sky.y + sky.height
+
+  // This one's height has no part in where its top is.
+  expect filled(Shape.rect(-5, 0.5, 10, 6_371_000), clip: window).frame().y == 0.5
+}
+
+test "room on one axis leaves the other as it was, and comes on top of the margin" {
+  picture = filled(Shape.rect(0.25, 5_432_100.3, 8, 9))
+  frame = picture.frame()
+  expect frame.x == 0.25 and frame.width == 8
+  expect single(picture.frame(margin: 5).y) <= 5_432_100.3 - 5
 }

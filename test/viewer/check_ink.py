@@ -1,6 +1,6 @@
-"""Draws each "snug SVG", "roomy SVG" or "speck SVG" line of its input with librsvg, in a wider view
-than the document's own. No ink may be outside the document's frame, and in a snug one it has to
-reach all four sides. Only a roomy one may be blank."""
+"""Draws each "snug SVG", "roomy SVG", "speck SVG" or "far SVG" line of its input with librsvg, in a
+wider view than the document's own. No ink may be outside the document's frame, and in a snug one it
+has to reach all four sides. Only a roomy one may be blank."""
 
 import ctypes as c
 import ctypes.util
@@ -49,11 +49,15 @@ def alpha_rows(document, width, height):
 
 def gaps(document):
     """Returns the pixels between the ink and each side of the frame, or None if there's no ink."""
-    x, y, width, height = map(float, xml.fromstring(document).get("viewBox").split())
+    view = xml.fromstring(document).get("viewBox")
+    _, _, width, height = map(float, view.split())
     scale = SIZE / max(width, height)
     side = SIZE + 2 * BORDER
-    view = f"{x - BORDER / scale} {y - BORDER / scale} {side / scale} {side / scale}"
-    wider = f'<svg xmlns="http://www.w3.org/2000/svg" viewBox="{view}">' + document.split(">", 1)[1]
+
+    # The view box is kept as it's written, so that librsvg rounds it as it would for a user.
+    place = f'x="{BORDER}" y="{BORDER}" width="{width * scale}" height="{height * scale}"'
+    framed = f'<svg {place} viewBox="{view}" overflow="visible">' + document.split(">", 1)[1]
+    wider = f'<svg xmlns="http://www.w3.org/2000/svg" viewBox="0 0 {side} {side}">{framed}</svg>'
     inked = [(at, row) for at, row in enumerate(alpha_rows(wider.encode(), side, side)) if row.strip(b"\0")]
     if not inked:
         return None
