@@ -69,20 +69,26 @@ Each shape is measured through all its transforms at once, so turning a drawing 
 - A radius or a segment under a thousandth of the stroke's width also counts as if it were 0, since a viewer may miss it, and draw a miter or a square cap there. So does a segment under a four-millionth of its distance from the origin, which single precision may miss. A square dot that's slanted has room to face any way.
 - A path counts even if it has no area to fill, or no length to stroke. All of a shape counts, even where its gradient is clear.
 
+### Far from the origin
+A viewer reads numbers to about seven digits, so it may move a plan at y = 5,432,100.3 by 0.2 units. Holding the ink outranks a close fit there. Each side of the frame may take extra room, on top of the margin, of up to a millionth of the largest coordinate or shift, as scaled, that goes into its position. It usually takes half of that, which is 2.7 units above and below that plan. Where the millionth comes to under a thousandth of the frame's longer side, that side takes none. `bounds()` never includes this room.
+
+If the roundings of many nested groups add up to about that millionth or more, the side takes what they need, so that nothing is cut off. For a close fit, subtract an origin from your coordinates before you draw them.
+
 ## What's proved
 These hold for every call that doesn't panic.
 - **Order.** `add`, `place` and `group` put their shapes after all the earlier ones, in order, and inside just the groups that you gave. A call that fails changes nothing.
 - **What's left out.** They only leave out a shape or a group for an opacity, a width or a size of exactly 0, a path with no segments, no paint, a gradient whose stops are all clear, or a transform whose determinant works out to 0. Bounds, frames and documents also leave out a shape that its groups squash into a line, as far as single precision can tell. The rules below are about all the other shapes.
 - **What's refused.** A style, a group, a gradient, a rectangle, a circle, an ellipse or an outline's point is refused if it has a bad number or no stops, and never otherwise. A bad margin, and a bad number for `.arc`, are always refused.
 - **Bounds.** `bounds()` is the smallest box around the boxes of all the shapes. Each is taken with its stroke and under all its groups' transforms, and is cut by the box of each clip around it. A path's box skips no outline or segment.
-- **The frame** holds each of those boxes, with at least the margin on every side. If the bounds and the margin are within a billion units, it isn't refused, and it adds at most one step of the rounding above on the left and the top, and two on the other sides, plus 0.001 units.
+- **The frame** holds each of those boxes, with at least the margin on every side. If the margin, and the bounds with their room for a viewer's rounding, are within a billion units, it isn't refused, and beyond those it adds at most one step of the rounding above on the left and the top, and two on the other sides, plus 0.001 units.
 - **The document.** `svg` succeeds whenever `frame` does, and spells its text from that frame and a list of elements. That list has balanced groups, and every shape once, in order. Each shape has or inherits all of its style, and is under the same transforms, clips and fades, except that neighboring transforms may be replaced by their product. The writer writes every shape in the list, and an end tag for each group that it starts.
 - **References.** Every one that's written is to a definition in the document's set, which can't hold two equal ones, and different definitions get different numbers in their ids.
 
 ## What's only tested
 The proofs stop at the geometry of a single shape, and at the spelling of a single tag.
-- **That a shape's box holds its ink,** and the arithmetic of transforms and arcs. These are compared with sampled edges, and with the ink that librsvg draws for 1,000 random drawings. That script is skipped where librsvg isn't installed, and no browser was tried. NOTES.md has the known cases where librsvg draws outside the frame.
+- **That a shape's box holds its ink,** and the arithmetic of transforms and arcs. These are compared with sampled edges, and with the ink that librsvg draws for 1,100 random drawings. That script is skipped where librsvg isn't installed, and no browser was tried. NOTES.md has the known cases where librsvg draws outside the frame.
 - **The document's text:** how numbers, attributes and the view box are spelled, which groups get tags, that each definition in the set is written, that a group fades its shapes as a whole, and how a gradient is fitted to a level line or a thin shape. Generated drawings are read back by a strict XML and SVG reader, and compared with a plain list of what was added.
+- **The room for a viewer's rounding:** that it's enough, that it's within the rule above, and that other drawings get none. Drawings at up to a billion units are read back in single precision, and librsvg draws 100 plans in map coordinates.
 - **How closely the frame fits** beyond a billion units, or to less than 0.001. So is the refusal of a drawing that's too large, and of a bad line, polygon or `from_arc`.
 - **Size and depth.** Half a million shapes take about 1.5 seconds and 430 MB. A clip or a gradient is held once, however often it's used, though a clip is measured for each use. `place` takes time for each shape and group that it places, so 20,000 drawings inside each other take about 7 seconds. Folding keeps a document shallow enough to open, and lifting makes it shorter.
 

@@ -10,7 +10,7 @@ import ./src/transform as transforms
 import ./src/style as styles
 import ./src/gradient as gradients
 import ./src/flattening { drop_flattened, unflattened }
-import ./src/measuring { measure, visible_boxes }
+import ./src/measuring { allow_for_slips, measure, visible_boxes }
 import ./src/steps as recording { Mark, Step, can_be_seen, check_group, hides_everything }
 import ./src/painting { Placed, is_balanced, painted, placing, wrapped }
 import ./src/document
@@ -115,10 +115,11 @@ spec fn Drawing.shown(self) -> [Placed] { unflattened(painted(@steps)) }
 pub fn Drawing.bounds(self) -> Bounds? fails Problem {
   claim if succeeds { is_smallest_around(result, visible_boxes(@shown())) }
 
-  measure(drop_flattened(@steps))
+  measure(drop_flattened(@steps)).visible
 }
 
 // Returns the view box that `svg` writes: the bounds, with `margin` on each side, rounded outward.
+// In a drawing that's far smaller than its coordinates, it has room for a viewer's rounding too.
 pub fn Drawing.frame(self, margin: F64 = 0) -> Frame fails Problem {
   claim if succeeds {
     if @bounds() returns some(visible) { result.holds(visible) }
@@ -126,11 +127,16 @@ pub fn Drawing.frame(self, margin: F64 = 0) -> Frame fails Problem {
 
   claim if succeeds { is_length(margin) and @is_framed_by(result, margin) }
   claim if @bounds() returns some(visible) and visible.reach() <= 1e9 and 0 <= margin <= 1e9 {
-    succeeds and result.fits(visible, margin, 0.001)
+    last allow_for_slips returned held
+      and if held.reach() <= 1e9 { succeeds and result.fits(visible, held, margin, 0.001) }
   }
 
   check_length("margin", margin)
-  frame_around(@bounds() else Bounds { left: 0, top: 0, right: 0, bottom: 0 }, margin)
+  steps = drop_flattened(@steps)
+  survey = measure(steps)
+  box = survey.visible else Bounds { left: 0, top: 0, right: 0, bottom: 0 }
+  snug = frame_around(box, box, margin)
+  frame_around(box, allow_for_slips(box, steps, survey.unclipped, snug), margin)
 }
 
 // Whether all that shows of every shape is in the frame, and at least the margin from its sides.

@@ -1,5 +1,6 @@
 // Upright boxes, and the frame that's fitted around one.
 
+import vectors { vec2 }
 import ./numbers { Problem, is_in_range, largest, viewer_precision }
 import ./transform { Point, Transform }
 
@@ -8,6 +9,8 @@ pub data Bounds { left: F64, top: F64, right: F64, bottom: F64 }
 
 // An SVG view box.
 pub data Frame { x: F64, y: F64, width: F64, height: F64 }
+
+internal fn Frame.longer_side(self) -> F64 { max(@width, @height) }
 
 pub spec fn Bounds.holds(self, inner: Bounds) -> Bool {
   @left <= inner.left and @top <= inner.top and inner.right <= @right and inner.bottom <= @bottom
@@ -32,13 +35,15 @@ pub spec fn Frame.clears(self, inner: Bounds, margin: F64) -> Bool {
     and inner.bottom + margin <= @y + @height
 }
 
-// Whether no side has more room than the margin and two steps of rounding. A step is one unit, or a
-// hundredth of the size if that's less. `blur` is for the rounding of the floats themselves.
-pub spec fn Frame.fits(self, inner: Bounds, margin: F64, blur: F64) -> Bool {
+// Whether no side has more room beyond `held` than the margin and two steps of rounding. A step is
+// one unit, or a hundredth of the size of `inner` and its margin if that's less. `blur` is for the
+// rounding of the floats themselves.
+pub spec fn Frame.fits(self, inner: Bounds, held: Bounds, margin: F64, blur: F64) -> Bool {
   (left, right) = (inner.left - margin, inner.right + margin)
   (top, bottom) = (inner.top - margin, inner.bottom + margin)
   step = rounding_step(max(right - left, bottom - top))
-  span_fits(@x, @width, left, right, step, blur) and span_fits(@y, @height, top, bottom, step, blur)
+  span_fits(@x, @width, held.left - margin, held.right + margin, step, blur)
+    and span_fits(@y, @height, held.top - margin, held.bottom + margin, step, blur)
 }
 
 pub spec fn span_fits(start: F64, length: F64, low: F64, high: F64, step: F64, blur: F64) -> Bool {
@@ -111,6 +116,10 @@ internal fn Bounds.overlap(self, other: Bounds) -> Bounds? {
   if left < right and top < bottom { Bounds { left, top, right, bottom } } else { none }
 }
 
+internal fn Bounds.corner_toward(self, way: Point) -> Point {
+  vec2(if way.x > 0 { @right } else { @left }, if way.y > 0 { @bottom } else { @top })
+}
+
 internal fn Bounds.shorter_side(self) -> F64 { min(@right - @left, @bottom - @top) }
 
 internal fn Bounds.is_sliver(self) -> Bool {
@@ -143,38 +152,45 @@ fn Bounds.grown(self, x: F64, y: F64) -> Bounds {
   Bounds { left: @left - x, top: @top - y, right: @right + x, bottom: @bottom + y }
 }
 
-// Returns a frame with `margin` on each side of the bounds. Its edges are rounded outward, to whole
-// units if it's at least 100 across, so that it lines up with pixels, and otherwise to a hundredth
-// of its size or less.
-pub fn frame_around(bounds: Bounds, margin: F64) -> Frame fails Problem {
+// Returns a frame with `margin` on each side of `held`, which is the bounds and any room for a
+// viewer's rounding. Its edges are rounded outward, to whole units if the bounds and the margin are
+// at least 100 across, so that it lines up with pixels, and otherwise to a hundredth of that or
+// less.
+pub fn frame_around(bounds: Bounds, held: Bounds, margin: F64) -> Frame fails Problem {
   require 0 <= margin <= largest
+  proved require held.holds(bounds)
 
-  claim if succeeds { result.holds(bounds) }
-  claim if succeeds { result.clears(bounds, margin) }
-  claim if bounds.reach() <= 1e9 and margin <= 1e9 {
-    succeeds and result.fits(bounds, margin, 0.001) and result.width > 0 and result.height > 0
+  claim if succeeds { result.holds(held) }
+  claim if succeeds { result.clears(held, margin) }
+  claim if held.reach() <= 1e9 and margin <= 1e9 {
+    succeeds and result.fits(bounds, held, margin, 0.001) and result.width > 0 and result.height > 0
   }
 
   // The prover loses track of rounding in numbers much larger than those.
   tested claim if succeeds {
-    result.fits(bounds, margin, (bounds.reach() + margin) * 1e-12 + 1e-19)
+    result.fits(bounds, held, margin, (held.reach() + margin) * 1e-12 + 1e-19)
   }
 
   tested claim if succeeds { result.width > 0 and result.height > 0 }
-  tested claim if bounds.reach() + margin <= 1.6e38 { succeeds }
+  tested claim if held.reach() + margin <= 1.6e38 { succeeds }
 
-  padded = bounds.grown(margin, margin)
+  padded = held.grown(margin, margin)
   if not [padded.left, padded.top, padded.right, padded.bottom].all(edge => is_in_range(edge)) {
     fail :too_large
   }
 
-  size = max(padded.right - padded.left, padded.bottom - padded.top)
+  prove padded.holds(held)
+  spec is_near = held.reach() <= 1e9 and margin <= 1e9
+  prove if is_near { -2e9 <= padded.left and padded.right <= 2e9 }
+  prove if is_near { -2e9 <= padded.top and padded.bottom <= 2e9 }
+
+  snug = bounds.grown(margin, margin)
+  size = max(snug.right - snug.left, snug.bottom - snug.top)
   steps = steps_per_unit(size)
   (x, width) = round_outward(padded.left, padded.right, steps)
   (y, height) = round_outward(padded.top, padded.bottom, steps)
 
   // The proof is much quicker one axis at a time.
-  spec is_near = bounds.reach() <= 1e9 and margin <= 1e9
   spec step = rounding_step(size)
   prove if is_near { span_fits(x, width, padded.left, padded.right, step, 0.001) } by {
     step_is_small(x, width, padded.left, padded.right, size, steps)

@@ -1,5 +1,6 @@
 fn framed(left: F64, top: F64, right: F64, bottom: F64, margin: F64 = 0) -> (F64, F64, F64, F64) {
-  frame = frame_around(Bounds { left, top, right, bottom }, margin)
+  bounds = Bounds { left, top, right, bottom }
+  frame = frame_around(bounds, bounds, margin)
   (frame.x, frame.y, frame.width, frame.height)
 }
 

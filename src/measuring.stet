@@ -1,9 +1,11 @@
 // Works out the box that holds all that a drawing paints.
 
-import ./bounds { Bounds, enclose, is_smallest_around }
+import ./bounds { Bounds, Frame, enclose, is_smallest_around }
+import ./folding { fold_deep_groups }
 import ./numbers { Problem }
 import ./painting { Placed, open_groups, painted, whole_transform }
 import ./shape { Shape }
+import ./slipping { slips_of }
 import ./steps { Group, Mark, Step }
 import ./transform { Transform }
 
@@ -13,14 +15,20 @@ data Scope { transform: Transform = Transform {}, window: Window = :unclipped }
 // A box around all that the clips let through.
 type Window = unclipped | within(Bounds) | shut
 
-// Returns none if nothing can be seen.
-pub fn measure(steps: [Step]) -> Bounds? fails Problem {
-  claim if succeeds { is_smallest_around(result, visible_boxes(painted(steps))) }
+// `visible` is none if nothing can be seen. `unclipped` has the whole box of each shape and clip,
+// in the order of their steps.
+pub data Survey { visible: Bounds?, unclipped: List<Bounds> }
+
+pub fn measure(steps: [Step]) -> Survey fails Problem {
+  claim if succeeds {
+    is_smallest_around(result.visible, visible_boxes(painted(steps)))
+  }
+
   claim if fails {
     any end in 0..=steps.size { not whole_transform(open_groups(steps[..end])).is_writable() }
   }
 
-  var boxes = List<Bounds>(), scope = Scope {}, outer = List<Scope>()
+  var boxes = List<Bounds>(), unclipped = List<Bounds>(), scope = Scope {}, outer = List<Scope>()
   for index, step in steps {
     invariant outer.size == open_groups(steps[..index]).size
     invariant scope.stands_for(open_groups(steps[..index]))
@@ -28,28 +36,68 @@ pub fn measure(steps: [Step]) -> Bounds? fails Problem {
     invariant boxes == visible_boxes(painted(steps[..index]))
 
     match step {
-      :mark(mark) => if scope.window.cut(mark.bounds(scope.transform)) is some(box) {
-        boxes.push(box)
+      :mark(mark) => {
+        box = mark.bounds(scope.transform)
+        unclipped.push(box)
+        if scope.window.cut(box) is some(part) { boxes.push(part) }
       }
       :open(group) => {
         outer.push(scope)
-        scope = scope.inside(group.value)
+        scope = scope.inside(group.value, edit unclipped)
       }
       :close => scope = outer.pop() else panic("a group is opened before it's closed")
     }
   }
 
-  enclose(boxes)
+  Survey { visible: enclose(boxes), unclipped }
 }
 
-fn Scope.inside(self, group: Group) -> Scope {
+// Widens the steps' bounds to hold each shape that shows, wherever a viewer's rounding may put it.
+// `snug` is the frame that they'd have without that.
+pub fn allow_for_slips(bounds: Bounds, steps: [Step], unclipped: [Bounds], snug: Frame) -> Bounds {
+  claim result.holds(bounds)
+
+  // Folding changes which numbers are rounded, but keeps every shape and clip in its order.
+  slips = slips_of(fold_deep_groups(steps), snug.longer_side())
+
+  // `loose` is the window that the clips leave if they slip too.
+  var held = bounds, at = 0, window = Window.unclipped, loose = Window.unclipped
+  var outer = List<(Window, Window)>()
+  for step in steps {
+    match step {
+      :mark(_) => {
+        shows = window.cut(unclipped[at]) is not none
+        if shows and loose.cut(slips[at].widen(unclipped[at])) is some(part) {
+          held = held.union(part)
+        }
+
+        at += 1
+      }
+      :open(group) => {
+        outer.push((window, loose))
+        if group.clip is none { continue }
+        window = window.narrowed(unclipped[at])
+        loose = loose.narrowed(slips[at].widen(unclipped[at]))
+        at += 1
+      }
+      :close => (window, loose) = outer.pop() else panic("a group is opened before it's closed")
+    }
+  }
+
+  held
+}
+
+fn Scope.inside(self, group: Group, edit unclipped: List<Bounds>) -> Scope {
   // With this in range too, nothing that's worked out from it can overflow.
   transform = group.transform.then(@transform)
   if not transform.is_writable() { fail Problem.too_large }
   clip = group.clip else return Scope { transform, window: @window }
-  opening = @window.cut(clip.bounds(transform)) else return Scope { transform, window: :shut }
-  Scope { transform, window: :within(opening) }
+  box = clip.bounds(transform)
+  unclipped.push(box)
+  Scope { transform, window: @window.narrowed(box) }
 }
+
+fn Window.narrowed(self, clip: Bounds) -> Window { :within(@cut(clip) else return :shut) }
 
 // Returns the part of a box that shows.
 fn Window.cut(self, box: Bounds) -> Bounds? {

@@ -8,8 +8,12 @@ import ./outline { Outline }
 import ./transform { Point, Transform }
 
 // `markup` is its tag and its geometry. It's spelled once, when it's made, and all the marks and
-// clips that use the shape share both fields.
-pub type Shape { internal readonly form: Frozen<Form>, internal readonly markup: Frozen<Text> }
+// clips that use the shape share that and its form. `box` is in its own coordinates.
+pub type Shape {
+  internal readonly form: Frozen<Form>,
+  internal readonly markup: Frozen<Text>,
+  internal readonly box: Bounds = Bounds { left: 0, top: 0, right: 0, bottom: 0 },
+}
 
 pub type Form = rect(Rect) | ellipse(Ellipse) | path(List<Outline>, FillRule)
 pub data Rect { x: F64, y: F64, width: F64, height: F64, radius: F64 }
@@ -96,7 +100,9 @@ fn through(points: [(F64, F64)]) -> Outline? {
 
 fn Shape.of(take form: Form) -> Shape {
   markup = Frozen.of(markup_of(form))
-  Shape { form: Frozen.of(form), markup }
+  var shape = Shape { form: Frozen.of(form), markup }
+  if not shape.is_empty() { shape.box = shape.bounds(Transform {}) }
+  shape
 }
 
 fn markup_of(form: Form) -> Text {
@@ -156,6 +162,16 @@ internal fn Shape.bounds(self, transform: Transform) -> Bounds {
       Bounds.at(transform.apply(center)).swept(x_radius, y_radius, transform)
     :path(outlines, _) =>
       enclose(outlines.map(outline => outline.bounds(transform))) else panic("it isn't empty")
+  }
+}
+
+// Returns the size of the largest x and y that go into placing a corner of the shape's box. A
+// viewer finds a rectangle's corners from its top left, and an ellipse's from its center.
+internal fn Shape.largest_at(self, corner: Point) -> Point {
+  match @form {
+    :rect(rect) => corner.abs().max(vec2(rect.x, rect.y).abs())
+    :ellipse(ellipse) => corner.abs().max(ellipse.center.abs())
+    :path(..) => corner.abs()
   }
 }
 

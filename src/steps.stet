@@ -64,7 +64,7 @@ pub fn Mark.bounds(self, transform: Transform) -> Bounds {
 // gradient is squeezed into 1/32,768 of a pixel.
 pub fn Mark.fitted(self, paint: Paint) -> Paint {
   :gradient(gradient) = paint else return paint
-  box = @shape.bounds(Transform {})
+  box = @shape.box
   if box.is_hard_to_measure() and not box.is_sliver() {
     :gradient(gradient.across(box))
   } else {
@@ -75,7 +75,7 @@ pub fn Mark.fitted(self, paint: Paint) -> Paint {
 // A level or upright line's box really has no area, so there the gradient is fitted to the stroke.
 pub fn Mark.stroke_paint(self, stroke: Stroke) -> Paint {
   :gradient(gradient) = stroke.paint else return stroke.paint
-  box = @shape.bounds(Transform {})
+  box = @shape.box
   is_level =
     box.shorter_side() <= stroke.width / 100 or (box.is_hard_to_measure() and box.is_sliver())
   if not is_level { return @fitted(stroke.paint) }

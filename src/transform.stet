@@ -1,5 +1,6 @@
 // Affine transforms. As in SVG, y points down, and angles are in degrees and turn clockwise.
 
+import arrays
 import vectors { Vec2, vec2 }
 import ./numbers { is_in_range, is_number, viewer_precision }
 
@@ -41,6 +42,11 @@ pub fn Transform.then(self, next: Transform) -> Transform {
 
 internal fn Transform.apply(self, point: Point) -> Point {
   vec2(@a * point.x + @c * point.y + @e, @b * point.x + @d * point.y + @f)
+}
+
+internal fn Transform.in_single_precision(self) -> Transform {
+  [a, b, c, d, e, f] = arrays.map([@a, @b, @c, @d, @e, @f], number => F64(F32(number)))
+  Transform { a, b, c, d, e, f }
 }
 
 // Whether SVG can hold all six numbers.

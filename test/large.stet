@@ -23,6 +23,17 @@ fn many_shapes() -> Bool {
     and svg.count("stroke=") == 1
 }
 
+// This one is small beside its coordinates, so its frame has room for a viewer's rounding.
+fn many_far_shapes() -> Bool {
+  var row = Drawing.new(), grid = Drawing.new()
+  for x in 0..1000 { row.add(Shape.rect(F64(x), 6e6, 1, 1), pen) }
+  for y in 0..500 {
+    grid.place(row, Group { transform: Transform.translate(0, F64(y)) })
+  }
+
+  grid.svg().contains(`viewBox="-1 5999996 1002 509"`)
+}
+
 fn many_gradients() -> Bool {
   var picture = Drawing.new()
   for index in 0..200_000 {
@@ -52,6 +63,7 @@ fn deep_groups() -> Bool {
 
 fn main() {
   timed("500,000 shapes", () => many_shapes())
+  timed("500,000 shapes in map coordinates", () => many_far_shapes())
   timed("100,000 gradients", () => many_gradients())
   timed("1,000,000 points", () => long_path())
   timed("5,000 levels", () => deep_groups())

@@ -1,7 +1,8 @@
 // Has librsvg draw random drawings, to check their frames against a real viewer's ink.
 
 import drawing {
-  Bounds, Cap, Drawing, Gradient, Group, Join, Outline, Paint, Shape, Stop, Stroke, Style, Transform,
+  Bounds, Cap, Drawing, Gradient, Group, Join, Outline, Paint, Shape, Stop, Stroke, Style,
+  Transform,
 }
 import exec
 import random { Rng }
