@@ -1,6 +1,6 @@
 // Checks the box that a gradient with `:shape` units is spread across.
 
-import drawing { Drawing, Gradient, Paint, Shape, Stop, Stroke, Style }
+import drawing { Drawing, Gradient, Group, Paint, Shape, Stop, Stroke, Style, Transform }
 import ./strict_svg { numbers_in, read_document }
 
 fn ramp() -> Paint {
@@ -95,4 +95,26 @@ test "a grid's lines share their gradient's stops, though each has its own box" 
   }
 
   expect grid.svg().count("<stop") == 2
+}
+
+// Transforms are listed innermost first.
+fn under(transforms: [Transform], shape: Shape, style: Style) -> Drawing {
+  var picture = Drawing.new()
+  picture.add(shape, style)
+  for transform in transforms {
+    inner = replace(edit picture, Drawing.new())
+    picture.place(inner, Group { transform })
+  }
+
+  picture
+}
+
+test "an area chart in its own units is given its box where it's stretched, and shares its stops" {
+  area = Shape.polygon([(0, 0), (0, 0.002), (1200, 0.003), (2400, 0.001), (3600, 0.002), (3600, 0)])
+  var picture = under([Transform.scale(0.1, -50_000)], area, Style { fill: ramp() })
+  expect picture.svg().contains(`viewBox="0 -150 360 150"`)
+  expect_near(given_box(picture.svg()), [0, 0, 3600, 0.003])
+
+  picture.place(under([Transform.rotate(30)], area, Style { fill: ramp() }))
+  expect picture.svg().count("gradientTransform") == 1 and picture.svg().count("<stop") == 2
 }

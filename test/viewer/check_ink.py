@@ -2,11 +2,9 @@
 wider view than the document's own. No ink may be outside the document's frame, and in a snug one it
 has to reach all four sides. Only a roomy one may be blank."""
 
-import ctypes as c
-import ctypes.util
-import os
 import sys
-import xml.etree.ElementTree as xml
+
+from librsvg import draw, view_box
 
 SIZE = 800  # The pixels along the frame's longer side.
 BORDER = 100
@@ -14,42 +12,15 @@ SPILL = 1  # Antialiasing can touch one pixel beyond an edge.
 GAP = 12  # The frame is rounded by up to 1%, and a sharp tip fades out before its end.
 
 
-def load(name):
-    path = ctypes.util.find_library(name)
-    if path is None:
-        with open(os.environ["SKIP_FILE"], "w") as reason:
-            reason.write(f"lib{name} isn't installed")
-        sys.exit(0)
-    return c.CDLL(path)
-
-
-rsvg, cairo, gobject = load("rsvg-2"), load("cairo"), load("gobject-2.0")
-
-
-def call(function, *arguments):
-    function.restype = c.c_void_p
-    return c.c_void_p(function(*arguments))
-
-
 def alpha_rows(document, width, height):
-    handle = call(rsvg.rsvg_handle_new_from_data, document, c.c_size_t(len(document)), None)
-    assert handle, "librsvg can't read it"
-    surface = call(cairo.cairo_image_surface_create, 0, width, height)
-    context = call(cairo.cairo_create, surface)
-    viewport = (c.c_double * 4)(0, 0, width, height)
-    assert rsvg.rsvg_handle_render_document(handle, context, viewport, None), "it can't be drawn"
-    cairo.cairo_surface_flush(surface)
-    pixels = c.string_at(call(cairo.cairo_image_surface_get_data, surface), 4 * width * height)
-    cairo.cairo_destroy(context)
-    cairo.cairo_surface_destroy(surface)
-    gobject.g_object_unref(handle)
-    alpha = pixels[3 if sys.byteorder == "little" else 0 :: 4]
-    return [alpha[row * width : (row + 1) * width] for row in range(height)]
+    channels = draw(document, width, height)
+    assert channels, "librsvg can't draw it"
+    return [channels[3][row * width : (row + 1) * width] for row in range(height)]
 
 
 def gaps(document):
     """Returns the pixels between the ink and each side of the frame, or None if there's no ink."""
-    view = xml.fromstring(document).get("viewBox")
+    view = view_box(document)
     _, _, width, height = map(float, view.split())
     scale = SIZE / max(width, height)
     side = SIZE + 2 * BORDER
@@ -58,7 +29,7 @@ def gaps(document):
     place = f'x="{BORDER}" y="{BORDER}" width="{width * scale}" height="{height * scale}"'
     framed = f'<svg {place} viewBox="{view}" overflow="visible">' + document.split(">", 1)[1]
     wider = f'<svg xmlns="http://www.w3.org/2000/svg" viewBox="0 0 {side} {side}">{framed}</svg>'
-    inked = [(at, row) for at, row in enumerate(alpha_rows(wider.encode(), side, side)) if row.strip(b"\0")]
+    inked = [(at, row) for at, row in enumerate(alpha_rows(wider, side, side)) if row.strip(b"\0")]
     if not inked:
         return None
     left = min(side - len(row.lstrip(b"\0")) for _, row in inked)
