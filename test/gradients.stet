@@ -1,7 +1,8 @@
 // Has librsvg draw gradients that a viewer can get wrong, and checks their colors.
 
-import drawing { Drawing, Gradient, Group, Paint, Shape, Stop, Style, Transform }
+import drawing { Drawing, Gradient, Group, Paint, Shape, Stop, Stroke, Style, Transform }
 import exec
+import random { Rng }
 
 const red_to_blue = Stop.evenly([0xff0000, 0x0000ff])
 
@@ -56,8 +57,69 @@ fn area_chart() -> Text {
   checks
 }
 
+fn any_size(edit rng: Rng, low: Int, high: Int) -> F64 {
+  (1 + rng.float() * 9) * 10.0.powi(rng.between(low, high))
+}
+
+fn any_turn(edit rng: Rng) -> Transform {
+  Transform.rotate(if rng.chance(0.5) { F64(rng.below(4) * 90) } else { rng.float() * 360 })
+}
+
+fn kite(width: F64, height: F64) -> Shape {
+  Shape.polygon([(0, height / 3), (width / 2, 0), (width, height), (width / 4, height)])
+}
+
+// A sliver that's stretched to 100 by 100 has to look like a shape that's drawn at that size.
+fn stretched_sliver(edit rng: Rng) -> Text {
+  length = any_size(edit rng, -2, 6)
+  thickness = length * any_size(edit rng, -12, -4)
+  (width, height) = if rng.chance(0.5) { (length, thickness) } else { (thickness, length) }
+  (own, pinned) = if rng.chance(0.5) {
+    (
+      Gradient.linear(red_to_blue, to: (1, 1)),
+      Gradient.linear(red_to_blue, to: (100, 100), units: :drawing),
+    )
+  } else {
+    (Gradient.radial(red_to_blue), Gradient.radial(red_to_blue, (50, 50), 50, :drawing))
+  }
+
+  (stretch, turn) = (Transform.scale(100 / width, 100 / height), any_turn(edit rng))
+  check(
+    "looks_like",
+    [],
+    [
+      under([stretch, turn], kite(width, height), Style { fill: :gradient(own) }),
+      under([turn], kite(100, 100), Style { fill: :gradient(pinned) }),
+    ],
+  )
+}
+
+// However thin or small shapes end up, they mustn't take the rest of the drawing with them.
+fn squashed_shapes(edit rng: Rng) -> Text {
+  paint = Paint.gradient(Gradient.linear(red_to_blue, to: (1, 1)))
+  var picture = under([], Shape.rect(-100, -100, 200, 200), Style { fill: :color(0) })
+  for _ in 0..10 {
+    (width, height) = (any_size(edit rng, -4, 3), any_size(edit rng, -9, -2))
+    stroke = Stroke { paint, width: height * any_size(edit rng, -2, 2) }
+    scale = Transform.scale(any_size(edit rng, -5, 1) / width, any_size(edit rng, -9, -2) / height)
+    picture.place(
+      under(
+        [scale, any_turn(edit rng), Transform.translate(rng.float() * 50, rng.float() * 50)],
+        kite(width, height),
+        if rng.chance(0.5) { Style { fill: paint } } else { Style { stroke } },
+      )
+    )
+  }
+
+  check("can_be_drawn", [], [picture])
+}
+
 fn main() -> u8 {
-  checks = area_chart()
+  var rng = random.new(1), checks = area_chart()
+  for _ in 0..100 {
+    checks.add(stretched_sliver(edit rng) + squashed_shapes(edit rng))
+  }
+
   start = exec.Start { input_permit: exec.any_input() }
   result = exec.run("python3 test/viewer/check_colors.py", start, input: checks.bytes)
   Console.print(result.unchecked_output.utf8_lossy() + result.error.utf8_lossy())

@@ -118,3 +118,69 @@ test "an area chart in its own units is given its box where it's stretched, and 
   picture.place(under([Transform.rotate(30)], area, Style { fill: ramp() }))
   expect picture.svg().count("gradientTransform") == 1 and picture.svg().count("<stop") == 2
 }
+
+// Returns the x, y, width and height of a box, as fractions of another.
+fn relative_to(box: [F64; 4], found: [F64; 4]?) -> [F64; 4]? {
+  [x, y, width, height] = try found
+  [(x - box[0]) / box[2], (y - box[1]) / box[3], width / box[2], height / box[3]]
+}
+
+test "any sliver that its groups stretch out has its gradient across its own box" {
+  (length, thickness) = (each(0.005, 3600, 3e7), each(1e-12, 1e-6, 0.003, 2))
+  if not is_sliver(length, thickness) { return }
+  (width, height) = each((length, thickness), (thickness, length))
+  box = [-3 * width, 5 * height, width, height]
+
+  // It ends up 300 wide, and either fairly tall or just short of a sliver.
+  across = Transform.scale(300 / width, 1)
+  down = Transform.scale(1, each(-200, 0.31) / height)
+  (turn, is_slanted) = each((0.0, false), (90.0, false), (30.0, true))
+  transforms: List<Transform> = each(
+    [across.then(down).then(Transform.rotate(turn))],
+    [across, down, Transform.rotate(turn)] + List.filled(70, Transform.translate(1, 0)),
+  )
+
+  stroke = Stroke { paint: ramp(), width: thickness / 10 }
+  style = each(Style { fill: ramp() }, Style { stroke })
+  svg = under(transforms, Shape.rect(box[0], box[1], width, height), style).svg()
+
+  // On a slant, librsvg measures a box that's too large.
+  if thickness == 2 and not is_slanted {
+    expect given_box(svg) is none
+  } else {
+    expect_near(relative_to(box, given_box(svg)), [0, 0, 1, 1])
+  }
+}
+
+test "a fill that stays a sliver is left to the viewer, whichever way it's stretched" {
+  transforms: List<Transform> = each(
+    [Transform.scale(1, 1190)],
+    [Transform.scale(1e6)],
+    [Transform.scale(1, 2e9)],
+    [Transform.rotate(90), Transform.scale(0.1, 50_000)],
+    [Transform.scale(0.1, 50_000), Transform.skew(89.9)],
+  )
+
+  svg = under(transforms, Shape.rect(0, 0, 3600, 0.003), Style { fill: ramp() }).svg()
+  expect given_box(svg) is none
+}
+
+// librsvg refuses a document in which a gradient's box is under 1/32,768 of a pixel thick.
+test "no box that's given is too thin to draw, at the document's own size or at 16 pixels" {
+  (width, height) = (each(0.003, 3600), each(1e-9, 0.003))
+  (x_scale, y_scale) = (each(1e-9, 1e-3, 1), each(1e-9, 1e-3, 1, 1e6))
+  scale = Transform.scale(x_scale, y_scale)
+  var picture =
+    under([scale, Transform.rotate(30)], Shape.rect(0, 0, width, height), Style { fill: ramp() })
+  picture.add(Shape.circle(0, 0, each(0, 2, 5000)), Style { fill: :color(0) })
+  box = given_box(picture.svg()) else return
+
+  frame = picture.frame()
+  size = max(frame.width, frame.height)
+  for pixels in [size.ceil(), 16] {
+    expect min(box[2] * x_scale, box[3] * y_scale) * pixels / size > 1.0 / 32_768
+  }
+
+  expect (box[0] + box[2] / 2).is_near(width / 2, box[2] * 1e-9)
+  expect (box[1] + box[3] / 2).is_near(height / 2, box[3] * 1e-9)
+}

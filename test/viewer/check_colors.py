@@ -27,6 +27,20 @@ def covers(document, model):
     assert drawn(document, 400, 400)[3] == drawn(model, 400, 400)[3], "other pixels are inked"
 
 
+def looks_like(document, model):
+    """It has the model's colors in the model's frame, apart from how edges are smoothed."""
+    framed = model.split(">", 1)[0] + ">" + document.split(">", 1)[1]
+    for found, wanted in zip(drawn(framed, 120, 120), drawn(model, 120, 120)):
+        differing = sum(abs(a - b) > TOLERANCE for a, b in zip(found, wanted))
+        assert differing <= 20, f"{differing} pixels differ"
+
+
+def can_be_drawn(document):
+    """librsvg doesn't refuse it, as an icon or on a page."""
+    for side in (16, 37, 100, 600):
+        drawn(document, side, side)
+
+
 def main():
     lines = sys.stdin.read().splitlines()
     wrong = 0
