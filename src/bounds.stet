@@ -120,6 +120,14 @@ internal fn Bounds.corner_toward(self, way: Point) -> Point {
   vec2(if way.x > 0 { @right } else { @left }, if way.y > 0 { @bottom } else { @top })
 }
 
+internal fn Bounds.size(self) -> Point { vec2(@right - @left, @bottom - @top) }
+
+// Returns the box, widened about its middle wherever it's smaller than this.
+internal fn Bounds.at_least(self, size: Point) -> Bounds {
+  lack = (size - @size()).map(length => length.max_ignoring_nan(0))
+  @grown(lack.x / 2, lack.y / 2)
+}
+
 internal fn Bounds.shorter_side(self) -> F64 { min(@right - @left, @bottom - @top) }
 
 internal fn Bounds.is_sliver(self) -> Bool {

@@ -3,6 +3,7 @@
 import ./attributes { color, spaced }
 import ./definitions { Definition }
 import ./numbers { written }
+import ./setting { Setting }
 import ./steps { Mark }
 import ./style { Paint, Stroke }
 
@@ -29,12 +30,12 @@ pub type Look = [Value?; property_count]
 
 pub const blank: Look = [none; property_count]
 
-pub fn look_of(mark: Mark) -> Look {
+pub fn look_of(mark: Mark, setting: Setting) -> Look {
   // A property that mattered and had no value would take one from whatever group was around it.
   claim result[Int(Property.fill)] is some(fill)
     and if mark.style.has_fill_ink() {
       mark.style.fill is some(paint)
-        and spells(fill, mark.fitted(paint))
+        and spells(fill, mark.fitted(paint, setting))
         and has_number(result, :fill_opacity, mark.style.fill_opacity)
     } else {
       fill == :plain("none")
@@ -43,7 +44,7 @@ pub fn look_of(mark: Mark) -> Look {
   claim result[Int(Property.stroke)] is some(ink)
     and if mark.style.has_stroke_ink() {
       mark.style.stroke is some(pen)
-        and spells(ink, mark.stroke_paint(pen))
+        and spells(ink, mark.stroke_paint(pen, setting))
         and has_pen(result, pen)
     } else {
       ink == :plain("none")
@@ -53,13 +54,13 @@ pub fn look_of(mark: Mark) -> Look {
   var look = blank
   set(edit look, :fill, :plain("none"))
   if style.visible_fill() is some(paint) {
-    set(edit look, :fill, paint_value(mark.fitted(paint)))
+    set(edit look, :fill, paint_value(mark.fitted(paint, setting)))
     set(edit look, :fill_opacity, :plain(written(style.fill_opacity)))
   }
 
   set(edit look, :stroke, :plain("none"))
   if style.visible_stroke() is some(stroke) {
-    set(edit look, :stroke, paint_value(mark.stroke_paint(stroke)))
+    set(edit look, :stroke, paint_value(mark.stroke_paint(stroke, setting)))
     set_pen(edit look, stroke)
   }
 

@@ -1,5 +1,7 @@
 // The elements of a document, before they're written out.
 
+import ./painting { open_groups, whole_transform }
+import ./setting { Setting }
 import ./shape { Shape }
 import ./steps { Group, Mark, Step }
 import ./attributes { attribute, number_attributes, transform_attribute }
@@ -13,16 +15,55 @@ pub type Node = shape(Text, Look) | open(Wrapper, Look) | close
 // What a <g> has besides its Look.
 pub data Wrapper { attributes: Text = "", clip: Frozen<Definition>? = none }
 
-pub fn node_of(step: Step) -> Node {
-  match step {
-    :mark(mark) => shape_node(mark.value)
-    :open(group) => :open(wrapper_of(group.value), blank)
-    :close => :close
+// `frame_size` is the frame's longer side.
+pub fn nodes_of(steps: [Step], frame_size: F64) -> List<Node> {
+  claim are_nodes_of(result, steps, frame_size)
+
+  var nodes = List<Node>(), transform = Transform {}, outer = List<Transform>()
+  for index, step in steps {
+    invariant outer.size == open_groups(steps[..index]).size
+    invariant identical(transform, whole_transform(open_groups(steps[..index])))
+    invariant every depth, each in outer {
+      identical(each, whole_transform(open_groups(steps[..index])[..depth]))
+    }
+
+    invariant are_nodes_of(nodes, steps[..index], frame_size)
+
+    match step {
+      :mark(mark) => nodes.push(shape_node(mark.value, Setting { transform, frame_size }))
+      :open(group) => {
+        outer.push(transform)
+        transform = group.transform.then(transform)
+        nodes.push(:open(wrapper_of(group.value), blank))
+      }
+      :close => {
+        transform = outer.pop() else panic("a group is opened before it's closed")
+        nodes.push(:close)
+      }
+    }
+  }
+
+  nodes
+}
+
+pub spec fn are_nodes_of(nodes: [Node], steps: [Step], frame_size: F64) -> Bool {
+  nodes.size == steps.size and every index in 0..steps.size {
+    match steps[index] {
+      :mark(mark) => nodes[index] is :shape(..)
+        and nodes[index]
+          == shape_node(mark.value, setting_in(open_groups(steps[..index]), frame_size))
+      :open(group) => nodes[index] is :open(wrapper, _) and wrapper == wrapper_of(group.value)
+      :close => nodes[index] is :close
+    }
   }
 }
 
-pub fn shape_node(mark: Mark) -> Node {
-  :shape(mark.shape.markup.value + rule_attribute(mark.shape, "fill-rule"), look_of(mark))
+pub spec fn setting_in(groups: [Group], frame_size: F64) -> Setting {
+  Setting { transform: whole_transform(groups), frame_size }
+}
+
+pub fn shape_node(mark: Mark, setting: Setting) -> Node {
+  :shape(mark.shape.markup.value + rule_attribute(mark.shape, "fill-rule"), look_of(mark, setting))
 }
 
 pub fn wrapper_of(group: Group) -> Wrapper {

@@ -2,6 +2,7 @@
 
 import ./bounds { Bounds }
 import ./numbers { Problem, check_between, is_fraction }
+import ./setting { Setting }
 import ./shape { Shape }
 import ./stroking { stroke_bounds }
 import ./style { Paint, Stroke, Style }
@@ -60,26 +61,30 @@ pub fn Mark.bounds(self, transform: Transform) -> Bounds {
 }
 
 // A viewer paints nothing with a gradient if it finds that the shape's box has no area. Where it
-// might, it's given the box. A sliver's isn't given, since librsvg refuses a whole document if a
-// gradient is squeezed into 1/32,768 of a pixel.
-pub fn Mark.fitted(self, paint: Paint) -> Paint {
+// might, it's given the box, unless that's a sliver and stays one. On a slant, librsvg measures too
+// large a box, so there any sliver that's stretched out is given its own.
+pub fn Mark.fitted(self, paint: Paint, setting: Setting, pen: F64? = none) -> Paint {
   :gradient(gradient) = paint else return paint
   box = @shape.box
-  if box.is_hard_to_measure() and not box.is_sliver() {
-    :gradient(gradient.across(box))
+  needs_box = if box.is_sliver() {
+    not setting.leaves_sliver(box) and (box.is_hard_to_measure() or setting.is_slanted())
   } else {
-    paint
+    box.is_hard_to_measure()
   }
+
+  if not needs_box and not setting.leaves_sideways_hair(box) { return paint }
+  :gradient(gradient.across(setting.drawable(box, pen)))
 }
 
 // A level or upright line's box really has no area, so there the gradient is fitted to the stroke.
-pub fn Mark.stroke_paint(self, stroke: Stroke) -> Paint {
+pub fn Mark.stroke_paint(self, stroke: Stroke, setting: Setting) -> Paint {
   :gradient(gradient) = stroke.paint else return stroke.paint
   box = @shape.box
-  is_level =
-    box.shorter_side() <= stroke.width / 100 or (box.is_hard_to_measure() and box.is_sliver())
-  if not is_level { return @fitted(stroke.paint) }
+  is_level = box.shorter_side() <= stroke.width / 100
+    or (box.is_hard_to_measure() and box.is_sliver() and setting.leaves_sliver(box))
+  if not is_level { return @fitted(stroke.paint, setting, stroke.width) }
 
   // Dashes are measured with room to spare, which would move the colors.
-  :gradient(gradient.across(stroke_bounds(@shape, Stroke { ..stroke, dashes: [] }, Transform {})))
+  inked = stroke_bounds(@shape, Stroke { ..stroke, dashes: [] }, Transform {})
+  :gradient(gradient.across(setting.drawable(inked, stroke.width)))
 }

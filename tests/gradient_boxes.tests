@@ -157,8 +157,8 @@ test "a fill that stays a sliver is left to the viewer, whichever way it's stret
     [Transform.scale(1, 1190)],
     [Transform.scale(1e6)],
     [Transform.scale(1, 2e9)],
-    [Transform.rotate(90), Transform.scale(0.1, 50_000)],
-    [Transform.scale(0.1, 50_000), Transform.skew(89.9)],
+    [Transform.rotate(90), Transform.scale(100, 1)],
+    [Transform.scale(0.1, 50_000), Transform.skew(89)],
   )
 
   svg = under(transforms, Shape.rect(0, 0, 3600, 0.003), Style { fill: ramp() }).svg()
@@ -183,4 +183,15 @@ test "no box that's given is too thin to draw, at the document's own size or at 
 
   expect (box[0] + box[2] / 2).is_near(width / 2, box[2] * 1e-9)
   expect (box[1] + box[3] / 2).is_near(height / 2, box[3] * 1e-9)
+}
+
+test "a sliver that's turned sideways is given a box of at least 1/20,000 of the frame" {
+  stroke = Stroke { paint: ramp(), width: 0.05 }
+  (shape, style) = each(
+    (Shape.rect(0, -0.025, 3600, 0.05), Style { fill: ramp() }),
+    (Shape.line(0, 0, 3600, 0), Style { stroke }),
+  )
+
+  svg = under([Transform.rotate(each(90, -90))], shape, style).svg()
+  expect_near(given_box(svg), [0, -0.09, 3600, 0.18])
 }

@@ -1,0 +1,70 @@
+// Where a shape ends up in its document, which decides the box that its gradient can be given.
+
+import vectors { vec2 }
+import ./bounds { Bounds }
+import ./transform { Point, Transform }
+
+// `transform` is the product of the shape's groups, and `frame_size` is the frame's longer side.
+pub data Setting { transform: Transform, frame_size: F64 }
+
+// librsvg refuses a whole document if it has to paint a gradient whose box fits 32,768 times into a
+// pixel, or on a slant 23,000 times. If the box is turned sideways, that goes for the whole picture
+// in place of a pixel.
+const most_boxes = 20_000.0
+
+// A document has to open at its own size, and at any size from this many pixels up.
+const icon_size = 16.0
+
+// Whether the box ends up over 1,000 times as long as it's thick.
+pub fn Setting.leaves_sliver(self, box: Bounds) -> Bool {
+  @thickness(box) < box.size().times(@lengths()).max_abs_component() / 1000
+}
+
+// Whether an upright box ends up with a slanted side.
+pub fn Setting.is_slanted(self) -> Bool {
+  Transform { a, b, c, d, .. } = @transform
+  (a != 0 and b != 0) or (c != 0 and d != 0)
+}
+
+// Whether the box is turned sideways and too thin for that, even if a viewer measures it itself.
+pub fn Setting.leaves_sideways_hair(self, box: Bounds) -> Bool {
+  Transform { a, b, c, d, .. } = @transform
+  (b.abs() > a.abs() or c.abs() > d.abs())
+    and @leaves_sliver(box)
+    and @thickness(box) < @frame_size / most_boxes
+}
+
+// Returns the box, widened about its middle if it ends up too thin for librsvg. A stroke gives its
+// width as `pen`.
+pub fn Setting.drawable(self, box: Bounds, pen: F64?) -> Bounds {
+  if @leaves_sideways_hair(box) { return @thickened(box, @frame_size / most_boxes) }
+
+  // Before an upright speck is too thin, it's all but always rounded away and not painted.
+  if not (@is_slanted() or box.is_sliver() or @leaves_sliver(box)) { return box }
+  largest_pixel = @frame_size / @frame_size.clamp(1, icon_size)
+  least = largest_pixel / most_boxes
+  width = pen else return @thickened(box, least)
+
+  // A stroke is only painted once its pen is a twentieth of a pixel across, so less may do.
+  @thickened(box, min(least, 20 * width * @lengths().max_abs_component() / most_boxes))
+}
+
+fn Setting.thickened(self, box: Bounds, thickness: F64) -> Bounds {
+  box.at_least(vec2(thickness, thickness).over(@spacings()))
+}
+
+fn Setting.thickness(self, box: Bounds) -> F64 {
+  across = box.size().times(@spacings())
+  min(across.x, across.y)
+}
+
+// How long a unit of the shape's own x ends up, and a unit of its y.
+fn Setting.lengths(self) -> Point {
+  vec2(@transform.a.hypot(@transform.b), @transform.c.hypot(@transform.d))
+}
+
+// How far apart the sides of a unit square end up: its left and right, and its top and bottom.
+fn Setting.spacings(self) -> Point {
+  area = (@transform.a * @transform.d - @transform.b * @transform.c).abs()
+  vec2(area / @lengths().y, area / @lengths().x)
+}
