@@ -58,6 +58,11 @@ test "a polygon is closed, and a polyline isn't" {
   expect of(Shape.polyline(points)).svg().contains(`<path d="M0 0L4 0L0 3" `)
 }
 
+test "closing twice changes nothing" {
+  outline = Outline.from(0, 0).line_to(100, 0).line_to(100, 100).close().close()
+  expect of(Shape.path([outline])).svg().contains(`<path d="M0 0L100 0L100 100Z" `)
+}
+
 test "a stroke is written, and widens the frame" {
   stroke = Stroke { ..pen, opacity: 0.5, cap: :round, join: :bevel, dashes: [3, 1.5] }
   drawing = of(Shape.rect(0, 0, 100, 20), Style { stroke })
