@@ -32,7 +32,7 @@ pub fn Outline.from_arc(x: F64, y: F64, radius: F64, start: F64, sweep: F64) -> 
 }
 
 pub fn Outline.line_to(take self, x: F64, y: F64) -> Outline fails Problem {
-  claim succeeds == is_point(x, y)
+  claim succeeds == (not old @is_closed and is_point(x, y))
 
   @segments.push(:line(point(x, y)))
   self
@@ -40,7 +40,7 @@ pub fn Outline.line_to(take self, x: F64, y: F64) -> Outline fails Problem {
 
 // Adds a quadratic Bézier curve, whose control point is (x1, y1).
 pub fn Outline.quad_to(take self, x1: F64, y1: F64, x: F64, y: F64) -> Outline fails Problem {
-  claim succeeds == (is_point(x1, y1) and is_point(x, y))
+  claim succeeds == (not old @is_closed and is_point(x1, y1) and is_point(x, y))
 
   (control, end) = (point(x1, y1), point(x, y))
   from = @end()
@@ -51,7 +51,8 @@ pub fn Outline.quad_to(take self, x1: F64, y1: F64, x: F64, y: F64) -> Outline f
 // Adds a cubic Bézier curve, whose control points are (x1, y1) and (x2, y2).
 pub fn Outline.curve_to(take self, x1: F64, y1: F64, x2: F64, y2: F64, x: F64, y: F64) -> Outline
     fails Problem {
-  claim succeeds == (is_point(x1, y1) and is_point(x2, y2) and is_point(x, y))
+  claim succeeds
+    == (not old @is_closed and is_point(x1, y1) and is_point(x2, y2) and is_point(x, y))
 
   @segments.push(:curve(point(x1, y1), point(x2, y2), point(x, y)))
   self
@@ -63,7 +64,11 @@ pub fn Outline.curve_to(take self, x1: F64, y1: F64, x2: F64, y2: F64, x: F64, y
 pub fn Outline.arc(take self, x: F64, y: F64, radius: F64, start: F64, sweep: F64) -> Outline
     fails Problem {
   claim if succeeds {
-    is_point(x, y) and is_length(radius) and is_number(start) and is_number(sweep)
+    not old @is_closed
+      and is_point(x, y)
+      and is_length(radius)
+      and is_number(start)
+      and is_number(sweep)
   }
 
   check_arc(x, y, radius, start, sweep)
@@ -99,6 +104,8 @@ internal fn Outline.of_corners(corners: [Point; 4]) -> Outline {
 
 // Joins the outline's end to its start, with a line if they're apart.
 pub fn Outline.close(take self) -> Outline {
+  claim identical(result, Outline { ..old self, is_closed: true })
+
   @is_closed = true
   self
 }
