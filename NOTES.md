@@ -5,7 +5,6 @@
 - **Should the frame hold a viewer's stray spikes?** At a zoom where a segment or a radius is about 1/256 of a pixel, librsvg can misjudge its direction, and draw a miter or a square cap outside the frame. Room for a miter in every direction would pad such a drawing by up to two stroke widths, or more with a higher miter limit, against rule 2. So there's only room for what's drawn if that part is seen rightly, or is missed altogether. With a stroke 10 wide and a miter limit of 10, a segment of 0.0008 units at a corner gave a spike 13 pixels outside. Strokes that are squashed onto a slanted line, to between a millionth and a hundred-thousandth of their size, scatter in the same way.
 - **Should a document that's too deep to open be refused?** With about 190 or more clips or fades inside each other, `svg` may return a valid document that librsvg won't read. Refusing it would keep rule 6 for that viewer, but would turn away drawings that others may open.
 - **Should more of what can't be seen be left out of the frame?** A line with only a fill, butt dashes of `[0, 5]`, the clear part of a gradient, and a shape in the corner of a round clip's box all take room and show nothing. README.md lists these as exceptions to rule 2. Closing them all would take exact intersections of curves, though the first two are simple.
-- **What should drawing on after `.close()` do?** The new segments go before the closing line, so the outline stays one loop. In SVG and on a canvas they'd begin a new run from its start. It could also be refused.
 
 ## Rules that must always hold
 1. Nothing that I can see is cut off: the frame holds every visible shape, with its stroke, through every transform, in map coordinates too.

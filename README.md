@@ -52,14 +52,14 @@ As in SVG, y points down, and angles are in degrees and turn clockwise.
 | To make | Write |
 |-|-|
 | A `Shape` | `Shape.rect`, `circle`, `ellipse`, `line`, `polyline`, `polygon`, or `Shape.path(outlines, rule)`. The rule `:even_odd` makes holes. |
-| An `Outline` | `Outline.from(x, y)` or `from_arc`, then any of `.line_to`, `.quad_to`, `.curve_to` and `.arc`, and perhaps `.close()` |
+| An `Outline` | `Outline.from(x, y)` or `from_arc`, then any of `.line_to`, `.quad_to`, `.curve_to` and `.arc`, and perhaps `.close()` at the end |
 | A `Style` | `Style { fill, fill_opacity, stroke }`. What you leave out isn't painted. |
 | A `Stroke` | `Stroke { paint, width, opacity, cap, join, miter_limit, dashes }`. Only `paint` is required. |
 | A `Paint` | `:color(0xRRGGBB)`, or `:gradient(g)` with `Gradient.linear(stops, from, to)` or `Gradient.radial(stops, center, radius)`. Those run from 0 to 1 across each shape, unless you pass `units: :drawing`. |
 | A `Group` | `Group { transform, clip, opacity }`, each optional. The clip is any Shape, and is transformed with the group. |
 | A `Transform` | `Transform.translate`, `scale`, `rotate` or `skew`, joined by `.then`, or `Transform { a, b, c, d, e, f }` |
 
-A call fails with a `Problem` if it's given a NaN, a negative size, an opacity outside 0 to 1, a gradient with no stops, or a number beyond 3.4e38, which is all that SVG holds. There's no text, since its size depends on the viewer's fonts.
+A call fails with a `Problem` if it's given a NaN, a negative size, an opacity outside 0 to 1, a gradient with no stops, or a number beyond 3.4e38, which is all that SVG holds. A line, a curve or an arc on an outline that's closed fails with `:closed_outline`, so begin another outline for it. Closing twice changes nothing. There's no text, since its size depends on the viewer's fonts.
 
 ## How closely the frame fits
 Each shape is measured through all its transforms at once, so turning a drawing doesn't pad it. The frame is then rounded outward: to whole units if it's 100 or more across, and otherwise to a hundredth of its size or less. It can have more room than that in these cases:
@@ -85,7 +85,7 @@ A gradient with `units: :drawing` is always written as you gave it. librsvg may 
 These hold for every call that doesn't panic.
 - **Order.** `add`, `place` and `group` put their shapes after all the earlier ones, in order, and inside just the groups that you gave. A call that fails changes nothing.
 - **What's left out.** They only leave out a shape or a group for an opacity, a width or a size of exactly 0, a path with no segments, no paint, a gradient whose stops are all clear, or a transform whose determinant works out to 0. Bounds, frames and documents also leave out a shape that its groups squash into a line, as far as single precision can tell. The rules below are about all the other shapes.
-- **What's refused.** A style, a group, a gradient, a rectangle, a circle, an ellipse or an outline's point is refused if it has a bad number or no stops, and never otherwise. A bad margin, and a bad number for `.arc`, are always refused.
+- **What's refused.** A style, a group, a gradient, a rectangle, a circle, an ellipse or an open outline's point is refused if it has a bad number or no stops, and never otherwise. A bad margin, a bad number for `.arc`, and any line, curve or arc on a closed outline, are always refused.
 - **Bounds.** `bounds()` is the smallest box around the boxes of all the shapes. Each is taken with its stroke and under all its groups' transforms, and is cut by the box of each clip around it. A path's box skips no outline or segment.
 - **The frame** holds each of those boxes, with at least the margin on every side. If the margin, and the bounds with their room for a viewer's rounding, are within a billion units, it isn't refused, and beyond those it adds at most one step of the rounding above on the left and the top, and two on the other sides, plus 0.001 units.
 - **The document.** `svg` succeeds whenever `frame` does, and spells its text from that frame and a list of elements. That list has balanced groups, and every shape once, in order. Each shape has or inherits all of its style, and is under the same transforms, clips and fades, except that neighboring transforms may be replaced by their product. The writer writes every shape in the list, and an end tag for each group that it starts.

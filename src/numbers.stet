@@ -8,7 +8,7 @@ pub const largest = 3.4e38
 pub const viewer_precision = 2.5e-7
 
 // The Text names the argument or the field that was refused.
-pub type Problem = bad_number(Text) | no_stops | too_large
+pub type Problem = bad_number(Text) | no_stops | too_large | closed_outline
 
 Problem is Shown {
   fn text(self) -> Text {
@@ -16,6 +16,7 @@ Problem is Shown {
       :bad_number(name) => "{name} is out of range, or isn't a number"
       :no_stops => "a gradient needs at least one stop"
       :too_large => "the drawing reaches beyond 3.4e38, which SVG can't hold"
+      :closed_outline => "the outline is closed, so nothing more can be added to it"
     }
   }
 }

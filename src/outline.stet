@@ -34,6 +34,7 @@ pub fn Outline.from_arc(x: F64, y: F64, radius: F64, start: F64, sweep: F64) -> 
 pub fn Outline.line_to(take self, x: F64, y: F64) -> Outline fails Problem {
   claim succeeds == (not old @is_closed and is_point(x, y))
 
+  @check_open()
   @segments.push(:line(point(x, y)))
   self
 }
@@ -42,6 +43,7 @@ pub fn Outline.line_to(take self, x: F64, y: F64) -> Outline fails Problem {
 pub fn Outline.quad_to(take self, x1: F64, y1: F64, x: F64, y: F64) -> Outline fails Problem {
   claim succeeds == (not old @is_closed and is_point(x1, y1) and is_point(x, y))
 
+  @check_open()
   (control, end) = (point(x1, y1), point(x, y))
   from = @end()
   @segments.push(:curve(from + (control - from) * 2 / 3, end + (control - end) * 2 / 3, end))
@@ -54,6 +56,7 @@ pub fn Outline.curve_to(take self, x1: F64, y1: F64, x2: F64, y2: F64, x: F64, y
   claim succeeds
     == (not old @is_closed and is_point(x1, y1) and is_point(x2, y2) and is_point(x, y))
 
+  @check_open()
   @segments.push(:curve(point(x1, y1), point(x2, y2), point(x, y)))
   self
 }
@@ -71,6 +74,7 @@ pub fn Outline.arc(take self, x: F64, y: F64, radius: F64, start: F64, sweep: F6
       and is_number(sweep)
   }
 
+  @check_open()
   check_arc(x, y, radius, start, sweep)
   center = vec2(x, y)
   first = center + direction(start) * radius
@@ -102,12 +106,17 @@ internal fn Outline.of_corners(corners: [Point; 4]) -> Outline {
   Outline { start: corners[0], segments: corners[1..].map(to => Segment.line(to)), is_closed: true }
 }
 
-// Joins the outline's end to its start, with a line if they're apart.
+// Joins the outline's end to its start, with a line if they're apart. Nothing can be added after
+// that, and closing it again changes nothing.
 pub fn Outline.close(take self) -> Outline {
   claim identical(result, Outline { ..old self, is_closed: true })
 
   @is_closed = true
   self
+}
+
+fn Outline.check_open(self) {
+  if @is_closed { fail Problem.closed_outline }
 }
 
 // Returns each segment with the point that it starts from, including the line that closes it.

@@ -62,15 +62,9 @@ test "an outline's numbers are checked" {
 fn triangle() -> Outline { Outline.from(0, 0).line_to(100, 0).line_to(100, 100).close() }
 
 test "a line, a curve or an arc is refused once the outline is closed" {
-  _ = match each(0..4) {
-    0 => triangle().line_to(0, 100)
-    1 => triangle().quad_to(50, 50, 0, 100)
-    2 => triangle().curve_to(50, 50, 20, 70, 0, 100)
-    else => triangle().arc(0, 0, 50, 0, 90)
-  } catch problem {
-    expect "{problem}".contains("closed")
-    return
-  }
-
-  panic("it was drawn on")
+  expect triangle().line_to(0, 100) fails :closed_outline
+  expect triangle().quad_to(50, 50, 0, 100) fails :closed_outline
+  expect triangle().curve_to(50, 50, 20, 70, 0, 100) fails :closed_outline
+  expect triangle().arc(0, 0, 50, 0, 90) fails :closed_outline
+  expect "{Problem.closed_outline}".contains("closed")
 }

@@ -36,7 +36,7 @@ test "a path has the calls that were accepted in their order, and only a closed 
 ) {
   var outline = Outline.from(0, 0).line_to(0, 1), wanted = "ML"
   for index, call in calls {
-    outline = after(call, outline, F64(index + 1)) catch _ {
+    outline = after(call, outline, F64(index + 1)) catch :closed_outline {
       expect wanted.ends_with("Z") and call is not :close
       continue
     }
