@@ -1,6 +1,6 @@
 // Has librsvg draw gradients that a viewer can get wrong, and checks their colors.
 
-import drawing { Drawing, Gradient, Group, Paint, Shape, Stop, Stroke, Style, Transform }
+import drawing { Drawing, Gradient, Group, Paint, Shape, Stop, Stroke, Style, Transform, Units }
 import exec
 import random { Rng }
 
@@ -52,6 +52,22 @@ fn area_chart() -> Text {
     checks.add(check("has_color", ["2 -10", "255 0 0 255"], [picture]))
     checks.add(check("has_color", ["180 -10", "128 0 128 255"], [picture]))
     checks.add(check("has_color", ["357 -10", "0 0 255 255"], [picture]))
+  }
+
+  checks
+}
+
+fn no_radius() -> Text {
+  stops = [Stop { offset: 1, color: 0x0000ff, opacity: 0.5 }, Stop { offset: 0, color: 0xff0000 }]
+  var checks = ""
+  for units in Units.all {
+    paint = Paint.gradient(Gradient.radial(stops, radius: 0, units: units))
+    for style in [Style { fill: paint }, Style { stroke: Stroke { paint, width: 10 } }] {
+      square = under([], Shape.rect(0, 0, 100, 100), style)
+      for point in ["1 1", "50 98"] {
+        checks.add(check("has_color", [point, "0 0 128 128"], [square]))
+      }
+    }
   }
 
   checks
@@ -115,7 +131,7 @@ fn squashed_shapes(edit rng: Rng) -> Text {
 }
 
 fn main() -> u8 {
-  var rng = random.new(1), checks = area_chart()
+  var rng = random.new(1), checks = area_chart() + no_radius()
   for _ in 0..100 {
     checks.add(stretched_sliver(edit rng) + squashed_shapes(edit rng))
   }
