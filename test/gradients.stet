@@ -65,7 +65,7 @@ fn no_radius() -> Text {
     for style in [Style { fill: paint }, Style { stroke: Stroke { paint, width: 10 } }] {
       square = under([], Shape.rect(0, 0, 100, 100), style)
       for point in ["1 1", "50 98"] {
-        checks.add(check("has_color", [point, "0 0 128 128"], [square]))
+        checks.add(check("has_color", [point, "0 0 128 128"], [copy square]))
       }
     }
   }
@@ -130,12 +130,51 @@ fn squashed_shapes(edit rng: Rng) -> Text {
   check("can_be_drawn", [], [picture])
 }
 
+// A gradient that has no room to run has to look like the color of its last stop, on any shape.
+fn collapsed_gradient(edit rng: Rng) -> Text {
+  stops = List.filled_by(rng.between(1, 4), _ => Stop {
+    offset: F64(rng.below(3)) / 2,
+    color: rng.below(0x1000000),
+    opacity: 0.25 + F64(rng.below(4)) / 4,
+  })
+
+  var last = stops[0]
+  for stop in stops {
+    if stop.offset >= last.offset { last = stop }
+  }
+
+  at = (rng.float(), rng.float())
+  units = Units.all[rng.below(2)]
+  paint = Paint.gradient(match rng.below(3) {
+    0 => Gradient.radial(stops, at, 0, units)
+    1 => Gradient.radial(stops, at, any_size(edit rng, -20, -6))
+    else => Gradient.linear(stops, at, at, units)
+  })
+
+  (width, height) = [(100.0, 60.0), (0.001, 0.001), (3600.0, 0.003), (1e8, 1e8)][rng.below(4)]
+  transforms = [Transform.scale(100 / width, 60 / height), any_turn(edit rng)]
+  pen = Stroke { paint, width: height / 5 }
+  plain_pen = Stroke { ..pen, paint: :color(last.color), opacity: last.opacity }
+  (shape, shaded, plain) = match rng.below(3) {
+    0 => (
+      kite(width, height),
+      Style { fill: paint },
+      Style { fill: :color(last.color), fill_opacity: last.opacity },
+    )
+    1 => (kite(width, height), Style { stroke: pen }, Style { stroke: plain_pen })
+    else => (Shape.line(0, 0, width, 0), Style { stroke: pen }, Style { stroke: plain_pen })
+  }
+
+  check("looks_like", [], [under(transforms, shape, shaded), under(transforms, shape, plain)])
+}
+
 fn main() -> u8 {
   var rng = random.new(1), checks = area_chart() + no_radius()
   for _ in 0..100 {
     checks.add(stretched_sliver(edit rng) + squashed_shapes(edit rng))
   }
 
+  for _ in 0..100 { checks.add(collapsed_gradient(edit rng)) }
   start = exec.Start { input_permit: exec.any_input() }
   result = exec.run("python3 test/viewer/check_colors.py", start, input: checks.bytes)
   Console.print(result.unchecked_output.utf8_lossy() + result.error.utf8_lossy())
