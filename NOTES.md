@@ -22,6 +22,7 @@
 - Definitions are equal if they're spelled alike. A rectangle and a polygon with the same corners are two clips.
 - Ids depend only on a document's definitions, and begin with a hash of them, so that documents can share an HTML page.
 - A gradient's stops are sorted by offset, and ties keep their order.
+- A gradient with no size paints the whole fill or stroke in the color and opacity of its last stop, and is written with only that stop. That's a linear one from a point to itself, or a radial one whose radius is 0, or under 0.00001 with `:shape` units.
 - On the stroke of a level or upright line, a gradient with `:shape` units runs across the stroke's box, since SVG would paint nothing. A line counts as level if it rises by at most a hundredth of the stroke's width, or by too little to measure and under a thousandth of its length, both before and after its groups' transforms.
 - A side under 1/128 of a unit, or one that's lost in single precision, is too little for some viewers to measure. Such a shape has its box written into its gradient, which looks the same. So does a sliver that's stretched out and slanted, whose box librsvg gets wrong. README.md has the limits for one that stays a sliver.
 - A gradient that's given a box is written as a one-line definition for that box, which refers to the gradient for its stops.

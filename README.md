@@ -55,7 +55,7 @@ As in SVG, y points down, and angles are in degrees and turn clockwise.
 | An `Outline` | `Outline.from(x, y)` or `from_arc`, then any of `.line_to`, `.quad_to`, `.curve_to` and `.arc`, and perhaps `.close()` at the end |
 | A `Style` | `Style { fill, fill_opacity, stroke }`. What you leave out isn't painted. |
 | A `Stroke` | `Stroke { paint, width, opacity, cap, join, miter_limit, dashes }`. Only `paint` is required. |
-| A `Paint` | `:color(0xRRGGBB)`, or `:gradient(g)` with `Gradient.linear(stops, from, to)` or `Gradient.radial(stops, center, radius)`. Those run from 0 to 1 across each shape, unless you pass `units: :drawing`. |
+| A `Paint` | `:color(0xRRGGBB)`, or `:gradient(g)` with `Gradient.linear(stops, from, to)` or `Gradient.radial(stops, center, radius)`. Those run from 0 to 1 across each shape, unless you pass `units: :drawing`. As in SVG, one with a radius or a length of 0 is the color of its last stop all over. |
 | A `Group` | `Group { transform, clip, opacity }`, each optional. The clip is any Shape, and is transformed with the group. |
 | A `Transform` | `Transform.translate`, `scale`, `rotate` or `skew`, joined by `.then`, or `Transform { a, b, c, d, e, f }` |
 
@@ -79,7 +79,7 @@ A *sliver* is a shape whose box is over 1,000 times as long as it's thick. One t
 - A fill that stays a sliver, and is under 1/128 of its own units thick or too thin for single precision, may be left unpainted by librsvg. Give it a plain color, or `units: :drawing`.
 - librsvg refuses a whole document for a gradient that's squeezed too thin. So a gradient that's given its box is spread across at least 1/20,000 of a pixel, at the document's own size and at any size from 16 pixels up. On a sliver that's turned sideways, it's spread across at least 1/20,000 of the frame. Only a deep zoom shows the difference, and a sliver's box never makes a document unreadable.
 
-A gradient with `units: :drawing` is always written as you gave it. librsvg may refuse one whose groups shrink a unit to under 1/20,000 of a pixel.
+A gradient with `units: :drawing` is never given a box. librsvg may refuse one whose groups shrink a unit to under 1/20,000 of a pixel.
 
 ## What's proved
 These hold for every call that doesn't panic.
@@ -94,7 +94,7 @@ These hold for every call that doesn't panic.
 ## What's only tested
 The proofs stop at the geometry of a single shape, and at the spelling of a single tag.
 - **That a shape's box holds its ink,** and the arithmetic of transforms and arcs. These are compared with sampled edges, and with the ink that librsvg draws for 1,100 random drawings. That script is skipped where librsvg isn't installed, and no browser was tried. NOTES.md has the known cases where librsvg draws outside the frame.
-- **The document's text:** how numbers, attributes and the view box are spelled, which groups get tags, that each definition in the set is written, that a group fades its shapes as a whole, and how a gradient is fitted to a level line or a thin shape. Generated drawings are read back by a strict XML and SVG reader, and compared with a plain list of what was added. librsvg also draws 100 stretched slivers, whose colors are checked, and 1,000 squashed shapes.
+- **The document's text:** how numbers, attributes and the view box are spelled, which groups get tags, that each definition in the set is written, that a group fades its shapes as a whole, and how a gradient is fitted to a level line or a thin shape. Generated drawings are read back by a strict XML and SVG reader, and compared with a plain list of what was added. librsvg also draws 100 stretched slivers and 100 gradients with no size, whose colors are checked, and 1,000 squashed shapes.
 - **The room for a viewer's rounding:** that it's enough, that it's within the rule above, and that other drawings get none. Drawings at up to a billion units are read back in single precision, and librsvg draws 100 plans in map coordinates.
 - **How closely the frame fits** beyond a billion units, or to less than 0.001. So is the refusal of a drawing that's too large, and of a bad line, polygon or `from_arc`.
 - **Size and depth.** Half a million shapes take about 1.5 seconds and 430 MB. A clip or a gradient is held once, however often it's used, though a clip is measured for each use. `place` takes time for each shape and group that it places, so 20,000 drawings inside each other take about 7 seconds. Folding keeps a document shallow enough to open, and lifting makes it shorter.

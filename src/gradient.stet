@@ -23,6 +23,9 @@ pub data Stop { offset: F64, color: Rgb, opacity: F64 = 1 }
 // paints. With `drawing`, they're the same as the shape's own.
 pub type Units = shape | drawing
 
+// librsvg takes a radius for 0 if it's a smaller share of its shape than this.
+const least_radius = 1e-5
+
 // Returns opaque stops at equal distances from each other.
 pub fn Stop.evenly(colors: [Rgb]) -> List<Stop> {
   gaps = F64(max(colors.size - 1, 1))
@@ -35,6 +38,10 @@ pub spec fn are_valid(stops: [Stop]) -> Bool {
 
 pub spec fn are_all_clear(stops: [Stop]) -> Bool {
   every stop in stops { stop.opacity == 0 }
+}
+
+internal spec fn Gradient.is_solid(self) -> Bool {
+  @definition.children.size == 1 and @units is :drawing
 }
 
 // By default it runs across each shape from left to right.
@@ -50,12 +57,14 @@ pub fn Gradient.linear(
       and is_number(from.1)
       and is_number(to.0)
       and is_number(to.1))
+  claim if succeeds { result.is_visible == not are_all_clear(stops) }
   claim if succeeds {
-    result.units == units and result.is_visible == not are_all_clear(stops)
+    if from == to { result.is_solid() } else { result.units == units }
   }
 
   for number in [from.0, from.1] { check_number("from", number) }
   for number in [to.0, to.1] { check_number("to", number) }
+  if from == to { return Gradient.solid(stops) }
   line = number_attributes([("x1", from.0), ("y1", from.1), ("x2", to.0), ("y2", to.1)])
   Gradient.of("linearGradient", line, stops, units)
 }
@@ -69,14 +78,28 @@ pub fn Gradient.radial(
 ) -> Gradient fails Problem {
   claim succeeds
     == (are_valid(stops) and is_number(center.0) and is_number(center.1) and is_length(radius))
+  claim if succeeds { result.is_visible == not are_all_clear(stops) }
   claim if succeeds {
-    result.units == units and result.is_visible == not are_all_clear(stops)
+    if radius == 0 or (units is :shape and radius < 1e-5) {
+      result.is_solid()
+    } else {
+      result.units == units
+    }
   }
 
   for number in [center.0, center.1] { check_number("center", number) }
   check_length("radius", radius)
+  if radius == 0 or (units is :shape and radius < least_radius) { return Gradient.solid(stops) }
   circle = number_attributes([("cx", center.0), ("cy", center.1), ("r", radius)])
   Gradient.of("radialGradient", circle, stops, units)
+}
+
+// SVG paints a gradient that has no size in its last stop's color, but librsvg doesn't. It does
+// paint one that has only that stop, and in these units it needs no box.
+fn Gradient.solid(stops: [Stop]) -> Gradient {
+  whole = Gradient.of("linearGradient", "", stops, :drawing)
+  children = copy whole.definition.children.last_items(1)
+  Gradient { ..whole, definition: Frozen.of(Definition { ..whole.definition.value, children }) }
 }
 
 fn Gradient.of(tag: Str, geometry: Str, stops: [Stop], units: Units) -> Gradient {
