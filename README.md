@@ -96,6 +96,7 @@ The proofs stop at the geometry of a single shape, and at the spelling of a sing
 - **That a shape's box holds its ink,** and the arithmetic of transforms and arcs. These are compared with sampled edges, and with the ink that librsvg draws for 1,100 random drawings. That script is skipped where librsvg isn't installed, and no browser was tried. NOTES.md has the known cases where librsvg draws outside the frame.
 - **The document's text:** how numbers, attributes and the view box are spelled, which groups get tags, that each definition in the set is written, that a group fades its shapes as a whole, and how a gradient is fitted to a level line or a thin shape. Generated drawings are read back by a strict XML and SVG reader, and compared with a plain list of what was added. librsvg also draws 100 stretched slivers and 100 gradients with no size, whose colors are checked, and 1,000 squashed shapes.
 - **The room for a viewer's rounding:** that it's enough, that it's within the rule above, and that other drawings get none. Drawings at up to a billion units are read back in single precision, and librsvg draws 100 plans in map coordinates.
+- **That documents can share an HTML page.** Ids begin with a 32-bit hash of a document's definitions, and documents that differ in any one part of a definition are checked not to confuse theirs.
 - **How closely the frame fits** beyond a billion units, or to less than 0.001. So is the refusal of a drawing that's too large, and of a bad line, polygon or `from_arc`.
 - **Size and depth.** Half a million shapes take about 1.5 seconds and 430 MB. A clip or a gradient is held once, however often it's used, though a clip is measured for each use. `place` takes time for each shape and group that it places, so 20,000 drawings inside each other take about 7 seconds. Folding keeps a document shallow enough to open, and lifting makes it shorter.
 
