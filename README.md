@@ -86,6 +86,7 @@ These hold for every call that doesn't panic.
 - **Order.** `add`, `place` and `group` put their shapes after all the earlier ones, in order, and inside just the groups that you gave. A call that fails changes nothing.
 - **What's left out.** They only leave out a shape or a group for an opacity, a width or a size of exactly 0, a path with no segments, no paint, a gradient whose stops are all clear, or a transform whose determinant works out to 0. Bounds, frames and documents also leave out a shape that its groups squash into a line, as far as single precision can tell. The rules below are about all the other shapes.
 - **What's refused.** A style, a group, a gradient, a rectangle, a circle, an ellipse or an open outline's point is refused if it has a bad number or no stops, and never otherwise. A bad margin, a bad number for `.arc`, and any line, curve or arc on a closed outline, are always refused.
+- **Outlines.** `.line_to` adds just its line. `.arc` keeps all that was drawn, and first adds a line to where it begins, if that's over a billionth of its radius away. Working out where that is, and the curves, are only tested.
 - **Bounds.** `bounds()` is the smallest box around the boxes of all the shapes. Each is taken with its stroke and under all its groups' transforms, and is cut by the box of each clip around it. A path's box skips no outline or segment.
 - **The frame** holds each of those boxes, with at least the margin on every side. If the margin, and the bounds with their room for a viewer's rounding, are within a billion units, it isn't refused, and beyond those it adds at most one step of the rounding above on the left and the top, and two on the other sides, plus 0.001 units.
 - **The document.** `svg` succeeds whenever `frame` does, and spells its text from that frame and a list of elements. That list has balanced groups, and every shape once, in order. Each shape has or inherits all of its style, and is under the same transforms, clips and fades, except that neighboring transforms may be replaced by their product. The writer writes every shape in the list, and an end tag for each group that it starts.

@@ -33,6 +33,9 @@ pub fn Outline.from_arc(x: F64, y: F64, radius: F64, start: F64, sweep: F64) -> 
 
 pub fn Outline.line_to(take self, x: F64, y: F64) -> Outline fails Problem {
   claim succeeds == (not old @is_closed and is_point(x, y))
+  claim if succeeds {
+    identical(result.segments, old @segments + [Segment.line(vec2(x, y))])
+  }
 
   @check_open()
   @segments.push(:line(point(x, y)))
@@ -72,6 +75,14 @@ pub fn Outline.arc(take self, x: F64, y: F64, radius: F64, start: F64, sweep: F6
       and is_length(radius)
       and is_number(start)
       and is_number(sweep)
+  }
+
+  // It keeps all that was drawn, and a line crosses any gap of over a billionth of the radius.
+  spec begins = vec2(x, y) + direction(start) * radius
+  spec has_gap = (begins - (old self).end()).length() > radius * 1e-9
+  spec joined = old @segments + if has_gap { [Segment.line(begins)] } else { [] }
+  claim if succeeds {
+    result.segments.size >= joined.size and identical(result.segments[..joined.size], joined)
   }
 
   @check_open()
