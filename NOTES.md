@@ -1,18 +1,15 @@
 # Notes
 
 ## Open questions
-- **Should there be text?** SPEC.md speaks of badges but lists no text. A label's size depends on the viewer's fonts, so no frame could promise to hold it. There's none, and letters have to be given as outlines.
-- **Should the frame hold a viewer's stray spikes?** At a zoom where a segment or a radius is about 1/256 of a pixel, librsvg can misjudge its direction, and draw a miter or a square cap outside the frame. Room for a miter in every direction would pad such a drawing by up to two stroke widths, or more with a higher miter limit, against rule 2. So there's only room for what's drawn if that part is seen rightly, or is missed altogether. With a stroke 10 wide and a miter limit of 10, a segment of 0.0008 units at a corner gave a spike 13 pixels outside. Strokes that are squashed onto a slanted line, to between a millionth and a hundred-thousandth of their size, scatter in the same way.
-- **Should a document that's too deep to open be refused?** With about 190 or more clips or fades inside each other, `svg` may return a valid document that librsvg won't read. Refusing it would keep rule 6 for that viewer, but would turn away drawings that others may open.
-- **Should more of what can't be seen be left out of the frame?** A line with only a fill, butt dashes of `[0, 5]`, the clear part of a gradient, and a shape in the corner of a round clip's box all take room and show nothing. README.md lists these as exceptions to rule 2. Closing them all would take exact intersections of curves, though the first two are simple.
+- **Should a side take more than its millionth when that's too little?** The roundings of many nested groups can add up to more, as those of 60 shifts by 5,432,100 do. The frame then takes what's needed, since rule 1 outranks a close fit.
 
 ## Rules that must always hold
-1. Nothing that I can see is cut off: the frame holds every visible shape, with its stroke, through every transform, in map coordinates too.
+1. Nothing that I can see is cut off: the frame holds every visible shape, with its stroke, through every transform, in map coordinates too. A viewer's stray spikes don't count.
 2. The frame fits: what can't be seen takes no room, and there's no more space around the drawing than I asked for, apart from rounding and the cases that README.md lists.
 3. Shapes are painted in the order that I added them, and none that can be seen is lost or painted twice.
 4. Each shape looks as I styled it, whatever was lifted onto the groups around it.
 5. A gradient or a clip is written once, however often I use it, and every reference finds the one that I gave, even after drawings are combined.
-6. A number that SVG can't hold is refused, and a refused call leaves my drawing as it was. I never get a broken document.
+6. A number that SVG can't hold is refused, and a refused call leaves my drawing as it was. I never get a broken document, though some viewers have limits that README.md lists.
 
 ## Other rules
 - A shape is left out of the document if it has no paint that shows, or is a rectangle or an ellipse with no width or height, or a path with no segments. So is a group with an opacity of 0, an empty clip or a transform that flattens it. That includes one that only does so together with the groups around it, or that leaves less than single precision can tell from a slanted line, about a millionth of its size.
@@ -27,5 +24,5 @@
 - A side under 1/128 of a unit, or one that's lost in single precision, is too little for some viewers to measure. Such a shape has its box written into its gradient, which looks the same. So does a sliver that's stretched out and slanted, whose box librsvg gets wrong. README.md has the limits for one that stays a sliver.
 - A gradient that's given a box is written as a one-line definition for that box, which refers to the gradient for its stops.
 - A corner radius is at most half a rectangle's shorter side, and an arc stops after one full turn. Arcs are written as cubic curves. A line joins an arc to its outline, unless the gap is at most a billionth of the radius.
-- Past 64 levels, groups that only transform are folded together, or into the clip or fade inside them, since some viewers refuse a document that's more than 256 elements deep. Groups that clip or fade can't be, so a drawing with about 190 or more of those inside each other may not open in such a viewer.
+- Past 64 levels, groups that only transform are folded together, or into the clip or fade inside them, since some viewers refuse a document that's more than 256 elements deep. Groups that clip or fade can't be.
 - A color outside 0 to 0xffffff is the caller's bug, and panics if the compiler hasn't refused it.

@@ -59,15 +59,15 @@ As in SVG, y points down, and angles are in degrees and turn clockwise.
 | A `Group` | `Group { transform, clip, opacity }`, each optional. The clip is any Shape, and is transformed with the group. |
 | A `Transform` | `Transform.translate`, `scale`, `rotate` or `skew`, joined by `.then`, or `Transform { a, b, c, d, e, f }` |
 
-A call fails with a `Problem` if it's given a NaN, a negative size, an opacity outside 0 to 1, a gradient with no stops, or a number beyond 3.4e38, which is all that SVG holds. A line, a curve or an arc on an outline that's closed fails with `:closed_outline`, so begin another outline for it. Closing twice changes nothing. There's no text, since its size depends on the viewer's fonts.
+A call fails with a `Problem` if it's given a NaN, a negative size, an opacity outside 0 to 1, a gradient with no stops, or a number beyond 3.4e38, which is all that SVG holds. A line, a curve or an arc on an outline that's closed fails with `:closed_outline`, so begin another outline for it. Closing twice changes nothing.
 
 ## How closely the frame fits
 Each shape is measured through all its transforms at once, so turning a drawing doesn't pad it. The frame is then rounded outward: to whole units if it's 100 or more across, and otherwise to a hundredth of its size or less. It can have more room than that in these cases:
 - Curves, round caps and round joins are measured with the whole round pen, which can add half the stroke's width beside a flat end. Dashes are measured as if there could be one anywhere on the path.
-- A clipped shape takes the overlap of its box and the clip's box.
+- A clipped shape takes the overlap of its box and the clip's box, even in the corners that a round clip hides.
 - A miter counts if some viewer may draw it, and they disagree about ones that are stretched.
 - A radius or a segment under a thousandth of the stroke's width also counts as if it were 0, since a viewer may miss it, and draw a miter or a square cap there. So does a segment under a four-millionth of its distance from the origin, which single precision may miss. A square dot that's slanted has room to face any way.
-- A path counts even if it has no area to fill, or no length to stroke. All of a shape counts, even where its gradient is clear.
+- A path counts even if it has no area to fill, as a line with only a fill doesn't, or no length to stroke. All of a shape counts, even where its gradient is clear, or its dashes are all gaps.
 
 ### Far from the origin
 A viewer reads numbers to about seven digits, so it may move a plan at y = 5,432,100.3 by 0.2 units. Holding the ink outranks a close fit there. Each side of the frame may take extra room, on top of the margin, of up to a millionth of the largest coordinate or shift, as scaled, that goes into its position. It usually takes half of that, which is 2.7 units above and below that plan. Where the millionth comes to under a thousandth of the frame's longer side, that side takes none. `bounds()` never includes this room.
@@ -80,6 +80,11 @@ A *sliver* is a shape whose box is over 1,000 times as long as it's thick. One t
 - librsvg refuses a whole document for a gradient that's squeezed too thin. So a gradient that's given its box is spread across at least 1/20,000 of a pixel, at the document's own size and at any size from 16 pixels up. On a sliver that's turned sideways, it's spread across at least 1/20,000 of the frame. Only a deep zoom shows the difference, and a sliver's box never makes a document unreadable.
 
 A gradient with `units: :drawing` is never given a box. librsvg may refuse one whose groups shrink a unit to under 1/20,000 of a pixel.
+
+## Limits
+- **There's no text,** since its size depends on the viewer's fonts, and no frame could promise to hold it. Give letters as outlines.
+- **The frame takes no room for a viewer's stray spikes.** At a zoom where a segment or a radius is about 1/256 of a pixel, librsvg can misjudge its direction, and draw a miter or a square cap outside the frame. With a stroke 10 wide and a miter limit of 10, a segment of 0.0008 units at a corner gave a spike of 13 pixels. Strokes that are squashed onto a slanted line, to between a millionth and a hundred-thousandth of their size, scatter in the same way.
+- **A document that's too deep for some viewers isn't refused.** With about 190 or more clips or fades inside each other, it's valid, but librsvg won't read it. Groups that only transform can be nested to any depth.
 
 ## What's proved
 These hold for every call that doesn't panic.
@@ -94,7 +99,7 @@ These hold for every call that doesn't panic.
 
 ## What's only tested
 The proofs stop at the geometry of a single shape, and at the spelling of a single tag.
-- **That a shape's box holds its ink,** and the arithmetic of transforms and arcs. These are compared with sampled edges, and with the ink that librsvg draws for 1,100 random drawings. That script is skipped where librsvg isn't installed, and no browser was tried. NOTES.md has the known cases where librsvg draws outside the frame.
+- **That a shape's box holds its ink,** and the arithmetic of transforms and arcs. These are compared with sampled edges, and with the ink that librsvg draws for 1,100 random drawings. That script is skipped where librsvg isn't installed, and no browser was tried. The known cases where librsvg draws outside the frame are under Limits.
 - **The document's text:** how numbers, attributes and the view box are spelled, which groups get tags, that each definition in the set is written, that a group fades its shapes as a whole, and how a gradient is fitted to a level line or a thin shape. Generated drawings are read back by a strict XML and SVG reader, and compared with a plain list of what was added. librsvg also draws 100 stretched slivers and 100 gradients with no size, whose colors are checked, and 1,000 squashed shapes.
 - **The room for a viewer's rounding:** that it's enough, that it's within the rule above, and that other drawings get none. Drawings at up to a billion units are read back in single precision, and librsvg draws 100 plans in map coordinates.
 - **That documents can share an HTML page.** Ids begin with a 32-bit hash of a document's definitions, and documents that differ in any one part of a definition are checked not to confuse theirs.

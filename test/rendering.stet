@@ -111,7 +111,7 @@ fn roomy_drawing(edit rng: Rng) -> Drawing {
 }
 
 // These have a part that's too small for librsvg to tell from a point. One that it can just
-// make out gets a spike in a random direction, which the frame doesn't hold (see NOTES.md).
+// make out gets a spike in a random direction, which the frame doesn't hold (see README.md).
 fn speck_drawing(edit rng: Rng) -> Drawing {
   size = 0.1.powi(rng.between(8, 17))
   shape = match rng.below(4) {
