@@ -66,6 +66,7 @@ pub fn Mark.bounds(self, transform: Transform) -> Bounds {
 pub fn Mark.fitted(self, paint: Paint, setting: Setting, pen: F64? = none) -> Paint {
   :gradient(gradient) = paint else return paint
   box = @shape.box
+  if box.shorter_side() == 0 { return paint }  // There's nothing to fill.
   needs_box = if box.is_sliver() {
     not setting.leaves_sliver(box) and (box.is_hard_to_measure() or setting.is_slanted())
   } else {

@@ -195,3 +195,8 @@ test "a sliver that's turned sideways is given a box of at least 1/20,000 of the
   svg = under([Transform.rotate(each(90, -90))], shape, style).svg()
   expect_near(given_box(svg), [0, -0.09, 3600, 0.18])
 }
+
+test "a line's fill has no area, so it's never given a box" {
+  line = under([Transform.rotate(each(0, 30, 90))], Shape.line(0, 0, 9, 0), Style { fill: ramp() })
+  expect given_box(line.svg()) is none
+}
