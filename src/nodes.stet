@@ -27,6 +27,7 @@ pub fn nodes_of(steps: [Step], frame_size: F64) -> List<Node> {
       identical(each, whole_transform(open_groups(steps[..index])[..depth]))
     }
 
+    // The prover finds this by itself, but it says what the loop is for.
     invariant are_nodes_of(nodes, steps[..index], frame_size)
 
     match step {

@@ -178,6 +178,7 @@ test "nothing is cut off where the roundings of many groups add up" {
   box: Box = [500_000, 5_432_100.3, 30, 12]
   pair = each(
     [Transform.translate(0, -5_432_100.2), Transform.translate(0, 5_432_100.3)],
+    [Transform.translate(0, 8_000_002), Transform.translate(0, 8_000_002)],
     [Transform.scale(1.1), Transform.scale(1 / 1.1)],
     [Transform.rotate(7), Transform.rotate(-3)],
   )
@@ -191,6 +192,19 @@ test "shifts that a viewer reads exactly take no more room, however many there a
     List.filled_by(60, at => Transform.translate(if at % 2 == 0 { 4e6 } else { -4e6 }, 0))
   [left, top, right, bottom] = spare_room(under(transforms, filled(Shape.rect(0, 0, 100, 100))))
   expect left <= 4 and right <= 4 and top == 0 and bottom == 0
+}
+
+test "roundings that folding takes out of a document take no room" {
+  inner = List.filled_by(200, at => Transform.translate(0, [-5_432_100.2, 5_432_100.3][at % 2]))
+  transforms = inner + List.filled(64, Transform.translate(1, 0))
+  expect spare_room(under(transforms, filled(Shape.rect(0, 0, 100, 100)))).all(room => room <= 5.5)
+}
+
+test "a shape that's just outside its clip takes no room, though it may slip inside" {
+  neighbor = under([Transform.translate(-5e6, 0)], filled(Shape.rect(5e6 + 100, 0, 50, 50)))
+  var picture = filled(Shape.rect(10, 10, 20, 20))
+  picture.place(neighbor, Group { clip: Shape.rect(0, 0, 100, 100) })
+  expect picture.frame() == Frame { x: 10, y: 10, width: 20, height: 20 }
 }
 
 test "large numbers that don't place a side of the frame take no room" {

@@ -196,6 +196,20 @@ test "a sliver that's turned sideways is given a box of at least 1/20,000 of the
   expect_near(given_box(svg), [0, -0.09, 3600, 0.18])
 }
 
+test "an upright sliver that's sheared until it lies down is sideways too" {
+  shear = Transform { c: 1, d: 0.01, a: 0.01 }
+  svg = under([shear], Shape.rect(0, 0, 0.05, 3600), Style { fill: ramp() }).svg()
+  expect given_box(svg) is some(box) and box[2] > 0.05
+}
+
+test "a level line whose pen is squashed flat has a box that's thick enough to draw" {
+  stroke = Stroke { paint: ramp() }
+  svg = under([Transform.scale(1, 1e-9)], Shape.line(0, 0, 320, 0), Style { stroke }).svg()
+
+  // At 16 pixels across, that's 1/20,000 of a pixel.
+  expect_near(given_box(svg), [0, -5e5, 320, 1e6])
+}
+
 test "a line's fill has no area, so it's never given a box" {
   line = under([Transform.rotate(each(0, 30, 90))], Shape.line(0, 0, 9, 0), Style { fill: ramp() })
   expect given_box(line.svg()) is none
