@@ -9,7 +9,7 @@
 3. Shapes are painted in the order that I added them, and none that can be seen is lost or painted twice.
 4. Each shape looks as I styled it, whatever was lifted onto the groups around it.
 5. A gradient or a clip is written once, however often I use it, and every reference finds the one that I gave, even after drawings are combined.
-6. A number that SVG can't hold is refused, and a refused call leaves my drawing as it was. I never get a broken document, though some viewers have limits that README.md lists.
+6. A number that SVG can't hold is refused, and a refused call leaves my drawing as it was. I never get a broken document, though one may be too deep for some viewers.
 
 ## Other rules
 - A shape is left out of the document if it has no paint that shows, or is a rectangle or an ellipse with no width or height, or a path with no segments. So is a group with an opacity of 0, an empty clip or a transform that flattens it. That includes one that only does so together with the groups around it, or that leaves less than single precision can tell from a slanted line, about a millionth of its size.

@@ -67,7 +67,7 @@ Each shape is measured through all its transforms at once, so turning a drawing 
 - A clipped shape takes the overlap of its box and the clip's box, even in the corners that a round clip hides.
 - A miter counts if some viewer may draw it, and they disagree about ones that are stretched.
 - A radius or a segment under a thousandth of the stroke's width also counts as if it were 0, since a viewer may miss it, and draw a miter or a square cap there. So does a segment under a four-millionth of its distance from the origin, which single precision may miss. A square dot that's slanted has room to face any way.
-- A path counts even if it has no area to fill, as a line with only a fill doesn't, or no length to stroke. All of a shape counts, even where its gradient is clear, or its dashes are all gaps.
+- A path counts even if it has no area to fill, like a line with only a fill, or no length to stroke. All of a shape counts, even where its gradient is clear, or its dashes are all gaps.
 
 ### Far from the origin
 A viewer reads numbers to about seven digits, so it may move a plan at y = 5,432,100.3 by 0.2 units. Holding the ink outranks a close fit there. Each side of the frame may take extra room, on top of the margin, of up to a millionth of the largest coordinate or shift, as scaled, that goes into its position. It usually takes half of that, which is 2.7 units above and below that plan. Where the millionth comes to under a thousandth of the frame's longer side, that side takes none. `bounds()` never includes this room.
@@ -77,7 +77,7 @@ If the roundings of many nested groups add up to about that millionth or more, t
 ## Gradients on thin shapes
 A *sliver* is a shape whose box is over 1,000 times as long as it's thick. One that its groups stretch out of that, such as an area chart in its own units, shows its gradient across its own box. There are two limits:
 - A fill that stays a sliver, and is under 1/128 of its own units thick or too thin for single precision, may be left unpainted by librsvg. Give it a plain color, or `units: :drawing`.
-- librsvg refuses a whole document for a gradient that's squeezed too thin. So a gradient that's given its box is spread across at least 1/20,000 of a pixel, at the document's own size and at any size from 16 pixels up. On a sliver that's turned sideways, it's spread across at least 1/20,000 of the frame. Only a deep zoom shows the difference, and a sliver's box never makes a document unreadable.
+- librsvg refuses a whole document for a gradient that's squeezed too thin. So wherever it's painted, a sliver's gradient is spread across at least 1/20,000 of a pixel, or 1/20,000 of the frame if the sliver is turned sideways. Only a deep zoom shows the difference, and a sliver's box never makes a document unreadable, at its own size or at any size from 16 pixels up. A slanted speck's gradient is spread in the same way.
 
 A gradient with `units: :drawing` is never given a box. librsvg may refuse one whose groups shrink a unit to under 1/20,000 of a pixel.
 
@@ -93,7 +93,7 @@ These hold for every call that doesn't panic.
 - **What's refused.** A style, a group, a gradient, a rectangle, a circle, an ellipse or an open outline's point is refused if it has a bad number or no stops, and never otherwise. A bad margin, a bad number for `.arc`, and any line, curve or arc on a closed outline, are always refused.
 - **Outlines.** `.line_to` adds just its line. `.arc` keeps all that was drawn, and first adds a line to where it begins, if that's over a billionth of its radius away. Working out where that is, and the curves, are only tested.
 - **Bounds.** `bounds()` is the smallest box around the boxes of all the shapes. Each is taken with its stroke and under all its groups' transforms, and is cut by the box of each clip around it. A path's box skips no outline or segment.
-- **The frame** holds each of those boxes, with at least the margin on every side. If the margin, and the bounds with their room for a viewer's rounding, are within a billion units, it isn't refused, and beyond those it adds at most one step of the rounding above on the left and the top, and two on the other sides, plus 0.001 units.
+- **The frame** holds each of those boxes, with at least the margin on every side. It isn't refused if the margin is within a billion units, and so are the bounds with any room for a viewer's rounding. Besides that margin and room, it then adds at most one step of the rounding above on the left and the top, and two on the other sides, plus 0.001 units. How much room is only tested.
 - **The document.** `svg` succeeds whenever `frame` does, and spells its text from that frame and a list of elements. That list has balanced groups, and every shape once, in order. Each shape has or inherits all of its style, and is under the same transforms, clips and fades, except that neighboring transforms may be replaced by their product. The writer writes every shape in the list, and an end tag for each group that it starts.
 - **References.** Every one that's written is to a definition in the document's set, which can't hold two equal ones, and different definitions get different numbers in their ids.
 
