@@ -1,6 +1,5 @@
 // Affine transforms. As in SVG, y points down, and angles are in degrees and turn clockwise.
 
-import arrays
 import vectors { Vec2, vec2 }
 import ./numbers { is_in_range, is_number, viewer_precision }
 
@@ -45,9 +44,17 @@ internal fn Transform.apply(self, point: Point) -> Point {
 }
 
 internal fn Transform.in_single_precision(self) -> Transform {
-  [a, b, c, d, e, f] = arrays.map([@a, @b, @c, @d, @e, @f], number => F64(F32(number)))
-  Transform { a, b, c, d, e, f }
+  Transform {
+    a: single(@a),
+    b: single(@b),
+    c: single(@c),
+    d: single(@d),
+    e: single(@e),
+    f: single(@f),
+  }
 }
+
+fn single(number: F64) -> F64 { F64(F32(number)) }
 
 // Whether SVG can hold all six numbers.
 internal fn Transform.is_writable(self) -> Bool {

@@ -1,7 +1,6 @@
 // Checks the frame of a drawing that's small beside its own coordinates or shifts, as a plan on a
 // map is. A viewer reads such numbers to about seven digits.
 
-import arrays
 import drawing { Drawing, Frame, Group, Shape, Stroke, Style, Transform }
 import random { Rng }
 import ./strict_svg { Element, numbers_in, read_document }
@@ -99,7 +98,8 @@ fn as_viewed(corners: Corners, elements: [Element]) -> Corners {
 fn losses(picture: Drawing, box: Box) -> [F64; 4] {
   document = read_document(picture.svg())
   view = document.view_box.map(number => single(number))
-  own = corners_of(box) + corners_of(arrays.map(box, number => single(number)))
+  own = corners_of(box)
+    + corners_of([single(box[0]), single(box[1]), single(box[2]), single(box[3])])
   var lost = [0.0; 4]
   for (x, y) in as_viewed(own, document.body) {
     beyond = [view[0] - x, view[1] - y, x - view[0] - view[2], y - view[1] - view[3]]
