@@ -1,15 +1,17 @@
 # Notes
 
 ## Open questions
-- **Should a side take more than its millionth when that's too little?** The roundings of many nested groups can add up to more, as those of 60 shifts by 5,432,100 do. The frame then takes what's needed, since rule 1 outranks a close fit.
+None.
 
 ## Rules that must always hold
-1. Nothing that I can see is cut off: the frame holds every visible shape, with its stroke, through every transform, in map coordinates too. A viewer's stray spikes don't count.
-2. The frame fits: what can't be seen takes no room, and there's no more space around the drawing than I asked for, apart from rounding and the cases that README.md lists.
-3. Shapes are painted in the order that I added them, and none that can be seen is lost or painted twice.
+1. Nothing that I can see is cut off: the frame holds every visible shape, with its stroke, and every label, pinned or not, through every transform, in map coordinates too. A viewer's stray spikes don't count.
+2. The frame fits: what can't be seen takes no room, and there's no more space around the drawing than I asked for, apart from rounding and the cases that README.md lists. A side takes more than its millionth only where many groups' roundings need it.
+3. Shapes and labels are painted in the order that I added them, and none that can be seen is lost or painted twice.
 4. Each shape looks as I styled it, whatever was lifted onto the groups around it.
 5. A gradient or a clip is written once, however often I use it, and every reference finds the one that I gave, even after drawings are combined.
-6. A number that SVG can't hold is refused, and a refused call leaves my drawing as it was. I never get a broken document, though one may be too deep for some viewers.
+6. A number that SVG can't hold is refused, and a refused call leaves my drawing as it was. I never get a broken document, whatever a label says, though one may be too deep or too long for some viewers.
+7. Every character that I give is drawn, in order and inside the box that I'm told, or else the label is refused and my drawing is unchanged.
+8. A drawing without labels gives the same document as it did before there were any, about as fast.
 
 ## Other rules
 - A shape is left out of the document if it has no paint that shows, or is a rectangle or an ellipse with no width or height, or a path with no segments. So is a group with an opacity of 0, an empty clip or a transform that flattens it. That includes one that only does so together with the groups around it, or that leaves less than single precision can tell from a slanted line, about a millionth of its size.
@@ -26,3 +28,7 @@
 - A corner radius is at most half a rectangle's shorter side, and an arc stops after one full turn. Arcs are written as cubic curves. A line joins an arc to its outline, unless the gap is at most a billionth of the radius.
 - Past 64 levels, groups that only transform are folded together, or into the clip or fade inside them, since some viewers refuse a document that's more than 256 elements deep. Groups that clip or fade can't be.
 - A color outside 0 to 0xffffff is the caller's bug, and panics if the compiler hasn't refused it.
+- A label is left out, with its text, if it has no paint that shows, only spaces and newlines, or a size of 0. So is one that's flattened, as it would be in a group with its size and angle.
+- A label's characters are checked before its numbers. Asking for its box checks all that drawing it does, even its opacity.
+- A label's gradient with `:shape` units runs across the box of its ink before it's turned, and so turns with it.
+- A label's text is its `aria-label`, so it shows no tooltip.
