@@ -93,7 +93,7 @@ These hold for every call that doesn't panic.
 - **What's refused.** A style, a group, a gradient, a rectangle, a circle, an ellipse or an open outline's point is refused if it has a bad number or no stops, and never otherwise. A bad margin, a bad number for `.arc`, and any line, curve or arc on a closed outline, are always refused.
 - **Outlines.** `.line_to` adds just its line. `.arc` keeps all that was drawn, and first adds a line to where it begins, if that's over a billionth of its radius away. Working out where that is, and the curves, are only tested.
 - **Bounds.** `bounds()` is the smallest box around the boxes of all the shapes. Each is taken with its stroke and under all its groups' transforms, and is cut by the box of each clip around it. A path's box skips no outline or segment.
-- **The frame** holds each of those boxes, with at least the margin on every side. It isn't refused if the margin is within a billion units, and so are the bounds with any room for a viewer's rounding. Besides that margin and room, it then adds at most one step of the rounding above on the left and the top, and two on the other sides, plus 0.001 units. How much room is only tested.
+- **The frame** holds each of those boxes, with at least the margin on every side. It isn't refused if the margin is within a billion units, and so are the bounds with any room for a viewer's rounding. Besides that margin and room, it then adds at most one step of the rounding above on the left and the top, and two on the other sides, plus 0.001 units. A drawing that needs no room gets none. That's one where, on each side of every shape and clip, both the millionth above and the sum of its groups' roundings are under a thousandth of the frame. Picking the corner and the coordinates that place a side is only tested, and so is how much room other drawings get.
 - **The document.** `svg` succeeds whenever `frame` does, and spells its text from that frame and a list of elements. That list has balanced groups, and every shape once, in order. Each shape has or inherits all of its style, and is under the same transforms, clips and fades, except that neighboring transforms may be replaced by their product. The writer writes every shape in the list, and an end tag for each group that it starts.
 - **References.** Every one that's written is to a definition in the document's set, which can't hold two equal ones, and different definitions get different numbers in their ids.
 
@@ -101,7 +101,7 @@ These hold for every call that doesn't panic.
 The proofs stop at the geometry of a single shape, and at the spelling of a single tag.
 - **That a shape's box holds its ink,** and the arithmetic of transforms and arcs. These are compared with sampled edges, and with the ink that librsvg draws for 1,100 random drawings. That script is skipped where librsvg isn't installed, and no browser was tried. The known cases where librsvg draws outside the frame are under Limits.
 - **The document's text:** how numbers, attributes and the view box are spelled, which groups get tags, that each definition in the set is written, that a group fades its shapes as a whole, and how a gradient is fitted to a level line or a thin shape. Generated drawings are read back by a strict XML and SVG reader, and compared with a plain list of what was added. librsvg also draws 100 stretched slivers and 100 gradients with no size, whose colors are checked, and 1,000 squashed shapes.
-- **The room for a viewer's rounding:** that it's enough, that it's within the rule above, and that other drawings get none. Drawings at up to a billion units are read back in single precision, and librsvg draws 100 plans in map coordinates.
+- **The room for a viewer's rounding:** that it's enough, that it's within the rule above, and that a side which needs none gets none when another side has some. Drawings at up to a billion units are read back in single precision, and librsvg draws 100 plans in map coordinates.
 - **That documents can share an HTML page.** Ids begin with a 32-bit hash of a document's definitions, and documents that differ in any one part of a definition are checked not to confuse theirs.
 - **How closely the frame fits** beyond a billion units, or to less than 0.001. So is the refusal of a drawing that's too large, and of a bad line, polygon or `from_arc`.
 - **Size and depth.** Half a million shapes take about 1.5 seconds and 430 MB. A clip or a gradient is held once, however often it's used, though a clip is measured for each use. `place` takes time for each shape and group that it places, so 20,000 drawings inside each other take about 7 seconds. Folding keeps a document shallow enough to open, and lifting makes it shorter.

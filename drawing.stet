@@ -10,6 +10,8 @@ import ./src/transform as transforms
 import ./src/style as styles
 import ./src/gradient as gradients
 import ./src/flattening { drop_flattened, unflattened }
+import ./src/folding { fold_deep_groups }
+import ./src/slipping { needs_no_room }
 import ./src/measuring { allow_for_slips, measure, visible_boxes }
 import ./src/steps as recording { Mark, Step, can_be_seen, check_group, hides_everything }
 import ./src/painting { Placed, is_balanced, painted, placing, wrapped }
@@ -129,6 +131,14 @@ pub fn Drawing.frame(self, margin: F64 = 0) -> Frame fails Problem {
   claim if @bounds() returns some(visible) and visible.reach() <= 1e9 and 0 <= margin <= 1e9 {
     last allow_for_slips returned held
       and if held.reach() <= 1e9 { succeeds and result.fits(visible, held, margin, 0.001) }
+  }
+
+  // A drawing that needs no room gets none. That goes by its groups as the document has them.
+  claim if @bounds() returns some(visible) and visible.reach() <= 1e9 and 0 <= margin <= 1e9 {
+    frame_around(visible, visible, margin) returns snug
+      and if needs_no_room(fold_deep_groups(drop_flattened(@steps)), max(snug.width, snug.height)) {
+        succeeds and result.fits(visible, visible, margin, 0.001)
+      }
   }
 
   check_length("margin", margin)

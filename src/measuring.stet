@@ -5,7 +5,7 @@ import ./folding { fold_deep_groups }
 import ./numbers { Problem }
 import ./painting { Placed, open_groups, painted, whole_transform }
 import ./shape { Shape }
-import ./slipping { slips_of }
+import ./slipping { Slip, needs_no_room, slips_of }
 import ./steps { Group, Mark, Step }
 import ./transform { Transform }
 
@@ -56,9 +56,11 @@ pub fn measure(steps: [Step]) -> Survey fails Problem {
 // `snug` is the frame that they'd have without that.
 pub fn allow_for_slips(bounds: Bounds, steps: [Step], unclipped: [Bounds], snug: Frame) -> Bounds {
   claim result.holds(bounds)
+  claim if needs_no_room(fold_deep_groups(steps), snug.longer_side()) { identical(result, bounds) }
 
   // Folding changes which numbers are rounded, but keeps every shape and clip in its order.
   slips = slips_of(fold_deep_groups(steps), snug.longer_side())
+  if slips.all(slip => slip == Slip {}) { return bounds }
 
   // `loose` is the window that the clips leave if they slip too.
   var held = bounds, at = 0, window = Window.unclipped, loose = Window.unclipped

@@ -5,8 +5,9 @@
 import vectors { vec2 }
 import ./bounds { Bounds }
 import ./numbers { viewer_precision }
+import ./painting { open_groups }
 import ./shape { Shape }
-import ./steps { Step }
+import ./steps { Group, Step }
 import ./transform { Point, Transform }
 
 // How far each side of a box may move outward.
@@ -32,8 +33,22 @@ data Lens {
 
 // Returns the Slip of each shape and clip, in order. `frame_size` is the frame's longer side.
 pub fn slips_of(steps: [Step], frame_size: F64) -> List<Slip> {
+  claim if needs_no_room(steps, frame_size) {
+    every slip in result { slip == Slip {} }
+  }
+
   var slips = List<Slip>(), lens = Lens {}, outer = List<Lens>()
-  for step in steps {
+  for index, step in steps {
+    invariant outer.size == open_groups(steps[..index]).size
+    invariant identical(lens, lens_of(open_groups(steps[..index])))
+    invariant every depth, each in outer {
+      identical(each, lens_of(open_groups(steps[..index])[..depth]))
+    }
+
+    invariant if needs_no_room(steps[..index], frame_size) {
+      every slip in slips { slip == Slip {} }
+    }
+
     match step {
       :mark(mark) => slips.push(lens.slip(mark.shape, frame_size))
       :open(group) => {
@@ -60,6 +75,8 @@ fn Lens.inside(self, transform: Transform) -> Lens {
 }
 
 fn Lens.slip(self, shape: Shape, frame_size: F64) -> Slip {
+  claim if is_steady(shape, self, frame_size) { result == Slip {} }
+
   Slip {
     left: @slip_toward(vec2(-1, 0), shape, frame_size),
     top: @slip_toward(vec2(0, -1), shape, frame_size),
@@ -69,6 +86,8 @@ fn Lens.slip(self, shape: Shape, frame_size: F64) -> Slip {
 }
 
 fn Lens.slip_toward(self, outward: Point, shape: Shape, frame_size: F64) -> F64 {
+  claim if is_steady_toward(outward, shape, self, frame_size) { result == 0 }
+
   // This is how far a unit of the shape's own x, and of its own y, takes it that way.
   gain = vec2(outward.dot(vec2(@exact.a, @exact.b)), outward.dot(vec2(@exact.c, @exact.d)))
   corner = shape.box.corner_toward(gain)
@@ -84,4 +103,51 @@ fn Lens.slip_toward(self, outward: Point, shape: Shape, frame_size: F64) -> F64 
   // Half of the millionth that's allowed is enough, unless many groups drift the same way.
   rounding = largest * viewer_precision
   rounding + max(rounding, drift)
+}
+
+// The rest says which drawings need no room, for the claims.
+
+// Whether every shape and clip is steady, in a frame whose longer side is `size`.
+pub spec fn needs_no_room(steps: [Step], size: F64) -> Bool {
+  last = steps.last() else return true
+  needs_no_room(steps[..steps.size - 1], size) and match last {
+    :mark(mark) => is_steady(mark.shape, lens_of(open_groups(steps)), size)
+    :open(group) => if group.clip is some(clip) {
+      is_steady(clip, lens_of(open_groups(steps)), size)
+    } else {
+      true
+    }
+    :close => true
+  }
+}
+
+spec fn is_steady(shape: Shape, lens: Lens, size: F64) -> Bool {
+  is_steady_toward(vec2(-1, 0), shape, lens, size)
+    and is_steady_toward(vec2(0, -1), shape, lens, size)
+    and is_steady_toward(vec2(1, 0), shape, lens, size)
+    and is_steady_toward(vec2(0, 1), shape, lens, size)
+}
+
+// A side is steady if two things are each under a thousandth of the frame: a millionth of every
+// coordinate and shift that places it, as scaled, and how far a viewer's roundings move it outward.
+spec fn is_steady_toward(outward: Point, shape: Shape, lens: Lens, size: F64) -> Bool {
+  Lens { exact, viewed, shift } = lens
+  gain = vec2(outward.dot(vec2(exact.a, exact.b)), outward.dot(vec2(exact.c, exact.d)))
+  corner = shape.box.corner_toward(gain)
+  largest = max(gain.times(shape.largest_at(corner)).max_abs_component(), outward.dot(shift).abs())
+  place = outward.dot(exact.apply(corner))
+  moved = outward.dot(viewed.apply(corner)) - place
+  largest / 1e6 < size / 1000 and moved + place.abs() * F64(F32.epsilon()) / 2 < size / 1000
+}
+
+spec fn lens_of(groups: [Group]) -> Lens {
+  last = groups.last() else return Lens {}
+  Lens { exact, viewed, shift } = lens_of(groups[..groups.size - 1])
+  Lens {
+    exact: last.transform.then(exact),
+    viewed: last.transform.in_single_precision().then(viewed),
+    shift: shift
+      .max(vec2(exact.a, exact.b).abs() * last.transform.e.abs())
+      .max(vec2(exact.c, exact.d).abs() * last.transform.f.abs()),
+  }
 }

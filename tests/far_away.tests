@@ -55,6 +55,12 @@ test "a plan that's drawn at the origin takes no more room" {
   expect walled(plan_at(0, 0)).svg().contains(`viewBox="-0.1 -0.1 30.3 12.2"`)
 }
 
+test "room begins a thousand frames from the origin" {
+  way = each(-1.0, 1.0)
+  expect spare_room(filled(Shape.circle(way * 99_000, way * 99_000, 50))) == [0, 0, 0, 0]
+  expect spare_room(filled(Shape.circle(way * 101_000, 0, 50))) == [1, 0, 1, 0]
+}
+
 type Corners = List<(F64, F64)>
 
 // A rectangle's x, y, width and height.
