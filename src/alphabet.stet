@@ -110,4 +110,49 @@ pub const letters: List<(Char, Int, Text)> = [
   ('|', 16, "8,44 8,-10"),
   ('}', 22, "4,42 h11,35 11,25 v18,18 h11,11 11,1 v4,-6"),
   ('~', 32, "5,16 c8,23 12,22 16,18 c20,14 24,13 27,20"),
+  ('£', 32, "26,33 c25,36 22,38 19,38 h11,29 11,13 c11,8 9,4 6,2 27,2; 5,20 21,20"),
+  ('°', 24, "12,38 h5,31 v12,24 h19,31 v12,38"),
+  ('±', 32, "5,23 27,23; 16,33 16,13; 5,2 27,2"),
+  ('²', 24, "6,36 c7,39 9,40 12,40 h18,35 c18,30 10,26 6,20 18,20"),
+  ('³', 24, "6,38 c8,40 10,40 12,40 h17,35 v11,31 h18,25 v12,20 c9,20 7,20 6,22"),
+  ('µ', 32, "6,26 6,-10; 26,26 26,2; 26,12 v15,2 h6,11"),
+  ('Æ', 50, "4,2 21,38 45,38; 26,38 26,2 45,2; 26,21 42,21; 9,12 26,12"),
+  ('Ð', 40, "10,2 10,38 20,38 h35,22 35,18 v20,2 10,2; 4,21 20,21"),
+  ('×', 32, "7,27 25,9; 25,27 7,9"),
+  ('Ø', 40, "20,38 h5,22 5,18 v20,2 h35,18 35,22 v20,38; 6,-1 34,41"),
+  ('Þ', 32, "6,38 6,2; 6,30 17,30 h28,20 v17,10 6,10"),
+  ('ß', 34, "6,2 6,28 v16,38 h25,30 v17,22 h29,12 v19,2 15,2"),
+  (
+    'æ',
+    48,
+    "8,24 c10,25 12,26 15,26 h24,18 24,10 v13,2 h5,9 v14,15 43,15 v33,26 h24,14 v34,2 c37,2 40,3 42,5",
+  ),
+  ('ì', 18, "9,26 9,2; 4,44 11,36"),
+  ('í', 18, "9,26 9,2; 7,36 14,44"),
+  ('î', 22, "11,26 11,2; 4,36 11,44 18,36"),
+  ('ï', 22, "11,26 11,2; 5,38; 17,38"),
+  ('ð', 32, "9,39 c20,36 27,26 27,14 v16,2 h5,13 v16,23 h27,13; 12,30 25,38"),
+  ('÷', 32, "5,18 27,18; 16,29; 16,7"),
+  ('ø', 32, "16,26 h5,14 v16,2 h27,14 v16,26; 5,-1 27,29"),
+  ('þ', 32, "6,38 6,-10; 6,16 v16,26 h27,14 v16,2 h6,12"),
+  ('€', 36, "32,35 c29,37 27,38 23,38 h9,20 v23,2 c27,2 29,3 32,5; 4,25 25,25; 4,15 23,15"),
+  ('−', 32, "5,18 27,18"),
+]
+
+// Each has some letters, the plain ones that they're made from, and an accent's strokes. There x is
+// from the middle of the letter.
+pub const accented: List<(Text, Text, Text)> = [
+  ("ÀÈÒÙÌ", "AEOUI", "-6,52 2,47"),
+  ("àèòù", "aeou", "-5,44 2,36"),
+  ("ÁÉÓÚÝÍ", "AEOUYI", "-2,47 6,52"),
+  ("áéóúý", "aeouy", "-2,36 5,44"),
+  ("ÂÊÔÛÎ", "AEOUI", "-7,46 0,52 7,46"),
+  ("âêôû", "aeou", "-7,36 0,44 7,36"),
+  ("ÃÑÕ", "ANO", "-9,47 c-6,53 -3,52 0,49 c3,46 6,46 9,52"),
+  ("ãñõ", "ano", "-9,37 c-6,43 -3,42 0,39 c3,36 6,36 9,42"),
+  ("ÄËÖÜÏ", "AEOUI", "-6,49; 6,49"),
+  ("äëöüÿ", "aeouy", "-6,38; 6,38"),
+  ("Å", "A", "0,52 h-6,46 v0,40 h6,46 v0,52"),
+  ("å", "a", "0,46 h-6,40 v0,34 h6,40 v0,46"),
+  ("Çç", "Cc", "2,2 1,-4 c9,-4 9,-13 -3,-11"),
 ]

@@ -1,7 +1,7 @@
 // Which characters can be drawn, and the outlines of each.
 
 import vectors { vec2 }
-import ./alphabet { letters }
+import ./alphabet { accented, letters }
 import ./outline { Outline }
 import ./transform { Point }
 
@@ -13,17 +13,29 @@ pub data Glyph { width: Width, outlines: List<Outline> }
 
 const glyphs: Map<Char, Glyph> = all_glyphs()
 
-pub fn has_glyph(character: Char) -> Bool { character is ' '..='~' }
+pub fn has_glyph(character: Char) -> Bool {
+  character is ' '..='~' | 'À'..='ÿ' | '°' | '±' | '²' | '³' | 'µ' | '£' | '€' | '−'
+}
 
 pub fn glyph_of(character: Char) -> read Glyph {
   glyphs.get(character) else panic("the alphabet has all that `has_glyph` accepts")
 }
 
 fn all_glyphs() -> Map<Char, Glyph> {
-  Map.of(
-    letters,
-    ((letter, width, strokes)) => (letter, Glyph { width, outlines: traced(strokes) }),
-  )
+  var all = Map<Char, Glyph>()
+  for (letter, width, strokes) in letters {
+    all[letter] = Glyph { width, outlines: traced(strokes) }
+  }
+
+  for (marked, plain, strokes) in accented {
+    for index, letter in marked.char_list() {
+      Glyph { width, outlines } = all[plain.char_list()[index]]
+      accent = traced(strokes).map(outline => outline.moved(vec2(F64(width / 2), 0)))
+      all[letter] = Glyph { width, outlines: outlines + accent }
+    }
+  }
+
+  all
 }
 
 fn traced(strokes: Str) -> List<Outline> {

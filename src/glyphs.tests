@@ -6,7 +6,7 @@ fn drawable() -> List<Char> {
 
 test "the characters that are accepted are just those that have a glyph" {
   expect drawable() == glyphs.keys().sorted()
-  expect drawable().size == 95
+  expect drawable().size == 167
 }
 
 test "a digit is 0.8 of a capital's height wide, and a space 0.5" {
@@ -22,6 +22,23 @@ test "the pen stays far enough inside each glyph's width and line" {
       expect -52 <= box.top and box.bottom <= 12
     }
   }
+}
+
+test "only the space has no strokes, and no two glyphs have the same" {
+  for character, glyph in glyphs {
+    expect glyph.outlines.is_empty() == (character == ' ')
+    expect glyphs.count((_, other) => other.outlines == glyph.outlines) == 1
+  }
+}
+
+test "an accented letter is its plain one, with the accent over its middle" {
+  for index, letter in "ÀÁÂÃÄÅÇÈÉÊËÌÍÎÏÑÒÓÔÕÖÙÚÛÜÝàáâãäåçèéêëñòóôõöùúûüýÿ".char_list() {
+    plain = glyph_of("AAAAAACEEEEIIIINOOOOOUUUUYaaaaaaceeeenooooouuuuyy".char_list()[index])
+    expect glyph_of(letter).width == plain.width
+    expect glyph_of(letter).outlines[..plain.outlines.size] == plain.outlines
+  }
+
+  expect glyph_of('ô').outlines[1] == Outline.from(9, -36).line_to(16, -44).line_to(23, -36)
 }
 
 test "strokes are read as lines, turns, curves and dots" {

@@ -117,6 +117,15 @@ internal fn Outline.of_corners(corners: [Point; 4]) -> Outline {
   Outline { start: corners[0], segments: corners[1..].map(to => Segment.line(to)), is_closed: true }
 }
 
+internal fn Outline.moved(self, by: Point) -> Outline {
+  segments = @segments.map(segment => match segment {
+    :line(end) => Segment.line(end + by)
+    :curve(leave, arrive, end) => :curve(leave + by, arrive + by, end + by)
+  })
+
+  Outline { start: @start + by, segments, is_closed: @is_closed }
+}
+
 // Joins the outline's end to its start, with a line if they're apart. Nothing can be added after
 // that, and closing it again changes nothing.
 pub fn Outline.close(take self) -> Outline {
