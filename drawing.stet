@@ -9,6 +9,8 @@ import ./src/shape as shapes
 import ./src/transform as transforms
 import ./src/style as styles
 import ./src/gradient as gradients
+import ./src/label as labels
+import ./src/layout
 import ./src/flattening { drop_flattened, unflattened }
 import ./src/folding { fold_deep_groups }
 import ./src/slipping { needs_no_room }
@@ -17,6 +19,8 @@ import ./src/steps as recording { Mark, Step, can_be_seen, check_group, hides_ev
 import ./src/painting { Placed, is_balanced, painted, placing, wrapped }
 import ./src/document
 
+pub type Align = layout.Align
+pub type Anchor = layout.Anchor
 pub type Bounds = bounds.Bounds
 pub type Cap = styles.Cap
 pub type FillRule = shapes.FillRule
@@ -24,6 +28,7 @@ pub type Frame = bounds.Frame
 pub type Gradient = gradients.Gradient
 pub type Group = recording.Group
 pub type Join = styles.Join
+pub type Label = labels.Label
 pub type Outline = outlines.Outline
 pub type Paint = styles.Paint
 pub type Problem = numbers.Problem

@@ -7,8 +7,14 @@ pub const largest = 3.4e38
 // coordinates.
 pub const viewer_precision = 2.5e-7
 
-// The Text names the argument or the field that was refused.
-pub type Problem = bad_number(Text) | no_stops | too_large | closed_outline
+// The Text names the argument or the field that was refused. A character comes with its position in
+// its label, counting characters from 1.
+pub type Problem =
+  | bad_number(Text)
+  | no_stops
+  | too_large
+  | closed_outline
+  | bad_character(Char, Int)
 
 Problem is Shown {
   fn text(self) -> Text {
@@ -17,6 +23,10 @@ Problem is Shown {
       :no_stops => "a gradient needs at least one stop"
       :too_large => "the drawing reaches beyond 3.4e38, which SVG can't hold"
       :closed_outline => "the outline is closed, so nothing more can be added to it"
+      :bad_character(character, position) => {
+        code = Int(character).hex(4).upper_ascii()
+        "character {position} of the label, U+{code}, can't be drawn"
+      }
     }
   }
 }
