@@ -9,7 +9,7 @@ import ./src/shape as shapes
 import ./src/transform as transforms
 import ./src/style as styles
 import ./src/gradient as gradients
-import ./src/label as labels
+import ./src/label as labels { check_label, draws_nothing, group_of, mark_of }
 import ./src/layout
 import ./src/flattening { drop_flattened, unflattened }
 import ./src/folding { fold_deep_groups }
@@ -68,6 +68,25 @@ pub fn Drawing.add(edit self, take shape: Shape, take style: Style) fails Proble
   mark = Mark { shape, style }
   mark.check()
   if mark.is_visible() { @steps.push(:mark(Frozen.of(mark))) }
+}
+
+// Paints a label over all that's there. One that can't be seen is left out.
+pub fn Drawing.label(edit self, label: Label) fails Problem {
+  claim succeeds == label.is_valid()
+  claim if succeeds and label.has_ink() {
+    identical(
+      painted(@steps),
+      painted(old @steps) + [Placed { mark: mark_of(label), groups: [group_of(label)] }],
+    )
+  } else {
+    identical(@steps, old @steps)
+  }
+
+  check_label(label)
+  if draws_nothing(label) { return }
+  (group, mark) = (group_of(label), Step.mark(Frozen.of(mark_of(label))))
+  proof placing(@steps, group, [mark])
+  @steps.extend([:open(Frozen.of(group)), mark, :close])
 }
 
 // Paints another drawing over all that's there, as it is now. It can be placed any number of times.

@@ -1,4 +1,4 @@
-// Spells attributes. Nothing is escaped, since none of a caller's text ever gets into a document.
+// Spells attributes. A caller's own text only gets into a document through `text_attribute`.
 
 import ./numbers { written }
 import ./style { Rgb }
@@ -6,6 +6,23 @@ import ./transform { Transform }
 
 // Like the rest, it begins with a space, so that it can follow a tag or another attribute.
 pub fn attribute(name: Str, value: Str) -> Text { " {name}=\"{value}\"" }
+
+// A reader would take a plain newline for a space.
+pub fn text_attribute(name: Str, text: Str) -> Text {
+  var escaped = ""
+  for character in text.chars {
+    match character {
+      '&' => escaped.add("&amp;")
+      '<' => escaped.add("&lt;")
+      '>' => escaped.add("&gt;")
+      '"' => escaped.add("&quot;")
+      '\n' => escaped.add("&#10;")
+      else => escaped.push_char(character)
+    }
+  }
+
+  attribute(name, escaped)
+}
 
 pub fn number_attributes(attributes: [(Str, F64)]) -> Text {
   attributes.map(((name, number)) => attribute(name, written(number))).join("")

@@ -1,12 +1,21 @@
 // Words and numbers, in the built-in letters.
 
+import vectors { vec2 }
 import ./bounds { Bounds }
-import ./glyphs { has_glyph }
+import ./glyphs { glyph_of, has_glyph }
 import ./layout { Align, Anchor, capital_height, lay_out }
+import ./lettering { Lettering }
 import ./numbers {
   Problem, check_between, check_length, check_number, is_fraction, is_length, is_number,
 }
-import ./style { Paint }
+import ./shape { Shape }
+import ./steps { Group, Mark }
+import ./style { Paint, Stroke, Style }
+import ./transform { Transform }
+
+// These are on the alphabet's grid, which leaves room for a pen of up to 8.
+const plain_pen = 4.0
+const bold_pen = 6.0
 
 // `size` is a capital's height, and `angle` turns the whole label about its point, `at`.
 pub data Label {
@@ -56,7 +65,58 @@ pub fn check_label(label: Label) fails Problem {
   check_number("angle", label.angle)
 }
 
+pub fn draws_nothing(label: Label) -> Bool {
+  claim result == not label.has_ink()
+
+  label.opacity <= 0
+    or not label.paint.is_visible()
+    or label.text.char_list().all(character => character is ' ' | '\n')
+    or label.sizing().is_flat()
+}
+
+// All the letters are one stroke, so that a translucent one is no darker where it crosses itself.
+// They stay on the grid, in small whole numbers that a viewer reads exactly wherever the label is.
+pub fn mark_of(label: Label) -> Mark {
+  claim result.lettering is some(lettering) and lettering.text == label.text
+  claim result.style.stroke is some(pen)
+    and identical((pen.paint, pen.opacity), (label.paint, label.opacity))
+
+  outlines = lay_out(label.text.char_list(), label.align, label.anchor).cells.flat_map(cell => {
+    origin = vec2(F64(cell.left), F64(cell.baseline))
+    glyph_of(cell.character).outlines.map(outline => outline.moved(origin))
+  })
+
+  stroke = Stroke {
+    paint: label.paint,
+    width: if label.is_bold { bold_pen } else { plain_pen },
+    opacity: label.opacity,
+    cap: :round,
+    join: :round,
+  }
+
+  lettering = Frozen.of(Lettering { text: label.text })
+  Mark { shape: Shape.path(outlines), style: Style { stroke }, lettering }
+}
+
+// Returns the group that takes the label's Mark from the grid to its place.
+pub fn group_of(label: Label) -> Group {
+  claim result.clip is none and result.opacity == 1
+
+  Group { transform: Transform { ..label.sizing(), e: label.at.0, f: label.at.1 } }
+}
+
+// Takes the grid to the label's size and angle.
+fn Label.sizing(self) -> Transform { Transform.scale(@scaled(1)).then(Transform.rotate(@angle)) }
+
 // The rest is for claims.
+
+pub spec fn Label.has_ink(self) -> Bool {
+  Transform { a, b, c, d, .. } = @sizing()
+  not @opacity <= 0
+    and not @paint.is_clear()
+    and a * d != b * c
+    and any character in @text.char_list() { character != ' ' and character != '\n' }
+}
 
 pub spec fn Label.is_valid(self) -> Bool {
   is_number(@at.0)

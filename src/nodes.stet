@@ -64,7 +64,12 @@ pub spec fn setting_in(groups: [Group], frame_size: F64) -> Setting {
 }
 
 pub fn shape_node(mark: Mark, setting: Setting) -> Node {
-  :shape(mark.shape.markup.value + rule_attribute(mark.shape, "fill-rule"), look_of(mark, setting))
+  extras = match mark.lettering {
+    some(lettering) => lettering.attributes()
+    none => rule_attribute(mark.shape, "fill-rule")
+  }
+
+  :shape(mark.shape.markup.value + extras, look_of(mark, setting))
 }
 
 pub fn wrapper_of(group: Group) -> Wrapper {

@@ -1,6 +1,7 @@
 // What a drawing records.
 
 import ./bounds { Bounds }
+import ./lettering { Lettering }
 import ./numbers { Problem, check_between, is_fraction }
 import ./setting { Setting }
 import ./shape { Shape }
@@ -12,8 +13,8 @@ import ./transform { Transform }
 // the groups go, and its items are Frozen so that placing a drawing doesn't copy its shapes.
 pub type Step = mark(Frozen<Mark>) | open(Frozen<Group>) | close
 
-// A shape, and how it's painted.
-pub data Mark { shape: Shape, style: Style }
+// A shape, and how it's painted. A label's has `lettering` too.
+pub data Mark { shape: Shape, style: Style, lettering: Frozen<Lettering>? = none }
 
 // What's done to some shapes as a whole. Only what's inside `clip` shows. That's in the shapes' own
 // coordinates, so it's transformed with them. The opacity, from 0 to 1, fades them after they've

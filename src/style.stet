@@ -48,7 +48,7 @@ internal fn Style.visible_stroke(self) -> read Stroke? {
   if stroke.width > 0 and stroke.opacity > 0 and stroke.paint.is_visible() { stroke } else { none }
 }
 
-fn Paint.is_visible(self) -> Bool {
+internal fn Paint.is_visible(self) -> Bool {
   match self {
     :color(_) => true
     :gradient(gradient) => gradient.is_visible

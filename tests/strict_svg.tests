@@ -23,7 +23,7 @@ table own_attributes(tag: Str) -> Str? {
   "rect"           => "x y width height rx"
   "circle"         => "cx cy r"
   "ellipse"        => "cx cy rx ry"
-  "path"           => "d fill-rule clip-rule"
+  "path"           => "d fill-rule clip-rule role aria-label"
   "clipPath"       => "id"
   "linearGradient" => "id x1 y1 x2 y2 gradientUnits gradientTransform xlink:href"
   "radialGradient" => "id cx cy r gradientUnits gradientTransform xlink:href"
@@ -88,6 +88,7 @@ fn check(element: Element, definitions: Map<Text, Element>, edit used: Set<Text>
   own = own_attributes(element.tag) else fail :unknown(element.tag)
   for name, value in element.attributes {
     if not own.words().has(name) and not inherited.words().has(name) { fail :unknown(name) }
+    if name == "aria-label" { continue }
     if referenced_id(value) is some(id) {
       target = definitions.get(id) else fail :dangling(id)
       if (target.tag == "clipPath") != (name == "clip-path") { fail :dangling(id) }
@@ -162,12 +163,34 @@ fn parse_tag(text: Str) -> Element {
     (before, some(after)) = rest.cut_text(`="`) else fail Flaw.not_xml(text)
     (value, some(more)) = after.cut('"') else fail Flaw.not_xml(text)
     name = before.strip_prefix(" ") else fail Flaw.not_xml(text)
-    if element.attributes.has(name) or value.has('<') or value.has('&') { fail Flaw.not_xml(text) }
-    element.attributes[name] = value
+    if element.attributes.has(name) or value.has('<') { fail Flaw.not_xml(text) }
+    element.attributes[name] = unescaped(value)
     rest = more
   }
 
   element
+}
+
+table entity(name: Str) -> Str? {
+  "amp"  => "&"
+  "lt"   => "<"
+  "gt"   => ">"
+  "quot" => "\""
+  "#10"  => "\n"
+  else   => none
+}
+
+// As XML says, a plain newline in a value is read as a space.
+fn unescaped(value: Str) -> Text {
+  flat = value.replace("\n", " ")
+  parts = flat.split('&').list()
+  var out = copy parts[0]
+  for part in parts[1..] {
+    (name, some(rest)) = part.cut(';') else fail Flaw.not_xml(value)
+    out.add("{entity(name) else fail Flaw.not_xml(value)}{rest}")
+  }
+
+  out
 }
 
 fn read_body(body: Str) -> Document {
@@ -184,6 +207,7 @@ test "the reader refuses each kind of flaw" {
     expect read_body(body) fails :not_xml(_)
   }
 
+  expect read_body(`<path aria-label="a & b"/>`) fails :not_xml(_)
   expect read_body(`<circle radius="1"/>`) fails :unknown("radius")
   expect read_body(`<path d="M0 0L1e39 0"/>`) fails :bad_number(_)
   expect read_body(`<g transform="matrix(1 0.99999999 1 1 0 0)"/>`) fails :flat(_)
