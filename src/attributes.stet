@@ -34,11 +34,17 @@ pub fn spaced(values: [F64]) -> Text { values.map(number => written(number)).joi
 
 // Returns nothing for a transform that changes nothing.
 pub fn transform_attribute(name: Str, transform: Transform) -> Text {
-  Transform { a, b, c, d, e, f } = transform
-  if transform == Transform {} { return "" }
-  if transform == Transform.translate(e, f) {
-    return attribute(name, "translate({spaced([e, f])})")
-  }
+  if transform == Transform {} { "" } else { attribute(name, spelled(transform)) }
+}
 
-  attribute(name, "matrix({spaced([a, b, c, d, e, f])})")
+// The last one applies first.
+pub fn transforms_attribute(name: Str, transforms: [Transform]) -> Text {
+  parts = transforms.filter(each => each != Transform {}).map(each => spelled(each))
+  if parts.is_empty() { "" } else { attribute(name, parts.join(" ")) }
+}
+
+fn spelled(transform: Transform) -> Text {
+  Transform { a, b, c, d, e, f } = transform
+  if transform == Transform.translate(e, f) { return "translate({spaced([e, f])})" }
+  "matrix({spaced([a, b, c, d, e, f])})"
 }

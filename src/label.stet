@@ -17,7 +17,8 @@ import ./transform { Transform }
 const plain_pen = 4.0
 const bold_pen = 6.0
 
-// `size` is a capital's height, and `angle` turns the whole label about its point, `at`.
+// `size` is a capital's height, and `angle` turns the whole label about its point, `at`. If it's
+// pinned, its groups move that point, but its size and angle are those in the finished document.
 pub data Label {
   text: Text,
   at: (F64, F64),
@@ -28,6 +29,7 @@ pub data Label {
   align: Align = :start,
   anchor: Anchor = :baseline,
   angle: F64 = 0,
+  is_pinned: Bool = false,
 }
 
 // Returns a box that's as wide as the widest line, and as tall as all the lines. It ignores the
@@ -77,7 +79,9 @@ pub fn draws_nothing(label: Label) -> Bool {
 // All the letters are one stroke, so that a translucent one is no darker where it crosses itself.
 // They stay on the grid, in small whole numbers that a viewer reads exactly wherever the label is.
 pub fn mark_of(label: Label) -> Mark {
-  claim result.lettering is some(lettering) and lettering.text == label.text
+  claim result.lettering is some(lettering)
+    and lettering.text == label.text
+    and lettering.is_pinned == label.is_pinned
   claim result.style.stroke is some(pen)
     and identical((pen.paint, pen.opacity), (label.paint, label.opacity))
 
@@ -94,7 +98,8 @@ pub fn mark_of(label: Label) -> Mark {
     join: :round,
   }
 
-  lettering = Frozen.of(Lettering { text: label.text })
+  lettering =
+    Frozen.of(Lettering { text: label.text, sizing: label.sizing(), is_pinned: label.is_pinned })
   Mark { shape: Shape.path(outlines), style: Style { stroke }, lettering }
 }
 
@@ -102,7 +107,8 @@ pub fn mark_of(label: Label) -> Mark {
 pub fn group_of(label: Label) -> Group {
   claim result.clip is none and result.opacity == 1
 
-  Group { transform: Transform { ..label.sizing(), e: label.at.0, f: label.at.1 } }
+  sizing = if label.is_pinned { Transform {} } else { label.sizing() }
+  Group { transform: Transform { ..sizing, e: label.at.0, f: label.at.1 } }
 }
 
 // Takes the grid to the label's size and angle.

@@ -19,26 +19,26 @@ pub data Wrapper { attributes: Text = "", clip: Frozen<Definition>? = none }
 pub fn nodes_of(steps: [Step], frame_size: F64) -> List<Node> {
   claim are_nodes_of(result, steps, frame_size)
 
-  var nodes = List<Node>(), transform = Transform {}, outer = List<Transform>()
+  var nodes = List<Node>(), setting = Setting { frame_size }, outer = List<Setting>()
   for index, step in steps {
     invariant outer.size == open_groups(steps[..index]).size
-    invariant identical(transform, whole_transform(open_groups(steps[..index])))
+    invariant identical(setting, setting_in(open_groups(steps[..index]), frame_size))
     invariant every depth, each in outer {
-      identical(each, whole_transform(open_groups(steps[..index])[..depth]))
+      identical(each, setting_in(open_groups(steps[..index])[..depth], frame_size))
     }
 
     // The prover finds this by itself, but it says what the loop is for.
     invariant are_nodes_of(nodes, steps[..index], frame_size)
 
     match step {
-      :mark(mark) => nodes.push(shape_node(mark.value, Setting { transform, frame_size }))
+      :mark(mark) => nodes.push(shape_node(mark.value, setting))
       :open(group) => {
-        outer.push(transform)
-        transform = group.transform.then(transform)
+        outer.push(setting)
+        setting = setting.inside(group.transform)
         nodes.push(:open(wrapper_of(group.value), blank))
       }
       :close => {
-        transform = outer.pop() else panic("a group is opened before it's closed")
+        setting = outer.pop() else panic("a group is opened before it's closed")
         nodes.push(:close)
       }
     }
@@ -60,12 +60,16 @@ pub spec fn are_nodes_of(nodes: [Node], steps: [Step], frame_size: F64) -> Bool 
 }
 
 pub spec fn setting_in(groups: [Group], frame_size: F64) -> Setting {
-  Setting { transform: whole_transform(groups), frame_size }
+  claim identical(result.transform, whole_transform(groups))
+    and identical(result.frame_size, frame_size)
+
+  last = groups.last() else return Setting { frame_size }
+  setting_in(groups[..groups.size - 1], frame_size).inside(last.transform)
 }
 
 pub fn shape_node(mark: Mark, setting: Setting) -> Node {
   extras = match mark.lettering {
-    some(lettering) => lettering.attributes()
+    some(lettering) => lettering.attributes(setting)
     none => rule_attribute(mark.shape, "fill-rule")
   }
 

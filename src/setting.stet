@@ -1,11 +1,19 @@
-// Where a shape ends up in its document, which decides the box that its gradient can be given.
+// Where a shape ends up in its document, which decides the box that its gradient can be given,
+// and what a pinned label has to undo.
 
 import vectors { vec2 }
 import ./bounds { Bounds }
 import ./transform { Point, Transform }
 
 // `transform` is the product of the shape's groups, and `frame_size` is the frame's longer side.
-pub data Setting { transform: Transform, frame_size: F64 }
+pub data Setting {
+  transform: Transform = Transform {},
+  frame_size: F64,
+  nest: Frozen<Nest>? = none,
+}
+
+// The innermost group's own transform, and the groups around that.
+pub data Nest { transform: Transform, outer: Frozen<Nest>? }
 
 // librsvg refuses a whole document if it has to paint a gradient whose box fits 32,768 times into a
 // pixel, or on a slant 23,000 times. If the box is turned sideways, that goes for the whole picture
@@ -14,6 +22,22 @@ const most_boxes = 20_000.0
 
 // A document has to open at its own size, and at any size from this many pixels up.
 const icon_size = 16.0
+
+pub fn Setting.inside(self, transform: Transform) -> Setting {
+  nest = Frozen.of(Nest { transform, outer: @nest })
+  Setting { ..self, transform: transform.then(@transform), nest }
+}
+
+// Returns each group's own transform, outermost first.
+pub fn Setting.transforms(self) -> List<Transform> {
+  var found = List<Transform>(), rest = @nest
+  while rest is some(nest) {
+    found.push(nest.transform)
+    rest = nest.outer
+  }
+
+  found.reversed()
+}
 
 // Whether the box ends up over 1,000 times as long as it's thick.
 pub fn Setting.leaves_sliver(self, box: Bounds) -> Bool {

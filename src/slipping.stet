@@ -7,7 +7,7 @@ import ./bounds { Bounds }
 import ./numbers { viewer_precision }
 import ./painting { open_groups }
 import ./shape { Shape }
-import ./steps { Group, Step }
+import ./steps { Group, Mark, Step }
 import ./transform { Point, Transform }
 
 // How far each side of a box may move outward.
@@ -50,7 +50,7 @@ pub fn slips_of(steps: [Step], frame_size: F64) -> List<Slip> {
     }
 
     match step {
-      :mark(mark) => slips.push(lens.slip(mark.shape, frame_size))
+      :mark(mark) => slips.push(lens.on(mark.value).slip(mark.shape, frame_size))
       :open(group) => {
         outer.push(lens)
         lens = lens.inside(group.transform)
@@ -72,6 +72,11 @@ fn Lens.inside(self, transform: Transform) -> Lens {
       .max(vec2(a, b).abs() * transform.e.abs())
       .max(vec2(c, d).abs() * transform.f.abs()),
   }
+}
+
+// A pinned label slips with its point.
+fn Lens.on(self, mark: Mark) -> Lens {
+  Lens { ..self, exact: mark.placed(@exact), viewed: mark.placed(@viewed) }
 }
 
 fn Lens.slip(self, shape: Shape, frame_size: F64) -> Slip {
@@ -111,7 +116,7 @@ fn Lens.slip_toward(self, outward: Point, shape: Shape, frame_size: F64) -> F64 
 pub spec fn needs_no_room(steps: [Step], size: F64) -> Bool {
   last = steps.last() else return true
   needs_no_room(steps[..steps.size - 1], size) and match last {
-    :mark(mark) => is_steady(mark.shape, lens_of(open_groups(steps)), size)
+    :mark(mark) => is_steady(mark.shape, lens_of(open_groups(steps)).on(mark.value), size)
     :open(group) => if group.clip is some(clip) {
       is_steady(clip, lens_of(open_groups(steps)), size)
     } else {

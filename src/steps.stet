@@ -51,12 +51,25 @@ pub fn Mark.is_visible(self) -> Bool {
     and (@style.visible_fill() is not none or @style.visible_stroke() is not none)
 }
 
-pub fn Mark.bounds(self, transform: Transform) -> Bounds {
-  claim result.holds(@shape.bounds(transform))
-  claim if @style.has_stroke_ink() and @style.stroke is some(pen) {
-    result.holds(stroke_bounds(@shape, pen, transform))
+// Returns what takes the shape to the document, given the product of its groups.
+pub fn Mark.placed(self, groups: Transform) -> Transform {
+  // Groups only move a pinned label, and do all that they say to anything else.
+  claim if @lettering is some(lettering) and lettering.is_pinned {
+    identical(result, Transform { ..lettering.sizing, e: groups.e, f: groups.f })
+  } else {
+    identical(result, groups)
   }
 
+  if @lettering is some(lettering) { lettering.placed(groups) } else { groups }
+}
+
+pub fn Mark.bounds(self, groups: Transform) -> Bounds {
+  claim result.holds(@shape.bounds(@placed(groups)))
+  claim if @style.has_stroke_ink() and @style.stroke is some(pen) {
+    result.holds(stroke_bounds(@shape, pen, @placed(groups)))
+  }
+
+  transform = @placed(groups)
   stroke = @style.visible_stroke() else return @shape.bounds(transform)
   stroke_bounds(@shape, stroke, transform)
 }

@@ -23,7 +23,7 @@ table own_attributes(tag: Str) -> Str? {
   "rect"           => "x y width height rx"
   "circle"         => "cx cy r"
   "ellipse"        => "cx cy rx ry"
-  "path"           => "d fill-rule clip-rule role aria-label"
+  "path"           => "d fill-rule clip-rule transform role aria-label"
   "clipPath"       => "id"
   "linearGradient" => "id x1 y1 x2 y2 gradientUnits gradientTransform xlink:href"
   "radialGradient" => "id cx cy r gradientUnits gradientTransform xlink:href"

@@ -1,0 +1,55 @@
+// Cancels the scaling, turning, skewing and mirroring of some transforms, but not their shifts.
+// Lists of transforms are outermost first here, as SVG writes them.
+
+import ./transform { Transform }
+
+// A viewer's result may be off by this share of the goal's size, which is far too little to see.
+const tolerance = 1e-5
+
+// Returns what to write inside the transforms, so that together they do just what `goal` does.
+// None of them may be flat.
+pub fn undo(transforms: [Transform], goal: Transform) -> List<Transform> {
+  direct = goal.then(inverse(product(transforms)))
+  viewed = product((transforms + [direct]).map(each => each.in_single_precision()))
+  if direct.is_writable() and is_near(viewed, goal) { return [direct] }
+
+  // A strong stretch around a turn magnifies a viewer's rounding, until letters lean or smear.
+  transforms.reversed().flat_map(each => undo_exactly(each)) + [goal]
+}
+
+// The adjugate has the transform's own numbers, so the two cancel however a viewer rounds them.
+// That leaves an even scale, which may take several factors that SVG can hold.
+fn undo_exactly(transform: Transform) -> List<Transform> {
+  if without_shift(transform) == Transform {} { return [] }
+  viewed = determinant(transform.in_single_precision())
+  scale = if viewed != 0 { viewed } else { determinant(transform) }
+  count = (scale.abs().log10().abs() / 30).ceil().to_int() else panic("it isn't flat")
+  [adjugate(transform).then(Transform.scale(1.0.copysign(scale)))]
+    + List.filled(count, Transform.scale(scale.abs().pow(-1 / F64(count))))
+}
+
+fn product(transforms: [Transform]) -> Transform {
+  var whole = Transform {}
+  for each in transforms { whole = without_shift(each).then(whole) }
+  whole
+}
+
+fn without_shift(transform: Transform) -> Transform { Transform { ..transform, e: 0, f: 0 } }
+
+fn determinant(transform: Transform) -> F64 {
+  transform.a * transform.d - transform.b * transform.c
+}
+
+fn adjugate(transform: Transform) -> Transform {
+  Transform { a: transform.d, b: -transform.b, c: -transform.c, d: transform.a }
+}
+
+fn inverse(transform: Transform) -> Transform {
+  adjugate(transform).then(Transform.scale(1 / determinant(transform)))
+}
+
+// This is false if there's a NaN.
+fn is_near(found: Transform, goal: Transform) -> Bool {
+  errors = [found.a - goal.a, found.b - goal.b, found.c - goal.c, found.d - goal.d]
+  errors.all(error => error.abs() <= goal.a.hypot(goal.b) * tolerance)
+}
