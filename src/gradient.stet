@@ -1,6 +1,8 @@
 // Linear and radial gradients.
 
-import ./attributes { attribute, color, number_attributes, transform_attribute }
+import ./attributes {
+  attribute, color, number_attributes, transform_attribute, transforms_attribute,
+}
 import ./bounds { Bounds }
 import ./definitions { Child, Definition }
 import ./numbers {
@@ -137,6 +139,19 @@ internal fn Gradient.across(self, box: Bounds) -> Gradient {
     ..self,
     definition: Frozen.of(Definition { tag: @definition.tag, attributes, template: @definition }),
     units: :drawing,
+  }
+}
+
+// Returns a gradient in the drawing's units that's moved by these transforms, outermost first. It
+// refers to this one for its stops.
+internal fn Gradient.moved(self, transforms: [Transform]) -> Gradient {
+  claim result.definition.tag == @definition.tag
+  claim result.definition.template == @definition and result.definition.children.size == 0
+
+  attributes = @definition.attributes + transforms_attribute("gradientTransform", transforms)
+  Gradient {
+    ..self,
+    definition: Frozen.of(Definition { tag: @definition.tag, attributes, template: @definition }),
   }
 }
 

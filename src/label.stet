@@ -98,8 +98,13 @@ pub fn mark_of(label: Label) -> Mark {
     join: :round,
   }
 
-  lettering =
-    Frozen.of(Lettering { text: label.text, sizing: label.sizing(), is_pinned: label.is_pinned })
+  lettering = Frozen.of(Lettering {
+    text: label.text,
+    at: vec2(label.at.0, label.at.1),
+    sizing: label.sizing(),
+    is_pinned: label.is_pinned,
+  })
+
   Mark { shape: Shape.path(outlines), style: Style { stroke }, lettering }
 }
 

@@ -1,6 +1,7 @@
 // What a drawing records.
 
 import ./bounds { Bounds }
+import ./gradient { Gradient }
 import ./lettering { Lettering }
 import ./numbers { Problem, check_between, is_fraction }
 import ./setting { Setting }
@@ -94,6 +95,10 @@ pub fn Mark.fitted(self, paint: Paint, setting: Setting, pen: F64? = none) -> Pa
 // A level or upright line's box really has no area, so there the gradient is fitted to the stroke.
 pub fn Mark.stroke_paint(self, stroke: Stroke, setting: Setting) -> Paint {
   :gradient(gradient) = stroke.paint else return stroke.paint
+  if @lettering is some(lettering) {
+    return :gradient(@shading(gradient, lettering.value, stroke, setting))
+  }
+
   box = @shape.box
   is_level = box.shorter_side() <= stroke.width / 100
     or (box.is_hard_to_measure() and box.is_sliver() and setting.leaves_sliver(box))
@@ -102,4 +107,18 @@ pub fn Mark.stroke_paint(self, stroke: Stroke, setting: Setting) -> Paint {
   // Dashes are measured with room to spare, which would move the colors.
   inked = stroke_bounds(@shape, Stroke { ..stroke, dashes: [] }, Transform {})
   :gradient(gradient.across(setting.drawable(inked, stroke.width)))
+}
+
+// A viewer would run a label's gradient across its pen's path, or lay it out on the alphabet's
+// grid.
+fn Mark.shading(
+  self,
+  gradient: Gradient,
+  lettering: Lettering,
+  pen: Stroke,
+  setting: Setting,
+) -> Gradient {
+  if gradient.units is :drawing { return gradient.moved(lettering.from_beside(setting)) }
+  placed = Setting { ..setting, transform: @placed(setting.transform) }
+  gradient.across(placed.drawable(stroke_bounds(@shape, pen, Transform {}), pen.width))
 }

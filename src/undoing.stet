@@ -14,12 +14,18 @@ pub fn undo(transforms: [Transform], goal: Transform) -> List<Transform> {
   if direct.is_writable() and is_near(viewed, goal) { return [direct] }
 
   // A strong stretch around a turn magnifies a viewer's rounding, until letters lean or smear.
-  transforms.reversed().flat_map(each => undo_exactly(each)) + [goal]
+  undo_each(transforms) + [goal]
+}
+
+// Returns what to write inside the transforms, so that together they do nothing. It's longer than
+// one matrix, but no stretch around them can magnify its rounding.
+pub fn undo_each(transforms: [Transform]) -> List<Transform> {
+  transforms.reversed().flat_map(each => undo_one(each))
 }
 
 // The adjugate has the transform's own numbers, so the two cancel however a viewer rounds them.
 // That leaves an even scale, which may take several factors that SVG can hold.
-fn undo_exactly(transform: Transform) -> List<Transform> {
+fn undo_one(transform: Transform) -> List<Transform> {
   if without_shift(transform) == Transform {} { return [] }
   viewed = determinant(transform.in_single_precision())
   scale = if viewed != 0 { viewed } else { determinant(transform) }

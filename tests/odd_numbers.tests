@@ -1,7 +1,8 @@
 // Gives the package the numbers that are likeliest to overflow or vanish in its geometry.
 
 import drawing {
-  Cap, Drawing, Gradient, Group, Join, Outline, Paint, Shape, Stop, Stroke, Style, Transform,
+  Cap, Drawing, Gradient, Group, Join, Label, Outline, Paint, Shape, Stop, Stroke, Style, Transform,
+  Units,
 }
 import ./strict_svg { read_document }
 
@@ -71,4 +72,22 @@ test "a gradient isn't fitted to a box that SVG can't hold" {
   line.add(Shape.line(-3e38, 0, 3e38, 0), Style { stroke })
   picture.place(line, Group { transform: Transform.scale(1e-36, 1) })
   expect read_document(picture.svg()) succeeds
+}
+
+test "so do odd numbers in a label and its groups" (
+  numbers: [Odd; 10],
+  units: Units,
+  is_pinned: Bool,
+) {
+  n = numbers.map(odd => odd.number)
+  paint = Paint.gradient(Gradient.linear(Stop.evenly([0, 1]), units: units))
+  label = Label { text: "i\n7", at: (n[0], n[1]), size: n[2].abs(), angle: n[3], paint, is_pinned }
+  expect label.box() succeeds
+
+  var picture = Drawing.new()
+  picture.label(label)
+  transform = Transform { a: n[4], b: n[5], c: n[6], d: n[7], e: n[8], f: n[9] }
+  for _ in 0..2 { picture.place(picture, Group { transform }) }
+  svg = picture.svg() catch :too_large { return }
+  expect read_document(svg) succeeds
 }
