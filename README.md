@@ -79,7 +79,7 @@ A *sliver* is a shape whose box is over 1,000 times as long as it's thick. One t
 - A fill that stays a sliver, and is under 1/128 of its own units thick or too thin for single precision, may be left unpainted by librsvg. Give it a plain color, or `units: :drawing`.
 - librsvg refuses a whole document for a gradient that's squeezed too thin. So wherever it's painted, a sliver's gradient is spread across at least 1/20,000 of a pixel, or 1/20,000 of the frame if the sliver is turned sideways. Only a deep zoom shows the difference, and a sliver's box never makes a document unreadable, at its own size or at any size from 16 pixels up. A slanted speck's gradient is spread in the same way.
 
-A gradient with `units: :drawing` is never given a box. librsvg may refuse one whose groups shrink a unit to under 1/20,000 of a pixel.
+A gradient with `units: :drawing` is never given a box. librsvg may refuse one whose groups shrink a unit to under 1/20,000 of a pixel, and may leave part of a shape or a label unpainted if the picture spans over about 32,000 of those units.
 
 ## Limits
 - **There's no text,** since its size depends on the viewer's fonts, and no frame could promise to hold it. Give letters as outlines.

@@ -1,6 +1,6 @@
 // Builds drawings that are far larger than a viewer would like, in each way that one can grow.
 
-import drawing { Drawing, Gradient, Group, Shape, Stop, Stroke, Style, Transform }
+import drawing { Drawing, Gradient, Group, Label, Shape, Stop, Stroke, Style, Transform }
 
 const pen = Style { stroke: Stroke { paint: :color(0x336699), width: 2, join: :round } }
 
@@ -61,10 +61,30 @@ fn deep_groups() -> Bool {
   picture.svg().contains(`viewBox="-2 -2 5003 4"`)
 }
 
+fn many_labels() -> Bool {
+  var picture = Drawing.new()
+  for n in 0..2000 {
+    at = (F64(n) / 7, F64(n) * 20.1)
+    picture.label(Label { text: "Lot {100_000 + n}", at, size: 11.3, paint: :color(0) })
+  }
+
+  svg = picture.svg()
+  svg.size < 3_000_000 and svg.count("aria-label") == 2000
+}
+
+fn long_label() -> Bool {
+  var picture = Drawing.new()
+  text = "Küche 12,5 m² ±0.3°\n".repeat(10_000)
+  picture.label(Label { text, at: (0, 0), size: 10, paint: :color(0) })
+  picture.svg().count("Küche") == 10_000
+}
+
 fn main() {
   timed("500,000 shapes", () => many_shapes())
   timed("500,000 shapes in map coordinates", () => many_far_shapes())
   timed("100,000 gradients", () => many_gradients())
   timed("1,000,000 points", () => long_path())
   timed("5,000 levels", () => deep_groups())
+  timed("2,000 labels", () => many_labels())
+  timed("200,000 characters", () => long_label())
 }

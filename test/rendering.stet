@@ -1,8 +1,8 @@
 // Has librsvg draw random drawings, to check their frames against a real viewer's ink.
 
 import drawing {
-  Bounds, Cap, Drawing, Gradient, Group, Join, Outline, Paint, Shape, Stop, Stroke, Style,
-  Transform,
+  Align, Anchor, Bounds, Cap, Drawing, Gradient, Group, Join, Label, Outline, Paint, Shape, Stop,
+  Stroke, Style, Transform,
 }
 import exec
 import random { Rng }
@@ -160,6 +160,35 @@ fn far_drawing(edit rng: Rng) -> Drawing {
   picture
 }
 
+// Half of these are pinned, and those may be in a chart's stretch. The far ones are in map
+// coordinates.
+fn label_drawing(edit rng: Rng, is_far: Bool) -> Drawing {
+  choices = "AHgjy4Å€ç@_(%\n".char_list()
+  text = List.filled_by(rng.between(0, 6), _ => "{choices[rng.below(choices.size)]}").join("")
+  label = Label {
+    text: text + "Q",
+    at: if is_far { (rng.float() * 1e6, rng.float() * 1e7) } else { points(edit rng, 1)[0] },
+    size: if is_far { 0.5 } else { number(edit rng, 8, 40) },
+    paint: :color(0),
+    is_bold: rng.chance(0.5),
+    align: Align.all[rng.below(3)],
+    anchor: Anchor.all[rng.below(4)],
+    angle: number(edit rng, 0, 3) * 50,
+    is_pinned: rng.chance(0.5),
+  }
+
+  var picture = Drawing.new()
+  picture.label(label)
+  for _ in 0..rng.below(3) {
+    is_chart = label.is_pinned and not is_far and rng.chance(0.3)
+    transform = if is_chart { Transform.scale(1e-3, -50) } else { any_transform(edit rng) }
+    inner = replace(edit picture, Drawing.new())
+    picture.place(inner, Group { transform })
+  }
+
+  picture
+}
+
 // Each level is placed inside the next, far deeper than librsvg would read.
 fn spiral(shrink: Transform) -> Drawing {
   var picture = Drawing.new()
@@ -193,6 +222,11 @@ fn main() -> u8 {
 
   for _ in 0..100 {
     cases.add("far {far_drawing(edit rng).svg().replace("\n", "")}\n")
+  }
+
+  for _ in 0..100 {
+    cases.add("snug {label_drawing(edit rng, false).svg().replace("\n", "")}\n")
+    cases.add("far {label_drawing(edit rng, true).svg().replace("\n", "")}\n")
   }
 
   start = exec.Start { input_permit: exec.any_input() }

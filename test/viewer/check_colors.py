@@ -2,6 +2,7 @@
 of the checks below and its arguments, with tabs between them."""
 
 import sys
+import xml.etree.ElementTree as xml
 
 from librsvg import draw, view_box
 
@@ -35,10 +36,52 @@ def looks_like(document, model):
         assert differing <= 20, f"{differing} pixels differ"
 
 
+def has_colors_of(document, model):
+    """Wherever it's opaque, it has the color that the model has there."""
+    framed = document.split(">", 1)[0] + ">" + model.split(">", 1)[1]
+    found, wanted = drawn(document, 120, 120), drawn(framed, 120, 120)
+    inked = [at for at, alpha in enumerate(found[3]) if alpha == 255]
+    differing = sum(abs(a[at] - b[at]) > TOLERANCE for a, b in zip(found, wanted) for at in inked)
+    assert len(inked) > 500 and differing <= 20, f"{differing} of {len(inked)} pixels differ"
+
+
 def can_be_drawn(document):
     """librsvg doesn't refuse it, as an icon or on a page."""
     for side in (16, 37, 100, 600):
         drawn(document, side, side)
+
+
+def alphas(document, scale):
+    """Returns each pixel's alpha, with this many pixels to a unit."""
+    width, height = (round(float(side) * scale) for side in view_box(document).split()[2:])
+    return drawn(document, width, height)[3]
+
+
+def is_at_most(alpha, document):
+    """Its most opaque pixel has this alpha, to within rounding."""
+    most = max(alphas(document, 1))
+    assert abs(most - int(alpha)) <= 1, f"it's {most}"
+
+
+def has_as_much_ink(scale, document, model):
+    """Wherever its ink is in its frame, there's as much as the model has."""
+    found, wanted = (sum(alphas(each, int(scale))) for each in (document, model))
+    assert abs(found - wanted) <= wanted / 50, f"it has {found}, and not {wanted}"
+
+
+def all_differ(*documents):
+    """At their own size, any two differ clearly in some pixel. They all have the same frame."""
+    inks = [alphas(document, 1) for document in documents]
+    for at, ink in enumerate(inks):
+        for other in range(at):
+            assert max(abs(a - b) for a, b in zip(ink, inks[other])) >= 64, f"{other} is like {at}"
+
+
+def says(text, document):
+    """An XML reader finds this text, which has | for a newline, and none that a viewer would draw."""
+    root = xml.fromstring(document)
+    found = [each.get("aria-label") for each in root.iter() if each.get("aria-label")]
+    assert found == [text.replace("|", "\n")] and not "".join(root.itertext()).strip(), f"it's {found}"
 
 
 def main():

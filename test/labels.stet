@@ -1,0 +1,174 @@
+// Has librsvg draw labels, and checks their pixels.
+
+import drawing { Bounds, Drawing, Gradient, Group, Label, Paint, Shape, Stop, Style, Transform }
+import exec
+import random { Rng }
+
+const red_to_blue = Stop.evenly([0xff0000, 0x0000ff])
+const chart = Transform.scale(0.1, -50_000)
+
+// Returns a line for check_colors.py.
+fn check(name: Str, arguments: [Text], pictures: [Drawing]) -> Text {
+  documents = pictures.map(picture => picture.svg().replace("\n", ""))
+  "{name}\t{(arguments + documents).join("\t")}\n"
+}
+
+fn black(text: Str, x: F64 = 0, y: F64 = 0) -> Label {
+  Label { text, at: (x, y), size: 10, paint: :color(0) }
+}
+
+fn drawn(label: Label, groups: [Group] = []) -> Drawing {
+  var picture = Drawing.new()
+  picture.label(label)
+  within(groups, picture)
+}
+
+// Groups are listed innermost first.
+fn within(groups: [Group], take picture: Drawing) -> Drawing {
+  for group in groups {
+    inner = replace(edit picture, Drawing.new())
+    picture.place(inner, group)
+  }
+
+  picture
+}
+
+fn badge(is_bold: Bool) -> Text {
+  label = Label {
+    ..black("1234"),
+    paint: :color(0xffffff),
+    align: :center,
+    anchor: :middle,
+    is_bold,
+  }
+
+  Bounds { left, top, right, bottom } = label.box()
+  var plate = Drawing.new(), covered = drawn(label)
+  plate.add(Shape.rect(left, top, right - left, bottom - top), Style { fill: :color(0x0000ff) })
+  covered.place(plate)
+  var lettered = copy plate
+  lettered.label(label)
+  check("has_color", ["-12 4", "255 255 255 255"], [lettered])
+    + check("looks_like", [], [covered, plate])
+}
+
+// A faint rectangle gives them all the same frame.
+fn alphabet(is_bold: Bool) -> Text {
+  codes = List.filled_by(95, at => 0x20 + at) + List.filled_by(64, at => 0xc0 + at)
+  characters = codes.filter_map(code => Char.of(u32(code))) + "°±²³µ£€−".char_list()
+  check("all_differ", [], characters.map(character => {
+    var picture = drawn(Label { ..black("{character}"), size: 8, is_bold })
+    picture.add(Shape.rect(0, -12, 12, 16), Style { fill: :color(0), fill_opacity: 0.001 })
+    picture
+  }))
+}
+
+fn pinned_reading() -> Text {
+  (reading, plain) =
+    (Label { ..black("0.003", 1200, 0.003), is_pinned: true }, black("0.003", 120, -150))
+  (stretched, turned) = (Group { transform: chart }, Transform.rotate(90).then(Transform.scale(2)))
+  clipped = drawn(reading, [Group { ..stretched, clip: Shape.rect(0, 0, 1360, 0.004) }])
+  check("looks_like", [], [drawn(reading, [stretched]), drawn(plain)])
+    + check(
+      "looks_like",
+      [],
+      [drawn(reading, [stretched, Group { transform: turned }]), drawn(black("0.003", 300, 240))],
+    )
+    + check(
+      "looks_like",
+      [],
+      [clipped, drawn(plain, [Group { clip: Shape.rect(0, -200, 136, 200) }])],
+    )
+    + check(
+      "has_as_much_ink",
+      ["10"],
+      [clipped, drawn(plain, [Group { clip: Shape.rect(0, -200, 136, 200) }])],
+    )
+}
+
+fn paints() -> Text {
+  row = drawn(Label {
+    ..black("HHHHHHHH"),
+    size: 40,
+    paint: :gradient(Gradient.linear(red_to_blue)),
+  })
+
+  check("has_color", ["5 -10", "254 0 1 255"], [row])
+    + check("has_color", ["281 -10", "2 0 253 255"], [row])
+    + check("is_at_most", ["128"], [drawn(Label { ..black("X+#"), size: 100, opacity: 0.5 })])
+}
+
+// Across its ink, a gradient has to look as on a plain label. In the drawing's units, it has to
+// look as on a shape beside it.
+fn pinned_with_gradient(edit rng: Rng) -> Text {
+  (wide, tall) = (10.0.powi(rng.between(-4, 4)), 10.0.powi(rng.between(-4, 4)))
+  (turn, stretch) = (F64(rng.below(2)) * rng.float() * 180, Transform.scale(wide, -tall))
+  groups = [Group { transform: Transform.rotate(turn) }, Group { transform: stretch }]
+  glow = Paint.gradient(Gradient.radial(red_to_blue))
+  label = Label { ..black("Lot 7"), paint: glow, angle: F64(rng.below(3) * 40), is_bold: true }
+  pinned = Label { ..label, is_pinned: true }
+  as_plain = check("looks_like", [], [drawn(pinned, groups), drawn(label)])
+
+  // Past this, librsvg leaves most of the shape unpainted too (see README.md).
+  if tall < 0.0005 { return as_plain }
+
+  // These are turned back, so that they're level in the document.
+  back = Transform.rotate(-turn)
+  to = Transform.translate(30 / wide, 0).then(back)
+  paint = Paint.gradient(Gradient.linear(red_to_blue, to: (to.e, to.f), units: :drawing))
+  var beside = Drawing.new()
+  beside.add(
+    Shape.polygon([(-99.0, 0.0), (0.0, 99.0), (99.0, 0.0), (0.0, -99.0)].map(((x, y)) => {
+      corner = Transform.translate(x / wide, y / tall).then(back)
+      (corner.e, corner.f)
+    })),
+    Style { fill: paint },
+  )
+
+  as_plain
+    + check("has_colors_of", [], [drawn(Label { ..pinned, paint }, groups), within(groups, beside)])
+}
+
+// However small or squashed labels end up, they mustn't take the rest of the drawing with them.
+fn squashed_labels(edit rng: Rng) -> Text {
+  var picture = Drawing.new()
+  picture.add(Shape.rect(-100, -100, 200, 200), Style { fill: :color(0) })
+  for _ in 0..10 {
+    label = Label {
+      ..black(["-", "|", "Lot 7"][rng.below(3)]),
+      size: 10.0.powi(rng.between(-6, 1)),
+      paint: :gradient(Gradient.linear(red_to_blue, to: (1, 1))),
+      angle: F64(rng.below(8) * 45),
+      is_pinned: rng.chance(0.3),
+    }
+
+    squash = Transform.scale(10.0.powi(rng.between(-4, 1)), 10.0.powi(rng.between(-9, 0)))
+    turn = Transform.rotate(F64(rng.below(12) * 30))
+    picture.place(drawn(label, [Group { transform: squash }, Group { transform: turn }]))
+  }
+
+  check("can_be_drawn", [], [picture])
+}
+
+fn main() -> u8 {
+  var rng = random.new(1), checks = pinned_reading() + paints()
+  for is_bold in [false, true] { checks.add(badge(is_bold) + alphabet(is_bold)) }
+  checks.add(check("says", [`<b a="1">&'|]]>`], [drawn(black("<b a=\"1\">&'\n]]>"))]))
+
+  room = Label { ..black("Room 12"), size: 0.5 }
+  checks.add(
+    check(
+      "has_as_much_ink",
+      ["40"],
+      [drawn(Label { ..room, at: (500_010, 5_432_106.3) }), drawn(room)],
+    )
+  )
+  for _ in 0..100 {
+    checks.add(pinned_with_gradient(edit rng) + squashed_labels(edit rng))
+  }
+
+  start = exec.Start { input_permit: exec.any_input() }
+  result = exec.run("python3 test/viewer/check_colors.py", start, input: checks.bytes)
+  Console.print(result.unchecked_output.utf8_lossy() + result.error.utf8_lossy())
+  if result.code() == 0 { 0 } else { 1 }
+}
