@@ -3,15 +3,16 @@
 
 import ./transform { Transform }
 
-// A viewer's result may be off by this share of the goal's size, which is far too little to see.
-const tolerance = 1e-5
-
 // Returns what to write inside the transforms, so that together they do just what `goal` does.
 // None of them may be flat.
 pub fn undo(transforms: [Transform], goal: Transform) -> List<Transform> {
   direct = goal.then(inverse(product(transforms)))
   viewed = product((transforms + [direct]).map(each => each.in_single_precision()))
-  if direct.is_writable() and is_near(viewed, goal) { return [direct] }
+
+  // This share of the goal is too little to see. It allows for each group's own rounding, or every
+  // label in a deep drawing would take the long way.
+  tolerance = 1e-5 + F64(transforms.size) * F64(F32.epsilon())
+  if direct.is_writable() and is_near(viewed, goal, tolerance) { return [direct] }
 
   // A strong stretch around a turn magnifies a viewer's rounding, until letters lean or smear.
   undo_each(transforms) + [goal]
@@ -55,7 +56,7 @@ fn inverse(transform: Transform) -> Transform {
 }
 
 // This is false if there's a NaN.
-fn is_near(found: Transform, goal: Transform) -> Bool {
+fn is_near(found: Transform, goal: Transform, tolerance: F64) -> Bool {
   errors = [found.a - goal.a, found.b - goal.b, found.c - goal.c, found.d - goal.d]
   errors.all(error => error.abs() <= goal.a.hypot(goal.b) * tolerance)
 }

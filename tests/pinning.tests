@@ -170,3 +170,8 @@ test "letters keep their form under a turn inside a strong stretch, and under an
 test "an ordinary chart costs a pinned label one matrix" {
   expect under([chart, Transform.rotate(30)], reading()).svg().count("matrix(") == 3
 }
+
+test "so do a thousand groups that turn it and can't be folded" {
+  groups = List.filled(1000, Group { transform: Transform.rotate(7), opacity: 0.9 })
+  expect within(groups, reading()).svg().count("matrix(") == 1001
+}
