@@ -7,21 +7,26 @@ import ./transform { Transform }
 // Like the rest, it begins with a space, so that it can follow a tag or another attribute.
 pub fn attribute(name: Str, value: Str) -> Text { " {name}=\"{value}\"" }
 
+pub fn text_attribute(name: Str, text: Str) -> Text { attribute(name, escaped(text)) }
+
 // A reader would take a plain newline for a space.
-pub fn text_attribute(name: Str, text: Str) -> Text {
-  var escaped = ""
+fn escaped(text: Str) -> Text {
+  // No text can end its attribute, or begin a tag.
+  claim every byte in result.bytes { byte != '"' and byte != '<' }
+
+  var out = ""
   for character in text.chars {
     match character {
-      '&' => escaped.add("&amp;")
-      '<' => escaped.add("&lt;")
-      '>' => escaped.add("&gt;")
-      '"' => escaped.add("&quot;")
-      '\n' => escaped.add("&#10;")
-      else => escaped.push_char(character)
+      '&' => out.add("&amp;")
+      '<' => out.add("&lt;")
+      '>' => out.add("&gt;")
+      '"' => out.add("&quot;")
+      '\n' => out.add("&#10;")
+      else => out.push_char(character)
     }
   }
 
-  attribute(name, escaped)
+  out
 }
 
 pub fn number_attributes(attributes: [(Str, F64)]) -> Text {
