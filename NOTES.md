@@ -26,7 +26,7 @@ None.
 - A side under 1/128 of a unit, or one that's lost in single precision, is too little for some viewers to measure. Such a shape has its box written into its gradient, which looks the same. So does a sliver that's stretched out and slanted, whose box librsvg gets wrong. README.md has the limits for one that stays a sliver.
 - A gradient that's given a box is written as a one-line definition for that box, which refers to the gradient for its stops.
 - A corner radius is at most half a rectangle's shorter side, and an arc stops after one full turn. Arcs are written as cubic curves. A line joins an arc to its outline, unless the gap is at most a billionth of the radius.
-- Past 64 levels, groups that only transform are folded together, or into the clip or fade inside them, since some viewers refuse a document that's more than 256 elements deep. Groups that clip or fade can't be.
+- A label is in a group of its own, which gives its place. Past 64 levels, groups that only transform are folded together, or into the clip or fade inside them, since some viewers refuse a document that's more than 256 elements deep. Groups that clip or fade can't be.
 - A color outside 0 to 0xffffff is the caller's bug, and panics if the compiler hasn't refused it.
 - A label is left out, with its text, if it has no paint that shows, only spaces and newlines, or a size of 0. So is one that's flattened, as it would be in a group with its size and angle.
 - A label's characters are checked before its numbers. Asking for its box checks all that drawing it does, even its opacity.

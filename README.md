@@ -1,5 +1,5 @@
 # drawing
-A Stet package that builds SVG drawings and works out their frame. Add shapes wherever you like, place one drawing inside another, and get a standalone document whose view box holds all that can be seen. Equal gradients and clips are written once, and common styles are lifted onto groups.
+A Stet package that builds SVG drawings and works out their frame. Add shapes and labels wherever you like, place one drawing inside another, and get a standalone document whose view box holds all that can be seen. Equal gradients and clips are written once, and common styles are lifted onto groups.
 
 Add it to your project with `stet add PATH/TO/THIS/FOLDER local/drawing`.
 
@@ -36,7 +36,7 @@ That prints:
   </g>
 </svg>
 ```
-demo/main.stet is a longer program, with clips, arcs and dashes. It prints its SVG too.
+demo/main.stet is a longer program, with clips, arcs, dashes and labels that show every character. It prints its SVG too.
 
 ## Calls
 As in SVG, y points down, and angles are in degrees and turn clockwise.
@@ -44,6 +44,7 @@ As in SVG, y points down, and angles are in degrees and turn clockwise.
 | Call | What it does |
 |-|-|
 | `add(shape, style)` | Paints a shape over all that's there. |
+| `label(label)` | Paints a [label](#labels) over all that's there. |
 | `place(other, group)` | Paints another drawing, as it is now, over all that's there. |
 | `group(group, (edit inner) => …)` | Places what the closure draws. |
 | `bounds()` | Returns the box around all that can be seen, or none. Use it to put drawings side by side. |
@@ -60,6 +61,39 @@ As in SVG, y points down, and angles are in degrees and turn clockwise.
 | A `Transform` | `Transform.translate`, `scale`, `rotate` or `skew`, joined by `.then`, or `Transform { a, b, c, d, e, f }` |
 
 A call fails with a `Problem` if it's given a NaN, a negative size, an opacity outside 0 to 1, a gradient with no stops, or a number beyond 3.4e38, which is all that SVG holds. A line, a curve or an arc on an outline that's closed fails with `:closed_outline`, so begin another outline for it. Closing twice changes nothing.
+
+## Labels
+Labels are in the package's own plain lettering. They're drawn as strokes, so no viewer's fonts matter, and they're grouped, clipped and placed like any shape. Bounds and frames go by their ink.
+
+```stet
+label = Label { text: "1234", at: (0, 0), size: 10, paint: :color(0xffffff), align: :center, anchor: :middle }
+Bounds { left, top, right, bottom } = label.box()
+badge.add(Shape.rect(left, top, right - left, bottom - top), Style { fill: :color(0x2255aa) })
+badge.label(label)
+```
+
+| Field | What it is |
+|-|-|
+| `text`, `at`, `size`, `paint` | These are required. The size is a capital's height. |
+| `opacity`, `is_bold` | A translucent label is no darker where its strokes cross. Bold has the same widths. |
+| `align` | Each line starts at the point's x (`:start`, the default), is centered on it (`:center`) or ends at it (`:end`). |
+| `anchor` | The point's y is the first `:baseline` (the default), or the box's `:top`, `:middle` or `:bottom`. |
+| `angle` | Then turns the whole label about the point. |
+| `is_pinned` | Its groups move its point, but never scale, turn, skew or mirror its letters. Its size and angle are those in the finished document, however its drawing is later placed. Its groups still clip it, fade it, and hide it if they flatten everything. Use this in a plan or a chart. |
+
+- **Characters.** There are 167: printable ASCII, À to ÿ (U+00C0 to U+00FF), and ° ± ² ³ µ £ € − (U+2212). A newline begins another line, even at the end. Any other fails with `:bad_character(character, position)`, for the first one, counting characters from 1. A label of size 0, or with only spaces and newlines, draws nothing.
+- **Measures.** A line is 1.8 sizes tall, with its baseline 1.4 below its top. A digit is 0.8 sizes wide, and a space 0.5. A line's width is the sum of its characters', and each one's ink stays inside its own width and line.
+- **`label.box()`** is as wide as the widest line, and as tall as all the lines. It ignores the angle and any groups, and fails just as drawing the label would.
+- **A gradient** runs across the whole label's ink. One with `units: :drawing` lies as it does on a shape added beside the label, pinned or not.
+- **Screen readers** get each drawn label's exact text, from its `aria-label`.
+
+Labels have these limits:
+- There's one typeface, with no kerning or wrapping, and a viewer can't select or search its text. It's meant for 8 pixels and up, and librsvg paints nothing of a label under half a pixel.
+- Text isn't normalized, so a tab, a carriage return, a no-break space or a combining accent is refused. Use the composed letter, such as é.
+- In map coordinates the letters keep their form, but a viewer may shift a label as a whole, by as much as it rounds the point. The frame has room for that.
+- A pinned label doesn't grow with its drawing, so scaling a drawing doesn't just scale its `bounds()`. Ask the drawing that it's placed in.
+- A pinned label undoes its groups' transforms. Under a turn that's inside a strong stretch, that takes two matrices for each group. It's right in librsvg, but a viewer that also multiplies in single precision may lean the letters, by about a ten-millionth of the stretch.
+- A character takes about 90 bytes. librsvg won't read one label of over 10 MB, which is about 110,000 characters, and may refuse any document that's as large.
 
 ## How closely the frame fits
 Each shape is measured through all its transforms at once, so turning a drawing doesn't pad it. The frame is then rounded outward: to whole units if it's 100 or more across, and otherwise to a hundredth of its size or less. It can have more room than that in these cases:
@@ -82,7 +116,7 @@ A *sliver* is a shape whose box is over 1,000 times as long as it's thick. One t
 A gradient with `units: :drawing` is never given a box. librsvg may refuse one whose groups shrink a unit to under 1/20,000 of a pixel, and may leave part of a shape or a label unpainted if the picture spans over about 32,000 of those units.
 
 ## Limits
-- **There's no text,** since its size depends on the viewer's fonts, and no frame could promise to hold it. Give letters as outlines.
+- **There's no text in a viewer's fonts,** since no frame could promise to hold it. Give letters that a label doesn't have as outlines.
 - **The frame takes no room for a viewer's stray spikes.** At a zoom where a segment or a radius is about 1/256 of a pixel, librsvg can misjudge its direction, and draw a miter or a square cap outside the frame. With a stroke 10 wide and a miter limit of 10, a segment of 0.0008 units at a corner gave a spike of 13 pixels. Strokes that are squashed onto a slanted line, to between a millionth and a hundred-thousandth of their size, scatter in the same way.
 - **A document that's too deep for some viewers isn't refused.** With about 190 or more clips or fades inside each other, it's valid, but librsvg won't read it. Groups that only transform can be nested to any depth.
 
@@ -91,6 +125,7 @@ These hold for every call that doesn't panic.
 - **Order.** `add`, `place` and `group` put their shapes after all the earlier ones, in order, and inside just the groups that you gave. A call that fails changes nothing.
 - **What's left out.** They only leave out a shape or a group for an opacity, a width or a size of exactly 0, a path with no segments, no paint, a gradient whose stops are all clear, or a transform whose determinant works out to 0. Bounds, frames and documents also leave out a shape that its groups squash into a line, as far as single precision can tell. The rules below are about all the other shapes.
 - **What's refused.** A style, a group, a gradient, a rectangle, a circle, an ellipse or an open outline's point is refused if it has a bad number or no stops, and never otherwise. A bad margin, a bad number for `.arc`, and any line, curve or arc on a closed outline, are always refused.
+- **Labels.** `label` and `box` refuse a label just if it has a bad number, or a character that isn't listed above. Their check names the first such character and its position. `label` then changes nothing, and otherwise puts one shape, with the label's text, paint and opacity, after all the earlier ones. It only leaves out a label with an opacity of 0, a clear gradient, only spaces and newlines, or a size whose square works out to 0. That shape counts in all the rules below, and a pinned one is measured with only its point moved by its groups. Every character is given a place of its own width, in reading order and inside the box. Drawing the letters in those places, and scaling them and the box to the label's size, are only tested. No text can end its attribute or begin a tag.
 - **Outlines.** `.line_to` adds just its line. `.arc` keeps all that was drawn, and first adds a line to where it begins, if that's over a billionth of its radius away. Working out where that is, and the curves, are only tested.
 - **Bounds.** `bounds()` is the smallest box around the boxes of all the shapes. Each is taken with its stroke and under all its groups' transforms, and is cut by the box of each clip around it. A path's box skips no outline or segment.
 - **The frame** holds each of those boxes, with at least the margin on every side. It isn't refused if the margin is within a billion units, and so are the bounds with any room for a viewer's rounding. Besides that margin and room, it then adds at most one step of the rounding above on the left and the top, and two on the other sides, plus 0.001 units. A drawing that needs no room gets none. That's one where, on each side of every shape and clip, both the millionth above and the sum of its groups' roundings are under a thousandth of the frame. Picking the corner and the coordinates that place a side is only tested, and so is how much room other drawings get.
@@ -99,11 +134,13 @@ These hold for every call that doesn't panic.
 
 ## What's only tested
 The proofs stop at the geometry of a single shape, and at the spelling of a single tag.
-- **That a shape's box holds its ink,** and the arithmetic of transforms and arcs. These are compared with sampled edges, and with the ink that librsvg draws for 1,100 random drawings. That script is skipped where librsvg isn't installed, and no browser was tried. The known cases where librsvg draws outside the frame are under Limits.
+- **That a shape's box holds its ink,** and the arithmetic of transforms and arcs. These are compared with sampled edges, and with the ink that librsvg draws for 1,300 random drawings. That script is skipped where librsvg isn't installed, and no browser was tried. The known cases where librsvg draws outside the frame are under Limits.
 - **The document's text:** how numbers, attributes and the view box are spelled, which groups get tags, that each definition in the set is written, that a group fades its shapes as a whole, and how a gradient is fitted to a level line or a thin shape. Generated drawings are read back by a strict XML and SVG reader, and compared with a plain list of what was added. librsvg also draws 100 stretched slivers and 100 gradients with no size, whose colors are checked, and 1,000 squashed shapes.
+- **Labels' letters:** their widths, that each has its ink inside its own box, and that no two look alike to librsvg at size 8. That they're easy to read was judged by eye. Generated texts are compared with their characters drawn one at a time, and an XML reader gets their text back.
+- **That a viewer sees a pinned label's letters unchanged,** and where a label's gradient lies. Labels under random transforms are read back in single and double precision, and librsvg draws 100 pinned ones with gradients, 100 in map coordinates and 1,000 squashed ones.
 - **The room for a viewer's rounding:** that it's enough, that it's within the rule above, and that a side which needs none gets none when another side has some. Drawings at up to a billion units are read back in single precision, and librsvg draws 100 plans in map coordinates.
 - **That documents can share an HTML page.** Ids begin with a 32-bit hash of a document's definitions, and documents that differ in any one part of a definition are checked not to confuse theirs.
 - **How closely the frame fits** beyond a billion units, or to less than 0.001. So is the refusal of a drawing that's too large, and of a bad line, polygon or `from_arc`.
-- **Size and depth.** Half a million shapes take about 1.5 seconds and 430 MB. A clip or a gradient is held once, however often it's used, though a clip is measured for each use. `place` takes time for each shape and group that it places, so 20,000 drawings inside each other take about 7 seconds. Folding keeps a document shallow enough to open, and lifting makes it shorter.
+- **Size and depth.** Half a million shapes take about 1.5 seconds and 430 MB, and 2,000 labels of ten characters take 0.1 seconds and make a document of under 2 MB. A clip or a gradient is held once, however often it's used, though a clip is measured for each use. `place` takes time for each shape and group that it places, so 20,000 drawings inside each other take about 7 seconds. Folding keeps a document shallow enough to open, and lifting makes it shorter.
 
 It's checked at run time that a box's edges are numbers and in order, and that a color is in range.
