@@ -125,7 +125,7 @@ These hold for every call that doesn't panic.
 - **Order.** `add`, `place` and `group` put their shapes after all the earlier ones, in order, and inside just the groups that you gave. A call that fails changes nothing.
 - **What's left out.** They only leave out a shape or a group for an opacity, a width or a size of exactly 0, a path with no segments, no paint, a gradient whose stops are all clear, or a transform whose determinant works out to 0. Bounds, frames and documents also leave out a shape that its groups squash into a line, as far as single precision can tell. The rules below are about all the other shapes.
 - **What's refused.** A style, a group, a gradient, a rectangle, a circle, an ellipse or an open outline's point is refused if it has a bad number or no stops, and never otherwise. A bad margin, a bad number for `.arc`, and any line, curve or arc on a closed outline, are always refused.
-- **Labels.** `label` and `box` refuse a label just if it has a bad number, or a character that isn't listed above. Their check names the first such character and its position. `label` then changes nothing, and otherwise puts one shape, with the label's text, paint and opacity, after all the earlier ones. It only leaves out a label with an opacity of 0, a clear gradient, only spaces and newlines, or a size whose square works out to 0. That shape counts in all the rules below, and a pinned one is measured with only its point moved by its groups. Every character is given a place of its own width, in reading order and inside the box. Drawing the letters in those places, and scaling them and the box to the label's size, are only tested. No text can end its attribute or begin a tag.
+- **Labels.** `label` and `box` refuse a label just if it has a bad number, or a character that isn't listed above. Their check names the first such character and its position. `label` then changes nothing, and otherwise puts one shape, with the label's text, paint and opacity, after all the earlier ones. It only leaves out a label with an opacity of 0, a clear gradient, only spaces and newlines, or a size so small that its transform's determinant works out to 0. That shape counts in all the rules below, and a pinned one is measured with only its point moved by its groups. Every character is given a place of its own width, in reading order and inside the box. Drawing the letters in those places, and scaling them and the box to the label's size, are only tested. No text can end its attribute or begin a tag.
 - **Outlines.** `.line_to` adds just its line. `.arc` keeps all that was drawn, and first adds a line to where it begins, if that's over a billionth of its radius away. Working out where that is, and the curves, are only tested.
 - **Bounds.** `bounds()` is the smallest box around the boxes of all the shapes. Each is taken with its stroke and under all its groups' transforms, and is cut by the box of each clip around it. A path's box skips no outline or segment.
 - **The frame** holds each of those boxes, with at least the margin on every side. It isn't refused if the margin is within a billion units, and so are the bounds with any room for a viewer's rounding. Besides that margin and room, it then adds at most one step of the rounding above on the left and the top, and two on the other sides, plus 0.001 units. A drawing that needs no room gets none. That's one where, on each side of every shape and clip, both the millionth above and the sum of its groups' roundings are under a thousandth of the frame. Picking the corner and the coordinates that place a side is only tested, and so is how much room other drawings get.

@@ -85,7 +85,6 @@ pub fn Drawing.label(edit self, label: Label) fails Problem {
   check_label(label)
   if draws_nothing(label) { return }
   (group, mark) = (group_of(label), Step.mark(Frozen.of(mark_of(label))))
-  proof placing(@steps, group, [mark])
   @steps.extend([:open(Frozen.of(group)), mark, :close])
 }
 

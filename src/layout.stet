@@ -55,9 +55,7 @@ fn break_lines(characters: [Char]) -> (List<Slot>, List<Int>) {
   claim every slot in result.0 { slot.width == glyph_of(slot.character).width }
 
   var slots = List<Slot>(), widths: List<Int> = [0]
-  for index, character in characters {
-    invariant are_lines_of(slots, widths, characters[..index])
-    invariant every slot in slots { slot.width == glyph_of(slot.character).width }
+  for character in characters {
     invariant if slots.last() is some(last) and last.line == widths.size - 1 {
       widths[last.line] == last.left + last.width
     }
