@@ -4,7 +4,7 @@
 None.
 
 ## Rules that must always hold
-1. Nothing that I can see is cut off: the frame holds every visible shape, with its stroke, and every label, pinned or not, through every transform, in map coordinates too. A viewer's stray spikes don't count.
+1. Nothing that I can see is cut off: the frame holds every visible shape, with its stroke, and every label, pinned or not, through every transform, in map coordinates too, and so does a page that I ask for. A viewer's stray spikes don't count.
 2. The frame fits: what can't be seen takes no room, and there's no more space around the drawing than I asked for, apart from rounding and the cases that README.md lists. A side takes more than its millionth only where many groups' roundings need it.
 3. Shapes and labels are painted in the order that I added them, and none that can be seen is lost or painted twice.
 4. Each shape looks as I styled it, whatever was lifted onto the groups around it.
@@ -12,10 +12,12 @@ None.
 6. A number that SVG can't hold is refused, and a refused call leaves my drawing as it was. I never get a broken document, whatever a label says, though one may be too deep or too long for some viewers.
 7. Every character that I give is drawn, in order and inside the box that I'm told, or else the label is refused and my drawing is unchanged.
 8. A drawing without labels gives the same document as it did before there were any, about as fast.
+9. A page is exactly the size that I asked for, and my drawing is never stretched to fill it.
+10. Asking for a page leaves my drawing as it was, and a document that's asked for without a size is the same as before.
 
 ## Other rules
 - A shape is left out of the document if it has no paint that shows, or is a rectangle or an ellipse with no width or height, or a path with no segments. So is a group with an opacity of 0, an empty clip or a transform that flattens it. That includes one that only does so together with the groups around it, or that leaves less than single precision can tell from a slanted line, about a millionth of its size.
-- A drawing with nothing to see is framed as a point at the origin, so with no margin its view box is `0 0 1 1`.
+- A drawing with nothing to see is framed as a point at the origin, so with no margin or size its view box is `0 0 1 1`.
 - The document's width and height are those of its view box, in pixels.
 - Numbers are written with all their digits.
 - Definitions are equal if they're spelled alike. A rectangle and a polygon with the same corners are two clips.
@@ -32,3 +34,6 @@ None.
 - A label's characters are checked before its numbers. Asking for its box checks all that drawing it does, even its opacity.
 - A label's gradient with `:shape` units runs across the box of its ink before it's turned, and so turns with it.
 - A label's text is its `aria-label`, so it shows no tooltip.
+- A page whose margins meet across a side that I gave is refused, even for a drawing that's flat or has nothing to see. Bad numbers are refused first.
+- A millionth of a pixel is taken for rounding error, so it neither adds a pixel to a side that's worked out nor leaves a page without room.
+- If a clip is all that makes a pinned label fit its page, the drawing is as large as it can be with that part showing. A drawing whose scale nothing limits is still shrunk, if only that makes it fit.
