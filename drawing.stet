@@ -17,6 +17,7 @@ import ./src/slipping { needs_no_room }
 import ./src/measuring { allow_for_slips, measure, visible_boxes }
 import ./src/steps as recording { Mark, Step, can_be_seen, check_group, hides_everything }
 import ./src/painting { Placed, is_balanced, painted, placing, wrapped }
+import ./src/page { Page, under }
 import ./src/document
 
 pub type Align = layout.Align
@@ -143,8 +144,9 @@ pub fn Drawing.bounds(self) -> Bounds? fails Problem {
   measure(drop_flattened(@steps)).visible
 }
 
-// Returns the view box that `svg` writes: the bounds, with `margin` on each side, rounded outward.
-// In a drawing that's far smaller than its coordinates, it has room for a viewer's rounding too.
+// Returns the view box that `svg` writes if it's given no size: the bounds, with `margin` on each
+// side, rounded outward. In a drawing that's far smaller than its coordinates, it has room for a
+// viewer's rounding too.
 pub fn Drawing.frame(self, margin: F64 = 0) -> Frame fails Problem {
   claim if succeeds {
     if @bounds() returns some(visible) { result.holds(visible) }
@@ -177,14 +179,22 @@ spec fn Drawing.is_framed_by(self, frame: Frame, margin: F64) -> Bool {
   every box in visible_boxes(@shown()) { frame.holds(box) and frame.clears(box, margin) }
 }
 
-// Returns a standalone SVG document, with one pixel to a unit.
-pub fn Drawing.svg(self, margin: F64 = 0) -> Text fails Problem {
-  claim succeeds == (@frame(margin) succeeds)
-  claim if succeeds {
+// Returns a standalone SVG document, with one pixel to a unit. With a width or a height, it's a
+// page of that many pixels instead. The drawing is then scaled evenly to fit inside the margin, and
+// is centered.
+pub fn Drawing.svg(self, margin: F64 = 0, width: Int? = none, height: Int? = none) -> Text
+    fails Problem {
+  spec is_sized = width is not none or height is not none
+
+  claim if not is_sized { succeeds == (@frame(margin) succeeds) }
+  claim if succeeds and not is_sized {
     @frame(margin) returns frame
       and @is_framed_by(frame, margin)
       and document.is_document_of(result, @shown(), frame)
   }
 
-  document.write(drop_flattened(@steps), @frame(margin))
+  steps = drop_flattened(@steps)
+  if width is none and height is none { return document.write(steps, @frame(margin)) }
+  fit = Page.new(width, height, margin).fit(steps)
+  document.write(drop_flattened(under(fit.transform, steps)), fit.frame)
 }

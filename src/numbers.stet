@@ -7,6 +7,9 @@ pub const largest = 3.4e38
 // coordinates.
 pub const viewer_precision = 2.5e-7
 
+// On a page, this many pixels are taken for an error in our own arithmetic.
+pub const pixel_blur = 1e-6
+
 // The Text names the argument or the field that was refused. A character comes with its position in
 // its label, counting characters from 1.
 pub type Problem =
@@ -15,6 +18,7 @@ pub type Problem =
   | too_large
   | closed_outline
   | bad_character(Char, Int)
+  | no_room
 
 Problem is Shown {
   fn text(self) -> Text {
@@ -27,6 +31,7 @@ Problem is Shown {
         code = Int(character).hex(4).upper_ascii()
         "character {position} of the label, U+{code}, can't be drawn"
       }
+      :no_room => "the page has no room for the drawing inside its margins"
     }
   }
 }
