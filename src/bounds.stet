@@ -7,6 +7,8 @@ import ./transform { Point, Transform }
 pub data Bounds { left: F64, top: F64, right: F64, bottom: F64 }
   where left <= right and top <= bottom
 
+pub type Axis = x | y
+
 // An SVG view box.
 pub data Frame { x: F64, y: F64, width: F64, height: F64 }
 
@@ -118,6 +120,14 @@ internal fn Bounds.overlap(self, other: Bounds) -> Bounds? {
 
 internal fn Bounds.corner_toward(self, way: Point) -> Point {
   vec2(if way.x > 0 { @right } else { @left }, if way.y > 0 { @bottom } else { @top })
+}
+
+internal fn Bounds.start(self, axis: Axis) -> F64 {
+  if axis is :x { @left } else { @top }
+}
+
+internal fn Bounds.end(self, axis: Axis) -> F64 {
+  if axis is :x { @right } else { @bottom }
 }
 
 internal fn Bounds.size(self) -> Point { vec2(@right - @left, @bottom - @top) }

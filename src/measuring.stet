@@ -1,9 +1,11 @@
 // Works out the box that holds all that a drawing paints.
 
+import vectors { vec2 }
 import ./bounds { Bounds, Frame, enclose, is_smallest_around }
 import ./folding { fold_deep_groups }
 import ./numbers { Problem }
 import ./painting { Placed, open_groups, painted, whole_transform }
+import ./scaling { Part }
 import ./shape { Shape }
 import ./slipping { Slip, needs_no_room, slips_of }
 import ./steps { Group, Mark, Step }
@@ -87,6 +89,39 @@ pub fn allow_for_slips(bounds: Bounds, steps: [Step], unclipped: [Bounds], snug:
   }
 
   held
+}
+
+// Returns a Part for each pinned label, and one for all else that can be seen.
+pub fn parts_of(steps: [Step]) -> List<Part> fails Problem {
+  var parts = List<Part>(), boxes = List<Bounds>(), clips = List<Bounds>()
+  var scope = Scope {}, outer = List<Scope>()
+  for step in steps {
+    match step {
+      :mark(mark) => if mark.lettering is some(lettering) and lettering.is_pinned {
+        parts.push(scope.pinned_part(mark.value) else continue)
+      } else {
+        boxes.push(scope.window.cut(mark.bounds(scope.transform)) else continue)
+      }
+      :open(group) => {
+        outer.push(scope)
+        scope = scope.inside(group.value, edit clips)
+      }
+      :close => scope = outer.pop() else panic("a group is opened before it's closed")
+    }
+  }
+
+  if enclose(boxes) is some(box) { parts.push(Part { box }) }
+  parts
+}
+
+// Returns none if its clips hide the label at every scale.
+fn Scope.pinned_part(self, label: Mark) -> Part? {
+  (box, ink) = (Bounds.at(vec2(@transform.e, @transform.f)), label.bounds(Transform {}))
+  match @window {
+    :unclipped => Part { box, ink }
+    :within(window) => Part { box, ink, window }
+    :shut => none
+  }
 }
 
 fn Scope.inside(self, group: Group, edit unclipped: List<Bounds>) -> Scope {

@@ -1,9 +1,10 @@
 // Fits a drawing to a page of the size that's asked for.
 
 import vectors { vec2 }
-import ./bounds { Bounds, Frame }
-import ./measuring { measure }
+import ./bounds { Axis, Bounds, Frame }
+import ./measuring { measure, parts_of }
 import ./numbers { Problem, check_between, check_length, largest, pixel_blur }
+import ./scaling { Length, Limit, Part, largest_scale }
 import ./steps { Group, Step }
 import ./transform { Transform }
 
@@ -32,33 +33,38 @@ fn checked(name: Str, side: Int?) -> F64? fails Problem {
 }
 
 pub fn Page.fit(self, steps: [Step]) -> Fit fails Problem {
-  box = measure(steps).visible
-    else return Fit { frame: @around(Bounds.at(vec2(0, 0))), transform: Transform {} }
-
-  limits = [(@width, box.size().x), (@height, box.size().y)].filter_map(((side, extent)) => {
-    if extent > 0 { ((try side) - 2 * @margin) / extent } else { none }
-  })
+  scale = @scale_for(parts_of(steps))
 
   // A viewer would read a smaller scale as 0.
-  scale = limits.min() else 1
   if scale > largest or F32(scale) == 0 { fail :too_large }
-  fit = @center(
-    Bounds {
-      left: box.left * scale,
-      top: box.top * scale,
-      right: box.right * scale,
-      bottom: box.bottom * scale,
-    },
-    scale,
-  )
+  fit = @center(measure(under(Transform.scale(scale), steps)).visible, scale)
 
   // This refuses a transform that SVG can't hold, by itself or with the groups inside it.
   _ = measure(under(fit.transform, steps))
   fit
 }
 
-// `box` has been scaled already.
-fn Page.center(self, box: Bounds, scale: F64) -> Fit fails Problem {
+fn Page.scale_for(self, parts: [Part]) -> F64 fails Problem {
+  limits = Axis.all.filter_map(axis => {
+    Limit { axis, length: Length { fixed: (try @side(axis)) - 2 * @margin } }
+  })
+
+  scale = largest_scale(parts, limits, F64.max_value()) else fail :no_room
+  if scale < F64.max_value() { return scale }
+
+  // Nothing limits it, though a label that a clip hides at a vast scale may not fit unscaled.
+  largest_scale(parts, limits, 1) else fail :no_room
+}
+
+fn Page.side(self, axis: Axis) -> F64? {
+  if axis is :x { @width } else { @height }
+}
+
+// `bounds` are the drawing's, at this scale.
+fn Page.center(self, bounds: Bounds?, scale: F64) -> Fit fails Problem {
+  box = bounds
+    else return Fit { frame: @around(Bounds.at(vec2(0, 0))), transform: Transform.scale(scale) }
+
   frame = @around(box)
   (e, f) = ((frame.width - box.left - box.right) / 2, (frame.height - box.top - box.bottom) / 2)
   Fit { frame, transform: Transform { a: scale, d: scale, e, f } }

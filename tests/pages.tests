@@ -4,7 +4,7 @@ import drawing { Bounds, Drawing, Gradient, Group, Label, Shape, Stop, Stroke, S
 import ./label_boxes { black }
 import ./labels { drawn, ink_of }
 import ./pinning { read_transforms, under, within }
-import ./strict_svg { read_document }
+import ./strict_svg { Element, read_document }
 
 // `transform` is the one around the whole drawing, and `ink` is what it makes of the bounds.
 pub data Sheet { size: (F64, F64), transform: Transform, ink: Bounds? }
@@ -30,10 +30,15 @@ pub fn sheet_of(
   if height is some(given) { expect down == F64(given) }
   expect across == across.round() and down == down.round() and document.body.size <= 1
 
-  spelled = document.body.first()?.attributes.get("transform") else ""
-  transform = read_transforms(spelled, Transform {}, false)
+  transform = outside_fade(document.body)
   expect transform.a == transform.d and transform.a > 0 and transform.b == 0 and transform.c == 0
   Sheet { size: (across, down), transform, ink: under([transform], picture).bounds() }
+}
+
+fn outside_fade(elements: [Element], outer: Transform = Transform {}) -> Transform {
+  group = elements.first_where(each => not each.attributes.has("opacity")) else return outer
+  spelled = group.attributes.get("transform") else ""
+  outside_fade(group.children, read_transforms(spelled, outer, false))
 }
 
 pub fn Sheet.runs(self, from: (F64, F64), to: (F64, F64)) -> Bool {

@@ -1,0 +1,131 @@
+// Asks for pages of drawings whose pinned labels don't grow with them.
+
+import drawing { Align, Anchor, Bounds, Drawing, Group, Label, Shape, Transform }
+import random { Rng }
+import ./label_boxes { black }
+import ./labels { drawn, ink_of }
+import ./pages { filled, sheet_of }
+import ./pinning { first_path, under, within }
+import ./strict_svg { read_document }
+
+fn pinned(text: Str, x: F64 = 0, y: F64 = 0) -> Label {
+  Label { ..black(text, x, y), is_pinned: true }
+}
+
+// The ink of "1234", about its point. It's about 30 by 10.
+fn digits() -> Bounds { ink_of(drawn([black("1234")])) }
+
+test "a pinned label keeps its size on a page, and the drawing takes the room that's left" {
+  var plan = filled(Shape.rect(0, 0, 30, 12))
+  plan.label(pinned("1234", 30, 12))
+  width = each(60, 600)
+  scale = (F64(width) - digits().right) / 30
+  sheet = sheet_of(plan, width)
+  expect sheet.transform.a.is_near(scale, 1e-9)
+  expect sheet.size.1 == (12 * scale + digits().bottom).ceil()
+
+  (_, seen) =
+    first_path(read_document(plan.svg(width: width)).body[0].children[1..], sheet.transform, false)
+  (_, plain) = first_path(read_document(drawn([black("1234")]).svg()).body, Transform {}, false)
+  expect seen.a.is_near(plain.a, 1e-9) and seen.d.is_near(plain.d, 1e-9)
+}
+
+test "a page that's too small for a pinned label has no room" {
+  var picture = each(Drawing.new(), filled(Shape.rect(0, 0, 300, 120)))
+  picture.label(pinned("1234", 7, 9))
+  expect picture.svg(width: 25) fails :no_room
+  expect picture.svg(margin: 5, width: 600, height: 19) fails :no_room
+}
+
+test "one that's just large enough has room" {
+  expect sheet_of(drawn([pinned("1234", 7.3, 9.1)]), height: 20, margin: 5).transform.a == 1
+}
+
+test "pinned labels at one point don't limit the scale, but have to fit together" {
+  labels =
+    drawn([pinned("1", 7, 9), pinned("1234", 7, 9), Label { ..pinned("1234", 7, 9), align: :end }])
+  sheet = sheet_of(labels, 70, 50)
+  ink = sheet.ink else panic("it can be seen")
+  expect sheet.transform.a == 1 and (ink.left + ink.right).is_near(70, 1e-9)
+  expect labels.svg(width: 60) fails :no_room
+}
+
+test "labels that point at each other may only fit once the drawing is enlarged" {
+  labels = drawn([pinned("1234"), Label { ..pinned("1234", 1, 0), align: :end }])
+  expect ink_of(labels).right - ink_of(labels).left > 60
+  scale = 32 + 40 - (digits().right - digits().left)
+  expect sheet_of(labels, width: 40).transform.a.is_near(scale, 1e-9)
+}
+
+test "only what its clip shows of a label, at the page's scale, takes room" {
+  window = Shape.rect(0, 0, 10, 10)
+  var chart = filled(window)
+  chart.label(pinned("1234567890", 5, 5))
+  expect sheet_of(within([Group { clip: window }], chart), width: 20).runs((0, 0), (20, 20))
+
+  // This one reaches into its window only while the drawing is small.
+  var aside = filled(Shape.rect(20, 0, 10, 10))
+  aside.place(drawn([pinned("1234", -10, 5)]), Group { clip: window })
+  expect sheet_of(aside, width: 30).transform.a == 1
+  expect sheet_of(aside, width: 40).transform.a == 4
+}
+
+test "a drawing that nothing limits is shrunk if it doesn't fit unscaled" {
+  label = within([Group { clip: Shape.rect(0, -20, 40, 40) }], drawn([pinned("1234", -4, 0)]))
+  expect sheet_of(label, width: 40).transform.a == 1
+  expect sheet_of(label, width: 20).transform.a == 0.5
+}
+
+fn any_place(edit rng: Rng) -> F64 { F64(rng.between(-20, 20)) }
+
+fn any_rect(edit rng: Rng) -> Shape {
+  Shape.rect(
+    any_place(edit rng),
+    any_place(edit rng),
+    F64(rng.between(1, 40)),
+    F64(rng.between(1, 40)),
+  )
+}
+
+fn any_chart(edit rng: Rng) -> Drawing {
+  var chart = filled(any_rect(edit rng))
+  for _ in 0..rng.between(1, 4) {
+    label = Label {
+      ..pinned(
+        ["-", "17", "    1", "1111"][rng.below(4)],
+        any_place(edit rng),
+        any_place(edit rng),
+      ),
+      align: Align.all[rng.below(3)],
+      anchor: Anchor.all[rng.below(4)],
+      angle: F64(rng.below(3) * 45),
+    }
+
+    var group = Group { transform: Transform.rotate(F64(rng.below(3) * 30)) }
+    if rng.chance(0.5) { group.clip = any_rect(edit rng) }
+    chart.place(drawn([label]), group)
+  }
+
+  chart
+}
+
+test "a chart is centered inside its margin, and no larger scale would fit" {
+  var rng = random.new(each(0..300))
+  chart = any_chart(edit rng)
+  (width, height, margin) = (rng.between(12, 90), rng.between(12, 90), F64(rng.below(3)))
+
+  var scale = 0.01
+  if (sheet_of(chart, width, height, margin) catch :no_room { none }) is some(sheet) {
+    ink = sheet.ink else panic("it can be seen")
+    expect sheet.runs((ink.left, ink.top), (F64(width) - ink.left, F64(height) - ink.top))
+    expect min(ink.left, ink.top) >= margin - 1e-5
+    scale = sheet.transform.a * 1.0001
+  }
+
+  while scale < 100 {
+    box = ink_of(under([Transform.scale(scale)], chart))
+    expect box.right - box.left > F64(width) - 2 * margin
+      or box.bottom - box.top > F64(height) - 2 * margin
+    scale *= 1.15
+  }
+}
