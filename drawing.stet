@@ -171,7 +171,11 @@ pub fn Drawing.frame(self, margin: F64 = 0) -> Frame fails Problem {
   survey = measure(steps)
   box = survey.visible else Bounds { left: 0, top: 0, right: 0, bottom: 0 }
   snug = frame_around(box, box, margin)
-  frame_around(box, allow_for_slips(box, steps, survey.unclipped, snug), margin)
+  frame_around(
+    box,
+    allow_for_slips(box, steps, survey.unclipped, max(snug.width, snug.height)),
+    margin,
+  )
 }
 
 // Whether all that shows of every shape is in the frame, and at least the margin from its sides.

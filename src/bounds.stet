@@ -132,6 +132,22 @@ internal fn Bounds.end(self, axis: Axis) -> F64 {
 
 internal fn Bounds.size(self) -> Point { vec2(@right - @left, @bottom - @top) }
 
+internal fn Bounds.scaled(self, scale: F64) -> Bounds {
+  require scale > 0
+
+  Bounds { left: @left * scale, top: @top * scale, right: @right * scale, bottom: @bottom * scale }
+}
+
+// Adds each edge to its like.
+internal fn Bounds.plus(self, other: Bounds) -> Bounds {
+  Bounds {
+    left: @left + other.left,
+    top: @top + other.top,
+    right: @right + other.right,
+    bottom: @bottom + other.bottom,
+  }
+}
+
 // Returns the box, widened about its middle wherever it's smaller than this.
 internal fn Bounds.at_least(self, size: Point) -> Bounds {
   lack = (size - @size()).map(length => length.max_ignoring_nan(0))

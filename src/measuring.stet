@@ -1,7 +1,7 @@
 // Works out the box that holds all that a drawing paints.
 
 import vectors { vec2 }
-import ./bounds { Bounds, Frame, enclose, is_smallest_around }
+import ./bounds { Bounds, enclose, is_smallest_around }
 import ./folding { fold_deep_groups }
 import ./numbers { Problem }
 import ./painting { Placed, open_groups, painted, whole_transform }
@@ -55,13 +55,13 @@ pub fn measure(steps: [Step]) -> Survey fails Problem {
 }
 
 // Widens the steps' bounds to hold each shape that shows, wherever a viewer's rounding may put it.
-// `snug` is the frame that they'd have without that.
-pub fn allow_for_slips(bounds: Bounds, steps: [Step], unclipped: [Bounds], snug: Frame) -> Bounds {
+// A slip of under a thousandth of `size` is ignored.
+pub fn allow_for_slips(bounds: Bounds, steps: [Step], unclipped: [Bounds], size: F64) -> Bounds {
   claim result.holds(bounds)
-  claim if needs_no_room(fold_deep_groups(steps), snug.longer_side()) { identical(result, bounds) }
+  claim if needs_no_room(fold_deep_groups(steps), size) { identical(result, bounds) }
 
   // Folding changes which numbers are rounded, but keeps every shape and clip in its order.
-  slips = slips_of(fold_deep_groups(steps), snug.longer_side())
+  slips = slips_of(fold_deep_groups(steps), size)
   if slips.all(slip => slip == Slip {}) { return bounds }
 
   // `loose` is the window that the clips leave if they slip too.
@@ -91,37 +91,42 @@ pub fn allow_for_slips(bounds: Bounds, steps: [Step], unclipped: [Bounds], snug:
   held
 }
 
-// Returns a Part for each pinned label, and one for all else that can be seen.
-pub fn parts_of(steps: [Step]) -> List<Part> fails Problem {
-  var parts = List<Part>(), boxes = List<Bounds>(), clips = List<Bounds>()
+// A Survey that holds at any scale. `visible` has a Part for each pinned label that may show, and
+// one for all else that does.
+pub data Parts { visible: List<Part>, unclipped: List<Part> }
+
+pub fn parts_of(steps: [Step]) -> Parts fails Problem {
+  var visible = List<Part>(), unclipped = List<Part>(), boxes = List<Bounds>()
   var scope = Scope {}, outer = List<Scope>()
   for step in steps {
     match step {
-      :mark(mark) => if mark.lettering is some(lettering) and lettering.is_pinned {
-        parts.push(scope.pinned_part(mark.value) else continue)
-      } else {
-        boxes.push(scope.window.cut(mark.bounds(scope.transform)) else continue)
+      :mark(mark) if mark.lettering is some(lettering) and lettering.is_pinned => {
+        point = vec2(scope.transform.e, scope.transform.f)
+        label = Part { box: Bounds.at(point), ink: mark.bounds(Transform {}) }
+        unclipped.push(label)
+        match scope.window {
+          :unclipped => visible.push(label)
+          :within(window) => visible.push(Part { ..label, window })
+          :shut => {}
+        }
+      }
+      :mark(mark) => {
+        box = mark.bounds(scope.transform)
+        unclipped.push(Part { box })
+        if scope.window.cut(box) is some(shown) { boxes.push(shown) }
       }
       :open(group) => {
+        var clips = List<Bounds>()
         outer.push(scope)
         scope = scope.inside(group.value, edit clips)
+        for box in clips { unclipped.push(Part { box }) }
       }
       :close => scope = outer.pop() else panic("a group is opened before it's closed")
     }
   }
 
-  if enclose(boxes) is some(box) { parts.push(Part { box }) }
-  parts
-}
-
-// Returns none if its clips hide the label at every scale.
-fn Scope.pinned_part(self, label: Mark) -> Part? {
-  (box, ink) = (Bounds.at(vec2(@transform.e, @transform.f)), label.bounds(Transform {}))
-  match @window {
-    :unclipped => Part { box, ink }
-    :within(window) => Part { box, ink, window }
-    :shut => none
-  }
+  if enclose(boxes) is some(box) { visible.push(Part { box }) }
+  Parts { visible, unclipped }
 }
 
 fn Scope.inside(self, group: Group, edit unclipped: List<Bounds>) -> Scope {

@@ -2,13 +2,19 @@
 
 import vectors { vec2 }
 import ./bounds { Axis, Bounds, Frame }
-import ./measuring { measure, parts_of }
+import ./measuring { Parts, allow_for_slips, measure, parts_of }
 import ./numbers { Problem, check_between, check_length, largest, pixel_blur }
-import ./scaling { Length, Limit, Part, largest_scale }
+import ./scaling { Length, Limit, Part, bounds_at, largest_scale }
 import ./steps { Group, Step }
-import ./transform { Transform }
+import ./transform { Point, Transform }
 
 const longest_side = 1_000_000.0
+
+// A viewer would read a smaller scale as 0.
+const least_scale = 1e-45
+
+// A drawing that needs room for a viewer's rounding all but always has enough at the second try.
+const most_tries = 100
 
 // These are in pixels. A side that's none is as long as the drawing needs.
 pub data Page { width: F64?, height: F64?, margin: F64 }
@@ -33,47 +39,88 @@ fn checked(name: Str, side: Int?) -> F64? fails Problem {
 }
 
 pub fn Page.fit(self, steps: [Step]) -> Fit fails Problem {
-  scale = @scale_for(parts_of(steps))
+  // The drawing is measured in its own units. Under the page's transform, rounding could bring in a
+  // shape that only touches its clip.
+  Parts { visible, unclipped } = parts_of(steps)
 
-  // A viewer would read a smaller scale as 0.
-  if scale > largest or F32(scale) == 0 { fail :too_large }
-  fit = @center(measure(under(Transform.scale(scale), steps)).visible, scale)
+  // `room` is for a viewer's rounding, at each end of each axis, and is in those units too. The
+  // page's own transform adds to that rounding, so only a trial can show how much is needed.
+  var room = vec2(0.0, 0.0), scale = @scale_for(visible, room, F64.max_value())
 
-  // This refuses a transform that SVG can't hold, by itself or with the groups inside it.
-  _ = measure(under(fit.transform, steps))
-  fit
+  // If nothing limits it, a label that a clip hides at a vast scale may still not fit unscaled.
+  if scale == F64.max_value() { scale = @scale_for(visible, room, 1) }
+  for _ in 0..most_tries {
+    if not least_scale <= scale <= largest { fail :too_large }
+    bounds = bounds_at(visible, scale)
+    fit = @center(bounds, scale, room * scale)
+
+    // This refuses a transform that SVG can't hold, by itself or with the groups inside it.
+    placed = under(fit.transform, steps)
+    _ = measure(placed)
+
+    box = fit.moved(bounds else return fit)
+    held = with_slips(box, placed, unclipped.map(each => fit.moved(each.at(scale))))
+    if fit.shows(held) { return fit }
+
+    // The hundredth is to spare, since the next transform is rounded differently.
+    needed = vec2(box.left - held.left, box.top - held.top)
+      .max(vec2(held.right - box.right, held.bottom - box.bottom))
+    room = room.max(needed * (1.01 / scale))
+    if not room.is_finite() { fail :too_large }
+    scale = @scale_for(visible, room, scale)
+  }
+
+  fail :no_room
 }
 
-fn Page.scale_for(self, parts: [Part]) -> F64 fails Problem {
-  limits = Axis.all.filter_map(axis => {
-    Limit { axis, length: Length { fixed: (try @side(axis)) - 2 * @margin } }
-  })
+fn Page.scale_for(self, parts: [Part], room: Point, most: F64) -> F64 fails Problem {
+  var limits = List<Limit>()
+  for (axis, given, slip) in [(Axis.x, @width, room.x), (Axis.y, @height, room.y)] {
+    side = given else continue
 
-  scale = largest_scale(parts, limits, F64.max_value()) else fail :no_room
-  if scale < F64.max_value() { return scale }
+    // These are separate, since nothing is lost if the drawing slips into its margin.
+    limits.push(Limit { axis, length: Length { fixed: side - 2 * @margin } })
+    limits.push(Limit { axis, length: Length { fixed: side, scaled: -2 * slip } })
+  }
 
-  // Nothing limits it, though a label that a clip hides at a vast scale may not fit unscaled.
-  largest_scale(parts, limits, 1) else fail :no_room
+  largest_scale(parts, limits, most) else fail :no_room
 }
 
-fn Page.side(self, axis: Axis) -> F64? {
-  if axis is :x { @width } else { @height }
+// `bounds` and `room` have been scaled already.
+fn Page.center(self, bounds: Bounds?, scale: F64, room: Point) -> Fit fails Problem {
+  size = bounds?.size() else vec2(0.0, 0.0)
+  width = @width else whole_pixels(size.x + 2 * max(@margin, room.x))
+  height = @height else whole_pixels(size.y + 2 * max(@margin, room.y))
+
+  var transform = Transform.scale(scale)
+  if bounds is some(box) {
+    transform.e = (width - box.left - box.right) / 2
+    transform.f = (height - box.top - box.bottom) / 2
+  }
+
+  Fit { frame: Frame { x: 0, y: 0, width, height }, transform }
 }
 
-// `bounds` are the drawing's, at this scale.
-fn Page.center(self, bounds: Bounds?, scale: F64) -> Fit fails Problem {
-  box = bounds
-    else return Fit { frame: @around(Bounds.at(vec2(0, 0))), transform: Transform.scale(scale) }
-
-  frame = @around(box)
-  (e, f) = ((frame.width - box.left - box.right) / 2, (frame.height - box.top - box.bottom) / 2)
-  Fit { frame, transform: Transform { a: scale, d: scale, e, f } }
+// A page may be far longer than it's wide, so each axis has its own idea of a slip that's too small
+// to count. One under a tenth of a pixel always is.
+fn with_slips(box: Bounds, steps: [Step], unclipped: [Bounds]) -> Bounds {
+  size = box.size()
+  least = size.max_abs_component().clamp(100, 1000)
+  Bounds { left, right, .. } = allow_for_slips(box, steps, unclipped, max(size.x, least))
+  Bounds { top, bottom, .. } = allow_for_slips(box, steps, unclipped, max(size.y, least))
+  Bounds { left, top, right, bottom }
 }
 
-fn Page.around(self, box: Bounds) -> Frame fails Problem {
-  width = @width else whole_pixels(box.size().x + 2 * @margin)
-  height = @height else whole_pixels(box.size().y + 2 * @margin)
-  Frame { x: 0, y: 0, width, height }
+fn Fit.moved(self, box: Bounds) -> Bounds { box.plus(Bounds.at(vec2(@transform.e, @transform.f))) }
+
+fn Fit.shows(self, box: Bounds) -> Bool {
+  is_within(box.left, box.right, @frame.width) and is_within(box.top, box.bottom, @frame.height)
+}
+
+// This allows for our own rounding: a thousandth of a pixel, or a billionth of a vast side.
+fn is_within(start: F64, end: F64, side: F64) -> Bool {
+  blur = max(side / 1e9, 0.001)
+  -blur <= start and end <= side + blur
 }
 
 fn whole_pixels(length: F64) -> F64 fails Problem {

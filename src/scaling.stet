@@ -2,7 +2,7 @@
 // more than a division. Nor would a bisection do: labels that point at each other take less room as
 // the drawing grows, and a clip may hide a label at one scale and show it at another.
 
-import ./bounds { Axis, Bounds }
+import ./bounds { Axis, Bounds, enclose }
 import ./numbers { pixel_blur }
 
 // A length or a position in pixels, of which only one term grows with the drawing.
@@ -25,12 +25,27 @@ pub data Part {
   window: Bounds? = none,
 }
 
+// This ignores its window.
+pub fn Part.at(self, scale: F64) -> Bounds { @box.scaled(scale).plus(@ink) }
+
+// Returns the box around what shows of the parts, or none if nothing does.
+pub fn bounds_at(parts: [Part], scale: F64) -> Bounds? {
+  enclose(shown_at(parts, scale).filter_map(each => {
+    window = each.window else return each.at(scale)
+    window.scaled(scale).overlap(each.at(scale))
+  }))
+}
+
+fn shown_at(parts: [Part], scale: F64) -> List<Part> {
+  parts.filter(each => are_positive(each.overlaps(), scale))
+}
+
 // Returns the largest scale, up to `most`, that keeps the parts within the limits, or none if no
 // scale does.
 pub fn largest_scale(parts: [Part], limits: [Limit], most: F64) -> F64? {
   var scale = most
   while scale > 0 {
-    shown = parts.filter(each => are_positive(each.overlaps(), scale))
+    shown = shown_at(parts, scale)
     next = limits.filter_map(limit => next_scale(shown, limit, scale)).min() else return scale
 
     // Rounding mustn't keep it from moving on.
@@ -82,15 +97,11 @@ fn Part.ends(self, axis: Axis, origin: F64 = 0) -> [Length; 2] {
   [own, if @window is some(window) { Length { scaled: window.end(axis) - origin } } else { own }]
 }
 
-// It shows if all of these are positive. That includes a label that only touches its window, since
-// rounding may put it inside.
+// It shows if all of these are positive.
 fn Part.overlaps(self) -> List<Length> {
   if @window is none { return [] }
   Axis.all.flat_map(axis => {
     ([start, window_start], [end, window_end]) = (@starts(axis), @ends(axis))
-    [end.minus(window_start), window_end.minus(start)].map(overlap => Length {
-      ..overlap,
-      fixed: overlap.fixed + 2 * pixel_blur,
-    })
+    [end.minus(window_start), window_end.minus(start)]
   })
 }

@@ -3,6 +3,7 @@
 
 import drawing { Drawing, Frame, Group, Shape, Stroke, Style, Transform }
 import random { Rng }
+import ./pages { sheet_of }
 import ./strict_svg { Element, numbers_in, read_document }
 
 const walls = Style { stroke: Stroke { paint: :color(0), width: 0.2 } }
@@ -101,8 +102,10 @@ fn as_viewed(corners: Corners, elements: [Element]) -> Corners {
 
 // Returns how far the box is cut off on the left, the top, the right and the bottom. Some viewers
 // round its own numbers, and some don't.
-fn losses(picture: Drawing, box: Box) -> [F64; 4] {
-  document = read_document(picture.svg())
+fn losses(picture: Drawing, box: Box) -> [F64; 4] { losses_in(picture.svg(), box) }
+
+fn losses_in(svg: Str, box: Box) -> [F64; 4] {
+  document = read_document(svg)
   view = document.view_box.map(number => single(number))
   own = corners_of(box)
     + corners_of([single(box[0]), single(box[1]), single(box[2]), single(box[3])])
@@ -159,8 +162,7 @@ fn any_move(edit rng: Rng, box: Box) -> Transform {
 
 type Role = shape | polygon | clip
 
-test "wherever a shape or a clip is, a viewer sees all of it, and the frame takes only its allowance" {
-  var rng = random.new(each(0..400))
+fn any_scene(edit rng: Rng) -> (Box, List<Transform>, Drawing) {
   box = [any_place(edit rng), any_place(edit rng), 1 + rng.float() * 99, 1 + rng.float() * 99]
   transforms = List.filled_by(rng.below(4), _ => any_move(edit rng, box))
   picture = under(transforms, match each(Role.all) {
@@ -169,6 +171,12 @@ test "wherever a shape or a clip is, a viewer sees all of it, and the frame take
     :clip => filled(Shape.circle(0, 0, 1e12), clip: rect_of(box))
   })
 
+  (box, transforms, picture)
+}
+
+test "wherever a shape or a clip is, a viewer sees all of it, and the frame takes only its allowance" {
+  var rng = random.new(each(0..400))
+  (box, transforms, picture) = any_scene(edit rng)
   bounds = picture.bounds() else panic("it can be seen")
   size = max(bounds.right - bounds.left, bounds.bottom - bounds.top)
   (lost, spare, step) = (losses(picture, box), spare_room(picture), min(size / 100, 1))
@@ -247,4 +255,44 @@ test "room on one axis leaves the other as it was, and comes on top of the margi
   frame = picture.frame()
   expect frame.x == 0.25 and frame.width == 8
   expect single(picture.frame(margin: 5).y) <= 5_432_100.3 - 5
+}
+
+test "a plan in map coordinates is all on its page, which takes only its allowance" {
+  box: Box = [500_000, 5_432_100.3, 30, 12]
+  plan = under(each([], [Transform.translate(-box[0], -box[1])]), filled(rect_of(box)))
+  for page in [plan.svg(width: 600), plan.svg(height: 120), plan.svg(1, 600, 240)] {
+    expect losses_in(page, box) == [0, 0, 0, 0]
+  }
+
+  sheet = sheet_of(plan, width: 600)
+  expect sheet.transform.a >= 600.0 / 31 and sheet.size.1 <= sheet.transform.a * (12 + 2 * 5.44)
+}
+
+test "a page takes no room where its margin or its shape leaves enough" {
+  plan = filled(Shape.rect(500_000, 5_432_100.3, 30, 12))
+  expect sheet_of(plan, 400, 400, 20).runs((20, 128), (380, 272))
+  expect sheet_of(plan, width: 360, margin: 30).size == (360, 180)
+}
+
+test "a long strip is all on its page, though it slips by little beside its length" {
+  box: Box = [0, 900_000.03, 1000, 1]
+  expect losses_in(filled(rect_of(box)).svg(height: 30), box) == [0, 0, 0, 0]
+}
+
+test "wherever a shape or a clip is, it's centered on its page, and a viewer sees all of it" {
+  var rng = random.new(each(0..300))
+  (box, transforms, picture) = any_scene(edit rng)
+  (width, height) = (rng.between(1, 2000), rng.between(1, 2000))
+  sheet = sheet_of(picture, width, height)
+  ink = sheet.ink else panic("it can be seen")
+  expect (ink.left + ink.right).is_near(F64(width), 0.01)
+  expect (ink.top + ink.bottom).is_near(F64(height), 0.01)
+
+  lost = losses_in(picture.svg(0, width, height), box)
+  allowed = allowances(box, transforms + [sheet.transform])
+  for side in 0..4 {
+    expect lost[side] <= if allowed[side % 2] < 2 { 0.5 } else { 0 }
+  }
+
+  expect ink.left <= 0.01 + allowed[0] or ink.top <= 0.01 + allowed[1]
 }

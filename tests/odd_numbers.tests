@@ -33,7 +33,7 @@ fn shape_of(kind: Kind, n: [F64]) -> Shape {
 
 data Scene { kind: Kind, clip: Kind?, cap: Cap, join: Join, is_dashed: Bool, numbers: [Odd; 18] }
 
-fn svg_of(scene: Scene) -> Text {
+fn drawing_of(scene: Scene) -> Drawing {
   n = scene.numbers.map(odd => odd.number)
   stroke = Stroke {
     paint: Paint.gradient(Gradient.linear(Stop.evenly([0, 1]))),
@@ -49,13 +49,13 @@ fn svg_of(scene: Scene) -> Text {
   var group = Group { transform: Transform { a: n[9], b: n[10], c: n[11], d: n[12], e: n[13] } }
   if scene.clip is some(kind) { group.clip = shape_of(kind, n[12..]) }
   for _ in 0..2 { picture.place(picture, group) }
-  picture.svg()
+  picture
 }
 
 test "odd numbers give a document with finite numbers, or are refused for their size" (
   scene: Scene,
 ) {
-  svg = svg_of(scene) catch problem {
+  svg = drawing_of(scene).svg() catch problem {
     // An arc can reach further than its center and its radius do.
     has_arc = scene.kind == :arc or scene.clip == :arc
     expect problem == :too_large or (has_arc and problem is :bad_number("x" | "y"))
@@ -64,6 +64,22 @@ test "odd numbers give a document with finite numbers, or are refused for their 
 
   expect not svg.contains("NaN") and not svg.lower_ascii().contains("inf")
   expect read_document(svg) succeeds
+  expect_pages(drawing_of(scene), false)
+}
+
+// With no margin, only a pinned label can leave a page without room.
+fn expect_pages(picture: Drawing, is_pinned: Bool) {
+  sizes: List<(Int?, Int?)> = [(1, none), (none, 1_000_000), (300, 200)]
+  for (width, height) in sizes {
+    svg = picture.svg(0, width, height) catch problem {
+      expect problem == :too_large or (is_pinned and problem == :no_room)
+      continue
+    }
+
+    view = read_document(svg).view_box
+    if width is some(given) { expect view[2] == F64(given) }
+    if height is some(given) { expect view[3] == F64(given) }
+  }
 }
 
 test "a gradient isn't fitted to a box that SVG can't hold" {
@@ -88,6 +104,7 @@ test "so do odd numbers in a label and its groups" (
   picture.label(label)
   transform = Transform { a: n[4], b: n[5], c: n[6], d: n[7], e: n[8], f: n[9] }
   for _ in 0..2 { picture.place(picture, Group { transform }) }
+  expect_pages(picture, is_pinned)
   svg = picture.svg() catch :too_large { return }
   expect read_document(svg) succeeds
 }

@@ -129,3 +129,11 @@ test "a chart is centered inside its margin, and no larger scale would fit" {
     scale *= 1.15
   }
 }
+
+test "a pinned label is on its page wherever a viewer rounds its point to" {
+  // Only the page's scale makes these points' rounding large beside the letters.
+  y = each(1000.0, 5_432_100.3)
+  labels = drawn([pinned("1234", 0, y), pinned("1234", 0, y + each(-0.001, 0.001))])
+  (_, seen) = first_path(read_document(labels.svg(height: 300)).body, Transform {}, true)
+  expect 0 <= seen.f + digits().top and seen.f + digits().bottom <= 300
+}
