@@ -45,10 +45,7 @@ pub fn Page.fit(self, steps: [Step]) -> Fit fails Problem {
 
   // `room` is for a viewer's rounding, at each end of each axis, and is in those units too. The
   // page's own transform adds to that rounding, so only a trial can show how much is needed.
-  var room = vec2(0.0, 0.0), scale = @scale_for(visible, room, F64.max_value())
-
-  // If nothing limits it, a label that a clip hides at a vast scale may still not fit unscaled.
-  if scale == F64.max_value() { scale = @scale_for(visible, room, 1) }
+  var room = vec2(0.0, 0.0), scale = @exact_scale(visible)
   for _ in 0..most_tries {
     if not least_scale <= scale <= largest { fail :too_large }
     bounds = bounds_at(visible, scale)
@@ -71,6 +68,16 @@ pub fn Page.fit(self, steps: [Step]) -> Fit fails Problem {
   }
 
   fail :no_room
+}
+
+// Returns the scale that would do if viewers didn't round.
+fn Page.exact_scale(self, parts: [Part]) -> F64 fails Problem {
+  if bounds_at(parts, 1) is none { return 1 }
+  scale = @scale_for(parts, vec2(0, 0), F64.max_value())
+  if scale < F64.max_value() { return scale }
+
+  // Nothing limits it, though a label that a clip hides at a vast scale may not fit unscaled.
+  @scale_for(parts, vec2(0, 0), 1)
 }
 
 fn Page.scale_for(self, parts: [Part], room: Point, most: F64) -> F64 fails Problem {

@@ -137,3 +137,10 @@ test "a pinned label is on its page wherever a viewer rounds its point to" {
   (_, seen) = first_path(read_document(labels.svg(height: 300)).body, Transform {}, true)
   expect 0 <= seen.f + digits().top and seen.f + digits().bottom <= 300
 }
+
+test "a drawing with nothing to see isn't enlarged until its clip shows a label" {
+  labels = drawn([pinned("1234", 0.1, 0.5), pinned("1234", 0.2, 0.5)])
+  hidden = within([Group { clip: Shape.rect(0, 0, 1, 1) }], labels)
+  sheet = sheet_of(hidden, width: 200)
+  expect hidden.bounds() is none and sheet.ink is none and sheet.size == (200, 1)
+}
