@@ -79,6 +79,32 @@ fn long_label() -> Bool {
   picture.svg().count("Küche") == 10_000
 }
 
+fn far_shapes_on_a_page() -> Bool {
+  var row = Drawing.new(), grid = Drawing.new()
+  for x in 0..1000 { row.add(Shape.rect(F64(x), 6e6, 1, 1), pen) }
+  for y in 0..500 {
+    grid.place(row, Group { transform: Transform.translate(0, F64(y)) })
+  }
+
+  svg = grid.svg(height: 1_000_000)
+  svg.contains(`height="1000000"`) and svg.count("<rect") == 500_000
+}
+
+// Each label is in a clip of its own, which begins to show it at a different scale.
+fn pinned_labels_on_a_page() -> Bool {
+  var chart = Drawing.new()
+  chart.add(Shape.rect(0, 0, 1, 1), pen)
+  for n in 0..100_000 {
+    x = F64(n) / 100
+    label = Label { text: "1234", at: (x, 0), size: 10, paint: :color(0), is_pinned: true }
+    clip = Shape.rect(x * 1.05, -500, 500, 1000)
+    chart.group(Group { clip }, (edit inner) => inner.label(label))
+  }
+
+  svg = chart.svg(width: 600)
+  svg.contains(`width="600"`) and svg.count("aria-label") == 100_000
+}
+
 fn main() {
   timed("500,000 shapes", () => many_shapes())
   timed("500,000 shapes in map coordinates", () => many_far_shapes())
@@ -87,4 +113,6 @@ fn main() {
   timed("5,000 levels", () => deep_groups())
   timed("2,000 labels", () => many_labels())
   timed("200,000 characters", () => long_label())
+  timed("500,000 shapes in map coordinates, on a page", () => far_shapes_on_a_page())
+  timed("100,000 pinned labels on a page", () => pinned_labels_on_a_page())
 }

@@ -189,6 +189,12 @@ fn label_drawing(edit rng: Rng, is_far: Bool) -> Drawing {
   picture
 }
 
+fn labeled_drawing(edit rng: Rng) -> Drawing {
+  var picture = snug_drawing(edit rng)
+  picture.place(label_drawing(edit rng, false))
+  picture
+}
+
 // Each level is placed inside the next, far deeper than librsvg would read.
 fn spiral(shrink: Transform) -> Drawing {
   var picture = Drawing.new()
@@ -200,6 +206,21 @@ fn spiral(shrink: Transform) -> Drawing {
   }
 
   picture
+}
+
+// The checker would shrink a page of over 800 pixels, and librsvg paints nothing of a label that's
+// under half a pixel. So pages with labels are no larger than that.
+fn pages(edit rng: Rng) -> Text {
+  (width, height) = (rng.between(400, 800), rng.between(400, 800))
+  [
+    "snug {snug_drawing(edit rng).svg(width: width)}",
+    "roomy {roomy_drawing(edit rng).svg(height: height)}",
+    "far {far_drawing(edit rng).svg(width: width)}",
+    "fitted {labeled_drawing(edit rng).svg(0, width, height)}",
+    "far {label_drawing(edit rng, true).svg(height: height / 20)}",
+  ]
+    .map(line => line.replace("\n", "") + "\n")
+    .join("")
 }
 
 fn main() -> u8 {
@@ -228,6 +249,8 @@ fn main() -> u8 {
     cases.add("snug {label_drawing(edit rng, false).svg().replace("\n", "")}\n")
     cases.add("far {label_drawing(edit rng, true).svg().replace("\n", "")}\n")
   }
+
+  for _ in 0..100 { cases.add(pages(edit rng)) }
 
   start = exec.Start { input_permit: exec.any_input() }
   result = exec.run("python3 test/viewer/check_ink.py", start, input: cases.bytes)

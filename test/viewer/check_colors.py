@@ -31,7 +31,13 @@ def covers(document, model):
 def looks_like(document, model):
     """It has the model's colors in the model's frame, apart from how edges are smoothed."""
     framed = model.split(">", 1)[0] + ">" + document.split(">", 1)[1]
-    for found, wanted in zip(drawn(framed, 120, 120), drawn(model, 120, 120)):
+    looks_like_at("120 120", framed, model)
+
+
+def looks_like_at(size, document, model):
+    """The same, with each in its own frame and viewed at this width and height."""
+    width, height = map(int, size.split())
+    for found, wanted in zip(drawn(document, width, height), drawn(model, width, height)):
         differing = sum(abs(a - b) > TOLERANCE for a, b in zip(found, wanted))
         assert differing <= 20, f"{differing} pixels differ"
 

@@ -1,6 +1,7 @@
-"""Draws each "snug SVG", "roomy SVG", "speck SVG" or "far SVG" line of its input with librsvg, in a
-wider view than the document's own. No ink may be outside the document's frame, and in a snug one it
-has to reach all four sides. Only a roomy one may be blank."""
+"""Draws each "snug SVG", "fitted SVG", "roomy SVG", "speck SVG" or "far SVG" line of its input with
+librsvg, in a wider view than the document's own. No ink may be outside the document's frame. In a
+snug one it has to reach all four sides, and in a fitted one two that are opposite. Only a roomy one
+may be blank."""
 
 import sys
 
@@ -22,11 +23,11 @@ def gaps(document):
     """Returns the pixels between the ink and each side of the frame, or None if there's no ink."""
     view = view_box(document)
     _, _, width, height = map(float, view.split())
-    scale = SIZE / max(width, height)
+    across, down = (SIZE * (length / max(width, height)) for length in (width, height))
     side = SIZE + 2 * BORDER
 
     # The view box is kept as it's written, so that librsvg rounds it as it would for a user.
-    place = f'x="{BORDER}" y="{BORDER}" width="{width * scale}" height="{height * scale}"'
+    place = f'x="{BORDER}" y="{BORDER}" width="{across}" height="{down}"'
     framed = f'<svg {place} viewBox="{view}" overflow="visible">' + document.split(">", 1)[1]
     wider = f'<svg xmlns="http://www.w3.org/2000/svg" viewBox="0 0 {side} {side}">{framed}</svg>'
     inked = [(at, row) for at, row in enumerate(alpha_rows(wider, side, side)) if row.strip(b"\0")]
@@ -35,7 +36,12 @@ def gaps(document):
     left = min(side - len(row.lstrip(b"\0")) for _, row in inked)
     right = max(len(row.rstrip(b"\0")) for _, row in inked)
     top, bottom = inked[0][0], inked[-1][0] + 1
-    return left - BORDER, top - BORDER, BORDER + width * scale - right, BORDER + height * scale - bottom
+    return left - BORDER, top - BORDER, BORDER + across - right, BORDER + down - bottom
+
+
+def is_loose(kind, found):
+    spare = max(found[0::2]), max(found[1::2])
+    return (kind == "snug" and max(spare) > GAP) or (kind == "fitted" and min(spare) > GAP)
 
 
 def main():
@@ -46,7 +52,7 @@ def main():
         found = gaps(document)
         if found is None and kind == "roomy":
             blank += 1  # A clip can hide everything.
-        elif found is None or min(found) < -SPILL or (kind == "snug" and max(found) > GAP):
+        elif found is None or min(found) < -SPILL or is_loose(kind, found):
             wrong += 1
             print(f"the gaps are {found} in {line}")
     print(f"{len(lines)} drawings, {blank} blank, {wrong} wrong")
