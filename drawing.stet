@@ -17,7 +17,7 @@ import ./src/slipping { needs_no_room }
 import ./src/measuring { allow_for_slips, measure, visible_boxes }
 import ./src/steps as recording { Mark, Step, can_be_seen, check_group, hides_everything }
 import ./src/painting { Placed, is_balanced, painted, placing, wrapped }
-import ./src/page { Page, under }
+import ./src/page { Page, are_valid, margins_meet, under }
 import ./src/document
 
 pub type Align = layout.Align
@@ -136,6 +136,10 @@ spec fn Drawing.paints_over(self, under: Drawing, over: Drawing, group: Group) -
 // The shapes that are measured and written.
 spec fn Drawing.shown(self) -> [Placed] { unflattened(painted(@steps)) }
 
+spec fn Drawing.shown_under(self, transform: Transform) -> [Placed] {
+  unflattened(wrapped(@shown(), [Group { transform }]))
+}
+
 // Returns the box around all that can be seen, or none if nothing can. It's for laying drawings
 // out, so it isn't rounded.
 pub fn Drawing.bounds(self) -> Bounds? fails Problem {
@@ -197,8 +201,25 @@ pub fn Drawing.svg(self, margin: F64 = 0, width: Int? = none, height: Int? = non
       and document.is_document_of(result, @shown(), frame)
   }
 
+  // A page is the size that was asked for, and has the drawing in a group that doesn't stretch it.
+  claim if succeeds and is_sized {
+    last Page.fit returned fit
+      and fit.has_size(width, height)
+      and fit.is_even()
+      and document.is_document_of(result, @shown_under(fit.transform), fit.frame)
+  }
+
+  claim if is_sized {
+    if not are_valid(width, height, margin) {
+      fails :bad_number(_)
+    } else if margins_meet(width, height, margin) {
+      fails :no_room
+    }
+  }
+
   steps = drop_flattened(@steps)
   if width is none and height is none { return document.write(steps, @frame(margin)) }
   fit = Page.new(width, height, margin).fit(steps)
+  proof placing([], Group { transform: fit.transform }, steps)
   document.write(drop_flattened(under(fit.transform, steps)), fit.frame)
 }

@@ -3,12 +3,12 @@
 import vectors { vec2 }
 import ./bounds { Axis, Bounds, Frame }
 import ./measuring { Parts, allow_for_slips, measure, parts_of }
-import ./numbers { Problem, check_between, check_length, largest, pixel_blur }
+import ./numbers { Problem, check_length, is_length, largest, pixel_blur }
 import ./scaling { Length, Limit, Part, bounds_at, largest_scale }
 import ./steps { Group, Step }
 import ./transform { Point, Transform }
 
-const longest_side = 1_000_000.0
+const longest_side = 1_000_000
 
 // A viewer would read a smaller scale as 0.
 const least_scale = 1e-45
@@ -17,28 +17,33 @@ const least_scale = 1e-45
 const most_tries = 100
 
 // These are in pixels. A side that's none is as long as the drawing needs.
-pub data Page { width: F64?, height: F64?, margin: F64 }
+pub data Page { width: Int?, height: Int?, margin: F64 }
 
 // A page's view box, and the transform that puts the drawing on it.
 pub data Fit { frame: Frame, transform: Transform }
 
 pub fn Page.new(width: Int?, height: Int?, margin: F64) -> Page fails Problem {
-  page = Page { width: checked("width", width), height: checked("height", height), margin }
-  check_length("margin", margin)
-  for side in [page.width, page.height] {
-    if side is some(length) and length <= 2 * margin { fail :no_room }
+  claim if not are_valid(width, height, margin) {
+    fails :bad_number(_)
+  } else if margins_meet(width, height, margin) {
+    fails :no_room
+  } else {
+    succeeds
   }
 
-  page
-}
+  if width is some(side) and not 1 <= side <= longest_side { fail :bad_number("width") }
+  if height is some(side) and not 1 <= side <= longest_side { fail :bad_number("height") }
+  check_length("margin", margin)
+  for given in [width, height] {
+    if given is some(side) and F64(side) <= 2 * margin { fail :no_room }
+  }
 
-fn checked(name: Str, side: Int?) -> F64? fails Problem {
-  length = F64(try side)
-  check_between(name, length, 1, longest_side)
-  length
+  Page { width, height, margin }
 }
 
 pub fn Page.fit(self, steps: [Step]) -> Fit fails Problem {
+  claim if succeeds { result.has_size(@width, @height) and result.is_even() }
+
   // The drawing is measured in its own units. Under the page's transform, rounding could bring in a
   // shape that only touches its clip.
   Parts { visible, unclipped } = parts_of(steps)
@@ -83,7 +88,7 @@ fn Page.exact_scale(self, parts: [Part]) -> F64 fails Problem {
 fn Page.scale_for(self, parts: [Part], room: Point, most: F64) -> F64 fails Problem {
   var limits = List<Limit>()
   for (axis, given, slip) in [(Axis.x, @width, room.x), (Axis.y, @height, room.y)] {
-    side = given else continue
+    side = F64(given else continue)
 
     // These are separate, since nothing is lost if the drawing slips into its margin.
     limits.push(Limit { axis, length: Length { fixed: side - 2 * @margin } })
@@ -95,9 +100,12 @@ fn Page.scale_for(self, parts: [Part], room: Point, most: F64) -> F64 fails Prob
 
 // `bounds` and `room` have been scaled already.
 fn Page.center(self, bounds: Bounds?, scale: F64, room: Point) -> Fit fails Problem {
+  claim if succeeds { result.has_size(@width, @height) }
+  claim if succeeds and scale > 0 { result.is_even() }
+
   size = bounds?.size() else vec2(0.0, 0.0)
-  width = @width else whole_pixels(size.x + 2 * max(@margin, room.x))
-  height = @height else whole_pixels(size.y + 2 * max(@margin, room.y))
+  width = side_for(@width, size.x + 2 * max(@margin, room.x))
+  height = side_for(@height, size.y + 2 * max(@margin, room.y))
 
   var transform = Transform.scale(scale)
   if bounds is some(box) {
@@ -130,12 +138,44 @@ fn is_within(start: F64, end: F64, side: F64) -> Bool {
   -blur <= start and end <= side + blur
 }
 
-fn whole_pixels(length: F64) -> F64 fails Problem {
-  if not length <= largest { fail :too_large }
-  max((length - pixel_blur).ceil(), 1)
+fn side_for(given: Int?, needed: F64) -> F64 fails Problem {
+  claim if succeeds { is_side(result, given) }
+
+  if given is some(side) { return F64(side) }
+  if not needed <= largest { fail :too_large }
+  max((needed - pixel_blur).ceil(), 1)
 }
 
 // Returns the steps in a group of their own.
 pub fn under(transform: Transform, steps: [Step]) -> List<Step> {
   [Step.open(Frozen.of(Group { transform }))] + steps + [Step.close]
+}
+
+// The rest is for claims.
+
+pub spec fn are_valid(width: Int?, height: Int?, margin: F64) -> Bool {
+  is_length(margin) and every given in [width, height] {
+    if given is some(side) { 1 <= side <= 1_000_000 }
+  }
+}
+
+pub spec fn margins_meet(width: Int?, height: Int?, margin: F64) -> Bool {
+  any given in [width, height] { given is some(side) and F64(side) <= 2 * margin }
+}
+
+// Whether it scales both axes alike, and doesn't turn, skew or mirror them.
+pub spec fn Fit.is_even(self) -> Bool {
+  Transform { a, b, c, d, .. } = @transform
+  a > 0 and a == d and b == 0 and c == 0
+}
+
+pub spec fn Fit.has_size(self, width: Int?, height: Int?) -> Bool {
+  @frame.x == 0
+    and @frame.y == 0
+    and is_side(@frame.width, width)
+    and is_side(@frame.height, height)
+}
+
+pub spec fn is_side(length: F64, given: Int?) -> Bool {
+  if given is some(side) { length == F64(side) } else { length >= 1 and length == length.ceil() }
 }
