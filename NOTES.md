@@ -1,7 +1,7 @@
 # Notes
 
 ## Open questions
-None.
+- The ticket for pages wants a drawing as large as its page allows, but in map coordinates a viewer would then move some of it off the page. Rule 1 wins, so such a page takes the frame's room for rounding, unless its margin already leaves as much. Is that the trade that you want? README.md has an example.
 
 ## Rules that must always hold
 1. Nothing that I can see is cut off: the frame holds every visible shape, with its stroke, and every label, pinned or not, through every transform, in map coordinates too, and so does a page that I ask for. A viewer's stray spikes don't count.
@@ -36,4 +36,6 @@ None.
 - A label's text is its `aria-label`, so it shows no tooltip.
 - A page whose margins meet across a side that I gave is refused, even for a drawing that's flat or has nothing to see. Bad numbers are refused first.
 - A millionth of a pixel is taken for rounding error, so it neither adds a pixel to a side that's worked out nor leaves a page without room.
+- A page's room for a viewer's rounding is the same on opposite sides, to keep the drawing centered. The page's own shift counts among those that place a side.
+- A drawing whose clips hide all its pinned labels, and that has nothing else, gives an empty page, even if enlarging it would show them.
 - If a clip is all that makes a pinned label fit its page, the drawing is as large as it can be with that part showing. A drawing whose scale nothing limits is still shrunk, if only that makes it fit.

@@ -49,6 +49,7 @@ As in SVG, y points down, and angles are in degrees and turn clockwise.
 | `group(group, (edit inner) => …)` | Places what the closure draws. |
 | `bounds()` | Returns the box around all that can be seen, or none. Use it to put drawings side by side. |
 | `frame(margin)`, `svg(margin)` | Return the view box and the document. The margin is 0 by default. |
+| `svg(margin, width, height)` | Returns the document on a [page of that size](#asking-for-a-size). |
 
 | To make | Write |
 |-|-|
@@ -61,6 +62,29 @@ As in SVG, y points down, and angles are in degrees and turn clockwise.
 | A `Transform` | `Transform.translate`, `scale`, `rotate` or `skew`, joined by `.then`, or `Transform { a, b, c, d, e, f }` |
 
 A call fails with a `Problem` if it's given a NaN, a negative size, an opacity outside 0 to 1, a gradient with no stops, or a number beyond 3.4e38, which is all that SVG holds. A line, a curve or an arc on an outline that's closed fails with `:closed_outline`, so begin another outline for it. Closing twice changes nothing.
+
+## Asking for a size
+A unit is a pixel, unless you give `svg` a width, a height or both, in whole pixels. For a drawing that's 30 by 12:
+
+```stet
+plan.svg(width: 600)                           // 600 by 240
+plan.svg(height: 120)                          // 300 by 120
+plan.svg(margin: 20, width: 400, height: 400)  // It runs from (20, 128) to (380, 272).
+```
+
+- **The page** is exactly that size, and its view box begins at 0, 0. The margin is then in the page's pixels.
+- **The drawing** is placed in a group that scales it evenly and centers it, as large as the page and its margin allow. Your own `Drawing` is left as it was.
+- **A side that you leave out** is as long as the scaled drawing and both margins need, rounded up, and at least 1.
+- **If nothing limits the scale,** as for a level line at only a height, or a lone pinned label, the drawing isn't scaled. One with nothing to see gives an empty page.
+- **Pinned labels** keep their size, in the page's pixels, and the rest of the drawing is scaled to leave them room. Other labels and strokes are scaled with it.
+- **Refusals.** A side outside 1 to 1,000,000, or a bad margin, fails with `:bad_number`. A page whose margins meet, or that's too small for its pinned labels at any scale, fails with `:no_room`.
+
+Pages have these limits:
+- Far from the origin, a page leaves [room for a viewer's rounding](#far-from-the-origin), so that nothing is cut off. A plan of 30 by 12 at (500,000, 5,432,100.3), at a width of 600, is 600 by 344 and not 600 by 240. It's still centered, and takes no room where its margin or the page's shape already leaves enough. A page takes none where the millionth is under a tenth of a pixel, or a thousandth of the drawing's length that way, or both a pixel and a thousandth of its longer side. Subtract an origin from your coordinates for an exact fit.
+- A page goes by the drawing's bounds, so it has their [room to spare](#how-closely-the-frame-fits) too.
+- A pinned label's clip is scaled, so a small page may show less of the label, or none, in place of being refused.
+- A side that's worked out may be over 1,000,000, and a viewer may not draw a page that's so large. If that side, the scale or the shift is more than SVG can hold, by itself or with the drawing's own groups, the call fails with `:too_large`.
+- librsvg rounds some lengths in a shape's own units, however they're enlarged. It draws dashes solid if they repeat every 0.002 units or less, and may move the ends of a gradient with `units: :drawing` by about 0.001.
 
 ## Labels
 Labels are in the package's own plain lettering. They're drawn as strokes, so no viewer's fonts matter, and they're grouped, clipped and placed like any shape. Bounds and frames go by their ink.
@@ -129,7 +153,8 @@ These hold for every call that doesn't panic.
 - **Outlines.** `.line_to` adds just its line. `.arc` keeps all that was drawn, and first adds a line to where it begins, if that's over a billionth of its radius away. Working out where that is, and the curves, are only tested.
 - **Bounds.** `bounds()` is the smallest box around the boxes of all the shapes. Each is taken with its stroke and under all its groups' transforms, and is cut by the box of each clip around it. A path's box skips no outline or segment.
 - **The frame** holds each of those boxes, with at least the margin on every side. It isn't refused if the margin is within a billion units, and so are the bounds with any room for a viewer's rounding. Besides that margin and room, it then adds at most one step of the rounding above on the left and the top, and two on the other sides, plus 0.001 units. A drawing that needs no room gets none. That's one where, on each side of every shape and clip, both the millionth above and the sum of its groups' roundings are under a thousandth of the frame. Picking the corner and the coordinates that place a side is only tested, and so is how much room other drawings get.
-- **The document.** `svg` succeeds whenever `frame` does, and spells its text from that frame and a list of elements. That list has balanced groups, and every shape once, in order. Each shape has or inherits all of its style, and is under the same transforms, clips and fades, except that neighboring transforms may be replaced by their product. The writer writes every shape in the list, and an end tag for each group that it starts.
+- **The document.** Without a size, `svg` succeeds whenever `frame` does, and spells its text from that frame and a list of elements. That list has balanced groups, and every shape once, in order. Each shape has or inherits all of its style, and is under the same transforms, clips and fades, except that neighboring transforms may be replaced by their product. The writer writes every shape in the list, and an end tag for each group that it starts.
+- **Pages.** With a size, `svg` spells the same kind of list, with one more group around it all, less any shape that it then finds squashed. That group scales both axes alike, and doesn't turn, skew or mirror. The frame begins at 0, 0, and has exactly the sides that you gave. A side that you didn't is a whole number, and at least 1. A bad side or margin is always refused as a bad number, and margins that meet as having no room. Choosing the scale and the shift is only tested, and so is that other pages aren't refused.
 - **References.** Every one that's written is to a definition in the document's set, which can't hold two equal ones, and different definitions get different numbers in their ids.
 
 ## What's only tested
@@ -139,8 +164,9 @@ The proofs stop at the geometry of a single shape, and at the spelling of a sing
 - **Labels' letters:** their widths, that each has its ink inside its own box, and that no two look alike to librsvg at size 8. That they're easy to read was judged by eye. Generated texts are compared with their characters drawn one at a time, and an XML reader gets their text back.
 - **That a viewer sees a pinned label's letters unchanged,** and where a label's gradient lies. Labels under random transforms are read back in single and double precision, and librsvg draws 100 pinned ones with gradients, 100 in map coordinates and 1,000 squashed ones.
 - **The room for a viewer's rounding:** that it's enough, that it's within the rule above, and that a side which needs none gets none when another side has some. Drawings at up to a billion units are read back in single precision, and librsvg draws 100 plans in map coordinates.
+- **That a page holds its drawing,** centered and as large as it can be, and the length of a side that's worked out. Charts with pinned and clipped labels are compared with their bounds at many larger scales, and pages in map coordinates are read back in single precision. librsvg draws 500 random pages, and the same few drawings in units from a millionth to a billion.
 - **That documents can share an HTML page.** Ids begin with a 32-bit hash of a document's definitions, and documents that differ in any one part of a definition are checked not to confuse theirs.
 - **How closely the frame fits** beyond a billion units, or to less than 0.001. So is the refusal of a drawing that's too large, and of a bad line, polygon or `from_arc`.
-- **Size and depth.** Half a million shapes take about 1.5 seconds and 430 MB, and 2,000 labels of ten characters take 0.1 seconds and make a document of under 2 MB. A clip or a gradient is held once, however often it's used, though a clip is measured for each use. `place` takes time for each shape and group that it places, so 20,000 drawings inside each other take about 7 seconds. Folding keeps a document shallow enough to open, and lifting makes it shorter.
+- **Size and depth.** Half a million shapes take about 1.5 seconds and 430 MB, and 2,000 labels of ten characters take 0.1 seconds and make a document of under 2 MB. A page takes up to about three times as long. A clip or a gradient is held once, however often it's used, though a clip is measured for each use. `place` takes time for each shape and group that it places, so 20,000 drawings inside each other take about 7 seconds. Folding keeps a document shallow enough to open, and lifting makes it shorter.
 
 It's checked at run time that a box's edges are numbers and in order, and that a color is in range.
