@@ -1,7 +1,7 @@
 # Notes
 
 ## Open questions
-- The ticket for pages wants a drawing as large as its page allows, but in map coordinates a viewer would then move some of it off the page. Rule 1 wins, so such a page takes the frame's room for rounding, unless its margin already leaves as much. Is that the trade that you want? README.md has an example.
+- The ticket for pages wants a drawing as large as its page allows, but in map coordinates a viewer would then move some of it off the page. Rule 1 wins, so such a page takes the frame's room for rounding, unless its margin already leaves as much. As with a frame, that goes by how large the coordinates are, and not by how each one rounds. Is that the trade that you want? README.md has an example.
 
 ## Rules that must always hold
 1. Nothing that I can see is cut off: the frame holds every visible shape, with its stroke, and every label, pinned or not, through every transform, in map coordinates too, and so does a page that I ask for. A viewer's stray spikes don't count.

@@ -80,8 +80,9 @@ plan.svg(margin: 20, width: 400, height: 400)  // It runs from (20, 128) to (380
 - **Refusals.** A side outside 1 to 1,000,000, or a bad margin, fails with `:bad_number`. A page whose margins meet, or that's too small for its pinned labels at any scale, fails with `:no_room`.
 
 Pages have these limits:
-- Far from the origin, a page leaves [room for a viewer's rounding](#far-from-the-origin), so that nothing is cut off. A plan of 30 by 12 at (500,000, 5,432,100.3), at a width of 600, is 600 by 344 and not 600 by 240. It's still centered, and takes no room where its margin or the page's shape already leaves enough. A page takes none where the millionth is under a tenth of a pixel, or a thousandth of the drawing's length that way, or both a pixel and a thousandth of its longer side. Subtract an origin from your coordinates for an exact fit.
+- Far from the origin, a page leaves [room for a viewer's rounding](#far-from-the-origin), so that nothing is cut off. A plan of 30 by 12 at (500,000, 5,432,100.3), at a width of 600, is 600 by 344 and not 600 by 240. That goes by how large its coordinates are, even if a viewer would happen to read them exactly. It's still centered, and takes no room where its margin or the page's shape already leaves enough. A page takes none where the millionth is under a tenth of a pixel, or a thousandth of the drawing's length that way, or both a pixel and a thousandth of its longer side. Subtract an origin from your coordinates for an exact fit.
 - A page goes by the drawing's bounds, so it has their [room to spare](#how-closely-the-frame-fits) too.
+- Any height at all limits the scale, and so does any width. A line with only a fill, or a row of pinned labels, that you turn until it's level may keep a height of 1e-15 from rounding. At only a height, its page is then vast, so give both sides.
 - A pinned label's clip is scaled, so a small page may show less of the label, or none, in place of being refused.
 - A side that's worked out may be over 1,000,000, and a viewer may not draw a page that's so large. If that side, the scale or the shift is more than SVG can hold, by itself or with the drawing's own groups, the call fails with `:too_large`.
 - librsvg rounds some lengths in a shape's own units, however they're enlarged. It draws dashes solid if they repeat every 0.002 units or less, and may move the ends of a gradient with `units: :drawing` by about 0.001.
@@ -167,6 +168,6 @@ The proofs stop at the geometry of a single shape, and at the spelling of a sing
 - **That a page holds its drawing,** centered and as large as it can be, and the length of a side that's worked out. Charts with pinned and clipped labels are compared with their bounds at many larger scales, and pages in map coordinates are read back in single precision. librsvg draws 500 random pages, and the same few drawings in units from a millionth to a billion.
 - **That documents can share an HTML page.** Ids begin with a 32-bit hash of a document's definitions, and documents that differ in any one part of a definition are checked not to confuse theirs.
 - **How closely the frame fits** beyond a billion units, or to less than 0.001. So is the refusal of a drawing that's too large, and of a bad line, polygon or `from_arc`.
-- **Size and depth.** Half a million shapes take about 1.5 seconds and 430 MB, and 2,000 labels of ten characters take 0.1 seconds and make a document of under 2 MB. A page takes up to about three times as long. A clip or a gradient is held once, however often it's used, though a clip is measured for each use. `place` takes time for each shape and group that it places, so 20,000 drawings inside each other take about 7 seconds. Folding keeps a document shallow enough to open, and lifting makes it shorter.
+- **Size and depth.** Half a million shapes take about 1.5 seconds and 430 MB, and 2,000 labels of ten characters take 0.1 seconds and make a document of under 2 MB. A page takes up to about three times as long. The exception is a drawing whose outermost parts are pinned labels that their clips hide one by one as it shrinks. That time grows with the square of their number, and 4,000 take 0.7 seconds. A clip or a gradient is held once, however often it's used, though a clip is measured for each use. `place` takes time for each shape and group that it places, so 20,000 drawings inside each other take about 7 seconds. Folding keeps a document shallow enough to open, and lifting makes it shorter.
 
 It's checked at run time that a box's edges are numbers and in order, and that a color is in range.

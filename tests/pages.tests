@@ -141,6 +141,12 @@ test "a drawing isn't scaled where nothing limits it" {
   expect sheet_of(filled(Shape.line(3, 4, 3, 4)), 100, 50).transform == Transform.translate(47, 21)
 }
 
+test "the least height limits the scale, unless a width does first" {
+  line = filled(Shape.line(0, 0, 10, 1e-15))
+  expect sheet_of(line, height: 50).size.0.is_near(5e17, 1e3)
+  expect sheet_of(line, 100, 50).runs((0, 25), (100, 25))
+}
+
 test "a bad side or margin is refused" {
   picture = each(plot(), Drawing.new())
   for side in [0, -5, 1_000_001, Int.min_value(), Int.max_value()] {
