@@ -46,6 +46,9 @@ pub fn measure(steps: [Step]) -> Survey fails Problem {
       :open(group) => {
         outer.push(scope)
         scope = scope.inside(group.value, edit unclipped)
+
+        // Without this step, the proof needs a long search.
+        prove scope.stands_for(open_groups(steps[..index]) + [group.value])
       }
       :close => scope = outer.pop() else panic("a group is opened before it's closed")
     }
