@@ -146,20 +146,21 @@ A gradient with `units: :drawing` is never given a box. librsvg may refuse one w
 - **A document that's too deep for some viewers isn't refused.** With about 190 or more clips or fades inside each other, it's valid, but librsvg won't read it. Groups that only transform can be nested to any depth.
 
 ## What's proved
-These hold for every call that doesn't panic.
+These hold for every call that doesn't panic. They share two gaps, which are only tested. One is the geometry of a single shape, label or gradient: that it has the place and size that you gave, and that its box fits its ink. The other is how the document's text is spelled.
 - **Order.** `add`, `place` and `group` put their shapes after all the earlier ones, in order, and inside just the groups that you gave. A call that fails changes nothing.
-- **What's left out.** They only leave out a shape or a group for an opacity, a width or a size of exactly 0, a path with no segments, no paint, a gradient whose stops are all clear, or a transform whose determinant works out to 0. Bounds, frames and documents also leave out a shape that its groups squash into a line, as far as single precision can tell. The rules below are about all the other shapes.
+- **What's left out.** Those calls only leave out a shape or a group that can't be seen. That's one with no paint or only clear stops, an opacity, a width or a size of exactly 0, a path with no segments, or a transform that flattens it. Bounds, frames and documents also leave out a shape that its groups squash into a line, as far as single precision can tell. The rules below are about all the other shapes.
 - **What's refused.** A style, a group, a gradient, a rectangle, a circle, an ellipse or an open outline's point is refused if it has a bad number or no stops, and never otherwise. A bad margin, a bad number for `.arc`, and any line, curve or arc on a closed outline, are always refused.
-- **Labels.** `label` and `box` refuse a label just if it has a bad number, or a character that isn't listed above. Their check names the first such character and its position. `label` then changes nothing, and otherwise puts one shape, with the label's text, paint and opacity, after all the earlier ones. It only leaves out a label with an opacity of 0, a clear gradient, only spaces and newlines, or a size so small that its transform's determinant works out to 0. That shape counts in all the rules below, and a pinned one is measured with only its point moved by its groups. Every character is given a place of its own width, in reading order and inside the box. Drawing the letters in those places, and scaling them and the box to the label's size, are only tested. No text can end its attribute or begin a tag.
-- **Outlines.** `.line_to` adds just its line. `.arc` keeps all that was drawn, and first adds a line to where it begins, if that's over a billionth of its radius away. Working out where that is, and the curves, are only tested.
+- **Labels.** `label` and `box` refuse a label if it has a bad number or a character that isn't listed above, and never otherwise. The first such character is named, with its position, and the drawing is unchanged. A label that's accepted goes after all the earlier shapes, with its text, paint and opacity, and counts as a shape in the rules below. It's only left out if it's clear, has only spaces and newlines, or is so small that its area works out to 0. A pinned one is measured with only its point moved by its groups.
+- **A label's text.** Every character is given a place of its own width, in reading order and inside the label's box. Drawing the letters there, and the label's alignment, size and angle, are only tested. No text can end its attribute or begin a tag.
+- **Outlines.** `.line_to` adds just its line. `.arc` keeps all that was drawn, and first adds a line to where the arc begins, if that's over a billionth of its radius away.
 - **Bounds.** `bounds()` is the smallest box around the boxes of all the shapes. Each is taken with its stroke and under all its groups' transforms, and is cut by the box of each clip around it. A path's box skips no outline or segment.
-- **The frame** holds each of those boxes, with at least the margin on every side. It isn't refused if the margin is within a billion units, and so are the bounds with any room for a viewer's rounding. Besides that margin and room, it then adds at most one step of the rounding above on the left and the top, and two on the other sides, plus 0.001 units. A drawing that needs no room gets none. That's one where, on each side of every shape and clip, both the millionth above and the sum of its groups' roundings are under a thousandth of the frame. Picking the corner and the coordinates that place a side is only tested, and so is how much room other drawings get.
-- **The document.** Without a size, `svg` succeeds whenever `frame` does, and spells its text from that frame and a list of elements. That list has balanced groups, and every shape once, in order. Each shape has or inherits all of its style, and is under the same transforms, clips and fades, except that neighboring transforms may be replaced by their product. The writer writes every shape in the list, and an end tag for each group that it starts.
-- **Pages.** With a size, `svg` spells the same kind of list, with one more group around it all, less any shape that it then finds squashed. That group scales both axes alike, and doesn't turn, skew or mirror. The frame begins at 0, 0, and has exactly the sides that you gave. A side that you didn't is a whole number, and at least 1. A bad side or margin is always refused as a bad number, and margins that meet as having no room. Choosing the scale and the shift is only tested, and so is that other pages aren't refused.
-- **References.** Every one that's written is to a definition in the document's set, which can't hold two equal ones, and different definitions get different numbers in their ids.
+- **The frame,** which is the view box when you give no size, holds each of those boxes, with at least the margin on every side.
+- **The frame's fit.** This is for a drawing that has bounds, where those, with any room for a viewer's rounding, and the margin are each within a billion units. Its frame isn't refused. Beyond the margin and that room, the frame adds at most one step of its [outward rounding](#how-closely-the-frame-fits) on the left and the top, and two on the other sides, plus 0.001 units. It takes no room for a viewer's rounding if no shape or clip needs any, by the rule under [Far from the origin](#far-from-the-origin). Finding the coordinates that go into that rule is only tested, and so is how much room other drawings get.
+- **The document.** Without a size, `svg` succeeds whenever `frame` does, and uses that frame. Every shape is written once, in order, and every group that's begun is ended. Each shape has or inherits all of its style, and is under the same transforms, clips and fades, though neighboring transforms may be joined into one. The step that fits a paint to its shape is only tested.
+- **Pages.** A page's view box begins at 0, 0, and has exactly the sides that you gave. A side that you left out is a whole number, and at least 1. The page has the same shapes as the document, in one more group that scales both axes alike, and doesn't turn, skew or mirror. It leaves out any that are then squashed into a line. A bad side or margin is always refused as a bad number, and margins that meet as having no room. It's only tested that nothing is cut off a page, that the drawing is centered and as large as it can be, and that a page with room isn't refused.
+- **References.** Every reference is to one of the document's definitions. No two of those are equal, and each has its own number in its id.
 
 ## What's only tested
-The proofs stop at the geometry of a single shape, and at the spelling of a single tag.
 - **That a shape's box holds its ink,** and the arithmetic of transforms and arcs. These are compared with sampled edges, and with the ink that librsvg draws for 1,300 random drawings. That script is skipped where librsvg isn't installed, and no browser was tried. The known cases where librsvg draws outside the frame are under Limits.
 - **The document's text:** how numbers, attributes and the view box are spelled, which groups get tags, that each definition in the set is written, that a group fades its shapes as a whole, and how a gradient is fitted to a level line or a thin shape. Generated drawings are read back by a strict XML and SVG reader, and compared with a plain list of what was added. librsvg also draws 100 stretched slivers and 100 gradients with no size, whose colors are checked, and 1,000 squashed shapes.
 - **Labels' letters:** their widths, that each has its ink inside its own box, and that no two look alike to librsvg at size 8. That they're easy to read was judged by eye. Generated texts are compared with their characters drawn one at a time, and an XML reader gets their text back.
