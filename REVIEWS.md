@@ -34,3 +34,42 @@ README.md or NOTES.md names each of these, but they could hurt a user.
 2. **A clipped layer of pinned labels in small units gives an empty page.** Two labels of size 12, at (0.001, 0.001) and (0.009, 0.005) under the clip `rect(0, 0, 0.01, 0.006)`, give a blank 600 by 1 at a width of 600. Scaled by hand, both show. Small units are what pages were asked for, and only NOTES.md tells of this.
 3. **A height that's only rounding makes a vast page.** Pinned labels at (0, 0.3) and (100, 0.1 + 0.2), at a height of 50, give a page that's 13,201,320,139 wide. README.md warns of this only for a row that's been turned.
 4. **Labels that their clips hide one by one are slow.** A row of 40,000 pinned labels, each in a narrower clip than the last and with no shapes, took 87 seconds at a width of 600. Half as many took 19, and 0.5 without a size.
+
+## 2027-01-07, a second review
+The first was mostly of pages, so this one is mostly of gradients, strokes and deep drawings. I called the package from a program of my own, and had librsvg 2.54.7 draw its documents. No browser was tried.
+- 12,000 drawings had one thin or small shape or label with a gradient, upright, sideways or slanted. librsvg refused 17, which led to the first bug. I also drew sideways bar charts, and gradients on shapes from 0.001 to a billion units and in map coordinates.
+- 27,000 awkward strokes had doubled points, cusps, arcs with no radius or sweep, and dashes or gaps of 0. 44 had ink outside the frame. Most of those that I read have a tiny segment or radius, like the stray spikes in README.md, but see the third point for the owner.
+- Spirals up to 700 groups deep, of shapes and labels with eight kinds of paint, only failed where README.md warns of `units: :drawing`. All 167 characters look right.
+- I timed 80,000 different gradients, clips, arcs and labels, a line of a million points, and pinned labels in 4,000 nested fades. None took over 4 seconds.
+
+Both bugs use this style:
+```stet
+shaded = Style { fill: :gradient(Gradient.linear(Stop.evenly([0xff0000, 0x0000ff]))) }
+```
+
+### Bug: librsvg refuses the whole of a histogram that's turned sideways
+```stet
+var bars = Drawing.new(), chart = Drawing.new()
+for index in 0..200 {
+  z = F64(index - 100) / 20
+  bars.add(Shape.rect(F64(index * 4), 0, 4, 300 * (-z * z / 2).exp()), shaded)
+}
+chart.place(bars, Group { transform: Transform.rotate(-90) })
+```
+`chart.svg()` should be a bell curve, 300 by 800. NOTES.md says that nothing that can be seen is lost, that I never get a broken document, and that a box written into a gradient looks the same. README.md says that gradients are spread so that librsvg doesn't refuse them, and its only exception is `units: :drawing`.
+
+The call succeeds, but librsvg refuses the document, with "rendering error: NoMemory". One bar does it, the one at x = 24, which is 4 by 0.0048 and so isn't quite a sliver. The document draws without that bar, with a plain color, unturned, or with the written boxes taken out by hand. `chart.svg(height: 400)` is refused too, even with the boxes taken out. It depends on where a bar lands: `svg(margin: 10)` and `svg(height: 1000)` both draw. Of 32 such curves with bars 2 to 5 wide, 21 were refused.
+
+### Bug: far from the origin, a small shape's gradient slides off it
+```stet
+t = 1_800_000_060.0  // A minute of a chart in Unix time.
+area.add(Shape.polygon([(t, 0), (t + 60, 0), (t + 60, 100), (t, 100)]), shaded)
+```
+In `area.svg()`, the shape is 60 pixels wide, and should run from red to blue. A gradient runs from 0 to 1 across each shape (README.md), and a shape that has its box written into its gradient "looks the same" (NOTES.md). librsvg paints it solid blue. With the written box taken out by hand, it's right, so this isn't only the viewer's rounding of the shape.
+
+It happens in map coordinates too. `Shape.circle(500_000, 5_432_100, 0.3)` with a default radial gradient, at a width of 1,000, is 540 pixels across. The gradient's center is 180 pixels above the circle's, and is in the right place without the written box.
+
+### For the owner to decide
+1. **A gradient with `units: :drawing` can leave a whole shape blank, with no warning.** README.md says that part of a shape may be unpainted past about 32,000 units. A plan in millimeters, `rect(0, 0, 50_000, 25_000)` with such a gradient from top to bottom, gives a page with no ink at a width of 600. So does a day's area chart in seconds, scaled to 600 wide.
+2. **In map coordinates, rounding can turn a bevel into a miter that the frame has no room for.** Take the polyline (500001.6, 5432103.7), (500006, 5432106.1), (500000.5, 5432106.1), with a stroke 2 wide. Once its points are rounded to single precision, its tip is 3 units past the right of a frame that's 6.49 wide. That cut 15 of 2,000 such corners, against rule 1. I don't count it as a bug, since I had to round the points myself: librsvg reads a path more exactly, but a browser may not.
+3. **A dashed line that doubles back can be painted past its frame.** For the polyline (0, 0), (0, 20), (0, 0), with a stroke 10 wide and `dashes: [5]`, librsvg paints to y = 25, and the frame ends at 20. The extra ink is librsvg's mistake, but it has no tiny segment, so it isn't among the known cases that README.md lists.
