@@ -17,9 +17,9 @@ const readings: List<(F64, F64)> = [
 ]
 
 // Returns a line for check_colors.py.
-fn check(name: Str, arguments: [Text], pictures: [Drawing]) -> Text {
-  documents = pictures.map(picture => picture.svg().replace("\n", ""))
-  "{name}\t{(arguments + documents).join("\t")}\n"
+fn check(name: Str, arguments: [Text], pictures: [Drawing] = []) -> Text {
+  documents = pictures.map(picture => picture.svg())
+  "{name}\t{(arguments + documents).join("\t").replace("\n", "")}\n"
 }
 
 // Transforms are listed innermost first.
@@ -66,6 +66,47 @@ fn no_radius() -> Text {
       square = under([], Shape.rect(0, 0, 100, 100), style)
       for point in ["1 1", "50 98"] {
         checks.add(check("has_color", [point, "0 0 128 128"], [copy square]))
+      }
+    }
+  }
+
+  checks
+}
+
+fn histogram(bar_width: Int, transform: Transform) -> Drawing {
+  shaded = Style { fill: :gradient(Gradient.linear(red_to_blue)) }
+  var bars = Drawing.new(), chart = Drawing.new()
+  for index in 0..200 {
+    z = F64(index - 100) / 20
+    bars.add(
+      Shape.rect(F64(index * bar_width), 0, F64(bar_width), 300 * (-z * z / 2).exp()),
+      shaded,
+    )
+  }
+
+  chart.place(bars, Group { transform })
+  chart
+}
+
+fn sideways_histograms() -> Text {
+  bell = histogram(4, Transform.rotate(-90))
+  if bell.svg().count("<stop") != 2 { panic("the stops are written once") }
+  var checks = check("has_view_box", ["0 -800 300 800"], [copy bell])
+    + check("has_color", ["150 -401", "223 0 32 255"], [copy bell])
+    + check("has_color", ["150 -404", "32 0 223 255"], [copy bell])
+    + check("has_view_box", ["0 0 150 400", bell.svg(height: 400)])
+
+  swap = Transform { a: 0, b: 1, c: 1, d: 0 }
+  for turn in [Transform.rotate(-90), Transform.rotate(-89.99), Transform.rotate(90), swap] {
+    for bar_width in 2..=5 {
+      chart = histogram(bar_width, turn)
+      for svg in [
+        chart.svg(),
+        chart.svg(margin: 10),
+        chart.svg(height: 400),
+        chart.svg(width: 600),
+      ] {
+        checks.add(check("opens", [svg]))
       }
     }
   }
@@ -169,7 +210,7 @@ fn collapsed_gradient(edit rng: Rng) -> Text {
 }
 
 fn main() -> u8 {
-  var rng = random.new(1), checks = area_chart() + no_radius()
+  var rng = random.new(1), checks = area_chart() + no_radius() + sideways_histograms()
   for _ in 0..100 {
     checks.add(stretched_sliver(edit rng) + squashed_shapes(edit rng))
   }

@@ -1,6 +1,7 @@
 """Draws documents with librsvg, and checks their pixels. Each line of the input has the name of one
 of the checks below and its arguments, with tabs between them."""
 
+import math
 import sys
 import xml.etree.ElementTree as xml
 
@@ -55,6 +56,15 @@ def can_be_drawn(document):
     """librsvg doesn't refuse it, as an icon or on a page."""
     for side in (16, 37, 100, 600):
         drawn(document, side, side)
+
+
+def has_view_box(wanted, document):
+    assert view_box(document) == wanted, f"it's {view_box(document)}"
+
+
+def opens(document):
+    """librsvg doesn't refuse it at its own size."""
+    drawn(document, *(math.ceil(float(side)) for side in view_box(document).split()[2:]))
 
 
 def alphas(document, scale):
