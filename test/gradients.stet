@@ -1,6 +1,8 @@
 // Has librsvg draw gradients that a viewer can get wrong, and checks their colors.
 
-import drawing { Drawing, Gradient, Group, Paint, Shape, Stop, Stroke, Style, Transform, Units }
+import drawing {
+  Drawing, Gradient, Group, Label, Paint, Shape, Stop, Stroke, Style, Transform, Units,
+}
 import exec
 import random { Rng }
 
@@ -171,6 +173,63 @@ fn squashed_shapes(edit rng: Rng) -> Text {
   check("can_be_drawn", [], [picture])
 }
 
+// Returns a turn that's often at or near a quarter, and may mirror or skew too.
+fn any_lie(edit rng: Rng) -> Transform {
+  tilt = if rng.chance(0.5) { 0 } else { (rng.float() - 0.5) * any_size(edit rng, -7, 0) }
+  mirror = Transform.scale(1, if rng.chance(0.5) { 1 } else { -1 })
+  skew = Transform.skew(if rng.chance(0.8) { 0 } else { rng.float() * 170 - 85 })
+  mirror.then(skew).then(any_turn(edit rng)).then(Transform.rotate(tilt))
+}
+
+// Returns a fill, a stroke or a label of about this size.
+fn any_mark(edit rng: Rng, width: F64, height: F64, paint: Paint) -> Drawing {
+  stroke = Stroke { paint, width: min(width, height) * any_size(edit rng, -2, 1) }
+  match rng.below(6) {
+    0 => under([], Shape.rect(0, 0, width, height), Style { fill: paint })
+    1 => under([], Shape.ellipse(0, 0, width / 2, height / 2), Style { fill: paint })
+    2 => under([], kite(width, height), Style { fill: paint })
+    3 => under([], Shape.rect(0, 0, width, height), Style { stroke })
+    4 => under([], Shape.line(0, 0, width, if rng.chance(0.5) { 0 } else { height }), Style {
+      stroke,
+    })
+    else => {
+      var word = Drawing.new()
+      word.label(Label { text: "HLH", at: (0, 0), size: min(width, height), paint })
+      word
+    }
+  }
+}
+
+// librsvg is strictest with a shape that points at the picture's top left corner, as one on the top
+// or the left edge does. No size, thickness or turn may keep a document from opening there either.
+fn shapes_facing_the_corner(edit rng: Rng) -> Text {
+  size = any_size(edit rng, -1, 4)
+  backdrop = Shape.rect(0, 0, size * (0.3 + rng.float()), size * (0.3 + rng.float()))
+  var picture = under([], backdrop, Style { fill: :color(0) })
+  for _ in 0..100 {
+    paint = Paint.gradient(
+      if rng.chance(0.5) { Gradient.linear(red_to_blue) } else { Gradient.radial(red_to_blue) }
+    )
+
+    (length, unit) = (size * any_size(edit rng, -4, -2), 10.0.powi(rng.between(-5, 2)))
+    thickness = length * any_size(edit rng, -5, -1)
+    (width, height) = if rng.chance(0.5) { (length, thickness) } else { (thickness, length) }
+    var thin = Drawing.new()
+    thin.place(any_mark(edit rng, width / unit, height / unit, paint), Group {
+      transform: Transform.scale(unit).then(any_lie(edit rng)),
+    })
+
+    box = thin.bounds() else panic("it has ink")
+    (across, down) = (box.right - box.left, box.bottom - box.top)
+    steps = (if rng.chance(0.2) { 0 } else { rng.float() }) * size / max(across, down)
+    shift = Transform.translate(across * steps - box.left, down * steps - box.top)
+    picture.place(thin, Group { transform: shift })
+  }
+
+  svg = if rng.chance(0.5) { picture.svg() } else { picture.svg(width: rng.between(100, 600)) }
+  check("opens_at_any_size", [svg])
+}
+
 // A gradient that has no room to run has to look like the color of its last stop, on any shape.
 fn collapsed_gradient(edit rng: Rng) -> Text {
   stops = List.filled_by(rng.between(1, 4), _ => Stop {
@@ -216,6 +275,7 @@ fn main() -> u8 {
   }
 
   for _ in 0..100 { checks.add(collapsed_gradient(edit rng)) }
+  for _ in 0..200 { checks.add(shapes_facing_the_corner(edit rng)) }
   start = exec.Start { input_permit: exec.any_input() }
   result = exec.run("python3 test/viewer/check_colors.py", start, input: checks.bytes)
   Console.print(result.unchecked_output.utf8_lossy() + result.error.utf8_lossy())

@@ -67,6 +67,13 @@ def opens(document):
     drawn(document, *(math.ceil(float(side)) for side in view_box(document).split()[2:]))
 
 
+def opens_at_any_size(document):
+    """librsvg doesn't refuse it in a view of its own shape, which it fills from corner to corner."""
+    width, height = map(float, view_box(document).split()[2:])
+    for side in (16, 37, 100, 130, 150, 300, 600):
+        drawn(document, *(math.ceil(each * side / max(width, height)) for each in (width, height)))
+
+
 def alphas(document, scale):
     """Returns each pixel's alpha, with this many pixels to a unit."""
     width, height = (round(float(side) * scale) for side in view_box(document).split()[2:])
