@@ -136,7 +136,9 @@ If the roundings of many nested groups add up to about that millionth or more, t
 ## Gradients on thin shapes
 A *sliver* is a shape whose box is over 1,000 times as long as it's thick. One that its groups stretch out of that, such as an area chart in its own units, shows its gradient across its own box. There are two limits:
 - A fill that stays a sliver, and is under 1/128 of its own units thick or too thin for single precision, may be left unpainted by librsvg. Give it a plain color, or `units: :drawing`.
-- librsvg refuses a whole document for a gradient that's squeezed too thin. So wherever it's painted, a sliver's gradient is spread across at least 1/20,000 of a pixel, or 1/20,000 of the frame if the sliver is turned sideways. Only a deep zoom shows the difference, and a sliver's box never makes a document unreadable, at its own size or at any size from 16 pixels up. A slanted speck's gradient is spread in the same way.
+- librsvg refuses a whole document for a gradient that's squeezed too thin. So wherever it's painted, a sliver's gradient is spread across at least 1/20,000 of a pixel, or 1/20,000 of the frame if the sliver is turned sideways. Only a deep zoom shows the difference. A slanted speck's gradient is spread in the same way.
+
+However a shape is turned or mirrored, a gradient that runs across it never makes a document unreadable, at its own size or at any size from 16 pixels up.
 
 A gradient with `units: :drawing` is never given a box. librsvg may refuse one whose groups shrink a unit to under 1/20,000 of a pixel, and may leave part of a shape or a label unpainted if the picture spans over about 32,000 of those units.
 
@@ -162,7 +164,7 @@ These hold for every call that doesn't panic. They share two gaps, which are onl
 
 ## What's only tested
 - **That a shape's box holds its ink,** and the arithmetic of transforms and arcs. These are compared with sampled edges, and with the ink that librsvg draws for 1,300 random drawings. That script is skipped where librsvg isn't installed, and no browser was tried. The known cases where librsvg draws outside the frame are under Limits.
-- **The document's text:** how numbers, attributes and the view box are spelled, which groups get tags, that each definition in the set is written, that a group fades its shapes as a whole, and how a gradient is fitted to a level line or a thin shape. Generated drawings are read back by a strict XML and SVG reader, and compared with a plain list of what was added. librsvg also draws 100 stretched slivers and 100 gradients with no size, whose colors are checked, and 1,000 squashed shapes.
+- **The document's text:** how numbers, attributes and the view box are spelled, which groups get tags, that each definition in the set is written, that a group fades its shapes as a whole, and how a gradient is fitted to a level line or a thin shape. Generated drawings are read back by a strict XML and SVG reader, and compared with a plain list of what was added. librsvg also draws 100 stretched slivers and 100 gradients with no size, whose colors are checked, and 21,000 thin or squashed shapes.
 - **Labels' letters:** their widths, that each has its ink inside its own box, and that no two look alike to librsvg at size 8. That they're easy to read was judged by eye. Generated texts are compared with their characters drawn one at a time, and an XML reader gets their text back.
 - **That a viewer sees a pinned label's letters unchanged,** and where a label's gradient lies. Labels under random transforms are read back in single and double precision, and librsvg draws 100 pinned ones with gradients, 100 in map coordinates and 1,000 squashed ones.
 - **The room for a viewer's rounding:** that it's enough, that it's within the rule above, and that a side which needs none gets none when another side has some. Drawings at up to a billion units are read back in single precision, and librsvg draws 100 plans in map coordinates.

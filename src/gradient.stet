@@ -1,22 +1,25 @@
 // Linear and radial gradients.
 
-import ./attributes {
-  attribute, color, number_attributes, transform_attribute, transforms_attribute,
-}
+import vectors { vec2 }
+import ./attributes { attribute, color, number_attributes, transforms_attribute }
 import ./bounds { Bounds }
 import ./definitions { Child, Definition }
 import ./numbers {
   Problem, check_between, check_length, check_number, is_fraction, is_length, is_number,
 }
 import ./style { Rgb }
-import ./transform { Transform }
+import ./transform { Point, Transform }
 
 // It's spelled once, when it's made, and every shape that uses it shares that.
 pub type Gradient {
   internal readonly definition: Frozen<Definition>,
   internal readonly units: Units,
   internal readonly is_visible: Bool,
+  course: Frozen<Course>,
 }
+
+// Where a gradient's colors run. One that has no size runs nowhere.
+type Course = line(Point, Point) | circle(Point, F64) | nowhere
 
 // The offset and the opacity are from 0 to 1.
 pub data Stop { offset: F64, color: Rgb, opacity: F64 = 1 }
@@ -67,8 +70,7 @@ pub fn Gradient.linear(
   for number in [from.0, from.1] { check_number("from", number) }
   for number in [to.0, to.1] { check_number("to", number) }
   if from == to { return Gradient.solid(stops) }
-  line = number_attributes([("x1", from.0), ("y1", from.1), ("x2", to.0), ("y2", to.1)])
-  Gradient.of("linearGradient", line, stops, units)
+  Gradient.of(:line(vec2(from.0, from.1), vec2(to.0, to.1)), stops, units)
 }
 
 // By default it runs from the middle of each shape to the sides of its box.
@@ -92,19 +94,18 @@ pub fn Gradient.radial(
   for number in [center.0, center.1] { check_number("center", number) }
   check_length("radius", radius)
   if radius == 0 or (units is :shape and radius < least_radius) { return Gradient.solid(stops) }
-  circle = number_attributes([("cx", center.0), ("cy", center.1), ("r", radius)])
-  Gradient.of("radialGradient", circle, stops, units)
+  Gradient.of(:circle(vec2(center.0, center.1), radius), stops, units)
 }
 
 // SVG paints a gradient that has no size in its last stop's color, but librsvg doesn't. It does
 // paint one that has only that stop, and in these units it needs no box.
 fn Gradient.solid(stops: [Stop]) -> Gradient {
-  whole = Gradient.of("linearGradient", "", stops, :drawing)
+  whole = Gradient.of(:nowhere, stops, :drawing)
   children = copy whole.definition.children.last_items(1)
   Gradient { ..whole, definition: Frozen.of(Definition { ..whole.definition.value, children }) }
 }
 
-fn Gradient.of(tag: Str, geometry: Str, stops: [Stop], units: Units) -> Gradient {
+fn Gradient.of(course: Course, stops: [Stop], units: Units) -> Gradient {
   if stops.is_empty() { fail Problem.no_stops }
   for stop in stops {
     check_between("offset", stop.offset, 0, 1)
@@ -113,45 +114,78 @@ fn Gradient.of(tag: Str, geometry: Str, stops: [Stop], units: Units) -> Gradient
 
   // SVG would move a stop that's out of order. Stops that tie keep their order, and make an edge.
   children = stops.sorted_by(stop => stop.offset + 0.0).map(stop => stop_element(stop))
-  attributes = geometry + units_attribute(units)
+  tag = if course is :circle(..) { "radialGradient" } else { "linearGradient" }
+  attributes = course.attributes() + units_attribute(units)
   Gradient {
     definition: Frozen.of(Definition { tag, attributes, children }),
     units,
     is_visible: stops.any(stop => stop.opacity > 0),
+    course: Frozen.of(course),
   }
 }
 
-// Returns a gradient whose coordinates run from 0 to 1 across this box, and not the shape's. It
-// refers to this one for its stops.
-internal fn Gradient.across(self, box: Bounds) -> Gradient {
-  // One that already says its units would say them twice, which isn't XML.
+// Returns a gradient that runs across this box, and not the shape's. It's written in units that are
+// `step` times the box's sides.
+internal fn Gradient.across(self, box: Bounds, step: F64) -> Gradient {
   claim if @units is :drawing { identical(result, self) }
-  claim result.definition.tag == @definition.tag
-  claim identical(result, self)
-    or (result.definition.template == @definition and result.definition.children.size == 0)
+  claim identical(result, self) or result.refers_to(self)
 
   fit = Transform { a: box.right - box.left, d: box.bottom - box.top, e: box.left, f: box.top }
-  if @units is :drawing or fit.is_flat() or not fit.is_writable() { return self }
-  attributes = @definition.attributes
-    + units_attribute(:drawing)
-    + transform_attribute("gradientTransform", fit)
+  if @units is :drawing or fit.is_flat() { return self }
+  @rewritten(@course.in_steps_of(step), :drawing, [fit, Transform.scale(step)])
+}
+
+// Returns a gradient that looks the same, but is written in units that are `step` times its
+// shape's sides.
+internal fn Gradient.coarsened(self, step: F64) -> Gradient {
+  claim identical(result, self) or result.refers_to(self)
+
+  if @units is :drawing or step == 1 { return self }
+  @rewritten(@course.in_steps_of(step), :shape, [Transform.scale(step)])
+}
+
+// Returns a gradient in the drawing's units that's moved by these transforms, outermost first.
+internal fn Gradient.moved(self, transforms: [Transform]) -> Gradient {
+  claim identical(result, self) or result.refers_to(self)
+
+  @rewritten(@course.value, @units, transforms)
+}
+
+// Transforms are listed outermost first. If SVG can't hold one, the gradient stays as it is.
+fn Gradient.rewritten(self, course: Course, units: Units, transforms: [Transform]) -> Gradient {
+  if not transforms.all(each => each.is_writable()) { return self }
+  attributes = course.attributes()
+    + units_attribute(units)
+    + transforms_attribute("gradientTransform", transforms)
   Gradient {
     ..self,
     definition: Frozen.of(Definition { tag: @definition.tag, attributes, template: @definition }),
-    units: :drawing,
+    units,
   }
 }
 
-// Returns a gradient in the drawing's units that's moved by these transforms, outermost first. It
-// refers to this one for its stops.
-internal fn Gradient.moved(self, transforms: [Transform]) -> Gradient {
-  claim result.definition.tag == @definition.tag
-  claim result.definition.template == @definition and result.definition.children.size == 0
+// Whether it's of the same kind as the other, and has no stops but the other's.
+internal spec fn Gradient.refers_to(self, other: Gradient) -> Bool {
+  @definition.tag == other.definition.tag
+    and @definition.template == other.definition
+    and @definition.children.size == 0
+}
 
-  attributes = @definition.attributes + transforms_attribute("gradientTransform", transforms)
-  Gradient {
-    ..self,
-    definition: Frozen.of(Definition { tag: @definition.tag, attributes, template: @definition }),
+fn Course.in_steps_of(self, step: F64) -> Course {
+  match self {
+    :line(from, to) => :line(from / step, to / step)
+    :circle(center, radius) => :circle(center / step, radius / step)
+    :nowhere => :nowhere
+  }
+}
+
+fn Course.attributes(self) -> Text {
+  match self {
+    :line(from, to) =>
+      number_attributes([("x1", from.x), ("y1", from.y), ("x2", to.x), ("y2", to.y)])
+    :circle(center, radius) =>
+      number_attributes([("cx", center.x), ("cy", center.y), ("r", radius)])
+    :nowhere => ""
   }
 }
 

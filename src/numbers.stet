@@ -58,6 +58,9 @@ pub fn check_length(name: Str, length: F64) fails Problem {
   check_between(name, length, 0, largest)
 }
 
+// Returns the least one that's no smaller than the number. Scaling by it rounds nothing.
+pub fn power_of_two_from(number: F64) -> F64 { number.log2().ceil().exp2() }
+
 // Every digit is written, so that a viewer draws the very shape that was measured. Adding 0 turns
 // -0 into 0, so that equal numbers are spelled alike.
 pub fn written(number: F64) -> Text { "{number + 0.0}" }

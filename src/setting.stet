@@ -3,6 +3,7 @@
 
 import vectors { vec2 }
 import ./bounds { Bounds }
+import ./numbers { power_of_two_from }
 import ./transform { Point, Transform }
 
 // `transform` is the product of the shape's groups, and `frame_size` is the frame's longer side.
@@ -19,6 +20,9 @@ pub data Nest { transform: Transform, outer: Frozen<Nest>? }
 // pixel, or on a slant 23,000 times. If the box is turned sideways, that goes for the whole picture
 // in place of a pixel.
 const most_boxes = 20_000.0
+
+// A box that librsvg measures itself is rounded to its grid, and may come out half as thick.
+const most_measured_boxes = 16_000.0
 
 // A document has to open at its own size, and at any size from this many pixels up.
 const icon_size = 16.0
@@ -50,12 +54,31 @@ pub fn Setting.is_slanted(self) -> Bool {
   (a != 0 and b != 0) or (c != 0 and d != 0)
 }
 
-// Whether the box is turned sideways and too thin for that, even if a viewer measures it itself.
-pub fn Setting.leaves_sideways_hair(self, box: Bounds) -> Bool {
+// Whether librsvg may round the box to a level or upright line of pixels, on its grid of 1/256 of
+// one. Turned back through a slight slant, that's a box of next to no thickness.
+pub fn Setting.may_flatten(self, box: Bounds) -> Bool {
   Transform { a, b, c, d, .. } = @transform
-  (b.abs() > a.abs() or c.abs() > d.abs())
-    and @leaves_sliver(box)
-    and @thickness(box) < @frame_size / most_boxes
+  extent = min(vec2(a, c).abs().dot(box.size()), vec2(b, d).abs().dot(box.size()))
+  @is_slanted() and extent < @largest_pixel() / 64
+}
+
+pub fn Setting.is_sideways(self) -> Bool {
+  Transform { a, b, c, d, .. } = @transform
+  b.abs() > a.abs() or c.abs() > d.abs()
+}
+
+// Whether it's a sliver that's turned sideways and too thin for that, even if a viewer measures it.
+pub fn Setting.leaves_sideways_hair(self, box: Bounds) -> Bool {
+  @is_sideways() and @leaves_sliver(box) and @thickness(box) < @frame_size / most_measured_boxes
+}
+
+// Returns how many times larger than the box its gradient's units have to be, for librsvg to count
+// few enough of them. That's a power of two, so that shapes can share the gradient. It's 1 for a
+// sliver, whose length would be too coarse in such units, and which `drawable` widens instead.
+pub fn Setting.step_for(self, box: Bounds) -> F64 {
+  if @leaves_sliver(box) { return 1 }
+  span = if @is_sideways() { @frame_size } else { @largest_pixel() }
+  max(power_of_two_from(span / @thickness(box) / most_measured_boxes), 1)
 }
 
 // Returns the box, widened about its middle if it ends up too thin for librsvg. A stroke gives its
@@ -63,15 +86,16 @@ pub fn Setting.leaves_sideways_hair(self, box: Bounds) -> Bool {
 pub fn Setting.drawable(self, box: Bounds, pen: F64?) -> Bounds {
   if @leaves_sideways_hair(box) { return @thickened(box, @frame_size / most_boxes) }
 
-  // Before an upright speck is too thin, it's all but always rounded away and not painted.
+  // An upright speck is left to `step_for`.
   if not (@is_slanted() or box.is_sliver() or @leaves_sliver(box)) { return box }
-  largest_pixel = @frame_size / @frame_size.clamp(1, icon_size)
-  least = largest_pixel / most_boxes
+  least = @largest_pixel() / most_boxes
   width = pen else return @thickened(box, least)
 
   // A stroke is only painted once its pen is a twentieth of a pixel across, so less may do.
   @thickened(box, min(least, 20 * width * @lengths().max_abs_component() / most_boxes))
 }
+
+fn Setting.largest_pixel(self) -> F64 { @frame_size / @frame_size.clamp(1, icon_size) }
 
 fn Setting.thickened(self, box: Bounds, thickness: F64) -> Bounds {
   box.at_least(vec2(thickness, thickness).over(@spacings()))

@@ -88,8 +88,19 @@ pub fn Mark.fitted(self, paint: Paint, setting: Setting, pen: F64? = none) -> Pa
     box.is_hard_to_measure()
   }
 
-  if not needs_box and not setting.leaves_sideways_hair(box) { return paint }
-  :gradient(gradient.across(setting.drawable(box, pen)))
+  // A fill that's flattened isn't painted, but a stroke still is.
+  if needs_box
+      or setting.leaves_sideways_hair(box)
+      or (pen is not none and setting.may_flatten(box)) {
+    return :gradient(boxed(gradient, box, setting, pen))
+  }
+
+  if setting.is_sideways() { :gradient(gradient.coarsened(setting.step_for(box))) } else { paint }
+}
+
+fn boxed(gradient: Gradient, box: Bounds, setting: Setting, pen: F64?) -> Gradient {
+  drawable = setting.drawable(box, pen)
+  gradient.across(drawable, setting.step_for(drawable))
 }
 
 // A level or upright line's box really has no area, so there the gradient is fitted to the stroke.
@@ -106,7 +117,7 @@ pub fn Mark.stroke_paint(self, stroke: Stroke, setting: Setting) -> Paint {
 
   // Dashes are measured with room to spare, which would move the colors.
   inked = stroke_bounds(@shape, Stroke { ..stroke, dashes: [] }, Transform {})
-  :gradient(gradient.across(setting.drawable(inked, stroke.width)))
+  :gradient(boxed(gradient, inked, setting, stroke.width))
 }
 
 // A viewer would run a label's gradient across its pen's path, or lay it out on the alphabet's
@@ -120,5 +131,5 @@ fn Mark.shading(
 ) -> Gradient {
   if gradient.units is :drawing { return gradient.moved(lettering.from_beside(setting)) }
   placed = Setting { ..setting, transform: @placed(setting.transform) }
-  gradient.across(placed.drawable(stroke_bounds(@shape, pen, Transform {}), pen.width))
+  boxed(gradient, stroke_bounds(@shape, pen, Transform {}), placed, pen.width)
 }

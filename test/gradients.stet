@@ -230,6 +230,19 @@ fn shapes_facing_the_corner(edit rng: Rng) -> Text {
   check("opens_at_any_size", [svg])
 }
 
+// Only a sliver's gradient may be spread. Any other keeps its colors, however far I zoom in.
+fn sideways_speck(edit rng: Rng) -> Text {
+  (width, height) = (any_size(edit rng, -3, -2), any_size(edit rng, -3, -2))
+  gradient = if rng.chance(0.5) {
+    Gradient.linear(red_to_blue)
+  } else {
+    Gradient.radial(red_to_blue)
+  }
+
+  speck = under([Transform.rotate(90)], kite(width, height), Style { fill: :gradient(gradient) })
+  check("looks_like", [speck.svg(margin: 1000), speck.svg()])
+}
+
 // A gradient that has no room to run has to look like the color of its last stop, on any shape.
 fn collapsed_gradient(edit rng: Rng) -> Text {
   stops = List.filled_by(rng.between(1, 4), _ => Stop {
@@ -275,6 +288,7 @@ fn main() -> u8 {
   }
 
   for _ in 0..100 { checks.add(collapsed_gradient(edit rng)) }
+  for _ in 0..20 { checks.add(sideways_speck(edit rng)) }
   for _ in 0..200 { checks.add(shapes_facing_the_corner(edit rng)) }
   start = exec.Start { input_permit: exec.any_input() }
   result = exec.run("python3 test/viewer/check_colors.py", start, input: checks.bytes)

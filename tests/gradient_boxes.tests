@@ -1,6 +1,7 @@
 // Checks the box that a gradient with `:shape` units is spread across.
 
 import drawing { Drawing, Gradient, Group, Paint, Shape, Stop, Stroke, Style, Transform }
+import ./pinning { read_transforms }
 import ./strict_svg { numbers_in, read_document }
 
 fn ramp() -> Paint {
@@ -39,13 +40,15 @@ fn can_be_measured(start: F64, length: F64) -> Bool {
   length > 2 * start.abs() * F64(F32.epsilon()) and length > 2.0 / 256
 }
 
-// Returns the x, y, width and height of the box that the document gives its gradient, if any.
+// Returns the x, y, width and height of the box that the document gives its gradient, if any. The
+// ramp runs from one side of that to the other, in whatever units it's written.
 fn given_box(svg: Str) -> [F64; 4]? {
-  fit = try read_document(svg).definitions
-    .filter_map((_, each) => each.attributes.get("gradientTransform").map(text => numbers_in(text)))
-    .first()
-  [width, _, _, height, x, y] = fit else panic("no box here is 1 by 1")
-  [x, y, width, height]
+  fitted = try read_document(svg).definitions
+    .values()
+    .first_where(each => each.attributes.has("gradientUnits"))
+  place = read_transforms(fitted.attributes["gradientTransform"], Transform {}, false)
+  end = numbers_in(fitted.attributes["x2"])[0]
+  [place.e, place.f, place.a * end, place.d * end]
 }
 
 fn expect_near(found: [F64; 4]?, wanted: [F64; 4]) {
@@ -194,6 +197,16 @@ test "a sliver that's turned sideways is given a box of at least 1/20,000 of the
 
   svg = under([Transform.rotate(each(90, -90))], shape, style).svg()
   expect_near(given_box(svg), [0, -0.09, 3600, 0.18])
+}
+
+test "small shapes that are turned sideways still share a definition" {
+  var dots = Drawing.new(), picture = Drawing.new()
+  for x in 0..100 {
+    dots.add(Shape.circle(F64(x * 100), 0, 0.1), Style { fill: ramp() })
+  }
+
+  picture.place(dots, Group { transform: Transform.rotate(90) })
+  expect picture.svg().count("gradientTransform") == 1 and picture.svg().count("<stop") == 2
 }
 
 test "an upright sliver that's sheared until it lies down is sideways too" {
