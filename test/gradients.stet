@@ -116,6 +116,40 @@ fn sideways_histograms() -> Text {
   checks
 }
 
+// A plan of 50 by 25 meters, where a meter is this many units.
+fn plan(meter: F64) -> Text {
+  site = Shape.rect(0, 0, 50 * meter, 25 * meter)
+  ramp = Gradient.linear(red_to_blue, to: (0, 25 * meter), units: :drawing)
+  glow = Gradient.radial(red_to_blue, (25 * meter, 12.5 * meter), 25 * meter, :drawing)
+  shaded = under([], site, Style { fill: :gradient(ramp) }).svg(width: 600)
+  lit = under([], site, Style { fill: :gradient(glow) }).svg(width: 600)
+
+  var checks = check("has_view_box", ["0 0 600 300", shaded])
+    + check("has_color", ["300 150", "255 0 0 255", lit])
+    + check("has_color", ["0 0", "0 0 255 255", lit])
+    + check("has_color", ["599 299", "0 0 255 255", lit])
+  for x in [0, 300, 599] {
+    checks.add(check("has_color", ["{x} 0", "255 0 0 255", shaded]))
+    checks.add(check("has_color", ["{x} 150", "128 0 128 255", shaded]))
+    checks.add(check("has_color", ["{x} 299", "0 0 255 255", shaded]))
+  }
+
+  checks
+}
+
+fn day_in_seconds() -> Text {
+  ramp = Gradient.linear(red_to_blue, to: (0, 100), units: :drawing)
+  band = Shape.rect(0, 0, 86_400, 100)
+  day = under([Transform.scale(1.0 / 144, 1)], band, Style { fill: :gradient(ramp) }).svg()
+  var checks = check("has_view_box", ["0 0 600 100", day])
+  for x in [0, 300, 599] {
+    checks.add(check("has_color", ["{x} 0", "255 0 0 255", day]))
+    checks.add(check("has_color", ["{x} 99", "0 0 255 255", day]))
+  }
+
+  checks
+}
+
 fn any_size(edit rng: Rng, low: Int, high: Int) -> F64 {
   (1 + rng.float() * 9) * 10.0.powi(rng.between(low, high))
 }
@@ -283,6 +317,7 @@ fn collapsed_gradient(edit rng: Rng) -> Text {
 
 fn main() -> u8 {
   var rng = random.new(1), checks = area_chart() + no_radius() + sideways_histograms()
+  checks.add(plan(1000) + plan(1e6) + day_in_seconds())
   for _ in 0..100 {
     checks.add(stretched_sliver(edit rng) + squashed_shapes(edit rng))
   }
