@@ -264,6 +264,47 @@ fn shapes_facing_the_corner(edit rng: Rng) -> Text {
   check("opens_at_any_size", [svg])
 }
 
+// Returns a fill, a stroke or a label with a gradient in the drawing's units. A seed gives the same
+// picture, about 100 across, in any `unit`. Its own x or y may be up to 100 times as fine again.
+fn in_units(seed: Int, unit: F64) -> Drawing {
+  var rng = random.new(seed)
+  fineness = any_size(edit rng, 0, 1)
+  (wide, tall) = [(unit, unit), (unit * fineness, unit), (unit, unit * fineness)][rng.below(3)]
+  (width, height) = ((5 + rng.float() * 5) * wide, (5 + rng.float() * 5) * tall)
+
+  from = (rng.float() * width, rng.float() * height)
+  length = min(width, height) * any_size(edit rng, -1, 0)
+  way = Transform.translate(length, 0).then(any_turn(edit rng))
+  paint = Paint.gradient(
+    if rng.chance(0.6) {
+      Gradient.linear(red_to_blue, from, (from.0 + way.e, from.1 + way.f), :drawing)
+    } else {
+      Gradient.radial(red_to_blue, from, length, :drawing)
+    }
+  )
+
+  var own = Drawing.new(), picture = Drawing.new()
+  word = Label { text: "Lot", at: (0, height), size: min(width, height), paint, is_bold: true }
+  match rng.below(4) {
+    0 => own.add(kite(width, height), Style { fill: paint })
+    1 => own.add(kite(width, height), Style {
+      stroke: Stroke { paint, width: word.size, join: :round },
+    })
+    2 => own.label(word)
+    else => own.label(Label { ..word, size: 40, is_pinned: true })
+  }
+
+  transform = Transform.scale(10 / wide, 10 / tall).then(any_lie(edit rng))
+  picture.place(own, Group { transform })
+  picture
+}
+
+// However large its units are, it has to look as it does in units that librsvg has no trouble with.
+fn large_units(edit rng: Rng) -> Text {
+  (seed, unit) = (rng.below(1_000_000), any_size(edit rng, 1, if rng.chance(0.8) { 8 } else { 30 }))
+  check("looks_like", [], [in_units(seed, unit), in_units(seed, 1)])
+}
+
 // Only a sliver's gradient may be spread. Any other keeps its colors, however far I zoom in.
 fn sideways_speck(edit rng: Rng) -> Text {
   (width, height) = (any_size(edit rng, -3, -2), any_size(edit rng, -3, -2))
@@ -323,6 +364,7 @@ fn main() -> u8 {
   }
 
   for _ in 0..100 { checks.add(collapsed_gradient(edit rng)) }
+  for _ in 0..300 { checks.add(large_units(edit rng)) }
   for _ in 0..20 { checks.add(sideways_speck(edit rng)) }
   for _ in 0..200 { checks.add(shapes_facing_the_corner(edit rng)) }
   start = exec.Start { input_permit: exec.any_input() }
