@@ -85,7 +85,7 @@ Pages have these limits:
 - Any height at all limits the scale, and so does any width. A line with only a fill, or a row of pinned labels, that you turn until it's level may keep a height of 1e-15 from rounding. At only a height, its page is then vast, so give both sides.
 - A pinned label's clip is scaled, so a small page may show less of the label, or none, in place of being refused.
 - A side that's worked out may be over 1,000,000, and a viewer may not draw a page that's so large. If that side, the scale or the shift is more than SVG can hold, by itself or with the drawing's own groups, the call fails with `:too_large`.
-- librsvg rounds some lengths in a shape's own units, however they're enlarged. It draws dashes solid if they repeat every 0.002 units or less, and may move the ends of a gradient with `units: :drawing` by about 0.001.
+- librsvg rounds some lengths in a shape's own units, however they're enlarged. It draws dashes solid if they repeat every 0.002 units or less, and may move the ends of a [gradient in those units](#gradients-in-the-drawings-units).
 
 ## Labels
 Labels are in the package's own plain lettering. They're drawn as strokes, so no viewer's fonts matter, and they're grouped, clipped and placed like any shape. Bounds and frames go by their ink.
@@ -140,7 +140,11 @@ A *sliver* is a shape whose box is over 1,000 times as long as it's thick. One t
 
 However a shape is turned or mirrored, a gradient that runs across it never makes a document unreadable, at its own size or at any size from 16 pixels up.
 
-A gradient with `units: :drawing` is never given a box. librsvg may refuse one whose groups shrink a unit to under 1/20,000 of a pixel, and may leave part of a shape or a label unpainted if the picture spans over about 32,000 of those units.
+## Gradients in the drawing's units
+A gradient with `units: :drawing` paints all of its shape or label, however large the units are. There are three limits:
+- One that's tiny beside the picture, under about a hundred-millionth of it, is lengthened to that. It's an edge or a dot either way, and only a deep zoom shows the difference.
+- In small units, librsvg may move its ends by about 0.001. Under a strong stretch, that can turn a slanted one too.
+- librsvg may leave it unpainted in a view that's over about three times as large as the document's own.
 
 ## Limits
 - **There's no text in a viewer's fonts,** since no frame could promise to hold it. Give letters that a label doesn't have as outlines.
@@ -164,7 +168,7 @@ These hold for every call that doesn't panic. They share two gaps, which are onl
 
 ## What's only tested
 - **That a shape's box holds its ink,** and the arithmetic of transforms and arcs. These are compared with sampled edges, and with the ink that librsvg draws for 1,300 random drawings. That script is skipped where librsvg isn't installed, and no browser was tried. The known cases where librsvg draws outside the frame are under Limits.
-- **The document's text:** how numbers, attributes and the view box are spelled, which groups get tags, that each definition in the set is written, that a group fades its shapes as a whole, and how a gradient is fitted to a level line or a thin shape. Generated drawings are read back by a strict XML and SVG reader, and compared with a plain list of what was added. librsvg also draws 100 stretched slivers and 100 gradients with no size, whose colors are checked, and 21,000 thin or squashed shapes.
+- **The document's text:** how numbers, attributes and the view box are spelled, which groups get tags, that each definition in the set is written, that a group fades its shapes as a whole, and how a gradient is fitted to a level line or a thin shape. Generated drawings are read back by a strict XML and SVG reader, and compared with a plain list of what was added. librsvg also draws 100 stretched slivers, 100 gradients with no size and 300 gradients in large units, whose colors are checked, and 21,000 thin or squashed shapes.
 - **Labels' letters:** their widths, that each has its ink inside its own box, and that no two look alike to librsvg at size 8. That they're easy to read was judged by eye. Generated texts are compared with their characters drawn one at a time, and an XML reader gets their text back.
 - **That a viewer sees a pinned label's letters unchanged,** and where a label's gradient lies. Labels under random transforms are read back in single and double precision, and librsvg draws 100 pinned ones with gradients, 100 in map coordinates and 1,000 squashed ones.
 - **The room for a viewer's rounding:** that it's enough, that it's within the rule above, and that a side which needs none gets none when another side has some. Drawings at up to a billion units are read back in single precision, and librsvg draws 100 plans in map coordinates.

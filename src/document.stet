@@ -16,12 +16,12 @@ const deepest_indent = 12
 pub fn write(steps: [Step], frame: Frame) -> Text {
   claim if is_balanced(steps) { is_document_of(result, painted(steps), frame) }
 
-  spell(arrange(steps, frame.longer_side()), frame)
+  spell(arrange(steps, frame), frame)
 }
 
 pub spec fn is_document_of(text: Str, wanted: [Placed], frame: Frame) -> Bool {
   any nodes: List<Node> {
-    depicts(nodes, wanted, frame.longer_side()) and text == spell(nodes, frame)
+    depicts(nodes, wanted, frame) and text == spell(nodes, frame)
   }
 }
 

@@ -6,9 +6,11 @@ import ./bounds { Bounds }
 import ./definitions { Child, Definition }
 import ./numbers {
   Problem, check_between, check_length, check_number, is_fraction, is_length, is_number,
+  power_of_two_from,
 }
 import ./style { Rgb }
 import ./transform { Point, Transform }
+import ./undoing { inverse }
 
 // It's spelled once, when it's made, and every shape that uses it shares that.
 pub type Gradient {
@@ -30,6 +32,12 @@ pub type Units = shape | drawing
 
 // librsvg takes a radius for 0 if it's a smaller share of its shape than this.
 const least_radius = 1e-5
+
+// librsvg paints nothing past 32,767 of a gradient's units from its origin, and counts in steps of
+// 1/65,536 of one. So a picture is kept within `farthest` of them, and a course at least
+// `shortest`.
+const farthest = 10_000.0
+const shortest = 1.0 / 16_384
 
 // Returns opaque stops at equal distances from each other.
 pub fn Stop.evenly(colors: [Rgb]) -> List<Stop> {
@@ -144,12 +152,40 @@ internal fn Gradient.coarsened(self, step: F64) -> Gradient {
   @rewritten(@course.in_steps_of(step), :shape, [Transform.scale(step)])
 }
 
-// Returns a gradient in the drawing's units that's moved by these transforms, outermost first.
-internal fn Gradient.moved(self, transforms: [Transform]) -> Gradient {
+// Returns a gradient in the drawing's units that can be painted anywhere in a `Setting.view`, and
+// is moved by these transforms, outermost first. If the view spans too many of the drawing's units,
+// it's written in units of its own, and looks the same.
+internal fn Gradient.throughout(self, view: Transform, moves: [Transform] = []) -> Gradient {
   claim identical(result, self) or result.refers_to(self)
 
-  @rewritten(@course.value, @units, transforms)
+  if units_counted(view) <= farthest or @course is :nowhere {
+    return if moves.is_empty() { self } else { @rewritten(@course.value, :drawing, moves) }
+  }
+
+  // Powers of two let shapes share a definition. Across a line, colors don't change, so one unit is
+  // enough for the whole view.
+  axes = @course.axes()
+  seen = view.then(inverse(axes))
+  (along, across) = if @course is :circle(..) {
+    step = step_for(units_counted(seen))
+    (step, step)
+  } else {
+    (step_for(seen.reach().x), power_of_two_from(seen.reach().y))
+  }
+
+  course = @course.from_origin(max(1 / along, shortest))
+  @rewritten(course, :drawing, moves + [Transform.scale(along, across).then(axes)])
 }
+
+// How far from the origin librsvg may count, to paint a view. It can mix up the axes, and go as
+// many of the view's longer sides along one as the origin is sides away along the other.
+fn units_counted(view: Transform) -> F64 {
+  sides = Transform { ..view, e: 0, f: 0 }.reach()
+  view.reach().over(sides).max_abs_component() * sides.max_abs_component()
+}
+
+// A course is never longer than `farthest` either.
+fn step_for(count: F64) -> F64 { power_of_two_from(max(count, 1) / farthest) }
 
 // Transforms are listed outermost first. If SVG can't hold one, the gradient stays as it is.
 fn Gradient.rewritten(self, course: Course, units: Units, transforms: [Transform]) -> Gradient {
@@ -169,6 +205,22 @@ internal spec fn Gradient.refers_to(self, other: Gradient) -> Bool {
   @definition.tag == other.definition.tag
     and @definition.template == other.definition
     and @definition.children.size == 0
+}
+
+// Returns what takes a course that runs from the origin to (1, 0) to this one.
+fn Course.axes(self) -> Transform {
+  (start, way) = match self {
+    :line(from, to) => (from, to - from)
+    :circle(center, radius) => (center, vec2(radius, 0))
+    :nowhere => return Transform {}
+  }
+
+  Transform { a: way.x, b: way.y, c: -way.y, d: way.x, e: start.x, f: start.y }
+}
+
+// Returns one of the same kind that runs from the origin, this far along the x axis.
+fn Course.from_origin(self, length: F64) -> Course {
+  if self is :circle(..) { :circle(vec2(0, 0), length) } else { :line(vec2(0, 0), vec2(length, 0)) }
 }
 
 fn Course.in_steps_of(self, step: F64) -> Course {

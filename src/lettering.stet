@@ -25,6 +25,12 @@ pub fn Lettering.from_beside(self, setting: Setting) -> List<Transform> {
   undo_each(own) + [Transform.translate(-@at.x, -@at.y)]
 }
 
+// Returns the picture, as `Setting.view` does, in the coordinates of a shape beside the label.
+pub fn Lettering.view_beside(self, setting: Setting) -> Transform {
+  own = if @is_pinned { Transform {} } else { @sizing }
+  setting.view().then(Transform { ..own, e: @at.x, f: @at.y })
+}
+
 // The text is for screen readers, and no viewer draws it.
 pub fn Lettering.attributes(self, setting: Setting) -> Text {
   transforms_attribute("transform", if @is_pinned { @pin(setting) } else { [] })

@@ -1,5 +1,6 @@
 // The elements of a document, before they're written out.
 
+import ./bounds { Frame }
 import ./painting { open_groups, whole_transform }
 import ./setting { Setting }
 import ./shape { Shape }
@@ -15,20 +16,19 @@ pub type Node = shape(Text, Look) | open(Wrapper, Look) | close
 // What a <g> has besides its Look.
 pub data Wrapper { attributes: Text = "", clip: Frozen<Definition>? = none }
 
-// `frame_size` is the frame's longer side.
-pub fn nodes_of(steps: [Step], frame_size: F64) -> List<Node> {
-  claim are_nodes_of(result, steps, frame_size)
+pub fn nodes_of(steps: [Step], frame: Frame) -> List<Node> {
+  claim are_nodes_of(result, steps, frame)
 
-  var nodes = List<Node>(), setting = Setting { frame_size }, outer = List<Setting>()
+  var nodes = List<Node>(), setting = Setting { frame }, outer = List<Setting>()
   for index, step in steps {
     invariant outer.size == open_groups(steps[..index]).size
-    invariant identical(setting, setting_in(open_groups(steps[..index]), frame_size))
+    invariant identical(setting, setting_in(open_groups(steps[..index]), frame))
     invariant every depth, each in outer {
-      identical(each, setting_in(open_groups(steps[..index])[..depth], frame_size))
+      identical(each, setting_in(open_groups(steps[..index])[..depth], frame))
     }
 
     // The prover finds this by itself, but it says what the loop is for.
-    invariant are_nodes_of(nodes, steps[..index], frame_size)
+    invariant are_nodes_of(nodes, steps[..index], frame)
 
     match step {
       :mark(mark) => nodes.push(shape_node(mark.value, setting))
@@ -47,24 +47,22 @@ pub fn nodes_of(steps: [Step], frame_size: F64) -> List<Node> {
   nodes
 }
 
-pub spec fn are_nodes_of(nodes: [Node], steps: [Step], frame_size: F64) -> Bool {
+pub spec fn are_nodes_of(nodes: [Node], steps: [Step], frame: Frame) -> Bool {
   nodes.size == steps.size and every index in 0..steps.size {
     match steps[index] {
       :mark(mark) => nodes[index] is :shape(..)
-        and nodes[index]
-          == shape_node(mark.value, setting_in(open_groups(steps[..index]), frame_size))
+        and nodes[index] == shape_node(mark.value, setting_in(open_groups(steps[..index]), frame))
       :open(group) => nodes[index] is :open(wrapper, _) and wrapper == wrapper_of(group.value)
       :close => nodes[index] is :close
     }
   }
 }
 
-pub spec fn setting_in(groups: [Group], frame_size: F64) -> Setting {
-  claim identical(result.transform, whole_transform(groups))
-    and identical(result.frame_size, frame_size)
+pub spec fn setting_in(groups: [Group], frame: Frame) -> Setting {
+  claim identical(result.transform, whole_transform(groups)) and identical(result.frame, frame)
 
-  last = groups.last() else return Setting { frame_size }
-  setting_in(groups[..groups.size - 1], frame_size).inside(last.transform)
+  last = groups.last() else return Setting { frame }
+  setting_in(groups[..groups.size - 1], frame).inside(last.transform)
 }
 
 pub fn shape_node(mark: Mark, setting: Setting) -> Node {

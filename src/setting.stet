@@ -1,17 +1,14 @@
-// Where a shape ends up in its document, which decides the box that its gradient can be given,
-// and what a pinned label has to undo.
+// Where a shape ends up in its document, which decides how its gradient has to be written, and
+// what a pinned label has to undo.
 
 import vectors { vec2 }
-import ./bounds { Bounds }
+import ./bounds { Bounds, Frame }
 import ./numbers { power_of_two_from }
 import ./transform { Point, Transform }
+import ./undoing { inverse }
 
-// `transform` is the product of the shape's groups, and `frame_size` is the frame's longer side.
-pub data Setting {
-  transform: Transform = Transform {},
-  frame_size: F64,
-  nest: Frozen<Nest>? = none,
-}
+// `transform` is the product of the shape's groups, and `frame` is the document's view box.
+pub data Setting { transform: Transform = Transform {}, frame: Frame, nest: Frozen<Nest>? = none }
 
 // The innermost group's own transform, and the groups around that.
 pub data Nest { transform: Transform, outer: Frozen<Nest>? }
@@ -43,6 +40,15 @@ pub fn Setting.transforms(self) -> List<Transform> {
   found.reversed()
 }
 
+// Returns what takes the square from -1 to 1 to the picture, in the shape's own coordinates. The
+// picture is taken to be square, since a viewer may show more than the frame.
+pub fn Setting.view(self) -> Transform {
+  Frame { x, y, width, height } = @frame
+  Transform.scale(@frame.longer_side() / 2)
+    .then(Transform.translate(x + width / 2, y + height / 2))
+    .then(inverse(@transform))
+}
+
 // Whether the box ends up over 1,000 times as long as it's thick.
 pub fn Setting.leaves_sliver(self, box: Bounds) -> Bool {
   @thickness(box) < box.size().times(@lengths()).max_abs_component() / 1000
@@ -69,7 +75,9 @@ pub fn Setting.is_sideways(self) -> Bool {
 
 // Whether it's a sliver that's turned sideways and too thin for that, even if a viewer measures it.
 pub fn Setting.leaves_sideways_hair(self, box: Bounds) -> Bool {
-  @is_sideways() and @leaves_sliver(box) and @thickness(box) < @frame_size / most_measured_boxes
+  @is_sideways()
+    and @leaves_sliver(box)
+    and @thickness(box) < @frame.longer_side() / most_measured_boxes
 }
 
 // Returns how many times larger than the box its gradient's units have to be, for librsvg to count
@@ -77,14 +85,14 @@ pub fn Setting.leaves_sideways_hair(self, box: Bounds) -> Bool {
 // sliver, whose length would be too coarse in such units, and which `drawable` widens instead.
 pub fn Setting.step_for(self, box: Bounds) -> F64 {
   if @leaves_sliver(box) { return 1 }
-  span = if @is_sideways() { @frame_size } else { @largest_pixel() }
+  span = if @is_sideways() { @frame.longer_side() } else { @largest_pixel() }
   max(power_of_two_from(span / @thickness(box) / most_measured_boxes), 1)
 }
 
 // Returns the box, widened about its middle if it ends up too thin for librsvg. A stroke gives its
 // width as `pen`.
 pub fn Setting.drawable(self, box: Bounds, pen: F64?) -> Bounds {
-  if @leaves_sideways_hair(box) { return @thickened(box, @frame_size / most_boxes) }
+  if @leaves_sideways_hair(box) { return @thickened(box, @frame.longer_side() / most_boxes) }
 
   // An upright speck is left to `step_for`.
   if not (@is_slanted() or box.is_sliver() or @leaves_sliver(box)) { return box }
@@ -95,7 +103,9 @@ pub fn Setting.drawable(self, box: Bounds, pen: F64?) -> Bounds {
   @thickened(box, min(least, 20 * width * @lengths().max_abs_component() / most_boxes))
 }
 
-fn Setting.largest_pixel(self) -> F64 { @frame_size / @frame_size.clamp(1, icon_size) }
+fn Setting.largest_pixel(self) -> F64 {
+  @frame.longer_side() / @frame.longer_side().clamp(1, icon_size)
+}
 
 fn Setting.thickened(self, box: Bounds, thickness: F64) -> Bounds {
   box.at_least(vec2(thickness, thickness).over(@spacings()))

@@ -80,6 +80,7 @@ pub fn Mark.bounds(self, groups: Transform) -> Bounds {
 // large a box, so there any sliver that's stretched out is given its own.
 pub fn Mark.fitted(self, paint: Paint, setting: Setting, pen: F64? = none) -> Paint {
   :gradient(gradient) = paint else return paint
+  if gradient.units is :drawing { return :gradient(gradient.throughout(setting.view())) }
   box = @shape.box
   if box.shorter_side() == 0 { return paint }  // There's nothing to fill.
   needs_box = if box.is_sliver() {
@@ -113,7 +114,9 @@ pub fn Mark.stroke_paint(self, stroke: Stroke, setting: Setting) -> Paint {
   box = @shape.box
   is_level = box.shorter_side() <= stroke.width / 100
     or (box.is_hard_to_measure() and box.is_sliver() and setting.leaves_sliver(box))
-  if not is_level { return @fitted(stroke.paint, setting, stroke.width) }
+  if gradient.units is :drawing or not is_level {
+    return @fitted(stroke.paint, setting, stroke.width)
+  }
 
   // Dashes are measured with room to spare, which would move the colors.
   inked = stroke_bounds(@shape, Stroke { ..stroke, dashes: [] }, Transform {})
@@ -129,7 +132,10 @@ fn Mark.shading(
   pen: Stroke,
   setting: Setting,
 ) -> Gradient {
-  if gradient.units is :drawing { return gradient.moved(lettering.from_beside(setting)) }
+  if gradient.units is :drawing {
+    return gradient.throughout(lettering.view_beside(setting), lettering.from_beside(setting))
+  }
+
   placed = Setting { ..setting, transform: @placed(setting.transform) }
   boxed(gradient, stroke_bounds(@shape, pen, Transform {}), placed, pen.width)
 }

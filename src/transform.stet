@@ -43,6 +43,11 @@ internal fn Transform.apply(self, point: Point) -> Point {
   vec2(@a * point.x + @c * point.y + @e, @b * point.x + @d * point.y + @f)
 }
 
+// Returns the largest x and y, of either sign, that the square from -1 to 1 is taken to.
+internal fn Transform.reach(self) -> Point {
+  vec2(@a.abs() + @c.abs() + @e.abs(), @b.abs() + @d.abs() + @f.abs())
+}
+
 internal fn Transform.in_single_precision(self) -> Transform {
   Transform {
     a: single(@a),

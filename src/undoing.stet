@@ -24,6 +24,13 @@ pub fn undo_each(transforms: [Transform]) -> List<Transform> {
   transforms.reversed().flat_map(each => undo_one(each))
 }
 
+// This one cancels the shift too.
+pub fn inverse(transform: Transform) -> Transform {
+  Transform.translate(-transform.e, -transform.f)
+    .then(adjugate(transform))
+    .then(Transform.scale(1 / determinant(transform)))
+}
+
 // The adjugate has the transform's own numbers, so the two cancel however a viewer rounds them.
 // That leaves an even scale, which may take several factors that SVG can hold.
 fn undo_one(transform: Transform) -> List<Transform> {
@@ -49,10 +56,6 @@ fn determinant(transform: Transform) -> F64 {
 
 fn adjugate(transform: Transform) -> Transform {
   Transform { a: transform.d, b: -transform.b, c: -transform.c, d: transform.a }
-}
-
-fn inverse(transform: Transform) -> Transform {
-  adjugate(transform).then(Transform.scale(1 / determinant(transform)))
 }
 
 // This is false if there's a NaN.

@@ -150,6 +150,25 @@ fn day_in_seconds() -> Text {
   checks
 }
 
+// It's under 10,000 units from the origin, but librsvg counts those in the other axis's scale.
+fn stretched_sideways() -> Text {
+  ramp = Gradient.linear(red_to_blue, (3000, 0), (3100, 0), :drawing)
+  band = under([Transform { a: 0, b: 1.25, c: 0.05, d: 0 }], Shape.rect(3000, 0, 100, 2000), Style {
+    fill: :gradient(ramp),
+  })
+
+  check("has_color", ["50 3812", "128 0 128 255"], [band])
+}
+
+// A gradient that's a billionth of its shape is an edge between two colors.
+fn tiny_beside_the_picture() -> Text {
+  edge = Gradient.linear(red_to_blue, (5e8, 0), (5e8 + 1, 0), :drawing)
+  page = under([], Shape.rect(0, 0, 1e9, 1e9), Style { fill: :gradient(edge) }).svg(width: 100)
+  [("0 0", "255 0 0"), ("49 99", "255 0 0"), ("50 0", "0 0 255"), ("99 99", "0 0 255")]
+    .map(((point, color)) => check("has_color", [point, "{color} 255", page]))
+    .join("")
+}
+
 fn any_size(edit rng: Rng, low: Int, high: Int) -> F64 {
   (1 + rng.float() * 9) * 10.0.powi(rng.between(low, high))
 }
@@ -288,7 +307,7 @@ fn in_units(seed: Int, unit: F64) -> Drawing {
   match rng.below(4) {
     0 => own.add(kite(width, height), Style { fill: paint })
     1 => own.add(kite(width, height), Style {
-      stroke: Stroke { paint, width: word.size, join: :round },
+      stroke: Stroke { paint, width: word.size, join: :bevel },
     })
     2 => own.label(word)
     else => own.label(Label { ..word, size: 40, is_pinned: true })
@@ -359,6 +378,7 @@ fn collapsed_gradient(edit rng: Rng) -> Text {
 fn main() -> u8 {
   var rng = random.new(1), checks = area_chart() + no_radius() + sideways_histograms()
   checks.add(plan(1000) + plan(1e6) + day_in_seconds())
+  checks.add(stretched_sideways() + tiny_beside_the_picture())
   for _ in 0..100 {
     checks.add(stretched_sliver(edit rng) + squashed_shapes(edit rng))
   }

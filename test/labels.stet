@@ -1,6 +1,8 @@
 // Has librsvg draw labels, and checks their pixels.
 
-import drawing { Bounds, Drawing, Gradient, Group, Label, Paint, Shape, Stop, Style, Transform }
+import drawing {
+  Bounds, Drawing, Frame, Gradient, Group, Label, Paint, Shape, Stop, Style, Transform,
+}
 import exec
 import random { Rng }
 
@@ -109,9 +111,6 @@ fn pinned_with_gradient(edit rng: Rng) -> Text {
   pinned = Label { ..label, is_pinned: true }
   as_plain = check("looks_like", [], [drawn(pinned, groups), drawn(label)])
 
-  // Past this, librsvg leaves most of the shape unpainted too (see README.md).
-  if tall < 0.0005 { return as_plain }
-
   // These are turned back, so that they're level in the document.
   back = Transform.rotate(-turn)
   to = Transform.translate(30 / wide, 0).then(back)
@@ -125,8 +124,11 @@ fn pinned_with_gradient(edit rng: Rng) -> Text {
     Style { fill: paint },
   )
 
-  as_plain
-    + check("has_colors_of", [], [drawn(Label { ..pinned, paint }, groups), within(groups, beside)])
+  // How a gradient is written goes by the frame, so the shape is cut down to the label's.
+  lettered = drawn(Label { ..pinned, paint }, groups)
+  Frame { x, y, width, height } = lettered.frame()
+  cut = Group { clip: Shape.rect(x, y, width, height) }
+  as_plain + check("has_colors_of", [], [lettered, within(groups + [cut], beside)])
 }
 
 // However small or squashed labels end up, they mustn't take the rest of the drawing with them.

@@ -100,6 +100,17 @@ test "a grid's lines share their gradient's stops, though each has its own box" 
   expect grid.svg().count("<stop") == 2
 }
 
+test "shapes in large units share one definition for a gradient in those units" {
+  stops = Stop.evenly([0xff0000, 0x0000ff])
+  paint = Paint.gradient(Gradient.linear(stops, to: (0, 25_000), units: :drawing))
+  var plan = Drawing.new()
+  for x in 0..100 {
+    plan.add(Shape.rect(F64(x * 500), 0, 400, 25_000), Style { fill: paint })
+  }
+
+  expect plan.svg().count("gradientTransform") == 1 and plan.svg().count("<stop") == 2
+}
+
 // Transforms are listed innermost first.
 fn under(transforms: [Transform], shape: Shape, style: Style) -> Drawing {
   var picture = Drawing.new()

@@ -5,7 +5,7 @@ import random
 import ./label_boxes { black }
 import ./labels { drawn, ink_of }
 import ./pinning { any_transform, first_path, read_transforms, under }
-import ./strict_svg { read_document }
+import ./strict_svg { numbers_in, read_document }
 
 fn ramp(units: Units) -> Paint {
   :gradient(Gradient.linear(Stop.evenly([0xff0000, 0x0000ff]), units: units))
@@ -48,6 +48,18 @@ test "labels and shapes share a gradient's stops" {
   expect picture.svg().count("<stop") == 2
 }
 
+// A power of two, which no viewer rounds.
+const radius = 2.0.powi(40)
+
+// Returns what takes the drawing's units to the document, going by a glow of that radius around
+// their origin, in whatever units it's written.
+fn glow_place(picture: Drawing, is_single: Bool) -> Transform {
+  fitted = read_document(picture.svg()).definitions.values().last() else panic("it has a gradient")
+  expect fitted.attributes["cx"] == "0" and fitted.attributes["cy"] == "0"
+  Transform.scale(numbers_in(fitted.attributes["r"])[0] / radius)
+    .then(gradient_place(picture, is_single))
+}
+
 test "a gradient in the drawing's units lies as it does on a shape beside the label" {
   var rng = random.new(each(0..100))
   transforms = List.filled_by(rng.below(4), _ => any_transform(edit rng))
@@ -56,7 +68,7 @@ test "a gradient in the drawing's units lies as it does on a shape beside the la
     ..black("L"),
     at,
     size: 0.7,
-    paint: ramp(:drawing),
+    paint: :gradient(Gradient.radial(Stop.evenly([0, 1]), (0, 0), radius, :drawing)),
     angle: F64(rng.below(4) * 50),
   }
 
@@ -67,7 +79,7 @@ test "a gradient in the drawing's units lies as it does on a shape beside the la
   beside.add(Shape.line(0, 0, 1, 1), Style { fill: ramp(:drawing) })
   model = read_document(under(transforms, beside).svg())
   for is_single in [false, true] {
-    found = gradient_place(picture, is_single)
+    found = glow_place(picture, is_single)
     (_, wanted) = first_path(model.body, Transform {}, is_single)
 
     // A viewer rounds the label's point. From there, each axis has to run the same way.
