@@ -169,6 +169,23 @@ fn tiny_beside_the_picture() -> Text {
     .join("")
 }
 
+fn minute_in_unix_time() -> Text {
+  (t, paint) = (1_800_000_060.0, Paint.gradient(Gradient.linear(red_to_blue)))
+  [
+    under([], Shape.polygon([(t, 0), (t + 60, 0), (t + 60, 100), (t, 100)]), Style { fill: paint }),
+    under([], Shape.rect(t, 0, 60, 100), Style { fill: paint }),
+    under([], Shape.line(t, 0, t + 60, 0), Style { stroke: Stroke { paint, width: 10 } }),
+  ]
+    .map(minute => check("fades_across", ["60", minute.svg()]))
+    .join("")
+}
+
+fn circle_on_a_map() -> Text {
+  glow = Style { fill: :gradient(Gradient.radial(red_to_blue)) }
+  page = under([], Shape.circle(500_000, 5_432_100, 0.3), glow).svg(width: 1000)
+  check("has_view_box", ["0 0 1000 5509", page]) + check("glows_from_its_middle", ["540", page])
+}
+
 fn any_size(edit rng: Rng, low: Int, high: Int) -> F64 {
   (1 + rng.float() * 9) * 10.0.powi(rng.between(low, high))
 }
@@ -379,6 +396,7 @@ fn main() -> u8 {
   var rng = random.new(1), checks = area_chart() + no_radius() + sideways_histograms()
   checks.add(plan(1000) + plan(1e6) + day_in_seconds())
   checks.add(stretched_sideways() + tiny_beside_the_picture())
+  checks.add(minute_in_unix_time() + circle_on_a_map())
   for _ in 0..100 {
     checks.add(stretched_sliver(edit rng) + squashed_shapes(edit rng))
   }

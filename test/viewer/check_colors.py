@@ -2,6 +2,7 @@
 of the checks below and its arguments, with tabs between them."""
 
 import math
+import re
 import sys
 import xml.etree.ElementTree as xml
 
@@ -62,9 +63,13 @@ def has_view_box(wanted, document):
     assert view_box(document) == wanted, f"it's {view_box(document)}"
 
 
+def own_size(document):
+    return [math.ceil(float(side)) for side in view_box(document).split()[2:]]
+
+
 def opens(document):
     """librsvg doesn't refuse it at its own size."""
-    drawn(document, *(math.ceil(float(side)) for side in view_box(document).split()[2:]))
+    drawn(document, *own_size(document))
 
 
 def opens_at_any_size(document):
@@ -78,6 +83,36 @@ def alphas(document, scale):
     """Returns each pixel's alpha, with this many pixels to a unit."""
     width, height = (round(float(side) * scale) for side in view_box(document).split()[2:])
     return drawn(document, width, height)[3]
+
+
+def reds(document):
+    """Returns the red of each pixel that's opaque at its own size, by its x and y."""
+    width, height = own_size(document)
+    red, _, _, alpha = drawn(document, width, height)
+    found = {(each.start() % width, each.start() // width): red[each.start()] for each in re.finditer(b"\xff", alpha)}
+    assert found, "it has no ink"
+    return found
+
+
+def middle(points):
+    return [sum(along) / len(points) for along in zip(*points)]
+
+
+def fades_across(width, document):
+    """Its ink is this wide, to within a pixel, and has less red the further right it is."""
+    ink = reds(document)
+    left, right = min(ink)[0], max(ink)[0] + 1
+    assert abs(right - left - int(width)) <= 1, f"it's {right - left} wide"
+    for (x, _), red in ink.items():
+        assert abs(red - 255 * (right - x - 0.5) / (right - left)) <= TOLERANCE, f"it's {red} at {x - left}"
+
+
+def glows_from_its_middle(width, document):
+    """Its ink is this wide, to within a hundredth, and is reddest within 5 pixels of its middle."""
+    ink = reds(document)
+    assert abs(max(ink)[0] - min(ink)[0] - int(width)) <= int(width) / 100, "it's another size"
+    off = math.dist(max(ink, key=ink.get), middle(ink))
+    assert off <= 5, f"it's {off} off center"
 
 
 def is_at_most(alpha, document):
