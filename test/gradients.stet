@@ -1,7 +1,7 @@
 // Has librsvg draw gradients that a viewer can get wrong, and checks their colors.
 
 import drawing {
-  Drawing, Gradient, Group, Label, Paint, Shape, Stop, Stroke, Style, Transform, Units,
+  Cap, Drawing, Gradient, Group, Label, Paint, Shape, Stop, Stroke, Style, Transform, Units,
 }
 import exec
 import random { Rng }
@@ -341,6 +341,44 @@ fn large_units(edit rng: Rng) -> Text {
   check("looks_like", [], [in_units(seed, unit), in_units(seed, 1)])
 }
 
+// Returns a fill or a stroke with a gradient across it. A seed gives the same picture, about 50
+// pixels across, wherever it is. `x` and `y` are in pixels, and `unit` is its own units in a pixel.
+fn mark_at(seed: Int, unit: F64, x: F64, y: F64) -> Drawing {
+  var rng = random.new(seed)
+  (left, top) = (x * unit, y * unit)
+  (width, height) = ((40 + rng.float() * 20) * unit, (40 + rng.float() * 20) * unit)
+  (right, bottom) = (left + width, top + height)
+  paint = Paint.gradient(match rng.below(3) {
+    0 => Gradient.linear(red_to_blue)
+    1 => Gradient.linear(red_to_blue, to: (0, 1))
+    else => Gradient.radial(red_to_blue)
+  })
+
+  stroke = Stroke { paint, width: 8 * unit, cap: Cap.all[rng.below(3)] }
+  (either, stroked) =
+    (if rng.chance(0.5) { Style { fill: paint } } else { Style { stroke } }, Style { stroke })
+  (shape, style) = match rng.below(7) {
+    0 => (Shape.rect(left, top, width, height), either)
+    1 => (Shape.ellipse(left, top, width / 2, height / 2), either)
+    2 => (Shape.polygon([(left, top), (right, top), (right, bottom), (left, bottom)]), either)
+    3 => (Shape.line(left, top, right, top), stroked)
+    4 => (Shape.line(left, top, left, bottom), stroked)
+    5 => (Shape.rect(left, top, width, unit / 20), stroked)
+    else => (Shape.line(left, top, left + width * 4, top + unit / 8), stroked)
+  }
+
+  under([Transform.scale(1 / unit), any_turn(edit rng)], shape, style)
+}
+
+// Wherever a viewer's rounding moves a shape, its gradient has to lie on it as near the origin.
+fn far_from_the_origin(edit rng: Rng) -> Text {
+  (seed, unit) = (rng.below(1_000_000), any_size(edit rng, -3, 2))
+  reach = if rng.chance(0.8) { 2e9 } else { 2e7 }
+  (x, y) = ((rng.float() - 0.5) * reach, (rng.float() - 0.5) * reach)
+  documents = [mark_at(seed, unit, x, y), mark_at(seed, unit, 0, 0)].map(each => each.svg(50))
+  check("has_shades_of", documents)
+}
+
 // Only a sliver's gradient may be spread. Any other keeps its colors, however far I zoom in.
 fn sideways_speck(edit rng: Rng) -> Text {
   (width, height) = (any_size(edit rng, -3, -2), any_size(edit rng, -3, -2))
@@ -403,6 +441,7 @@ fn main() -> u8 {
 
   for _ in 0..100 { checks.add(collapsed_gradient(edit rng)) }
   for _ in 0..300 { checks.add(large_units(edit rng)) }
+  for _ in 0..200 { checks.add(far_from_the_origin(edit rng)) }
   for _ in 0..20 { checks.add(sideways_speck(edit rng)) }
   for _ in 0..200 { checks.add(shapes_facing_the_corner(edit rng)) }
   start = exec.Start { input_permit: exec.any_input() }

@@ -115,6 +115,19 @@ def glows_from_its_middle(width, document):
     assert off <= 5, f"it's {off} off center"
 
 
+def has_shades_of(document, model):
+    """Wherever its ink is in its frame, it has the model's reds, to within a pixel."""
+    found, wanted = reds(document), reds(model)
+    right, down = (round(b - a) for a, b in zip(middle(found), middle(wanted)))
+    compared = differing = 0
+    for (x, y), red in found.items():
+        near = [wanted.get((x + right + a, y + down + b)) for a in (-1, 0, 1) for b in (-1, 0, 1)]
+        if None not in near:
+            compared += 1
+            differing += not min(near) - 3 <= red <= max(near) + 3
+    assert compared > 20 and not differing, f"{differing} of {compared} pixels differ"
+
+
 def is_at_most(alpha, document):
     """Its most opaque pixel has this alpha, to within rounding."""
     most = max(alphas(document, 1))
