@@ -24,9 +24,10 @@
 - Ids depend only on a document's definitions, and begin with a hash of them, so that documents can share an HTML page.
 - A gradient's stops are sorted by offset, and ties keep their order.
 - A gradient with no size paints the whole fill or stroke in the color and opacity of its last stop, and is written with only that stop. That's a linear one from a point to itself, or a radial one whose radius is 0, or under 0.00001 with `:shape` units.
-- On the stroke of a level or upright line, a gradient with `:shape` units runs across the stroke's box, since SVG would paint nothing. A line counts as level if it rises by at most a hundredth of the stroke's width, or by too little to measure and under a thousandth of its length, both before and after its groups' transforms.
-- A side under 1/128 of a unit, or one that's lost in single precision, is too little for some viewers to measure. Such a shape has its box written into its gradient, which looks the same. So does a sliver that's stretched out and slanted, whose box librsvg gets wrong, and a slanted stroke whose shape ends up under 1/1,024 of the frame wide or tall. README.md has the limits for one that stays a sliver.
+- On the stroke of a level or upright line, a gradient with `:shape` units runs across the stroke's box, since SVG would paint nothing. A line counts as level if it rises by at most a hundredth of the stroke's width, or by at most 1/128 of a unit and under a thousandth of its length, both before and after its groups' transforms.
+- A side under 1/128 of a unit, or one that's lost in single precision, is too little for some viewers to measure. Such a shape has its box written into its gradient, which looks the same. A slanted one isn't given its box for single precision's sake, since librsvg would then paint it otherwise than near the origin. A box is also written for a sliver that's stretched out and slanted, whose box librsvg gets wrong, and for a slanted stroke whose shape ends up under 1/1,024 of the frame wide or tall. README.md has the limits for one that stays a sliver.
 - A gradient that's given a box is written as a one-line definition for that box, which refers to the gradient for its stops. So is one that's put into larger units, which looks the same: that's for a shape that's tiny beside its picture and isn't a sliver, and for a gradient with `:drawing` units whose picture reaches past about 10,000 of them.
+- Far from the origin, a gradient moves with its shape as a viewer rounds that, to within a 500th of the gradient. That goes for one with `:drawing` units too.
 - A corner radius is at most half a rectangle's shorter side, and an arc stops after one full turn. Arcs are written as cubic curves. A line joins an arc to its outline, unless the gap is at most a billionth of the radius.
 - A label is in a group of its own, which gives its place. Past 64 levels, groups that only transform are folded together, or into the clip or fade inside them, since some viewers refuse a document that's more than 256 elements deep. Groups that clip or fade can't be.
 - A color outside 0 to 0xffffff is the caller's bug, and panics if the compiler hasn't refused it.

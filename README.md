@@ -133,6 +133,8 @@ A viewer reads numbers to about seven digits, so it may move a plan at y = 5,432
 
 If the roundings of many nested groups add up to about that millionth or more, the side takes what they need, so that nothing is cut off. For a close fit, subtract an origin from your coordinates before you draw them.
 
+A gradient that runs across a shape stays on it wherever librsvg's rounding moves it, and lies as it does near the origin. That holds up to about a trillion times the shape's size from the origin. A viewer that also reads paths, or multiplies transforms, in single precision may still move the two apart.
+
 ## Gradients on thin shapes
 A *sliver* is a shape whose box is over 1,000 times as long as it's thick. One that its groups stretch out of that, such as an area chart in its own units, shows its gradient across its own box. There are two limits:
 - A fill that stays a sliver, and is under 1/128 of its own units thick or too thin for single precision, may be left unpainted by librsvg. Give it a plain color, or `units: :drawing`.
@@ -168,7 +170,7 @@ These hold for every call that doesn't panic. They share two gaps, which are onl
 
 ## What's only tested
 - **That a shape's box holds its ink,** and the arithmetic of transforms and arcs. These are compared with sampled edges, and with the ink that librsvg draws for 1,300 random drawings. That script is skipped where librsvg isn't installed, and no browser was tried. The known cases where librsvg draws outside the frame are under Limits.
-- **The document's text:** how numbers, attributes and the view box are spelled, which groups get tags, that each definition in the set is written, that a group fades its shapes as a whole, and how a gradient is fitted to a level line or a thin shape. Generated drawings are read back by a strict XML and SVG reader, and compared with a plain list of what was added. librsvg also draws 100 stretched slivers, 100 gradients with no size and 300 gradients in large units, whose colors are checked, and 21,000 thin or squashed shapes.
+- **The document's text:** how numbers, attributes and the view box are spelled, which groups get tags, that each definition in the set is written, that a group fades its shapes as a whole, and how a gradient is fitted to a level line or a thin shape. Generated drawings are read back by a strict XML and SVG reader, and compared with a plain list of what was added. librsvg also draws 100 stretched slivers, 100 gradients with no size, 300 in large units and 200 far from the origin, whose colors are checked, and 21,000 thin or squashed shapes.
 - **Labels' letters:** their widths, that each has its ink inside its own box, and that no two look alike to librsvg at size 8. That they're easy to read was judged by eye. Generated texts are compared with their characters drawn one at a time, and an XML reader gets their text back.
 - **That a viewer sees a pinned label's letters unchanged,** and where a label's gradient lies. Labels under random transforms are read back in single and double precision, and librsvg draws 100 pinned ones with gradients, 100 in map coordinates and 1,000 squashed ones.
 - **The room for a viewer's rounding:** that it's enough, that it's within the rule above, and that a side which needs none gets none when another side has some. Drawings at up to a billion units are read back in single precision, and librsvg draws 100 plans in map coordinates.

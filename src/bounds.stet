@@ -160,14 +160,16 @@ internal fn Bounds.is_sliver(self) -> Bool {
   @shorter_side() < max(@right - @left, @bottom - @top) / 1000
 }
 
-// Whether a viewer may find that it has no area.
-internal fn Bounds.is_hard_to_measure(self) -> Bool {
+// These two say whether a viewer may find that it has no area. librsvg measures a shape on a grid
+// of 1/256 of its own units, however it's scaled afterward.
+internal fn Bounds.is_lost_on_grid(self) -> Bool { @shorter_side() <= 2.0 / 256 }
+
+internal fn Bounds.is_lost_in_single_precision(self) -> Bool {
   may_vanish(@left, @right) or may_vanish(@top, @bottom)
 }
 
-// librsvg measures a shape on a grid of 1/256 of its own units, however it's scaled afterward.
 fn may_vanish(low: F64, high: F64) -> Bool {
-  high - low <= max(2.0 / 256, viewer_precision * max(low.abs(), high.abs()))
+  high - low <= viewer_precision * max(low.abs(), high.abs())
 }
 
 // Returns the box that an ellipse covers, once transformed, as its center sweeps over this one.

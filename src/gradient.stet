@@ -9,7 +9,7 @@ import ./numbers {
   power_of_two_from,
 }
 import ./style { Rgb }
-import ./transform { Point, Transform }
+import ./transform { Point, Transform, rounding_of }
 import ./undoing { inverse }
 
 // It's spelled once, when it's made, and every shape that uses it shares that.
@@ -133,14 +133,15 @@ fn Gradient.of(course: Course, stops: [Stop], units: Units) -> Gradient {
 }
 
 // Returns a gradient that runs across this box, and not the shape's. It's written in units that are
-// `step` times the box's sides.
-internal fn Gradient.across(self, box: Bounds, step: F64) -> Gradient {
+// `step` times the box's sides. `anchor` is the shape's.
+internal fn Gradient.across(self, box: Bounds, step: F64, anchor: Point) -> Gradient {
   claim if @units is :drawing { identical(result, self) }
   claim identical(result, self) or result.refers_to(self)
 
   fit = Transform { a: box.right - box.left, d: box.bottom - box.top, e: box.left, f: box.top }
   if @units is :drawing or fit.is_flat() { return self }
-  @rewritten(@course.in_steps_of(step), :drawing, [fit, Transform.scale(step)])
+  place = anchored(fit, anchor, inverse(fit)) + [Transform.scale(step)]
+  @rewritten(@course.in_steps_of(step), :drawing, place)
 }
 
 // Returns a gradient that looks the same, but is written in units that are `step` times its
@@ -155,7 +156,12 @@ internal fn Gradient.coarsened(self, step: F64) -> Gradient {
 // Returns a gradient in the drawing's units that can be painted anywhere in a `Setting.view`, and
 // is moved by these transforms, outermost first. If the view spans too many of the drawing's units,
 // it's written in units of its own, and looks the same.
-internal fn Gradient.throughout(self, view: Transform, moves: [Transform] = []) -> Gradient {
+internal fn Gradient.throughout(
+  self,
+  view: Transform,
+  anchor: Point,
+  moves: [Transform] = [],
+) -> Gradient {
   claim identical(result, self) or result.refers_to(self)
 
   if units_counted(view) <= farthest or @course is :nowhere {
@@ -166,15 +172,33 @@ internal fn Gradient.throughout(self, view: Transform, moves: [Transform] = []) 
   // enough for the whole view.
   axes = @course.axes()
   seen = view.then(inverse(axes))
-  (along, across) = if @course is :circle(..) {
+  (along, across, gauge) = if @course is :circle(..) {
     step = step_for(units_counted(seen))
-    (step, step)
+    (step, step, inverse(axes))
   } else {
-    (step_for(seen.reach().x), power_of_two_from(seen.reach().y))
+    reach = seen.reach()
+    (step_for(reach.x), power_of_two_from(reach.y), inverse(axes).then(Transform.scale(1, 0)))
   }
 
-  course = @course.from_origin(max(1 / along, shortest))
-  @rewritten(course, :drawing, moves + [Transform.scale(along, across).then(axes)])
+  place = anchored(Transform.scale(along, across).then(axes), anchor, gauge)
+  @rewritten(@course.from_origin(max(1 / along, shortest)), :drawing, moves + place)
+}
+
+// Returns transforms, outermost first, that do what `place` does. A viewer's rounding moves them as
+// it does a shape with this anchor, to within a 500th of the gradient. `gauge` takes a distance to
+// its share of the gradient.
+fn anchored(place: Transform, anchor: Point, gauge: Transform) -> List<Transform> {
+  origin = vec2(place.e, place.f)
+  if is_slight(rounding_of(origin) - rounding_of(anchor), gauge) { return [place] }
+
+  // The anchor's own digits round just as the shape's do, but other shapes can't share them.
+  start = if is_slight(rounding_of(anchor), gauge) { origin + rounding_of(origin) } else { anchor }
+  rest = origin - start
+  [Transform.translate(start.x, start.y), Transform { ..place, e: rest.x, f: rest.y }]
+}
+
+fn is_slight(slide: Point, gauge: Transform) -> Bool {
+  Transform { ..gauge, e: 0, f: 0 }.apply(slide).max_abs_component() <= 1.0 / 500
 }
 
 // How far from the origin librsvg may count, to paint a view. It can mix up the axes, and go as

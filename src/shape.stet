@@ -165,15 +165,18 @@ internal fn Shape.bounds(self, transform: Transform) -> Bounds {
   }
 }
 
-// Returns the size of the largest x and y that go into placing a corner of the shape's box. A
-// viewer finds a rectangle's corners from its top left, and an ellipse's from its center.
-internal fn Shape.largest_at(self, corner: Point) -> Point {
+// Returns the point that a viewer finds the rest of the shape from, and so moves it by rounding.
+// librsvg reads all the digits of a path.
+internal fn Shape.anchor(self) -> Point {
   match @form {
-    :rect(rect) => corner.abs().max(vec2(rect.x, rect.y).abs())
-    :ellipse(ellipse) => corner.abs().max(ellipse.center.abs())
-    :path(..) => corner.abs()
+    :rect(rect) => vec2(rect.x, rect.y)
+    :ellipse(ellipse) => ellipse.center
+    :path(..) => vec2(0, 0)
   }
 }
+
+// Returns the size of the largest x and y that go into placing a corner of the shape's box.
+internal fn Shape.largest_at(self, corner: Point) -> Point { corner.abs().max(@anchor().abs()) }
 
 // Returns none for a shape that's smooth all the way round, and so has no joins or caps.
 internal fn Shape.cornered_outlines(self) -> List<Outline>? {

@@ -61,6 +61,9 @@ internal fn Transform.in_single_precision(self) -> Transform {
 
 fn single(number: F64) -> F64 { F64(F32(number)) }
 
+// Returns how far a viewer moves a point, by reading it in single precision.
+pub fn rounding_of(point: Point) -> Point { point.map(number => single(number)) - point }
+
 // Whether SVG can hold all six numbers.
 internal fn Transform.is_writable(self) -> Bool {
   claim result

@@ -83,8 +83,8 @@ test "a stroke's gradient runs across its shape's box, or its own if the line is
   pen = each(0.015, 5)
   stroke = Stroke { paint: ramp(), width: pen, cap: :round }
   svg = svg_of(Shape.line(x, y, x + width, y + height), Style { stroke })
-  is_measured = can_be_measured(x, width) and can_be_measured(y, height)
-  if min(width, height) <= pen / 100 or (is_sliver(width, height) and not is_measured) {
+  rise = min(width, height)
+  if rise <= pen / 100 or (is_sliver(width, height) and rise <= 2.0 / 256) {
     expect_near(given_box(svg), [x - pen / 2, y - pen / 2, width + pen, height + pen])
   } else {
     expect_own_box(svg, [x, y, width, height])

@@ -86,21 +86,20 @@ def alphas(document, scale):
 
 
 def reds(document):
-    """Returns the red of each pixel that's opaque at its own size, by its x and y."""
+    """Returns the red of each pixel that's opaque at its own size, by its x and y, and then the
+    middle of all the ink."""
     width, height = own_size(document)
     red, _, _, alpha = drawn(document, width, height)
-    found = {(each.start() % width, each.start() // width): red[each.start()] for each in re.finditer(b"\xff", alpha)}
-    assert found, "it has no ink"
-    return found
-
-
-def middle(points):
-    return [sum(along) / len(points) for along in zip(*points)]
+    assert 255 in alpha, "it has no ink"
+    inked = [(each.start(), divmod(each.start(), width)) for each in re.finditer(b"[^\0]", alpha)]
+    weight = sum(alpha[at] for at, _ in inked)
+    middle = [sum(alpha[at] * point[axis] for at, point in inked) / weight for axis in (1, 0)]
+    return {(x, y): red[at] for at, (y, x) in inked if alpha[at] == 255}, middle
 
 
 def fades_across(width, document):
     """Its ink is this wide, to within a pixel, and has less red the further right it is."""
-    ink = reds(document)
+    ink, _ = reds(document)
     left, right = min(ink)[0], max(ink)[0] + 1
     assert abs(right - left - int(width)) <= 1, f"it's {right - left} wide"
     for (x, _), red in ink.items():
@@ -109,22 +108,22 @@ def fades_across(width, document):
 
 def glows_from_its_middle(width, document):
     """Its ink is this wide, to within a hundredth, and is reddest within 5 pixels of its middle."""
-    ink = reds(document)
+    ink, middle = reds(document)
     assert abs(max(ink)[0] - min(ink)[0] - int(width)) <= int(width) / 100, "it's another size"
-    off = math.dist(max(ink, key=ink.get), middle(ink))
+    off = math.dist(max(ink, key=ink.get), middle)
     assert off <= 5, f"it's {off} off center"
 
 
 def has_shades_of(document, model):
     """Wherever its ink is in its frame, it has the model's reds, to within a pixel."""
-    found, wanted = reds(document), reds(model)
-    right, down = (round(b - a) for a, b in zip(middle(found), middle(wanted)))
+    (found, here), (wanted, there) = reds(document), reds(model)
+    right, down = (round(b - a) for a, b in zip(here, there))
     compared = differing = 0
     for (x, y), red in found.items():
         near = [wanted.get((x + right + a, y + down + b)) for a in (-1, 0, 1) for b in (-1, 0, 1)]
         if None not in near:
             compared += 1
-            differing += not min(near) - 3 <= red <= max(near) + 3
+            differing += abs(red - near[4]) > max(abs(each - near[4]) for each in near) + 3
     assert compared > 20 and not differing, f"{differing} of {compared} pixels differ"
 
 
