@@ -17,6 +17,7 @@
 
 ## Other rules
 - A shape is left out of the document if it has no paint that shows, or is a rectangle or an ellipse with no width or height, or a path with no segments. So is a group with an opacity of 0, an empty clip or a transform that flattens it. That includes one that only does so together with the groups around it, or that leaves less than single precision can tell from a slanted line, about a millionth of its size.
+- A shape that only touches its clip takes no room, but is still written. One that's at least half inside never counts as touching, however small it is.
 - A drawing with nothing to see is framed as a point at the origin, so with no margin or size its view box is `0 0 1 1`.
 - The document's width and height are those of its view box, in pixels.
 - Numbers are written with all their digits.

@@ -123,7 +123,7 @@ Labels have these limits:
 ## How closely the frame fits
 Each shape is measured through all its transforms at once, so turning a drawing doesn't pad it. The frame is then rounded outward: to whole units if it's 100 or more across, and otherwise to a hundredth of its size or less. It can have more room than that in these cases:
 - Curves, round caps and round joins are measured with the whole round pen, which can add half the stroke's width beside a flat end. Dashes are measured as if there could be one anywhere on the path.
-- A clipped shape takes the overlap of its box and the clip's box, even in the corners that a round clip hides.
+- A clipped shape takes the overlap of its box and the clip's box, even in the corners that a round clip hides. A shape, a label or a clip whose box only touches the clip's takes no room. An overlap of under a trillionth of the coordinates and shifts that place it may count as touching, unless the shape is wholly inside its clip.
 - A miter counts if some viewer may draw it, and they disagree about ones that are stretched.
 - A radius or a segment under a thousandth of the stroke's width also counts as if it were 0, since a viewer may miss it, and draw a miter or a square cap there. So does a segment under a four-millionth of its distance from the origin, which single precision may miss. A square dot that's slanted has room to face any way.
 - A path counts even if it has no area to fill, like a line with only a fill, or no length to stroke. All of a shape counts, even where its gradient is clear, or its dashes are all gaps.
@@ -161,7 +161,7 @@ These hold for every call that doesn't panic. They share two gaps, which are onl
 - **Labels.** `label` and `box` refuse a label if it has a bad number or a character that isn't listed above, and never otherwise. The first such character is named, with its position, and the drawing is unchanged. A label that's accepted goes after all the earlier shapes, with its text, paint and opacity, and counts as a shape in the rules below. It's only left out if it's clear, has only spaces and newlines, or is so small that its area works out to 0. A pinned one is measured with only its point moved by its groups.
 - **A label's text.** Every character is given a place of its own width, in reading order and inside the label's box. Drawing the letters there, and the label's alignment, size and angle, are only tested. No text can end its attribute or begin a tag.
 - **Outlines.** `.line_to` adds just its line. `.arc` keeps all that was drawn, and first adds a line to where the arc begins, if that's over a billionth of its radius away.
-- **Bounds.** `bounds()` is the smallest box around the boxes of all the shapes. Each is taken with its stroke and under all its groups' transforms, and is cut by the box of each clip around it. A path's box skips no outline or segment.
+- **Bounds.** `bounds()` is the smallest box around the boxes of all the shapes. Each is taken with its stroke and under all its groups' transforms, and is cut by the box of each clip around it. A shape or a clip that only touches a clip's box is left out. That's one that overlaps it by at most half a trillionth of the coordinates and shifts that place the two edges, and by under half of each box. Finding those coordinates is only tested. A path's box skips no outline or segment.
 - **The frame,** which is the view box when you give no size, holds each of those boxes, with at least the margin on every side.
 - **The frame's fit.** This is for a drawing that has bounds, where those, with any room for a viewer's rounding, and the margin are each within a billion units. Its frame isn't refused. Beyond the margin and that room, the frame adds at most one step of its [outward rounding](#how-closely-the-frame-fits) on the left and the top, and two on the other sides, plus 0.001 units. It takes no room for a viewer's rounding if no shape or clip needs any, by the rule under [Far from the origin](#far-from-the-origin). Finding the coordinates that go into that rule is only tested, and so is how much room other drawings get.
 - **The document.** Without a size, `svg` succeeds whenever `frame` does, and uses that frame. Every shape is written once, in order, and every group that's begun is ended. Each shape has or inherits all of its style, and is under the same transforms, clips and fades, though neighboring transforms may be joined into one. The step that fits a paint to its shape is only tested.
@@ -170,6 +170,7 @@ These hold for every call that doesn't panic. They share two gaps, which are onl
 
 ## What's only tested
 - **That a shape's box holds its ink,** and the arithmetic of transforms and arcs. These are compared with sampled edges, and with the ink that librsvg draws for 1,300 random drawings. That script is skipped where librsvg isn't installed, and no browser was tried. The known cases where librsvg draws outside the frame are under Limits.
+- **The coordinates that decide what only touches a clip,** and that a page leaves out the same shapes. Shapes, strokes and nested clips on a grid are compared with whole numbers, under random scales, shifts and quarter turns.
 - **The document's text:** how numbers, attributes and the view box are spelled, which groups get tags, that each definition in the set is written, that a group fades its shapes as a whole, and how a gradient is fitted to a level line or a thin shape. Generated drawings are read back by a strict XML and SVG reader, and compared with a plain list of what was added. librsvg also draws 100 stretched slivers, 100 gradients with no size, 300 in large units and 200 far from the origin, whose colors are checked, and 21,000 thin or squashed shapes.
 - **Labels' letters:** their widths, that each has its ink inside its own box, and that no two look alike to librsvg at size 8. That they're easy to read was judged by eye. Generated texts are compared with their characters drawn one at a time, and an XML reader gets their text back.
 - **That a viewer sees a pinned label's letters unchanged,** and where a label's gradient lies. Labels under random transforms are read back in single and double precision, and librsvg draws 100 pinned ones with gradients, 100 in map coordinates and 1,000 squashed ones.

@@ -2,6 +2,7 @@
 
 import vectors { vec2 }
 import ./bounds { Bounds, enclose, is_smallest_around }
+import ./clipping { Patch, terms_inside }
 import ./folding { fold_deep_groups }
 import ./numbers { Problem }
 import ./painting { Placed, open_groups, painted, whole_transform }
@@ -12,14 +13,18 @@ import ./steps { Group, Mark, Step }
 import ./transform { Transform }
 
 // What all the open groups do to a shape, in the coordinates of the whole drawing.
-data Scope { transform: Transform = Transform {}, window: Window = :unclipped }
+data Scope {
+  transform: Transform = Transform {},
+  terms: Transform = Transform {},
+  window: Window = :unclipped,
+}
 
 // A box around all that the clips let through.
-type Window = unclipped | within(Bounds) | shut
+type Window = unclipped | within(Patch) | shut
 
 // `visible` is none if nothing can be seen. `unclipped` has the whole box of each shape and clip,
-// in the order of their steps.
-pub data Survey { visible: Bounds?, unclipped: List<Bounds> }
+// in the order of their steps, or none for a shape that its clips hide.
+pub data Survey { visible: Bounds?, unclipped: List<Bounds?> }
 
 pub fn measure(steps: [Step]) -> Survey fails Problem {
   claim if succeeds {
@@ -30,7 +35,7 @@ pub fn measure(steps: [Step]) -> Survey fails Problem {
     any end in 0..=steps.size { not whole_transform(open_groups(steps[..end])).is_writable() }
   }
 
-  var boxes = List<Bounds>(), unclipped = List<Bounds>(), scope = Scope {}, outer = List<Scope>()
+  var boxes = List<Bounds>(), unclipped = List<Bounds?>(), scope = Scope {}, outer = List<Scope>()
   for index, step in steps {
     invariant outer.size == open_groups(steps[..index]).size
     invariant scope.stands_for(open_groups(steps[..index]))
@@ -39,9 +44,10 @@ pub fn measure(steps: [Step]) -> Survey fails Problem {
 
     match step {
       :mark(mark) => {
-        box = mark.bounds(scope.transform)
-        unclipped.push(box)
-        if scope.window.cut(box) is some(part) { boxes.push(part) }
+        patch = mark_patch(mark.value, scope.transform, scope.terms)
+        shown = scope.window.cut(patch)
+        unclipped.push(if shown is none { none } else { patch.box() })
+        if shown is some(part) { boxes.push(part.box()) }
       }
       :open(group) => {
         outer.push(scope)
@@ -59,7 +65,7 @@ pub fn measure(steps: [Step]) -> Survey fails Problem {
 
 // Widens the steps' bounds to hold each shape that shows, wherever a viewer's rounding may put it.
 // A slip of under a thousandth of `size` is ignored.
-pub fn allow_for_slips(bounds: Bounds, steps: [Step], unclipped: [Bounds], size: F64) -> Bounds {
+pub fn allow_for_slips(bounds: Bounds, steps: [Step], unclipped: [Bounds?], size: F64) -> Bounds {
   claim result.holds(bounds)
   claim if needs_no_room(fold_deep_groups(steps), size) { identical(result, bounds) }
 
@@ -67,27 +73,26 @@ pub fn allow_for_slips(bounds: Bounds, steps: [Step], unclipped: [Bounds], size:
   slips = slips_of(fold_deep_groups(steps), size)
   if slips.all(slip => slip == Slip {}) { return bounds }
 
-  // `loose` is the window that the clips leave if they slip too.
-  var held = bounds, at = 0, window = Window.unclipped, loose = Window.unclipped
-  var outer = List<(Window, Window)>()
+  // This is the window that the clips leave if they slip too.
+  var held = bounds, at = 0, loose = Window.unclipped, outer = List<Window>()
   for step in steps {
     match step {
       :mark(_) => {
-        shows = window.cut(unclipped[at]) is not none
-        if shows and loose.cut(slips[at].widen(unclipped[at])) is some(part) {
-          held = held.union(part)
+        if unclipped[at] is some(box)
+            and loose.cut(Patch.exact(slips[at].widen(box))) is some(part) {
+          held = held.union(part.box())
         }
 
         at += 1
       }
       :open(group) => {
-        outer.push((window, loose))
+        outer.push(loose)
         if group.clip is none { continue }
-        window = window.narrowed(unclipped[at])
-        loose = loose.narrowed(slips[at].widen(unclipped[at]))
+        box = unclipped[at] else panic("a clip always has its box")
+        loose = loose.narrowed(Patch.exact(slips[at].widen(box)))
         at += 1
       }
-      :close => (window, loose) = outer.pop() else panic("a group is opened before it's closed")
+      :close => loose = outer.pop() else panic("a group is opened before it's closed")
     }
   }
 
@@ -96,33 +101,34 @@ pub fn allow_for_slips(bounds: Bounds, steps: [Step], unclipped: [Bounds], size:
 
 // A Survey that holds at any scale. `visible` has a Part for each pinned label that may show, and
 // one for all else that does.
-pub data Parts { visible: List<Part>, unclipped: List<Part> }
+pub data Parts { visible: List<Part>, unclipped: List<Part?> }
 
 pub fn parts_of(steps: [Step]) -> Parts fails Problem {
-  var visible = List<Part>(), unclipped = List<Part>(), boxes = List<Bounds>()
+  var visible = List<Part>(), unclipped = List<Part?>(), boxes = List<Bounds>()
   var scope = Scope {}, outer = List<Scope>()
   for step in steps {
     match step {
       :mark(mark) if mark.lettering is some(lettering) and lettering.is_pinned => {
         point = vec2(scope.transform.e, scope.transform.f)
-        label = Part { box: Bounds.at(point), ink: mark.bounds(Transform {}) }
-        unclipped.push(label)
-        match scope.window {
-          :unclipped => visible.push(label)
-          :within(window) => visible.push(Part { ..label, window })
-          :shut => {}
+        var label = Part { box: Bounds.at(point), ink: mark.bounds(Transform {}) }
+        if scope.window is :within(window) {
+          label.window = window.snapped_to(point, scope.terms).box()
         }
+
+        unclipped.push(if scope.window is :shut { none } else { label })
+        if scope.window is not :shut { visible.push(label) }
       }
       :mark(mark) => {
-        box = mark.bounds(scope.transform)
-        unclipped.push(Part { box })
-        if scope.window.cut(box) is some(shown) { boxes.push(shown) }
+        patch = mark_patch(mark.value, scope.transform, scope.terms)
+        shown = scope.window.cut(patch)
+        unclipped.push(if shown is none { none } else { Part { box: patch.box() } })
+        if shown is some(part) { boxes.push(part.box()) }
       }
       :open(group) => {
-        var clips = List<Bounds>()
+        var clips = List<Bounds?>()
         outer.push(scope)
         scope = scope.inside(group.value, edit clips)
-        for box in clips { unclipped.push(Part { box }) }
+        for clip in clips { unclipped.push(clip.map(box => Part { box })) }
       }
       :close => scope = outer.pop() else panic("a group is opened before it's closed")
     }
@@ -132,23 +138,32 @@ pub fn parts_of(steps: [Step]) -> Parts fails Problem {
   Parts { visible, unclipped }
 }
 
-fn Scope.inside(self, group: Group, edit unclipped: List<Bounds>) -> Scope {
+fn Scope.inside(self, group: Group, edit unclipped: List<Bounds?>) -> Scope {
   // With this in range too, nothing that's worked out from it can overflow.
   transform = group.transform.then(@transform)
   if not transform.is_writable() { fail Problem.too_large }
-  clip = group.clip else return Scope { transform, window: @window }
-  box = clip.bounds(transform)
-  unclipped.push(box)
-  Scope { transform, window: @window.narrowed(box) }
+  terms = terms_inside(group.transform, @transform, @terms)
+  clip = group.clip else return Scope { transform, terms, window: @window }
+  patch = clip_patch(clip, transform, terms)
+  unclipped.push(patch.box())
+  Scope { transform, terms, window: @window.narrowed(patch) }
 }
 
-fn Window.narrowed(self, clip: Bounds) -> Window { :within(@cut(clip) else return :shut) }
+fn mark_patch(mark: Mark, groups: Transform, terms: Transform) -> Patch {
+  Patch.of(mark.bounds(groups), mark.shape, mark.placed(groups), mark.placed(terms))
+}
+
+fn clip_patch(clip: Shape, groups: Transform, terms: Transform) -> Patch {
+  Patch.of(clip.bounds(groups), clip, groups, terms)
+}
+
+fn Window.narrowed(self, clip: Patch) -> Window { :within(@cut(clip) else return :shut) }
 
 // Returns the part of a box that shows.
-fn Window.cut(self, box: Bounds) -> Bounds? {
+fn Window.cut(self, patch: Patch) -> Patch? {
   match self {
-    :unclipped => box
-    :within(opening) => opening.overlap(box)
+    :unclipped => patch
+    :within(opening) => opening.overlap(patch)
     :shut => none
   }
 }
@@ -159,24 +174,42 @@ fn Window.cut(self, box: Bounds) -> Bounds? {
 pub spec fn visible_boxes(shapes: [Placed]) -> [Bounds] {
   last = shapes.last() else return []
   before = visible_boxes(shapes[..shapes.size - 1])
-  box = mark_box(last.mark, whole_transform(last.groups)) else return before
-  if through_clips(box, last.groups) is some(part) { before + [part] } else { before }
+  patch =
+    mark_box(last.mark, whole_transform(last.groups), whole_terms(last.groups)) else return before
+  part = through_clips(patch, last.groups) else return before
+  if box_of(part) is some(box) { before + [box] } else { before }
 }
 
-// A clip is transformed by its own group and those around that, but not by those inside it.
-pub spec fn through_clips(box: Bounds, groups: [Group]) -> Bounds? {
-  last = groups.last() else return box
-  part = try through_clips(box, groups[..groups.size - 1])
-  clip = last.clip else return part
-  part.overlap(try clip_box(clip, whole_transform(groups)))
+// A clip is transformed by its own group and those around that, but not by those inside it. It's
+// cut by the clips around it, and may only touch one of those.
+pub spec fn through_clips(patch: Patch, groups: [Group]) -> Patch? {
+  last = groups.last() else return patch
+  outer = groups[..groups.size - 1]
+  clip = last.clip else return through_clips(patch, outer)
+  whole = try clip_box(clip, whole_transform(groups), whole_terms(groups))
+  (try through_clips(whole, outer)).overlap(patch)
 }
 
-// The proof stops at these two, whose geometry is only tested. To a proof they're none if they
+spec fn whole_terms(groups: [Group]) -> Transform {
+  last = groups.last() else return Transform {}
+  outer = groups[..groups.size - 1]
+  terms_inside(last.transform, whole_transform(outer), whole_terms(outer))
+}
+
+// The proof stops at these three, whose geometry is only tested. To a proof they're none if they
 // panic, and `measure` then panics too.
-fn mark_box(mark: Mark, transform: Transform) -> Bounds? { mark.bounds(transform) }
-fn clip_box(clip: Shape, transform: Transform) -> Bounds? { clip.bounds(transform) }
+fn mark_box(mark: Mark, groups: Transform, terms: Transform) -> Patch? {
+  mark_patch(mark, groups, terms)
+}
+
+fn clip_box(clip: Shape, groups: Transform, terms: Transform) -> Patch? {
+  clip_patch(clip, groups, terms)
+}
+
+fn box_of(patch: Patch) -> Bounds? { patch.box() }
 
 spec fn Scope.stands_for(self, groups: [Group]) -> Bool {
   identical(@transform, whole_transform(groups))
-    and every box: Bounds { @window.cut(box) == through_clips(box, groups) }
+    and identical(@terms, whole_terms(groups))
+    and every patch: Patch { identical(@window.cut(patch), through_clips(patch, groups)) }
 }

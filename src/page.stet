@@ -44,8 +44,7 @@ pub fn Page.new(width: Int?, height: Int?, margin: F64) -> Page fails Problem {
 pub fn Page.fit(self, steps: [Step]) -> Fit fails Problem {
   claim if succeeds { result.has_size(@width, @height) and result.is_even() }
 
-  // The drawing is measured in its own units. Under the page's transform, rounding could bring in a
-  // shape that only touches its clip.
+  // The drawing is measured in its own units, so that the page's shift hides no overlap.
   Parts { visible, unclipped } = parts_of(steps)
 
   // `room` is for a viewer's rounding, at each end of each axis, and is in those units too. The
@@ -61,7 +60,10 @@ pub fn Page.fit(self, steps: [Step]) -> Fit fails Problem {
     _ = measure(placed)
 
     box = fit.moved(bounds else return fit)
-    held = with_slips(box, placed, unclipped.map(each => fit.moved(each.at(scale))))
+    held = with_slips(box, placed, unclipped.map(each => {
+      if each is some(part) and part.shows_at(scale) { fit.moved(part.at(scale)) } else { none }
+    }))
+
     if fit.shows(held) { return fit }
 
     // The hundredth is to spare, since the next transform is rounded differently.
@@ -118,7 +120,7 @@ fn Page.center(self, bounds: Bounds?, scale: F64, room: Point) -> Fit fails Prob
 
 // A page may be far longer than it's wide, so each axis has its own idea of a slip that's too small
 // to count. One under a tenth of a pixel always is.
-fn with_slips(box: Bounds, steps: [Step], unclipped: [Bounds]) -> Bounds {
+fn with_slips(box: Bounds, steps: [Step], unclipped: [Bounds?]) -> Bounds {
   size = box.size()
   least = size.max_abs_component().clamp(100, 1000)
   Bounds { left, right, .. } = allow_for_slips(box, steps, unclipped, max(size.x, least))

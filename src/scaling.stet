@@ -28,6 +28,8 @@ pub data Part {
 // This ignores its window.
 pub fn Part.at(self, scale: F64) -> Bounds { @box.scaled(scale).plus(@ink) }
 
+pub fn Part.shows_at(self, scale: F64) -> Bool { are_positive(@overlaps(), scale) }
+
 // Returns the box around what shows of the parts, or none if nothing does.
 pub fn bounds_at(parts: [Part], scale: F64) -> Bounds? {
   enclose(shown_at(parts, scale).filter_map(each => {
@@ -36,9 +38,7 @@ pub fn bounds_at(parts: [Part], scale: F64) -> Bounds? {
   }))
 }
 
-fn shown_at(parts: [Part], scale: F64) -> List<Part> {
-  parts.filter(each => are_positive(each.overlaps(), scale))
-}
+fn shown_at(parts: [Part], scale: F64) -> List<Part> { parts.filter(each => each.shows_at(scale)) }
 
 // Returns the largest scale, up to `most`, that keeps the parts within the limits, or none if no
 // scale does.

@@ -54,18 +54,12 @@ pub fn Setting.leaves_sliver(self, box: Bounds) -> Bool {
   @thickness(box) < box.size().times(@lengths()).max_abs_component() / 1000
 }
 
-// Whether an upright box ends up with a slanted side.
-pub fn Setting.is_slanted(self) -> Bool {
-  Transform { a, b, c, d, .. } = @transform
-  (a != 0 and b != 0) or (c != 0 and d != 0)
-}
-
 // Whether librsvg may round the box to a level or upright line of pixels, on its grid of 1/256 of
 // one. Turned back through a slight slant, that's a box of next to no thickness.
 pub fn Setting.may_flatten(self, box: Bounds) -> Bool {
   Transform { a, b, c, d, .. } = @transform
   extent = min(vec2(a, c).abs().dot(box.size()), vec2(b, d).abs().dot(box.size()))
-  @is_slanted() and extent < @largest_pixel() / 64
+  @transform.is_slanted() and extent < @largest_pixel() / 64
 }
 
 pub fn Setting.is_sideways(self) -> Bool {
@@ -95,7 +89,7 @@ pub fn Setting.drawable(self, box: Bounds, pen: F64?) -> Bounds {
   if @leaves_sideways_hair(box) { return @thickened(box, @frame.longer_side() / most_boxes) }
 
   // An upright speck is left to `step_for`.
-  if not (@is_slanted() or box.is_sliver() or @leaves_sliver(box)) { return box }
+  if not (@transform.is_slanted() or box.is_sliver() or @leaves_sliver(box)) { return box }
   least = @largest_pixel() / most_boxes
   width = pen else return @thickened(box, least)
 

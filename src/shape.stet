@@ -178,6 +178,15 @@ internal fn Shape.anchor(self) -> Point {
 // Returns the size of the largest x and y that go into placing a corner of the shape's box.
 internal fn Shape.largest_at(self, corner: Point) -> Point { corner.abs().max(@anchor().abs()) }
 
+// The same, for the side of the shape that's farthest this way. Any of a curve's points may go into
+// that.
+internal fn Shape.largest_toward(self, way: Point) -> Point {
+  largest = @largest_at(@box.corner_toward(way))
+  is_curved = @form is :path(outlines, _)
+    and outlines.any(outline => outline.segments.any(segment => segment is :curve(..)))
+  if is_curved { largest.max(@largest_at(@box.corner_toward(-way))) } else { largest }
+}
+
 // Returns none for a shape that's smooth all the way round, and so has no joins or caps.
 internal fn Shape.cornered_outlines(self) -> List<Outline>? {
   match @form {

@@ -99,7 +99,7 @@ fn needs_box(box: Bounds, setting: Setting, is_stroke: Bool) -> Bool {
 
   // On a slant, librsvg measures too large a box. That would spoil a sliver that's stretched out,
   // but any other shape has to look the same far from the origin as near it.
-  is_slanted = setting.is_slanted()
+  is_slanted = setting.transform.is_slanted()
   may_be_lost = box.is_lost_on_grid() or (box.is_lost_in_single_precision() and not is_slanted)
   if not box.is_sliver() { return may_be_lost }
   if setting.leaves_sliver(box) { may_be_lost and is_stroke } else { may_be_lost or is_slanted }

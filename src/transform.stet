@@ -77,6 +77,9 @@ internal fn Transform.is_writable(self) -> Bool {
   [@a, @b, @c, @d, @e, @f].all(number => is_in_range(number))
 }
 
+// Whether an upright box ends up with a slanted side.
+internal fn Transform.is_slanted(self) -> Bool { (@a != 0 and @b != 0) or (@c != 0 and @d != 0) }
+
 // Whether it squashes the plane into a line or a point.
 internal fn Transform.is_flat(self) -> Bool { @a * @d == @b * @c }
 
