@@ -138,9 +138,24 @@ test "a pinned label is on its page wherever a viewer rounds its point to" {
   expect 0 <= seen.f + digits().top and seen.f + digits().bottom <= 300
 }
 
-test "a drawing with nothing to see isn't enlarged until its clip shows a label" {
-  labels = drawn([pinned("1234", 0.1, 0.5), pinned("1234", 0.2, 0.5)])
-  hidden = within([Group { clip: Shape.rect(0, 0, 1, 1) }], labels)
-  sheet = sheet_of(hidden, width: 200)
-  expect hidden.bounds() is none and sheet.ink is none and sheet.size == (200, 1)
+// A layer in small units, whose clip hides both labels until it's enlarged.
+fn layer(first: (F64, F64), second: (F64, F64)) -> Drawing {
+  labels = [("A", first), ("B", second)].map(((text, at)) => Label { ..pinned(text), at, size: 12 })
+  within([Group { clip: Shape.rect(0, 0, 0.01, 0.006) }], drawn(labels))
+}
+
+test "a clip that hides pinned labels before they're scaled doesn't empty their page" {
+  labels = layer((0.001, 0.001), (0.009, 0.005))
+  expect labels.bounds() is none
+  expect sheet_of(labels, width: 600).size == (600, 308)
+  expect sheet_of(labels, height: 300).size == (585, 300)
+
+  ink = sheet_of(labels, 400, 400, 20).ink else panic("it can be seen")
+  expect ink.left.is_near(20, 0.1) and ink.top.is_near(106.2, 0.1)
+  expect ink.right.is_near(380, 0.1) and ink.bottom.is_near(293.8, 0.1)
+}
+
+test "labels that are outside their clip still give an empty page" {
+  sheet = sheet_of(layer((0.5, 0.5), (0.9, 0.9)), width: 600)
+  expect sheet.ink is none and sheet.size == (600, 1)
 }
