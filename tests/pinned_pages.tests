@@ -159,3 +159,44 @@ test "labels that are outside their clip still give an empty page" {
   sheet = sheet_of(layer((0.5, 0.5), (0.9, 0.9)), width: 600)
   expect sheet.ink is none and sheet.size == (600, 1)
 }
+
+test "a lone label that its clip hides isn't enlarged, since nothing limits the scale" {
+  sheet = sheet_of(layer((0.001, 0.001), (0.001, 0.001)), width: 600)
+  expect sheet.ink is none and sheet.size == (600, 1)
+}
+
+// Returns nothing but clipped pinned labels. A seed gives the same ones in any unit. Two of them
+// are inside their clip, and apart along both axes, so they limit the scale of any page.
+fn any_layer(seed: Int, unit: F64) -> Drawing {
+  var rng = random.new(seed), labels = Drawing.new()
+  for index in 0..rng.between(2, 5) {
+    (x, y) = match index {
+      0 => (1 + rng.float(), 1 + rng.float())
+      1 => (3 + rng.float(), 3 + rng.float())
+      else => (any_place(edit rng), any_place(edit rng))
+    }
+
+    label = Label {
+      ..pinned(["-", "17", " 1"][rng.below(3)], x * unit, y * unit),
+      align: Align.all[rng.below(3)],
+      anchor: Anchor.all[rng.below(4)],
+    }
+
+    side = (5 + rng.float() * 10) * unit
+    labels.place(drawn([label]), Group { clip: Shape.rect(0, 0, side, side) })
+  }
+
+  under([Transform.rotate(F64(rng.below(4) * 90))], labels)
+}
+
+test "a layer of clipped pinned labels has the same page in any units" {
+  (seed, unit) = (each(0..50), each(1e-9, 1e-3, 0.1, 1, 1e6))
+  (width, height): (Int?, Int?) = each((600, none), (none, 300), (400, 200))
+  (sheet, model) = (
+    sheet_of(any_layer(seed, unit), width, height, 5),
+    sheet_of(any_layer(seed, 100), width, height, 5),
+  )
+
+  ink = model.ink else panic("it can be seen")
+  expect sheet.size == model.size and sheet.runs((ink.left, ink.top), (ink.right, ink.bottom))
+}
