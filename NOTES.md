@@ -39,5 +39,4 @@
 - A page whose margins meet across a side that I gave is refused, even for a drawing that's flat or has nothing to see. Bad numbers are refused first.
 - A millionth of a pixel is taken for rounding error, so it neither adds a pixel to a side that's worked out nor leaves a page without room.
 - A page's room for a viewer's rounding is the same on opposite sides, to keep the drawing centered. The page's own shift counts among those that place a side.
-- A drawing whose clips hide all its pinned labels, and that has nothing else, gives an empty page, even if enlarging it would show them.
 - If a clip is all that makes a pinned label fit its page, the drawing is as large as it can be with that part showing. A drawing whose scale nothing limits is still shrunk, if only that makes it fit.

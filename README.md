@@ -76,7 +76,7 @@ plan.svg(margin: 20, width: 400, height: 400)  // It runs from (20, 128) to (380
 - **The drawing** is placed in a group that scales it evenly and centers it, as large as the page and its margin allow. Your own `Drawing` is left as it was.
 - **A side that you leave out** is as long as the scaled drawing and both margins need, rounded up, and at least 1.
 - **If nothing limits the scale,** as for a level line at only a height, or a lone pinned label, the drawing isn't scaled. One with nothing to see gives an empty page.
-- **Pinned labels** keep their size, in the page's pixels, and the rest of the drawing is scaled to leave them room. Other labels and strokes are scaled with it.
+- **Pinned labels** keep their size, in the page's pixels, and the rest of the drawing is scaled to leave them room. Other labels, strokes and clips are scaled with it. So a page shows pinned labels that a clip hides until it's enlarged, even if the drawing has no `bounds()`.
 - **Refusals.** A side outside 1 to 1,000,000, or a bad margin, fails with `:bad_number`. A page whose margins meet, or that's too small for its pinned labels at any scale, fails with `:no_room`.
 
 Pages have these limits:

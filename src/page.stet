@@ -79,11 +79,13 @@ pub fn Page.fit(self, steps: [Step]) -> Fit fails Problem {
 
 // Returns the scale that would do if viewers didn't round.
 fn Page.exact_scale(self, parts: [Part]) -> F64 fails Problem {
-  if bounds_at(parts, 1) is none { return 1 }
   scale = @scale_for(parts, vec2(0, 0), F64.max_value())
-  if scale < F64.max_value() { return scale }
+  if scale < F64.max_value() and [scale, 1].any(each => bounds_at(parts, each) is not none) {
+    return scale
+  }
 
-  // Nothing limits it, though a label that a clip hides at a vast scale may not fit unscaled.
+  // Nothing limits it, or there's nothing to see either way. But a label that a clip hides at a
+  // vast scale may not fit unscaled.
   @scale_for(parts, vec2(0, 0), 1)
 }
 

@@ -84,8 +84,20 @@ fn looks_placed_by_hand(picture: Drawing) -> Text {
   check("looks_like", [placed.svg(), page_of(picture)])
 }
 
+// Their clip hides both labels until it's enlarged, and must then cut off nothing.
+fn clipped_layer() -> Text {
+  var labels = Drawing.new(), layer = Drawing.new()
+  for (text, at) in [("A", (0.001, 0.001)), ("B", (0.009, 0.005))] {
+    labels.label(Label { text, at, size: 12, paint: :color(0), is_pinned: true })
+  }
+
+  layer.place(labels, Group { clip: Shape.rect(0, 0, 0.01, 0.006) })
+  check("looks_like_at", ["600 308", layer.svg(width: 600), labels.svg(width: 600)])
+    + check("looks_like_at", ["585 300", layer.svg(height: 300), labels.svg(height: 300)])
+}
+
 fn main() -> u8 {
-  var checks = badges() + speck()
+  var checks = badges() + speck() + clipped_layer()
 
   // A page looks the same whatever units its drawing is in.
   for unit in [1e-6, 0.001, 1, 1000, 1e6, 1e9] {
