@@ -1,7 +1,7 @@
 # Notes
 
 ## Open questions
-- The ticket for pages wants a drawing as large as its page allows, but in map coordinates a viewer would then move some of it off the page. Rule 1 wins, so such a page takes the frame's room for rounding, unless its margin already leaves as much. As with a frame, that goes by how large the coordinates are, and not by how each one rounds. Is that the trade that you want? README.md has an example.
+None.
 
 ## Rules that must always hold
 1. Nothing that I can see is cut off: the frame holds every visible shape, with its stroke, and every label, pinned or not, through every transform, in map coordinates too, and so does a page that I ask for. A viewer's stray spikes don't count.
@@ -11,9 +11,9 @@
 5. A gradient or a clip is written once, however often I use it, and every reference finds the one that I gave, even after drawings are combined.
 6. A number that SVG can't hold is refused, and a refused call leaves my drawing as it was. I never get a broken document, whatever a label says, though one may be too deep or too long for some viewers.
 7. Every character that I give is drawn, in order and inside the box that I'm told, or else the label is refused and my drawing is unchanged.
-8. A drawing without labels gives the same document as it did before there were any, about as fast.
+8. Having labels in the package changes nothing in the document of a drawing without any, and doesn't slow it.
 9. A page is exactly the size that I asked for, and my drawing is never stretched to fill it.
-10. Asking for a page leaves my drawing as it was, and a document that's asked for without a size is the same as before.
+10. Asking for a page leaves my drawing as it was, and changes nothing in a document that's asked for without a size.
 
 ## Other rules
 - A shape is left out of the document if it has no paint that shows, or is a rectangle or an ellipse with no width or height, or a path with no segments. So is a group with an opacity of 0, an empty clip or a transform that flattens it. That includes one that only does so together with the groups around it, or that leaves less than single precision can tell from a slanted line, about a millionth of its size.

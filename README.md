@@ -80,10 +80,11 @@ plan.svg(margin: 20, width: 400, height: 400)  // It runs from (20, 128) to (380
 - **Refusals.** A side outside 1 to 1,000,000, or a bad margin, fails with `:bad_number`. A page whose margins meet, or that's too small for its pinned labels at any scale, fails with `:no_room`.
 
 Pages have these limits:
-- Far from the origin, a page leaves [room for a viewer's rounding](#far-from-the-origin), so that nothing is cut off. A plan of 30 by 12 at (500,000, 5,432,100.3), at a width of 600, is 600 by 344 and not 600 by 240. That goes by how large its coordinates are, even if a viewer would happen to read them exactly. It's still centered, and takes no room where its margin or the page's shape already leaves enough. A page takes none where the millionth is under a tenth of a pixel, or a thousandth of the drawing's length that way, or both a pixel and a thousandth of its longer side. Subtract an origin from your coordinates for an exact fit.
+- Far from the origin, a page leaves [room for a viewer's rounding](#far-from-the-origin), so that nothing is cut off. A plan of 30 by 12 at (500,000, 5,432,100.3), at a width of 600, is 600 by 344 and not 600 by 240. That goes by how large its coordinates are, even if a viewer would happen to read them exactly, so a chart in Unix time keeps that room too. It's still centered, and takes no room where its margin or the page's shape already leaves enough. A page takes none where the millionth is under a tenth of a pixel, or a thousandth of the drawing's length that way, or both a pixel and a thousandth of its longer side. Subtract an origin from your coordinates for an exact fit.
 - A page goes by the drawing's bounds, so it has their [room to spare](#how-closely-the-frame-fits) too.
-- Any height at all limits the scale, and so does any width. A line with only a fill, or a row of pinned labels, that you turn until it's level may keep a height of 1e-15 from rounding. At only a height, its page is then vast, so give both sides.
+- Any height at all limits the scale, and so does any width. A line with only a fill, or a row of pinned labels, that you turn until it's level may keep a height of 1e-15 from rounding, and so may points at 0.3 and at 0.1 + 0.2. At only a height, its page is then vast, so give both sides.
 - A pinned label's clip is scaled, so a small page may show less of the label, or none, in place of being refused.
+- Pinned labels that their clips hide one by one as the page shrinks are slow, if they're the drawing's outermost parts. The time grows with the square of their number: 4,000 take 0.7 seconds, and 40,000 about a minute and a half.
 - A side that's worked out may be over 1,000,000, and a viewer may not draw a page that's so large. If that side, the scale or the shift is more than SVG can hold, by itself or with the drawing's own groups, the call fails with `:too_large`.
 - librsvg rounds some lengths in a shape's own units, however they're enlarged. It draws dashes solid if they repeat every 0.002 units or less, and may move the ends of a [gradient in those units](#gradients-in-the-drawings-units).
 
@@ -150,7 +151,7 @@ A gradient with `units: :drawing` paints all of its shape or label, however larg
 
 ## Limits
 - **There's no text in a viewer's fonts,** since no frame could promise to hold it. Give letters that a label doesn't have as outlines.
-- **The frame takes no room for a viewer's stray spikes.** At a zoom where a segment or a radius is about 1/256 of a pixel, librsvg can misjudge its direction, and draw a miter or a square cap outside the frame. With a stroke 10 wide and a miter limit of 10, a segment of 0.0008 units at a corner gave a spike of 13 pixels. Strokes that are squashed onto a slanted line, to between a millionth and a hundred-thousandth of their size, scatter in the same way.
+- **The frame takes no room for a viewer's stray spikes.** At a zoom where a segment or a radius is about 1/256 of a pixel, librsvg can misjudge its direction, and draw a miter or a square cap outside the frame. With a stroke 10 wide and a miter limit of 10, a segment of 0.0008 units at a corner gave a spike of 13 pixels. Strokes that are squashed onto a slanted line, to between a millionth and a hundred-thousandth of their size, scatter in the same way. Ink past the turn of a dashed line that doubles back is such a spike too, and so is a bevel that a viewer rounds into a miter in map coordinates.
 - **A document that's too deep for some viewers isn't refused.** With about 190 or more clips or fades inside each other, it's valid, but librsvg won't read it. Groups that only transform can be nested to any depth.
 
 ## What's proved
@@ -178,6 +179,6 @@ These hold for every call that doesn't panic. They share two gaps, which are onl
 - **That a page holds its drawing,** centered and as large as it can be, and the length of a side that's worked out. Charts with pinned and clipped labels are compared with their bounds at many larger scales, and pages in map coordinates are read back in single precision. librsvg draws 500 random pages, and the same few drawings in units from a millionth to a billion.
 - **That documents can share an HTML page.** Ids begin with a 32-bit hash of a document's definitions, and documents that differ in any one part of a definition are checked not to confuse theirs.
 - **How closely the frame fits** beyond a billion units, or to less than 0.001. So is the refusal of a drawing that's too large, and of a bad line, polygon or `from_arc`.
-- **Size and depth.** Half a million shapes take about 1.5 seconds and 430 MB, and 2,000 labels of ten characters take 0.1 seconds and make a document of under 2 MB. A page takes up to about three times as long. The exception is a drawing whose outermost parts are pinned labels that their clips hide one by one as it shrinks. That time grows with the square of their number, and 4,000 take 0.7 seconds. A clip or a gradient is held once, however often it's used, though a clip is measured for each use. `place` takes time for each shape and group that it places, so 20,000 drawings inside each other take about 7 seconds. Folding keeps a document shallow enough to open, and lifting makes it shorter.
+- **Size and depth.** Half a million shapes take about 1.5 seconds and 430 MB, and 2,000 labels of ten characters take 0.1 seconds and make a document of under 2 MB. A page takes up to about three times as long. The exception is [pinned labels that their clips hide one by one](#asking-for-a-size). A clip or a gradient is held once, however often it's used, though a clip is measured for each use. `place` takes time for each shape and group that it places, so 20,000 drawings inside each other take about 7 seconds. Folding keeps a document shallow enough to open, and lifting makes it shorter.
 
 It's checked at run time that a box's edges are numbers and in order, and that a color is in range.
