@@ -28,7 +28,7 @@ None.
 - On the stroke of a level or upright line, a gradient with `:shape` units runs across the stroke's box, since SVG would paint nothing. A line counts as level if it rises by at most a hundredth of the stroke's width, or by at most 1/128 of a unit and under a thousandth of its length, both before and after its groups' transforms.
 - A side under 1/128 of a unit, or one that's lost in single precision, is too little for some viewers to measure. Such a shape has its box written into its gradient, which looks the same. A slanted one isn't given its box for single precision's sake, since librsvg would then paint it otherwise than near the origin. A box is also written for a sliver that's stretched out and slanted, whose box librsvg gets wrong, and for a slanted stroke whose shape ends up under 1/1,024 of the frame wide or tall. README.md has the limits for one that stays a sliver.
 - A gradient that's given a box is written as a one-line definition for that box, which refers to the gradient for its stops. So is one that's put into larger units, which looks the same: that's for a shape that's tiny beside its picture and isn't a sliver, and for a gradient with `:drawing` units whose picture reaches past about 10,000 of them.
-- Far from the origin, a gradient moves with its shape as a viewer rounds that, to within a 500th of the gradient. That goes for one with `:drawing` units too.
+- Far from the origin, a gradient moves with its shape as a viewer rounds that, to within a 500th of the shape. One with `:drawing` units does so to within a hundredth of its own length or radius.
 - A corner radius is at most half a rectangle's shorter side, and an arc stops after one full turn. Arcs are written as cubic curves. A line joins an arc to its outline, unless the gap is at most a billionth of the radius.
 - A label is in a group of its own, which gives its place. Past 64 levels, groups that only transform are folded together, or into the clip or fade inside them, since some viewers refuse a document that's more than 256 elements deep. Groups that clip or fade can't be.
 - A color outside 0 to 0xffffff is the caller's bug, and panics if the compiler hasn't refused it.

@@ -140,7 +140,8 @@ internal fn Gradient.across(self, box: Bounds, step: F64, anchor: Point) -> Grad
 
   fit = Transform { a: box.right - box.left, d: box.bottom - box.top, e: box.left, f: box.top }
   if @units is :drawing or fit.is_flat() { return self }
-  place = anchored(fit, anchor, inverse(fit)) + [Transform.scale(step)]
+  gauge = inverse(fit).then(Transform.scale(500))
+  place = anchored(fit, anchor, gauge) + [Transform.scale(step)]
   @rewritten(@course.in_steps_of(step), :drawing, place)
 }
 
@@ -172,21 +173,19 @@ internal fn Gradient.throughout(
   // enough for the whole view.
   axes = @course.axes()
   seen = view.then(inverse(axes))
-  (along, across, gauge) = if @course is :circle(..) {
-    step = step_for(units_counted(seen))
-    (step, step, inverse(axes))
-  } else {
-    reach = seen.reach()
-    (step_for(reach.x), power_of_two_from(reach.y), inverse(axes).then(Transform.scale(1, 0)))
-  }
+  is_round = @course is :circle(..)
+  along = step_for(if is_round { units_counted(seen) } else { seen.reach().x })
+  across = if is_round { along } else { power_of_two_from(seen.reach().y) }
 
+  // It may slide further than a box may, since following each shape takes a definition for each.
+  gauge = inverse(axes).then(Transform.scale(100, if is_round { 100 } else { 0 }))
   place = anchored(Transform.scale(along, across).then(axes), anchor, gauge)
   @rewritten(@course.from_origin(max(1 / along, shortest)), :drawing, moves + place)
 }
 
 // Returns transforms, outermost first, that do what `place` does. A viewer's rounding moves them as
-// it does a shape with this anchor, to within a 500th of the gradient. `gauge` takes a distance to
-// its share of the gradient.
+// it does a shape with this anchor, or nearly so: `gauge` takes the largest slide that's allowed
+// to 1.
 fn anchored(place: Transform, anchor: Point, gauge: Transform) -> List<Transform> {
   origin = vec2(place.e, place.f)
   if is_slight(rounding_of(origin) - rounding_of(anchor), gauge) { return [place] }
@@ -198,7 +197,7 @@ fn anchored(place: Transform, anchor: Point, gauge: Transform) -> List<Transform
 }
 
 fn is_slight(slide: Point, gauge: Transform) -> Bool {
-  Transform { ..gauge, e: 0, f: 0 }.apply(slide).max_abs_component() <= 1.0 / 500
+  Transform { ..gauge, e: 0, f: 0 }.apply(slide).max_abs_component() <= 1
 }
 
 // How far from the origin librsvg may count, to paint a view. It can mix up the axes, and go as

@@ -170,13 +170,21 @@ fn tiny_beside_the_picture() -> Text {
 }
 
 fn minute_in_unix_time() -> Text {
-  (t, paint) = (1_800_000_060.0, Paint.gradient(Gradient.linear(red_to_blue)))
+  t = 1_800_000_060.0
+  gradients = [
+    Gradient.linear(red_to_blue),
+    Gradient.linear(red_to_blue, (t, 0), (t + 60, 0), :drawing),
+  ]
+  gradients.map(gradient => minute(t, :gradient(gradient))).join("")
+}
+
+fn minute(t: F64, paint: Paint) -> Text {
   [
     under([], Shape.polygon([(t, 0), (t + 60, 0), (t + 60, 100), (t, 100)]), Style { fill: paint }),
     under([], Shape.rect(t, 0, 60, 100), Style { fill: paint }),
     under([], Shape.line(t, 0, t + 60, 0), Style { stroke: Stroke { paint, width: 10 } }),
   ]
-    .map(minute => check("fades_across", ["60", minute.svg()]))
+    .map(picture => check("fades_across", ["60", picture.svg()]))
     .join("")
 }
 

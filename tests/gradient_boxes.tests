@@ -111,6 +111,17 @@ test "shapes in large units share one definition for a gradient in those units" 
   expect plan.svg().count("gradientTransform") == 1 and plan.svg().count("<stop") == 2
 }
 
+test "so do the rooms of a plan on a map, though a viewer rounds each in its own way" {
+  (stops, top) = (Stop.evenly([0xff0000, 0x0000ff]), 5_432_100.0)
+  paint = Paint.gradient(Gradient.linear(stops, (0, top), (0, top + 30), :drawing))
+  var plan = Drawing.new()
+  for y in 0..100 {
+    plan.add(Shape.rect(0, top + F64(y) * 0.3, 12, 0.3), Style { fill: paint })
+  }
+
+  expect plan.svg().count("gradientTransform") == 1
+}
+
 // Transforms are listed innermost first.
 fn under(transforms: [Transform], shape: Shape, style: Style) -> Drawing {
   var picture = Drawing.new()
