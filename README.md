@@ -162,7 +162,8 @@ These hold for every call that doesn't panic. They share two gaps, which are onl
 - **Labels.** `label` and `box` refuse a label if it has a bad number or a character that isn't listed above, and never otherwise. The first such character is named, with its position, and the drawing is unchanged. A label that's accepted goes after all the earlier shapes, with its text, paint and opacity, and counts as a shape in the rules below. It's only left out if it's clear, has only spaces and newlines, or is so small that its area works out to 0. A pinned one is measured with only its point moved by its groups.
 - **A label's text.** Every character is given a place of its own width, in reading order and inside the label's box. Drawing the letters there, and the label's alignment, size and angle, are only tested. No text can end its attribute or begin a tag.
 - **Outlines.** `.line_to` adds just its line. `.arc` keeps all that was drawn, and first adds a line to where the arc begins, if that's over a billionth of its radius away.
-- **Bounds.** `bounds()` is the smallest box around the boxes of all the shapes. Each is taken with its stroke and under all its groups' transforms, and is cut by the box of each clip around it. A shape or a clip that only touches a clip's box is left out. That's one that overlaps it by at most half a trillionth of the coordinates and shifts that place the two edges, and by under half of each box. Finding those coordinates is only tested. A path's box skips no outline or segment.
+- **Bounds.** `bounds()` is the smallest box around the boxes of all the shapes. Each is taken with its stroke and under all its groups' transforms, and is cut by the box of each clip around it. A path's box skips no outline or segment.
+- **What only touches a clip.** This is for boxes that have an area, and whose numbers SVG can hold. A shape or a clip is left out of the bounds if its box overlaps a clip's by at most half a trillionth of the largest coordinate or shift that places those two edges, and by under half of each box. It's kept if it overlaps by more than that half a trillionth, or is wholly inside. Finding that coordinate is only tested.
 - **The frame,** which is the view box when you give no size, holds each of those boxes, with at least the margin on every side.
 - **The frame's fit.** This is for a drawing that has bounds, where those, with any room for a viewer's rounding, and the margin are each within a billion units. Its frame isn't refused. Beyond the margin and that room, the frame adds at most one step of its [outward rounding](#how-closely-the-frame-fits) on the left and the top, and two on the other sides, plus 0.001 units. It takes no room for a viewer's rounding if no shape or clip needs any, by the rule under [Far from the origin](#far-from-the-origin). Finding the coordinates that go into that rule is only tested, and so is how much room other drawings get.
 - **The document.** Without a size, `svg` succeeds whenever `frame` does, and uses that frame. Every shape is written once, in order, and every group that's begun is ended. Each shape has or inherits all of its style, and is under the same transforms, clips and fades, though neighboring transforms may be joined into one. The step that fits a paint to its shape is only tested.
@@ -172,11 +173,11 @@ These hold for every call that doesn't panic. They share two gaps, which are onl
 ## What's only tested
 - **That a shape's box holds its ink,** and the arithmetic of transforms and arcs. These are compared with sampled edges, and with the ink that librsvg draws for 1,300 random drawings. That script is skipped where librsvg isn't installed, and no browser was tried. The known cases where librsvg draws outside the frame are under Limits.
 - **The coordinates that decide what only touches a clip,** and that a page leaves out the same shapes. Shapes, strokes and nested clips on a grid are compared with whole numbers, under random scales, shifts and quarter turns.
-- **The document's text:** how numbers, attributes and the view box are spelled, which groups get tags, that each definition in the set is written, that a group fades its shapes as a whole, and how a gradient is fitted to a level line or a thin shape. Generated drawings are read back by a strict XML and SVG reader, and compared with a plain list of what was added. librsvg also draws 100 stretched slivers, 100 gradients with no size, 300 in large units and 200 far from the origin, whose colors are checked, and 21,000 thin or squashed shapes.
+- **The document's text:** how numbers, attributes and the view box are spelled, which groups get tags, that each definition in the set is written, that a group fades its shapes as a whole, and how a gradient is fitted to a level line, a thin or far shape, or large units. Generated drawings are read back by a strict XML and SVG reader, and compared with a plain list of what was added. librsvg also draws 100 stretched slivers, 100 gradients with no size, 300 in large units and 200 far from the origin, whose colors are checked, and 21,000 thin or squashed shapes.
 - **Labels' letters:** their widths, that each has its ink inside its own box, and that no two look alike to librsvg at size 8. That they're easy to read was judged by eye. Generated texts are compared with their characters drawn one at a time, and an XML reader gets their text back.
 - **That a viewer sees a pinned label's letters unchanged,** and where a label's gradient lies. Labels under random transforms are read back in single and double precision, and librsvg draws 100 pinned ones with gradients, 100 in map coordinates and 1,000 squashed ones.
 - **The room for a viewer's rounding:** that it's enough, that it's within the rule above, and that a side which needs none gets none when another side has some. Drawings at up to a billion units are read back in single precision, and librsvg draws 100 plans in map coordinates.
-- **That a page holds its drawing,** centered and as large as it can be, and the length of a side that's worked out. Charts with pinned and clipped labels are compared with their bounds at many larger scales, and pages in map coordinates are read back in single precision. librsvg draws 500 random pages, and the same few drawings in units from a millionth to a billion.
+- **That a page holds its drawing,** centered and as large as it can be, and the length of a side that's worked out. Charts with pinned and clipped labels are compared with their bounds at many larger scales, layers of clipped pinned labels are compared in different units, and pages in map coordinates are read back in single precision. librsvg draws 500 random pages, and the same few drawings in units from a millionth to a billion.
 - **That documents can share an HTML page.** Ids begin with a 32-bit hash of a document's definitions, and documents that differ in any one part of a definition are checked not to confuse theirs.
 - **How closely the frame fits** beyond a billion units, or to less than 0.001. So is the refusal of a drawing that's too large, and of a bad line, polygon or `from_arc`.
 - **Size and depth.** Half a million shapes take about 1.5 seconds and 430 MB, and 2,000 labels of ten characters take 0.1 seconds and make a document of under 2 MB. A page takes up to about three times as long. The exception is [pinned labels that their clips hide one by one](#asking-for-a-size). A clip or a gradient is held once, however often it's used, though a clip is measured for each use. `place` takes time for each shape and group that it places, so 20,000 drawings inside each other take about 7 seconds. Folding keeps a document shallow enough to open, and lifting makes it shorter.
