@@ -150,10 +150,14 @@ fn Scope.inside(self, group: Group, edit unclipped: List<Bounds?>) -> Scope {
 }
 
 fn mark_patch(mark: Mark, groups: Transform, terms: Transform) -> Patch {
+  claim result.has_edges_of(mark.bounds(groups))
+
   Patch.of(mark.bounds(groups), mark.shape, mark.placed(groups), mark.placed(terms))
 }
 
 fn clip_patch(clip: Shape, groups: Transform, terms: Transform) -> Patch {
+  claim result.has_edges_of(clip.bounds(groups))
+
   Patch.of(clip.bounds(groups), clip, groups, terms)
 }
 
