@@ -57,7 +57,7 @@ As in SVG, y points down, and angles are in degrees and turn clockwise.
 | An `Outline` | `Outline.from(x, y)` or `from_arc`, then any of `.line_to`, `.quad_to`, `.curve_to` and `.arc`, and perhaps `.close()` at the end |
 | A `Style` | `Style { fill, fill_opacity, stroke }`. What you leave out isn't painted. |
 | A `Stroke` | `Stroke { paint, width, opacity, cap, join, miter_limit, dashes }`. Only `paint` is required. |
-| A `Paint` | `:color(0xRRGGBB)`, or `:gradient(g)` with `Gradient.linear(stops, from, to)` or `Gradient.radial(stops, center, radius)`. Those run from 0 to 1 across each shape, unless you pass `units: :drawing`. As in SVG, one with a radius or a length of 0 is the color of its last stop all over. |
+| A `Paint` | `:color(0xRRGGBB)`, or `:gradient(g)` with `Gradient.linear(stops, from, to)` or `Gradient.radial(stops, center, radius)`. Those run from 0 to 1 across each shape, unless you pass `units: :drawing`. As in SVG, one with a radius or a length of 0 is the color and opacity of its last stop all over, and is written with only that stop. With `:shape` units, a radius under 0.00001 counts as 0. |
 | A `Group` | `Group { transform, clip, opacity }`, each optional. The clip is any Shape, and is transformed with the group. |
 | A `Transform` | `Transform.translate`, `scale`, `rotate` or `skew`, joined by `.then`, or `Transform { a, b, c, d, e, f }` |
 
@@ -124,7 +124,7 @@ Labels have these limits:
 ## How closely the frame fits
 Each shape is measured through all its transforms at once, so turning a drawing doesn't pad it. The frame is then rounded outward: to whole units if it's 100 or more across, and otherwise to a hundredth of its size or less. It can have more room than that in these cases:
 - Curves, round caps and round joins are measured with the whole round pen, which can add half the stroke's width beside a flat end. Dashes are measured as if there could be one anywhere on the path.
-- A clipped shape takes the overlap of its box and the clip's box, even in the corners that a round clip hides. A shape, a label or a clip whose box only touches the clip's takes no room. An overlap of under a trillionth of the coordinates and shifts that place it may count as touching, unless the shape is wholly inside its clip.
+- A clipped shape takes the overlap of its box and the clip's box, even in the corners that a round clip hides. A shape, a label or a clip whose box only touches the clip's takes no room, but is still written. An overlap of under a trillionth of the coordinates and shifts that place it may count as touching, unless the shape is at least half inside its clip.
 - A miter counts if some viewer may draw it, and they disagree about ones that are stretched.
 - A radius or a segment under a thousandth of the stroke's width also counts as if it were 0, since a viewer may miss it, and draw a miter or a square cap there. So does a segment under a four-millionth of its distance from the origin, which single precision may miss. A square dot that's slanted has room to face any way.
 - A path counts even if it has no area to fill, like a line with only a fill, or no length to stroke. All of a shape counts, even where its gradient is clear, or its dashes are all gaps.
@@ -182,4 +182,4 @@ These hold for every call that doesn't panic. They share two gaps, which are onl
 - **How closely the frame fits** beyond a billion units, or to less than 0.001. So is the refusal of a drawing that's too large, and of a bad line, polygon or `from_arc`.
 - **Size and depth.** Half a million shapes take about 1.5 seconds and 430 MB, and 2,000 labels of ten characters take 0.1 seconds and make a document of under 2 MB. A page takes up to about three times as long. The exception is [pinned labels that their clips hide one by one](#asking-for-a-size). A clip or a gradient is held once, however often it's used, though a clip is measured for each use. `place` takes time for each shape and group that it places, so 20,000 drawings inside each other take about 7 seconds. Folding keeps a document shallow enough to open, and lifting makes it shorter.
 
-It's checked at run time that a box's edges are numbers and in order, and that a color is in range.
+It's checked at run time that a box's edges are numbers and in order, and that a color is in range. One outside 0 to 0xffffff panics, if the compiler hasn't refused it.
