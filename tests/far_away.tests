@@ -5,6 +5,7 @@ import drawing { Drawing, Frame, Group, Shape, Stroke, Style, Transform }
 import random { Rng }
 import ./pages { sheet_of }
 import ./strict_svg { Element, numbers_in, read_document }
+import /test/support/building { clipped_by, filled, ink_of, styled, under }
 
 const walls = Style { stroke: Stroke { paint: :color(0), width: 0.2 } }
 
@@ -15,12 +16,6 @@ fn plan_at(x: F64, y: F64) -> Shape {
   Shape.polygon([(x, y), (x + 30, y), (x + 30, y + 12), (x, y + 12)])
 }
 
-fn walled(shape: Shape, group: Group = Group {}) -> Drawing {
-  var picture = Drawing.new()
-  picture.group(group, (edit inner) => inner.add(copy shape, walls))
-  picture
-}
-
 // (left, top) is where a viewer puts the plan's corner.
 fn expect_four_walls(picture: Drawing, left: F64, top: F64) {
   [x, y, width, height] = read_document(picture.svg()).view_box.map(number => single(number))
@@ -28,32 +23,33 @@ fn expect_four_walls(picture: Drawing, left: F64, top: F64) {
   expect x <= left - 0.1 and left + 30.1 <= x + width
   expect y <= top - 0.1 and top + 12.1 <= y + height
 
-  (frame, box) = (picture.frame(), picture.bounds() else panic("it can be seen"))
+  (frame, box) = (picture.frame(), ink_of(picture))
   expect box.left - frame.x <= 0.8 and frame.x + frame.width - box.right <= 0.8
   expect box.top - frame.y <= 5.7 and frame.y + frame.height - box.bottom <= 5.7
 }
 
 test "a plan in map coordinates has all four walls" {
   // librsvg reads all the digits of a path, but not of a rectangle.
-  expect_four_walls(walled(plan_at(500_000, 5_432_100.3)), 500_000, 5_432_100.3)
-  expect_four_walls(walled(Shape.rect(500_000, 5_432_100.3, 30, 12)), 500_000, single(5_432_100.3))
+  expect_four_walls(styled(plan_at(500_000, 5_432_100.3), walls), 500_000, 5_432_100.3)
+  rect = Shape.rect(500_000, 5_432_100.3, 30, 12)
+  expect_four_walls(styled(rect, walls), 500_000, single(5_432_100.3))
 }
 
 test "a plan in map coordinates has exact bounds" {
   shape = each(plan_at(500_000, 5_432_100.3), Shape.rect(500_000, 5_432_100.3, 30, 12))
-  box = walled(shape).bounds() else panic("it can be seen")
+  box = ink_of(styled(shape, walls))
   expect box.left.is_near(499_999.9, 1e-6) and box.top.is_near(5_432_100.2, 1e-6)
   expect box.right.is_near(500_030.1, 1e-6) and box.bottom.is_near(5_432_112.4, 1e-6)
 }
 
 test "a plan that's moved from map coordinates to the origin has all four walls" {
-  home = Group { transform: Transform.translate(-500_000, -5_432_100.3) }
-  moved = walled(plan_at(500_000, 5_432_100.3), home)
+  home = Transform.translate(-500_000, -5_432_100.3)
+  moved = under([home], styled(plan_at(500_000, 5_432_100.3), walls))
   expect_four_walls(moved, 0, 5_432_100.3 - single(5_432_100.3))
 }
 
 test "a plan that's drawn at the origin takes no more room" {
-  expect walled(plan_at(0, 0)).svg().contains(`viewBox="-0.1 -0.1 30.3 12.2"`)
+  expect styled(plan_at(0, 0), walls).svg().contains(`viewBox="-0.1 -0.1 30.3 12.2"`)
 }
 
 test "room begins a thousand frames from the origin" {
@@ -73,22 +69,6 @@ fn corners_of(box: Box) -> Corners {
 }
 
 fn rect_of(box: Box) -> Shape { Shape.rect(box[0], box[1], box[2], box[3]) }
-
-// Transforms are listed innermost first.
-fn under(transforms: [Transform], take picture: Drawing) -> Drawing {
-  for transform in transforms {
-    inner = replace(edit picture, Drawing.new())
-    picture.place(inner, Group { transform })
-  }
-
-  picture
-}
-
-fn filled(shape: Shape, clip: Shape? = none) -> Drawing {
-  var picture = Drawing.new()
-  picture.group(Group { clip }, (edit inner) => inner.add(copy shape, Style { fill: :color(0) }))
-  picture
-}
 
 // Moves the corners by the transforms that the document has around its one shape.
 fn as_viewed(corners: Corners, elements: [Element]) -> Corners {
@@ -120,7 +100,7 @@ fn losses_in(svg: Str, box: Box) -> [F64; 4] {
 
 // Returns the room beyond the bounds on each side.
 fn spare_room(picture: Drawing) -> [F64; 4] {
-  (frame, box) = (picture.frame(), picture.bounds() else panic("it can be seen"))
+  (frame, box) = (picture.frame(), ink_of(picture))
   [
     box.left - frame.x,
     box.top - frame.y,
@@ -168,7 +148,7 @@ fn any_scene(edit rng: Rng) -> (Box, List<Transform>, Drawing) {
   picture = under(transforms, match each(Role.all) {
     :shape => filled(rect_of(box))
     :polygon => filled(Shape.polygon(corners_of(box)))
-    :clip => filled(Shape.circle(0, 0, 1e12), clip: rect_of(box))
+    :clip => clipped_by(rect_of(box), filled(Shape.circle(0, 0, 1e12)))
   })
 
   (box, transforms, picture)
@@ -177,7 +157,7 @@ fn any_scene(edit rng: Rng) -> (Box, List<Transform>, Drawing) {
 test "wherever a shape or a clip is, a viewer sees all of it, and the frame takes only its allowance" {
   var rng = random.new(each(0..400))
   (box, transforms, picture) = any_scene(edit rng)
-  bounds = picture.bounds() else panic("it can be seen")
+  bounds = ink_of(picture)
   size = max(bounds.right - bounds.left, bounds.bottom - bounds.top)
   (lost, spare, step) = (losses(picture, box), spare_room(picture), min(size / 100, 1))
   for side in 0..4 {
@@ -226,11 +206,14 @@ test "large numbers that don't place a side of the frame take no room" {
   var picture = filled(Shape.rect(10, 10, 20, 20))
   picture.place(
     each(
-      filled(Shape.rect(1e9, 1e9, 5, 5), clip: window),
-      filled(Shape.rect(100, 0, 1e9, 1e9), clip: window),
-      filled(Shape.rect(10, 10, 20, 20), clip: Shape.circle(0, 0, 1e9)),
-      filled(Shape.circle(0, 0, 1e9), clip: Shape.rect(10, 10, 20, 20)),
-      filled(Shape.polygon([(10, 10), (1e9, 10), (10, 1e9)]), clip: Shape.rect(-70, -70, 100, 100)),
+      clipped_by(window, filled(Shape.rect(1e9, 1e9, 5, 5))),
+      clipped_by(window, filled(Shape.rect(100, 0, 1e9, 1e9))),
+      clipped_by(Shape.circle(0, 0, 1e9), filled(Shape.rect(10, 10, 20, 20))),
+      clipped_by(Shape.rect(10, 10, 20, 20), filled(Shape.circle(0, 0, 1e9))),
+      clipped_by(
+        Shape.rect(-70, -70, 100, 100),
+        filled(Shape.polygon([(10, 10), (1e9, 10), (10, 1e9)])),
+      ),
       under([Transform.translate(-1e6, -1e6)], filled(Shape.rect(1e6 + 15, 1e6 + 15, 5, 5))),
     )
   )
@@ -241,13 +224,13 @@ test "large numbers that don't place a side of the frame take no room" {
 test "the near edge of a vast shape is held, though a clip hides its large numbers" {
   // A viewer moves the horizon from 0.2 to 0, and the sky's edge from 0.3 to 0.5.
   window = Shape.rect(-5, -5, 10, 10)
-  horizon = filled(Shape.circle(0, 6_371_000.2, 6_371_000), clip: window).frame()
+  horizon = clipped_by(window, filled(Shape.circle(0, 6_371_000.2, 6_371_000))).frame()
   expect -5 <= horizon.y <= 0 and horizon.y + horizon.height <= 5.2
-  sky = filled(Shape.rect(-5, -6_371_000, 10, 6_371_000.3), clip: window).frame()
+  sky = clipped_by(window, filled(Shape.rect(-5, -6_371_000, 10, 6_371_000.3))).frame()
   expect sky.y == -5 and 0.5 <= sky.y + sky.height
 
   // This one's height has no part in where its top is.
-  expect filled(Shape.rect(-5, 0.5, 10, 6_371_000), clip: window).frame().y == 0.5
+  expect clipped_by(window, filled(Shape.rect(-5, 0.5, 10, 6_371_000))).frame().y == 0.5
 }
 
 test "room on one axis leaves the other as it was, and comes on top of the margin" {

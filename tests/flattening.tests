@@ -3,20 +3,11 @@
 
 import drawing { Drawing, Group, Shape, Stroke, Style, Transform }
 import ./strict_svg { read_document }
+import /test/support/building { styled, under }
 
 const outlined = Style { fill: :color(0), stroke: Stroke { paint: :color(0) } }
 
-// Returns a card inside a group for each transform, innermost first.
-fn card_under(transforms: [Transform]) -> Drawing {
-  var picture = Drawing.new()
-  picture.add(Shape.rect(0, 0, 100, 50), outlined)
-  for transform in transforms {
-    inner = replace(edit picture, Drawing.new())
-    picture.place(inner, Group { transform })
-  }
-
-  picture
-}
+fn card() -> Drawing { styled(Shape.rect(0, 0, 100, 50), outlined) }
 
 fn expect_no_trace(picture: Drawing) {
   expect picture.bounds() is none
@@ -25,12 +16,12 @@ fn expect_no_trace(picture: Drawing) {
 
 test "a drawing that's projected onto a slanted line leaves no trace" {
   projection = Transform.rotate(45).then(Transform.scale(1, 0)).then(Transform.rotate(-45))
-  expect_no_trace(card_under([each(projection, Transform.skew(45, 45), Transform.skew(85, 5))]))
+  expect_no_trace(under([each(projection, Transform.skew(45, 45), Transform.skew(85, 5))], card()))
 }
 
 test "a card that's flipped edge on leaves no trace, though no one group flattens it" {
   edge_on = Transform.scale(90.0.to_radians().cos(), 1)
-  expect_no_trace(card_under([Transform.rotate(21), edge_on, Transform.rotate(20)]))
+  expect_no_trace(under([Transform.rotate(21), edge_on, Transform.rotate(20)], card()))
 }
 
 table Squash | factor: F64 {
@@ -59,7 +50,7 @@ fn transforms_of(moves: [Move]) -> List<Transform> {
 test "however a card is squashed, a viewer can draw the document, and it's framed if it's there" (
   moves: Moves,
 ) {
-  picture = card_under(transforms_of(moves))
+  picture = under(transforms_of(moves), card())
   expect read_document(picture.svg()) succeeds
   expect picture.svg().contains("<rect") == (picture.bounds() is not none)
 
@@ -71,5 +62,5 @@ test "however a card is squashed, a viewer can draw the document, and it's frame
 test "a chart whose axes have very different units is kept, however it's turned" {
   units = Transform.scale(each(1e-9, 1e-20), 1)
   turn = Transform.rotate(each(0, 30, 45, 90))
-  expect card_under(each([units, turn], [turn, units])).bounds() is not none
+  expect under(each([units, turn], [turn, units]), card()).bounds() is not none
 }

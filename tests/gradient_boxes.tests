@@ -3,33 +3,25 @@
 import drawing { Drawing, Gradient, Group, Paint, Shape, Stop, Stroke, Style, Transform }
 import ./pinning { read_transforms }
 import ./strict_svg { numbers_in, read_document }
-
-fn ramp() -> Paint {
-  :gradient(Gradient.linear(Stop.evenly([0xff0000, 0x0000ff])))
-}
-
-fn svg_of(shape: Shape, style: Style) -> Text {
-  var picture = Drawing.new()
-  picture.add(shape, style)
-  picture.svg()
-}
+import /test/support/building { filled, ramp, red_to_blue, styled, under }
 
 test "a line that's nearly level, or a tiny shape, isn't left for a viewer to measure" {
   stroke = Stroke { paint: ramp(), width: 10 }
-  expect svg_of(Shape.line(0, 0, 100, 0.001), Style { stroke }).contains("gradientTransform")
-  expect svg_of(Shape.rect(1, 2, 0.003, 0.002), Style { fill: ramp() })
-    .contains("gradientTransform")
+  expect styled(Shape.line(0, 0, 100, 0.001), Style { stroke }).svg().contains("gradientTransform")
+  expect filled(Shape.rect(1, 2, 0.003, 0.002), ramp()).svg().contains("gradientTransform")
 }
 
 test "a line that rises by 100 isn't level, however far along the x axis it is" {
   stroke = Stroke { paint: ramp(), width: 10 }
   day = Shape.line(1.7e9, 0, 1.7e9 + 86_400, 100)
-  expect not svg_of(day, Style { stroke }).contains("gradientTransform")
+  expect not styled(day, Style { stroke }).svg().contains("gradientTransform")
 }
 
 test "dashes don't move a level line's gradient" {
   stroke = Stroke { paint: ramp(), width: 20, cap: :square, dashes: [5, 30] }
-  expect svg_of(Shape.line(0, 0, 100, 0), Style { stroke }).contains("matrix(120 0 0 20 -10 -10)")
+  expect styled(Shape.line(0, 0, 100, 0), Style { stroke })
+    .svg()
+    .contains("matrix(120 0 0 20 -10 -10)")
 }
 
 const places: List<F64> = [0, -7.3, 1e6, 1.7e9]
@@ -70,7 +62,7 @@ fn is_sliver(width: F64, height: F64) -> Bool { min(width, height) * 1000 < max(
 test "a fill's gradient runs across its shape's box, wherever and however thin that is" {
   (x, y, width, height) = (each(places), each(places), each(sides), each(sides))
   if x + width == x or y + height == y { return }
-  svg = svg_of(Shape.rect(x, y, width, height), Style { fill: ramp() })
+  svg = filled(Shape.rect(x, y, width, height), ramp()).svg()
   if is_sliver(width, height) {
     expect given_box(svg) is none
   } else {
@@ -82,7 +74,7 @@ test "a stroke's gradient runs across its shape's box, or its own if the line is
   (x, y, width, height) = (each(places), each(places), each(sides), each(sides))
   pen = each(0.015, 5)
   stroke = Stroke { paint: ramp(), width: pen, cap: :round }
-  svg = svg_of(Shape.line(x, y, x + width, y + height), Style { stroke })
+  svg = styled(Shape.line(x, y, x + width, y + height), Style { stroke }).svg()
   rise = min(width, height)
   if rise <= pen / 100 or (is_sliver(width, height) and rise <= 2.0 / 256) {
     expect_near(given_box(svg), [x - pen / 2, y - pen / 2, width + pen, height + pen])
@@ -101,8 +93,7 @@ test "a grid's lines share their gradient's stops, though each has its own box" 
 }
 
 test "shapes in large units share one definition for a gradient in those units" {
-  stops = Stop.evenly([0xff0000, 0x0000ff])
-  paint = Paint.gradient(Gradient.linear(stops, to: (0, 25_000), units: :drawing))
+  paint = Paint.gradient(Gradient.linear(red_to_blue, to: (0, 25_000), units: :drawing))
   var plan = Drawing.new()
   for x in 0..100 {
     plan.add(Shape.rect(F64(x * 500), 0, 400, 25_000), Style { fill: paint })
@@ -112,8 +103,8 @@ test "shapes in large units share one definition for a gradient in those units" 
 }
 
 test "so do the rooms of a plan on a map, though a viewer rounds each in its own way" {
-  (stops, top) = (Stop.evenly([0xff0000, 0x0000ff]), 5_432_100.0)
-  paint = Paint.gradient(Gradient.linear(stops, (0, top), (0, top + 30), :drawing))
+  top = 5_432_100.0
+  paint = Paint.gradient(Gradient.linear(red_to_blue, (0, top), (0, top + 30), :drawing))
   var plan = Drawing.new()
   for y in 0..100 {
     plan.add(Shape.rect(0, top + F64(y) * 0.3, 12, 0.3), Style { fill: paint })
@@ -122,25 +113,13 @@ test "so do the rooms of a plan on a map, though a viewer rounds each in its own
   expect plan.svg().count("gradientTransform") == 1
 }
 
-// Transforms are listed innermost first.
-fn under(transforms: [Transform], shape: Shape, style: Style) -> Drawing {
-  var picture = Drawing.new()
-  picture.add(shape, style)
-  for transform in transforms {
-    inner = replace(edit picture, Drawing.new())
-    picture.place(inner, Group { transform })
-  }
-
-  picture
-}
-
 test "an area chart in its own units is given its box where it's stretched, and shares its stops" {
   area = Shape.polygon([(0, 0), (0, 0.002), (1200, 0.003), (2400, 0.001), (3600, 0.002), (3600, 0)])
-  var picture = under([Transform.scale(0.1, -50_000)], area, Style { fill: ramp() })
+  var picture = under([Transform.scale(0.1, -50_000)], filled(area, ramp()))
   expect picture.svg().contains(`viewBox="0 -150 360 150"`)
   expect_near(given_box(picture.svg()), [0, 0, 3600, 0.003])
 
-  picture.place(under([Transform.rotate(30)], area, Style { fill: ramp() }))
+  picture.place(under([Transform.rotate(30)], filled(area, ramp())))
   expect picture.svg().count("gradientTransform") == 1 and picture.svg().count("<stop") == 2
 }
 
@@ -167,7 +146,7 @@ test "any sliver that its groups stretch out has its gradient across its own box
 
   stroke = Stroke { paint: ramp(), width: thickness / 10 }
   style = each(Style { fill: ramp() }, Style { stroke })
-  svg = under(transforms, Shape.rect(box[0], box[1], width, height), style).svg()
+  svg = under(transforms, styled(Shape.rect(box[0], box[1], width, height), style)).svg()
 
   // On a slant, librsvg measures a box that's too large.
   if thickness == 2 and not is_slanted {
@@ -186,7 +165,7 @@ test "a fill that stays a sliver is left to the viewer, whichever way it's stret
     [Transform.scale(0.1, 50_000), Transform.skew(89)],
   )
 
-  svg = under(transforms, Shape.rect(0, 0, 3600, 0.003), Style { fill: ramp() }).svg()
+  svg = under(transforms, filled(Shape.rect(0, 0, 3600, 0.003), ramp())).svg()
   expect given_box(svg) is none
 }
 
@@ -196,7 +175,7 @@ test "no box that's given is too thin to draw, at the document's own size or at 
   (x_scale, y_scale) = (each(1e-9, 1e-3, 1), each(1e-9, 1e-3, 1, 1e6))
   scale = Transform.scale(x_scale, y_scale)
   var picture =
-    under([scale, Transform.rotate(30)], Shape.rect(0, 0, width, height), Style { fill: ramp() })
+    under([scale, Transform.rotate(30)], filled(Shape.rect(0, 0, width, height), ramp()))
   picture.add(Shape.circle(0, 0, each(0, 2, 5000)), Style { fill: :color(0) })
   box = given_box(picture.svg()) else return
 
@@ -217,7 +196,7 @@ test "a sliver that's turned sideways is given a box of at least 1/20,000 of the
     (Shape.line(0, 0, 3600, 0), Style { stroke }),
   )
 
-  svg = under([Transform.rotate(each(90, -90))], shape, style).svg()
+  svg = under([Transform.rotate(each(90, -90))], styled(shape, style)).svg()
   expect_near(given_box(svg), [0, -0.09, 3600, 0.18])
 }
 
@@ -233,19 +212,19 @@ test "small shapes that are turned sideways still share a definition" {
 
 test "an upright sliver that's sheared until it lies down is sideways too" {
   shear = Transform { c: 1, d: 0.01, a: 0.01 }
-  svg = under([shear], Shape.rect(0, 0, 0.05, 3600), Style { fill: ramp() }).svg()
+  svg = under([shear], filled(Shape.rect(0, 0, 0.05, 3600), ramp())).svg()
   expect given_box(svg) is some(box) and box[2] > 0.05
 }
 
 test "a level line whose pen is squashed flat has a box that's thick enough to draw" {
   stroke = Stroke { paint: ramp() }
-  svg = under([Transform.scale(1, 1e-9)], Shape.line(0, 0, 320, 0), Style { stroke }).svg()
+  svg = under([Transform.scale(1, 1e-9)], styled(Shape.line(0, 0, 320, 0), Style { stroke })).svg()
 
   // At 16 pixels across, that's 1/20,000 of a pixel.
   expect_near(given_box(svg), [0, -5e5, 320, 1e6])
 }
 
 test "a line's fill has no area, so it's never given a box" {
-  line = under([Transform.rotate(each(0, 30, 90))], Shape.line(0, 0, 9, 0), Style { fill: ramp() })
+  line = under([Transform.rotate(each(0, 30, 90))], filled(Shape.line(0, 0, 9, 0), ramp()))
   expect given_box(line.svg()) is none
 }

@@ -3,28 +3,15 @@
 
 import drawing { Drawing, Gradient, Group, Shape, Stop, Stroke, Style }
 import ./strict_svg { read_document, summary }
-
-const red_to_blue = Stop.evenly([0xff0000, 0x0000ff])
+import /test/support/building { clipped_by, filled, red_to_blue, styled }
 
 fn square() -> Shape { Shape.rect(0, 0, 100, 100) }
 
-fn filled(gradient: Gradient) -> Drawing {
-  var picture = Drawing.new()
-  picture.add(square(), Style { fill: :gradient(gradient) })
-  picture
-}
-
-fn clipped(clip: Shape) -> Drawing {
-  var picture = Drawing.new()
-  picture.group(Group { clip }, (edit inner) => inner.add(square(), Style { fill: :color(0) }))
-  picture
-}
+fn shaded(gradient: Gradient) -> Drawing { filled(square(), :gradient(gradient)) }
 
 // The line's gradient is given a box, and refers to the original for its stops.
 fn ruled(gradient: Gradient, y: F64 = 0) -> Drawing {
-  var picture = Drawing.new()
-  picture.add(Shape.line(0, y, 100, y), Style { stroke: Stroke { paint: :gradient(gradient) } })
-  picture
+  styled(Shape.line(0, y, 100, y), Style { stroke: Stroke { paint: :gradient(gradient) } })
 }
 
 fn joined(parts: [Drawing]) -> Drawing {
@@ -36,8 +23,8 @@ fn joined(parts: [Drawing]) -> Drawing {
 fn ids_of(picture: Drawing) -> List<Text> { read_document(picture.svg()).definitions.keys() }
 
 test "documents whose gradients differ only in direction have no id in common" {
-  across = ids_of(filled(Gradient.linear(red_to_blue, (0, 0), (1, 0))))
-  down = ids_of(filled(Gradient.linear(red_to_blue, (0, 0), (0, 1))))
+  across = ids_of(shaded(Gradient.linear(red_to_blue, (0, 0), (1, 0))))
+  down = ids_of(shaded(Gradient.linear(red_to_blue, (0, 0), (0, 1))))
   expect across.size == 1 and down.size == 1 and across != down
 }
 
@@ -77,18 +64,20 @@ fn variations() -> List<Drawing> {
   ]
 
   (first, second) = (gradients[0], gradients[1])
-  gradients.map(gradient => filled(gradient)) + clips.map(clip => clipped(clip)) + [
-    ruled(first),
-    ruled(first, y: 1),
-    joined([filled(first), filled(second)]),
-    joined([filled(second), filled(first)]),
-    joined([filled(first), filled(second), ruled(first)]),
-    joined([filled(first), filled(second), ruled(second)]),
-  ]
+  gradients.map(gradient => shaded(gradient))
+    + clips.map(clip => clipped_by(clip, filled(square())))
+    + [
+      ruled(first),
+      ruled(first, y: 1),
+      joined([shaded(first), shaded(second)]),
+      joined([shaded(second), shaded(first)]),
+      joined([shaded(first), shaded(second), ruled(first)]),
+      joined([shaded(first), shaded(second), ruled(second)]),
+    ]
 }
 
 test "an id means the same in every document that has it, whatever their definitions differ in" {
-  other = filled(Gradient.linear(Stop.evenly([1, 2])))
+  other = shaded(Gradient.linear(Stop.evenly([1, 2])))
   (before, after) = each((0, 0), (1, 0), (0, 1))
   var meanings = Map<Text, Text>()
   for variation in variations() {
@@ -100,6 +89,6 @@ test "an id means the same in every document that has it, whatever their definit
 }
 
 test "a thousand documents that each have a gradient of their own share no id" {
-  ids = List.filled_by(1000, rgb => ids_of(filled(Gradient.linear(Stop.evenly([0, rgb])))))
+  ids = List.filled_by(1000, rgb => ids_of(shaded(Gradient.linear(Stop.evenly([0, rgb])))))
   expect Set.of(ids.join([])).size == 1000
 }

@@ -1,10 +1,7 @@
 // Asks for labels' boxes, without drawing them.
 
 import drawing { Align, Anchor, Bounds, Label, Problem }
-
-pub fn black(text: Str, x: F64 = 0, y: F64 = 0) -> Label {
-  Label { text, at: (x, y), size: 10, paint: :color(0) }
-}
+import /test/support/building { black }
 
 fn edges(label: Label) -> [F64; 4] {
   Bounds { left, top, right, bottom } = label.box()

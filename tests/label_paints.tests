@@ -2,14 +2,9 @@
 
 import drawing { Drawing, Gradient, Label, Paint, Shape, Stop, Style, Transform, Units }
 import random
-import ./label_boxes { black }
-import ./labels { drawn, ink_of }
-import ./pinning { any_transform, first_path, read_transforms, under }
+import ./pinning { any_transform, first_path, read_transforms }
 import ./strict_svg { numbers_in, read_document }
-
-fn ramp(units: Units) -> Paint {
-  :gradient(Gradient.linear(Stop.evenly([0xff0000, 0x0000ff]), units: units))
-}
+import /test/support/building { black, drawn, ink_of, ramp, under }
 
 // Returns what takes the gradient of a drawing's one label to the document.
 fn gradient_place(picture: Drawing, is_single: Bool = false) -> Transform {

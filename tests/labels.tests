@@ -3,16 +3,9 @@
 import drawing {
   Align, Anchor, Bounds, Drawing, Frame, Gradient, Group, Label, Shape, Stop, Style, Transform,
 }
-import ./label_boxes { bad_labels, black }
+import ./label_boxes { bad_labels }
 import ./strict_svg { Element, numbers_in, read_document }
-
-pub fn drawn(labels: [Label]) -> Drawing {
-  var picture = Drawing.new()
-  for label in labels { picture.label(label) }
-  picture
-}
-
-pub fn ink_of(picture: Drawing) -> Bounds { picture.bounds() else panic("it can be seen") }
+import /test/support/building { black, drawn, ink_of }
 
 fn is_inside(inner: Bounds, outer: Bounds) -> Bool { outer.union(inner) == outer }
 
@@ -85,8 +78,8 @@ test "a badge is as large as its label's box, and they're painted in order" {
   badge.label(Label { ..label, paint: :color(0xffffff), opacity: 0.5 })
   expect badge.frame() == Frame { x: -16, y: -9, width: 32, height: 18 }
 
-  [under, plate, over] = painted(badge) else panic("three things were added")
-  expect under.attributes["stroke"] == "#000000" and plate.tag == "rect"
+  [below, plate, over] = painted(badge) else panic("three things were added")
+  expect below.attributes["stroke"] == "#000000" and plate.tag == "rect"
   expect over.attributes["stroke"] == "#ffffff" and over.attributes["stroke-opacity"] == "0.5"
 }
 

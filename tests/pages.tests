@@ -1,19 +1,12 @@
 // Asks for pages, and reads back their size and where the drawing is on them.
 
 import drawing { Bounds, Drawing, Gradient, Group, Label, Shape, Stop, Stroke, Style, Transform }
-import ./label_boxes { black }
-import ./labels { drawn, ink_of }
-import ./pinning { read_transforms, under, within }
+import ./pinning { read_transforms }
 import ./strict_svg { Element, read_document }
+import /test/support/building { black, clipped_by, drawn, filled, ink_of, under, within }
 
 // `transform` is the one around the whole drawing, and `ink` is what it makes of the bounds.
 pub data Sheet { size: (F64, F64), transform: Transform, ink: Bounds? }
-
-pub fn filled(shape: Shape) -> Drawing {
-  var picture = Drawing.new()
-  picture.add(shape, Style { fill: :color(0) })
-  picture
-}
 
 pub fn sheet_of(
   picture: Drawing,
@@ -125,7 +118,7 @@ test "README.md's badge has digits that grow with it" {
 }
 
 test "a drawing with nothing to see gives an empty page" {
-  hidden = within([Group { clip: Shape.rect(0, 0, 5, 5) }], plot())
+  hidden = clipped_by(Shape.rect(0, 0, 5, 5), plot())
   nothing = each(Drawing.new(), hidden)
   expect sheet_of(nothing, 200, 100).ink is none
   expect sheet_of(nothing, width: 200).size == (200, 1)

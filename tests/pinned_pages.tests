@@ -2,11 +2,10 @@
 
 import drawing { Align, Anchor, Bounds, Drawing, Group, Label, Shape, Transform }
 import random { Rng }
-import ./label_boxes { black }
-import ./labels { drawn, ink_of }
-import ./pages { filled, sheet_of }
-import ./pinning { first_path, under, within }
+import ./pages { sheet_of }
+import ./pinning { first_path }
 import ./strict_svg { read_document }
+import /test/support/building { black, clipped_by, drawn, filled, ink_of, under }
 
 fn pinned(text: Str, x: F64 = 0, y: F64 = 0) -> Label {
   Label { ..black(text, x, y), is_pinned: true }
@@ -61,7 +60,7 @@ test "only what its clip shows of a label, at the page's scale, takes room" {
   window = Shape.rect(0, 0, 10, 10)
   var chart = filled(window)
   chart.label(pinned("1234567890", 5, 5))
-  expect sheet_of(within([Group { clip: window }], chart), width: 20).runs((0, 0), (20, 20))
+  expect sheet_of(clipped_by(window, chart), width: 20).runs((0, 0), (20, 20))
 
   // This one reaches into its window only while the drawing is small.
   var aside = filled(Shape.rect(20, 0, 10, 10))
@@ -71,7 +70,7 @@ test "only what its clip shows of a label, at the page's scale, takes room" {
 }
 
 test "a drawing that nothing limits is shrunk if it doesn't fit unscaled" {
-  label = within([Group { clip: Shape.rect(0, -20, 40, 40) }], drawn([pinned("1234", -4, 0)]))
+  label = clipped_by(Shape.rect(0, -20, 40, 40), drawn([pinned("1234", -4, 0)]))
   expect sheet_of(label, width: 40).transform.a == 1
   expect sheet_of(label, width: 20).transform.a == 0.5
 }
@@ -141,7 +140,7 @@ test "a pinned label is on its page wherever a viewer rounds its point to" {
 // A layer in small units, whose clip hides both labels until it's enlarged.
 fn layer(first: (F64, F64), second: (F64, F64)) -> Drawing {
   labels = [("A", first), ("B", second)].map(((text, at)) => Label { ..pinned(text), at, size: 12 })
-  within([Group { clip: Shape.rect(0, 0, 0.01, 0.006) }], drawn(labels))
+  clipped_by(Shape.rect(0, 0, 0.01, 0.006), drawn(labels))
 }
 
 test "a clip that hides pinned labels before they're scaled doesn't empty their page" {

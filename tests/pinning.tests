@@ -2,28 +2,13 @@
 
 import drawing { Bounds, Drawing, Group, Label, Shape, Style, Transform }
 import random { Rng }
-import ./label_boxes { black }
-import ./labels { drawn, ink_of }
 import ./strict_svg { Element, numbers_in, read_document }
+import /test/support/building { black, drawn, ink_of, under, within }
 
 const chart = Transform.scale(0.1, -50_000)
 
 fn reading() -> Drawing {
   drawn([Label { ..black("0.003", 1200, 0.003), is_pinned: true }])
-}
-
-// Groups are listed innermost first.
-pub fn within(groups: [Group], take picture: Drawing) -> Drawing {
-  for group in groups {
-    inner = replace(edit picture, Drawing.new())
-    picture.place(inner, group)
-  }
-
-  picture
-}
-
-pub fn under(transforms: [Transform], take picture: Drawing) -> Drawing {
-  within(transforms.map(transform => Group { transform }), picture)
 }
 
 // Multiplies out an attribute's transforms, as a viewer of either precision does.

@@ -3,7 +3,7 @@
 import drawing { Drawing, Gradient, Group, Shape, Stop, Stroke, Style, Transform }
 import sim
 
-const black = Style { fill: :color(0) }
+const black_fill = Style { fill: :color(0) }
 
 fn border(size: Size) -> Shape {
   Shape.polygon(List.filled_by(size, at => (F64(at).cos() * 100, F64(at).sin() * 100)))
@@ -14,7 +14,7 @@ test "100 groups that share a long clip take less memory than 100 documents of i
   var map = Drawing.new(), size = 0
   used = sim.bytes_allocated(() => {
     for _ in 0..100 {
-      map.group(Group { clip }, (edit layer) => layer.add(Shape.circle(0, 0, 5), black))
+      map.group(Group { clip }, (edit layer) => layer.add(Shape.circle(0, 0, 5), black_fill))
     }
 
     size = map.svg().size
@@ -30,12 +30,12 @@ fn bytes_for(use: Use, size: Size, count: Size) -> Int {
   (clip, dot) = (border(size), Shape.circle(0, 0, 5))
   ramp = Gradient.linear(Stop.evenly(List.filled_by(size, rgb => rgb)))
   var clipped = Drawing.new(), picture = Drawing.new()
-  clipped.group(Group { clip }, (edit layer) => layer.add(copy dot, black))
+  clipped.group(Group { clip }, (edit layer) => layer.add(copy dot, black_fill))
   sim.bytes_allocated(() => {
     for index in 0..count {
       y = F64(index)
       match use {
-        :clip => picture.group(Group { clip }, (edit layer) => layer.add(copy dot, black))
+        :clip => picture.group(Group { clip }, (edit layer) => layer.add(copy dot, black_fill))
         :placed_clip => picture.place(clipped, Group { transform: Transform.translate(0, y) })
         :fill => picture.add(dot, Style { fill: :gradient(ramp) })
         :level_line =>

@@ -2,10 +2,8 @@
 
 import drawing { Drawing, Group, Label, Outline, Shape, Stroke, Style, Transform }
 import random { Rng }
-import ./label_boxes { black }
-import ./labels { drawn, ink_of }
-import ./pages { filled, sheet_of }
-import ./pinning { under, within }
+import ./pages { sheet_of }
+import /test/support/building { black, clipped_by, drawn, filled, ink_of, under, within }
 
 // A tile of this width ends where the clip begins, if it's 24.
 fn tiled(width: F64, take beside: Drawing) -> Drawing {
@@ -33,7 +31,7 @@ test "by itself, it leaves nothing to see" {
   (first, second) = (Shape.rect(0.1, 0, 0.2, 10), Shape.rect(0.3, 0, 10, 10))
   picture = each(
     tiled(24, Drawing.new()),
-    within([Group { clip: second }], filled(first)),
+    clipped_by(second, filled(first)),
     within([Group { clip: first }, Group { clip: second }], filled(Shape.circle(0, 0, 50))),
     within([Group { clip: second }, Group { clip: first }], filled(Shape.circle(0, 0, 50))),
   )
@@ -121,7 +119,7 @@ test "shapes and clips on a grid take the room that whole numbers say, however t
   var picture = under([Transform.translate(F64(shift) * unit, 0)], tile)
   for _ in 0..rng.between(1, 3) {
     clip = any_cells(edit rng)
-    picture = within([Group { clip: any_shape(edit rng, clip, unit) }], picture)
+    picture = clipped_by(any_shape(edit rng, clip, unit), picture)
     shown = shown?.overlap(clip)
   }
 

@@ -4,8 +4,8 @@
 import drawing { Drawing, Gradient, Group, Paint, Shape, Stop, Stroke, Style, Transform }
 import ./strict_svg { read_document }
 
-const black = Paint.color(0)
-const filled = Style { fill: black }
+const black_paint = Paint.color(0)
+const black_fill = Style { fill: black_paint }
 
 // Each is a number in a drawing of one shape. `written` is what the document has just before it.
 table Dial       | written: Str {
@@ -26,11 +26,11 @@ table Dial       | written: Str {
 
 fn drawing_with(dial: Dial, amount: F64) -> Drawing {
   veil = Paint.gradient(Gradient.linear([Stop { offset: 0, color: 0, opacity: amount }]))
-  var shape = Shape.rect(0, 0, 9, 9), style = filled, group = Group {}
+  var shape = Shape.rect(0, 0, 9, 9), style = black_fill, group = Group {}
   match dial {
     :fill_opacity => style.fill_opacity = amount
-    :stroke_opacity => style = Style { stroke: Stroke { paint: black, opacity: amount } }
-    :stroke_width => style = Style { stroke: Stroke { paint: black, width: amount } }
+    :stroke_opacity => style = Style { stroke: Stroke { paint: black_paint, opacity: amount } }
+    :stroke_width => style = Style { stroke: Stroke { paint: black_paint, width: amount } }
     :fill_stop => style.fill = veil
     :stroke_stop => style = Style { stroke: Stroke { paint: veil } }
     :rect_width => shape = Shape.rect(0, 0, amount, 9)
@@ -80,18 +80,21 @@ test "a gradient shows if any one of its stops does" {
 
 test "a stroke that can't be seen takes no room beside a fill that can" {
   clear = Paint.gradient(Gradient.linear([Stop { offset: 0, color: 0, opacity: 0 }]))
-  stroke = each(Stroke { paint: clear, width: 8 }, Stroke { paint: black, width: 8, opacity: 0 })
+  stroke =
+    each(Stroke { paint: clear, width: 8 }, Stroke { paint: black_paint, width: 8, opacity: 0 })
   var picture = Drawing.new(), plain = Drawing.new()
-  picture.add(Shape.circle(0, 0, 9), Style { ..filled, stroke })
-  plain.add(Shape.circle(0, 0, 9), filled)
+  picture.add(Shape.circle(0, 0, 9), Style { ..black_fill, stroke })
+  plain.add(Shape.circle(0, 0, 9), black_fill)
   expect picture.svg() == plain.svg()
 }
 
 test "a fill that can't be seen isn't written beside a stroke that can" {
   clear = Paint.gradient(Gradient.linear([Stop { offset: 0, color: 0, opacity: 0 }]))
-  outlined = Style { stroke: Stroke { paint: black } }
-  style =
-    each(Style { ..outlined, fill: clear }, Style { ..outlined, fill: black, fill_opacity: 0 })
+  outlined = Style { stroke: Stroke { paint: black_paint } }
+  style = each(
+    Style { ..outlined, fill: clear },
+    Style { ..outlined, fill: black_paint, fill_opacity: 0 },
+  )
   var picture = Drawing.new(), plain = Drawing.new()
   picture.add(Shape.circle(0, 0, 9), style)
   plain.add(Shape.circle(0, 0, 9), outlined)
