@@ -3,8 +3,8 @@
 
 import drawing { Drawing, Frame, Group, Shape, Stroke, Style, Transform }
 import random { Rng }
-import ./pages { sheet_of }
-import ./strict_svg { Element, numbers_in, read_document }
+import ./support/placement { sheet_of }
+import ./support/strict_svg { Element, numbers_in, read_document }
 import /test/support/building { clipped_by, filled, ink_of, styled, under }
 
 const walls = Style { stroke: Stroke { paint: :color(0), width: 0.2 } }

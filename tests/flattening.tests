@@ -1,8 +1,8 @@
 // Tries transforms that squash a drawing into a line. Unless the line is level or upright, rounding
 // seldom leaves their determinant at exactly 0.
 
-import drawing { Drawing, Group, Shape, Stroke, Style, Transform }
-import ./strict_svg { read_document }
+import drawing { Drawing, Shape, Stroke, Style, Transform }
+import ./support/strict_svg { read_document }
 import /test/support/building { styled, under }
 
 const outlined = Style { fill: :color(0), stroke: Stroke { paint: :color(0) } }

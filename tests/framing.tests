@@ -3,7 +3,7 @@
 // numbers are exact in a float, so the two have to agree exactly.
 
 import drawing { Bounds, Drawing, Group, Shape, Stroke, Style, Transform }
-import ./strict_svg { read_document }
+import ./support/strict_svg { read_document }
 
 type Corners = List<(F64, F64)>
 

@@ -1,8 +1,8 @@
 // Checks the box that a gradient with `:shape` units is spread across.
 
-import drawing { Drawing, Gradient, Group, Paint, Shape, Stop, Stroke, Style, Transform }
-import ./pinning { read_transforms }
-import ./strict_svg { numbers_in, read_document }
+import drawing { Drawing, Gradient, Group, Paint, Shape, Stroke, Style, Transform }
+import ./support/placement { read_transforms }
+import ./support/strict_svg { numbers_in, read_document }
 import /test/support/building { filled, ramp, red_to_blue, styled, under }
 
 test "a line that's nearly level, or a tiny shape, isn't left for a viewer to measure" {

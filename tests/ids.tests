@@ -1,8 +1,8 @@
 // Documents that are pasted into one HTML page share their ids, so an id mustn't stand for one
 // thing in one document and for something else in another.
 
-import drawing { Drawing, Gradient, Group, Shape, Stop, Stroke, Style }
-import ./strict_svg { read_document, summary }
+import drawing { Drawing, Gradient, Shape, Stop, Stroke, Style }
+import ./support/strict_svg { read_document, summary }
 import /test/support/building { clipped_by, filled, red_to_blue, styled }
 
 fn square() -> Shape { Shape.rect(0, 0, 100, 100) }

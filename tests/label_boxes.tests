@@ -1,6 +1,7 @@
 // Asks for labels' boxes, without drawing them.
 
 import drawing { Align, Anchor, Bounds, Label, Problem }
+import ./support/samples { bad_labels }
 import /test/support/building { black }
 
 fn edges(label: Label) -> [F64; 4] {
@@ -37,23 +38,6 @@ test "a box is as wide as the widest line, and as tall as all of them" (
   top = 4 - [14, 0, height / 2, height][Int(anchor)]
   expect edges(Label { ..black(text, 3, 4), align, anchor })
     == [left, top, left + width, top + height]
-}
-
-// Each has the problem that it's refused for.
-pub fn bad_labels() -> List<(Label, Problem)> {
-  [
-    (black("ab\tc"), :bad_character('\t', 3)),
-    (black("é→Ω"), :bad_character('→', 2)),
-    (Label { ..black("e\u{301}"), size: 0 }, :bad_character('\u{301}', 2)),
-    (black("a\nb\r\n"), :bad_character('\r', 4)),
-    (Label { ..black("\u{a0}"), opacity: 0 }, :bad_character('\u{a0}', 1)),
-    (Label { ..black("a"), size: -1 }, :bad_number("size")),
-    (Label { ..black("a"), size: 1e39 }, :bad_number("size")),
-    (Label { ..black("a"), angle: F64.nan() }, :bad_number("angle")),
-    (Label { ..black(""), opacity: 2 }, :bad_number("opacity")),
-    (black("a", F64.infinity(), 0), :bad_number("at")),
-    (black("a", 0, F64.nan()), :bad_number("at")),
-  ]
 }
 
 test "a bad character or number is refused" {

@@ -1,9 +1,10 @@
 // Reads back where a label's gradient lies.
 
-import drawing { Drawing, Gradient, Label, Paint, Shape, Stop, Style, Transform, Units }
+import drawing { Drawing, Gradient, Label, Shape, Stop, Style, Transform, Units }
 import random
-import ./pinning { any_transform, first_path, read_transforms }
-import ./strict_svg { numbers_in, read_document }
+import ./support/placement { first_path, read_transforms }
+import ./support/samples { any_transform }
+import ./support/strict_svg { numbers_in, read_document }
 import /test/support/building { black, drawn, ink_of, ramp, under }
 
 // Returns what takes the gradient of a drawing's one label to the document.

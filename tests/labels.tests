@@ -3,8 +3,8 @@
 import drawing {
   Align, Anchor, Bounds, Drawing, Frame, Gradient, Group, Label, Shape, Stop, Style, Transform,
 }
-import ./label_boxes { bad_labels }
-import ./strict_svg { Element, numbers_in, read_document }
+import ./support/samples { bad_labels }
+import ./support/strict_svg { Element, numbers_in, read_document }
 import /test/support/building { black, drawn, ink_of }
 
 fn is_inside(inner: Bounds, outer: Bounds) -> Bool { outer.union(inner) == outer }

@@ -4,7 +4,7 @@ import drawing {
   Cap, Drawing, Gradient, Group, Join, Label, Outline, Paint, Shape, Stop, Stroke, Style, Transform,
   Units,
 }
-import ./strict_svg { read_document }
+import ./support/strict_svg { read_document }
 
 table Odd       | number: F64 {
   zero          | 0

@@ -1,7 +1,7 @@
 // Builds outlines from any mix of calls, and compares the path that's written with those calls.
 
 import drawing { Drawing, Outline, Shape, Stroke, Style }
-import ./strict_svg { numbers_in, read_document }
+import ./support/strict_svg { numbers_in, read_document }
 
 type Call = line | quadratic | cubic | arc | empty_arc | close
 

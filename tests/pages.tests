@@ -1,45 +1,9 @@
 // Asks for pages, and reads back their size and where the drawing is on them.
 
 import drawing { Bounds, Drawing, Gradient, Group, Label, Shape, Stop, Stroke, Style, Transform }
-import ./pinning { read_transforms }
-import ./strict_svg { Element, read_document }
-import /test/support/building { black, clipped_by, drawn, filled, ink_of, under, within }
-
-// `transform` is the one around the whole drawing, and `ink` is what it makes of the bounds.
-pub data Sheet { size: (F64, F64), transform: Transform, ink: Bounds? }
-
-pub fn sheet_of(
-  picture: Drawing,
-  width: Int? = none,
-  height: Int? = none,
-  margin: F64 = 0,
-) -> Sheet {
-  // The fade keeps the drawing's own groups from being taken for the page's.
-  faded = within([Group { opacity: 0.5 }], picture)
-  document = read_document(faded.svg(margin, width, height))
-  [x, y, across, down] = document.view_box else panic("a view box has four numbers")
-  expect x == 0 and y == 0
-  if width is some(given) { expect across == F64(given) }
-  if height is some(given) { expect down == F64(given) }
-  expect across == across.round() and down == down.round() and document.body.size <= 1
-
-  transform = outside_fade(document.body)
-  expect transform.a == transform.d and transform.a > 0 and transform.b == 0 and transform.c == 0
-  Sheet { size: (across, down), transform, ink: under([transform], picture).bounds() }
-}
-
-fn outside_fade(elements: [Element], outer: Transform = Transform {}) -> Transform {
-  group = elements.first_where(each => not each.attributes.has("opacity")) else return outer
-  spelled = group.attributes.get("transform") else ""
-  outside_fade(group.children, read_transforms(spelled, outer, false))
-}
-
-pub fn Sheet.runs(self, from: (F64, F64), to: (F64, F64)) -> Bool {
-  ink = @ink else return false
-  [ink.left - from.0, ink.top - from.1, ink.right - to.0, ink.bottom - to.1].all(
-    error => error.abs() <= 1e-6
-  )
-}
+import ./support/placement { sheet_of }
+import ./support/strict_svg { read_document }
+import /test/support/building { black, clipped_by, drawn, filled, ink_of, under }
 
 fn plot() -> Drawing { filled(Shape.rect(10, 20, 30, 12)) }
 
@@ -167,22 +131,4 @@ test "a scale or a side that SVG can't hold is refused" {
   ] {
     expect picture.svg(width: 100) fails :too_large
   }
-}
-
-test "a shape that only touches its clip takes no room, however the page's scale is rounded" {
-  var picture = filled(Shape.rect(1, 1, 7, 7))
-  neighbor = under([Transform.translate(3, 0)], filled(Shape.rect(7, 0, 5, 10)))
-  picture.place(neighbor, Group { clip: Shape.rect(0, 0, 10, 10) })
-  for side in 1..100 {
-    sheet = sheet_of(picture, width: side)
-    expect sheet.size.1 == F64(side) and sheet.transform.e.is_near(-F64(side) / 7, 1e-9)
-  }
-}
-
-test "nor does a vast one that's only just outside its clip" {
-  var picture = filled(Shape.rect(1e19, 1, 1e19, 1, radius: 1))
-  transform = Transform { a: 0, b: 1, c: 3.4e38, d: 0 }
-  clip = Shape.polygon([(0, 0), (3.4e38, 1), (0, 0)])
-  for _ in 0..2 { picture.place(picture, Group { transform, clip }) }
-  expect sheet_of(picture, 300, 200).transform.a == 3e-17
 }

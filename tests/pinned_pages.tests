@@ -2,9 +2,8 @@
 
 import drawing { Align, Anchor, Bounds, Drawing, Group, Label, Shape, Transform }
 import random { Rng }
-import ./pages { sheet_of }
-import ./pinning { first_path }
-import ./strict_svg { read_document }
+import ./support/placement { first_path, sheet_of }
+import ./support/strict_svg { read_document }
 import /test/support/building { black, clipped_by, drawn, filled, ink_of, under }
 
 fn pinned(text: Str, x: F64 = 0, y: F64 = 0) -> Label {

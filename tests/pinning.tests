@@ -1,32 +1,16 @@
 // Pins labels in groups, and compares them with plain labels that are in none.
 
 import drawing { Bounds, Drawing, Group, Label, Shape, Style, Transform }
-import random { Rng }
-import ./strict_svg { Element, numbers_in, read_document }
+import random
+import ./support/placement { first_path }
+import ./support/samples { any_factor, any_transform }
+import ./support/strict_svg { read_document }
 import /test/support/building { black, drawn, ink_of, under, within }
 
 const chart = Transform.scale(0.1, -50_000)
 
 fn reading() -> Drawing {
   drawn([Label { ..black("0.003", 1200, 0.003), is_pinned: true }])
-}
-
-// Multiplies out an attribute's transforms, as a viewer of either precision does.
-pub fn read_transforms(text: Str, take whole: Transform, is_single: Bool) -> Transform {
-  for part in text.split(')') {
-    given = numbers_in(part).map(number => if is_single { F64(F32(number)) } else { number })
-    if given is [e, f] { whole = Transform { e, f }.then(whole) }
-    if given is [a, b, c, d, e, f] { whole = Transform { a, b, c, d, e, f }.then(whole) }
-  }
-
-  whole
-}
-
-// Returns a document's first path, and all that transforms it.
-pub fn first_path(elements: [Element], outer: Transform, is_single: Bool) -> (Element, Transform) {
-  element = elements[0]
-  whole = read_transforms(element.attributes.get("transform") else "", outer, is_single)
-  if element.tag == "g" { first_path(element.children, whole, is_single) } else { (element, whole) }
 }
 
 fn expect_same_letters(pinned: Drawing, plain: Drawing) {
@@ -76,20 +60,6 @@ test "its groups still clip it, fade it and hide it" {
     under(squash, reading()),
   ] {
     expect hidden.bounds() is none and not hidden.svg().contains("<path")
-  }
-}
-
-fn any_factor(edit rng: Rng) -> F64 {
-  (1 + rng.float() * 9) * 10.0.powi(rng.between(-4, 4)) * if rng.chance(0.3) { -1 } else { 1 }
-}
-
-pub fn any_transform(edit rng: Rng) -> Transform {
-  match rng.below(5) {
-    0 => Transform.translate(any_factor(edit rng) * 100, any_factor(edit rng) * 100)
-    1 => Transform.rotate(rng.float() * 360)
-    2 => Transform.skew(rng.float() * 80)
-    3 => Transform.rotate(rng.float() * 360).then(Transform.scale(any_factor(edit rng), 1))
-    else => Transform.scale(any_factor(edit rng), any_factor(edit rng))
   }
 }
 

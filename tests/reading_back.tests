@@ -5,7 +5,7 @@
 import drawing {
   Cap, Drawing, Gradient, Group, Join, Outline, Paint, Shape, Stop, Stroke, Style, Transform,
 }
-import ./strict_svg { Document, Element, numbers_in, read_document, referenced_id, summary }
+import ./support/strict_svg { Document, Element, numbers_in, read_document, referenced_id, summary }
 
 // There are few choices, so that styles and definitions often repeat.
 type Ink = black | red | sunset | halo | fading | pinned_ramp | pinned_glow

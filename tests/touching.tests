@@ -2,7 +2,7 @@
 
 import drawing { Drawing, Group, Label, Outline, Shape, Stroke, Style, Transform }
 import random { Rng }
-import ./pages { sheet_of }
+import ./support/placement { sheet_of }
 import /test/support/building { black, clipped_by, drawn, filled, ink_of, under, within }
 
 // A tile of this width ends where the clip begins, if it's 24.
@@ -156,4 +156,22 @@ test "an overlap of over a trillionth takes room, and so does any speck inside i
   // The clip's far edges place nothing here.
   group = Group { transform: Transform.scale(scale), clip: Shape.rect(edge, 0, edge * 1e9, 1e30) }
   expect ink_of(within([group], filled(shape))).left >= edge * scale
+}
+
+test "a shape that only touches its clip takes no room, however the page's scale is rounded" {
+  var picture = filled(Shape.rect(1, 1, 7, 7))
+  neighbor = under([Transform.translate(3, 0)], filled(Shape.rect(7, 0, 5, 10)))
+  picture.place(neighbor, Group { clip: Shape.rect(0, 0, 10, 10) })
+  for side in 1..100 {
+    sheet = sheet_of(picture, width: side)
+    expect sheet.size.1 == F64(side) and sheet.transform.e.is_near(-F64(side) / 7, 1e-9)
+  }
+}
+
+test "nor does a vast one that's only just outside its clip" {
+  var picture = filled(Shape.rect(1e19, 1, 1e19, 1, radius: 1))
+  transform = Transform { a: 0, b: 1, c: 3.4e38, d: 0 }
+  clip = Shape.polygon([(0, 0), (3.4e38, 1), (0, 0)])
+  for _ in 0..2 { picture.place(picture, Group { transform, clip }) }
+  expect sheet_of(picture, 300, 200).transform.a == 3e-17
 }

@@ -2,7 +2,7 @@
 // or small a shape is, a transform or a zoom can make it matter, so only zero may hide it.
 
 import drawing { Drawing, Gradient, Group, Paint, Shape, Stop, Stroke, Style, Transform }
-import ./strict_svg { read_document }
+import ./support/strict_svg { read_document }
 
 const black_paint = Paint.color(0)
 const black_fill = Style { fill: black_paint }
