@@ -3,10 +3,9 @@
 import drawing {
   Cap, Drawing, Gradient, Group, Label, Paint, Shape, Stop, Stroke, Style, Transform, Units,
 }
-import exec
 import random { Rng }
-
-const red_to_blue = Stop.evenly([0xff0000, 0x0000ff])
+import ./support/building { drawn, filled, ramp, red_to_blue, styled, under }
+import ./support/checking { check, run_checks }
 
 // An hour of readings, in seconds and in their own unit.
 const readings: List<(F64, F64)> = [
@@ -18,36 +17,17 @@ const readings: List<(F64, F64)> = [
   (3600, 0),
 ]
 
-// Returns a line for check_colors.py.
-fn check(name: Str, arguments: [Text], pictures: [Drawing] = []) -> Text {
-  documents = pictures.map(picture => picture.svg())
-  "{name}\t{(arguments + documents).join("\t").replace("\n", "")}\n"
-}
-
-// Transforms are listed innermost first.
-fn under(transforms: [Transform], shape: Shape, style: Style) -> Drawing {
-  var picture = Drawing.new()
-  picture.add(shape, style)
-  for transform in transforms {
-    inner = replace(edit picture, Drawing.new())
-    picture.place(inner, Group { transform })
-  }
-
-  picture
-}
-
 fn area_chart() -> Text {
   (area, stretch, turn) =
     (Shape.polygon(readings), Transform.scale(0.1, -50_000), Transform.rotate(30))
-  shaded = Style { fill: :gradient(Gradient.linear(red_to_blue)) }
-  chart = under([stretch], area, shaded)
+  chart = under([stretch], filled(area, ramp()))
   var twice = copy chart
-  twice.place(under([turn], area, shaded))
+  twice.place(under([turn], filled(area, ramp())))
 
   var checks = check(
     "covers",
     [],
-    [under([stretch, turn], area, shaded), under([stretch, turn], area, Style { fill: :color(0) })],
+    [under([stretch, turn], filled(area, ramp())), under([stretch, turn], filled(area))],
   )
 
   for picture in [chart, twice] {
@@ -65,7 +45,7 @@ fn no_radius() -> Text {
   for units in Units.all {
     paint = Paint.gradient(Gradient.radial(stops, radius: 0, units: units))
     for style in [Style { fill: paint }, Style { stroke: Stroke { paint, width: 10 } }] {
-      square = under([], Shape.rect(0, 0, 100, 100), style)
+      square = styled(Shape.rect(0, 0, 100, 100), style)
       for point in ["1 1", "50 98"] {
         checks.add(check("has_color", [point, "0 0 128 128"], [copy square]))
       }
@@ -76,18 +56,16 @@ fn no_radius() -> Text {
 }
 
 fn histogram(bar_width: Int, transform: Transform) -> Drawing {
-  shaded = Style { fill: :gradient(Gradient.linear(red_to_blue)) }
-  var bars = Drawing.new(), chart = Drawing.new()
+  var bars = Drawing.new()
   for index in 0..200 {
     z = F64(index - 100) / 20
     bars.add(
       Shape.rect(F64(index * bar_width), 0, F64(bar_width), 300 * (-z * z / 2).exp()),
-      shaded,
+      Style { fill: ramp() },
     )
   }
 
-  chart.place(bars, Group { transform })
-  chart
+  under([transform], bars)
 }
 
 fn sideways_histograms() -> Text {
@@ -119,10 +97,10 @@ fn sideways_histograms() -> Text {
 // A plan of 50 by 25 meters, where a meter is this many units.
 fn plan(meter: F64) -> Text {
   site = Shape.rect(0, 0, 50 * meter, 25 * meter)
-  ramp = Gradient.linear(red_to_blue, to: (0, 25 * meter), units: :drawing)
+  fade = Gradient.linear(red_to_blue, to: (0, 25 * meter), units: :drawing)
   glow = Gradient.radial(red_to_blue, (25 * meter, 12.5 * meter), 25 * meter, :drawing)
-  shaded = under([], site, Style { fill: :gradient(ramp) }).svg(width: 600)
-  lit = under([], site, Style { fill: :gradient(glow) }).svg(width: 600)
+  shaded = filled(site, :gradient(fade)).svg(width: 600)
+  lit = filled(site, :gradient(glow)).svg(width: 600)
 
   var checks = check("has_view_box", ["0 0 600 300", shaded])
     + check("has_color", ["300 150", "255 0 0 255", lit])
@@ -138,9 +116,9 @@ fn plan(meter: F64) -> Text {
 }
 
 fn day_in_seconds() -> Text {
-  ramp = Gradient.linear(red_to_blue, to: (0, 100), units: :drawing)
+  fade = Gradient.linear(red_to_blue, to: (0, 100), units: :drawing)
   band = Shape.rect(0, 0, 86_400, 100)
-  day = under([Transform.scale(1.0 / 144, 1)], band, Style { fill: :gradient(ramp) }).svg()
+  day = under([Transform.scale(1.0 / 144, 1)], filled(band, :gradient(fade))).svg()
   var checks = check("has_view_box", ["0 0 600 100", day])
   for x in [0, 300, 599] {
     checks.add(check("has_color", ["{x} 0", "255 0 0 255", day]))
@@ -152,18 +130,17 @@ fn day_in_seconds() -> Text {
 
 // It's under 10,000 units from the origin, but librsvg counts those in the other axis's scale.
 fn stretched_sideways() -> Text {
-  ramp = Gradient.linear(red_to_blue, (3000, 0), (3100, 0), :drawing)
-  band = under([Transform { a: 0, b: 1.25, c: 0.05, d: 0 }], Shape.rect(3000, 0, 100, 2000), Style {
-    fill: :gradient(ramp),
-  })
+  fade = Gradient.linear(red_to_blue, (3000, 0), (3100, 0), :drawing)
+  band = filled(Shape.rect(3000, 0, 100, 2000), :gradient(fade))
+  sideways = under([Transform { a: 0, b: 1.25, c: 0.05, d: 0 }], band)
 
-  check("has_color", ["50 3812", "128 0 128 255"], [band])
+  check("has_color", ["50 3812", "128 0 128 255"], [sideways])
 }
 
 // A gradient that's a billionth of its shape is an edge between two colors.
 fn tiny_beside_the_picture() -> Text {
   edge = Gradient.linear(red_to_blue, (5e8, 0), (5e8 + 1, 0), :drawing)
-  page = under([], Shape.rect(0, 0, 1e9, 1e9), Style { fill: :gradient(edge) }).svg(width: 100)
+  page = filled(Shape.rect(0, 0, 1e9, 1e9), :gradient(edge)).svg(width: 100)
   [("0 0", "255 0 0"), ("49 99", "255 0 0"), ("50 0", "0 0 255"), ("99 99", "0 0 255")]
     .map(((point, color)) => check("has_color", [point, "{color} 255", page]))
     .join("")
@@ -180,17 +157,17 @@ fn minute_in_unix_time() -> Text {
 
 fn minute(t: F64, paint: Paint) -> Text {
   [
-    under([], Shape.polygon([(t, 0), (t + 60, 0), (t + 60, 100), (t, 100)]), Style { fill: paint }),
-    under([], Shape.rect(t, 0, 60, 100), Style { fill: paint }),
-    under([], Shape.line(t, 0, t + 60, 0), Style { stroke: Stroke { paint, width: 10 } }),
+    filled(Shape.polygon([(t, 0), (t + 60, 0), (t + 60, 100), (t, 100)]), paint),
+    filled(Shape.rect(t, 0, 60, 100), paint),
+    styled(Shape.line(t, 0, t + 60, 0), Style { stroke: Stroke { paint, width: 10 } }),
   ]
     .map(picture => check("fades_across", ["60", picture.svg()]))
     .join("")
 }
 
 fn circle_on_a_map() -> Text {
-  glow = Style { fill: :gradient(Gradient.radial(red_to_blue)) }
-  page = under([], Shape.circle(500_000, 5_432_100, 0.3), glow).svg(width: 1000)
+  glow = Paint.gradient(Gradient.radial(red_to_blue))
+  page = filled(Shape.circle(500_000, 5_432_100, 0.3), glow).svg(width: 1000)
   check("has_view_box", ["0 0 1000 5509", page]) + check("glows_from_its_middle", ["540", page])
 }
 
@@ -225,8 +202,8 @@ fn stretched_sliver(edit rng: Rng) -> Text {
     "looks_like",
     [],
     [
-      under([stretch, turn], kite(width, height), Style { fill: :gradient(own) }),
-      under([turn], kite(100, 100), Style { fill: :gradient(pinned) }),
+      under([stretch, turn], filled(kite(width, height), :gradient(own))),
+      under([turn], filled(kite(100, 100), :gradient(pinned))),
     ],
   )
 }
@@ -234,7 +211,7 @@ fn stretched_sliver(edit rng: Rng) -> Text {
 // However thin or small shapes end up, they mustn't take the rest of the drawing with them.
 fn squashed_shapes(edit rng: Rng) -> Text {
   paint = Paint.gradient(Gradient.linear(red_to_blue, to: (1, 1)))
-  var picture = under([], Shape.rect(-100, -100, 200, 200), Style { fill: :color(0) })
+  var picture = filled(Shape.rect(-100, -100, 200, 200))
   for _ in 0..10 {
     (width, height) = (any_size(edit rng, -4, 3), any_size(edit rng, -9, -2))
     stroke = Stroke { paint, width: height * any_size(edit rng, -2, 2) }
@@ -242,8 +219,10 @@ fn squashed_shapes(edit rng: Rng) -> Text {
     picture.place(
       under(
         [scale, any_turn(edit rng), Transform.translate(rng.float() * 50, rng.float() * 50)],
-        kite(width, height),
-        if rng.chance(0.5) { Style { fill: paint } } else { Style { stroke } },
+        styled(
+          kite(width, height),
+          if rng.chance(0.5) { Style { fill: paint } } else { Style { stroke } },
+        ),
       )
     )
   }
@@ -263,18 +242,12 @@ fn any_lie(edit rng: Rng) -> Transform {
 fn any_mark(edit rng: Rng, width: F64, height: F64, paint: Paint) -> Drawing {
   stroke = Stroke { paint, width: min(width, height) * any_size(edit rng, -2, 1) }
   match rng.below(6) {
-    0 => under([], Shape.rect(0, 0, width, height), Style { fill: paint })
-    1 => under([], Shape.ellipse(0, 0, width / 2, height / 2), Style { fill: paint })
-    2 => under([], kite(width, height), Style { fill: paint })
-    3 => under([], Shape.rect(0, 0, width, height), Style { stroke })
-    4 => under([], Shape.line(0, 0, width, if rng.chance(0.5) { 0 } else { height }), Style {
-      stroke,
-    })
-    else => {
-      var word = Drawing.new()
-      word.label(Label { text: "HLH", at: (0, 0), size: min(width, height), paint })
-      word
-    }
+    0 => filled(Shape.rect(0, 0, width, height), paint)
+    1 => filled(Shape.ellipse(0, 0, width / 2, height / 2), paint)
+    2 => filled(kite(width, height), paint)
+    3 => styled(Shape.rect(0, 0, width, height), Style { stroke })
+    4 => styled(Shape.line(0, 0, width, if rng.chance(0.5) { 0 } else { height }), Style { stroke })
+    else => drawn([Label { text: "HLH", at: (0, 0), size: min(width, height), paint }])
   }
 }
 
@@ -283,7 +256,7 @@ fn any_mark(edit rng: Rng, width: F64, height: F64, paint: Paint) -> Drawing {
 fn shapes_facing_the_corner(edit rng: Rng) -> Text {
   size = any_size(edit rng, -1, 4)
   backdrop = Shape.rect(0, 0, size * (0.3 + rng.float()), size * (0.3 + rng.float()))
-  var picture = under([], backdrop, Style { fill: :color(0) })
+  var picture = filled(backdrop)
   for _ in 0..100 {
     paint = Paint.gradient(
       if rng.chance(0.5) { Gradient.linear(red_to_blue) } else { Gradient.radial(red_to_blue) }
@@ -375,7 +348,7 @@ fn mark_at(seed: Int, unit: F64, x: F64, y: F64) -> Drawing {
     else => (Shape.line(left, top, left + width * 4, top + unit / 8), stroked)
   }
 
-  under([Transform.scale(1 / unit), any_turn(edit rng)], shape, style)
+  under([Transform.scale(1 / unit), any_turn(edit rng)], styled(shape, style))
 }
 
 // Wherever a viewer's rounding moves a shape, its gradient has to lie on it as near the origin.
@@ -396,7 +369,7 @@ fn sideways_speck(edit rng: Rng) -> Text {
     Gradient.radial(red_to_blue)
   }
 
-  speck = under([Transform.rotate(90)], kite(width, height), Style { fill: :gradient(gradient) })
+  speck = under([Transform.rotate(90)], filled(kite(width, height), :gradient(gradient)))
   check("looks_like", [speck.svg(margin: 1000), speck.svg()])
 }
 
@@ -435,7 +408,11 @@ fn collapsed_gradient(edit rng: Rng) -> Text {
     else => (Shape.line(0, 0, width, 0), Style { stroke: pen }, Style { stroke: plain_pen })
   }
 
-  check("looks_like", [], [under(transforms, shape, shaded), under(transforms, shape, plain)])
+  check(
+    "looks_like",
+    [],
+    [under(transforms, styled(shape, shaded)), under(transforms, styled(shape, plain))],
+  )
 }
 
 fn main() -> u8 {
@@ -452,8 +429,5 @@ fn main() -> u8 {
   for _ in 0..200 { checks.add(far_from_the_origin(edit rng)) }
   for _ in 0..20 { checks.add(sideways_speck(edit rng)) }
   for _ in 0..200 { checks.add(shapes_facing_the_corner(edit rng)) }
-  start = exec.Start { input_permit: exec.any_input() }
-  result = exec.run("python3 test/viewer/check_colors.py", start, input: checks.bytes)
-  Console.print(result.unchecked_output.utf8_lossy() + result.error.utf8_lossy())
-  if result.code() == 0 { 0 } else { 1 }
+  run_checks(:colors, checks)
 }

@@ -1,39 +1,11 @@
 // Has librsvg draw labels, and checks their pixels.
 
-import drawing {
-  Bounds, Drawing, Frame, Gradient, Group, Label, Paint, Shape, Stop, Style, Transform,
-}
-import exec
+import drawing { Bounds, Drawing, Frame, Gradient, Group, Label, Paint, Shape, Style, Transform }
 import random { Rng }
+import ./support/building { black, clipped_by, drawn, ramp, red_to_blue, under, within }
+import ./support/checking { check, run_checks }
 
-const red_to_blue = Stop.evenly([0xff0000, 0x0000ff])
 const chart = Transform.scale(0.1, -50_000)
-
-// Returns a line for check_colors.py.
-fn check(name: Str, arguments: [Text], pictures: [Drawing]) -> Text {
-  documents = pictures.map(picture => picture.svg().replace("\n", ""))
-  "{name}\t{(arguments + documents).join("\t")}\n"
-}
-
-fn black(text: Str, x: F64 = 0, y: F64 = 0) -> Label {
-  Label { text, at: (x, y), size: 10, paint: :color(0) }
-}
-
-fn drawn(label: Label, groups: [Group] = []) -> Drawing {
-  var picture = Drawing.new()
-  picture.label(label)
-  within(groups, picture)
-}
-
-// Groups are listed innermost first.
-fn within(groups: [Group], take picture: Drawing) -> Drawing {
-  for group in groups {
-    inner = replace(edit picture, Drawing.new())
-    picture.place(inner, group)
-  }
-
-  picture
-}
 
 fn badge(is_bold: Bool) -> Text {
   label = Label {
@@ -45,7 +17,7 @@ fn badge(is_bold: Bool) -> Text {
   }
 
   Bounds { left, top, right, bottom } = label.box()
-  var plate = Drawing.new(), covered = drawn(label)
+  var plate = Drawing.new(), covered = drawn([label])
   plate.add(Shape.rect(left, top, right - left, bottom - top), Style { fill: :color(0x0000ff) })
   covered.place(plate)
   var lettered = copy plate
@@ -59,45 +31,30 @@ fn alphabet(is_bold: Bool) -> Text {
   codes = List.filled_by(95, at => 0x20 + at) + List.filled_by(64, at => 0xc0 + at)
   characters = codes.filter_map(code => Char.of(u32(code))) + "°±²³µ£€−".char_list()
   check("all_differ", [], characters.map(character => {
-    var picture = drawn(Label { ..black("{character}"), size: 8, is_bold })
+    var picture = drawn([Label { ..black("{character}"), size: 8, is_bold }])
     picture.add(Shape.rect(0, -12, 12, 16), Style { fill: :color(0), fill_opacity: 0.001 })
     picture
   }))
 }
 
 fn pinned_reading() -> Text {
-  (reading, plain) =
-    (Label { ..black("0.003", 1200, 0.003), is_pinned: true }, black("0.003", 120, -150))
-  (stretched, turned) = (Group { transform: chart }, Transform.rotate(90).then(Transform.scale(2)))
-  clipped = drawn(reading, [Group { ..stretched, clip: Shape.rect(0, 0, 1360, 0.004) }])
-  check("looks_like", [], [drawn(reading, [stretched]), drawn(plain)])
-    + check(
-      "looks_like",
-      [],
-      [drawn(reading, [stretched, Group { transform: turned }]), drawn(black("0.003", 300, 240))],
-    )
-    + check(
-      "looks_like",
-      [],
-      [clipped, drawn(plain, [Group { clip: Shape.rect(0, -200, 136, 200) }])],
-    )
-    + check(
-      "has_as_much_ink",
-      ["10"],
-      [clipped, drawn(plain, [Group { clip: Shape.rect(0, -200, 136, 200) }])],
-    )
+  reading = drawn([Label { ..black("0.003", 1200, 0.003), is_pinned: true }])
+  plain = drawn([black("0.003", 120, -150)])
+  turned = Transform.rotate(90).then(Transform.scale(2))
+  clipped = within([Group { transform: chart, clip: Shape.rect(0, 0, 1360, 0.004) }], reading)
+  cut = clipped_by(Shape.rect(0, -200, 136, 200), plain)
+  check("looks_like", [], [under([chart], reading), plain])
+    + check("looks_like", [], [under([chart, turned], reading), drawn([black("0.003", 300, 240)])])
+    + check("looks_like", [], [clipped, cut])
+    + check("has_as_much_ink", ["10"], [clipped, cut])
 }
 
 fn paints() -> Text {
-  row = drawn(Label {
-    ..black("HHHHHHHH"),
-    size: 40,
-    paint: :gradient(Gradient.linear(red_to_blue)),
-  })
+  row = drawn([Label { ..black("HHHHHHHH"), size: 40, paint: ramp() }])
 
   check("has_color", ["5 -10", "254 0 1 255"], [row])
     + check("has_color", ["281 -10", "2 0 253 255"], [row])
-    + check("is_at_most", ["128"], [drawn(Label { ..black("X+#"), size: 100, opacity: 0.5 })])
+    + check("is_at_most", ["128"], [drawn([Label { ..black("X+#"), size: 100, opacity: 0.5 }])])
 }
 
 // Across its ink, a gradient has to look as on a plain label. In the drawing's units, it has to
@@ -109,7 +66,7 @@ fn pinned_with_gradient(edit rng: Rng) -> Text {
   glow = Paint.gradient(Gradient.radial(red_to_blue))
   label = Label { ..black("Lot 7"), paint: glow, angle: F64(rng.below(3) * 40), is_bold: true }
   pinned = Label { ..label, is_pinned: true }
-  as_plain = check("looks_like", [], [drawn(pinned, groups), drawn(label)])
+  as_plain = check("looks_like", [], [within(groups, drawn([pinned])), drawn([label])])
 
   // These are turned back, so that they're level in the document.
   back = Transform.rotate(-turn)
@@ -125,7 +82,7 @@ fn pinned_with_gradient(edit rng: Rng) -> Text {
   )
 
   // How a gradient is written goes by the frame, so the shape is cut down to the label's.
-  lettered = drawn(Label { ..pinned, paint }, groups)
+  lettered = within(groups, drawn([Label { ..pinned, paint }]))
   Frame { x, y, width, height } = lettered.frame()
   cut = Group { clip: Shape.rect(x, y, width, height) }
   as_plain + check("has_colors_of", [], [lettered, within(groups + [cut], beside)])
@@ -146,7 +103,7 @@ fn squashed_labels(edit rng: Rng) -> Text {
 
     squash = Transform.scale(10.0.powi(rng.between(-4, 1)), 10.0.powi(rng.between(-9, 0)))
     turn = Transform.rotate(F64(rng.below(12) * 30))
-    picture.place(drawn(label, [Group { transform: squash }, Group { transform: turn }]))
+    picture.place(under([squash, turn], drawn([label])))
   }
 
   check("can_be_drawn", [], [picture])
@@ -155,22 +112,19 @@ fn squashed_labels(edit rng: Rng) -> Text {
 fn main() -> u8 {
   var rng = random.new(1), checks = pinned_reading() + paints()
   for is_bold in [false, true] { checks.add(badge(is_bold) + alphabet(is_bold)) }
-  checks.add(check("says", [`<b a="1">&'|]]>`], [drawn(black("<b a=\"1\">&'\n]]>"))]))
+  checks.add(check("says", [`<b a="1">&'|]]>`], [drawn([black("<b a=\"1\">&'\n]]>")])]))
 
   room = Label { ..black("Room 12"), size: 0.5 }
   checks.add(
     check(
       "has_as_much_ink",
       ["40"],
-      [drawn(Label { ..room, at: (500_010, 5_432_106.3) }), drawn(room)],
+      [drawn([Label { ..room, at: (500_010, 5_432_106.3) }]), drawn([room])],
     )
   )
   for _ in 0..100 {
     checks.add(pinned_with_gradient(edit rng) + squashed_labels(edit rng))
   }
 
-  start = exec.Start { input_permit: exec.any_input() }
-  result = exec.run("python3 test/viewer/check_colors.py", start, input: checks.bytes)
-  Console.print(result.unchecked_output.utf8_lossy() + result.error.utf8_lossy())
-  if result.code() == 0 { 0 } else { 1 }
+  run_checks(:colors, checks)
 }

@@ -3,21 +3,8 @@
 import drawing {
   Bounds, Drawing, Gradient, Group, Label, Paint, Shape, Stop, Stroke, Style, Transform,
 }
-import exec
-
-const red_to_blue = Stop.evenly([0xff0000, 0x0000ff])
-
-// Returns a line for check_colors.py.
-fn check(name: Str, arguments: [Text]) -> Text {
-  "{name}\t{arguments.join("\t").replace("\n", "")}\n"
-}
-
-fn drawn(shape: Shape, style: Style, group: Group = Group {}) -> Drawing {
-  var inner = Drawing.new(), picture = Drawing.new()
-  inner.add(shape, style)
-  picture.place(inner, group)
-  picture
-}
+import ./support/building { filled, ink_of, red_to_blue, styled, under, within }
+import ./support/checking { check, run_checks }
 
 fn sky() -> Paint {
   :gradient(Gradient.linear(Stop.evenly([0x88ccff, 0x2255aa])))
@@ -26,13 +13,13 @@ fn sky() -> Paint {
 // This is README.md's first example.
 fn badges() -> Text {
   edge = Stroke { paint: :color(0x112244), width: 4 }
-  var pair = drawn(Shape.rect(0, 0, 80, 30, radius: 8), Style { fill: sky(), stroke: edge })
+  var pair = styled(Shape.rect(0, 0, 80, 30, radius: 8), Style { fill: sky(), stroke: edge })
   pair.place(pair, Group { transform: Transform.rotate(90).then(Transform.translate(120, 0)) })
   check("looks_like_at", ["268 188", pair.svg(margin: 10, width: 268), pair.svg(margin: 5)])
 }
 
 fn speck() -> Text {
-  page = drawn(Shape.rect(0, 0, 0.002, 0.001), Style { fill: :color(0) }).svg(width: 400)
+  page = filled(Shape.rect(0, 0, 0.002, 0.001)).svg(width: 400)
   ["0 0", "399 0", "200 100", "0 199", "399 199"]
     .map(point => check("has_color", [point, "0 0 0 255", page]))
     .join("")
@@ -43,24 +30,24 @@ fn samples(unit: F64) -> List<Drawing> {
   pen = Stroke { paint: sky(), width: unit / 10 }
   (plate, disc) = (Shape.rect(0, 0, 2 * unit, unit), Shape.circle(unit, unit, unit))
 
-  var labeled = drawn(plate, Style { fill: :color(0xffffff) })
+  var labeled = filled(plate, :color(0xffffff))
   labeled.label(Label { text: "Lot", at: (0, unit), size: unit / 2, paint: sky() })
   labeled.label(Label { text: "30 m", at: (2 * unit, 0), size: 12, paint: sky(), is_pinned: true })
   [
     labeled,
-    drawn(plate, Style { fill: sky() }),
-    drawn(plate, Style { fill: :color(0) }, Group { clip: disc, opacity: 0.5 }),
-    drawn(disc, Style { fill: :gradient(Gradient.radial(red_to_blue)), stroke: pen }),
-    drawn(Shape.line(0, 0, unit, 0), Style { stroke: pen }),
+    filled(plate, sky()),
+    within([Group { clip: disc, opacity: 0.5 }], filled(plate)),
+    styled(disc, Style { fill: :gradient(Gradient.radial(red_to_blue)), stroke: pen }),
+    styled(Shape.line(0, 0, unit, 0), Style { stroke: pen }),
   ]
 }
 
 // librsvg rounds these in their own units, however they're scaled afterward (see README.md).
 fn coarse_samples(unit: F64) -> List<Drawing> {
-  ramp = Paint.gradient(Gradient.linear(red_to_blue, to: (2 * unit, 0), units: :drawing))
+  fade = Paint.gradient(Gradient.linear(red_to_blue, to: (2 * unit, 0), units: :drawing))
   dashed = Stroke { paint: sky(), width: unit / 10, dashes: [unit / 7] }
   plate = Shape.rect(0, 0, 2 * unit, unit)
-  [drawn(plate, Style { fill: ramp }), drawn(plate, Style { stroke: dashed })]
+  [filled(plate, fade), styled(plate, Style { stroke: dashed })]
 }
 
 fn page_of(picture: Drawing) -> Text { picture.svg(margin: 3, width: 200, height: 120) }
@@ -75,13 +62,11 @@ fn look_alike(pictures: [Drawing], models: [Drawing]) -> Text {
 }
 
 fn looks_placed_by_hand(picture: Drawing) -> Text {
-  Bounds { left, top, right, bottom } = picture.bounds() else panic("it can be seen")
+  Bounds { left, top, right, bottom } = ink_of(picture)
   transform = Transform.translate(-(left + right) / 2, -(top + bottom) / 2)
     .then(Transform.scale(min(194 / (right - left), 114 / (bottom - top))))
     .then(Transform.translate(100, 60))
-  var placed = Drawing.new()
-  placed.place(picture, Group { transform })
-  check("looks_like", [placed.svg(), page_of(picture)])
+  check("looks_like", [under([transform], picture).svg(), page_of(picture)])
 }
 
 // Their clip hides both labels until it's enlarged, and must then cut off nothing.
@@ -109,8 +94,5 @@ fn main() -> u8 {
     for sample in coarse_samples(unit) { checks.add(looks_placed_by_hand(sample)) }
   }
 
-  start = exec.Start { input_permit: exec.any_input() }
-  result = exec.run("python3 test/viewer/check_colors.py", start, input: checks.bytes)
-  Console.print(result.unchecked_output.utf8_lossy() + result.error.utf8_lossy())
-  if result.code() == 0 { 0 } else { 1 }
+  run_checks(:colors, checks)
 }

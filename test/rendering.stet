@@ -4,8 +4,9 @@ import drawing {
   Align, Anchor, Bounds, Cap, Drawing, Gradient, Group, Join, Label, Outline, Paint, Shape, Stop,
   Stroke, Style, Transform,
 }
-import exec
 import random { Rng }
+import ./support/building { drawn, ramp, red_to_blue, styled, under }
+import ./support/checking { one_line, run_checks }
 
 fn number(edit rng: Rng, low: Int, high: Int) -> F64 { F64(rng.between(low, high)) }
 fn coordinate(edit rng: Rng) -> F64 { number(edit rng, -40, 40) }
@@ -66,19 +67,11 @@ fn any_stroke(edit rng: Rng, paint: Paint) -> Stroke {
 }
 
 fn nested(edit rng: Rng, shape: Shape, style: Style, stretches: Bool = true) -> Drawing {
-  var picture = Drawing.new()
-  picture.add(shape, style)
-  for _ in 0..rng.below(3) {
-    inner = replace(edit picture, Drawing.new())
-    picture.place(inner, Group { transform: any_transform(edit rng, stretches) })
-  }
-
-  picture
+  under(List.filled_by(rng.below(3), _ => any_transform(edit rng, stretches)), styled(shape, style))
 }
 
 fn snug_drawing(edit rng: Rng) -> Drawing {
-  paint = Paint.gradient(Gradient.linear(Stop.evenly([0xff0000, 0x0000ff])))
-  stroke = any_stroke(edit rng, if rng.chance(0.5) { paint } else { :color(0) })
+  stroke = any_stroke(edit rng, if rng.chance(0.5) { ramp() } else { :color(0) })
   match rng.below(8) {
     0 => nested(edit rng, Shape.line(0, 5, number(edit rng, 20, 60), 5), Style { stroke })
     1 | 2 | 3 => {
@@ -126,7 +119,7 @@ fn speck_drawing(edit rng: Rng) -> Drawing {
 
 // These have a gradient on a shape that's far thinner than a unit, and are scaled up to be seen.
 fn sliver_drawing(edit rng: Rng) -> Drawing {
-  paint = Paint.gradient(Gradient.linear(Stop.evenly([0xff0000, 0x0000ff]), to: (1, 1)))
+  paint = Paint.gradient(Gradient.linear(red_to_blue, to: (1, 1)))
   (size, rise) = (0.1.powi(rng.between(0, 4)), 0.1.powi(rng.between(0, 20)))
   var sliver = Drawing.new(), picture = Drawing.new()
   sliver.add(Shape.polygon([(0, 0), (size, 0), (size, size * rise)]), Style {
@@ -177,16 +170,12 @@ fn label_drawing(edit rng: Rng, is_far: Bool) -> Drawing {
     is_pinned: rng.chance(0.5),
   }
 
-  var picture = Drawing.new()
-  picture.label(label)
-  for _ in 0..rng.below(3) {
+  transforms = List.filled_by(rng.below(3), _ => {
     is_chart = label.is_pinned and not is_far and rng.chance(0.3)
-    transform = if is_chart { Transform.scale(1e-3, -50) } else { any_transform(edit rng) }
-    inner = replace(edit picture, Drawing.new())
-    picture.place(inner, Group { transform })
-  }
+    if is_chart { Transform.scale(1e-3, -50) } else { any_transform(edit rng) }
+  })
 
-  picture
+  under(transforms, drawn([label]))
 }
 
 fn labeled_drawing(edit rng: Rng) -> Drawing {
@@ -219,41 +208,32 @@ fn pages(edit rng: Rng) -> Text {
     "fitted {labeled_drawing(edit rng).svg(0, width, height)}",
     "far {label_drawing(edit rng, true).svg(height: height / 20)}",
   ]
-    .map(line => line.replace("\n", "") + "\n")
+    .map(line => one_line(line))
     .join("")
 }
 
 fn main() -> u8 {
-  var rng = random.new(1), cases = "snug {spiral(Transform.scale(0.99)).svg().replace("\n", "")}\n"
+  var rng = random.new(1), cases = one_line("snug {spiral(Transform.scale(0.99)).svg()}")
 
   // Most levels of this one are squashed flat.
-  cases.add("roomy {spiral(Transform.scale(0.9, 0.5)).svg().replace("\n", "")}\n")
+  cases.add(one_line("roomy {spiral(Transform.scale(0.9, 0.5)).svg()}"))
   for _ in 0..400 {
-    cases.add("snug {snug_drawing(edit rng).svg().replace("\n", "")}\n")
-    cases.add("roomy {roomy_drawing(edit rng).svg().replace("\n", "")}\n")
+    cases.add(one_line("snug {snug_drawing(edit rng).svg()}"))
+    cases.add(one_line("roomy {roomy_drawing(edit rng).svg()}"))
   }
 
-  for _ in 0..100 {
-    cases.add("speck {speck_drawing(edit rng).svg().replace("\n", "")}\n")
-  }
+  for _ in 0..100 { cases.add(one_line("speck {speck_drawing(edit rng).svg()}")) }
+
+  for _ in 0..100 { cases.add(one_line("snug {sliver_drawing(edit rng).svg()}")) }
+
+  for _ in 0..100 { cases.add(one_line("far {far_drawing(edit rng).svg()}")) }
 
   for _ in 0..100 {
-    cases.add("snug {sliver_drawing(edit rng).svg().replace("\n", "")}\n")
-  }
-
-  for _ in 0..100 {
-    cases.add("far {far_drawing(edit rng).svg().replace("\n", "")}\n")
-  }
-
-  for _ in 0..100 {
-    cases.add("snug {label_drawing(edit rng, false).svg().replace("\n", "")}\n")
-    cases.add("far {label_drawing(edit rng, true).svg().replace("\n", "")}\n")
+    cases.add(one_line("snug {label_drawing(edit rng, false).svg()}"))
+    cases.add(one_line("far {label_drawing(edit rng, true).svg()}"))
   }
 
   for _ in 0..100 { cases.add(pages(edit rng)) }
 
-  start = exec.Start { input_permit: exec.any_input() }
-  result = exec.run("python3 test/viewer/check_ink.py", start, input: cases.bytes)
-  Console.print(result.unchecked_output.utf8_lossy() + result.error.utf8_lossy())
-  if result.code() == 0 { 0 } else { 1 }
+  run_checks(:ink, cases)
 }
