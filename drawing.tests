@@ -185,6 +185,18 @@ test "equal gradients from separate drawings are written once" {
     """)
 }
 
+test "stops at 0 and at -0 tie, so they keep their order, and are spelled alike" {
+  gradient = Gradient.linear([
+    Stop { offset: 0, color: 0xff0000 },
+    Stop { offset: -0.0, color: 0x0000ff },
+    Stop { offset: 1, color: 0x00ff00 },
+  ])
+
+  svg = of(Shape.rect(0, 0, 9, 9), Style { fill: :gradient(gradient) }).svg()
+  expect between(svg, `offset="`, `"`) == ["0", "0", "1"]
+  expect between(svg, `stop-color="`, `"`) == ["#ff0000", "#0000ff", "#00ff00"]
+}
+
 test "documents with different gradients can share an HTML page" {
   expect between(shaded([1, 2]).svg(), ` id="`, `"`) != between(shaded([1, 3]).svg(), ` id="`, `"`)
 }

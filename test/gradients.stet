@@ -163,6 +163,16 @@ fn minute(t: F64, paint: Paint) -> Text {
     .join("")
 }
 
+// The gradient begins a minute before its shape does.
+fn nine_minutes_of_ten() -> Text {
+  t = 1_800_000_000.0
+  fade = Gradient.linear(red_to_blue, (t, 0), (t + 600, 0), :drawing)
+  svg = filled(Shape.rect(t + 60, 0, 540, 100), :gradient(fade)).svg()
+  [("0", "229 0 26"), ("240", "128 0 128"), ("539", "0 0 255")]
+    .map(((column, color)) => check("has_color_in_ink", ["540", column, "{color} 255", svg]))
+    .join("")
+}
+
 fn circle_on_a_map() -> Text {
   glow = Paint.gradient(Gradient.radial(red_to_blue))
   page = filled(Shape.circle(500_000, 5_432_100, 0.3), glow).svg(width: 1000)
@@ -173,6 +183,6 @@ fn main() -> u8 {
   var checks = area_chart() + no_radius() + sideways_histograms()
   checks.add(plan(1000) + plan(1e6) + day_in_seconds())
   checks.add(stretched_sideways() + tiny_beside_the_picture())
-  checks.add(minute_in_unix_time() + circle_on_a_map())
+  checks.add(minute_in_unix_time() + nine_minutes_of_ten() + circle_on_a_map())
   run_checks(:colors, checks)
 }

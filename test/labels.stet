@@ -49,6 +49,16 @@ fn pinned_reading() -> Text {
     + check("has_as_much_ink", ["10"], [clipped, cut])
 }
 
+// The group squashes any shape beside it, but mustn't get its gradient spread as a sliver's is.
+fn pinned_in_a_squash() -> Text {
+  paint = Paint.gradient(Gradient.linear(red_to_blue, to: (0, 1)))
+  label = Label { ..black("HHHH"), size: 40, paint }
+  pinned = under([Transform.scale(1, 1e-8)], drawn([Label { ..label, is_pinned: true }]))
+  Frame { x, y, width, height } = drawn([label]).frame()
+  check("has_view_box", ["{x} {y} {width} {height}"], [pinned])
+    + check("looks_like", [], [pinned, drawn([label])])
+}
+
 fn paints() -> Text {
   row = drawn([Label { ..black("HHHHHHHH"), size: 40, paint: ramp() }])
 
@@ -110,7 +120,7 @@ fn squashed_labels(edit rng: Rng) -> Text {
 }
 
 fn main() -> u8 {
-  var rng = random.new(1), checks = pinned_reading() + paints()
+  var rng = random.new(1), checks = pinned_reading() + pinned_in_a_squash() + paints()
   for is_bold in [false, true] { checks.add(badge(is_bold) + alphabet(is_bold)) }
   checks.add(check("says", [`<b a="1">&'|]]>`], [drawn([black("<b a=\"1\">&'\n]]>")])]))
 

@@ -251,6 +251,16 @@ test "a plan in map coordinates is all on its page, which takes only its allowan
   expect sheet.transform.a >= 600.0 / 31 and sheet.size.1 <= sheet.transform.a * (12 + 2 * 5.44)
 }
 
+test "a page's room for rounding lengthens the side that's worked out, and its margin counts" {
+  expect sheet_of(filled(Shape.rect(500_000, 5_432_100.3, 30, 12)), width: 600).size == (600, 344)
+  upright = filled(Shape.rect(5_432_100.3, 0, 12, 30))
+  expect sheet_of(upright, height: 600, margin: 10).size == (339, 600)
+}
+
+test "an hour in Unix time is shrunk to leave that room along the side that's given" {
+  expect sheet_of(filled(Shape.rect(1_800_000_000, 0, 3600, 1200)), width: 600).size == (600, 133)
+}
+
 test "a page takes no room where its margin or its shape leaves enough" {
   plan = filled(Shape.rect(500_000, 5_432_100.3, 30, 12))
   expect sheet_of(plan, 400, 400, 20).runs((20, 128), (380, 272))

@@ -6,6 +6,7 @@ import drawing { Bounds, Cap, Drawing, Group, Join, Outline, Shape, Stroke, Styl
 import math { pi, tau }
 import random { Rng }
 import vectors { Vec2, vec2 }
+import /test/support/building { ink_of, styled }
 
 type Point = Vec2<F64>
 
@@ -197,4 +198,12 @@ test "the bounds touch the tip of a miter, however slight the bend" {
   reach = reach_of(stroke_points(corners, false, stroke, Transform {}), Transform {})
   shape = Shape.polyline(corners.map(corner => (corner.x, corner.y)))
   expect are_snug(gaps(shape, Style { stroke }, Transform {}, reach), 1)
+}
+
+// A right angle needs a limit of the square root of 2, which is just over 1.414.
+test "a miter that's only just past its limit counts, since a viewer may round either way" {
+  (miter_limit, top) = each((1.414, -1.41421), (1.41, -0.70711))
+  stroke = Stroke { paint: :color(0), width: 2, join: :miter, miter_limit }
+  corner = styled(Shape.polyline([(-10, 10), (0, 0), (10, 10)]), Style { stroke })
+  expect ink_of(corner).top.is_near(top, 1e-5)
 }

@@ -68,6 +68,13 @@ test "only what its clip shows of a label, at the page's scale, takes room" {
   expect sheet_of(aside, width: 40).transform.a == 4
 }
 
+test "a pinned label under clips that don't meet takes no room" {
+  label = clipped_by(Shape.rect(0, 0, 10, 10), drawn([pinned("A", 500, 500)]))
+  var plan = filled(Shape.rect(0, 0, 30, 12))
+  plan.place(label, Group { clip: Shape.rect(20, 0, 10, 10) })
+  expect sheet_of(plan, width: 600).size == (600, 240)
+}
+
 test "a drawing that nothing limits is shrunk if it doesn't fit unscaled" {
   label = clipped_by(Shape.rect(0, -20, 40, 40), drawn([pinned("1234", -4, 0)]))
   expect sheet_of(label, width: 40).transform.a == 1
@@ -161,6 +168,28 @@ test "labels that are outside their clip still give an empty page" {
 test "a lone label that its clip hides isn't enlarged, since nothing limits the scale" {
   sheet = sheet_of(layer((0.001, 0.001), (0.001, 0.001)), width: 600)
   expect sheet.ink is none and sheet.size == (600, 1)
+}
+
+// Only a scale of over 100 lets these labels show, and they're then too far apart for any page
+// here.
+fn far_apart() -> Drawing {
+  label = clipped_by(Shape.rect(0, -20, 0.01, 40), drawn([pinned("A", 0.005, 0)]))
+  var pair = copy label
+  pair.place(label, Group { transform: Transform.translate(100, 0) })
+  pair
+}
+
+test "a page with nothing to see, enlarged or not, leaves its drawing unscaled" {
+  sheet = sheet_of(far_apart(), width: 600)
+  expect sheet.ink is none and sheet.transform == Transform {}
+}
+
+test "a drawing that shows unscaled gets its largest scale, even if its clips then hide it all" {
+  var picture = far_apart()
+  picture.place(drawn([pinned("1234", -10, 5)]), Group { clip: Shape.rect(0, 0, 10, 10) })
+  expect picture.bounds() is not none
+  sheet = sheet_of(picture, width: 600)
+  expect sheet.size == (600, 1) and sheet.transform.a.is_near(100, 0.001)
 }
 
 // Returns nothing but clipped pinned labels. A seed gives the same ones in any unit. Two of them

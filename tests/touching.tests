@@ -43,6 +43,13 @@ test "a tile that's a little wider still takes room" {
   expect_bounds(tiled(24.001, square()), [57.6, 0, 68.8, 19.2])
 }
 
+test "a curve that just reaches its clip takes no room, though its far points place that edge" {
+  curve =
+    filled(Shape.path([Outline.from(-3000.6, 0).curve_to(1000.2, 0, 1000.2, 10, -3000.6, 10)]))
+  expect clipped_by(Shape.rect(0, 0, 10, 10), curve).bounds() is none
+  expect_bounds(clipped_by(Shape.rect(-1, 0, 10, 10), curve), [-1, 0, 0, 10])
+}
+
 // A box on a grid of whole numbers, where it's plain what overlaps.
 data Cells { left: Int, top: Int, right: Int, bottom: Int }
 

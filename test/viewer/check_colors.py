@@ -106,6 +106,15 @@ def fades_across(width, document):
         assert abs(red - 255 * (right - x - 0.5) / (right - left)) <= TOLERANCE, f"it's {red} at {x - left}"
 
 
+def has_color_in_ink(width, column, color, document):
+    """Its ink is this wide, wherever that is in its frame, and has this color so far from its left."""
+    ink, _ = reds(document)
+    (left, y), right = min(ink), max(ink)[0] + 1
+    assert right - left == int(width), f"it's {right - left} wide"
+    x0, y0 = (round(float(number)) for number in view_box(document).split()[:2])
+    has_color(f"{x0 + left + int(column)} {y0 + y}", color, document)
+
+
 def glows_from_its_middle(width, document):
     """Its ink is this wide, to within a hundredth, and is reddest within 5 pixels of its middle."""
     ink, middle = reds(document)
