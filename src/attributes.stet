@@ -37,15 +37,17 @@ pub fn color(rgb: Rgb) -> Text { "#{rgb.hex(6)}" }
 
 pub fn spaced(values: [F64]) -> Text { values.map(number => written(number)).join(" ") }
 
-// Returns nothing for a transform that changes nothing.
-pub fn transform_attribute(name: Str, transform: Transform) -> Text {
-  if transform == Transform {} { "" } else { attribute(name, spelled(transform)) }
-}
-
-// The last one applies first.
+// The last one applies first. Returns nothing if none of them changes anything.
 pub fn transforms_attribute(name: Str, transforms: [Transform]) -> Text {
-  parts = transforms.filter(each => each != Transform {}).map(each => spelled(each))
-  if parts.is_empty() { "" } else { attribute(name, parts.join(" ")) }
+  claim result.is_empty() == every each in transforms { each == Transform {} }
+
+  var value = ""
+  for each in transforms {
+    if each == Transform {} { continue }
+    if value.is_empty() { value = spelled(each) } else { value.add(" {spelled(each)}") }
+  }
+
+  if value.is_empty() { "" } else { attribute(name, value) }
 }
 
 fn spelled(transform: Transform) -> Text {

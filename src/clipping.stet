@@ -119,7 +119,7 @@ fn Span.snapped_to(self, edge: Edge) -> Span {
 // those after one more group, given the product and the terms so far.
 pub fn terms_inside(group: Transform, product: Transform, terms: Transform) -> Transform {
   // Through many turns, old terms could only be followed by a bound that grows without limit.
-  gains = Transform { ..if group.is_slanted() { product } else { terms }, e: 0, f: 0 }
+  gains = (if group.is_slanted() { product } else { terms }).without_shift()
   (x, y) =
     (largest_term(vec2(group.a, group.b), gains), largest_term(vec2(group.c, group.d), gains))
   shift = largest_term(vec2(group.e, group.f), terms)

@@ -10,7 +10,6 @@ import ./numbers {
 }
 import ./style { Rgb }
 import ./transform { Point, Transform, rounding_of }
-import ./undoing { inverse }
 
 // It's spelled once, when it's made, and every shape that uses it shares that.
 pub type Gradient {
@@ -121,7 +120,7 @@ fn Gradient.of(course: Course, stops: [Stop], units: Units) -> Gradient {
   }
 
   // SVG would move a stop that's out of order. Stops that tie keep their order, and make an edge.
-  children = stops.sorted_by(stop => stop.offset + 0.0).map(stop => stop_element(stop))
+  children = stops.sorted_by(stop => stop.offset).map(stop => stop_element(stop))
   tag = if course is :circle(..) { "radialGradient" } else { "linearGradient" }
   attributes = course.attributes() + units_attribute(units)
   Gradient {
@@ -140,7 +139,7 @@ internal fn Gradient.across(self, box: Bounds, step: F64, anchor: Point) -> Grad
 
   fit = Transform { a: box.right - box.left, d: box.bottom - box.top, e: box.left, f: box.top }
   if @units is :drawing or fit.is_flat() { return self }
-  gauge = inverse(fit).then(Transform.scale(500))
+  gauge = fit.inverse().then(Transform.scale(500))
   place = anchored(fit, anchor, gauge) + [Transform.scale(step)]
   @rewritten(@course.in_steps_of(step), :drawing, place)
 }
@@ -172,13 +171,13 @@ internal fn Gradient.throughout(
   // Powers of two let shapes share a definition. Across a line, colors don't change, so one unit is
   // enough for the whole view.
   axes = @course.axes()
-  seen = view.then(inverse(axes))
+  seen = view.then(axes.inverse())
   is_round = @course is :circle(..)
   along = step_for(if is_round { units_counted(seen) } else { seen.reach().x })
   across = if is_round { along } else { power_of_two_from(seen.reach().y) }
 
   // It may slide further than a box may, since following each shape takes a definition for each.
-  gauge = inverse(axes).then(Transform.scale(100, if is_round { 100 } else { 0 }))
+  gauge = axes.inverse().then(Transform.scale(100, if is_round { 100 } else { 0 }))
   place = anchored(Transform.scale(along, across).then(axes), anchor, gauge)
   @rewritten(@course.from_origin(max(1 / along, shortest)), :drawing, moves + place)
 }
@@ -197,13 +196,13 @@ fn anchored(place: Transform, anchor: Point, gauge: Transform) -> List<Transform
 }
 
 fn is_slight(slide: Point, gauge: Transform) -> Bool {
-  Transform { ..gauge, e: 0, f: 0 }.apply(slide).max_abs_component() <= 1
+  gauge.without_shift().apply(slide).max_abs_component() <= 1
 }
 
 // How far from the origin librsvg may count, to paint a view. It can mix up the axes, and go as
 // many of the view's longer sides along one as the origin is sides away along the other.
 fn units_counted(view: Transform) -> F64 {
-  sides = Transform { ..view, e: 0, f: 0 }.reach()
+  sides = view.without_shift().reach()
   view.reach().over(sides).max_abs_component() * sides.max_abs_component()
 }
 

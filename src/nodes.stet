@@ -5,7 +5,7 @@ import ./painting { open_groups, whole_transform }
 import ./setting { Setting }
 import ./shape { Shape }
 import ./steps { Group, Mark, Step }
-import ./attributes { attribute, number_attributes, transform_attribute }
+import ./attributes { attribute, number_attributes, transforms_attribute }
 import ./definitions { Child, Definition }
 import ./look { Look, blank, look_of }
 import ./transform { Transform }
@@ -81,7 +81,7 @@ pub fn wrapper_of(group: Group) -> Wrapper {
 
   fade = if group.opacity < 1 { number_attributes([("opacity", group.opacity)]) } else { "" }
   clip = group.clip.map(shape => Frozen.of(clip_definition(shape)))
-  Wrapper { attributes: transform_attribute("transform", group.transform) + fade, clip }
+  Wrapper { attributes: transforms_attribute("transform", [group.transform]) + fade, clip }
 }
 
 fn clip_definition(shape: Shape) -> Definition {

@@ -5,7 +5,6 @@ import vectors { vec2 }
 import ./bounds { Bounds, Frame }
 import ./numbers { power_of_two_from }
 import ./transform { Point, Transform }
-import ./undoing { inverse }
 
 // `transform` is the product of the shape's groups, and `frame` is the document's view box.
 pub data Setting { transform: Transform = Transform {}, frame: Frame, nest: Frozen<Nest>? = none }
@@ -46,7 +45,7 @@ pub fn Setting.view(self) -> Transform {
   Frame { x, y, width, height } = @frame
   Transform.scale(@frame.longer_side() / 2)
     .then(Transform.translate(x + width / 2, y + height / 2))
-    .then(inverse(@transform))
+    .then(@transform.inverse())
 }
 
 // Whether the box ends up over 1,000 times as long as it's thick.
@@ -117,6 +116,6 @@ fn Setting.lengths(self) -> Point {
 
 // How far apart the sides of a unit square end up: its left and right, and its top and bottom.
 fn Setting.spacings(self) -> Point {
-  area = (@transform.a * @transform.d - @transform.b * @transform.c).abs()
+  area = @transform.determinant().abs()
   vec2(area / @lengths().y, area / @lengths().x)
 }

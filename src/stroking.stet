@@ -187,7 +187,7 @@ fn may_be_mitered(arriving: Point, leaving: Point, limit: F64, transform: Transf
 
   // A line that doubles back has no tip, however it's stretched.
   if not miter_fits(arriving, leaving, largest) { return false }
-  stretch = Transform { ..transform, e: 0, f: 0 }
+  stretch = transform.without_shift()
   stretch.apply(arriving).normalize() is some(seen_arriving)
     and stretch.apply(leaving).normalize() is some(seen_leaving)
     and miter_fits(seen_arriving, seen_leaving, limit)

@@ -43,6 +43,19 @@ internal fn Transform.apply(self, point: Point) -> Point {
   vec2(@a * point.x + @c * point.y + @e, @b * point.x + @d * point.y + @f)
 }
 
+internal fn Transform.without_shift(self) -> Transform { Transform { ..self, e: 0, f: 0 } }
+
+// How many times larger it makes an area. That's negative if it mirrors.
+internal fn Transform.determinant(self) -> F64 { @a * @d - @b * @c }
+
+// Returns what cancels all of it but its shift, and leaves an even scale by its determinant.
+internal fn Transform.adjugate(self) -> Transform { Transform { a: @d, b: -@b, c: -@c, d: @a } }
+
+// Returns what cancels all of it.
+internal fn Transform.inverse(self) -> Transform {
+  Transform.translate(-@e, -@f).then(@adjugate()).then(Transform.scale(1 / @determinant()))
+}
+
 // Returns the largest x and y, of either sign, that the square from -1 to 1 is taken to.
 internal fn Transform.reach(self) -> Point {
   vec2(@a.abs() + @c.abs() + @e.abs(), @b.abs() + @d.abs() + @f.abs())
@@ -86,7 +99,7 @@ internal fn Transform.is_flat(self) -> Bool { @a * @d == @b * @c }
 // Whether a viewer may find that it does. Only a squash in a slanted direction counts, since it's
 // written as a difference of larger numbers. An axis can be scaled by any factor but 0.
 internal fn Transform.is_nearly_flat(self) -> Bool {
-  (@a * @d - @b * @c).abs() <= (@a * @d).abs() * viewer_precision
+  @determinant().abs() <= (@a * @d).abs() * viewer_precision
 }
 
 // Returns the point at this angle on a circle of radius 1. It's exact at quarter turns, where an

@@ -35,3 +35,17 @@ test "a composed transform does what its parts do" (first: [i8; 6], second: [i8;
   expect of_integers(first).then(of_integers(second)).apply(point)
     == of_integers(second).apply(of_integers(first).apply(point))
 }
+
+test "an inverse takes each point back, and a shift can be left out" (
+  numbers: [i8; 6],
+  x: i8,
+  y: i8,
+) {
+  (transform, point) = (of_integers(numbers), vec2(F64(x), F64(y)))
+  moved = transform.apply(point)
+  expect transform.without_shift().apply(point) == moved - transform.apply(vec2(0, 0))
+  expect (transform.determinant() == 0) == transform.is_flat()
+  if not transform.is_flat() {
+    expect (transform.inverse().apply(moved) - point).length() < 1e-6
+  }
+}

@@ -6,7 +6,7 @@ import ./transform { Transform }
 // Returns what to write inside the transforms, so that together they do just what `goal` does.
 // None of them may be flat.
 pub fn undo(transforms: [Transform], goal: Transform) -> List<Transform> {
-  direct = goal.then(inverse(product(transforms)))
+  direct = goal.then(product(transforms).inverse())
   viewed = product((transforms + [direct]).map(each => each.in_single_precision()))
 
   // This share of the goal is too little to see. It allows for each group's own rounding, or every
@@ -24,38 +24,21 @@ pub fn undo_each(transforms: [Transform]) -> List<Transform> {
   transforms.reversed().flat_map(each => undo_one(each))
 }
 
-// This one cancels the shift too.
-pub fn inverse(transform: Transform) -> Transform {
-  Transform.translate(-transform.e, -transform.f)
-    .then(adjugate(transform))
-    .then(Transform.scale(1 / determinant(transform)))
-}
-
 // The adjugate has the transform's own numbers, so the two cancel however a viewer rounds them.
 // That leaves an even scale, which may take several factors that SVG can hold.
 fn undo_one(transform: Transform) -> List<Transform> {
-  if without_shift(transform) == Transform {} { return [] }
-  viewed = determinant(transform.in_single_precision())
-  scale = if viewed != 0 { viewed } else { determinant(transform) }
+  if transform.without_shift() == Transform {} { return [] }
+  viewed = transform.in_single_precision().determinant()
+  scale = if viewed != 0 { viewed } else { transform.determinant() }
   count = (scale.abs().log10().abs() / 30).ceil().to_int() else panic("it isn't flat")
-  [adjugate(transform).then(Transform.scale(1.0.copysign(scale)))]
+  [transform.adjugate().then(Transform.scale(1.0.copysign(scale)))]
     + List.filled(count, Transform.scale(scale.abs().pow(-1 / F64(count))))
 }
 
 fn product(transforms: [Transform]) -> Transform {
   var whole = Transform {}
-  for each in transforms { whole = without_shift(each).then(whole) }
+  for each in transforms { whole = each.without_shift().then(whole) }
   whole
-}
-
-fn without_shift(transform: Transform) -> Transform { Transform { ..transform, e: 0, f: 0 } }
-
-fn determinant(transform: Transform) -> F64 {
-  transform.a * transform.d - transform.b * transform.c
-}
-
-fn adjugate(transform: Transform) -> Transform {
-  Transform { a: transform.d, b: -transform.b, c: -transform.c, d: transform.a }
 }
 
 // This is false if there's a NaN.
