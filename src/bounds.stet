@@ -1,7 +1,7 @@
 // Upright boxes, and the frame that's fitted around one.
 
 import vectors { vec2 }
-import ./numbers { Problem, is_in_range, largest, viewer_precision }
+import ./numbers { Problem, is_in_range, largest }
 import ./transform { Point, Transform }
 
 pub data Bounds { left: F64, top: F64, right: F64, bottom: F64 }
@@ -155,22 +155,6 @@ internal fn Bounds.at_least(self, size: Point) -> Bounds {
 }
 
 internal fn Bounds.shorter_side(self) -> F64 { min(@right - @left, @bottom - @top) }
-
-internal fn Bounds.is_sliver(self) -> Bool {
-  @shorter_side() < max(@right - @left, @bottom - @top) / 1000
-}
-
-// These two say whether a viewer may find that it has no area. librsvg measures a shape on a grid
-// of 1/256 of its own units, however it's scaled afterward.
-internal fn Bounds.is_lost_on_grid(self) -> Bool { @shorter_side() <= 2.0 / 256 }
-
-internal fn Bounds.is_lost_in_single_precision(self) -> Bool {
-  may_vanish(@left, @right) or may_vanish(@top, @bottom)
-}
-
-fn may_vanish(low: F64, high: F64) -> Bool {
-  high - low <= viewer_precision * max(low.abs(), high.abs())
-}
 
 // Returns the box that an ellipse covers, once transformed, as its center sweeps over this one.
 internal fn Bounds.swept(self, x_radius: F64, y_radius: F64, transform: Transform) -> Bounds {

@@ -2,6 +2,7 @@
 
 import ./attributes { color, spaced }
 import ./definitions { Definition }
+import ./fitting { fill_paint, stroke_paint }
 import ./numbers { written }
 import ./setting { Setting }
 import ./steps { Mark }
@@ -35,7 +36,7 @@ pub fn look_of(mark: Mark, setting: Setting) -> Look {
   claim result[Int(Property.fill)] is some(fill)
     and if mark.style.has_fill_ink() {
       mark.style.fill is some(paint)
-        and spells(fill, mark.fitted(paint, setting))
+        and spells(fill, fill_paint(mark, paint, setting))
         and has_number(result, :fill_opacity, mark.style.fill_opacity)
     } else {
       fill == :plain("none")
@@ -44,7 +45,7 @@ pub fn look_of(mark: Mark, setting: Setting) -> Look {
   claim result[Int(Property.stroke)] is some(ink)
     and if mark.style.has_stroke_ink() {
       mark.style.stroke is some(pen)
-        and spells(ink, mark.stroke_paint(pen, setting))
+        and spells(ink, stroke_paint(mark, pen, setting))
         and has_pen(result, pen)
     } else {
       ink == :plain("none")
@@ -54,13 +55,13 @@ pub fn look_of(mark: Mark, setting: Setting) -> Look {
   var look = blank
   set(edit look, :fill, :plain("none"))
   if style.visible_fill() is some(paint) {
-    set(edit look, :fill, paint_value(mark.fitted(paint, setting)))
+    set(edit look, :fill, paint_value(fill_paint(mark, paint, setting)))
     set(edit look, :fill_opacity, :plain(written(style.fill_opacity)))
   }
 
   set(edit look, :stroke, :plain("none"))
   if style.visible_stroke() is some(stroke) {
-    set(edit look, :stroke, paint_value(mark.stroke_paint(stroke, setting)))
+    set(edit look, :stroke, paint_value(stroke_paint(mark, stroke, setting)))
     set_pen(edit look, stroke)
   }
 

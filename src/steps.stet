@@ -1,13 +1,11 @@
 // What a drawing records.
 
 import ./bounds { Bounds }
-import ./gradient { Gradient }
 import ./lettering { Lettering }
 import ./numbers { Problem, check_between, is_fraction }
-import ./setting { Setting }
 import ./shape { Shape }
 import ./stroking { stroke_bounds }
-import ./style { Paint, Stroke, Style }
+import ./style { Style }
 import ./transform { Transform }
 
 // A group is the steps between an `open` and its `close`. A list needs no recursion however deep
@@ -73,76 +71,4 @@ pub fn Mark.bounds(self, groups: Transform) -> Bounds {
   transform = @placed(groups)
   stroke = @style.visible_stroke() else return @shape.bounds(transform)
   stroke_bounds(@shape, stroke, transform)
-}
-
-// Returns the paint as the document has to have it, for a viewer to paint it as it was given. A
-// stroke gives its width as `pen`.
-pub fn Mark.fitted(self, paint: Paint, setting: Setting, pen: F64? = none) -> Paint {
-  :gradient(gradient) = paint else return paint
-  if gradient.units is :drawing {
-    return :gradient(gradient.throughout(setting.view(), @shape.anchor()))
-  }
-
-  box = @shape.box
-  if box.shorter_side() == 0 { return paint }  // There's nothing to fill.
-  if needs_box(box, setting, pen is not none) {
-    return :gradient(@boxed(gradient, box, setting, pen))
-  }
-
-  if setting.is_sideways() { :gradient(gradient.coarsened(setting.step_for(box))) } else { paint }
-}
-
-// A viewer paints nothing with a gradient if it finds that the shape's box has no area. Where it
-// might, it's given the box, unless that's a fill that's a sliver and stays one.
-fn needs_box(box: Bounds, setting: Setting, is_stroke: Bool) -> Bool {
-  if setting.leaves_sideways_hair(box) or (is_stroke and setting.may_flatten(box)) { return true }
-
-  // On a slant, librsvg measures too large a box. That would spoil a sliver that's stretched out,
-  // but any other shape has to look the same far from the origin as near it.
-  is_slanted = setting.transform.is_slanted()
-  may_be_lost = box.is_lost_on_grid() or (box.is_lost_in_single_precision() and not is_slanted)
-  if not box.is_sliver() { return may_be_lost }
-  if setting.leaves_sliver(box) { may_be_lost and is_stroke } else { may_be_lost or is_slanted }
-}
-
-fn Mark.boxed(self, gradient: Gradient, box: Bounds, setting: Setting, pen: F64?) -> Gradient {
-  drawable = setting.drawable(box, pen)
-  gradient.across(drawable, setting.step_for(drawable), @shape.anchor())
-}
-
-// A level or upright line's box really has no area, so there the gradient is fitted to the stroke.
-pub fn Mark.stroke_paint(self, stroke: Stroke, setting: Setting) -> Paint {
-  :gradient(gradient) = stroke.paint else return stroke.paint
-  if @lettering is some(lettering) {
-    return :gradient(@shading(gradient, lettering.value, stroke, setting))
-  }
-
-  box = @shape.box
-  is_level = box.shorter_side() <= stroke.width / 100
-    or (box.is_lost_on_grid() and box.is_sliver() and setting.leaves_sliver(box))
-  if gradient.units is :drawing or not is_level {
-    return @fitted(stroke.paint, setting, stroke.width)
-  }
-
-  // Dashes are measured with room to spare, which would move the colors.
-  inked = stroke_bounds(@shape, Stroke { ..stroke, dashes: [] }, Transform {})
-  :gradient(@boxed(gradient, inked, setting, stroke.width))
-}
-
-// A viewer would run a label's gradient across its pen's path, or lay it out on the alphabet's
-// grid.
-fn Mark.shading(
-  self,
-  gradient: Gradient,
-  lettering: Lettering,
-  pen: Stroke,
-  setting: Setting,
-) -> Gradient {
-  if gradient.units is :drawing {
-    view = lettering.view_beside(setting)
-    return gradient.throughout(view, @shape.anchor(), lettering.from_beside(setting))
-  }
-
-  placed = Setting { ..setting, transform: @placed(setting.transform) }
-  @boxed(gradient, stroke_bounds(@shape, pen, Transform {}), placed, pen.width)
 }
