@@ -1,16 +1,16 @@
 // Fits a gradient to the shape that it paints, so that a viewer paints it as it was given.
-// `remedy_for` says which shapes need that, and why. The rest measures a shape for it, and then
-// rewrites the gradient.
+// `remedy_for` says which shapes need that, and why. The remedies come after it, and last the
+// measures of a shape that it goes by.
 
 import vectors { vec2 }
 import ./bounds { Bounds }
-import ./gradient { Gradient, Units }
+import ./gradient { Course, Gradient, Units }
 import ./numbers { power_of_two_from, viewer_precision }
 import ./setting { Setting }
 import ./steps { Mark }
 import ./stroking { stroke_bounds }
 import ./style { Paint, Stroke }
-import ./transform { Point, Transform }
+import ./transform { Point, Transform, rounding_of }
 
 // Each but the first is carried out by the function of the same name.
 type Remedy = as_given | across(Bounds) | coarsened | throughout
@@ -39,14 +39,14 @@ fn fitted(gradient: Gradient, mark: Mark, pen: read Stroke?, setting: Setting) -
     :as_given => gradient
     :across(box) => {
       written = Footprint { ..own, box }.drawable(pen?.width)
-      gradient.across(written.box, written.coarseness(), anchor)
+      across(gradient, written.box, written.coarseness(), anchor)
     }
-    :coarsened => gradient.coarsened(own.coarseness())
+    :coarsened => coarsened(gradient, own.coarseness())
     :throughout => match mark.lettering {
       // A viewer would lay it out on the alphabet's grid, so it's moved back from there.
       some(label) =>
-        gradient.throughout(label.view_beside(setting), anchor, label.from_beside(setting))
-      none => gradient.throughout(setting.view(), anchor)
+        throughout(gradient, label.view_beside(setting), anchor, label.from_beside(setting))
+      none => throughout(gradient, setting.view(), anchor)
     }
   }
 }
@@ -89,6 +89,107 @@ fn is_mismeasured(own: Footprint, is_stroke: Bool) -> Bool {
 
   // Too large a box would spoil a sliver that's stretched out.
   may_be_lost or is_slanted
+}
+
+// Far from the origin, a viewer's rounding may slide a gradient along its shape, by no more than
+// its box's side divided by this.
+const box_to_slide = 500.0
+
+// The same for one in the drawing's units, and its own length or radius. It may slide further,
+// since following each shape's rounding takes a definition for each.
+const course_to_slide = 100.0
+
+// librsvg paints nothing past 32,767 of a gradient's units from its origin, and counts in steps of
+// 1/65,536 of one. So a picture is kept within `farthest` of them, and a course at least
+// `shortest`.
+const farthest = 10_000.0
+const shortest = 1.0 / 16_384
+
+// Returns a gradient that runs across this box, and not the shape's. It's written in units that are
+// `coarseness` times the box's sides. `anchor` is the shape's.
+fn across(gradient: Gradient, box: Bounds, coarseness: F64, anchor: Point) -> Gradient {
+  claim if gradient.units is :drawing { identical(result, gradient) }
+  claim identical(result, gradient) or result.refers_to(gradient)
+
+  fit = Transform { a: box.right - box.left, d: box.bottom - box.top, e: box.left, f: box.top }
+  if gradient.units is :drawing or fit.is_flat() { return gradient }
+  gauge = fit.inverse().then(Transform.scale(box_to_slide))
+  place = anchored(fit, anchor, gauge) + [Transform.scale(coarseness)]
+  gradient.rewritten(gradient.course.in_units_of(coarseness), :drawing, place)
+}
+
+// Returns a gradient that looks the same, but is written in units that are `coarseness` times its
+// shape's sides.
+fn coarsened(gradient: Gradient, coarseness: F64) -> Gradient {
+  claim identical(result, gradient) or result.refers_to(gradient)
+
+  if gradient.units is :drawing or coarseness == 1 { return gradient }
+  gradient.rewritten(gradient.course.in_units_of(coarseness), :shape, [Transform.scale(coarseness)])
+}
+
+// Returns a gradient in the drawing's units that can be painted anywhere in a `Setting.view`, and
+// is moved by these transforms, outermost first. If the view spans too many of the drawing's units,
+// it's written in units of its own, and looks the same.
+fn throughout(
+  gradient: Gradient,
+  view: Transform,
+  anchor: Point,
+  moves: [Transform] = [],
+) -> Gradient {
+  claim identical(result, gradient) or result.refers_to(gradient)
+
+  course = gradient.course.value
+  if units_counted(view) <= farthest or course is :nowhere {
+    return if moves.is_empty() { gradient } else { gradient.rewritten(course, :drawing, moves) }
+  }
+
+  (own_course, place) = in_own_units(course, view, anchor)
+  gradient.rewritten(own_course, :drawing, moves + place)
+}
+
+// Returns the course in units of which the view spans few enough, and what takes those to the
+// drawing's, outermost first.
+fn in_own_units(course: Course, view: Transform, anchor: Point) -> (Course, List<Transform>) {
+  // Powers of two let shapes share a definition. Across a line, colors don't change, so one unit is
+  // enough for the whole view.
+  axes = course.axes()
+  seen = view.then(axes.inverse())
+  is_round = course is :circle(..)
+  along = unit_for(if is_round { units_counted(seen) } else { seen.reach().x })
+  aside = if is_round { along } else { power_of_two_from(seen.reach().y) }
+
+  gauge = axes.inverse()
+    .then(Transform.scale(course_to_slide, if is_round { course_to_slide } else { 0 }))
+  place = anchored(Transform.scale(along, aside).then(axes), anchor, gauge)
+  (course.from_origin(max(1 / along, shortest)), place)
+}
+
+// How far from the origin librsvg may count, to paint a view. It can mix up the axes, and go as
+// many of the view's longer sides along one as the origin is sides away along the other.
+fn units_counted(view: Transform) -> F64 {
+  sides = view.without_shift().reach()
+  view.reach().over(sides).max_abs_component() * sides.max_abs_component()
+}
+
+// Returns how many courses long a unit has to be, for a view that reaches this many. A course is
+// never longer than `farthest` units either.
+fn unit_for(courses: F64) -> F64 { power_of_two_from(max(courses, 1) / farthest) }
+
+// Returns transforms, outermost first, that do what `place` does. A viewer's rounding moves them as
+// it does a shape with this anchor, or nearly so: `gauge` takes the largest slide that's allowed
+// to 1.
+fn anchored(place: Transform, anchor: Point, gauge: Transform) -> List<Transform> {
+  origin = vec2(place.e, place.f)
+  if is_slight(rounding_of(origin) - rounding_of(anchor), gauge) { return [place] }
+
+  // The anchor's own digits round just as the shape's do, but other shapes can't share them.
+  start = if is_slight(rounding_of(anchor), gauge) { origin + rounding_of(origin) } else { anchor }
+  rest = origin - start
+  [Transform.translate(start.x, start.y), Transform { ..place, e: rest.x, f: rest.y }]
+}
+
+fn is_slight(slide: Point, gauge: Transform) -> Bool {
+  gauge.without_shift().apply(slide).max_abs_component() <= 1
 }
 
 // A box in a shape's own coordinates, with what takes it to the document and that document's longer

@@ -1,26 +1,24 @@
-// Linear and radial gradients.
+// Linear and radial gradients, as a caller gives them. fitting.stet fits one to its shape.
 
 import vectors { vec2 }
 import ./attributes { attribute, color, number_attributes, transforms_attribute }
-import ./bounds { Bounds }
 import ./definitions { Child, Definition }
 import ./numbers {
   Problem, check_between, check_length, check_number, is_fraction, is_length, is_number,
-  power_of_two_from,
 }
 import ./style { Rgb }
-import ./transform { Point, Transform, rounding_of }
+import ./transform { Point, Transform }
 
 // It's spelled once, when it's made, and every shape that uses it shares that.
 pub type Gradient {
   internal readonly definition: Frozen<Definition>,
   internal readonly units: Units,
   internal readonly is_visible: Bool,
-  course: Frozen<Course>,
+  internal readonly course: Frozen<Course>,
 }
 
 // Where a gradient's colors run. One that has no size runs nowhere.
-type Course = line(Point, Point) | circle(Point, F64) | nowhere
+internal type Course = line(Point, Point) | circle(Point, F64) | nowhere
 
 // The offset and the opacity are from 0 to 1.
 pub data Stop { offset: F64, color: Rgb, opacity: F64 = 1 }
@@ -31,12 +29,6 @@ pub type Units = shape | drawing
 
 // librsvg takes a radius for 0 if it's a smaller share of its shape than this.
 const least_radius = 1e-5
-
-// librsvg paints nothing past 32,767 of a gradient's units from its origin, and counts in steps of
-// 1/65,536 of one. So a picture is kept within `farthest` of them, and a course at least
-// `shortest`.
-const farthest = 10_000.0
-const shortest = 1.0 / 16_384
 
 // Returns opaque stops at equal distances from each other.
 pub fn Stop.evenly(colors: [Rgb]) -> List<Stop> {
@@ -131,86 +123,14 @@ fn Gradient.of(course: Course, stops: [Stop], units: Units) -> Gradient {
   }
 }
 
-// Returns a gradient that runs across this box, and not the shape's. It's written in units that are
-// `step` times the box's sides. `anchor` is the shape's.
-internal fn Gradient.across(self, box: Bounds, step: F64, anchor: Point) -> Gradient {
-  claim if @units is :drawing { identical(result, self) }
-  claim identical(result, self) or result.refers_to(self)
-
-  fit = Transform { a: box.right - box.left, d: box.bottom - box.top, e: box.left, f: box.top }
-  if @units is :drawing or fit.is_flat() { return self }
-  gauge = fit.inverse().then(Transform.scale(500))
-  place = anchored(fit, anchor, gauge) + [Transform.scale(step)]
-  @rewritten(@course.in_steps_of(step), :drawing, place)
-}
-
-// Returns a gradient that looks the same, but is written in units that are `step` times its
-// shape's sides.
-internal fn Gradient.coarsened(self, step: F64) -> Gradient {
-  claim identical(result, self) or result.refers_to(self)
-
-  if @units is :drawing or step == 1 { return self }
-  @rewritten(@course.in_steps_of(step), :shape, [Transform.scale(step)])
-}
-
-// Returns a gradient in the drawing's units that can be painted anywhere in a `Setting.view`, and
-// is moved by these transforms, outermost first. If the view spans too many of the drawing's units,
-// it's written in units of its own, and looks the same.
-internal fn Gradient.throughout(
+// Returns a gradient that refers to this one for its stops. Transforms are listed outermost first.
+// If SVG can't hold one, the gradient stays as it is.
+internal fn Gradient.rewritten(
   self,
-  view: Transform,
-  anchor: Point,
-  moves: [Transform] = [],
+  course: Course,
+  units: Units,
+  transforms: [Transform],
 ) -> Gradient {
-  claim identical(result, self) or result.refers_to(self)
-
-  if units_counted(view) <= farthest or @course is :nowhere {
-    return if moves.is_empty() { self } else { @rewritten(@course.value, :drawing, moves) }
-  }
-
-  // Powers of two let shapes share a definition. Across a line, colors don't change, so one unit is
-  // enough for the whole view.
-  axes = @course.axes()
-  seen = view.then(axes.inverse())
-  is_round = @course is :circle(..)
-  along = step_for(if is_round { units_counted(seen) } else { seen.reach().x })
-  across = if is_round { along } else { power_of_two_from(seen.reach().y) }
-
-  // It may slide further than a box may, since following each shape takes a definition for each.
-  gauge = axes.inverse().then(Transform.scale(100, if is_round { 100 } else { 0 }))
-  place = anchored(Transform.scale(along, across).then(axes), anchor, gauge)
-  @rewritten(@course.from_origin(max(1 / along, shortest)), :drawing, moves + place)
-}
-
-// Returns transforms, outermost first, that do what `place` does. A viewer's rounding moves them as
-// it does a shape with this anchor, or nearly so: `gauge` takes the largest slide that's allowed
-// to 1.
-fn anchored(place: Transform, anchor: Point, gauge: Transform) -> List<Transform> {
-  origin = vec2(place.e, place.f)
-  if is_slight(rounding_of(origin) - rounding_of(anchor), gauge) { return [place] }
-
-  // The anchor's own digits round just as the shape's do, but other shapes can't share them.
-  start = if is_slight(rounding_of(anchor), gauge) { origin + rounding_of(origin) } else { anchor }
-  rest = origin - start
-  [Transform.translate(start.x, start.y), Transform { ..place, e: rest.x, f: rest.y }]
-}
-
-fn is_slight(slide: Point, gauge: Transform) -> Bool {
-  gauge.without_shift().apply(slide).max_abs_component() <= 1
-}
-
-// How far from the origin librsvg may count, to paint a view. It can mix up the axes, and go as
-// many of the view's longer sides along one as the origin is sides away along the other.
-fn units_counted(view: Transform) -> F64 {
-  sides = view.without_shift().reach()
-  view.reach().over(sides).max_abs_component() * sides.max_abs_component()
-}
-
-// A course is never longer than `farthest` either.
-fn step_for(count: F64) -> F64 { power_of_two_from(max(count, 1) / farthest) }
-
-// Transforms are listed outermost first. If SVG can't hold one, the gradient stays as it is.
-fn Gradient.rewritten(self, course: Course, units: Units, transforms: [Transform]) -> Gradient {
   if not transforms.all(each => each.is_writable()) { return self }
   attributes = course.attributes()
     + units_attribute(units)
@@ -230,7 +150,7 @@ internal spec fn Gradient.refers_to(self, other: Gradient) -> Bool {
 }
 
 // Returns what takes a course that runs from the origin to (1, 0) to this one.
-fn Course.axes(self) -> Transform {
+internal fn Course.axes(self) -> Transform {
   (start, way) = match self {
     :line(from, to) => (from, to - from)
     :circle(center, radius) => (center, vec2(radius, 0))
@@ -241,14 +161,14 @@ fn Course.axes(self) -> Transform {
 }
 
 // Returns one of the same kind that runs from the origin, this far along the x axis.
-fn Course.from_origin(self, length: F64) -> Course {
+internal fn Course.from_origin(self, length: F64) -> Course {
   if self is :circle(..) { :circle(vec2(0, 0), length) } else { :line(vec2(0, 0), vec2(length, 0)) }
 }
 
-fn Course.in_steps_of(self, step: F64) -> Course {
+internal fn Course.in_units_of(self, unit: F64) -> Course {
   match self {
-    :line(from, to) => :line(from / step, to / step)
-    :circle(center, radius) => :circle(center / step, radius / step)
+    :line(from, to) => :line(from / unit, to / unit)
+    :circle(center, radius) => :circle(center / unit, radius / unit)
     :nowhere => :nowhere
   }
 }
