@@ -10,7 +10,7 @@ import ./setting { Setting }
 import ./steps { Mark }
 import ./stroking { stroke_bounds }
 import ./style { Paint, Stroke }
-import ./transform { Point, Transform, rounding_of }
+import ./transform { Point, Transform, can_be_held, rounding_of }
 
 // Each but the first is carried out by the function of the same name.
 type Remedy = as_given | across(Bounds) | coarsened | throughout
@@ -28,6 +28,11 @@ pub fn stroke_paint(mark: Mark, stroke: Stroke, setting: Setting) -> Paint {
 
 // `pen` is none for a fill.
 fn fitted(gradient: Gradient, mark: Mark, pen: read Stroke?, setting: Setting) -> Gradient {
+  // A label's gradient in the drawing's units is always given moves.
+  claim if mark.lettering is not none and gradient.units is :drawing {
+    last throughout(_, _, _, moves) returned moved and moves.size > 0 and identical(result, moved)
+  }
+
   own = Footprint {
     box: mark.shape.box,
     transform: mark.placed(setting.transform),
@@ -137,6 +142,18 @@ fn throughout(
   moves: [Transform] = [],
 ) -> Gradient {
   claim identical(result, gradient) or result.refers_to(gradient)
+
+  // One that's given moves is rewritten with those first, unless SVG can't hold a transform.
+  claim if moves.size > 0 {
+    last Gradient.rewritten(_, _, _, transforms) returned moved
+      and identical(result, moved)
+      and transforms.size >= moves.size
+      and identical(transforms[..moves.size], moves)
+  }
+
+  claim if moves.size > 0 and can_be_held(moves) {
+    result.refers_to(gradient) or (last in_own_units returned own and not can_be_held(own.1))
+  }
 
   course = gradient.course.value
   if units_counted(view) <= farthest or course is :nowhere {

@@ -7,7 +7,7 @@ import ./numbers {
   Problem, check_between, check_length, check_number, is_fraction, is_length, is_number,
 }
 import ./style { Rgb }
-import ./transform { Point, Transform }
+import ./transform { Point, Transform, can_be_held }
 
 // It's spelled once, when it's made, and every shape that uses it shares that.
 pub type Gradient {
@@ -131,6 +131,8 @@ internal fn Gradient.rewritten(
   units: Units,
   transforms: [Transform],
 ) -> Gradient {
+  claim if can_be_held(transforms) { result.refers_to(self) } else { identical(result, self) }
+
   if not transforms.all(each => each.is_writable()) { return self }
   attributes = course.attributes()
     + units_attribute(units)

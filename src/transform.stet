@@ -90,6 +90,13 @@ internal fn Transform.is_writable(self) -> Bool {
   [@a, @b, @c, @d, @e, @f].all(number => is_in_range(number))
 }
 
+// For claims, this says so of several, without asking `is_writable`.
+pub spec fn can_be_held(transforms: [Transform]) -> Bool {
+  every each in transforms {
+    every number in [each.a, each.b, each.c, each.d, each.e, each.f] { is_number(number) }
+  }
+}
+
 // Whether an upright box ends up with a slanted side.
 internal fn Transform.is_slanted(self) -> Bool { (@a != 0 and @b != 0) or (@c != 0 and @d != 0) }
 
