@@ -17,8 +17,40 @@ pub data Span { start: Edge, end: Edge }
 // `largest` is the largest coordinate or shift, as scaled, that goes into where it's at.
 pub data Edge { at: F64, largest: F64 = 0 }
 
+// Each number in the product of some groups is a sum, which may cancel, as in two turns that make a
+// quarter. Our own rounding goes by the sum's largest term, however little is left of it. These are
+// the sizes of those terms, along each axis of the drawing: for a unit of a shape's own x, for one
+// of its y, and for the groups' shifts.
+//
+// `Lens.shift`, in slipping.stet, is for a viewer's rounding. It scales each shift by the product
+// itself, so a sum that has cancelled adds nothing to it, and it goes by the groups as they're
+// written, after folding.
+pub data Terms { x: Point = vec2(1, 0), y: Point = vec2(0, 1), shift: Point = vec2(0, 0) }
+
+// Returns the terms of a transform that's taken as it is.
+pub fn Terms.of(transform: Transform) -> Terms {
+  Transform { a, b, c, d, e, f } = transform
+  Terms { x: vec2(a, b).abs(), y: vec2(c, d).abs(), shift: vec2(e, f).abs() }
+}
+
+// Returns the terms after one more group, given the product of those so far.
+pub fn Terms.inside(self, group: Transform, product: Transform) -> Terms {
+  // Through many turns, old terms could only be followed by a bound that grows without limit.
+  gains = if group.is_slanted() { Terms.of(product) } else { self }
+  Terms {
+    x: gains.largest_along(vec2(group.a, group.b)),
+    y: gains.largest_along(vec2(group.c, group.d)),
+    shift: @largest_at(vec2(group.e, group.f)),
+  }
+}
+
+// These two return the largest terms that go into a direction, and into where a point ends up.
+fn Terms.largest_along(self, way: Point) -> Point { (@x * way.x).abs().max((@y * way.y).abs()) }
+
+fn Terms.largest_at(self, point: Point) -> Point { @largest_along(point).max(@shift) }
+
 // `box` is the shape's under `groups`, with any stroke, and `terms` are those of the groups.
-pub fn Patch.of(box: Bounds, shape: Shape, groups: Transform, terms: Transform) -> Patch {
+pub fn Patch.of(box: Bounds, shape: Shape, groups: Transform, terms: Terms) -> Patch {
   claim result.has_edges_of(box)
 
   Patch {
@@ -28,10 +60,10 @@ pub fn Patch.of(box: Bounds, shape: Shape, groups: Transform, terms: Transform) 
 }
 
 // `way` is the direction in the shape's own coordinates that leads along the axis.
-fn Span.of(box: Bounds, axis: Axis, shape: Shape, way: Point, terms: Transform) -> Span {
+fn Span.of(box: Bounds, axis: Axis, shape: Shape, way: Point, terms: Terms) -> Span {
   Span {
-    start: Edge.of(box.start(axis), axis, largest_term(shape.largest_toward(-way), terms)),
-    end: Edge.of(box.end(axis), axis, largest_term(shape.largest_toward(way), terms)),
+    start: Edge.of(box.start(axis), axis, terms.largest_at(shape.largest_toward(-way))),
+    end: Edge.of(box.end(axis), axis, terms.largest_at(shape.largest_toward(way))),
   }
 }
 
@@ -100,10 +132,10 @@ fn Edge.meets(self, other: Edge) -> Bool {
 
 // Moves any edge that meets a pinned label's point onto it. The gap would otherwise grow with a
 // page's scale, while the label didn't. `terms` are those of the label's groups.
-pub fn Patch.snapped_to(self, point: Point, terms: Transform) -> Patch {
+pub fn Patch.snapped_to(self, point: Point, terms: Terms) -> Patch {
   Patch {
-    x: @x.snapped_to(Edge { at: point.x, largest: terms.e }),
-    y: @y.snapped_to(Edge { at: point.y, largest: terms.f }),
+    x: @x.snapped_to(Edge { at: point.x, largest: terms.shift.x }),
+    y: @y.snapped_to(Edge { at: point.y, largest: terms.shift.y }),
   }
 }
 
@@ -112,25 +144,6 @@ fn Span.snapped_to(self, edge: Edge) -> Span {
     start: if @start.meets(edge) { edge } else { @start },
     end: if @end.meets(edge) { edge } else { @end },
   }
-}
-
-// Each number in the product of some groups is a sum, which may cancel, as in two turns that make a
-// quarter. Their *terms* are a Transform that has the size of each sum's largest term. This returns
-// those after one more group, given the product and the terms so far.
-pub fn terms_inside(group: Transform, product: Transform, terms: Transform) -> Transform {
-  // Through many turns, old terms could only be followed by a bound that grows without limit.
-  gains = (if group.is_slanted() { product } else { terms }).without_shift()
-  (x, y) =
-    (largest_term(vec2(group.a, group.b), gains), largest_term(vec2(group.c, group.d), gains))
-  shift = largest_term(vec2(group.e, group.f), terms)
-  Transform { a: x.x, b: x.y, c: y.x, d: y.y, e: shift.x, f: shift.y }
-}
-
-// Like `Transform.apply`, but gives the size of each sum's largest term.
-fn largest_term(point: Point, terms: Transform) -> Point {
-  (vec2(terms.a, terms.b) * point.x).abs()
-    .max((vec2(terms.c, terms.d) * point.y).abs())
-    .max(vec2(terms.e, terms.f).abs())
 }
 
 // The rest is for claims.

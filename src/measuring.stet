@@ -2,7 +2,7 @@
 
 import vectors { vec2 }
 import ./bounds { Bounds, enclose, is_smallest_around }
-import ./clipping { Patch, terms_inside }
+import ./clipping { Patch, Terms }
 import ./folding { fold_deep_groups }
 import ./numbers { Problem }
 import ./painting { Placed, open_groups, painted, whole_transform }
@@ -15,7 +15,7 @@ import ./transform { Transform }
 // What all the open groups do to a shape, in the coordinates of the whole drawing.
 data Scope {
   transform: Transform = Transform {},
-  terms: Transform = Transform {},
+  terms: Terms = Terms {},
   window: Window = :unclipped,
 }
 
@@ -108,7 +108,7 @@ pub fn parts_of(steps: [Step]) -> Parts fails Problem {
   var scope = Scope {}, outer = List<Scope>()
   for step in steps {
     match step {
-      :mark(mark) if mark.lettering is some(lettering) and lettering.is_pinned => {
+      :mark(mark) if mark.is_pinned() => {
         point = vec2(scope.transform.e, scope.transform.f)
         var label = Part { box: Bounds.at(point), ink: mark.bounds(Transform {}) }
         if scope.window is :within(window) {
@@ -142,20 +142,23 @@ fn Scope.inside(self, group: Group, edit unclipped: List<Bounds?>) -> Scope {
   // With this in range too, nothing that's worked out from it can overflow.
   transform = group.transform.then(@transform)
   if not transform.is_writable() { fail Problem.too_large }
-  terms = terms_inside(group.transform, @transform, @terms)
+  terms = @terms.inside(group.transform, @transform)
   clip = group.clip else return Scope { transform, terms, window: @window }
   patch = clip_patch(clip, transform, terms)
   unclipped.push(patch.box())
   Scope { transform, terms, window: @window.narrowed(patch) }
 }
 
-fn mark_patch(mark: Mark, groups: Transform, terms: Transform) -> Patch {
+fn mark_patch(mark: Mark, groups: Transform, terms: Terms) -> Patch {
   claim result.has_edges_of(mark.bounds(groups))
 
-  Patch.of(mark.bounds(groups), mark.shape, mark.placed(groups), mark.placed(terms))
+  // Only a pinned label's point goes by its groups.
+  placed = mark.placed(groups)
+  own = if mark.is_pinned() { Terms { ..Terms.of(placed), shift: terms.shift } } else { terms }
+  Patch.of(mark.bounds(groups), mark.shape, placed, own)
 }
 
-fn clip_patch(clip: Shape, groups: Transform, terms: Transform) -> Patch {
+fn clip_patch(clip: Shape, groups: Transform, terms: Terms) -> Patch {
   claim result.has_edges_of(clip.bounds(groups))
 
   Patch.of(clip.bounds(groups), clip, groups, terms)
@@ -178,10 +181,10 @@ fn Window.cut(self, patch: Patch) -> Patch? {
 pub spec fn visible_boxes(shapes: [Placed]) -> [Bounds] {
   last = shapes.last() else return []
   before = visible_boxes(shapes[..shapes.size - 1])
-  patch =
-    mark_box(last.mark, whole_transform(last.groups), whole_terms(last.groups)) else return before
+  patch = mark_patch_or_none(last.mark, whole_transform(last.groups), whole_terms(last.groups))
+    else return before
   part = through_clips(patch, last.groups) else return before
-  if box_of(part) is some(box) { before + [box] } else { before }
+  if box_or_none(part) is some(box) { before + [box] } else { before }
 }
 
 // A clip is transformed by its own group and those around that, but not by those inside it. It's
@@ -190,27 +193,27 @@ pub spec fn through_clips(patch: Patch, groups: [Group]) -> Patch? {
   last = groups.last() else return patch
   outer = groups[..groups.size - 1]
   clip = last.clip else return through_clips(patch, outer)
-  whole = try clip_box(clip, whole_transform(groups), whole_terms(groups))
+  whole = try clip_patch_or_none(clip, whole_transform(groups), whole_terms(groups))
   (try through_clips(whole, outer)).overlap(patch)
 }
 
-spec fn whole_terms(groups: [Group]) -> Transform {
-  last = groups.last() else return Transform {}
+spec fn whole_terms(groups: [Group]) -> Terms {
+  last = groups.last() else return Terms {}
   outer = groups[..groups.size - 1]
-  terms_inside(last.transform, whole_transform(outer), whole_terms(outer))
+  whole_terms(outer).inside(last.transform, whole_transform(outer))
 }
 
 // The proof stops at these three, whose geometry is only tested. To a proof they're none if they
 // panic, and `measure` then panics too.
-fn mark_box(mark: Mark, groups: Transform, terms: Transform) -> Patch? {
+fn mark_patch_or_none(mark: Mark, groups: Transform, terms: Terms) -> Patch? {
   mark_patch(mark, groups, terms)
 }
 
-fn clip_box(clip: Shape, groups: Transform, terms: Transform) -> Patch? {
+fn clip_patch_or_none(clip: Shape, groups: Transform, terms: Terms) -> Patch? {
   clip_patch(clip, groups, terms)
 }
 
-fn box_of(patch: Patch) -> Bounds? { patch.box() }
+fn box_or_none(patch: Patch) -> Bounds? { patch.box() }
 
 spec fn Scope.stands_for(self, groups: [Group]) -> Bool {
   identical(@transform, whole_transform(groups))

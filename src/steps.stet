@@ -50,6 +50,8 @@ pub fn Mark.is_visible(self) -> Bool {
     and (@style.visible_fill() is not none or @style.visible_stroke() is not none)
 }
 
+pub fn Mark.is_pinned(self) -> Bool { @lettering is some(lettering) and lettering.is_pinned }
+
 // Returns what takes the shape to the document, given the product of its groups.
 pub fn Mark.placed(self, groups: Transform) -> Transform {
   // Groups only move a pinned label, and do all that they say to anything else.
