@@ -13,8 +13,8 @@ import ./src/label as labels { check_label, draws_nothing, group_of, mark_of }
 import ./src/layout
 import ./src/flattening { drop_flattened, unflattened }
 import ./src/folding { fold_deep_groups }
-import ./src/slipping { needs_no_room }
-import ./src/measuring { allow_for_slips, measure, visible_boxes }
+import ./src/slipping { allow_for_slips, needs_no_room }
+import ./src/measuring { measure, visible_boxes }
 import ./src/steps as recording { Mark, Step, can_be_seen, check_group, hides_everything }
 import ./src/painting { Placed, is_balanced, painted, placing, wrapped }
 import ./src/page { Page, are_valid, margins_meet, under }
@@ -177,7 +177,7 @@ pub fn Drawing.frame(self, margin: F64 = 0) -> Frame fails Problem {
   snug = frame_around(box, box, margin)
   frame_around(
     box,
-    allow_for_slips(box, steps, survey.unclipped, max(snug.width, snug.height)),
+    allow_for_slips(box, steps, survey.extents, max(snug.width, snug.height)),
     margin,
   )
 }

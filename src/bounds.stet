@@ -148,6 +148,8 @@ internal fn Bounds.plus(self, other: Bounds) -> Bounds {
   }
 }
 
+internal fn Bounds.moved(self, shift: Point) -> Bounds { @plus(Bounds.at(shift)) }
+
 // Returns the box, widened about its middle wherever it's smaller than this.
 internal fn Bounds.at_least(self, size: Point) -> Bounds {
   lack = (size - @size()).map(length => length.max_ignoring_nan(0))

@@ -146,6 +146,20 @@ fn Span.snapped_to(self, edge: Edge) -> Span {
   }
 }
 
+// A box around all that some clips let through.
+pub type Window = unclipped | within(Patch) | shut
+
+pub fn Window.narrowed(self, clip: Patch) -> Window { :within(@cut(clip) else return :shut) }
+
+// Returns the part of a box that shows.
+pub fn Window.cut(self, patch: Patch) -> Patch? {
+  match self {
+    :unclipped => patch
+    :within(opening) => opening.overlap(patch)
+    :shut => none
+  }
+}
+
 // The rest is for claims.
 
 pub spec fn Patch.has_edges_of(self, box: Bounds) -> Bool {

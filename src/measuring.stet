@@ -2,32 +2,33 @@
 
 import vectors { vec2 }
 import ./bounds { Bounds, enclose, is_smallest_around }
-import ./clipping { Patch, Terms }
-import ./folding { fold_deep_groups }
+import ./clipping { Patch, Terms, Window }
 import ./numbers { Problem }
 import ./painting { Placed, open_groups, painted, whole_transform }
 import ./scaling { Part }
 import ./shape { Shape }
-import ./slipping { Slip, needs_no_room, slips_of }
+import ./slipping { Extent }
 import ./steps { Group, Mark, Step }
-import ./transform { Transform }
+import ./transform { Point, Transform }
 
 // What all the open groups do to a shape, in the coordinates of the whole drawing.
 data Scope {
   transform: Transform = Transform {},
   terms: Terms = Terms {},
   window: Window = :unclipped,
+  clip_count: Int = 0,
 }
 
-// A box around all that the clips let through.
-type Window = unclipped | within(Patch) | shut
+// A pinned label doesn't grow with its drawing. So it's set aside if the scale isn't known yet.
+pub type Pins = in_place | set_aside
 
-// `visible` is none if nothing can be seen. `unclipped` has the whole box of each shape and clip,
-// in the order of their steps, or none for a shape that its clips hide.
-pub data Survey { visible: Bounds?, unclipped: List<Bounds?> }
+// `visible` is none if nothing can be seen, and there's an Extent for each shape and clip, in
+// order. A label that's set aside has no box in either. If it may show, it's in `pinned`, with the
+// index of its Extent.
+pub data Survey { visible: Bounds?, extents: List<Extent>, pinned: List<(Int, Part)> }
 
-pub fn measure(steps: [Step]) -> Survey fails Problem {
-  claim if succeeds {
+pub fn measure(steps: [Step], pins: Pins = :in_place) -> Survey fails Problem {
+  claim if succeeds and pins is :in_place {
     is_smallest_around(result.visible, visible_boxes(painted(steps)))
   }
 
@@ -35,23 +36,34 @@ pub fn measure(steps: [Step]) -> Survey fails Problem {
     any end in 0..=steps.size { not whole_transform(open_groups(steps[..end])).is_writable() }
   }
 
-  var boxes = List<Bounds>(), unclipped = List<Bounds?>(), scope = Scope {}, outer = List<Scope>()
+  var boxes = List<Bounds>(), extents = List<Extent>(), pinned = List<(Int, Part)>()
+  var scope = Scope {}, outer = List<Scope>()
   for index, step in steps {
     invariant outer.size == open_groups(steps[..index]).size
     invariant scope.stands_for(open_groups(steps[..index]))
     invariant every depth, each in outer { each.stands_for(open_groups(steps[..index])[..depth]) }
-    invariant boxes == visible_boxes(painted(steps[..index]))
+    invariant if pins is :in_place { boxes == visible_boxes(painted(steps[..index])) }
 
+    depth = scope.clip_count
     match step {
+      :mark(mark) if pins is :set_aside and mark.is_pinned() => {
+        if scope.pinned_part(mark.value) is some(part) { pinned.push((extents.size, part)) }
+        extents.push(Extent { box: none, depth })
+      }
       :mark(mark) => {
         patch = mark_patch(mark.value, scope.transform, scope.terms)
         shown = scope.window.cut(patch)
-        unclipped.push(if shown is none { none } else { patch.box() })
+        extents.push(Extent { box: if shown is none { none } else { patch.box() }, depth })
         if shown is some(part) { boxes.push(part.box()) }
       }
       :open(group) => {
         outer.push(scope)
-        scope = scope.inside(group.value, edit unclipped)
+        scope = scope.inside(group.value)
+        if group.clip is some(clip) {
+          patch = clip_patch(clip, scope.transform, scope.terms)
+          extents.push(Extent { box: patch.box(), depth, is_clip: true })
+          scope = Scope { ..scope, window: scope.window.narrowed(patch), clip_count: depth + 1 }
+        }
 
         // Without this step, the proof needs a long search.
         prove scope.stands_for(open_groups(steps[..index]) + [group.value])
@@ -60,93 +72,50 @@ pub fn measure(steps: [Step]) -> Survey fails Problem {
     }
   }
 
-  Survey { visible: enclose(boxes), unclipped }
+  Survey { visible: enclose(boxes), extents, pinned }
 }
 
-// Widens the steps' bounds to hold each shape that shows, wherever a viewer's rounding may put it.
-// A slip of under a thousandth of `size` is ignored.
-pub fn allow_for_slips(bounds: Bounds, steps: [Step], unclipped: [Bounds?], size: F64) -> Bounds {
-  claim result.holds(bounds)
-  claim if needs_no_room(fold_deep_groups(steps), size) { identical(result, bounds) }
-
-  // Folding changes which numbers are rounded, but keeps every shape and clip in its order.
-  slips = slips_of(fold_deep_groups(steps), size)
-  if slips.all(slip => slip == Slip {}) { return bounds }
-
-  // This is the window that the clips leave if they slip too.
-  var held = bounds, at = 0, loose = Window.unclipped, outer = List<Window>()
-  for step in steps {
-    match step {
-      :mark(_) => {
-        if unclipped[at] is some(box)
-            and loose.cut(Patch.exact(slips[at].widen(box))) is some(part) {
-          held = held.union(part.box())
-        }
-
-        at += 1
-      }
-      :open(group) => {
-        outer.push(loose)
-        if group.clip is none { continue }
-        box = unclipped[at] else panic("a clip always has its box")
-        loose = loose.narrowed(Patch.exact(slips[at].widen(box)))
-        at += 1
-      }
-      :close => loose = outer.pop() else panic("a group is opened before it's closed")
-    }
-  }
-
-  held
-}
-
-// A Survey that holds at any scale. `visible` has a Part for each pinned label that may show, and
-// one for all else that does.
-pub data Parts { visible: List<Part>, unclipped: List<Part?> }
-
-pub fn parts_of(steps: [Step]) -> Parts fails Problem {
-  var visible = List<Part>(), unclipped = List<Part?>(), boxes = List<Bounds>()
-  var scope = Scope {}, outer = List<Scope>()
-  for step in steps {
-    match step {
-      :mark(mark) if mark.is_pinned() => {
-        point = vec2(scope.transform.e, scope.transform.f)
-        var label = Part { box: Bounds.at(point), ink: mark.bounds(Transform {}) }
-        if scope.window is :within(window) {
-          label.window = window.snapped_to(point, scope.terms).box()
-        }
-
-        unclipped.push(if scope.window is :shut { none } else { label })
-        if scope.window is not :shut { visible.push(label) }
-      }
-      :mark(mark) => {
-        patch = mark_patch(mark.value, scope.transform, scope.terms)
-        shown = scope.window.cut(patch)
-        unclipped.push(if shown is none { none } else { Part { box: patch.box() } })
-        if shown is some(part) { boxes.push(part.box()) }
-      }
-      :open(group) => {
-        var clips = List<Bounds?>()
-        outer.push(scope)
-        scope = scope.inside(group.value, edit clips)
-        for clip in clips { unclipped.push(clip.map(box => Part { box })) }
-      }
-      :close => scope = outer.pop() else panic("a group is opened before it's closed")
-    }
-  }
-
-  if enclose(boxes) is some(box) { visible.push(Part { box }) }
-  Parts { visible, unclipped }
-}
-
-fn Scope.inside(self, group: Group, edit unclipped: List<Bounds?>) -> Scope {
+// This leaves out the group's clip.
+fn Scope.inside(self, group: Group) -> Scope fails Problem {
   // With this in range too, nothing that's worked out from it can overflow.
   transform = group.transform.then(@transform)
-  if not transform.is_writable() { fail Problem.too_large }
-  terms = @terms.inside(group.transform, @transform)
-  clip = group.clip else return Scope { transform, terms, window: @window }
-  patch = clip_patch(clip, transform, terms)
-  unclipped.push(patch.box())
-  Scope { transform, terms, window: @window.narrowed(patch) }
+  if not transform.is_writable() { fail :too_large }
+  Scope { ..self, transform, terms: @terms.inside(group.transform, @transform) }
+}
+
+// Returns none if its clips hide it at any scale.
+fn Scope.pinned_part(self, label: Mark) -> Part? {
+  point = vec2(@transform.e, @transform.f)
+  window: Bounds? = match @window {
+    :unclipped => none
+    :within(opening) => opening.snapped_to(point, @terms).box()
+    :shut => return none
+  }
+
+  Part { box: Bounds.at(point), ink: label.bounds(Transform {}), window }
+}
+
+// Returns a Part for each label that was set aside, and one for all else that shows.
+pub fn Survey.parts(self) -> List<Part> {
+  var parts = @pinned.map(((_, label)) => label)
+  if @visible is some(box) { parts.push(Part { box }) }
+  parts
+}
+
+// Returns the extents at a scale, with the labels that show there, and then shifted.
+pub fn Survey.extents_at(self, scale: F64, shift: Point) -> List<Extent> {
+  require scale > 0
+
+  var extents = @extents.map(each => Extent {
+    ..each,
+    box: each.box.map(box => box.scaled(scale).moved(shift)),
+  })
+
+  for (index, label) in @pinned {
+    if label.shows_at(scale) { extents[index].box = label.at(scale).moved(shift) }
+  }
+
+  extents
 }
 
 fn mark_patch(mark: Mark, groups: Transform, terms: Terms) -> Patch {
@@ -162,17 +131,6 @@ fn clip_patch(clip: Shape, groups: Transform, terms: Terms) -> Patch {
   claim result.has_edges_of(clip.bounds(groups))
 
   Patch.of(clip.bounds(groups), clip, groups, terms)
-}
-
-fn Window.narrowed(self, clip: Patch) -> Window { :within(@cut(clip) else return :shut) }
-
-// Returns the part of a box that shows.
-fn Window.cut(self, patch: Patch) -> Patch? {
-  match self {
-    :unclipped => patch
-    :within(opening) => opening.overlap(patch)
-    :shut => none
-  }
 }
 
 // The rest says what's measured, one shape at a time, for the claim above.

@@ -2,9 +2,10 @@
 
 import vectors { vec2 }
 import ./bounds { Axis, Bounds, Frame }
-import ./measuring { Parts, allow_for_slips, measure, parts_of }
+import ./measuring { measure }
 import ./numbers { Problem, check_length, is_length, largest, pixel_blur }
 import ./scaling { Length, Limit, Part, bounds_at, largest_scale }
+import ./slipping { Extent, allow_for_slips }
 import ./steps { Group, Step }
 import ./transform { Point, Transform }
 
@@ -45,7 +46,8 @@ pub fn Page.fit(self, steps: [Step]) -> Fit fails Problem {
   claim if succeeds { result.has_size(@width, @height) and result.is_even() }
 
   // The drawing is measured in its own units, so that the page's shift hides no overlap.
-  Parts { visible, unclipped } = parts_of(steps)
+  survey = measure(steps, :set_aside)
+  visible = survey.parts()
 
   // `room` is for a viewer's rounding, at each end of each axis, and is in those units too. The
   // page's own transform adds to that rounding, so only a trial can show how much is needed.
@@ -59,11 +61,9 @@ pub fn Page.fit(self, steps: [Step]) -> Fit fails Problem {
     placed = under(fit.transform, steps)
     _ = measure(placed)
 
-    box = fit.moved(bounds else return fit)
-    held = with_slips(box, placed, unclipped.map(each => {
-      if each is some(part) and part.shows_at(scale) { fit.moved(part.at(scale)) } else { none }
-    }))
-
+    shift = vec2(fit.transform.e, fit.transform.f)
+    box = (bounds else return fit).moved(shift)
+    held = with_slips(box, placed, survey.extents_at(scale, shift))
     if fit.shows(held) { return fit }
 
     // The hundredth is to spare, since the next transform is rounded differently.
@@ -122,15 +122,13 @@ fn Page.center(self, bounds: Bounds?, scale: F64, room: Point) -> Fit fails Prob
 
 // A page may be far longer than it's wide, so each axis has its own idea of a slip that's too small
 // to count. One under a tenth of a pixel always is.
-fn with_slips(box: Bounds, steps: [Step], unclipped: [Bounds?]) -> Bounds {
+fn with_slips(box: Bounds, steps: [Step], extents: [Extent]) -> Bounds {
   size = box.size()
   least = size.max_abs_component().clamp(100, 1000)
-  Bounds { left, right, .. } = allow_for_slips(box, steps, unclipped, max(size.x, least))
-  Bounds { top, bottom, .. } = allow_for_slips(box, steps, unclipped, max(size.y, least))
+  Bounds { left, right, .. } = allow_for_slips(box, steps, extents, max(size.x, least))
+  Bounds { top, bottom, .. } = allow_for_slips(box, steps, extents, max(size.y, least))
   Bounds { left, top, right, bottom }
 }
-
-fn Fit.moved(self, box: Bounds) -> Bounds { box.plus(Bounds.at(vec2(@transform.e, @transform.f))) }
 
 fn Fit.shows(self, box: Bounds) -> Bool {
   is_within(box.left, box.right, @frame.width) and is_within(box.top, box.bottom, @frame.height)

@@ -4,17 +4,49 @@
 
 import vectors { vec2 }
 import ./bounds { Bounds }
+import ./clipping { Patch, Window }
+import ./folding { fold_deep_groups }
 import ./numbers { viewer_precision }
 import ./painting { open_groups }
 import ./shape { Shape }
 import ./steps { Group, Mark, Step }
 import ./transform { Point, Transform }
 
+// The whole box of a shape or a clip, or none for a shape that its clips hide. `depth` counts the
+// clips around it.
+pub data Extent { box: Bounds?, depth: Int, is_clip: Bool = false }
+
+// Widens the steps' bounds to hold each shape that shows, wherever a viewer's rounding may put it.
+// `extents` are the steps'. A slip of under a thousandth of `size` is ignored.
+pub fn allow_for_slips(bounds: Bounds, steps: [Step], extents: [Extent], size: F64) -> Bounds {
+  claim result.holds(bounds)
+  claim if needs_no_room(fold_deep_groups(steps), size) { identical(result, bounds) }
+
+  // Folding changes which numbers are rounded, but keeps every shape and clip in its order.
+  slips = slips_of(fold_deep_groups(steps), size)
+  if slips.all(slip => slip == Slip {}) { return bounds }
+
+  // `windows` has what the clips leave at each depth, if they slip too.
+  var held = bounds, windows: List<Window> = [:unclipped]
+  for index, extent in extents {
+    slipped = Patch.exact(slips[index].widen(extent.box else continue))
+    window = windows[extent.depth]
+    if extent.is_clip {
+      windows.truncate(extent.depth + 1)
+      windows.push(window.narrowed(slipped))
+    } else if window.cut(slipped) is some(part) {
+      held = held.union(part.box())
+    }
+  }
+
+  held
+}
+
 // How far each side of a box may move outward.
-pub data Slip { left: F64 = 0, top: F64 = 0, right: F64 = 0, bottom: F64 = 0 }
+data Slip { left: F64 = 0, top: F64 = 0, right: F64 = 0, bottom: F64 = 0 }
   where left >= 0 and top >= 0 and right >= 0 and bottom >= 0
 
-pub fn Slip.widen(self, box: Bounds) -> Bounds {
+fn Slip.widen(self, box: Bounds) -> Bounds {
   Bounds {
     left: box.left - @left,
     top: box.top - @top,
@@ -24,7 +56,8 @@ pub fn Slip.widen(self, box: Bounds) -> Bounds {
 }
 
 // `exact` is the product of the open groups' transforms, and `viewed` is the product that a viewer
-// gets. `shift` has their largest shift, as scaled, along each axis of the drawing.
+// gets. `shift` has their largest shift, as scaled, along each axis of the drawing. `Terms`, in
+// clipping.stet, is the like for our own rounding.
 data Lens {
   exact: Transform = Transform {},
   viewed: Transform = Transform {},
@@ -32,7 +65,7 @@ data Lens {
 }
 
 // Returns the Slip of each shape and clip, in order. `frame_size` is the frame's longer side.
-pub fn slips_of(steps: [Step], frame_size: F64) -> List<Slip> {
+fn slips_of(steps: [Step], frame_size: F64) -> List<Slip> {
   claim if needs_no_room(steps, frame_size) {
     every slip in result { slip == Slip {} }
   }
