@@ -103,9 +103,10 @@ pub fn enclose(boxes: [Bounds]) -> Bounds? {
   all
 }
 
-// Returns the box that's inside both, or none if they at most touch.
+// Returns the box that's inside both, or none if they at most touch. Unlike `Patch.overlap`, it
+// makes no allowance for rounding.
 internal fn Bounds.overlap(self, other: Bounds) -> Bounds? {
-  // Clipping never cuts a point that shows out of the frame.
+  // A page keeps all of a pinned label that its clips let through, and no more.
   claim every x: F64 {
     every y: F64 {
       (result is some(both) and both.surrounds(x, y))

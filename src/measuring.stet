@@ -8,7 +8,7 @@ import ./painting { Placed, open_groups, painted, whole_transform }
 import ./scaling { Part }
 import ./shape { Shape }
 import ./slipping { Extent }
-import ./steps { Group, Mark, Step }
+import ./steps { Group, Mark, Step, product_inside }
 import ./transform { Point, Transform }
 
 // What all the open groups do to a shape, in the coordinates of the whole drawing.
@@ -77,9 +77,7 @@ pub fn measure(steps: [Step], pins: Pins = :in_place) -> Survey fails Problem {
 
 // This leaves out the group's clip.
 fn Scope.inside(self, group: Group) -> Scope fails Problem {
-  // With this in range too, nothing that's worked out from it can overflow.
-  transform = group.transform.then(@transform)
-  if not transform.is_writable() { fail :too_large }
+  transform = product_inside(group, @transform)
   Scope { ..self, transform, terms: @terms.inside(group.transform, @transform) }
 }
 

@@ -2,11 +2,11 @@
 
 import vectors { vec2 }
 import ./bounds { Axis, Bounds, Frame }
-import ./measuring { measure }
+import ./measuring { Survey, measure }
 import ./numbers { Problem, check_length, is_length, largest, pixel_blur }
 import ./scaling { Length, Limit, Part, bounds_at, largest_scale }
-import ./slipping { Extent, allow_for_slips }
-import ./steps { Group, Step }
+import ./slipping { Extent, allow_for_slips, size_ignoring }
+import ./steps { Group, Step, check_products }
 import ./transform { Point, Transform }
 
 const longest_side = 1_000_000
@@ -20,8 +20,8 @@ const most_tries = 100
 // These are in pixels. A side that's none is as long as the drawing needs.
 pub data Page { width: Int?, height: Int?, margin: F64 }
 
-// A page's view box, and the transform that puts the drawing on it.
-pub data Fit { frame: Frame, transform: Transform }
+// A page's view box, the transform that puts the drawing on it, and the box of what then shows.
+pub data Fit { frame: Frame, transform: Transform, ink: Bounds? }
 
 pub fn Page.new(width: Int?, height: Int?, margin: F64) -> Page fails Problem {
   claim if not are_valid(width, height, margin) {
@@ -47,46 +47,37 @@ pub fn Page.fit(self, steps: [Step]) -> Fit fails Problem {
 
   // The drawing is measured in its own units, so that the page's shift hides no overlap.
   survey = measure(steps, :set_aside)
-  visible = survey.parts()
+  parts = survey.parts()
 
   // `room` is for a viewer's rounding, at each end of each axis, and is in those units too. The
   // page's own transform adds to that rounding, so only a trial can show how much is needed.
-  var room = vec2(0.0, 0.0), scale = @exact_scale(visible)
+  var room = vec2(0.0, 0.0), scale = @exact_scale(parts)
   for _ in 0..most_tries {
-    if not least_scale <= scale <= largest { fail :too_large }
-    bounds = bounds_at(visible, scale)
-    fit = @center(bounds, scale, room * scale)
-
-    // This refuses a transform that SVG can't hold, by itself or with the groups inside it.
+    fit = @center(parts, scale, room)
     placed = under(fit.transform, steps)
-    _ = measure(placed)
-
-    shift = vec2(fit.transform.e, fit.transform.f)
-    box = (bounds else return fit).moved(shift)
-    held = with_slips(box, placed, survey.extents_at(scale, shift))
-    if fit.shows(held) { return fit }
-
-    // The hundredth is to spare, since the next transform is rounded differently.
-    needed = vec2(box.left - held.left, box.top - held.top)
-      .max(vec2(held.right - box.right, held.bottom - box.bottom))
-    room = room.max(needed * (1.01 / scale))
+    check_products(placed)
+    room = room.max(fit.room_needed(placed, survey) else return fit)
     if not room.is_finite() { fail :too_large }
-    scale = @scale_for(visible, room, scale)
+    scale = @scale_for(parts, room, scale)
   }
 
   fail :no_room
 }
 
-// Returns the scale that would do if viewers didn't round.
+// Returns the scale that would do if viewers didn't round. That's the largest that fits, even if
+// clips then hide all that showed unscaled.
 fn Page.exact_scale(self, parts: [Part]) -> F64 fails Problem {
   scale = @scale_for(parts, vec2(0, 0), F64.max_value())
-  if scale < F64.max_value() and [scale, 1].any(each => bounds_at(parts, each) is not none) {
-    return scale
-  }
+  is_limited = scale < F64.max_value()
+  if is_limited and not is_blank(parts, scale) { return scale }
 
-  // Nothing limits it, or there's nothing to see either way. But a label that a clip hides at a
-  // vast scale may not fit unscaled.
+  // Otherwise it's left unscaled, unless it only fits once it's shrunk and a clip hides a label.
   @scale_for(parts, vec2(0, 0), 1)
+}
+
+// Whether there's nothing to see, either at the page's scale or in the drawing as it is.
+fn is_blank(parts: [Part], scale: F64) -> Bool {
+  bounds_at(parts, scale) is none and bounds_at(parts, 1) is none
 }
 
 fn Page.scale_for(self, parts: [Part], room: Point, most: F64) -> F64 fails Problem {
@@ -102,29 +93,41 @@ fn Page.scale_for(self, parts: [Part], room: Point, most: F64) -> F64 fails Prob
   largest_scale(parts, limits, most) else fail :no_room
 }
 
-// `bounds` and `room` have been scaled already.
-fn Page.center(self, bounds: Bounds?, scale: F64, room: Point) -> Fit fails Problem {
-  claim if succeeds { result.has_size(@width, @height) }
-  claim if succeeds and scale > 0 { result.is_even() }
+fn Page.center(self, parts: [Part], scale: F64, room: Point) -> Fit fails Problem {
+  claim if succeeds { result.has_size(@width, @height) and result.is_even() }
 
+  if not least_scale <= scale <= largest { fail :too_large }
+  bounds = bounds_at(parts, scale)
   size = bounds?.size() else vec2(0.0, 0.0)
-  width = side_for(@width, size.x + 2 * max(@margin, room.x))
-  height = side_for(@height, size.y + 2 * max(@margin, room.y))
+  width = side_for(@width, size.x + 2 * max(@margin, room.x * scale))
+  height = side_for(@height, size.y + 2 * max(@margin, room.y * scale))
+  frame = Frame { x: 0, y: 0, width, height }
 
-  var transform = Transform.scale(scale)
-  if bounds is some(box) {
-    transform.e = (width - box.left - box.right) / 2
-    transform.f = (height - box.top - box.bottom) / 2
-  }
-
-  Fit { frame: Frame { x: 0, y: 0, width, height }, transform }
+  box = bounds else return Fit { frame, transform: Transform.scale(scale), ink: none }
+  shift = vec2(width - box.left - box.right, height - box.top - box.bottom) / 2
+  transform = Transform { a: scale, d: scale, e: shift.x, f: shift.y }
+  Fit { frame, transform, ink: box.moved(shift) }
 }
 
-// A page may be far longer than it's wide, so each axis has its own idea of a slip that's too small
-// to count. One under a tenth of a pixel always is.
+// Returns the room that a viewer's rounding needs, in the drawing's own units, or none if the page
+// has enough. `placed` is the drawing on the page, and `survey` is of the drawing by itself.
+fn Fit.room_needed(self, placed: [Step], survey: Survey) -> Point? {
+  (ink, scale) = (try @ink, @transform.a)
+  held = with_slips(ink, placed, survey.extents_at(scale, vec2(@transform.e, @transform.f)))
+  if @shows(held) { return none }
+
+  // The hundredth is to spare, since the next transform is rounded differently.
+  pixels = vec2(ink.left - held.left, ink.top - held.top)
+    .max(vec2(held.right - ink.right, held.bottom - ink.bottom))
+  pixels * (1.01 / scale)
+}
+
+// A page may be far longer than it's wide, so each axis ignores a slip that's slight beside the
+// drawing's length that way. It also ignores one that's slight beside the longer side, but only up
+// to a pixel, since more would show. A slip of under a tenth of a pixel never does.
 fn with_slips(box: Bounds, steps: [Step], extents: [Extent]) -> Bounds {
   size = box.size()
-  least = size.max_abs_component().clamp(100, 1000)
+  least = size.max_abs_component().clamp(size_ignoring(0.1), size_ignoring(1))
   Bounds { left, right, .. } = allow_for_slips(box, steps, extents, max(size.x, least))
   Bounds { top, bottom, .. } = allow_for_slips(box, steps, extents, max(size.y, least))
   Bounds { left, top, right, bottom }

@@ -12,12 +12,15 @@ import ./shape { Shape }
 import ./steps { Group, Mark, Step }
 import ./transform { Point, Transform }
 
+// A slip is too slight to count beside a size that's over this many times as large.
+const slight_ratio = 1000.0
+
 // The whole box of a shape or a clip, or none for a shape that its clips hide. `depth` counts the
 // clips around it.
 pub data Extent { box: Bounds?, depth: Int, is_clip: Bool = false }
 
 // Widens the steps' bounds to hold each shape that shows, wherever a viewer's rounding may put it.
-// `extents` are the steps'. A slip of under a thousandth of `size` is ignored.
+// `extents` are the steps'. A slip that's slight beside `size` is ignored.
 pub fn allow_for_slips(bounds: Bounds, steps: [Step], extents: [Extent], size: F64) -> Bounds {
   claim result.holds(bounds)
   claim if needs_no_room(fold_deep_groups(steps), size) { identical(result, bounds) }
@@ -41,6 +44,9 @@ pub fn allow_for_slips(bounds: Bounds, steps: [Step], extents: [Extent], size: F
 
   held
 }
+
+// Returns the `size` at which any smaller slip than this is ignored.
+pub fn size_ignoring(slip: F64) -> F64 { slip * slight_ratio }
 
 // How far each side of a box may move outward.
 data Slip { left: F64 = 0, top: F64 = 0, right: F64 = 0, bottom: F64 = 0 }
@@ -136,7 +142,7 @@ fn Lens.slip_toward(self, outward: Point, shape: Shape, frame_size: F64) -> F64 
   place = outward.dot(@exact.apply(corner))
   drift = outward.dot(@viewed.apply(corner)) - place + place.abs() * F64(F32.epsilon()) / 2
   if drift.is_nan() { return F64.infinity() }  // The viewer's product has overflowed.
-  if max(largest / 1e6, drift) < frame_size / 1000 { return 0 }
+  if max(largest / 1e6, drift) < frame_size / slight_ratio { return 0 }
 
   // Half of the millionth that's allowed is enough, unless many groups drift the same way.
   rounding = largest * viewer_precision

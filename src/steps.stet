@@ -37,6 +37,29 @@ pub fn check_group(group: Group) fails Problem {
   check_between("opacity", group.opacity, 0, 1)
 }
 
+// Returns the product of a group's transform and those around it. With that in range too, nothing
+// that's worked out from it can overflow.
+pub fn product_inside(group: Group, around: Transform) -> Transform fails Problem {
+  product = group.transform.then(around)
+  if not product.is_writable() { fail :too_large }
+  product
+}
+
+// Refuses a transform that SVG can't hold, by itself or with the groups around it.
+pub fn check_products(steps: [Step]) fails Problem {
+  var product = Transform {}, outer = List<Transform>()
+  for step in steps {
+    match step {
+      :mark(_) => {}
+      :open(group) => {
+        outer.push(product)
+        product = product_inside(group.value, product)
+      }
+      :close => product = outer.pop() else panic("a group is opened before it's closed")
+    }
+  }
+}
+
 // Viewers disagree about a transform that flattens everything, and some ignore it. So such a group
 // mustn't be written.
 pub fn hides_everything(group: Group) -> Bool {
