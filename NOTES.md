@@ -40,4 +40,4 @@ None.
 ### Pages
 - A millionth of a pixel is taken for rounding error, so it neither adds a pixel to a side that's worked out nor leaves a page without room.
 - A page's own shift counts among those that decide its room for a viewer's rounding.
-- If a clip is all that makes a pinned label fit its page, the drawing is as large as it can be with that part showing. A drawing whose scale nothing limits is still shrunk, if only that makes it fit.
+- If a clip is all that makes a pinned label fit its page, the drawing is as large as it can be with that part showing. That holds even if none of it then shows, unless there's nothing to see unscaled either. A drawing whose scale nothing limits is still shrunk, if only that makes it fit.

@@ -70,7 +70,7 @@ test "README.md's first example is drawn at twice its size" {
   expect page.body == placed.body and page.definitions == placed.definitions
 }
 
-test "README.md's badge has digits that grow with it" {
+test "a badge has digits that grow with it" {
   label = Label { ..black("1234"), align: :center, anchor: :middle }
   Bounds { left, top, right, bottom } = label.box()
   var badge = filled(Shape.rect(left, top, right - left, bottom - top))
